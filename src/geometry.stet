@@ -1,0 +1,83 @@
+// Upright rectangles with whole coordinates, on the ground or on paper. x runs east and y runs
+// south.
+
+pub type Axis = x | y
+
+pub fn Axis.other(self) -> Axis {
+  if self == :x { :y } else { :x }
+}
+
+// A wall on this side runs `along` an axis, and `outward` is the sign of a step out through it.
+pub table Side | along: Axis | outward: Int {
+  north        | :x          | -1
+  east         | :y          | 1
+  south        | :x          | 1
+  west         | :y          | -1
+}
+
+pub fn Side.across(self) -> Axis { @along.other() }
+
+pub fn Side.opposite(self) -> Side {
+  match self {
+    :north => :south
+    :east => :west
+    :south => :north
+    :west => :east
+  }
+}
+
+pub data Span { low: Int, high: Int }
+
+pub fn Span.between(a: Int, b: Int) -> Span { Span { low: min(a, b), high: max(a, b) } }
+pub fn Span.length(self) -> Int { @high - @low }
+pub fn Span.middle(self) -> Int { (@low + @high).floor_div(2) }
+pub fn Span.holds(self, inner: Span) -> Bool { @low <= inner.low and inner.high <= @high }
+
+// Spans that only touch don't overlap.
+pub fn Span.overlaps(self, other: Span) -> Bool { @low < other.high and other.low < @high }
+
+pub fn Span.common(self, other: Span) -> Span {
+  Span { low: max(@low, other.low), high: min(@high, other.high) }
+}
+
+pub fn Span.including(self, other: Span) -> Span {
+  Span { low: min(@low, other.low), high: max(@high, other.high) }
+}
+
+pub data Rect { x: Span, y: Span }
+
+pub fn Rect.on(axis: Axis, along: Span, across: Span) -> Rect {
+  if axis == :x { Rect { x: along, y: across } } else { Rect { x: across, y: along } }
+}
+
+pub fn Rect.span(self, axis: Axis) -> Span {
+  if axis == :x { @x } else { @y }
+}
+
+pub fn Rect.holds(self, inner: Rect) -> Bool { @x.holds(inner.x) and @y.holds(inner.y) }
+pub fn Rect.overlaps(self, other: Rect) -> Bool { @x.overlaps(other.x) and @y.overlaps(other.y) }
+
+pub fn Rect.edge(self, side: Side) -> Int {
+  match side {
+    :north => @y.low
+    :east => @x.high
+    :south => @y.high
+    :west => @x.low
+  }
+}
+
+// How far beyond this side `other` begins, which is negative unless all of it lies beyond.
+pub fn Rect.gap_to(self, other: Rect, side: Side) -> Int {
+  (other.edge(side.opposite()) - @edge(side)) * side.outward
+}
+
+pub fn Rect.including(self, other: Rect) -> Rect {
+  Rect { x: @x.including(other.x), y: @y.including(other.y) }
+}
+
+pub fn Rect.grown(self, amount: fn(Side) -> Int) -> Rect {
+  Rect {
+    x: Span { low: @x.low - amount(:west), high: @x.high + amount(:east) },
+    y: Span { low: @y.low - amount(:north), high: @y.high + amount(:south) },
+  }
+}

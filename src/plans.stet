@@ -1,0 +1,48 @@
+// What the homeowner listed, before anything is put in its place.
+import ./geometry { Axis, Side, Span }
+import ./lengths { Length, Units }
+
+pub type Extent = Length where it > 0
+pub type Thickness = Length where it >= 0  // With 0, there's no wall.
+
+// Rooms refer to each other by their index in `rooms`.
+pub data Plan { title: Text, units: Units, walls: Walls, rooms: List<Room> }
+
+// The sizes are inside ones. Only the first room isn't beside another.
+pub data Room { line: Int, name: Text, width: Extent, depth: Extent, beside: Beside? }
+
+pub data Beside { room: Size, side: Side, position: Position }
+
+pub fn Room.extent(self, axis: Axis) -> Extent {
+  if axis == :x { @width } else { @depth }
+}
+
+// Where something sits along a wall: at a distance from one end, or in the middle.
+pub type Position = from(Side, Length) | centered
+
+pub fn Position.locate(self, width: Extent, wall: Span) -> Span {
+  low = match self {
+    :from(:north | :west, distance) => wall.low + distance
+    :from(:south | :east, distance) => wall.high - distance - width
+    :centered => wall.low + (wall.length() - width).floor_div(2)
+  }
+
+  Span { low, high: low + width }
+}
+
+pub data Walls { outside: Extent, inside: Extent, exceptions: Map<Wall, Thickness> = Map() }
+
+pub type Wall = outer(room: Size, side: Side) | shared(earlier: Size, later: Size)
+
+pub fn Wall.between(a: Size, b: Size) -> Wall { :shared(min(a, b), max(a, b)) }
+
+pub fn Walls.thickness(self, wall: Wall) -> Thickness {
+  if @exceptions.get(wall) is some(thickness) { return thickness }
+  match wall {
+    :outer(_, _) => @outside
+    :shared(_, _) => @inside
+  }
+}
+
+// Why a plan can't be drawn. There's no line if the trouble is something that the plan lacks.
+pub data Refusal { line: Int?, message: Text }

@@ -1,0 +1,184 @@
+// Turns a plan's text into a Plan. README.md describes the format.
+import unicode
+import ./geometry { Side }
+import ./lengths { Length, Units }
+import ./plans { Beside, Extent, Plan, Position, Refusal, Room, Thickness, Wall, Walls }
+import ./words { Words }
+
+// What the lines so far have said.
+type Draft {
+  title: Text? = none,
+  units: Units? = none,
+  usual_walls: Walls? = none,
+  exceptions: Map<Wall, Thickness> = Map(),
+  rooms: List<Room> = [],
+  rooms_by_name: Map<Text, Size> = Map(),
+}
+
+pub fn read_plan(text: Str) -> Plan {
+  var draft = Draft {}
+  plain = straighten_quotes(text.trim_prefix("\u{feff}"))
+  for index, line in plain.lines() {
+    var words = Words(index + 1, line)
+    if words.is_at_end() { continue }
+    draft.read_statement(edit words)
+    if not words.is_at_end() { fail words.expected("the end of the line") }
+  }
+
+  if draft.rooms.is_empty() {
+    fail Refusal { line: none, message: "the plan has no rooms" }
+  }
+
+  usual = draft.usual_walls else fail Refusal {
+    line: none,
+    message: "the plan needs its wall thicknesses, as in `walls outside 300mm inside 100mm`",
+  }
+
+  Plan {
+    title: draft.title else "Floor plan",
+    units: draft.units else panic("a room's size sets the units"),
+    walls: Walls { ..usual, exceptions: draft.exceptions },
+    rooms: draft.rooms,
+  }
+}
+
+// Many editors curl the quotes that mark names, feet and inches.
+fn straighten_quotes(text: Str) -> Text {
+  text
+    .replace("“", "\"")
+    .replace("”", "\"")
+    .replace("\u{2033}", "\"")
+    .replace("’", "'")
+    .replace("′", "'")
+}
+
+fn Draft.read_statement(edit self, edit words: Words) {
+  keyword = words.next("a keyword")
+  match keyword.lower_ascii() {
+    "title" => @read_title(edit words)
+    "walls" => @read_usual_walls(edit words)
+    "wall" => @read_wall(edit words)
+    "room" => @read_room(edit words)
+    else => fail words.refusal("a line begins with title, walls, wall or room, not `{keyword}`")
+  }
+}
+
+fn Draft.read_title(edit self, edit words: Words) {
+  if @title is not none { fail words.refusal("the plan already has a title") }
+  @title = words.name()
+}
+
+fn Draft.read_usual_walls(edit self, edit words: Words) {
+  if @usual_walls is not none { fail words.refusal("the plan already has a `walls` line") }
+  words.demand("outside")
+  outside = @read_extent(edit words)
+  words.demand("inside")
+  inside = @read_extent(edit words)
+  @usual_walls = Walls { outside, inside }
+}
+
+fn Draft.read_wall(edit self, edit words: Words) {
+  wall = if words.accept("between") {
+    first = @read_room_name(edit words)
+    words.demand("and")
+    second = @read_room_name(edit words)
+    if first == second {
+      fail words.refusal("a wall goes between two different rooms")
+    }
+
+    Wall.between(first, second)
+  } else {
+    side = read_side(edit words)
+    words.demand("of")
+    Wall.outer(@read_room_name(edit words), side)
+  }
+
+  if @exceptions.has(wall) { fail words.refusal("that wall already has a thickness") }
+  is_absent = wall is :shared(_, _) and words.accept("none")
+  thickness: Thickness = if is_absent { 0 } else { @read_extent(edit words) }
+  @exceptions[wall] = thickness
+}
+
+fn Draft.read_room(edit self, edit words: Words) {
+  name = words.name()
+  key = unicode.name_key(name)
+  if @rooms_by_name.has(key) {
+    fail words.refusal("there's already a room called \"{name}\"")
+  }
+
+  width = @read_extent(edit words)
+  if not words.accept("×") { words.demand("x") }
+  depth = @read_extent(edit words)
+  if @rooms.first() is some(first) and words.is_at_end() {
+    fail words.refusal("room \"{name}\" needs a place, such as `east of \"{first.name}\"`")
+  }
+
+  beside: Beside? = if words.is_at_end() { none } else { @read_beside(edit words) }
+  @rooms_by_name[key] = @rooms.size
+  @rooms.push(Room { line: words.line, name, width, depth, beside })
+}
+
+fn Draft.read_beside(edit self, edit words: Words) -> Beside {
+  side = read_side(edit words)
+  words.demand("of")
+  room = @read_room_name(edit words)
+  flush = Position.from(if side.along == :x { :west } else { :north }, 0)
+  position = if words.is_at_end() { flush } else { @read_position(edit words, side) }
+  Beside { room, side, position }
+}
+
+fn Draft.read_position(edit self, edit words: Words, wall: Side) -> Position {
+  if words.accept("centered") or words.accept("centred") { return :centered }
+  if words.accept("flush") { return :from(read_end(edit words, wall), 0) }
+  distance = @read_length(edit words)
+  words.demand("from")
+  :from(read_end(edit words, wall), distance)
+}
+
+fn read_side(edit words: Words) -> Side {
+  for side in Side.all {
+    if words.accept(side.name) { return side }
+  }
+
+  fail words.expected("north, east, south or west")
+}
+
+// Reads one of the two ends of a wall.
+fn read_end(edit words: Words, wall: Side) -> Side {
+  end = read_side(edit words)
+  if end.along == wall.along {
+    fail words.refusal("the {wall.name} wall has no {end.name} end")
+  }
+
+  end
+}
+
+fn Draft.read_room_name(self, edit words: Words) -> Size {
+  name = words.name()
+  @rooms_by_name.get(unicode.name_key(name))
+    else fail words.refusal("no room called \"{name}\" is listed above this line")
+}
+
+fn Draft.read_extent(edit self, edit words: Words) -> Extent {
+  Extent.of(@read_length(edit words)) else fail words.refusal("a size has to be more than zero")
+}
+
+// The first length settles the plan's units, since converting the others would round them.
+fn Draft.read_length(edit self, edit words: Words) -> Length {
+  var text = words.next("a length")
+
+  // Feet, inches and a fraction may be separate words. Nothing else that starts with a digit can
+  // follow a length.
+  while words.peek().get(0) is some('0'..='9') { text += " {words.next("a length")}" }
+
+  (length, units) = lengths.parse(text) catch problem {
+    fail words.refusal("`{text}` {problem.message}")
+  }
+
+  if @units is some(earlier) and earlier != units {
+    fail words.refusal("`{text}` is {units.name}, but the lengths before it are {earlier.name}")
+  }
+
+  @units = units
+  length
+}

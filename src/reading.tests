@@ -1,0 +1,68 @@
+const start = "walls outside 300mm inside 100mm\nroom Hall 2m x 3m\n"
+
+// Why a plan is refused when this is its third line.
+fn refusal_of(line: Str) -> Text {
+  _ = read_plan(start + line) catch refusal {
+    expect refusal.line == 3
+    return refusal.message
+  }
+
+  "accepted"
+}
+
+test "rooms and walls are read" {
+  plan = read_plan("""
+    # A comment
+    title "Flat #2"
+    walls outside 300mm inside 10cm
+
+    room "Front hall" 2m x 3m  # Another
+    Room Den 4m x 3.5m east of "front HALL" -500mm from south
+    wall between Den and "Front hall" none
+    wall north of Den 450mm
+    """)
+  expect plan.title == "Flat #2" and plan.units == :metric
+  expect plan.rooms[0]
+    == Room { line: 5, name: "Front hall", width: 2000, depth: 3000, beside: none }
+  expect plan.rooms[1].beside == Beside { room: 0, side: :east, position: :from(:south, -500) }
+  expect plan.walls.thickness(Wall.between(0, 1)) == 0
+  expect plan.walls.thickness(:outer(1, :north)) == 450
+  expect plan.walls.thickness(:outer(0, :north)) == 300
+}
+
+test "feet and inches may have spaces and curly quotes" {
+  plan =
+    read_plan("\u{feff}walls outside 6in inside 4 1/2”\r\nroom “Big room” 12’ 6 1/2” × 10'\r\n")
+  expect plan.units == :imperial and plan.walls.inside == 72
+  expect plan.rooms == [Room { line: 2, name: "Big room", width: 2408, depth: 1920, beside: none }]
+}
+
+test "a mistake in a room is explained" {
+  expect refusal_of("room hall 1m x 1m") == `there's already a room called "hall"`
+  expect refusal_of("room Den 1m x 1m").starts_with(`room "Den" needs a place`)
+  expect refusal_of("room Den 1m by 1m") == "expected `x`, but found `by`"
+  expect refusal_of("room Den 1m x") == "expected a length, but the line ends"
+  expect refusal_of("room Den 0m x 1m") == "a size has to be more than zero"
+  expect refusal_of("room Den 3 x 4").starts_with("`3` isn't a length")
+  expect refusal_of("room Den 3ft x 1m")
+    == "`3ft` is imperial, but the lengths before it are metric"
+  expect refusal_of("room Den 1m x 1m east of Den")
+    == `no room called "Den" is listed above this line`
+  expect refusal_of("room Den 1m x 1m east of Hall flush west") == "the east wall has no west end"
+  expect refusal_of("room Den 1m x 1m east of Hall centered up").starts_with("expected the end")
+}
+
+test "a mistake in a name or a wall is explained" {
+  expect refusal_of(`room "Den`) == "a name's closing quote is missing"
+  expect refusal_of(`title " "`) == "a name can't be blank"
+  expect refusal_of("title a\u{1b}b") == "a name can't have control characters"
+  expect refusal_of("walls outside 1m inside 1m") == "the plan already has a `walls` line"
+  expect refusal_of("wall between Hall and Hall 1m") == "a wall goes between two different rooms"
+  expect refusal_of("wall north of Hall none").starts_with("`none` isn't a length")
+  expect refusal_of("stairs").starts_with("a line begins with")
+}
+
+test "a plan needs a room and its wall thicknesses" {
+  expect read_plan("") fails Refusal { line: none, message: "the plan has no rooms" }
+  expect read_plan("room Hall 2m x 3m") fails Refusal { line: none, .. }
+}
