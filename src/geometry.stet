@@ -44,6 +44,18 @@ pub fn Span.including(self, other: Span) -> Span {
   Span { low: min(@low, other.low), high: max(@high, other.high) }
 }
 
+// The pieces that no hole covers, in order.
+pub fn Span.without(self, holes: [Span]) -> List<Span> {
+  var pieces = List<Span>(), low = @low
+  for hole in holes.filter(hole => @overlaps(hole)).sorted_by(hole => hole.low) {
+    if low < hole.low { pieces.push(Span { low, high: hole.low }) }
+    low = max(low, hole.high)
+  }
+
+  if low < @high { pieces.push(Span { low, high: @high }) }
+  pieces
+}
+
 pub data Rect { x: Span, y: Span }
 
 pub fn Rect.on(axis: Axis, along: Span, across: Span) -> Rect {
@@ -69,6 +81,16 @@ pub fn Rect.edge(self, side: Side) -> Int {
 // How far beyond this side `other` begins, which is negative unless all of it lies beyond.
 pub fn Rect.gap_to(self, other: Rect, side: Side) -> Int {
   (other.edge(side.opposite()) - @edge(side)) * side.outward
+}
+
+// Whether some of `other` lies straight out from the part of this side that's in `along`.
+pub fn Rect.faces(self, other: Rect, side: Side, along: Span) -> Bool {
+  along.overlaps(other.span(side.along)) and @gap_to(other, side) >= 0
+}
+
+// The rectangle that reaches out from part of a side, or in from it if `depth` is negative.
+pub fn Rect.beyond(self, side: Side, along: Span, depth: Int) -> Rect {
+  Rect.on(side.along, along, Span.between(@edge(side), @edge(side) + side.outward * depth))
 }
 
 pub fn Rect.including(self, other: Rect) -> Rect {

@@ -1,0 +1,142 @@
+// Puts each room on the ground, and works out where there's wall.
+import ./geometry { Rect, Side, Span }
+import ./plans { Plan, Refusal, Room, Wall }
+
+// The shell is the floor with its outside walls around it. The house's walls are whatever part of
+// the shells isn't some room's floor, which is how they come to join.
+pub data PlacedRoom { name: Text, floor: Rect, shell: Rect }
+
+// A block of wall before the floors are cut out of it, and the room that it belongs to.
+pub data Solid { room: Size, rect: Rect }
+
+pub data House { rooms: List<PlacedRoom>, solids: List<Solid> }
+
+pub fn build(plan: Plan) -> House {
+  // Every room has the size that was listed for it.
+  claim if succeeds {
+    result.rooms.size == plan.rooms.size and every i, room in result.rooms {
+      room.floor.x.high - room.floor.x.low == plan.rooms[i].width
+        and room.floor.y.high - room.floor.y.low == plan.rooms[i].depth
+    }
+  }
+
+  // No two rooms overlap.
+  claim if succeeds {
+    every later in 0..result.rooms.size {
+      every earlier in 0..later {
+        not result.rooms[earlier].floor.overlaps(result.rooms[later].floor)
+      }
+    }
+  }
+
+  var rooms = List<PlacedRoom>()
+  for index, room in plan.rooms {
+    floor = place_floor(plan, room, rooms)
+    if rooms.first_where(other => other.floor.overlaps(floor)) is some(other) {
+      fail refusal(room, "overlaps \"{other.name}\"")
+    }
+
+    shell = floor.grown(side => plan.walls.thickness(:outer(index, side)))
+    rooms.push(PlacedRoom { name: room.name, floor, shell })
+  }
+
+  solids = join_walls(plan, rooms)
+  House { rooms, solids }
+}
+
+fn refusal(room: Room, trouble: Str) -> Refusal {
+  Refusal { line: room.line, message: "room \"{room.name}\" {trouble}" }
+}
+
+fn place_floor(plan: Plan, room: Room, earlier: [PlacedRoom]) -> Rect {
+  beside = room.beside
+    else return Rect { x: Span { low: 0, high: room.width }, y: Span { low: 0, high: room.depth } }
+
+  side = beside.side
+  neighbor = earlier[beside.room]
+  wall = neighbor.floor.span(side.along)
+  along = beside.position.locate(room.extent(side.along), wall)
+  if not along.overlaps(wall) {
+    fail refusal(room, "misses the {side.name} wall of \"{neighbor.name}\"")
+  }
+
+  thickness = plan.walls.thickness(Wall.between(beside.room, earlier.size))
+  near = neighbor.floor.edge(side) + side.outward * thickness
+  Rect.on(side.along, along, Span.between(near, near + side.outward * room.extent(side.across())))
+}
+
+fn join_walls(plan: Plan, rooms: [PlacedRoom]) -> List<Solid> {
+  for wall, _ in plan.walls.exceptions { check_exception(plan, rooms, wall) }
+
+  var solids = List<Solid>()
+  for later, room in rooms {
+    solids.push(Solid { room: later, rect: room.shell })
+    for earlier, other in rooms[..later] {
+      side = facing_side(room.floor, other.floor) else continue
+      gap = room.floor.gap_to(other.floor, side)
+      thickness = plan.walls.thickness(:shared(earlier, later))
+      if gap < thickness { fail wrong_gap(plan, earlier, later, gap) }
+
+      // The two shells fill a shared wall, unless it's thicker than both of them together.
+      shortfall = room.shell.gap_to(other.shell, side)
+      if gap == thickness and shortfall > 0 {
+        along = room.shell.span(side.along).common(other.shell.span(side.along))
+        solids.push(Solid { room: later, rect: room.shell.beyond(side, along, shortfall) })
+      }
+    }
+  }
+
+  solids
+}
+
+// The side of `floor` that looks straight at some of `other`, however far away that is.
+fn facing_side(floor: Rect, other: Rect) -> Side? {
+  Side.all.first_where(side => floor.faces(other, side, floor.span(side.along)))
+}
+
+// A wall that was given its own thickness has to exist, or the drawing would quietly ignore it.
+fn check_exception(plan: Plan, rooms: [PlacedRoom], wall: Wall) {
+  match wall {
+    :shared(earlier, later) => {
+      side = facing_side(rooms[later].floor, rooms[earlier].floor)
+        else fail refusal(plan.rooms[later], "shares no wall with \"{rooms[earlier].name}\"")
+      gap = rooms[later].floor.gap_to(rooms[earlier].floor, side)
+      if gap != plan.walls.thickness(wall) { fail wrong_gap(plan, earlier, later, gap) }
+    }
+    :outer(index, side) => if not has_outside_wall(plan, rooms, index, side) {
+      fail refusal(
+        plan.rooms[index],
+        "has no outside wall to the {side.name}, so use `wall between`",
+      )
+    }
+  }
+}
+
+fn has_outside_wall(plan: Plan, rooms: [PlacedRoom], index: Size, side: Side) -> Bool {
+  floor = rooms[index].floor
+  var covered = List<Span>()
+  for other_index, other in rooms {
+    if floor.gap_to(other.floor, side) == plan.walls.thickness(Wall.between(index, other_index)) {
+      covered.push(other.shell.span(side.along))
+    }
+  }
+
+  not floor.span(side.along).without(covered).is_empty()
+}
+
+fn wrong_gap(plan: Plan, earlier: Size, later: Size, gap: Int) -> Refusal {
+  thickness = plan.walls.thickness(:shared(earlier, later))
+  wall = if thickness == 0 { "no wall" } else { "a wall of {plan.units.phrase(thickness)}" }
+  other = plan.rooms[earlier].name
+  refusal(
+    plan.rooms[later],
+    "is {plan.units.phrase(gap)} from \"{other}\", but they have {wall} between them",
+  )
+}
+
+// The smallest rectangle around the outside of the walls.
+pub fn House.bounds(self) -> Rect {
+  var bounds = @solids[0].rect
+  for solid in @solids { bounds = bounds.including(solid.rect) }
+  bounds
+}

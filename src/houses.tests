@@ -1,0 +1,47 @@
+import ./samples { hall_with, rect }
+
+fn den_floor(place: Str) -> Rect {
+  build(hall_with(["room Den 2m x 1m {place}"])).rooms[1].floor
+}
+
+fn refusal_of(lines: [Str]) -> Text {
+  _ = build(hall_with(lines)) catch refused { return refused.message }
+  "accepted"
+}
+
+test "a room goes one wall away from its neighbor" {
+  expect den_floor("east of Hall") == rect(4100, 0, 6100, 1000)
+  expect den_floor("west of Hall flush south") == rect(-2100, 2000, -100, 3000)
+  expect den_floor("north of Hall centered") == rect(1000, -1100, 3000, -100)
+  expect den_floor("south of Hall -500mm from east") == rect(2500, 3100, 4500, 4100)
+}
+
+test "a wall can have its own thickness, or none" {
+  expect den_floor("east of Hall\nwall between Hall and Den 250mm").x.low == 4250
+  expect den_floor("east of Hall\nwall between Hall and Den none").x.low == 4000
+  expect build(hall_with(["wall north of Hall 450mm"])).bounds() == rect(-300, -450, 4300, 3300)
+}
+
+test "a shared wall that's thicker than two outside walls is filled" {
+  house = build(hall_with(["room Den 2m x 1m east of Hall", "wall between Hall and Den 1m"]))
+  expect house.solids.any(solid => solid.rect == rect(4300, -300, 4700, 1300))
+}
+
+test "rooms that collide are refused by name" {
+  den = "room Den 2m x 1m east of Hall"
+  expect refusal_of([den, "room WC 1m x 2001mm east of Hall flush south"])
+    == `room "WC" overlaps "Den"`
+  expect refusal_of([den, "room WC 1m x 1901mm east of Hall flush south"])
+    == `room "WC" is 99 mm from "Den", but they have a wall of 100 mm between them`
+  expect refusal_of([den, "room WC 1m x 1900mm east of Hall flush south"]) == "accepted"
+  expect refusal_of(["{den} 3m from north"]) == `room "Den" misses the east wall of "Hall"`
+}
+
+test "a thickness for a wall that isn't there is refused" {
+  den = "room Den 2m x 3m east of Hall"
+  expect refusal_of([den, "wall east of Hall 200mm"]).starts_with(`room "Hall" has no outside wall`)
+  expect refusal_of([den, "room WC 1m x 1m south of Hall", "wall between WC and Den none"])
+    == `room "WC" shares no wall with "Den"`
+  expect refusal_of([den, "room WC 5m x 1m south of Hall", "wall between WC and Den none"])
+    == `room "WC" is 100 mm from "Den", but they have no wall between them`
+}
