@@ -17,6 +17,11 @@ pub table Side | along: Axis | outward: Int {
 
 pub fn Side.across(self) -> Axis { @along.other() }
 
+// The end of a wall on this side that has the lower coordinate.
+pub fn Side.first_end(self) -> Side {
+  if @along == :x { :west } else { :north }
+}
+
 pub fn Side.opposite(self) -> Side {
   match self {
     :north => :south

@@ -5,8 +5,14 @@ import ./lengths { Length, Units }
 pub type Extent = Length where it > 0
 pub type Thickness = Length where it >= 0  // With 0, there's no wall.
 
-// Rooms refer to each other by their index in `rooms`.
-pub data Plan { title: Text, units: Units, walls: Walls, rooms: List<Room> }
+// A room is referred to by its index in `rooms`.
+pub data Plan {
+  title: Text,
+  units: Units,
+  walls: Walls,
+  rooms: List<Room>,
+  openings: List<Opening>,
+}
 
 // The sizes are inside ones. Only the first room isn't beside another.
 pub data Room { line: Int, name: Text, width: Extent, depth: Extent, beside: Beside? }
@@ -16,6 +22,29 @@ pub data Beside { room: Size, side: Side, position: Position }
 pub fn Room.extent(self, axis: Axis) -> Extent {
   if axis == :x { @width } else { @depth }
 }
+
+pub data Opening {
+  line: Int,
+  name: Text,
+  kind: Kind,
+  width: Extent,
+  room: Size,
+  side: Side,
+  position: Position,
+}
+
+pub type Kind = door(Hanging) | window | doorless
+
+pub fn Kind.keyword(self) -> Str {
+  match self {
+    :door(_) => "door"
+    :window => "window"
+    :doorless => "opening"
+  }
+}
+
+// With no `hinge`, a door hangs at the end that's nearer a corner.
+pub data Hanging { hinge: Side?, swings_in: Bool }
 
 // Where something sits along a wall: at a distance from one end, or in the middle.
 pub type Position = from(Side, Length) | centered

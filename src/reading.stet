@@ -2,7 +2,9 @@
 import unicode
 import ./geometry { Side }
 import ./lengths { Length, Units }
-import ./plans { Beside, Extent, Plan, Position, Refusal, Room, Thickness, Wall, Walls }
+import ./plans {
+  Beside, Extent, Hanging, Kind, Opening, Plan, Position, Refusal, Room, Thickness, Wall, Walls,
+}
 import ./words { Words }
 
 // What the lines so far have said.
@@ -13,6 +15,7 @@ type Draft {
   exceptions: Map<Wall, Thickness> = Map(),
   rooms: List<Room> = [],
   rooms_by_name: Map<Text, Size> = Map(),
+  openings: List<Opening> = [],
 }
 
 pub fn read_plan(text: Str) -> Plan {
@@ -39,6 +42,7 @@ pub fn read_plan(text: Str) -> Plan {
     units: draft.units else panic("a room's size sets the units"),
     walls: Walls { ..usual, exceptions: draft.exceptions },
     rooms: draft.rooms,
+    openings: draft.openings,
   }
 }
 
@@ -59,7 +63,12 @@ fn Draft.read_statement(edit self, edit words: Words) {
     "walls" => @read_usual_walls(edit words)
     "wall" => @read_wall(edit words)
     "room" => @read_room(edit words)
-    else => fail words.refusal("a line begins with title, walls, wall or room, not `{keyword}`")
+    "door" => @read_opening(edit words, :door(Hanging { hinge: none, swings_in: true }))
+    "window" => @read_opening(edit words, :window)
+    "opening" => @read_opening(edit words, :doorless)
+    else => fail words.refusal(
+      "a line begins with title, walls, wall, room, door, window or opening, not `{keyword}`"
+    )
   }
 }
 
@@ -122,12 +131,35 @@ fn Draft.read_beside(edit self, edit words: Words) -> Beside {
   side = read_side(edit words)
   words.demand("of")
   room = @read_room_name(edit words)
-  flush = Position.from(if side.along == :x { :west } else { :north }, 0)
+  flush = Position.from(side.first_end(), 0)
   position = if words.is_at_end() { flush } else { @read_position(edit words, side) }
   Beside { room, side, position }
 }
 
+fn Draft.read_opening(edit self, edit words: Words, take kind: Kind) {
+  name = words.name()
+  width = @read_extent(edit words)
+  side = read_side(edit words)
+  words.demand("of")
+  room = @read_room_name(edit words)
+  position = @read_position(edit words, side)
+  if edit kind is :door(hanging) { read_hanging(edit words, side, edit hanging) }
+  @openings.push(Opening { line: words.line, name, kind, width, room, side, position })
+}
+
+fn read_hanging(edit words: Words, wall: Side, edit hanging: Hanging) {
+  if words.accept("hinge") { hanging.hinge = read_end(edit words, wall) }
+  if words.accept("swing") {
+    hanging.swings_in = words.accept("in")
+    if not hanging.swings_in and not words.accept("out") { fail words.expected("`in` or `out`") }
+  }
+}
+
 fn Draft.read_position(edit self, edit words: Words, wall: Side) -> Position {
+  if words.is_at_end() {
+    fail words.expected("`centered`, `flush` or a distance from one end")
+  }
+
   if words.accept("centered") or words.accept("centred") { return :centered }
   if words.accept("flush") { return :from(read_end(edit words, wall), 0) }
   distance = @read_length(edit words)

@@ -66,3 +66,28 @@ test "a plan needs a room and its wall thicknesses" {
   expect read_plan("") fails Refusal { line: none, message: "the plan has no rooms" }
   expect read_plan("room Hall 2m x 3m") fails Refusal { line: none, .. }
 }
+
+test "doors, windows and plain openings are read" {
+  plan = read_plan(
+    start + """
+      door Front 900mm south of Hall 200mm from west hinge east swing out
+      door Back 800mm north of Hall flush east
+      window Side 1m east of Hall centered
+      opening Arch 1m west of Hall centred
+      """
+  )
+  expect plan.openings[0].width == 900 and plan.openings[0].position == :from(:west, 200)
+  expect plan.openings.map(opening => opening.kind) == [
+    :door(Hanging { hinge: :east, swings_in: false }),
+    :door(Hanging { hinge: none, swings_in: true }),
+    :window,
+    :doorless,
+  ]
+}
+
+test "a mistake in an opening is explained" {
+  expect refusal_of("window W 1m east of Hall").starts_with("expected `centered`")
+  expect refusal_of("window W 1m east of Hall centered swing in").starts_with("expected the end")
+  expect refusal_of("door D 1m east of Hall centered hinge west") == "the east wall has no west end"
+  expect refusal_of("door D 1m east of Hall centered swing up").starts_with("expected `in` or")
+}

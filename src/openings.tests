@@ -1,0 +1,70 @@
+import ./samples { hall_with, rect }
+
+const den = "room Den 2m x 1m east of Hall"
+
+fn cuts_of(lines: [Str]) -> List<Cut> {
+  plan = hall_with(lines)
+  cut_all(plan, houses.build(plan)) catch Misfit(misfit) { fail misfit.refusal(plan) }
+}
+
+fn refusal_of(lines: [Str]) -> Text {
+  _ = cuts_of(lines) catch refused { return refused.message }
+  "accepted"
+}
+
+test "an opening cuts right through its wall" {
+  cuts =
+    cuts_of([den, "window W 1m north of Hall 500mm from east", "opening O 1m west of Den centered"])
+  expect cuts[0].gap == rect(2500, -300, 3500, 0) and cuts[0].is_outside
+  expect cuts[1].gap == rect(4000, 0, 4100, 1000) and not cuts[1].is_outside
+}
+
+test "a door swings in and hangs by the nearer corner, unless it's told otherwise" {
+  door = "door D 900mm south of Hall 100mm from east"
+  expect cuts_of([door])[0].fitting
+    == :door(Swing { square: rect(3000, 2100, 3900, 3000), shut: :south, open: :east })
+  expect cuts_of(["{door} hinge west swing out"])[0].fitting
+    == :door(Swing { square: rect(3000, 3300, 3900, 4200), shut: :north, open: :west })
+}
+
+test "an opening that runs past the end of its wall is refused by name" {
+  expect refusal_of(["window Bay 1m north of Hall 3m from {each("west", "east")}"]) == "accepted"
+  expect refusal_of(["window Bay 4m north of Hall centered"]) == "accepted"
+  place = each(
+    "1m north of Hall 3001mm from west",
+    "1m north of Hall 3001mm from east",
+    "1m north of Hall -1mm from west",
+    "4001mm north of Hall centered",
+  )
+  expect refusal_of(["window Bay {place}"])
+    == `window "Bay" runs 1 mm past the end of the north wall of "Hall", which is 4000 mm long`
+}
+
+test "a wall also ends where another meets its far side" {
+  expect refusal_of([den, "door D 800mm east of Hall 200mm from north"]) == "accepted"
+  expect refusal_of([den, "door D 800mm east of Hall 201mm from north"])
+    == `door "D" runs past the end of the wall between "Hall" and "Den"`
+  expect refusal_of([den, "window W 1m east of Hall 1299mm from north"])
+    == `window "W" runs past the end of its outside wall, into a wall of "Den"`
+  expect refusal_of([den, "window W 1m east of Hall 1300mm from north"]) == "accepted"
+}
+
+test "an opening needs a wall to itself" {
+  door = "door D 800mm west of Den centered"
+  expect refusal_of([den, door, "wall between Hall and Den none"])
+    == `door "D" has no wall to go in, since "Den" is open to "Hall" there`
+  expect refusal_of([den, door, "opening Hatch 101mm east of Hall flush north"])
+    == `opening "Hatch" overlaps "D"`
+}
+
+test "one door can lead to two rooms that are open to each other" {
+  nook = "room Nook 2m x 1m south of Den\nwall between Den and Nook none"
+  expect cuts_of([den, nook, "door D 1m east of Hall 500mm from north"])[0].gap
+    == rect(4000, 500, 4100, 1500)
+}
+
+test "a window that looks across a yard is an outside one" {
+  cuts =
+    cuts_of([den, "room WC 2m x 1m east of Hall flush south", "window W 1m south of Den centered"])
+  expect cuts[0].gap == rect(4600, 1000, 5600, 1300) and cuts[0].is_outside
+}
