@@ -33,6 +33,7 @@ pub fn Side.opposite(self) -> Side {
 
 pub data Span { low: Int, high: Int }
 
+pub fn Span.at(place: Int) -> Span { Span { low: place, high: place } }
 pub fn Span.between(a: Int, b: Int) -> Span { Span { low: min(a, b), high: max(a, b) } }
 pub fn Span.length(self) -> Int { @high - @low }
 pub fn Span.middle(self) -> Int { (@low + @high).floor_div(2) }
