@@ -17,9 +17,9 @@ pub table Side | along: Axis | outward: Int {
 
 pub fn Side.across(self) -> Axis { @along.other() }
 
-// The end of a wall on this side that has the lower coordinate.
-pub fn Side.first_end(self) -> Side {
-  if @along == :x { :west } else { :north }
+// The two ends of a wall on this side, with the lower coordinate first.
+pub fn Side.ends(self) -> [Side; 2] {
+  if @along == :x { [:west, :east] } else { [:north, :south] }
 }
 
 pub fn Side.opposite(self) -> Side {

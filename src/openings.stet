@@ -107,12 +107,7 @@ fn depth_to_outside(house: House, opening: Opening, span: Span) -> Int {
 fn hang(hanging: Hanging, side: Side, gap: Rect, floor: Rect) -> Swing {
   span = gap.span(side.along)
   wall = floor.span(side.along)
-  nearer_end = if span.low - wall.low <= wall.high - span.high {
-    side.first_end()
-  } else {
-    side.first_end().opposite()
-  }
-
+  nearer_end = side.ends()[if span.low - wall.low <= wall.high - span.high { 0 } else { 1 }]
   toward = if hanging.swings_in { side.opposite() } else { side }
   Swing {
     square: gap.beyond(toward, span, span.length()),

@@ -131,7 +131,7 @@ fn Draft.read_beside(edit self, edit words: Words) -> Beside {
   side = read_side(edit words)
   words.demand("of")
   room = @read_room_name(edit words)
-  flush = Position.from(side.first_end(), 0)
+  flush = Position.from(side.ends()[0], 0)
   position = if words.is_at_end() { flush } else { @read_position(edit words, side) }
   Beside { room, side, position }
 }

@@ -75,7 +75,7 @@ fn any_opening(edit rng: random.Rng, units: Units, room_count: Int) -> Text {
 }
 
 fn any_position(edit rng: random.Rng, units: Units, side: Side) -> Text {
-  end = if rng.below(2) == 0 { side.first_end() } else { side.first_end().opposite() }
+  end = side.ends()[rng.below(2)]
   match rng.below(4) {
     0 => "centered"
     1 => "flush {end.name}"
