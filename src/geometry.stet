@@ -42,6 +42,12 @@ pub fn Span.holds(self, inner: Span) -> Bool { @low <= inner.low and inner.high 
 // Spans that only touch don't overlap.
 pub fn Span.overlaps(self, other: Span) -> Bool { @low < other.high and other.low < @high }
 
+// The span of this width that has the same middle.
+pub fn Span.centered(self, width: Int) -> Span {
+  low = @low + (@length() - width).floor_div(2)
+  Span { low, high: low + width }
+}
+
 pub fn Span.common(self, other: Span) -> Span {
   Span { low: max(@low, other.low), high: min(@high, other.high) }
 }

@@ -53,7 +53,7 @@ pub fn Position.locate(self, width: Extent, wall: Span) -> Span {
   low = match self {
     :from(:north | :west, distance) => wall.low + distance
     :from(:south | :east, distance) => wall.high - distance - width
-    :centered => wall.low + (wall.length() - width).floor_div(2)
+    :centered => wall.centered(width).low
   }
 
   Span { low, high: low + width }

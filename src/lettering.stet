@@ -1,0 +1,30 @@
+// How much room text takes on paper.
+import unicode
+
+// These fonts all have the same widths.
+pub const fonts = "Helvetica, Arial, Liberation Sans, sans-serif"
+
+pub fn width(text: Str, font_size: Int) -> Int {
+  var total = 0
+  for char in text.chars { total += char_width(char) }
+  (total * font_size).ceil_div(1000)
+}
+
+// In thousandths of the font's size. It's exact for a figure's characters, and generous for others.
+fn char_width(char: Char) -> Int {
+  match char {
+    '\'' => 191
+    '"' => 355
+    ' ' | '/' | '.' | ',' | ':' | 'f' | 'i' | 'j' | 'l' | 't' | 'I' => 278
+    '-' | '(' | ')' | 'r' => 333
+    'm' | 'w' | 'M' => 833
+    'W' => 944
+    '0'..='9' | 'a'..='z' => 556
+    'A'..='Z' => 778
+    '×' | '=' => 584
+    else => if unicode.char_width(char) == 0 { 0 } else { 1015 }
+  }
+}
+
+expect width("3600", 1000) == 2224
+expect width("e\u{301}", 1000) == width("e", 1000)

@@ -1,0 +1,50 @@
+// The standard scales. Distances on paper are whole micrometers.
+import ./geometry { Rect, Span }
+import ./lengths { Units }
+
+pub const mm = 1000
+
+pub type Ratio = Int where 1 <= it <= 1000
+
+// The house is `ratio` times the size of its drawing.
+pub data Scale { units: Units, ratio: Ratio }
+
+// The largest scale comes first.
+pub fn standard_ratios(units: Units) -> List<Ratio> {
+  match units {
+    :metric => [1, 2, 5, 10, 20, 50, 100, 200, 500, 1000]
+    :imperial => [4, 8, 12, 16, 24, 32, 48, 64, 96, 128, 192, 384]
+  }
+}
+
+pub fn Scale.name(self) -> Text {
+  match @units {
+    :metric => "1:{@ratio}"
+    :imperial => "{inches_per_foot(@ratio)} = 1'-0\""
+  }
+}
+
+fn inches_per_foot(ratio: Ratio) -> Text {
+  if ratio <= 12 { return Units.imperial.figure(lengths.foot / ratio) }
+  common = ratio.gcd(12)
+  "{12 / common}/{ratio / common}\""
+}
+
+pub fn Scale.on_paper(self, steps: Int) -> Int {
+  match @units {
+    :metric => (steps * mm).floor_div(@ratio)
+    :imperial => (steps * 25_400).floor_div(lengths.inch * @ratio)
+  }
+}
+
+pub fn Scale.span(self, ground: Span) -> Span {
+  Span { low: @on_paper(ground.low), high: @on_paper(ground.high) }
+}
+
+pub fn Scale.rect(self, ground: Rect) -> Rect { Rect { x: @span(ground.x), y: @span(ground.y) } }
+
+expect Scale { units: :metric, ratio: 50 }.on_paper(1000) == 20 * mm
+expect Scale { units: :imperial, ratio: 48 }.on_paper(4 * lengths.foot) == 25_400
+
+expect standard_ratios(:imperial).map(inches_per_foot).join(", ")
+  == `3", 1 1/2", 1", 3/4", 1/2", 3/8", 1/4", 3/16", 1/8", 3/32", 1/16", 1/32"`
