@@ -8,7 +8,7 @@ import ./openings { Cut }
 pub data Mark { at: Int, from: Int }
 
 // Each span is one measurement.
-pub data Row { marks: List<Mark>, spans: List<Span> }
+pub data Row { side: Side, marks: List<Mark>, spans: List<Span> }
 
 // The rows from the house outward: its openings, its walls and its overall length.
 pub fn rows_along(house: House, cuts: [Cut], side: Side) -> List<Row> {
@@ -16,13 +16,13 @@ pub fn rows_along(house: House, cuts: [Cut], side: Side) -> List<Row> {
   corners = corners_seen(house, side)
   ends = corners.filter(corner => corner.at == whole.low or corner.at == whole.high)
   [
-    measure(whole, ends + jambs(cuts, side)),
-    measure(whole, corners + faces_seen(house, side)),
-    measure(whole, ends),
+    measure(side, whole, ends + jambs(cuts, side)),
+    measure(side, whole, corners + faces_seen(house, side)),
+    measure(side, whole, ends),
   ]
 }
 
-fn measure(whole: Span, take marks: List<Mark>) -> Row {
+fn measure(side: Side, whole: Span, take marks: List<Mark>) -> Row {
   // The measurements add up exactly to the whole.
   claim result.spans.sum(span => span.high - span.low) == whole.high - whole.low
 
@@ -36,7 +36,7 @@ fn measure(whole: Span, take marks: List<Mark>) -> Row {
   }
 
   spans.push(Span { low, high: whole.high })
-  Row { marks, spans }
+  Row { side, marks, spans }
 }
 
 // Both edges of each opening in an outside wall that looks this way, even from behind a wing.

@@ -1,0 +1,76 @@
+// Stacks the rows of measurements around the house, and picks the scale.
+import ./dimensions { Row }
+import ./figures { Figures }
+import ./geometry { Rect, Side, Span }
+import ./houses { House }
+import ./lengths { Units }
+import ./openings { Cut }
+import ./scales { Scale }
+import ./sheets { Sheet }
+
+// Distances out through a tier: the figures between ticks, the pointer lines, and the moved
+// figures.
+pub const pointers_start = 4000
+pub const pointers_end = 6500
+const moved_figures_end = 9500
+
+const clearance = 5000  // between the house and its first tier
+const tier_gap = 2000
+
+// What has to go on the paper, in ground steps. The extent includes the doors' swings.
+pub data Survey { units: Units, extent: Rect, rows: List<Row> }
+
+pub fn survey(units: Units, house: House, cuts: [Cut]) -> Survey {
+  var extent = house.bounds()
+  for cut in cuts {
+    if cut.fitting is :door(swing) { extent = extent.including(swing.square) }
+  }
+
+  Survey {
+    units,
+    extent,
+    rows: Side.all.flat_map(side => dimensions.rows_along(house, cuts, side)),
+  }
+}
+
+// A row on paper. `start` is the coordinate of its edge that's nearer the house.
+pub data Tier { row: Row, figures: Figures, start: Int }
+
+pub data Layout { tiers: List<Tier>, bounds: Rect }
+
+pub fn Survey.lay_out(self, scale: Scale) -> Layout {
+  var tiers = @rows.map(row => Tier { row, figures: figures.place(row.spans, scale), start: 0 })
+
+  // The tiers go outside a frame that's as long as any of their figures reach, so that those of two
+  // sides can't meet at a corner.
+  var bounds = scale.rect(@extent).grown(_ => clearance)
+  for tier in tiers {
+    along = tier.row.side.along
+    for figure in tier.figures.moved_out {
+      bounds = bounds.including(Rect.on(along, figure.fills, bounds.span(along.other())))
+    }
+  }
+
+  for edit tier in tiers {
+    depth = if tier.figures.moved_out.is_empty() { pointers_start } else { moved_figures_end }
+    tier.start = bounds.edge(tier.row.side)
+    bounds = bounds.grown(side => if side == tier.row.side { depth + tier_gap } else { 0 })
+  }
+
+  Layout { tiers, bounds }
+}
+
+pub data Fit { scale: Scale, sheet: Sheet }
+
+// The largest standard scale that fits one of the sheets, with the first sheet that it fits.
+pub fn Survey.best_fit(self, choices: [Sheet]) -> Fit? {
+  for ratio in scales.standard_ratios(@units) {
+    scale = Scale { units: @units, ratio }
+    bounds = @lay_out(scale).bounds
+    if choices.first_where(sheet => sheet.has_room_for(bounds)) is some(sheet) {
+      return Fit { scale, sheet }
+    }
+  }
+
+  none
+}

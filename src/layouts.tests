@@ -1,0 +1,39 @@
+import ./reading
+import ./samples { built }
+
+const landscape = Sheet { paper: :a4, orientation: :landscape }
+const portrait = Sheet { paper: :a4, orientation: :portrait }
+
+// The ratio and the sheet for a plan of one room.
+fn fit_of(room: Str, choices: [Sheet]) -> (Int, Sheet)? {
+  sample = built(reading.read_plan("walls outside 300mm inside 100mm\nroom Hall {room}"))
+  fit = try survey(:metric, sample.house, sample.cuts).best_fit(choices)
+  (fit.scale.ratio, fit.sheet)
+}
+
+test "the scale steps down as soon as the dimensions don't fit" {
+  // Of 297 mm, margins take 20 and the tiers 46. The other 231 are 11,550 at 1:50, with the walls.
+  expect fit_of("10950mm x 3m", [landscape]) == (50, landscape)
+  expect fit_of("10951mm x 3m", [landscape]) == (100, landscape)
+
+  // Of 210 mm, the title block takes another 14, which leaves 130.
+  expect fit_of("3m x 5900mm", [landscape]) == (50, landscape)
+  expect fit_of("3m x 5901mm", [landscape]) == (100, landscape)
+}
+
+test "the paper is turned if that allows a larger scale" {
+  expect fit_of("4m x 4m", [landscape, portrait]) == (50, landscape)
+  expect fit_of("3m x 9m", [landscape, portrait]) == (50, portrait)
+}
+
+test "door swings and moved figures need room too" {
+  extra =
+    each("door D 900mm east of Hall centered swing out", "window W 100mm east of Hall centered")
+  expect fit_of("10950mm x 3m\n{extra}", [landscape]) == (100, landscape)
+}
+
+test "a plan can be too large for any scale" {
+  // At 1:1000 every row at the two ends is cramped, so the tiers take 79 mm and leave 198.
+  expect fit_of("197.4m x 3m", [landscape]) == (1000, landscape)
+  expect fit_of("{each("197.401m", "200m", "300m")} x 3m", [landscape]) is none
+}

@@ -1,0 +1,49 @@
+// Paper, and how much of it the drawing may use.
+import ./geometry { Rect }
+import ./scales { mm }
+
+pub table Paper | title: Str | short: Int | long: Int {
+  a5            | "A5"       | 148_000    | 210_000
+  a4            | "A4"       | 210_000    | 297_000
+  a3            | "A3"       | 297_000    | 420_000
+  a2            | "A2"       | 420_000    | 594_000
+  a1            | "A1"       | 594_000    | 841_000
+  a0            | "A0"       | 841_000    | 1_189_000
+  letter        | "Letter"   | 215_900    | 279_400
+  legal         | "Legal"    | 215_900    | 355_600
+  tabloid       | "Tabloid"  | 279_400    | 431_800
+  arch_c        | "ARCH C"   | 457_200    | 609_600
+  arch_d        | "ARCH D"   | 609_600    | 914_400
+  arch_e        | "ARCH E"   | 914_400    | 1_219_200
+}
+
+pub type Orientation = landscape | portrait
+
+pub data Sheet { paper: Paper, orientation: Orientation }
+
+// From the paper's edge inward there's a margin, a border, the title block at the bottom, and
+// padding.
+pub const margin = 8 * mm
+pub const title_block_height = 14 * mm
+const padding = 2 * mm
+
+pub fn Sheet.name(self) -> Text { "{@paper.title} {@orientation.name}" }
+
+fn Sheet.width(self) -> Int {
+  if @orientation == :landscape { @paper.long } else { @paper.short }
+}
+
+fn Sheet.height(self) -> Int {
+  if @orientation == :landscape { @paper.short } else { @paper.long }
+}
+
+pub fn Sheet.has_room_for(self, drawing: Rect) -> Bool {
+  drawing.x.length() <= @width() - 2 * (margin + padding)
+    and drawing.y.length() <= @height() - 2 * (margin + padding) - title_block_height
+}
+
+// Where the paper's edges are, once it's centered under a drawing.
+pub fn Sheet.page_around(self, drawing: Rect) -> Rect {
+  content = drawing.grown(side => if side == :south { title_block_height } else { 0 })
+  Rect { x: content.x.centered(@width()), y: content.y.centered(@height()) }
+}
