@@ -68,6 +68,12 @@ pub fn Span.without(self, holes: [Span]) -> List<Span> {
   pieces
 }
 
+pub data Point { x: Int, y: Int }
+
+pub fn Point.on(axis: Axis, along: Int, across: Int) -> Point {
+  if axis == :x { Point { x: along, y: across } } else { Point { x: across, y: along } }
+}
+
 pub data Rect { x: Span, y: Span }
 
 pub fn Rect.on(axis: Axis, along: Span, across: Span) -> Rect {
@@ -88,6 +94,17 @@ pub fn Rect.edge(self, side: Side) -> Int {
     :south => @y.high
     :west => @x.low
   }
+}
+
+// One side, as a Rect with no thickness.
+pub fn Rect.border(self, side: Side) -> Rect { @with_span(side.across(), Span.at(@edge(side))) }
+
+pub fn Rect.corner(self, side: Side, end: Side) -> Point {
+  Point.on(side.along, @edge(end), @edge(side))
+}
+
+pub fn Rect.with_span(self, axis: Axis, span: Span) -> Rect {
+  Rect.on(axis, span, @span(axis.other()))
 }
 
 // How far beyond this side `other` begins, which is negative unless all of it lies beyond.

@@ -45,9 +45,8 @@ pub fn Survey.lay_out(self, scale: Scale) -> Layout {
   // sides can't meet at a corner.
   var bounds = scale.rect(@extent).grown(_ => clearance)
   for tier in tiers {
-    along = tier.row.side.along
     for figure in tier.figures.moved_out {
-      bounds = bounds.including(Rect.on(along, figure.fills, bounds.span(along.other())))
+      bounds = bounds.including(bounds.with_span(tier.row.side.along, figure.fills))
     }
   }
 

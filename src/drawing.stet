@@ -1,0 +1,29 @@
+// Takes a plan all the way to a finished sheet.
+import ./layouts { Fit }
+import ./houses
+import ./openings { Misfit }
+import ./plans { Plan, Refusal }
+import ./house_drawing
+import ./sheets { Sheet }
+import ./svg
+
+pub data Drawing { fit: Fit, svg: Text }
+
+pub fn draw(plan: Plan, choices: [Sheet]) -> Drawing {
+  house = houses.build(plan)
+  cuts = openings.cut_all(plan, house) catch misfit { fail misfit.refusal(plan) }
+  survey = layouts.survey(plan.units, house, cuts)
+  fit = survey.best_fit(choices) else fail too_large(choices)
+  layout = survey.lay_out(fit.scale)
+  page = fit.sheet.page_around(layout.bounds)
+  layers = [house_drawing.draw(house, cuts, fit.scale)]
+  Drawing { fit, svg: svg.document(plan.title, page, layers) }
+}
+
+fn too_large(choices: [Sheet]) -> Refusal {
+  names = choices.map(sheet => sheet.name()).join(" or ")
+  Refusal {
+    line: none,
+    message: "the plan and its dimensions don't fit {names} at any standard scale",
+  }
+}

@@ -1,0 +1,69 @@
+// Writes shapes and text as SVG. It's given micrometers, and writes millimeters.
+import markup
+import ./geometry { Point, Rect }
+import ./lettering
+
+// How a path is drawn. Its name is the path's class.
+pub table Pen | fill: Literal | stroke: Literal | width: Int {
+  paper       | "#fff"        | "none"          | 0
+  floor       | "#f7f5f0"     | "none"          | 0
+  wall        | "#8b8f94"     | "none"          | 0
+  outline     | "none"        | "#000"          | 350
+  leaf        | "none"        | "#000"          | 400
+  swing       | "none"        | "#555"          | 150
+  window      | "#fff"        | "#000"          | 150
+  glass       | "#cfe6f5"     | "#000"          | 150
+  threshold   | "none"        | "#999"          | 130
+}
+
+fn number(micrometers: Int) -> Text {
+  sign = if micrometers < 0 { "-" } else { "" }
+  size = micrometers.abs()
+  "{sign}{size / 1000}.{(size % 1000).zero_pad(3)}".without_trailing_zeros()
+}
+
+expect [0, 10_000, -50, 215_900].map(number) == ["0", "10", "-0.05", "215.9"]
+
+fn pair(point: Point) -> Text { "{number(point.x)} {number(point.y)}" }
+
+fn path(pen: Pen, steps: Str) -> Html {
+  "<path class='{pen.name}' fill='{pen.fill}' stroke='{pen.stroke}' stroke-width='{number(pen.width)}' d='{steps}'/>\n"
+}
+
+// They're one path, so that no hairline shows where two of them touch.
+pub fn boxes(pen: Pen, rects: [Rect]) -> Html {
+  steps = rects.map(
+    rect => "M{pair(rect.corner(:north, :west))}H{number(rect.x.high)}V{number(rect.y.high)}H{number(rect.x.low)}Z"
+  )
+  path(pen, steps.join(""))
+}
+
+// Each line is a Rect with no thickness.
+pub fn lines(pen: Pen, rects: [Rect]) -> Html {
+  polylines(pen, rects.map(rect => [rect.corner(:north, :west), rect.corner(:south, :east)]))
+}
+
+pub fn polylines(pen: Pen, runs: [List<Point>]) -> Html {
+  path(pen, runs.map(points => "M{points.map(pair).join("L")}").join(""))
+}
+
+pub fn quarter_circle(pen: Pen, center: Point, from: Point, to: Point) -> Html {
+  radius = number((from.x - center.x).abs() + (from.y - center.y).abs())
+  is_clockwise = (from.x - center.x) * (to.y - center.y) > (from.y - center.y) * (to.x - center.x)
+  path(pen, "M{pair(from)}A{radius} {radius} 0 0 {if is_clockwise { 1 } else { 0 }} {pair(to)}")
+}
+
+// The document is as large as the page, so it's true to scale when it's printed at 100%.
+pub fn document(title: Str, page: Rect, content: [Html]) -> Text {
+  width = number(page.x.length())
+  height = number(page.y.length())
+  whole: Html = """
+    <svg xmlns='http://www.w3.org/2000/svg' width='{width}mm' height='{height}mm'
+      viewBox='{pair(page.corner(:north, :west))} {width} {height}'
+      font-family='{lettering.fonts}' stroke-linecap='square'>
+    <title>{title}</title>
+    {boxes(:paper, [page])}{Html.join(content)}</svg>
+
+    """
+  whole.xml()
+}
