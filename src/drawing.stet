@@ -6,6 +6,7 @@ import ./plans { Plan, Refusal }
 import ./house_drawing
 import ./sheets { Sheet }
 import ./svg
+import ./tier_drawing
 
 pub data Drawing { fit: Fit, svg: Text }
 
@@ -16,7 +17,11 @@ pub fn draw(plan: Plan, choices: [Sheet]) -> Drawing {
   fit = survey.best_fit(choices) else fail too_large(choices)
   layout = survey.lay_out(fit.scale)
   page = fit.sheet.page_around(layout.bounds)
-  layers = [house_drawing.draw(house, cuts, fit.scale)]
+  layers = [
+    tier_drawing.extension_lines(layout.tiers, fit.scale),
+    house_drawing.draw(house, cuts, fit.scale),
+    tier_drawing.draw(layout.tiers, fit.scale),
+  ]
   Drawing { fit, svg: svg.document(plan.title, page, layers) }
 }
 

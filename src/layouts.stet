@@ -1,9 +1,10 @@
 // Stacks the rows of measurements around the house, and picks the scale.
 import ./dimensions { Row }
-import ./figures { Figures }
-import ./geometry { Rect, Side, Span }
+import ./figures { Figure, Figures }
+import ./geometry { Point, Rect, Side, Span }
 import ./houses { House }
 import ./lengths { Units }
+import ./lettering { Label }
 import ./openings { Cut }
 import ./scales { Scale }
 import ./sheets { Sheet }
@@ -14,7 +15,8 @@ pub const pointers_start = 4000
 pub const pointers_end = 6500
 const moved_figures_end = 9500
 
-const clearance = 5000  // between the house and its first tier
+const clearance = 5000    // between the house and its first tier
+const figure_lift = 2000  // from a dimension line to the middle of a figure on it
 const tier_gap = 2000
 
 // What has to go on the paper, in ground steps. The extent includes the doors' swings.
@@ -35,6 +37,34 @@ pub fn survey(units: Units, house: House, cuts: [Cut]) -> Survey {
 
 // A row on paper. `start` is the coordinate of its edge that's nearer the house.
 pub data Tier { row: Row, figures: Figures, start: Int }
+
+// The point that's at a place along the tier, and a distance out through it.
+pub fn Tier.point(self, along: Int, out: Int) -> Point {
+  Point.on(@row.side.along, along, @start + @row.side.outward * out)
+}
+
+// Figures stand above their line as they're read, which is toward the house on the south and east.
+pub fn Tier.line_offset(self) -> Int {
+  if @row.side.outward < 0 { 0 } else { pointers_start }
+}
+
+fn Tier.label(self, figure: Figure, units: Units, out: Int) -> Label {
+  Label {
+    text: units.figure(figure.length),
+    center: @point(figure.fills.middle(), out),
+    font_size: figures.font_size,
+    along: @row.side.along,
+  }
+}
+
+pub fn Tier.labels_between_ticks(self, units: Units) -> List<Label> {
+  out = @line_offset() - @row.side.outward * figure_lift
+  @figures.between_ticks.map(figure => @label(figure, units, out))
+}
+
+pub fn Tier.labels_moved_out(self, units: Units) -> List<Label> {
+  @figures.moved_out.map(figure => @label(figure, units, (pointers_end + moved_figures_end) / 2))
+}
 
 pub data Layout { tiers: List<Tier>, bounds: Rect }
 

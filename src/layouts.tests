@@ -1,5 +1,5 @@
 import ./reading
-import ./samples { built }
+import ./samples { built, random_house }
 
 const landscape = Sheet { paper: :a4, orientation: :landscape }
 const portrait = Sheet { paper: :a4, orientation: :portrait }
@@ -36,4 +36,18 @@ test "a plan can be too large for any scale" {
   // At 1:1000 every row at the two ends is cramped, so the tiers take 79 mm and leave 198.
   expect fit_of("197.4m x 3m", [landscape]) == (1000, landscape)
   expect fit_of("{each("197.401m", "200m", "300m")} x 3m", [landscape]) is none
+}
+
+test "figures keep clear of each other and of the house" (seed: u32, scale: Scale) {
+  sample = random_house(seed, scale.units)
+  survey = survey(scale.units, sample.house, sample.cuts)
+  layout = survey.lay_out(scale)
+  boxes = layout.tiers
+    .flat_map(tier => tier.labels_between_ticks(scale.units) + tier.labels_moved_out(scale.units))
+    .map(label => label.bounds())
+  expect boxes.size == survey.rows.sum(row => row.spans.size)
+  for i, box in boxes {
+    expect layout.bounds.holds(box) and not box.overlaps(scale.rect(survey.extent))
+    expect not boxes[..i].any(other => other.overlaps(box))
+  }
 }

@@ -1,8 +1,18 @@
 // How much room text takes on paper.
 import unicode
+import ./geometry { Axis, Point, Rect, Span }
 
 // These fonts all have the same widths.
 pub const fonts = "Helvetica, Arial, Liberation Sans, sans-serif"
+
+// One line of text. If it runs along y, it reads upward.
+pub data Label { text: Text, center: Point, font_size: Int, along: Axis = :x }
+
+pub fn Label.bounds(self) -> Rect {
+  spot = Rect { x: Span.at(@center.x), y: Span.at(@center.y) }
+  length = spot.span(@along).centered(width(@text, @font_size))
+  Rect.on(@along, length, spot.span(@along.other()).centered(@font_size))
+}
 
 pub fn width(text: Str, font_size: Int) -> Int {
   var total = 0

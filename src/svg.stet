@@ -1,7 +1,7 @@
 // Writes shapes and text as SVG. It's given micrometers, and writes millimeters.
 import markup
 import ./geometry { Point, Rect }
-import ./lettering
+import ./lettering { Label }
 
 // How a path is drawn. Its name is the path's class.
 pub table Pen | fill: Literal | stroke: Literal | width: Int {
@@ -14,6 +14,10 @@ pub table Pen | fill: Literal | stroke: Literal | width: Int {
   window      | "#fff"        | "#000"          | 150
   glass       | "#cfe6f5"     | "#000"          | 150
   threshold   | "none"        | "#999"          | 130
+  extension   | "none"        | "#999"          | 130
+  dimension   | "none"        | "#000"          | 150
+  tick        | "none"        | "#000"          | 300
+  pointer     | "none"        | "#1b4f9c"       | 150
 }
 
 fn number(micrometers: Int) -> Text {
@@ -27,6 +31,7 @@ expect [0, 10_000, -50, 215_900].map(number) == ["0", "10", "-0.05", "215.9"]
 fn pair(point: Point) -> Text { "{number(point.x)} {number(point.y)}" }
 
 fn path(pen: Pen, steps: Str) -> Html {
+  if steps.is_empty() { return "" }
   "<path class='{pen.name}' fill='{pen.fill}' stroke='{pen.stroke}' stroke-width='{number(pen.width)}' d='{steps}'/>\n"
 }
 
@@ -53,6 +58,25 @@ pub fn quarter_circle(pen: Pen, center: Point, from: Point, to: Point) -> Html {
   path(pen, "M{pair(from)}A{radius} {radius} 0 0 {if is_clockwise { 1 } else { 0 }} {pair(to)}")
 }
 
+pub table Ink | color: Literal {
+  black       | "#000"
+  blue        | "#1b4f9c"
+}
+
+pub fn text(ink: Ink, label: Label) -> Html {
+  turn = if label.along == :y { " rotate(-90)" } else { "" }
+  baseline = label.font_size * 35 / 100  // Half the height of a digit centers it.
+  "<text transform='translate({pair(label.center)}){turn}' y='{number(baseline)}' font-size='{number(label.font_size)}' fill='{ink.color}'>{label.text}</text>\n"
+}
+
+pub fn dot(ink: Ink, center: Point) -> Html {
+  "<circle cx='{number(center.x)}' cy='{number(center.y)}' r='0.3' fill='{ink.color}'/>\n"
+}
+
+pub fn group(class: Str, content: [Html]) -> Html {
+  "<g class='{class}'>\n{Html.join(content)}</g>\n"
+}
+
 // The document is as large as the page, so it's true to scale when it's printed at 100%.
 pub fn document(title: Str, page: Rect, content: [Html]) -> Text {
   width = number(page.x.length())
@@ -60,7 +84,7 @@ pub fn document(title: Str, page: Rect, content: [Html]) -> Text {
   whole: Html = """
     <svg xmlns='http://www.w3.org/2000/svg' width='{width}mm' height='{height}mm'
       viewBox='{pair(page.corner(:north, :west))} {width} {height}'
-      font-family='{lettering.fonts}' stroke-linecap='square'>
+      font-family='{lettering.fonts}' text-anchor='middle' stroke-linecap='square'>
     <title>{title}</title>
     {boxes(:paper, [page])}{Html.join(content)}</svg>
 
