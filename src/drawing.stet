@@ -1,9 +1,10 @@
 // Takes a plan all the way to a finished sheet.
-import ./layouts { Fit }
-import ./houses
-import ./openings { Misfit }
-import ./plans { Plan, Refusal }
 import ./house_drawing
+import ./houses
+import ./labels
+import ./layouts { Fit }
+import ./openings
+import ./plans { Plan, Refusal }
 import ./sheets { Sheet }
 import ./svg
 import ./tier_drawing
@@ -20,6 +21,10 @@ pub fn draw(plan: Plan, choices: [Sheet]) -> Drawing {
   layers = [
     tier_drawing.extension_lines(layout.tiers, fit.scale),
     house_drawing.draw(house, cuts, fit.scale),
+    svg.group(
+      "labels",
+      labels.inside(house, cuts, fit.scale).map(label => svg.text(:black, label)),
+    ),
     tier_drawing.draw(layout.tiers, fit.scale),
   ]
   Drawing { fit, svg: svg.document(plan.title, page, layers) }

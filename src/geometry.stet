@@ -84,6 +84,7 @@ pub fn Rect.span(self, axis: Axis) -> Span {
   if axis == :x { @x } else { @y }
 }
 
+pub fn Rect.center(self) -> Point { Point { x: @x.middle(), y: @y.middle() } }
 pub fn Rect.holds(self, inner: Rect) -> Bool { @x.holds(inner.x) and @y.holds(inner.y) }
 pub fn Rect.overlaps(self, other: Rect) -> Bool { @x.overlaps(other.x) and @y.overlaps(other.y) }
 

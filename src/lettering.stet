@@ -20,6 +20,12 @@ pub fn width(text: Str, font_size: Int) -> Int {
   (total * font_size).ceil_div(1000)
 }
 
+// The largest font size at which the text is no wider than `room`.
+pub fn size_to_fit(text: Str, room: Int) -> Int {
+  per_thousand = width(text, 1000)
+  if per_thousand == 0 { Int.max_value() } else { room * 1000 / per_thousand }
+}
+
 // In thousandths of the font's size. It's exact for a figure's characters, and generous for others.
 fn char_width(char: Char) -> Int {
   match char {

@@ -1,0 +1,45 @@
+import ./samples { built, hall_with, random_house }
+
+fn labels_of(lines: [Str]) -> List<Label> {
+  sample = built(hall_with(lines))
+  inside(sample.house, sample.cuts, Scale { units: :metric, ratio: 100 })
+}
+
+test "rooms have a name and a size, and inside doors have a width" {
+  labels = labels_of([
+    "room Den 3m x 3m east of Hall",
+    "door Inner 760mm east of Hall flush north",
+    "door Outer 900mm west of Hall flush north",
+  ])
+  expect labels.map(label => label.text) == ["Hall", "4000 × 3000", "Den", "3000 × 3000", "760"]
+}
+
+test "a window has its width beside it if another splits its figure" {
+  labels = labels_of([
+    "room Den 3m x 1m east of Hall",
+    "room WC 3m x 1m east of Hall flush south",
+    "window Hidden 1500mm south of Den centered",
+    "window Front 600mm south of WC centered",
+  ])
+  expect labels.any(label => label.text == "1500") and not labels.any(label => label.text == "600")
+}
+
+test "a narrow room's label is turned" {
+  expect labels_of(["room Pantry 700mm x 3m east of Hall"]).map(label => label.along)
+    == [:x, :x, :y, :y]
+}
+
+test "a label moves out of a door's way" {
+  for label in labels_of(["door Wide 1800mm west of Hall centered"]) {
+    expect label.bounds().x.low >= 18_000
+  }
+}
+
+test "a room's label stays in the room" (seed: u32, scale: Scale) {
+  sample = random_house(seed, scale.units)
+  for room in sample.house.rooms {
+    label = inside(sample.house, sample.cuts, scale).first_where(label => label.text == room.name)
+      else panic("no label")
+    expect scale.rect(room.floor).holds(label.bounds())
+  }
+}
