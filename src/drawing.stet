@@ -8,6 +8,7 @@ import ./plans { Plan, Refusal }
 import ./sheets { Sheet }
 import ./svg
 import ./tier_drawing
+import ./title_block
 
 pub data Drawing { fit: Fit, svg: Text }
 
@@ -26,6 +27,7 @@ pub fn draw(plan: Plan, choices: [Sheet]) -> Drawing {
       labels.inside(house, cuts, fit.scale).map(label => svg.text(:black, label)),
     ),
     tier_drawing.draw(layout.tiers, fit.scale),
+    title_block.draw(plan.title, fit, page),
   ]
   Drawing { fit, svg: svg.document(plan.title, page, layers) }
 }
