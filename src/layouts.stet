@@ -9,11 +9,11 @@ import ./openings { Cut }
 import ./scales { Scale }
 import ./sheets { Sheet }
 
-// Distances out through a tier: the figures between ticks, the pointer lines, and the moved
+// Going out through a tier, there are the figures between ticks, the pointers and the moved
 // figures.
 pub const pointers_start = 4000
-pub const pointers_end = 6500
-const moved_figures_end = 9500
+const shortest_pointer = 2500
+const moved_lane_depth = 3000
 
 const clearance = 5000    // between the house and its first tier
 const figure_lift = 2000  // from a dimension line to the middle of a figure on it
@@ -48,6 +48,17 @@ pub fn Tier.line_offset(self) -> Int {
   if @row.side.outward < 0 { 0 } else { pointers_start }
 }
 
+// The further a figure has moved, the deeper the pointers fan out, so that they can be told apart.
+pub fn Tier.pointers_end(self) -> Int {
+  shifts =
+    @figures.moved_out.map(figure => (figure.fills.middle() - figure.measures.middle()).abs())
+  pointers_start + shortest_pointer + (shifts.max() else 0) / 4
+}
+
+fn Tier.depth(self) -> Int {
+  if @figures.moved_out.is_empty() { pointers_start } else { @pointers_end() + moved_lane_depth }
+}
+
 fn Tier.label(self, figure: Figure, units: Units, out: Int) -> Label {
   Label {
     text: units.figure(figure.length),
@@ -63,7 +74,8 @@ pub fn Tier.labels_between_ticks(self, units: Units) -> List<Label> {
 }
 
 pub fn Tier.labels_moved_out(self, units: Units) -> List<Label> {
-  @figures.moved_out.map(figure => @label(figure, units, (pointers_end + moved_figures_end) / 2))
+  out = @pointers_end() + moved_lane_depth / 2
+  @figures.moved_out.map(figure => @label(figure, units, out))
 }
 
 pub data Layout { tiers: List<Tier>, bounds: Rect }
@@ -81,9 +93,8 @@ pub fn Survey.lay_out(self, scale: Scale) -> Layout {
   }
 
   for edit tier in tiers {
-    depth = if tier.figures.moved_out.is_empty() { pointers_start } else { moved_figures_end }
     tier.start = bounds.edge(tier.row.side)
-    bounds = bounds.grown(side => if side == tier.row.side { depth + tier_gap } else { 0 })
+    bounds = bounds.grown(side => if side == tier.row.side { tier.depth() + tier_gap } else { 0 })
   }
 
   Layout { tiers, bounds }

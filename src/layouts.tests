@@ -33,9 +33,10 @@ test "door swings and moved figures need room too" {
 }
 
 test "a plan can be too large for any scale" {
-  // At 1:1000 every row at the two ends is cramped, so the tiers take 79 mm and leave 198.
-  expect fit_of("197.4m x 3m", [landscape]) == (1000, landscape)
-  expect fit_of("{each("197.401m", "200m", "300m")} x 3m", [landscape]) is none
+  // At 1:1000 every row at the two ends is cramped, so the tiers take 79 mm. The figures for the
+  // walls move 4.81 mm aside, which deepens the pointers at each end by 1.202.
+  expect fit_of("194.996m x 3m", [landscape]) == (1000, landscape)
+  expect fit_of("{each("194.997m", "200m", "300m")} x 3m", [landscape]) is none
 }
 
 test "figures keep clear of each other and of the house" (seed: u32, scale: Scale) {

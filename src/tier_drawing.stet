@@ -2,7 +2,7 @@
 import markup
 import ./figures { Figure }
 import ./geometry { Point }
-import ./layouts { Tier, pointers_end, pointers_start }
+import ./layouts { Tier, pointers_start }
 import ./scales { Scale }
 import ./svg
 
@@ -44,7 +44,8 @@ fn draw_tier(tier: Tier, scale: Scale) -> Html {
   ]
   for label in tier.labels_between_ticks(scale.units) { parts.push(svg.text(:black, label)) }
   for label in tier.labels_moved_out(scale.units) { parts.push(svg.text(:blue, label)) }
-  for figure in tier.figures.moved_out { parts.push(pointer(tier, figure)) }
+  pointers_end = tier.pointers_end()
+  for figure in tier.figures.moved_out { parts.push(pointer(tier, figure, pointers_end)) }
   svg.group("row {tier.row.side.name}", parts)
 }
 
@@ -53,7 +54,7 @@ fn tick(center: Point) -> List<Point> {
 }
 
 // It runs straight out until it's clear of the figures on the line, and then slants to its own.
-fn pointer(tier: Tier, figure: Figure) -> Html {
+fn pointer(tier: Tier, figure: Figure, pointers_end: Int) -> Html {
   start = tier.point(figure.measures.middle(), tier.line_offset())
   bend =
     tier.point(figure.measures.middle(), max(pointers_start, tier.line_offset() + extension_gap))
