@@ -8,16 +8,14 @@ import ./scales { Scale }
 
 const room_font_size = 3000
 const comfortable_font_size = 2000
+const legible_font_size = 1400
 const width_font_size = 2000
 
 pub fn inside(house: House, cuts: [Cut], scale: Scale) -> List<Label> {
   widths = cuts.filter(cut => needs_width(cut, cuts)).map(cut => width_label(cut, scale))
-  var obstacles = widths.map(label => label.bounds())
-  for cut in cuts {
-    if cut.fitting is :door(swing) { obstacles.push(scale.rect(swing.square)) }
-  }
-
-  house.rooms.flat_map(room => room_labels(room, obstacles, scale)) + widths
+  taken = widths.map(label => label.bounds())
+  swings = openings.swept_squares(cuts).map(square => scale.rect(square))
+  house.rooms.flat_map(room => room_labels(room, taken, swings, scale)) + widths
 }
 
 // A row gives an outside opening's width, unless one in front of it or behind it splits the figure.
@@ -41,7 +39,13 @@ fn width_label(cut: Cut, scale: Scale) -> Label {
   Label { text, center, font_size, along: cut.side.along }
 }
 
-fn room_labels(room: PlacedRoom, obstacles: [Rect], scale: Scale) -> List<Label> {
+// In a small room, it's better to write across a door's swing than too small to read.
+fn room_labels(room: PlacedRoom, taken: [Rect], swings: [Rect], scale: Scale) -> List<Label> {
+  clear = labels_clear_of(room, taken + swings, scale)
+  if clear[0].font_size >= legible_font_size { clear } else { labels_clear_of(room, taken, scale) }
+}
+
+fn labels_clear_of(room: PlacedRoom, obstacles: [Rect], scale: Scale) -> List<Label> {
   size: List<Text> = [
     scale.units.figure(room.floor.x.length()),
     "× {scale.units.figure(room.floor.y.length())}",

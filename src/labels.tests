@@ -43,3 +43,8 @@ test "a room's label stays in the room" (seed: u32, scale: Scale) {
     expect scale.rect(room.floor).holds(label.bounds())
   }
 }
+
+test "a door that fills a small room doesn't make its label unreadable" {
+  labels = labels_of(["room WC 900mm x 1.2m west of Hall", "door WC 700mm east of WC centered"])
+  expect labels.all(label => label.font_size >= 1400)
+}

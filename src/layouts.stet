@@ -24,9 +24,7 @@ pub data Survey { units: Units, extent: Rect, rows: List<Row> }
 
 pub fn survey(units: Units, house: House, cuts: [Cut]) -> Survey {
   var extent = house.bounds()
-  for cut in cuts {
-    if cut.fitting is :door(swing) { extent = extent.including(swing.square) }
-  }
+  for square in openings.swept_squares(cuts) { extent = extent.including(square) }
 
   Survey {
     units,

@@ -24,6 +24,10 @@ pub type Reason =
 
 pub fn Cut.span(self) -> Span { @gap.span(@side.along) }
 
+pub fn swept_squares(cuts: [Cut]) -> List<Rect> {
+  cuts.filter_map(cut => if cut.fitting is :door(swing) { swing.square } else { none })
+}
+
 pub fn cut_all(plan: Plan, house: House) -> List<Cut> {
   var cuts = List<Cut>()
   for opening in plan.openings {
