@@ -12,12 +12,12 @@ import ./sheets { Orientation, Paper, Sheet }
 data Options {
   plan: cli.FileOrDash,  // the list of rooms, walls, doors and windows, or - for standard input
   out: cli.File?,  // save the drawing here instead of printing it
-  paper: Paper?,  // a4 by default, or letter for a plan in feet and inches
+  paper: Paper?,  // A5 to A0, Letter, Legal, Tabloid or ARCH-C to E (default A4 or Letter)
   orientation: Orientation?,  // by default, whichever allows the larger scale
 }
 
 Options is cli.Cli {
-  plan as "PLAN", out as "-o --out", paper as "-p --paper", orientation as "--orientation"
+  plan as "PLAN", out as "-o --out", paper as "-p --paper SIZE", orientation as "--orientation"
 }
 
 fn Options.sheet_choices(self, units: Units) -> List<Sheet> {

@@ -20,7 +20,7 @@ test "a drawing is printed or saved" with scenarios {
 
 test "the paper decides the scale" with scenarios {
   with_tool(() => {
-    expect run_command("cottage -o o -p a3").stderr == "Drawn at 1:50 on A3 landscape.\n"
+    expect run_command("cottage -o o -p A3").stderr == "Drawn at 1:50 on A3 landscape.\n"
     expect run_command("cottage -o o -p a3 --orientation portrait").stderr
       == "Drawn at 1:50 on A3 portrait.\n"
     expect run_command("ranch -o o").stderr == "Drawn at 1/8\" = 1'-0\" on Letter landscape.\n"

@@ -12,9 +12,21 @@ pub table Paper | title: Str | short: Int | long: Int {
   letter        | "Letter"   | 215_900    | 279_400
   legal         | "Legal"    | 215_900    | 355_600
   tabloid       | "Tabloid"  | 279_400    | 431_800
-  arch_c        | "ARCH C"   | 457_200    | 609_600
-  arch_d        | "ARCH D"   | 609_600    | 914_400
-  arch_e        | "ARCH E"   | 914_400    | 1_219_200
+  arch_c        | "ARCH-C"   | 457_200    | 609_600
+  arch_d        | "ARCH-D"   | 609_600    | 914_400
+  arch_e        | "ARCH-E"   | 914_400    | 1_219_200
+}
+
+pub Paper is Shown {
+  fn text(self) -> Text { @title }
+}
+
+pub Paper is FromText {
+  misfit = "has to be one of A5 to A0, Letter, Legal, Tabloid, ARCH-C, ARCH-D or ARCH-E"
+
+  fn read(text: Str) -> Paper? {
+    Paper.all.first_where(paper => paper.title.equals_no_case_ascii(text))
+  }
 }
 
 pub type Orientation = landscape | portrait
