@@ -12,6 +12,12 @@ pub data Row { side: Side, marks: List<Mark>, spans: List<Span> }
 
 // The rows from the house outward: its openings, its walls and its overall length.
 pub fn rows_along(house: House, cuts: [Cut], side: Side) -> List<Row> {
+  // There are three rows, and each adds up exactly to the overall length on this side.
+  claim result.size == 3
+  claim every row in result {
+    row.spans.sum(span => span.high - span.low) == house.bounds().span(side.along).length()
+  }
+
   whole = house.bounds().span(side.along)
   corners = corners_seen(house, side)
   ends = corners.filter(corner => corner.at == whole.low or corner.at == whole.high)

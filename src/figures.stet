@@ -13,9 +13,27 @@ pub data Figure { length: Int, measures: Span, fills: Span }
 // A figure that's too wide to go between its ticks is moved out to a lane beside the row.
 pub data Figures { between_ticks: List<Figure>, moved_out: List<Figure> }
 
+spec fn filled(figure: Figure) -> Int { figure.fills.high - figure.fills.low }
+spec fn total(figures: [Figure]) -> Int { figures.sum(figure => figure.length) }
+
+spec fn are_apart(figures: [Figure]) -> Bool {
+  every i in 1..figures.size { figures[i - 1].fills.high <= figures[i].fills.low }
+}
+
 pub fn place(spans: [Span], scale: Scale) -> Figures {
+  // Every measurement gets a figure, and together they say the same length.
+  claim result.between_ticks.size + result.moved_out.size == spans.size
+  claim total(result.between_ticks) + total(result.moved_out)
+    == spans.sum(span => span.high - span.low)
+
+  // A figure either fits between its own ticks, or is moved clear of the one before it.
+  claim every figure in result.between_ticks { figure.measures.holds(figure.fills) }
+  claim are_apart(result.moved_out)
+
   var between_ticks = List<Figure>(), cramped = List<Figure>()
-  for span in spans {
+  for i, span in spans {
+    invariant total(between_ticks) + total(cramped) == spans[..i].sum(done => done.high - done.low)
+
     figure = centered_figure(span, scale)
     if figure.measures.holds(figure.fills) {
       between_ticks.push(figure)
@@ -37,9 +55,18 @@ fn centered_figure(span: Span, scale: Scale) -> Figure {
 // halfway between where pushing them all back and pushing them all forward would leave it, so a
 // crowd spreads evenly both ways.
 fn spread(figures: [Figure]) -> List<Figure> {
+  claim result.size == figures.size and total(result) == total(figures)
+  claim are_apart(result)
+
   backward = lows_pushed_back(figures)
   var spread_out = List<Figure>(), forward = 0
   for i, figure in figures {
+    invariant spread_out.size == i and are_apart(spread_out)
+    invariant if i > 0 {
+      spread_out[i - 1].fills.high
+        == (backward[i - 1] + forward).floor_div(2) + filled(figures[i - 1])
+    }
+
     forward = if i == 0 {
       figure.fills.low
     } else {
@@ -54,8 +81,15 @@ fn spread(figures: [Figure]) -> List<Figure> {
 }
 
 fn lows_pushed_back(figures: [Figure]) -> List<Int> {
+  claim result.size == figures.size
+  claim every i in 1..result.size { result[i - 1] + filled(figures[i - 1]) <= result[i] }
+
   var lows = figures.map(figure => figure.fills.low)
   for i in reverse 1..lows.size {
+    invariant every done in i..lows.size {
+      lows[done - 1] + filled(figures[done - 1]) <= lows[done]
+    }
+
     lows[i - 1] = min(lows[i - 1], lows[i] - figures[i - 1].fills.length())
   }
 

@@ -102,6 +102,23 @@ pub data Fit { scale: Scale, sheet: Sheet }
 
 // The largest standard scale that fits one of the sheets, with the first sheet that it fits.
 pub fn Survey.best_fit(self, choices: [Sheet]) -> Fit? {
+  // The scale is a standard one, and the layout fits one of the sheets at it.
+  claim if result is some(fit) {
+    fit.scale.units == @units
+      and scales.standard_ratios(@units).has(fit.scale.ratio)
+      and choices.has(fit.sheet)
+      and fit.sheet.has_room_for(@lay_out(fit.scale).bounds)
+  }
+
+  // If any standard scale fits any of the sheets, the one that's picked is at least as large.
+  claim every ratio in scales.standard_ratios(@units) {
+    every sheet in choices {
+      if sheet.has_room_for(@lay_out(Scale { units: @units, ratio }).bounds) {
+        result is some(fit) and fit.scale.ratio <= ratio
+      }
+    }
+  }
+
   for ratio in scales.standard_ratios(@units) {
     scale = Scale { units: @units, ratio }
     bounds = @lay_out(scale).bounds

@@ -28,7 +28,21 @@ pub fn swept_squares(cuts: [Cut]) -> List<Rect> {
   cuts.filter_map(cut => if cut.fitting is :door(swing) { swing.square } else { none })
 }
 
+spec fn runs_past_end(opening: Opening, wall: Span) -> Bool {
+  match opening.position {
+    :from(_, distance) => distance < 0 or distance + opening.width > wall.high - wall.low
+    :centered => opening.width > wall.high - wall.low
+  }
+}
+
 pub fn cut_all(plan: Plan, house: House) -> List<Cut> {
+  // No plan is accepted with an opening that runs past the end of its wall.
+  claim if succeeds {
+    every opening in plan.openings {
+      not runs_past_end(opening, house.rooms[opening.room].floor.span(opening.side.along))
+    }
+  }
+
   var cuts = List<Cut>()
   for opening in plan.openings {
     cut = cut_one(plan, house, opening)
@@ -58,6 +72,13 @@ fn cut_one(plan: Plan, house: House, opening: Opening) -> Cut {
 }
 
 fn span_in_wall(opening: Opening, wall: Span) -> Span {
+  // Exactly those that run past an end are refused here, and by name.
+  claim fails == runs_past_end(opening, wall)
+  claim if fails Misfit { opening: refused, .. } { refused.name == opening.name }
+  claim if succeeds {
+    wall.low <= result.low and result.low + opening.width == result.high <= wall.high
+  }
+
   span = opening.position.locate(opening.width, wall)
   if not wall.holds(span) {
     excess = wall.including(span).length() - wall.length()
