@@ -30,6 +30,10 @@ test "rooms and walls are read" {
   expect plan.walls.thickness(:outer(0, :north)) == 300
 }
 
+test "a title doesn't need quotes" {
+  expect read_plan(start + "title My house  # for now").title == "My house"
+}
+
 test "feet and inches may have spaces and curly quotes" {
   plan =
     read_plan("\u{feff}walls outside 6in inside 4 1/2”\r\nroom “Big room” 12’ 6 1/2” × 10'\r\n")
