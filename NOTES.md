@@ -15,3 +15,23 @@
 4. Every room is drawn at the size I gave, true to the stated scale, and no two rooms overlap.
 5. No measurement is left out for lack of space, or printed on top of another.
 6. The walls close around every room, except where I asked for an opening or for no wall.
+
+## Other rules
+- A length is never rounded. One that's finer than 1 mm or 1/16" is refused, and so are mixed units.
+- Something `centered` with an odd step left over sits half a step toward the north or west.
+- A room has to share some of the wall that it's placed against, so a plan is one building.
+- Rooms that overlap, or face each other with too little space for their wall, are refused.
+- Where rooms end up further apart than the usual inside wall, the wall thickens to fill the space,
+  up to their two outside walls together. Any more, and the space between counts as outdoors.
+- A `wall` line for a wall that isn't there, or that comes out at another thickness, is refused.
+- An opening may reach right to its room's inside corner. Its wall also ends where another wall meets
+  the far side. Openings may touch but not overlap. Door swings aren't checked for clashes.
+- Only the first mistake is reported. Rooms' names ignore case and must differ, but openings' needn't.
+- The wall row marks the corners and wall faces that are in front on that side. The opening row marks
+  every outside opening that faces that way, even behind a wing. If that splits an opening's figure,
+  its width is also written beside it. A side with no openings still has the row.
+- Figures are 2.6 mm text at every scale, while the labels inside the house shrink to fit. In a small
+  room a label may cross a door's swing.
+- To fit, the plan, its swings and its rows must stay 10 mm from the paper's edges, and clear of the
+  14 mm title block. Landscape wins a tie. A plan that fits at no standard scale is refused.
+- `--out` replaces its file only when there's a whole drawing, and never replaces the plan.
