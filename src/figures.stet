@@ -61,6 +61,7 @@ fn spread(figures: [Figure]) -> List<Figure> {
   backward = lows_pushed_back(figures)
   var spread_out = List<Figure>(), forward = 0
   for i, figure in figures {
+    // Both ways of pushing keep neighbors apart, so their average does too.
     invariant spread_out.size == i and are_apart(spread_out)
     invariant if i > 0 {
       spread_out[i - 1].fills.high
