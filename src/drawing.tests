@@ -1,50 +1,35 @@
 // These tests read the finished SVG as a builder would, with a ruler and a calculator.
-import ./geometry { Side }
+import ./geometry { Side, Span }
 import ./lengths { Units }
+import ./ruler { is_to_scale, read_svg, says }
 import ./samples { hall_with, random_house }
 import ./sheets { Orientation, Paper }
-
-// Each piece of the text that comes after `open`, as far as the next `close`.
-fn between(text: Str, open: Str, close: Str) -> List<Text> {
-  text.split_text(open).list()[1..].map(rest => "{rest.cut_text(close).0}")
-}
-
-fn printed_lengths(row: Str, units: Units) -> List<Int> {
-  between(row, "<text", "</text>").map(element => {
-    escaped = element.cut('>').1 else panic("the tag isn't closed")
-    figure = escaped.replace("&#39;", "'").replace("&quot;", "\"")
-    Int(lengths.parse(if units == :metric { "{figure}mm" } else { figure }).0)
-  })
-}
-
-// The distances between a row's ticks, in millimeters of paper.
-fn ruled_lengths(row: Str, side: Side) -> List<F64> {
-  steps = between(between(row, "class='dimension'", "/>")[0], " d='M", "'")[0]
-  ticks = steps.split('L').map(
-    point => point.words().list()[Int(side.along)].to_float() else panic("a point is two numbers")
-  )
-  List.filled_by(ticks.size - 1, i => ticks[i + 1] - ticks[i])
-}
 
 fn either_way(paper: Paper) -> List<Sheet> {
   Orientation.all.map(orientation => Sheet { paper, orientation })
 }
 
-test "the printed figures add up, and agree with a ruler" (seed: u32, units: Units) {
-  drawn = draw(random_house(seed, units).plan, either_way(:a2))
-  step = if units == :metric { 1.0 } else { 25.4 / 16.0 }
+test "each figure is on its own span, agrees with a ruler, and adds up" (seed: u32, units: Units) {
+  sheet = read_svg(draw(random_house(seed, units).plan, either_way(:a2)).svg)
   for side in Side.all {
-    rows = between(drawn.svg, "<g class='row {side.name}'>", "</g>")
-    expect rows.size == 3
+    rows = sheet.rows(side)
+    expect rows.size == 3 and rows[2].texts.size == 1
     for row in rows {
-      printed = printed_lengths(row, units).sorted()
-      expect [printed.sum()] == printed_lengths(rows[2], units)
+      ticks = row.ticks(side)
+      expect row.texts.size == ticks.size - 1
+      expect row.boxes("dimension")[0].span(side.along)
+        == Span.between(ticks[0], ticks[ticks.size - 1])
 
-      ruled = ruled_lengths(row, side).sorted_by(length => length)
-      expect ruled.size == printed.size
-      for i, length in printed {
-        expect (ruled[i] - F64(length) * step / F64(drawn.fit.scale.ratio)).abs() < 0.001
+      var total = 0
+      for i in 1..ticks.size {
+        figures = row.figures_for(side, Span { low: ticks[i - 1], high: ticks[i] })
+        expect figures.size == 1
+        length = says(figures[0], units)
+        expect is_to_scale(ticks[i] - ticks[i - 1], length, units, sheet.stated_ratio())
+        total += length
       }
+
+      expect total == says(rows[2].texts[0].text, units)
     }
   }
 }

@@ -1,0 +1,173 @@
+// Reads a finished SVG back, so that tests can measure what a builder would see. Every distance is
+// in micrometers of paper. It relies on each element having a line to itself.
+import ./geometry { Point, Rect, Side, Span }
+import ./lengths { Units }
+import ./lettering { Label }
+
+// A path, as the points of each of its runs.
+pub data Stroke { class: Text, runs: List<List<Point>> }
+pub data Arc { from: Point, to: Point, radius: Int, is_clockwise: Bool }
+
+// What's directly in one <g>. The house itself is in none, so its class is "".
+pub data Group {
+  class: Text,
+  strokes: List<Stroke> = [],
+  arcs: List<Arc> = [],
+  texts: List<Label> = [],
+}
+
+// The page is in the drawing's own coordinates, and `printed` is how large it comes out.
+pub data Printout { page: Rect, printed: (Int, Int), groups: List<Group> }
+
+pub fn read_svg(svg: Str) -> Printout {
+  var groups: List<Group> = [Group { class: "" }], open: List<Size> = [0]
+  for line in svg.lines() {
+    at = open[open.size - 1]
+    match line.cut(' ').0 {
+      "<g" => {
+        open.push(groups.size)
+        groups.push(Group { class: attribute(line, "class") })
+      }
+      "</g>" => _ = open.pop()
+      "<text" => groups[at].texts.push(read_text(line))
+      "<path" => groups[at].read_path(attribute(line, "class"), attribute(line, "d"))
+      else => {}
+    }
+  }
+
+  [x, y, width, height] = numbers(attribute(svg, "viewBox")) else panic("a viewBox is 4 numbers")
+  Printout {
+    page: Rect { x: Span { low: x, high: x + width }, y: Span { low: y, high: y + height } },
+    printed: (millimeters(attribute(svg, "width")), millimeters(attribute(svg, "height"))),
+    groups,
+  }
+}
+
+fn between(text: Str, open: Str, close: Str) -> Text {
+  (text.cut_text(open).1 else panic("there's no {open}")).cut_text(close).0
+}
+
+fn attribute(element: Str, name: Str) -> Text { between(element, " {name}='", "'") }
+
+fn number(text: Str) -> Int {
+  ((text.to_float() else panic("{text} isn't a number")) * 1000.0).round().to_int()
+    else panic("{text} is too large")
+}
+
+fn numbers(text: Str) -> List<Int> { text.words().list().map(word => number(word)) }
+
+fn millimeters(text: Str) -> Int {
+  number(text.strip_suffix("mm") else panic("{text} isn't mm"))
+}
+
+fn point(text: Str) -> Point {
+  [x, y] = numbers(text) else panic("{text} isn't a point")
+  Point { x, y }
+}
+
+// A digit is 0.7 of the font's size high, so its middle is half of that above the baseline.
+fn read_text(line: Str) -> Label {
+  transform = attribute(line, "transform")
+  origin = point(between(transform, "translate(", ")"))
+  font_size = number(attribute(line, "font-size"))
+  drop = number(attribute(line, "y")) - font_size * 35 / 100
+  is_turned = transform.ends_with(" rotate(-90)")
+  Label {
+    text: between(line, ">", "<").replace("&#39;", "'").replace("&quot;", "\""),
+    center: if is_turned {
+      Point { ..origin, x: origin.x + drop }
+    } else {
+      Point { ..origin, y: origin.y + drop }
+    },
+    font_size,
+    along: if is_turned { :y } else { :x },
+  }
+}
+
+fn Group.read_path(edit self, class: Str, steps: Str) {
+  if steps.cut('A') is (from, some(rest)) {
+    [radius, _, _, _, sweep, x, y] = numbers(rest) else panic("an arc is 7 numbers")
+    @arcs.push(Arc { from: point(from[1..]), to: Point { x, y }, radius, is_clockwise: sweep != 0 })
+    return
+  }
+
+  @strokes.push(Stroke { class, runs: steps[1..].split('M').list().map(run => read_run(run)) })
+}
+
+fn read_run(steps: Str) -> List<Point> {
+  if not steps.ends_with("Z") { return steps.split('L').list().map(pair => point(pair)) }
+  [x, y, east, south, west] = numbers(steps.replace("H", " ").replace("V", " ").replace("Z", ""))
+    else panic("a box is 5 numbers")
+  [(x, y), (east, y), (east, south), (west, south)].map(((a, b)) => Point { x: a, y: b })
+}
+
+pub fn Printout.all(self, class: Str) -> List<Group> {
+  @groups.filter(group => group.class == class)
+}
+
+pub fn Printout.rows(self, side: Side) -> List<Group> { @all("row {side.name}") }
+
+pub fn Group.runs(self, class: Str) -> List<List<Point>> {
+  @strokes.filter(stroke => stroke.class == class).flat_map(stroke => copy stroke.runs)
+}
+
+// The rectangle around each run that's drawn with this class.
+pub fn Group.boxes(self, class: Str) -> List<Rect> { @runs(class).map(run => around(run)) }
+
+pub fn around(points: [Point]) -> Rect {
+  xs = points.map(each => each.x).sorted()
+  ys = points.map(each => each.y).sorted()
+  Rect {
+    x: Span { low: xs[0], high: xs[xs.size - 1] },
+    y: Span { low: ys[0], high: ys[ys.size - 1] },
+  }
+}
+
+// The length that a figure says, in ground steps.
+pub fn says(figure: Str, units: Units) -> Int {
+  (steps, _) = lengths.parse(if units == :metric { "{figure}mm" } else { figure }) catch _ {
+    panic("{figure} isn't a length")
+  }
+
+  steps
+}
+
+// Where each of a row's ticks crosses its line.
+pub fn Group.ticks(self, side: Side) -> List<Int> {
+  @boxes("tick").map(tick => tick.span(side.along).middle())
+}
+
+// The figures that belong to the space between two ticks. One either stands in that space, or is
+// at the far end of a pointer line that starts there.
+pub fn Group.figures_for(self, side: Side, space: Span) -> List<Text> {
+  line = @boxes("dimension")[0].span(side.across()).low
+  on_line = @texts.filter(
+    text => (text.bounds().span(side.across()).middle() - line).abs() <= 2500
+      and space.holds(text.bounds().span(side.along))
+  )
+  tips = @runs("pointer")
+    .filter(run => around(run[..1]) == Rect.on(side.along, Span.at(space.middle()), Span.at(line)))
+    .map(run => around(run[run.size - 1..]))
+  pointed_at = @texts.filter(text => tips.any(tip => text.bounds().grown(_ => 500).holds(tip)))
+  (on_line + pointed_at).map(text => text.text)
+}
+
+// Whether a distance on paper stands for a length on the ground, to within a micrometer.
+pub fn is_to_scale(paper: Int, steps: Int, units: Units, ratio: Int) -> Bool {
+  half_micrometers_per_step = if units == :metric { 2000 } else { 3175 }
+  (2 * paper * ratio - steps * half_micrometers_per_step).abs() < 2 * ratio
+}
+
+// The scale that the title block states, as in 1:50 or 1/4" = 1'-0".
+pub fn Printout.stated_ratio(self) -> Int {
+  scale = between(@all("title-block")[0].texts[1].text, "Scale ", " on ")
+  if scale.strip_prefix("1:") is some(ratio) { return number(ratio) / 1000 }
+  inches = scale.strip_suffix(`" = 1'-0"`) else panic("{scale} isn't a scale")
+  var total = 0.0
+  for part in inches.words() {
+    (top, bottom) = part.cut('/')
+    total += F64(number(top)) / F64(number(bottom else "1"))
+  }
+
+  (12.0 / total).to_int() else panic("{scale} isn't a scale")
+}
