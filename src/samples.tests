@@ -24,69 +24,115 @@ pub fn built(take plan: Plan) -> Sample {
   Sample { plan, house, cuts }
 }
 
-// A rambling house with odd sizes, wings, yards and crowded openings. It's grown a few lines at a
-// time, leaving out those that are refused.
+// A rambling house with wings, yards and crowded openings.
 pub fn random_house(seed: u32, units: Units) -> Sample {
-  var rng = random.new(seed)
-  var text = "walls outside {any_length(edit rng, units, 150, 400)}"
-    + " inside {any_length(edit rng, units, 70, 150)}\nroom R0 {any_size(edit rng, units)}\n"
-  var room_count = 1
-  for _ in 0..rng.below(14) {
-    if add_if_accepted(edit text, any_room(edit rng, units, room_count)) { room_count += 1 }
-  }
-
-  for _ in 0..rng.below(50) {
-    _ = add_if_accepted(edit text, any_opening(edit rng, units, room_count))
-  }
-
-  built(reading.read_plan(text))
+  built(reading.read_plan(grow(seed, units).text))
 }
 
-fn add_if_accepted(edit text: Text, lines: Str) -> Bool {
-  plan = reading.read_plan(text + lines)
+// Every plan that was tried on the way to that house, whether or not it was accepted.
+pub fn random_attempts(seed: u32, units: Units) -> List<Plan> { grow(seed, units).attempts }
+
+// Half of the houses have odd sizes. The others are snug: they're small and lie on a coarse grid,
+// so that their walls and openings often line up exactly, or miss by one step.
+type Grower {
+  rng: random.Rng,
+  units: Units,
+  is_snug: Bool,
+  text: Text = "",
+  room_count: Int = 1,
+  attempts: List<Plan> = [],
+}
+
+// Adds a few lines at a time, leaving out those that are refused.
+fn grow(seed: u32, units: Units) -> Grower {
+  var rng = random.new(seed)
+  is_snug = rng.below(2) == 0
+  var grower = Grower { rng, units, is_snug }
+  grower.text = "walls outside {grower.length(150, 400)} inside {grower.length(70, 250)}\n"
+    + "room R0 {grower.size()}\n"
+  for _ in 0..grower.rng.below(if is_snug { 30 } else { 14 }) {
+    if grower.add_if_accepted(grower.any_room()) { grower.room_count += 1 }
+  }
+
+  for _ in 0..grower.rng.below(10) { _ = grower.add_if_accepted(grower.any_wall()) }
+  for _ in 0..grower.rng.below(50) { _ = grower.add_if_accepted(grower.any_opening()) }
+  grower
+}
+
+fn Grower.add_if_accepted(edit self, lines: Str) -> Bool {
+  // The same wall may come up twice, which is the only mistake that reading should find.
+  plan = reading.read_plan(@text + lines) catch refused {
+    if refused.message != "that wall already has a thickness" { panic("{refused.message}") }
+    return false
+  }
+
+  @attempts.push(plan)
   _ = built(plan) catch _ { return false }
-  text += "{lines}\n"
+  @text += "{lines}\n"
   true
 }
 
-fn any_room(edit rng: random.Rng, units: Units, number: Int) -> Text {
-  side = Side.all[rng.below(4)]
-  neighbor = "R{rng.below(number)}"
-  room = "room R{number} {any_size(edit rng, units)} {side.name} of {neighbor} "
-    + any_position(edit rng, units, side)
-  match rng.below(8) {
-    0 => "{room}\nwall between R{number} and {neighbor} none"
-    1 => "{room}\nwall between R{number} and {neighbor} {any_length(edit rng, units, 50, 900)}"
-    2 => "{room}\nwall {Side.all[rng.below(4)].name} of R{number} {any_length(edit rng, units, 50, 600)}"
+fn Grower.any_room(edit self) -> Text {
+  side = @any_side()
+  name = "R{@room_count}"
+  neighbor = @any_name()
+  room = "room {name} {@size()} {side.name} of {neighbor} {@position(side)}"
+  match @rng.below(8) {
+    0 => "{room}\nwall between {name} and {neighbor} none"
+    1 => "{room}\nwall between {name} and {neighbor} {@length(50, 900)}"
+    2 => "{room}\nwall {@any_side().name} of {name} {@length(50, 600)}"
     else => room
   }
 }
 
-fn any_opening(edit rng: random.Rng, units: Units, room_count: Int) -> Text {
-  side = Side.all[rng.below(4)]
-  rest = "O {any_length(edit rng, units, 200, 1200)} {side.name} of R{rng.below(room_count)} "
-    + any_position(edit rng, units, side)
-  match rng.below(6) {
-    0 => "door {rest}"
-    1 => "door {rest} swing out"
+// A thickness for any wall, which may well not be there.
+fn Grower.any_wall(edit self) -> Text {
+  first = @any_name()
+  second = @any_name()
+  if first == second or @rng.below(2) == 0 {
+    "wall {@any_side().name} of {first} {@length(50, 600)}"
+  } else {
+    "wall between {first} and {second} {@length(50, 900)}"
+  }
+}
+
+fn Grower.any_opening(edit self) -> Text {
+  side = @any_side()
+  width = @length(200, if @is_snug { 700 } else { 1200 })
+  rest = "O{@attempts.size} {width} {side.name} of {@any_name()} {@position(side)}"
+  hinge = ["", "", "hinge {side.ends()[0].name}", "hinge {side.ends()[1].name}"][@rng.below(4)]
+  match @rng.below(6) {
+    0 => "door {rest} {hinge}"
+    1 => "door {rest} {hinge} swing out"
     2 => "opening {rest}"
     else => "window {rest}"
   }
 }
 
-fn any_position(edit rng: random.Rng, units: Units, side: Side) -> Text {
-  end = side.ends()[rng.below(2)]
-  match rng.below(4) {
-    0 => "centered"
-    1 => "flush {end.name}"
-    else => "{any_length(edit rng, units, 0, 3000)} from {end.name}"
+fn Grower.any_side(edit self) -> Side { Side.all[@rng.below(4)] }
+fn Grower.any_name(edit self) -> Text { "R{@rng.below(@room_count)}" }
+
+fn Grower.position(edit self, side: Side) -> Text {
+  end = side.ends()[@rng.below(2)]
+  match @rng.below(9) {
+    0 | 1 => "centered"
+    2 | 3 => "flush {end.name}"
+    4 => "-{@length(0, 1000)} from {end.name}"
+    else => "{@length(0, if @is_snug { 800 } else { 3000 })} from {end.name}"
   }
 }
 
-fn any_size(edit rng: random.Rng, units: Units) -> Text {
-  "{any_length(edit rng, units, 600, 6000)} x {any_length(edit rng, units, 600, 6000)}"
+fn Grower.size(edit self) -> Text {
+  (low, high) = if @is_snug { (200, 1600) } else { (600, 6000) }
+  "{@length(low, high)} x {@length(low, high)}"
 }
 
-fn any_length(edit rng: random.Rng, units: Units, low: Int, high: Int) -> Text {
-  units.phrase(low + rng.below(high - low)).replace(" mm", "mm")
+fn Grower.length(edit self, low: Int, high: Int) -> Text {
+  var steps = low + @rng.below(high - low)
+  if @is_snug {
+    steps = max(steps / 100, 1) * 100
+    if @rng.below(10) == 0 { steps += 2 * @rng.below(2) - 1 }
+  }
+
+  @units.phrase(steps).replace(" mm", "mm")
 }
