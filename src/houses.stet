@@ -41,7 +41,9 @@ pub fn build(plan: Plan) -> House {
   }
 
   solids = join_walls(plan, rooms)
-  House { rooms, solids }
+  house = House { rooms, solids }
+  for wall, _ in plan.walls.exceptions { check_exception(plan, house, wall) }
+  house
 }
 
 fn refusal(room: Room, trouble: Str) -> Refusal {
@@ -66,8 +68,6 @@ fn place_floor(plan: Plan, room: Room, earlier: [PlacedRoom]) -> Rect {
 }
 
 fn join_walls(plan: Plan, rooms: [PlacedRoom]) -> List<Solid> {
-  for wall, _ in plan.walls.exceptions { check_exception(plan, rooms, wall) }
-
   var solids = List<Solid>()
   for later, room in rooms {
     solids.push(Solid { room: later, rect: room.shell })
@@ -95,15 +95,15 @@ fn facing_side(floor: Rect, other: Rect) -> Side? {
 }
 
 // A wall that was given its own thickness has to exist, or the drawing would quietly ignore it.
-fn check_exception(plan: Plan, rooms: [PlacedRoom], wall: Wall) {
+fn check_exception(plan: Plan, house: House, wall: Wall) {
   match wall {
     :shared(earlier, later) => {
-      side = facing_side(rooms[later].floor, rooms[earlier].floor)
-        else fail refusal(plan.rooms[later], "shares no wall with \"{rooms[earlier].name}\"")
-      gap = rooms[later].floor.gap_to(rooms[earlier].floor, side)
+      other = house.rooms[earlier]
+      gap = house.gap_between(house.rooms[later].floor, other.floor)
+        else fail refusal(plan.rooms[later], "shares no wall with \"{other.name}\"")
       if gap != plan.walls.thickness(wall) { fail wrong_gap(plan, earlier, later, gap) }
     }
-    :outer(index, side) => if not has_outside_wall(plan, rooms, index, side) {
+    :outer(index, side) => if not house.has_outside_wall(house.rooms[index], side) {
       fail refusal(
         plan.rooms[index],
         "has no outside wall to the {side.name}, so use `wall between`",
@@ -112,16 +112,26 @@ fn check_exception(plan: Plan, rooms: [PlacedRoom], wall: Wall) {
   }
 }
 
-fn has_outside_wall(plan: Plan, rooms: [PlacedRoom], index: Size, side: Side) -> Bool {
-  floor = rooms[index].floor
-  var covered = List<Span>()
-  for other_index, other in rooms {
-    if floor.gap_to(other.floor, side) == plan.walls.thickness(Wall.between(index, other_index)) {
-      covered.push(other.shell.span(side.along))
-    }
-  }
+// How far apart two floors are, if they face each other anywhere with no other room in the way.
+fn House.gap_between(self, floor: Rect, other: Rect) -> Int? {
+  side = try facing_side(floor, other)
+  gap = floor.gap_to(other, side)
+  along = floor.span(side.along).common(other.span(side.along))
+  in_the_way = @floors_in(floor.beyond(side, along, gap)).map(rect => rect.span(side.along))
+  if along.without(in_the_way).is_empty() { none } else { gap }
+}
 
-  not floor.span(side.along).without(covered).is_empty()
+// Whether any of this side has open air right behind the room's own outside wall.
+fn House.has_outside_wall(self, room: PlacedRoom, side: Side) -> Bool {
+  along = room.floor.span(side.along)
+  just_outside = room.shell.beyond(side, along, 1)
+  in_the_way = @floors_in(just_outside.including(room.floor.border(side)))
+    + @solids.map(solid => solid.rect).filter(rect => rect.overlaps(just_outside))
+  not along.without(in_the_way.map(rect => rect.span(side.along))).is_empty()
+}
+
+fn House.floors_in(self, area: Rect) -> List<Rect> {
+  @rooms.map(room => room.floor).filter(floor => floor.overlaps(area))
 }
 
 fn wrong_gap(plan: Plan, earlier: Size, later: Size, gap: Int) -> Refusal {

@@ -1,4 +1,6 @@
-import ./samples { hall_with, rect }
+import ./lengths { Units }
+import ./model { model_of }
+import ./samples { hall_with, random_attempts, rect }
 
 fn den_floor(place: Str) -> Rect {
   build(hall_with(["room Den 2m x 1m {place}"])).rooms[1].floor
@@ -44,4 +46,30 @@ test "a thickness for a wall that isn't there is refused" {
     == `room "WC" shares no wall with "Den"`
   expect refusal_of([den, "room WC 5m x 1m south of Hall", "wall between WC and Den none"])
     == `room "WC" is 100 mm from "Den", but they have no wall between them`
+}
+
+test "a thickness that the drawing wouldn't show is refused" {
+  // The space between Den and WC fills with 400 mm of wall, whichever thickness is asked for.
+  rooms = "room Den 2m x 1m east of Hall\nroom WC 2m x 1600mm east of Hall flush south"
+  expect refusal_of([rooms, "wall south of Den 200mm"])
+    .starts_with(`room "Den" has no outside wall`)
+  expect refusal_of([rooms, "wall south of Den 99mm"]) == "accepted"
+
+  // Den is all that's between Hall and WC.
+  row = "room Den 2m x 3m east of Hall\nroom WC 1m x 3m east of Den"
+  expect refusal_of([row, "wall between Hall and WC 2200mm"])
+    == `room "WC" shares no wall with "Hall"`
+}
+
+test "rooms are refused just when the model finds fault with them" (seed: u32, units: Units) {
+  for plan in random_attempts(seed, units).filter(plan => plan.openings.is_empty()) {
+    model = model_of(plan)
+    house = build(plan) catch _ {
+      expect not model.has_good_rooms()
+      continue
+    }
+
+    expect model.has_good_rooms()
+    expect house.rooms.map(room => room.floor) == model.floors
+  }
 }

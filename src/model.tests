@@ -1,0 +1,163 @@
+// A slow, plain account of a plan, written from README.md and NOTES.md. It looks straight out from
+// a room one step at a time. Keep it apart from the code that it checks: it only borrows their
+// types.
+import ./geometry { Rect, Side, Span }
+import ./plans { Plan, Position }
+
+// Turns a rectangle so that x runs along this side, and y runs out through it.
+pub fn turned(side: Side, rect: Rect) -> Rect {
+  match side {
+    :north => Rect { x: rect.x, y: mirrored(rect.y) }
+    :south => rect
+    :west => Rect { x: rect.y, y: mirrored(rect.x) }
+    :east => Rect { x: rect.y, y: rect.x }
+  }
+}
+
+pub fn turned_back(side: Side, rect: Rect) -> Rect {
+  if side == :west { Rect { x: mirrored(rect.y), y: rect.x } } else { turned(side, rect) }
+}
+
+fn mirrored(span: Span) -> Span { Span { low: -span.high, high: -span.low } }
+pub fn from(low: Int, length: Int) -> Span { Span { low, high: low + length } }
+
+// A step is named by its lower end.
+pub fn has_step(span: Span, at: Int) -> Bool { span.low <= at < span.high }
+pub fn covers(rect: Rect, x: Int, y: Int) -> Bool { has_step(rect.x, x) and has_step(rect.y, y) }
+fn share_a_step(a: Span, b: Span) -> Bool { max(a.low, b.low) < min(a.high, b.high) }
+fn collide(a: Rect, b: Rect) -> Bool { share_a_step(a.x, b.x) and share_a_step(a.y, b.y) }
+
+fn place_along(wall: Span, width: Int, position: Position) -> Span {
+  match position {
+    :from(:north | :west, distance) => from(wall.low + distance, width)
+    :from(_, distance) => from(wall.high - width - distance, width)
+    :centered => from((wall.low + wall.high - width).floor_div(2), width)
+  }
+}
+
+// `masonry` is all that would be wall if no floor or opening were cut out of it.
+pub data Model { plan: Plan, floors: List<Rect> = [], masonry: List<Rect> = [] }
+
+pub fn model_of(take plan: Plan) -> Model {
+  var model = Model { plan }
+  for room in 0..model.plan.rooms.size { model.floors.push(model.floor_of(room)) }
+  for room in 0..model.floors.size {
+    model.masonry.push(model.shell(room))
+    for other in 0..room {
+      for side in Side.all {
+        if model.gap(room, side, other) == model.between(room, other) {
+          model.masonry.append(model.filling(room, side, other))
+        }
+      }
+    }
+  }
+
+  model
+}
+
+fn Model.floor_of(self, index: Size) -> Rect {
+  room = @plan.rooms[index]
+  size = Rect { x: from(0, room.width), y: from(0, room.depth) }
+  beside = room.beside else return size
+  neighbor = turned(beside.side, @floors[beside.room])
+  own = turned(beside.side, size)
+  turned_back(beside.side, Rect {
+    x: place_along(neighbor.x, own.x.high, beside.position),
+    y: from(neighbor.y.high + @between(index, beside.room), own.y.high - own.y.low),
+  })
+}
+
+// The thicknesses that were listed.
+pub fn Model.between(self, a: Size, b: Size) -> Int {
+  @plan.walls.exceptions.get(:shared(min(a, b), max(a, b))) else @plan.walls.inside
+}
+
+pub fn Model.outside(self, room: Size, side: Side) -> Int {
+  @plan.walls.exceptions.get(:outer(room, side)) else @plan.walls.outside
+}
+
+pub fn Model.shell(self, room: Size) -> Rect {
+  Rect { x, y } = @floors[room]
+  Rect {
+    x: Span { low: x.low - @outside(room, :west), high: x.high + @outside(room, :east) },
+    y: Span { low: y.low - @outside(room, :north), high: y.high + @outside(room, :south) },
+  }
+}
+
+// What two rooms' outside walls leave empty of the wall that they share.
+fn Model.filling(self, room: Size, side: Side, other: Size) -> List<Rect> {
+  (near, far) = (turned(side, @shell(room)), turned(side, @shell(other)))
+  if far.y.low <= near.y.high { return [] }
+  x = Span { low: max(near.x.low, far.x.low), high: min(near.x.high, far.x.high) }
+  [turned_back(side, Rect { x, y: Span { low: near.y.high, high: far.y.low } })]
+}
+
+// How far away another room is, if this side faces it.
+fn Model.gap(self, room: Size, side: Side, other: Size) -> Int? {
+  (near, far) = (turned(side, @floors[room]), turned(side, @floors[other]))
+  if share_a_step(near.x, far.x) and far.y.low >= near.y.high {
+    far.y.low - near.y.high
+  } else {
+    none
+  }
+}
+
+// Places along this side of the span such that nothing changes between one and the next.
+pub fn Model.probes(self, side: Side, span: Span) -> List<Int> {
+  edges = (@floors + @masonry).map(rect => turned(side, rect).x).flat_map(x => [x.low, x.high])
+  var places = ([span.low] + edges.filter(at => has_step(span, at))).sorted()
+  places.dedup()
+  places
+}
+
+// A wall is `buried` where more wall lies against its far side.
+pub type Backing = shared(room: Size, depth: Int) | outdoors(depth: Int) | buried
+
+// What a drill would find, if it went through a room's wall at this place.
+pub fn Model.backing(self, room: Size, side: Side, at: Int) -> Backing {
+  var nearest: (Int, Size)? = none
+  for other, floor in @floors {
+    if has_step(turned(side, floor).x, at) and @gap(room, side, other) is some(gap) {
+      if nearest is not some((least, _)) or gap < least { nearest = (gap, other) }
+    }
+  }
+
+  depth = @outside(room, side)
+  if nearest is some((gap, other)) {
+    if gap == @between(room, other) or gap <= depth + @outside(other, side.opposite()) {
+      return :shared(other, gap)
+    }
+  }
+
+  beyond = turned(side, @floors[room]).y.high + depth
+  if @masonry.any(rect => covers(turned(side, rect), at, beyond)) {
+    :buried
+  } else {
+    :outdoors(depth)
+  }
+}
+
+fn Model.backings(self, room: Size, side: Side) -> List<Backing> {
+  @probes(side, turned(side, @floors[room]).x).map(at => @backing(room, side, at))
+}
+
+pub fn Model.has_good_rooms(self) -> Bool {
+  for room, floor in @floors {
+    if @plan.rooms[room].beside is some(beside) and @gap(beside.room, beside.side, room) is none {
+      return false
+    }
+
+    for other in 0..room {
+      if collide(floor, @floors[other]) { return false }
+      for side in Side.all {
+        if @gap(room, side, other) is some(gap) and gap < @between(room, other) { return false }
+      }
+    }
+  }
+
+  // Each wall that has a line of its own is somewhere to be found, at that thickness.
+  @plan.walls.exceptions.all((wall, thickness) => match wall {
+    :outer(room, side) => @backings(room, side).has(:outdoors(thickness))
+    :shared(a, b) => Side.all.any(side => @backings(a, side).has(:shared(b, thickness)))
+  })
+}
