@@ -2,7 +2,7 @@
 // a room one step at a time. Keep it apart from the code that it checks: it only borrows their
 // types.
 import ./geometry { Rect, Side, Span }
-import ./plans { Plan, Position }
+import ./plans { Opening, Plan, Position }
 
 // Turns a rectangle so that x runs along this side, and y runs out through it.
 pub fn turned(side: Side, rect: Rect) -> Rect {
@@ -160,4 +160,38 @@ pub fn Model.has_good_rooms(self) -> Bool {
     :outer(room, side) => @backings(room, side).has(:outdoors(thickness))
     :shared(a, b) => Side.all.any(side => @backings(a, side).has(:shared(b, thickness)))
   })
+}
+
+// The piece of wall that an opening takes out.
+pub data Hole { rect: Rect, is_outside: Bool }
+
+// There's none unless the same kind of wall, at one thickness, runs the opening's whole width.
+pub fn Model.hole(self, opening: Opening) -> Hole? {
+  floor = turned(opening.side, @floors[opening.room])
+  x = place_along(floor.x, opening.width, opening.position)
+  if x.low < floor.x.low or x.high > floor.x.high { return none }
+
+  var walls = List<(Int, Bool)>()
+  for at in @probes(opening.side, x) {
+    match @backing(opening.room, opening.side, at) {
+      :shared(_, 0) | :buried => return none
+      :shared(_, depth) => walls.push_unique((depth, false))
+      :outdoors(depth) => walls.push_unique((depth, true))
+    }
+  }
+
+  [(depth, is_outside)] = walls else return none
+  Hole { rect: turned_back(opening.side, Rect { x, y: from(floor.y.high, depth) }), is_outside }
+}
+
+// The holes, as far as the first opening that has to be refused.
+pub fn Model.holes(self) -> List<Hole> {
+  var holes = List<Hole>()
+  for opening in @plan.openings {
+    hole = @hole(opening) else break
+    if holes.any(other => collide(other.rect, hole.rect)) { break }
+    holes.push(hole)
+  }
+
+  holes
 }

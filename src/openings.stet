@@ -101,20 +101,28 @@ fn depth_to_neighbor(plan: Plan, house: House, opening: Opening, span: Span) -> 
 
   (depth, nearest) = try behind.min()
   neighbor = house.rooms[nearest]
-  is_across_a_yard = room.shell.gap_to(neighbor.shell, side) > 0
-    and depth > plan.walls.thickness(Wall.between(opening.room, nearest))
-  if is_across_a_yard { return none }
+  if is_across_a_yard(plan, house, opening, nearest) { return none }
   if depth == 0 { fail Misfit { opening, reason: :no_wall(neighbor.name) } }
 
   // Several rooms can be behind one opening, if there's no wall between them.
   floors = behind
-    .filter(((distance, _)) => distance == depth)
+    .filter(
+      ((distance, index)) => distance == depth and not is_across_a_yard(plan, house, opening, index)
+    )
     .map(((_, index)) => house.rooms[index].floor.span(side.along))
   if not span.without(floors).is_empty() {
     fail Misfit { opening, reason: :past_shared_wall(neighbor.name) }
   }
 
   depth
+}
+
+// Whether there's open air between the opening's room and another that it faces.
+fn is_across_a_yard(plan: Plan, house: House, opening: Opening, other: Size) -> Bool {
+  room = house.rooms[opening.room]
+  room.shell.gap_to(house.rooms[other].shell, opening.side) > 0
+    and room.floor.gap_to(house.rooms[other].floor, opening.side)
+      > plan.walls.thickness(Wall.between(opening.room, other))
 }
 
 // The thickness of an outside wall. Where a wing meets it, the wing's own wall covers part of it.

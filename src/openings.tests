@@ -1,4 +1,6 @@
-import ./samples { hall_with, rect }
+import ./lengths { Units }
+import ./model { Hole, model_of }
+import ./samples { hall_with, random_attempts, rect }
 
 const den = "room Den 2m x 1m east of Hall"
 
@@ -63,8 +65,39 @@ test "one door can lead to two rooms that are open to each other" {
     == rect(4000, 500, 4100, 1500)
 }
 
+test "a door can't lead on into a room that's across a yard" {
+  // Nook is as far from Hall as Den is, but has open air between its wall and Hall's.
+  rooms = "{den}\nroom Nook 2m x 1m south of Den\nwall between Den and Nook none"
+  thick = "wall between Hall and Den 900mm"
+  expect refusal_of([rooms, thick, "door D 1m east of Hall flush north"]) == "accepted"
+  expect refusal_of([rooms, thick, "door D 1m east of Hall 500mm from north"])
+    == `door "D" runs past the end of the wall between "Hall" and "Den"`
+}
+
+test "a door can't cut through a closet that's inside a thick wall" {
+  rooms = "room Den 2m x 3m east of Hall\nroom Closet 400mm x 1m west of Den"
+  expect refusal_of([
+    rooms,
+    "wall between Hall and Den 1.5m",
+    "door D 800mm east of Hall flush north",
+  ]) == `door "D" runs past the end of its outside wall, into a wall of "Den"`
+}
+
 test "a window that looks across a yard is an outside one" {
   cuts =
     cuts_of([den, "room WC 2m x 1m east of Hall flush south", "window W 1m south of Den centered"])
   expect cuts[0].gap == rect(4600, 1000, 5600, 1300) and cuts[0].is_outside
+}
+
+test "an opening is refused just when the model finds fault with it" (seed: u32, units: Units) {
+  for plan in random_attempts(seed, units).filter(plan => not plan.openings.is_empty()) {
+    holes = model_of(plan).holes()
+    cuts = cut_all(plan, houses.build(plan)) catch Misfit(misfit) {
+      expect plan.openings.get(holes.size)?.name == misfit.opening.name
+      expect misfit.refusal(plan).message.contains(" \"{misfit.opening.name}\" ")
+      continue
+    }
+
+    expect cuts.map(cut => Hole { rect: cut.gap, is_outside: cut.is_outside }) == holes
+  }
 }
