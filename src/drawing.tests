@@ -1,16 +1,12 @@
 // These tests read the finished SVG as a builder would, with a ruler and a calculator.
 import ./geometry { Side, Span }
 import ./lengths { Units }
-import ./ruler { is_to_scale, read_svg, says }
-import ./samples { hall_with, random_house }
-import ./sheets { Orientation, Paper }
-
-fn either_way(paper: Paper) -> List<Sheet> {
-  Orientation.all.map(orientation => Sheet { paper, orientation })
-}
+import ./ruler { is_to_scale, says }
+import ./samples { either_way, hall_with, printed, random_house }
+import ./sheets { Paper }
 
 test "each figure is on its own span, agrees with a ruler, and adds up" (seed: u32, units: Units) {
-  sheet = read_svg(draw(random_house(seed, units).plan, either_way(:a2)).svg)
+  (sheet, rule) = printed(random_house(seed, units).plan, :a2)
   for side in Side.all {
     rows = sheet.rows(side)
     expect rows.size == 3 and rows[2].texts.size == 1
@@ -25,7 +21,7 @@ test "each figure is on its own span, agrees with a ruler, and adds up" (seed: u
         figures = row.figures_for(side, Span { low: ticks[i - 1], high: ticks[i] })
         expect figures.size == 1
         length = says(figures[0], units)
-        expect is_to_scale(ticks[i] - ticks[i - 1], length, units, sheet.stated_ratio())
+        expect is_to_scale(ticks[i] - ticks[i - 1], length, units, rule.ratio)
         total += length
       }
 

@@ -105,6 +105,7 @@ pub fn Printout.all(self, class: Str) -> List<Group> {
   @groups.filter(group => group.class == class)
 }
 
+pub fn Printout.house(self) -> Group { @groups[0] }
 pub fn Printout.rows(self, side: Side) -> List<Group> { @all("row {side.name}") }
 
 pub fn Group.runs(self, class: Str) -> List<List<Point>> {
@@ -154,8 +155,11 @@ pub fn Group.figures_for(self, side: Side, space: Span) -> List<Text> {
 
 // Whether a distance on paper stands for a length on the ground, to within a micrometer.
 pub fn is_to_scale(paper: Int, steps: Int, units: Units, ratio: Int) -> Bool {
-  half_micrometers_per_step = if units == :metric { 2000 } else { 3175 }
-  (2 * paper * ratio - steps * half_micrometers_per_step).abs() < 2 * ratio
+  (2 * paper * ratio - steps * half_micrometers_per_step(units)).abs() < 2 * ratio
+}
+
+fn half_micrometers_per_step(units: Units) -> Int {
+  if units == :metric { 2000 } else { 3175 }
 }
 
 // The scale that the title block states, as in 1:50 or 1/4" = 1'-0".
@@ -170,4 +174,20 @@ pub fn Printout.stated_ratio(self) -> Int {
   }
 
   (12.0 / total).to_int() else panic("{scale} isn't a scale")
+}
+
+// Measures a place on the paper with a scale rule. It has to fall on a whole step.
+pub data Rule { units: Units, ratio: Int }
+
+pub fn Rule.steps(self, paper: Int) -> Int {
+  step = half_micrometers_per_step(@units)
+  steps = (4 * paper * @ratio + step).floor_div(2 * step)
+  if not is_to_scale(paper, steps, @units, @ratio) { panic("{paper} falls between two steps") }
+  steps
+}
+
+pub fn Rule.point(self, paper: Point) -> Point { Point { x: @steps(paper.x), y: @steps(paper.y) } }
+
+pub fn Rule.boxes(self, group: Group, class: Str) -> List<Rect> {
+  group.runs(class).map(run => around(run.map(each => @point(each))))
 }

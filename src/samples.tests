@@ -1,11 +1,14 @@
 // Plans for the other modules' tests.
 import random
+import ./drawing
 import ./geometry { Rect, Side, Span }
 import ./houses { House }
 import ./lengths { Units }
 import ./openings { Cut }
 import ./plans { Plan }
 import ./reading
+import ./ruler { Printout, Rule, read_svg }
+import ./sheets { Orientation, Paper, Sheet }
 
 pub fn rect(west: Int, north: Int, east: Int, south: Int) -> Rect {
   Rect { x: Span { low: west, high: east }, y: Span { low: north, high: south } }
@@ -22,6 +25,18 @@ pub fn built(take plan: Plan) -> Sample {
   house = houses.build(plan)
   cuts = openings.cut_all(plan, house)
   Sample { plan, house, cuts }
+}
+
+pub fn either_way(paper: Paper) -> List<Sheet> {
+  Orientation.all.map(orientation => Sheet { paper, orientation })
+}
+
+// The finished sheet, as it's read back, and a rule for the scale that it states. A crowded house's
+// figures may not fit this paper at any scale, and then it goes on the largest.
+pub fn printed(plan: Plan, paper: Paper) -> (Printout, Rule) {
+  drawn = drawing.draw(plan, either_way(paper)) catch _ { drawing.draw(plan, either_way(:arch_e)) }
+  sheet = read_svg(drawn.svg)
+  (sheet, Rule { units: plan.units, ratio: sheet.stated_ratio() })
 }
 
 // A rambling house with wings, yards and crowded openings.
