@@ -1,6 +1,7 @@
 // These tests read the finished SVG as a builder would, with a ruler and a calculator.
 import ./geometry { Side, Span }
 import ./lengths { Units }
+import ./model { model_of, turned }
 import ./ruler { is_to_scale, says }
 import ./samples { either_way, hall_with, printed, random_house }
 import ./sheets { Paper }
@@ -26,6 +27,32 @@ test "each figure is on its own span, agrees with a ruler, and adds up" (seed: u
       }
 
       expect total == says(rows[2].texts[0].text, units)
+    }
+  }
+}
+
+test "the rows mark every outside opening, and the walls in front" (seed: u32, units: Units) {
+  plan = random_house(seed, units).plan
+  model = model_of(plan)
+  (sheet, rule) = printed(plan, :a2)
+  for side in Side.all {
+    corners = model.corners(side).sorted()
+    ends: List<Int> = [corners[0], corners[corners.size - 1]]
+    expected = [ends + model.jambs(side), corners + model.faces(side), ends]
+    for i, row in sheet.rows(side) {
+      expect row.ticks(side).map(tick => rule.steps(tick)) == Set.of(expected[i]).keys().sorted()
+    }
+  }
+}
+
+test "an extension line leads from each tick toward the house" (seed: u32, units: Units) {
+  (sheet, _) = printed(random_house(seed, units).plan, :a2)
+  for side in Side.all {
+    lines = sheet.house().boxes("extension").map(line => turned(side, line))
+    for row in sheet.rows(side) {
+      for tick in row.boxes("tick").map(tick => turned(side, tick).center()) {
+        expect lines.any(line => line.x == Span.at(tick.x) and line.y.low < tick.y < line.y.high)
+      }
     }
   }
 }

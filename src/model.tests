@@ -195,3 +195,44 @@ pub fn Model.holes(self) -> List<Hole> {
 
   holes
 }
+
+// Where the house's outline steps in or out as it's seen from a side, including its two ends.
+pub fn Model.corners(self, side: Side) -> List<Int> {
+  masonry = @masonry.map(rect => turned(side, rect))
+  edges = masonry.flat_map(rect => [rect.x.low, rect.x.high])
+  edges.filter(at => front(masonry, at - 1) != front(masonry, at))
+}
+
+fn front(masonry: [Rect], at: Int) -> Int? {
+  masonry.filter(rect => has_step(rect.x, at)).map(rect => rect.y.high).max()
+}
+
+// The faces of the walls that meet this side, leaving out those that are behind another room or
+// its walls.
+pub fn Model.faces(self, side: Side) -> List<Int> {
+  floors = @floors.map(floor => turned(side, floor))
+  var faces = List<Int>()
+  for floor in floors {
+    in_front = List
+      .filled_by(floors.size, room => room)
+      .filter(room => floors[room].y.high > floor.y.high)
+      .map(room => turned(side, @shell(room)).x)
+    for (face, step) in [(floor.x.low, floor.x.low - 1), (floor.x.high, floor.x.high)] {
+      is_wall = not floors.any(other => covers(other, step, floor.y.high - 1))
+      if is_wall and not in_front.any(x => x.low <= face <= x.high) { faces.push(face) }
+    }
+  }
+
+  faces
+}
+
+// Both edges of each outside opening on a side.
+pub fn Model.jambs(self, side: Side) -> List<Int> {
+  var jambs = List<Int>()
+  for i, hole in @holes() {
+    x = turned(side, hole.rect).x
+    if hole.is_outside and @plan.openings[i].side == side { jambs.extend([x.low, x.high]) }
+  }
+
+  jambs
+}
