@@ -2,9 +2,10 @@
 import ./geometry { Side, Span }
 import ./lengths { Units }
 import ./model { model_of, turned }
-import ./ruler { is_to_scale, says }
+import ./ruler { is_to_scale, read_svg, says }
 import ./samples { either_way, hall_with, printed, random_house }
-import ./sheets { Paper }
+import ./scales { Ratio, Scale }
+import ./sheets { Orientation, Paper }
 
 test "each figure is on its own span, agrees with a ruler, and adds up" (seed: u32, units: Units) {
   (sheet, rule) = printed(random_house(seed, units).plan, :a2)
@@ -71,15 +72,79 @@ test "the layout is inside the border and above the title block" (
   expect page.grown(side => if side == :south { -22_000 } else { -8000 }).holds(bounds)
 }
 
+// The standard scales and the papers are written out again here, so that a slip in a table shows.
+fn ratios(units: Units) -> List<Ratio> {
+  match units {
+    :metric => [1, 2, 5, 10, 20, 50, 100, 200, 500, 1000]
+    :imperial => [4, 8, 12, 16, 24, 32, 48, 64, 96, 128, 192, 384]
+  }
+}
+
+fn landscape_size(paper: Paper) -> (Int, Int) {
+  (long, short, unit) = match paper {
+    :a5 => (210, 148, 1000)
+    :a4 => (297, 210, 1000)
+    :a3 => (420, 297, 1000)
+    :a2 => (594, 420, 1000)
+    :a1 => (841, 594, 1000)
+    :a0 => (1189, 841, 1000)
+    :letter => (110, 85, 2540)
+    :legal => (140, 85, 2540)
+    :tabloid => (17, 11, 25_400)
+    :arch_c => (24, 18, 25_400)
+    :arch_d => (36, 24, 25_400)
+    :arch_e => (48, 36, 25_400)
+  }
+
+  (long * unit, short * unit)
+}
+
+test "a sheet is printed at its paper's size" {
+  paper = each(Paper.all)
+  (long, short) = landscape_size(paper)
+  for (orientation, size) in [
+    (Orientation.landscape, (long, short)),
+    (Orientation.portrait, (short, long)),
+  ] {
+    sheet = read_svg(draw(hall_with([]), [Sheet { paper, orientation }]).svg())
+    expect sheet.printed == size and (sheet.page.x.length(), sheet.page.y.length()) == size
+  }
+}
+
+test "the scale is the largest at which the ink would fit" (seed: u32, units: Units, paper: Paper) {
+  sample = random_house(seed, units)
+  survey = layouts.survey(units, sample.house, sample.cuts)
+  (long, short) = landscape_size(paper)
+  for ratio in ratios(units) {
+    fit = Fit { scale: Scale { units, ratio }, sheet: either_way(paper)[0] }
+    tried = arrange("", sample.house, sample.cuts, survey, fit)
+    ink = read_svg(tried.svg()).ink()
+    expect tried.layout.bounds == ink
+
+    // The margins are 10 mm, and the title block takes 14 more.
+    (width, height) = (ink.x.length() + 20_000, ink.y.length() + 34_000)
+    size = [(long, short), (short, long)].first_where(((x, y)) => width <= x and height <= y)
+      else continue
+    sheet = read_svg(draw(sample.plan, either_way(paper)).svg())
+    expect sheet.stated_ratio() == ratio and sheet.printed == size
+    expect sheet.page
+      .grown(side => if side == :south { -24_000 } else { -10_000 })
+      .holds(sheet.ink())
+    return
+  }
+
+  expect draw(sample.plan, either_way(paper)) fails Refusal { line: none, .. }
+}
+
 test "a name can't break the markup" {
   plan = hall_with([`title "<b>"`, `room "Bed & bath" 3m x 3m east of Hall`])
-  text = draw(plan, either_way(:a4)).svg
+  text = draw(plan, either_way(:a4)).svg()
   expect text.contains(">Bed &amp; bath<") and not text.contains("<b>")
 }
 
 test "a room and its door's arc are drawn to scale" {
   door = "door D 1m north of Hall flush west hinge"
-  expect draw(hall_with([]), either_way(:a4)).svg.contains("d='M0 0H80V60H0Z'")
-  expect draw(hall_with(["{door} west"]), either_way(:a4)).svg.contains("M20 0A20 20 0 0 1 0 20")
-  expect draw(hall_with(["{door} east"]), either_way(:a4)).svg.contains("M0 0A20 20 0 0 0 20 20")
+  expect draw(hall_with([]), either_way(:a4)).svg().contains("d='M0 0H80V60H0Z'")
+  expect draw(hall_with(["{door} west"]), either_way(:a4)).svg().contains("M20 0A20 20 0 0 1 0 20")
+  expect draw(hall_with(["{door} east"]), either_way(:a4)).svg().contains("M0 0A20 20 0 0 0 20 20")
 }

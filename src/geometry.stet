@@ -80,6 +80,10 @@ pub fn Rect.on(axis: Axis, along: Span, across: Span) -> Rect {
   if axis == :x { Rect { x: along, y: across } } else { Rect { x: across, y: along } }
 }
 
+pub fn Rect.between(a: Point, b: Point) -> Rect {
+  Rect { x: Span.between(a.x, b.x), y: Span.between(a.y, b.y) }
+}
+
 pub fn Rect.span(self, axis: Axis) -> Span {
   if axis == :x { @x } else { @y }
 }
@@ -125,6 +129,13 @@ pub fn Rect.beyond(self, side: Side, along: Span, depth: Int) -> Rect {
 
 pub fn Rect.including(self, other: Rect) -> Rect {
   Rect { x: @x.including(other.x), y: @y.including(other.y) }
+}
+
+// The smallest rectangle that holds this one and all of the others.
+pub fn Rect.around(self, others: [Rect]) -> Rect {
+  var whole = self
+  for other in others { whole = whole.including(other) }
+  whole
 }
 
 pub fn Rect.grown(self, amount: fn(Side) -> Int) -> Rect {

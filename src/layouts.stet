@@ -15,6 +15,11 @@ pub const pointers_start = 4000
 const shortest_pointer = 2500
 const moved_lane_depth = 3000
 
+pub const tick_reach = 700
+
+// An extension line stops this short of the house, and passes its row by as much.
+pub const extension_gap = 1200
+
 const clearance = 5000    // between the house and its first tier
 const figure_lift = 2000  // from a dimension line to the middle of a figure on it
 const tier_gap = 2000
@@ -23,12 +28,9 @@ const tier_gap = 2000
 pub data Survey { units: Units, extent: Rect, rows: List<Row> }
 
 pub fn survey(units: Units, house: House, cuts: [Cut]) -> Survey {
-  var extent = house.bounds()
-  for square in openings.swept_squares(cuts) { extent = extent.including(square) }
-
   Survey {
     units,
-    extent,
+    extent: house.bounds().around(openings.swept_squares(cuts)),
     rows: Side.all.flat_map(side => dimensions.rows_along(house, cuts, side)),
   }
 }
@@ -76,6 +78,22 @@ pub fn Tier.labels_moved_out(self, units: Units) -> List<Label> {
   @figures.moved_out.map(figure => @label(figure, units, out))
 }
 
+pub fn Tier.labels(self, units: Units) -> List<Label> {
+  @labels_between_ticks(units) + @labels_moved_out(units)
+}
+
+// A box around the tier's line with its ticks and the ends of its extension lines, and one around
+// each figure. The pointers run from the one to the others.
+fn Tier.boxes(self, scale: Scale) -> List<Rect> {
+  whole = scale.span(@row.spans[0].including(@row.spans[@row.spans.size - 1]))
+  line = Rect.between(
+    @point(whole.low - tick_reach, @line_offset() - tick_reach),
+    @point(whole.high + tick_reach, @line_offset() + extension_gap),
+  )
+  [line] + @labels(scale.units).map(label => label.bounds())
+}
+
+// The bounds are the smallest rectangle around the house, its swings and its tiers.
 pub data Layout { tiers: List<Tier>, bounds: Rect }
 
 pub fn Survey.lay_out(self, scale: Scale) -> Layout {
@@ -83,18 +101,20 @@ pub fn Survey.lay_out(self, scale: Scale) -> Layout {
 
   // The tiers go outside a frame that's as long as any of their figures reach, so that those of two
   // sides can't meet at a corner.
-  var bounds = scale.rect(@extent).grown(_ => clearance)
+  var frame = scale.rect(@extent).grown(_ => clearance)
   for tier in tiers {
     for figure in tier.figures.moved_out {
-      bounds = bounds.including(bounds.with_span(tier.row.side.along, figure.fills))
+      frame = frame.including(frame.with_span(tier.row.side.along, figure.fills))
     }
   }
 
   for edit tier in tiers {
-    tier.start = bounds.edge(tier.row.side)
-    bounds = bounds.grown(side => if side == tier.row.side { tier.depth() + tier_gap } else { 0 })
+    tier.start = frame.edge(tier.row.side)
+    frame = frame.grown(side => if side == tier.row.side { tier.depth() + tier_gap } else { 0 })
   }
 
+  // The frame now ends in a gap for a next tier, which mustn't count against the paper.
+  bounds = scale.rect(@extent).around(tiers.flat_map(tier => tier.boxes(scale)))
   Layout { tiers, bounds }
 }
 

@@ -41,7 +41,8 @@ fn run(options: Options) -> u8 {
     else fail Refusal { line: none, message: "the plan isn't UTF-8 text" }
   plan = reading.read_plan(text)
   drawn = drawing.draw(plan, options.sheet_choices(plan.units))
-  io.save_or_print(out, add => add(drawn.svg))
+  svg = drawn.svg()
+  io.save_or_print(out, add => add(svg))
   if out is not none {
     io.print_error("Drawn at {drawn.fit.scale.name()} on {drawn.fit.sheet.name()}.")
   }

@@ -124,6 +124,25 @@ pub fn around(points: [Point]) -> Rect {
   }
 }
 
+// The smallest rectangle around all that shows, apart from the border and the title block. A line
+// counts from the middle of its stroke.
+pub fn Printout.ink(self) -> Rect {
+  var points = List<Point>()
+  for group in @groups {
+    if group.class is "title-block" | "scale-bar" | "north-arrow" { continue }
+    for stroke in group.strokes {
+      if stroke.class != "paper" { points.append(stroke.runs.flat_map(run => copy run)) }
+    }
+
+    for arc in group.arcs { points.extend([arc.from, arc.to]) }
+    for box in group.texts.map(text => text.bounds()) {
+      points.extend([box.corner(:north, :west), box.corner(:south, :east)])
+    }
+  }
+
+  around(points)
+}
+
 // The length that a figure says, in ground steps.
 pub fn says(figure: Str, units: Units) -> Int {
   (steps, _) = lengths.parse(if units == :metric { "{figure}mm" } else { figure }) catch _ {

@@ -35,7 +35,7 @@ pub fn either_way(paper: Paper) -> List<Sheet> {
 // figures may not fit this paper at any scale, and then it goes on the largest.
 pub fn printed(plan: Plan, paper: Paper) -> (Printout, Rule) {
   drawn = drawing.draw(plan, either_way(paper)) catch _ { drawing.draw(plan, either_way(:arch_e)) }
-  sheet = read_svg(drawn.svg)
+  sheet = read_svg(drawn.svg())
   (sheet, Rule { units: plan.units, ratio: sheet.stated_ratio() })
 }
 

@@ -2,14 +2,9 @@
 import markup
 import ./figures { Figure }
 import ./geometry { Point }
-import ./layouts { Tier, pointers_start }
+import ./layouts { Tier, extension_gap, pointers_start, tick_reach }
 import ./scales { Scale }
 import ./svg
-
-const tick_reach = 700
-
-// An extension line stops this short of the house, and passes its row by as much.
-const extension_gap = 1200
 
 // These go under the house, since one may have to pass a wing on its way out.
 pub fn extension_lines(tiers: [Tier], scale: Scale) -> Html {
@@ -24,9 +19,7 @@ pub fn extension_lines(tiers: [Tier], scale: Scale) -> Html {
   }
 
   // A patch of paper under each figure keeps these lines from striking it out.
-  labels = tiers.flat_map(
-    tier => tier.labels_between_ticks(scale.units) + tier.labels_moved_out(scale.units)
-  )
+  labels = tiers.flat_map(tier => tier.labels(scale.units))
   patches = labels.map(label => label.bounds().grown(_ => 300))
   Html.join([svg.polylines(:extension, runs), svg.boxes(:paper, patches)])
 }
