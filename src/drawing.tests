@@ -2,7 +2,8 @@
 import ./geometry { Side, Span }
 import ./lengths { Units }
 import ./model { model_of, turned }
-import ./ruler { is_to_scale, read_svg, says }
+import ./reading { read_plan }
+import ./ruler { Printout, is_to_scale, read_svg, says }
 import ./samples { either_way, hall_with, printed, random_house }
 import ./scales { Ratio, Scale }
 import ./sheets { Orientation, Paper }
@@ -134,6 +135,61 @@ test "the scale is the largest at which the ink would fit" (seed: u32, units: Un
   }
 
   expect draw(sample.plan, either_way(paper)) fails Refusal { line: none, .. }
+}
+
+fn expect_no_text_on_other_text(sheet: Printout) {
+  texts = sheet.groups.flat_map(group => copy group.texts)
+  boxes = texts.map(text => text.bounds())
+  for i, text in texts {
+    expect text.font_size > 0
+    expect boxes[..i].find_where(other => other.overlaps(boxes[i])).map(at => texts[at]) is none
+  }
+}
+
+test "no text on the sheet is on top of another" (seed: u32, units: Units, paper: Paper) {
+  expect_no_text_on_other_text(printed(random_house(seed, units).plan, paper).0)
+}
+
+test "two doors in one corner both have their widths" {
+  plan = read_plan("""
+    walls outside 300mm inside 100mm
+    room Living 22m x 6m
+    room Bed 4m x 4m south of Living flush east
+    room Bath 2m x 4m west of Bed
+    door Bed 762mm north of Bed flush west
+    door Bath 686mm west of Bed flush north
+    """)
+  (sheet, _) = printed(plan, :a4)
+  expect_no_text_on_other_text(sheet)
+  expect sheet.all("labels")[0].texts.last_items(2).map(text => (text.text, text.font_size))
+    == [("762", 1827), ("686", 1645)]
+}
+
+test "a row gives each opening's width, or it's written there" (
+  seed: u32,
+  units: Units,
+  paper: Paper,
+) {
+  plan = random_house(seed, units).plan
+  (sheet, rule) = printed(plan, paper)
+  gaps = sheet.house().boxes("floor")[plan.rooms.size..]
+  for i, hole in model_of(plan).holes() {
+    side = plan.openings[i].side
+    span = gaps[i].span(side.along)
+    row = sheet.rows(side)[0]
+    is_in_row = hole.is_outside
+      and row.ticks(side).filter(tick => span.holds(Span.at(tick))) == [span.low, span.high]
+    figures = if is_in_row {
+      row.figures_for(side, span)
+    } else {
+      near = gaps[i].grown(way => if way.along == side.along { 3000 } else { 0 })
+      sheet.all("labels")[0].texts
+        .filter(text => text.along == side.along and near.holds(text.bounds()))
+        .map(text => text.text)
+    }
+
+    expect figures.has(rule.units.figure(plan.openings[i].width))
+  }
 }
 
 test "a name can't break the markup" {

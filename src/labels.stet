@@ -3,6 +3,7 @@ import unicode
 import ./geometry { Axis, Point, Rect, Side, Span }
 import ./houses { House, PlacedRoom }
 import ./lettering { Label }
+import ./notes { Board, Note }
 import ./openings { Cut }
 import ./scales { Scale }
 
@@ -12,10 +13,27 @@ const legible_font_size = 1400
 const width_font_size = 2000
 
 pub fn inside(house: House, cuts: [Cut], scale: Scale) -> List<Label> {
-  widths = cuts.filter(cut => needs_width(cut, cuts)).map(cut => width_label(cut, scale))
-  taken = widths.map(label => label.bounds())
+  // At worst, a room's label goes in the middle of the room, and a width in the opening itself.
+  rooms = house.rooms.map(room => note_in_core(room, scale))
+  var board = Board(rooms + cuts.map(cut => note_in_gap(cut, cuts, scale)))
+
+  var taken = List<Rect>()
+  for i, cut in cuts {
+    index = rooms.size + i
+    if board.notes[index].lines.is_empty() { continue }
+    board.improve(index, notes_beside(cut, scale))
+    taken.push(board.notes[index].patch)
+  }
+
   swings = openings.swept_squares(cuts).map(square => scale.rect(square))
-  house.rooms.flat_map(room => room_labels(room, taken, swings, scale)) + widths
+  for index, room in house.rooms {
+    note = room_note(room, taken, swings, scale)
+    if note.font_size() >= min(legible_font_size, rooms[index].font_size()) {
+      board.improve(index, [note])
+    }
+  }
+
+  board.labels()
 }
 
 // A row gives an outside opening's width, unless one in front of it or behind it splits the figure.
@@ -29,38 +47,56 @@ fn needs_width(cut: Cut, cuts: [Cut]) -> Bool {
     )
 }
 
-// It goes inside a door's swing, or else on the side of the opening's own room.
-fn width_label(cut: Cut, scale: Scale) -> Label {
+// It has no lines if a row gives the width.
+fn note_in_gap(cut: Cut, cuts: [Cut], scale: Scale) -> Note {
+  gap = scale.rect(cut.gap)
+  if not needs_width(cut, cuts) { return Note { lines: [], patch: gap } }
+  stack([scale.units.figure(cut.span().length())], cut.side.along, gap, width_font_size)
+}
+
+// A width is best inside a door's swing, or else on the side of the opening's own room. If that's
+// taken, it tries the other side of the wall before it shrinks.
+fn notes_beside(cut: Cut, scale: Scale) -> List<Note> {
   text = scale.units.figure(cut.span().length())
   span = scale.span(cut.span())
-  font_size = min(width_font_size, lettering.size_to_fit(text, span.length() * 8 / 10))
-  toward = if cut.fitting is :door(swing) { swing.shut.opposite() } else { cut.side.opposite() }
-  center = scale.rect(cut.gap).beyond(toward, span, font_size * 3 / 2).center()
-  Label { text, center, font_size, along: cut.side.along }
+  full_size = min(width_font_size, lettering.size_to_fit(text, span.length() * 8 / 10))
+  best = if cut.fitting is :door(swing) { swing.shut.opposite() } else { cut.side.opposite() }
+  var notes = List<Note>()
+  for font_size in [full_size, full_size * 3 / 4, full_size / 2] {
+    for toward in [best, best.opposite()] {
+      center = scale.rect(cut.gap).beyond(toward, span, font_size * 3 / 2).center()
+      label = Label { text, center, font_size, along: cut.side.along }
+      notes.push(Note { lines: [label], patch: label.bounds() })
+    }
+  }
+
+  notes
+}
+
+// The core is the middle third of the room, each way.
+fn note_in_core(room: PlacedRoom, scale: Scale) -> Note {
+  floor = scale.rect(room.floor)
+  best_arrangement(room, scale, floor.grown(side => -floor.span(side.across()).length() / 3))
 }
 
 // In a small room, it's better to write across a door's swing than too small to read.
-fn room_labels(room: PlacedRoom, taken: [Rect], swings: [Rect], scale: Scale) -> List<Label> {
-  clear = labels_clear_of(room, taken + swings, scale)
-  if clear[0].font_size >= legible_font_size { clear } else { labels_clear_of(room, taken, scale) }
+fn room_note(room: PlacedRoom, taken: [Rect], swings: [Rect], scale: Scale) -> Note {
+  floor = scale.rect(room.floor)
+  widths = taken.filter(rect => rect.overlaps(floor))
+  clear = note_clear_of(room, widths + swings.filter(rect => rect.overlaps(floor)), scale)
+  if clear.font_size() >= legible_font_size { clear } else { note_clear_of(room, widths, scale) }
 }
 
-fn labels_clear_of(room: PlacedRoom, obstacles: [Rect], scale: Scale) -> List<Label> {
-  size: List<Text> = [
-    scale.units.figure(room.floor.x.length()),
-    "× {scale.units.figure(room.floor.y.length())}",
-  ]
+fn note_clear_of(room: PlacedRoom, obstacles: [Rect], scale: Scale) -> Note {
   var space = scale.rect(room.floor)
-  centered = best_arrangement(room.name, size, space)
-  if not centered.any(label => obstacles.any(obstacle => obstacle.overlaps(label.bounds()))) {
-    return centered
-  }
+  centered = best_arrangement(room, scale, space).trimmed()
+  if not obstacles.any(obstacle => obstacle.overlaps(centered.patch)) { return centered }
 
   for obstacle in obstacles {
     if obstacle.overlaps(space) { space = largest_part_clear_of(obstacle, space) }
   }
 
-  best_arrangement(room.name, size, space)
+  best_arrangement(room, scale, space).trimmed()
 }
 
 // If a door sweeps the whole space, the text has to go in its swing.
@@ -72,29 +108,36 @@ fn largest_part_clear_of(obstacle: Rect, space: Rect) -> Rect {
 }
 
 // Text is only broken into more lines, or turned, if it would otherwise be uncomfortably small.
-fn best_arrangement(name: Str, size: [Text], space: Rect) -> List<Label> {
-  words: List<Text> = unicode.words(name).map(word => "{word}")
-  breaks: List<List<Text>> = [[name, size.join(" ")], words + [size.join(" ")], words + size]
-  choices = Axis.all.flat_map(axis => breaks.map(lines => stack(lines, axis, space)))
-  choices.first_where(labels => labels[0].font_size >= comfortable_font_size)
-    else choices.max_by(labels => labels[0].font_size)
+fn best_arrangement(room: PlacedRoom, scale: Scale, space: Rect) -> Note {
+  size: List<Text> = [
+    scale.units.figure(room.floor.x.length()),
+    "× {scale.units.figure(room.floor.y.length())}",
+  ]
+  words: List<Text> = unicode.words(room.name).map(word => "{word}")
+  breaks: List<List<Text>> = [[room.name, size.join(" ")], words + [size.join(" ")], words + size]
+  choices =
+    Axis.all.flat_map(axis => breaks.map(lines => stack(lines, axis, space, room_font_size)))
+  choices.first_where(note => note.font_size() >= comfortable_font_size)
+    else choices.max_by(note => note.font_size())
     else panic("there are six choices")
 }
 
 // Centers the lines in the space, as large as they can be.
-fn stack(lines: [Text], along: Axis, space: Rect) -> List<Label> {
+fn stack(lines: [Text], along: Axis, space: Rect, largest: Int) -> Note {
   across = space.span(along.other())
-  var font_size = min(room_font_size, across.length() * 7 / (10 * lines.size))
+  var font_size = min(largest, across.length() * 7 / (10 * lines.size))
   for line in lines {
     font_size = min(font_size, lettering.size_to_fit(line, space.span(along).length() * 85 / 100))
   }
 
   pitch = font_size * 13 / 10
   top = across.centered(pitch * (lines.size - 1)).low
-  List.filled_by(lines.size, i => Label {
+  labels = List.filled_by(lines.size, i => Label {
     text: lines[i],
     center: Point.on(along, space.span(along).middle(), top + i * pitch),
     font_size,
     along,
   })
+
+  Note { lines: labels, patch: space }
 }

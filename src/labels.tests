@@ -1,4 +1,4 @@
-import ./samples { built, hall_with, random_house }
+import ./samples { built, hall_with, random_house, rect }
 
 fn labels_of(lines: [Str]) -> List<Label> {
   sample = built(hall_with(lines))
@@ -47,4 +47,20 @@ test "a room's label stays in the room" (seed: u32, scale: Scale) {
 test "a door that fills a small room doesn't make its label unreadable" {
   labels = labels_of(["room WC 900mm x 1.2m west of Hall", "door WC 700mm east of WC centered"])
   expect labels.all(label => label.font_size >= 1400)
+}
+
+test "no label is on top of another at any scale" (seed: u32, scale: Scale) {
+  sample = random_house(seed, scale.units)
+  boxes = inside(sample.house, sample.cuts, scale).map(label => label.bounds())
+  for i, box in boxes { expect not boxes[..i].any(other => other.overlaps(box)) }
+}
+
+test "a width with no space on either side goes in the opening itself" {
+  labels = labels_of([
+    "room A 100mm x 3m east of Hall",
+    "room B 100mm x 3m east of A",
+    "opening Hatch 2m east of A centered",
+  ])
+  width = labels.first_where(label => label.text == "2000") else panic("no label")
+  expect width.font_size == 700 and rect(42_000, 5000, 43_000, 25_000).holds(width.bounds())
 }
