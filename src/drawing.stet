@@ -28,7 +28,12 @@ pub fn draw(plan: Plan, choices: [Sheet]) -> Drawing {
   cuts = openings.cut_all(plan, house) catch misfit { fail misfit.refusal(plan) }
   survey = layouts.survey(plan.units, house, cuts)
   fit = survey.best_fit(choices) else fail too_large(choices)
-  arrange(plan.title, house, cuts, survey, fit)
+  drawing = arrange(plan.title, house, cuts, survey, fit)
+  if drawing.labels.first_where(label => label.font_size <= 0) is some(label) {
+    fail too_small(label, fit)
+  }
+
+  drawing
 }
 
 fn arrange(
@@ -59,5 +64,13 @@ fn too_large(choices: [Sheet]) -> Refusal {
   Refusal {
     line: none,
     message: "the plan and its dimensions don't fit {names} at any standard scale",
+  }
+}
+
+// A label that has shrunk to nothing would be missing from the sheet.
+fn too_small(label: Label, fit: Fit) -> Refusal {
+  Refusal {
+    line: none,
+    message: "there's no space to write \"{label.text}\" inside the house at {fit.scale.name()}",
   }
 }

@@ -192,6 +192,18 @@ test "a row gives each opening's width, or it's written there" (
   }
 }
 
+test "a plan is refused if a label would shrink to nothing" {
+  yard = "room Yard 150m x 3m east of Hall"
+  expect draw(hall_with([yard, "room Duct 100mm x 100mm south of Hall"]), either_way(:a4)) succeeds
+  expect draw(
+    hall_with([yard, "room Pipe 3mm x 3mm south of Hall"]),
+    either_way(:a4),
+  ) fails Refusal {
+    line: none,
+    message: `there's no space to write "Pipe" inside the house at 1:1000`,
+  }
+}
+
 test "a name can't break the markup" {
   plan = hall_with([`title "<b>"`, `room "Bed & bath" 3m x 3m east of Hall`])
   text = draw(plan, either_way(:a4)).svg()
