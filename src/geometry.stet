@@ -131,10 +131,25 @@ pub fn Rect.including(self, other: Rect) -> Rect {
   Rect { x: @x.including(other.x), y: @y.including(other.y) }
 }
 
-// The smallest rectangle that holds this one and all of the others.
-pub fn Rect.around(self, others: [Rect]) -> Rect {
-  var whole = self
-  for other in others { whole = whole.including(other) }
+// It holds every part, and on each side some part reaches it.
+pub spec fn is_smallest_around(whole: Rect, parts: [Rect]) -> Bool {
+  (every part in parts {
+    whole.x.low <= part.x.low
+      and part.x.high <= whole.x.high
+      and whole.y.low <= part.y.low
+      and part.y.high <= whole.y.high
+  })
+    and (any part in parts { part.x.low == whole.x.low })
+    and (any part in parts { part.x.high == whole.x.high })
+    and (any part in parts { part.y.low == whole.y.low })
+    and (any part in parts { part.y.high == whole.y.high })
+}
+
+pub fn Rect.around(parts: [Rect]) -> Rect {
+  claim is_smallest_around(result, parts)
+
+  var whole = parts[0]
+  for part in parts { whole = whole.including(part) }
   whole
 }
 

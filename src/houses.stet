@@ -1,5 +1,5 @@
 // Puts each room on the ground, and works out where there's wall.
-import ./geometry { Rect, Side, Span }
+import ./geometry { Rect, Side, Span, is_smallest_around }
 import ./plans { Plan, Refusal, Room, Wall }
 
 // The shell is the floor with its outside walls around it. The house's walls are whatever part of
@@ -144,9 +144,8 @@ fn wrong_gap(plan: Plan, earlier: Size, later: Size, gap: Int) -> Refusal {
   )
 }
 
-// The smallest rectangle around the outside of the walls.
 pub fn House.bounds(self) -> Rect {
-  var bounds = @solids[0].rect
-  for solid in @solids { bounds = bounds.including(solid.rect) }
-  bounds
+  claim is_smallest_around(result, @solids.map(solid => solid.rect))
+
+  Rect.around(@solids.map(solid => solid.rect))
 }

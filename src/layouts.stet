@@ -1,7 +1,7 @@
 // Stacks the rows of measurements around the house, and picks the scale.
 import ./dimensions { Row }
 import ./figures { Figure, Figures }
-import ./geometry { Point, Rect, Side, Span }
+import ./geometry { Point, Rect, Side, Span, is_smallest_around }
 import ./houses { House }
 import ./lengths { Units }
 import ./lettering { Label }
@@ -30,7 +30,7 @@ pub data Survey { units: Units, extent: Rect, rows: List<Row> }
 pub fn survey(units: Units, house: House, cuts: [Cut]) -> Survey {
   Survey {
     units,
-    extent: house.bounds().around(openings.swept_squares(cuts)),
+    extent: Rect.around([house.bounds()] + openings.swept_squares(cuts)),
     rows: Side.all.flat_map(side => dimensions.rows_along(house, cuts, side)),
   }
 }
@@ -93,10 +93,17 @@ fn Tier.boxes(self, scale: Scale) -> List<Rect> {
   [line] + @labels(scale.units).map(label => label.bounds())
 }
 
-// The bounds are the smallest rectangle around the house, its swings and its tiers.
 pub data Layout { tiers: List<Tier>, bounds: Rect }
 
+// The house with its swings, and all that the tiers draw.
+pub fn Survey.boxes(self, tiers: [Tier], scale: Scale) -> List<Rect> {
+  [scale.rect(@extent)] + tiers.flat_map(tier => tier.boxes(scale))
+}
+
 pub fn Survey.lay_out(self, scale: Scale) -> Layout {
+  // The bounds leave nothing out, and ask for no paper that isn't used.
+  claim is_smallest_around(result.bounds, @boxes(result.tiers, scale))
+
   var tiers = @rows.map(row => Tier { row, figures: figures.place(row.spans, scale), start: 0 })
 
   // The tiers go outside a frame that's as long as any of their figures reach, so that those of two
@@ -114,7 +121,7 @@ pub fn Survey.lay_out(self, scale: Scale) -> Layout {
   }
 
   // The frame now ends in a gap for a next tier, which mustn't count against the paper.
-  bounds = scale.rect(@extent).around(tiers.flat_map(tier => tier.boxes(scale)))
+  bounds = Rect.around(@boxes(tiers, scale))
   Layout { tiers, bounds }
 }
 

@@ -9,7 +9,7 @@ pub fn Note.font_size(self) -> Int { @lines[0].font_size }
 
 // The same lines, with no more paper than they need.
 pub fn Note.trimmed(self) -> Note {
-  Note { lines: @lines, patch: @lines[0].bounds().around(@lines.map(line => line.bounds())) }
+  Note { lines: @lines, patch: Rect.around(@lines.map(line => line.bounds())) }
 }
 
 // Each note starts in a patch of its own, and only moves to one that's free. So there's always a

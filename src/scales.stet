@@ -37,7 +37,16 @@ pub fn Scale.on_paper(self, steps: Int) -> Int {
   }
 }
 
+// The distance on paper is within a micrometer of the length on the ground divided by the ratio.
+// A step is 1,000 micrometers, or 1,587 and a half.
+pub spec fn Scale.is_true(self, paper: Int, steps: Int) -> Bool {
+  doubled = steps * if @units == :metric { 2000 } else { 3175 }
+  2 * (paper - 1) * @ratio < doubled < 2 * (paper + 1) * @ratio
+}
+
 pub fn Scale.span(self, ground: Span) -> Span {
+  claim @is_true(result.high - result.low, ground.high - ground.low)
+
   Span { low: @on_paper(ground.low), high: @on_paper(ground.high) }
 }
 

@@ -49,13 +49,35 @@ fn Sheet.height(self) -> Int {
   if @orientation == :landscape { @paper.short } else { @paper.long }
 }
 
+// The page is this sheet of paper, and the drawing stays 10 mm from its edges, or at the foot 24.
+pub spec fn Sheet.frames(self, page: Rect, drawing: Rect) -> Bool {
+  (width, height) = match @orientation {
+    :landscape => (@paper.long, @paper.short)
+    :portrait => (@paper.short, @paper.long)
+  }
+
+  page.x.high - page.x.low == width
+    and page.y.high - page.y.low == height
+    and page.x.low + 10_000 <= drawing.x.low
+    and drawing.x.high + 10_000 <= page.x.high
+    and page.y.low + 10_000 <= drawing.y.low
+    and drawing.y.high + 24_000 <= page.y.high
+}
+
 pub fn Sheet.has_room_for(self, drawing: Rect) -> Bool {
+  // It only says no if there's no way to lay the paper under the drawing.
+  claim every page: Rect {
+    if @frames(page, drawing) { result }
+  }
+
   drawing.x.length() <= @width() - 2 * (margin + padding)
     and drawing.y.length() <= @height() - 2 * (margin + padding) - title_block_height
 }
 
 // Where the paper's edges are, once it's centered under a drawing.
 pub fn Sheet.page_around(self, drawing: Rect) -> Rect {
+  claim if @has_room_for(drawing) { @frames(result, drawing) }
+
   content = drawing.grown(side => if side == :south { title_block_height } else { 0 })
   Rect { x: content.x.centered(@width()), y: content.y.centered(@height()) }
 }
