@@ -37,6 +37,7 @@ pub fn Span.at(place: Int) -> Span { Span { low: place, high: place } }
 pub fn Span.between(a: Int, b: Int) -> Span { Span { low: min(a, b), high: max(a, b) } }
 pub fn Span.length(self) -> Int { @high - @low }
 pub fn Span.middle(self) -> Int { (@low + @high).floor_div(2) }
+pub spec fn Span.has_step(self, step: Int) -> Bool { @low <= step < @high }
 pub fn Span.holds(self, inner: Span) -> Bool { @low <= inner.low and inner.high <= @high }
 
 // Spans that only touch don't overlap.
@@ -58,8 +59,20 @@ pub fn Span.including(self, other: Span) -> Span {
 
 // The pieces that no hole covers, in order.
 pub fn Span.without(self, holes: [Span]) -> List<Span> {
+  claim if result.is_empty() {
+    every step in @low..@high {
+      any hole in holes { hole.has_step(step) }
+    }
+  }
+
   var pieces = List<Span>(), low = @low
   for hole in holes.filter(hole => @overlaps(hole)).sorted_by(hole => hole.low) {
+    invariant if pieces.is_empty() {
+      every step in @low..low {
+        any each in holes { each.has_step(step) }
+      }
+    }
+
     if low < hole.low { pieces.push(Span { low, high: hole.low }) }
     low = max(low, hole.high)
   }
@@ -89,6 +102,7 @@ pub fn Rect.span(self, axis: Axis) -> Span {
 }
 
 pub fn Rect.center(self) -> Point { Point { x: @x.middle(), y: @y.middle() } }
+pub spec fn Rect.has_area(self) -> Bool { @x.low < @x.high and @y.low < @y.high }
 pub fn Rect.holds(self, inner: Rect) -> Bool { @x.holds(inner.x) and @y.holds(inner.y) }
 pub fn Rect.overlaps(self, other: Rect) -> Bool { @x.overlaps(other.x) and @y.overlaps(other.y) }
 

@@ -9,7 +9,40 @@ pub data PlacedRoom { name: Text, floor: Rect, shell: Rect }
 // A block of wall before the floors are cut out of it, and the room that it belongs to.
 pub data Solid { room: Size, rect: Rect }
 
-pub data House { rooms: List<PlacedRoom>, solids: List<Solid> }
+pub type House { pub readonly rooms: List<PlacedRoom>, pub readonly solids: List<Solid> }
+  // Every room has some floor, inside its shell, and no two rooms overlap.
+  claim every room in @rooms { room.floor.has_area() and room.shell.holds(room.floor) }
+  claim every later in 0..@rooms.size {
+    every earlier in 0..later { not @rooms[earlier].floor.overlaps(@rooms[later].floor) }
+  }
+
+// Each room has wall of its listed outside thickness all around it, until floors and openings are
+// cut out of that. No room that it faces is nearer than their wall is thick.
+pub spec fn House.has_listed_walls(self, plan: Plan) -> Bool {
+  every i, room in @rooms {
+    is_shell(plan, i, room) and @solids.has(Solid { room: i, rect: room.shell })
+  } and leave_space_for_walls(plan, @rooms)
+}
+
+spec fn leave_space_for_walls(plan: Plan, rooms: [PlacedRoom]) -> Bool {
+  every later, room in rooms {
+    every earlier in 0..later {
+      are_apart(room.floor, rooms[earlier].floor, plan.walls.thickness(:shared(earlier, later)))
+    }
+  }
+}
+
+spec fn are_apart(a: Rect, b: Rect, wall: Int) -> Bool {
+  (if a.x.overlaps(b.x) { a.y.high + wall <= b.y.low or b.y.high + wall <= a.y.low })
+    and (if a.y.overlaps(b.y) { a.x.high + wall <= b.x.low or b.x.high + wall <= a.x.low })
+}
+
+spec fn is_shell(plan: Plan, index: Size, room: PlacedRoom) -> Bool {
+  room.floor.x.low - room.shell.x.low == plan.walls.thickness(:outer(index, :west))
+    and room.shell.x.high - room.floor.x.high == plan.walls.thickness(:outer(index, :east))
+    and room.floor.y.low - room.shell.y.low == plan.walls.thickness(:outer(index, :north))
+    and room.shell.y.high - room.floor.y.high == plan.walls.thickness(:outer(index, :south))
+}
 
 pub fn build(plan: Plan) -> House {
   // Every room has the size that was listed for it.
@@ -20,17 +53,12 @@ pub fn build(plan: Plan) -> House {
     }
   }
 
-  // No two rooms overlap.
-  claim if succeeds {
-    every later in 0..result.rooms.size {
-      every earlier in 0..later {
-        not result.rooms[earlier].floor.overlaps(result.rooms[later].floor)
-      }
-    }
-  }
+  claim if succeeds { result.has_listed_walls(plan) }
 
   var rooms = List<PlacedRoom>()
   for index, room in plan.rooms {
+    invariant rooms.size == index and every i, placed in rooms { is_shell(plan, i, placed) }
+
     floor = place_floor(plan, room, rooms)
     if rooms.first_where(other => other.floor.overlaps(floor)) is some(other) {
       fail refusal(room, "overlaps \"{other.name}\"")
@@ -68,6 +96,17 @@ fn place_floor(plan: Plan, room: Room, earlier: [PlacedRoom]) -> Rect {
 }
 
 fn join_walls(plan: Plan, rooms: [PlacedRoom]) -> List<Solid> {
+  proved require every room in rooms { room.floor.has_area() }
+  proved require every later in 0..rooms.size {
+    every earlier in 0..later { not rooms[earlier].floor.overlaps(rooms[later].floor) }
+  }
+
+  claim if succeeds {
+    every i, room in rooms { result.has(Solid { room: i, rect: room.shell }) }
+  }
+
+  claim if succeeds { leave_space_for_walls(plan, rooms) }
+
   var solids = List<Solid>()
   for later, room in rooms {
     solids.push(Solid { room: later, rect: room.shell })

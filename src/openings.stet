@@ -35,6 +35,42 @@ spec fn runs_past_end(opening: Opening, wall: Span) -> Bool {
   }
 }
 
+// No opening cuts into a room or into another opening.
+pub spec fn are_clear(cuts: [Cut], house: House) -> Bool {
+  every i, cut in cuts {
+    cut.gap.x.low <= cut.gap.x.high
+      and cut.gap.y.low <= cut.gap.y.high
+      and (every room in house.rooms { not room.floor.overlaps(cut.gap) })
+      and (every earlier in 0..i { not cuts[earlier].gap.overlaps(cut.gap) })
+  }
+}
+
+// The cut has the listed width, and starts at its room's floor on the listed side.
+pub spec fn Cut.is_as_listed(self, opening: Opening, house: House) -> Bool {
+  span = @gap.span(opening.side.along)
+  @side == opening.side
+    and span.high - span.low == opening.width
+    and house.rooms.get(opening.room) is some(room)
+    and room.floor.span(opening.side.along).holds(span)
+    and @gap.edge(opening.side.opposite()) == room.floor.edge(opening.side)
+}
+
+// The wall's far side runs the cut's whole width too. Right behind an outside opening there's no
+// wall, and behind every step of any other there's a room.
+pub spec fn Cut.comes_out(self, house: House) -> Bool {
+  span = @gap.span(@side.along)
+  if @is_outside {
+    every solid in house.solids { not solid.rect.overlaps(@gap.beyond(@side, span, 1)) }
+  } else {
+    every step in span.low..span.high {
+      any room in house.rooms {
+        room.floor.edge(@side.opposite()) == @gap.edge(@side)
+          and room.floor.span(@side.along).has_step(step)
+      }
+    }
+  }
+}
+
 pub fn cut_all(plan: Plan, house: House) -> List<Cut> {
   // No plan is accepted with an opening that runs past the end of its wall.
   claim if succeeds {
@@ -42,6 +78,15 @@ pub fn cut_all(plan: Plan, house: House) -> List<Cut> {
       not runs_past_end(opening, house.rooms[opening.room].floor.span(opening.side.along))
     }
   }
+
+  claim if succeeds {
+    result.size == plan.openings.size and every i, cut in result {
+      cut.is_as_listed(plan.openings[i], house) and cut.comes_out(house)
+    }
+  }
+
+  claim if succeeds { are_clear(result, house) }
+  claim if fails Misfit { opening, .. } { plan.openings.has(opening) }
 
   var cuts = List<Cut>()
   for opening in plan.openings {
@@ -57,6 +102,16 @@ pub fn cut_all(plan: Plan, house: House) -> List<Cut> {
 }
 
 fn cut_one(plan: Plan, house: House, opening: Opening) -> Cut {
+  claim if succeeds { result.is_as_listed(opening, house) }
+  claim if succeeds { result.comes_out(house) }
+  claim if succeeds {
+    result.gap.x.low <= result.gap.x.high and result.gap.y.low <= result.gap.y.high
+  }
+
+  claim if succeeds {
+    every room in house.rooms { not room.floor.overlaps(result.gap) }
+  }
+
   side = opening.side
   floor = house.rooms[opening.room].floor
   span = span_in_wall(opening, floor.span(side.along))
@@ -90,10 +145,42 @@ fn span_in_wall(opening: Opening, wall: Span) -> Span {
 
 // The thickness of the wall between the opening's room and the one behind it, if there is one.
 fn depth_to_neighbor(plan: Plan, house: House, opening: Opening, span: Span) -> Int? {
+  proved require span.low < span.high
+
+  // No room is nearer than the far side of the wall, and a shared wall has rooms all along it.
+  claim if succeeds {
+    own = house.rooms[opening.room]
+    wall = result else (own.shell.edge(opening.side) - own.floor.edge(opening.side)).abs()
+    wall >= 0 and every other in house.rooms {
+      if own.floor.faces(other.floor, opening.side, span) {
+        own.floor.gap_to(other.floor, opening.side) >= wall
+      }
+    }
+  }
+
+  claim if succeeds and result is some(wall) {
+    every step in span.low..span.high {
+      any other in house.rooms {
+        house.rooms[opening.room].floor.gap_to(other.floor, opening.side) == wall
+          and other.floor.span(opening.side.along).has_step(step)
+      }
+    }
+  }
+
   side = opening.side
   room = house.rooms[opening.room]
   var behind = List<(Int, Size)>()
   for index, other in house.rooms {
+    invariant every (distance, at) in behind {
+      at < index and distance >= 0 and distance == room.floor.gap_to(house.rooms[at].floor, side)
+    }
+
+    invariant every at in 0..index {
+      if room.floor.faces(house.rooms[at].floor, side, span) {
+        behind.has((room.floor.gap_to(house.rooms[at].floor, side), at))
+      }
+    }
+
     if room.floor.faces(other.floor, side, span) {
       behind.push((room.floor.gap_to(other.floor, side), index))
     }
