@@ -10,6 +10,21 @@ pub data Mark { at: Int, from: Int }
 // Each span is one measurement.
 pub data Row { side: Side, marks: List<Mark>, spans: List<Span> }
 
+// The spans run from one end to the other, and each starts where the one before it stops.
+pub spec fn Row.runs_along(self, whole: Span) -> Bool {
+  @spans.size > 0
+    and @spans[0].low == whole.low
+    and @spans[@spans.size - 1].high == whole.high
+    and every i in 1..@spans.size { @spans[i - 1].high == @spans[i].low }
+}
+
+// There's a tick at this place, if it's between the row's two ends.
+spec fn Row.stops_at(self, place: Int, whole: Span) -> Bool {
+  if whole.low < place < whole.high {
+    any span in @spans { span.high == place }
+  }
+}
+
 // The rows from the house outward: its openings, its walls and its overall length.
 pub fn rows_along(house: House, cuts: [Cut], side: Side) -> List<Row> {
   // There are three rows, and each adds up exactly to the overall length on this side.
@@ -17,6 +32,20 @@ pub fn rows_along(house: House, cuts: [Cut], side: Side) -> List<Row> {
   claim every row in result {
     row.spans.sum(span => span.high - span.low) == house.bounds().span(side.along).length()
   }
+
+  claim every row in result {
+    row.side == side and row.runs_along(house.bounds().span(side.along))
+  }
+
+  // The first row marks both edges of every outside opening, and the last is one measurement.
+  claim every cut in cuts {
+    if cut.is_outside and cut.side == side {
+      result[0].stops_at(cut.span().low, house.bounds().span(side.along))
+        and result[0].stops_at(cut.span().high, house.bounds().span(side.along))
+    }
+  }
+
+  claim result[2].spans.size == 1
 
   whole = house.bounds().span(side.along)
   corners = corners_seen(house, side)
@@ -31,10 +60,22 @@ pub fn rows_along(house: House, cuts: [Cut], side: Side) -> List<Row> {
 fn measure(side: Side, whole: Span, take marks: List<Mark>) -> Row {
   // The measurements add up exactly to the whole.
   claim result.spans.sum(span => span.high - span.low) == whole.high - whole.low
+  claim result.side == side and result.runs_along(whole)
+  claim every mark in old marks { result.stops_at(mark.at, whole) }
+  claim if every mark in old marks { mark.at == whole.low or mark.at == whole.high } {
+    result.spans.size == 1
+  }
 
   marks.sort_by(mark => mark.at)
   var spans = List<Span>(), low = whole.low
-  for mark in marks {
+  for i, mark in marks {
+    invariant low == whole.low or any done in marks[..i] { done.at == low }
+    invariant every done in marks[..i] {
+      if whole.low < done.at < whole.high {
+        any span in spans { span.high == done.at }
+      }
+    }
+
     if low < mark.at < whole.high {
       spans.push(Span { low, high: mark.at })
       low = mark.at
@@ -47,6 +88,13 @@ fn measure(side: Side, whole: Span, take marks: List<Mark>) -> Row {
 
 // Both edges of each opening in an outside wall that looks this way, even from behind a wing.
 fn jambs(cuts: [Cut], side: Side) -> List<Mark> {
+  claim every cut in cuts {
+    if cut.is_outside and cut.side == side {
+      (any mark in result { mark.at == cut.gap.span(side.along).low })
+        and (any mark in result { mark.at == cut.gap.span(side.along).high })
+    }
+  }
+
   var marks = List<Mark>()
   for cut in cuts {
     if not cut.is_outside or cut.side != side { continue }

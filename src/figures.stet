@@ -20,11 +20,25 @@ spec fn are_apart(figures: [Figure]) -> Bool {
   every i in 1..figures.size { figures[i - 1].fills.high <= figures[i].fills.low }
 }
 
+spec fn Figure.is_for(self, span: Span, scale: Scale) -> Bool {
+  @length == span.high - span.low and @measures == scale.span(span)
+}
+
+pub spec fn Figures.total(self) -> Int { total(@between_ticks) + total(@moved_out) }
+
+// There are as many figures as spans, and each span has one that says its length and belongs to its
+// own piece of paper.
+pub spec fn Figures.are_for(self, spans: [Span], scale: Scale) -> Bool {
+  @between_ticks.size + @moved_out.size == spans.size and every span in spans {
+    (any figure in @between_ticks { figure.is_for(span, scale) })
+      or (any figure in @moved_out { figure.is_for(span, scale) })
+  }
+}
+
 pub fn place(spans: [Span], scale: Scale) -> Figures {
   // Every measurement gets a figure, and together they say the same length.
-  claim result.between_ticks.size + result.moved_out.size == spans.size
-  claim total(result.between_ticks) + total(result.moved_out)
-    == spans.sum(span => span.high - span.low)
+  claim result.are_for(spans, scale)
+  claim result.total() == spans.sum(span => span.high - span.low)
 
   // A figure either fits between its own ticks, or is moved clear of the one before it.
   claim every figure in result.between_ticks { figure.measures.holds(figure.fills) }
@@ -33,6 +47,10 @@ pub fn place(spans: [Span], scale: Scale) -> Figures {
   var between_ticks = List<Figure>(), cramped = List<Figure>()
   for i, span in spans {
     invariant total(between_ticks) + total(cramped) == spans[..i].sum(done => done.high - done.low)
+    invariant every done in spans[..i] {
+      (any figure in between_ticks { figure.is_for(done, scale) })
+        or (any figure in cramped { figure.is_for(done, scale) })
+    }
 
     figure = centered_figure(span, scale)
     if figure.measures.holds(figure.fills) {
@@ -46,6 +64,8 @@ pub fn place(spans: [Span], scale: Scale) -> Figures {
 }
 
 fn centered_figure(span: Span, scale: Scale) -> Figure {
+  claim result.is_for(span, scale)
+
   measures = scale.span(span)
   width = lettering.width(scale.units.figure(span.length()), font_size) + 2 * padding
   Figure { length: span.length(), measures, fills: measures.centered(width) }
@@ -56,6 +76,10 @@ fn centered_figure(span: Span, scale: Scale) -> Figure {
 // crowd spreads evenly both ways.
 fn spread(figures: [Figure]) -> List<Figure> {
   claim result.size == figures.size and total(result) == total(figures)
+  claim every i, figure in figures {
+    result[i].length == figure.length and result[i].measures == figure.measures
+  }
+
   claim are_apart(result)
 
   backward = lows_pushed_back(figures)
