@@ -43,6 +43,8 @@ fn arrange(
   survey: Survey,
   fit: Fit,
 ) -> Drawing {
+  proved require openings.are_clear(cuts, house)
+
   layout = survey.lay_out(fit.scale)
   page = fit.sheet.page_around(layout.bounds)
   inside = labels.inside(house, cuts, fit.scale)

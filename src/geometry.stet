@@ -145,6 +145,12 @@ pub fn Rect.including(self, other: Rect) -> Rect {
   Rect { x: @x.including(other.x), y: @y.including(other.y) }
 }
 
+pub spec fn are_disjoint(rects: [Rect]) -> Bool {
+  every later in 0..rects.size {
+    every earlier in 0..later { not rects[earlier].overlaps(rects[later]) }
+  }
+}
+
 // It holds every part, and on each side some part reaches it.
 pub spec fn is_smallest_around(whole: Rect, parts: [Rect]) -> Bool {
   (every part in parts {

@@ -1,6 +1,6 @@
 // The text inside the house: each room's name and size, and the widths that no row gives.
 import unicode
-import ./geometry { Axis, Point, Rect, Side, Span }
+import ./geometry { Axis, Rect }
 import ./houses { House, PlacedRoom }
 import ./lettering { Label }
 import ./notes { Board, Note }
@@ -13,9 +13,17 @@ const legible_font_size = 1400
 const width_font_size = 2000
 
 pub fn inside(house: House, cuts: [Cut], scale: Scale) -> List<Label> {
+  proved require openings.are_clear(cuts, house)
+  claim lettering.are_apart(result)
+
   // At worst, a room's label goes in the middle of the room, and a width in the opening itself.
   rooms = house.rooms.map(room => note_in_core(room, scale))
-  var board = Board(rooms + cuts.map(cut => note_in_gap(cut, cuts, scale)))
+  widths = cuts.map(cut => note_in_gap(cut, cuts, scale))
+  proof scale.keeps_apart(
+    (rooms + widths).map(note => note.patch),
+    house.rooms.map(room => room.floor) + cuts.map(cut => cut.gap),
+  )
+  var board = Board(rooms + widths)
 
   var taken = List<Rect>()
   for i, cut in cuts {
@@ -49,9 +57,11 @@ fn needs_width(cut: Cut, cuts: [Cut]) -> Bool {
 
 // It has no lines if a row gives the width.
 fn note_in_gap(cut: Cut, cuts: [Cut], scale: Scale) -> Note {
+  claim scale.is_within(result.patch, cut.gap)
+
   gap = scale.rect(cut.gap)
-  if not needs_width(cut, cuts) { return Note { lines: [], patch: gap } }
-  stack([scale.units.figure(cut.span().length())], cut.side.along, gap, width_font_size)
+  if not needs_width(cut, cuts) { return Note.blank(gap) }
+  Note.stacked([scale.units.figure(cut.span().length())], cut.side.along, gap, width_font_size)
 }
 
 // A width is best inside a door's swing, or else on the side of the opening's own room. If that's
@@ -61,20 +71,21 @@ fn notes_beside(cut: Cut, scale: Scale) -> List<Note> {
   span = scale.span(cut.span())
   full_size = min(width_font_size, lettering.size_to_fit(text, span.length() * 8 / 10))
   best = if cut.fitting is :door(swing) { swing.shut.opposite() } else { cut.side.opposite() }
-  var notes = List<Note>()
+  var choices = List<Note>()
   for font_size in [full_size, full_size * 3 / 4, full_size / 2] {
     for toward in [best, best.opposite()] {
       center = scale.rect(cut.gap).beyond(toward, span, font_size * 3 / 2).center()
-      label = Label { text, center, font_size, along: cut.side.along }
-      notes.push(Note { lines: [label], patch: label.bounds() })
+      choices.push(Note.of(Label { text, center, font_size, along: cut.side.along }))
     }
   }
 
-  notes
+  choices
 }
 
 // The core is the middle third of the room, each way.
 fn note_in_core(room: PlacedRoom, scale: Scale) -> Note {
+  claim if room.floor.has_area() { scale.is_within(result.patch, room.floor) }
+
   floor = scale.rect(room.floor)
   best_arrangement(room, scale, floor.grown(side => -floor.span(side.across()).length() / 3))
 }
@@ -109,35 +120,22 @@ fn largest_part_clear_of(obstacle: Rect, space: Rect) -> Rect {
 
 // Text is only broken into more lines, or turned, if it would otherwise be uncomfortably small.
 fn best_arrangement(room: PlacedRoom, scale: Scale, space: Rect) -> Note {
+  claim result.patch == space
+
   size: List<Text> = [
     scale.units.figure(room.floor.x.length()),
     "× {scale.units.figure(room.floor.y.length())}",
   ]
   words: List<Text> = unicode.words(room.name).map(word => "{word}")
   breaks: List<List<Text>> = [[room.name, size.join(" ")], words + [size.join(" ")], words + size]
-  choices =
-    Axis.all.flat_map(axis => breaks.map(lines => stack(lines, axis, space, room_font_size)))
+  var choices = List<Note>()
+  for axis in Axis.all {
+    for lines in breaks {
+      choices.push(Note.stacked(lines, axis, space, room_font_size))
+    }
+  }
+
   choices.first_where(note => note.font_size() >= comfortable_font_size)
     else choices.max_by(note => note.font_size())
     else panic("there are six choices")
-}
-
-// Centers the lines in the space, as large as they can be.
-fn stack(lines: [Text], along: Axis, space: Rect, largest: Int) -> Note {
-  across = space.span(along.other())
-  var font_size = min(largest, across.length() * 7 / (10 * lines.size))
-  for line in lines {
-    font_size = min(font_size, lettering.size_to_fit(line, space.span(along).length() * 85 / 100))
-  }
-
-  pitch = font_size * 13 / 10
-  top = across.centered(pitch * (lines.size - 1)).low
-  labels = List.filled_by(lines.size, i => Label {
-    text: lines[i],
-    center: Point.on(along, space.span(along).middle(), top + i * pitch),
-    font_size,
-    along,
-  })
-
-  Note { lines: labels, patch: space }
 }

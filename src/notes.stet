@@ -1,9 +1,66 @@
 // Shares out the paper inside the house, so that no text there is on top of another.
-import ./geometry { Rect }
-import ./lettering { Label }
+import ./geometry { Axis, Point, Rect, Span, are_disjoint }
+import ./lettering { Label, are_apart }
 
 // The lines of one measurement, and the patch of paper that's kept for them.
-pub data Note { lines: List<Label>, patch: Rect }
+pub type Note { pub readonly lines: List<Label>, pub readonly patch: Rect }
+  claim every line in @lines { line.is_in(@patch) }
+  claim are_apart(@lines)
+
+pub fn Note.blank(patch: Rect) -> Note { Note { lines: [], patch } }
+pub fn Note.of(take line: Label) -> Note { Note { patch: line.bounds(), lines: [line] } }
+
+// Centers the lines in the space, as large as they can be.
+pub fn Note.stacked(texts: [Text], along: Axis, space: Rect, largest: Size) -> Note {
+  require space.x.low <= space.x.high and space.y.low <= space.y.high
+  claim result.patch == space
+
+  length = space.span(along)
+  across = space.span(along.other())
+  var font_size = min(largest, across.length() * 7 / (10 * texts.size))
+  for i, text in texts {
+    invariant 0 <= font_size <= across.length() * 7 / (10 * texts.size)
+    invariant every done in texts[..i] {
+      every size in 0..=font_size {
+        0 <= lettering.exact_width(done, size) <= length.length() * 85 / 100
+      }
+    }
+
+    font_size = min(font_size, lettering.size_to_fit(text, length.length() * 85 / 100))
+  }
+
+  pitch = font_size * 13 / 10
+  top = across.centered(pitch * (texts.size - 1)).low
+  proof stack_fits(across, texts.size, font_size, pitch, top)
+  lines = List.filled_by(texts.size, i => Label {
+    text: texts[i],
+    center: Point.on(along, length.middle(), top + i * pitch),
+    font_size,
+    along,
+  })
+
+  Note { lines, patch: space }
+}
+
+// Lines at this pitch are clear of each other, and of both edges of the space.
+proof fn stack_fits(across: Span, count: Int, font_size: Int, pitch: Int, top: Int) {
+  require count > 0 and across.low <= across.high
+  require 0 <= font_size <= (across.high - across.low) * 7 / (10 * count)
+  require pitch == font_size * 13 / 10
+  require top == across.low + (across.high - across.low - pitch * (count - 1)).floor_div(2)
+  claim every i in 0..count {
+    low = top + i * pitch + (-font_size).floor_div(2)
+    across.low <= low and low + font_size <= across.high
+  }
+
+  claim every later in 0..count {
+    every earlier in 0..later { earlier * pitch + font_size <= later * pitch }
+  }
+
+  prove 10 * count * font_size <= (across.high - across.low) * 7
+  prove 10 * pitch * (count - 1) <= 13 * font_size * (count - 1)
+  prove every i in 0..count { 0 <= i * pitch <= pitch * (count - 1) }
+}
 
 pub fn Note.font_size(self) -> Int { @lines[0].font_size }
 
@@ -15,8 +72,13 @@ pub fn Note.trimmed(self) -> Note {
 // Each note starts in a patch of its own, and only moves to one that's free. So there's always a
 // place for it, however crowded the house is.
 pub type Board { pub readonly notes: List<Note> }
+  claim are_disjoint(@notes.map(note => note.patch))
 
-pub fn Board.new(take notes: List<Note>) -> Board { Board { notes } }
+pub fn Board.new(take notes: List<Note>) -> Board {
+  proved require are_disjoint(notes.map(note => note.patch))
+
+  Board { notes }
+}
 
 // Replaces a note with the first of these choices that's clear of all the others, if any is.
 pub fn Board.improve(edit self, index: Size, choices: [Note]) {
@@ -32,4 +94,18 @@ fn Board.is_free(self, patch: Rect, index: Size) -> Bool {
   true
 }
 
-pub fn Board.labels(self) -> List<Label> { @notes.flat_map(note => copy note.lines) }
+pub fn Board.labels(self) -> List<Label> {
+  claim are_apart(result)
+
+  var labels = List<Label>()
+  for i, note in @notes {
+    invariant are_apart(labels)
+    invariant every label in labels {
+      any done in 0..i { label.is_in(@notes[done].patch) }
+    }
+
+    labels.extend(note.lines)
+  }
+
+  labels
+}

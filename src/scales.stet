@@ -1,5 +1,5 @@
 // The standard scales. Distances on paper are whole micrometers.
-import ./geometry { Rect, Span }
+import ./geometry { Rect, Span, are_disjoint }
 import ./lengths { Units }
 
 pub const mm = 1000
@@ -30,6 +30,32 @@ fn inches_per_foot(ratio: Ratio) -> Text {
   "{12 / common}/{ratio / common}\""
 }
 
+spec fn Scale.exactly(self, steps: Int) -> Int {
+  match @units {
+    :metric => (steps * 1000).floor_div(@ratio)
+    :imperial => (steps * 25_400).floor_div(16 * @ratio)
+  }
+}
+
+// This piece of paper is inside the picture of that piece of ground.
+pub spec fn Scale.is_within(self, paper: Rect, ground: Rect) -> Bool {
+  @exactly(ground.x.low) <= paper.x.low
+    and paper.x.high <= @exactly(ground.x.high)
+    and @exactly(ground.y.low) <= paper.y.low
+    and paper.y.high <= @exactly(ground.y.high)
+}
+
+// What's apart on the ground stays apart on paper.
+pub proof fn Scale.keeps_apart(self, paper: [Rect], ground: [Rect]) {
+  require paper.size == ground.size and every i, rect in paper { @is_within(rect, ground[i]) }
+  require are_disjoint(ground)
+  claim are_disjoint(paper)
+
+  prove every low: Int, high: Int {
+    if low <= high { @exactly(low) <= @exactly(high) }
+  }
+}
+
 pub fn Scale.on_paper(self, steps: Int) -> Int {
   match @units {
     :metric => (steps * mm).floor_div(@ratio)
@@ -50,7 +76,11 @@ pub fn Scale.span(self, ground: Span) -> Span {
   Span { low: @on_paper(ground.low), high: @on_paper(ground.high) }
 }
 
-pub fn Scale.rect(self, ground: Rect) -> Rect { Rect { x: @span(ground.x), y: @span(ground.y) } }
+pub fn Scale.rect(self, ground: Rect) -> Rect {
+  claim @is_within(result, ground)
+
+  Rect { x: @span(ground.x), y: @span(ground.y) }
+}
 
 expect Scale { units: :metric, ratio: 50 }.on_paper(1000) == 20 * mm
 expect Scale { units: :imperial, ratio: 48 }.on_paper(4 * lengths.foot) == 25_400
