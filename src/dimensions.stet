@@ -18,6 +18,10 @@ pub spec fn Row.runs_along(self, whole: Span) -> Bool {
     and every i in 1..@spans.size { @spans[i - 1].high == @spans[i].low }
 }
 
+pub spec fn Row.adds_up_to(self, whole: Span) -> Bool {
+  @runs_along(whole) and @spans.sum(span => span.high - span.low) == whole.high - whole.low
+}
+
 // There's a tick at this place, if it's between the row's two ends.
 spec fn Row.stops_at(self, place: Int, whole: Span) -> Bool {
   if whole.low < place < whole.high {

@@ -1,5 +1,5 @@
 // Takes a plan all the way to a finished sheet.
-import ./geometry { Rect }
+import ./geometry { Rect, Side, Span }
 import ./house_drawing
 import ./houses { House }
 import ./labels
@@ -7,6 +7,7 @@ import ./layouts { Fit, Layout, Survey }
 import ./lettering { Label }
 import ./openings { Cut }
 import ./plans { Plan, Refusal }
+import ./scales { Scale }
 import ./sheets { Sheet }
 import ./svg
 import ./tier_drawing
@@ -23,7 +24,80 @@ pub type Drawing {
   page: Rect,
 }
 
+// The numbers in these comments are those of the rules in NOTES.md.
 pub fn draw(plan: Plan, choices: [Sheet]) -> Drawing {
+  // 1. Each side has three rows. Each span has its figure, and they add up to the overall length.
+  claim if succeeds {
+    result.layout.tiers.size == 12 and every i, tier in result.layout.tiers {
+      whole = result.house.bounds().span(tier.row.side.along)
+      tier.row.side == Side.all[i / 3]
+        and tier.row.runs_along(whole)
+        and tier.figures.are_for(tier.row.spans, result.fit.scale)
+        and tier.figures.total() == whole.high - whole.low
+    }
+  }
+
+  // 2. The scale is standard, and at it everything is inside the margins of a sheet that was
+  //    offered.
+  claim if succeeds {
+    survey = layouts.survey(plan.units, result.house, result.cuts)
+    result.fit.scale.units == plan.units
+      and scales.standard_ratios(plan.units).has(result.fit.scale.ratio)
+      and choices.has(result.fit.sheet)
+      and result.layout == survey.lay_out(result.fit.scale)
+      and result.fit.sheet.frames(result.page, result.layout.bounds)
+  }
+
+  // At any larger standard scale, none of those sheets has room.
+  claim if succeeds {
+    survey = layouts.survey(plan.units, result.house, result.cuts)
+    every ratio in scales.standard_ratios(plan.units) {
+      every sheet in choices {
+        if ratio < result.fit.scale.ratio {
+          not sheet.has_room_for(survey.lay_out(Scale { units: plan.units, ratio }).bounds)
+        }
+      }
+    }
+  }
+
+  // 3. Every opening is cut, and none runs past the end of its wall on either face.
+  claim if succeeds {
+    result.cuts.size == plan.openings.size and every i, opening in plan.openings {
+      wall = Span { low: 0, high: plan.rooms[opening.room].extent(opening.side.along) }
+      not openings.runs_past_end(opening, wall)
+        and result.cuts[i].is_as_listed(opening, result.house)
+        and result.cuts[i].comes_out(result.house)
+    }
+  }
+
+  // 4. Every room has its listed size. That no two overlap is true of any House.
+  claim if succeeds {
+    result.house.rooms.size == plan.rooms.size and every i, room in result.house.rooms {
+      room.floor.x.high - room.floor.x.low == plan.rooms[i].width
+        and room.floor.y.high - room.floor.y.low == plan.rooms[i].depth
+    }
+  }
+
+  // 5. Inside the house, no label is on top of another, or has shrunk to nothing.
+  claim if succeeds {
+    lettering.are_apart(result.labels) and every label in result.labels { label.font_size > 0 }
+  }
+
+  // 6. Each room has its listed walls, and no opening cuts into a room or another opening.
+  claim if succeeds {
+    result.house.has_listed_walls(plan) and openings.are_clear(result.cuts, result.house)
+  }
+
+  // A plan is only refused for its rooms, its openings, its size or a label that has no space.
+  claim if fails {
+    houses.build failed _
+      or openings.cut_all failed _
+      or Survey.best_fit returned none
+      or any labels.inside returned inside {
+        any label in inside { label.font_size <= 0 }
+      }
+  }
+
   house = houses.build(plan)
   cuts = openings.cut_all(plan, house) catch misfit { fail misfit.refusal(plan) }
   survey = layouts.survey(plan.units, house, cuts)

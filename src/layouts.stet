@@ -28,6 +28,11 @@ const tier_gap = 2000
 pub data Survey { units: Units, extent: Rect, rows: List<Row> }
 
 pub fn survey(units: Units, house: House, cuts: [Cut]) -> Survey {
+  claim result.units == units and result.rows.size == 12
+  claim every i, row in result.rows {
+    row.side == Side.all[i / 3] and row.adds_up_to(house.bounds().span(row.side.along))
+  }
+
   Survey {
     units,
     extent: Rect.around([house.bounds()] + openings.swept_squares(cuts)),
@@ -101,6 +106,13 @@ pub fn Survey.boxes(self, tiers: [Tier], scale: Scale) -> List<Rect> {
 }
 
 pub fn Survey.lay_out(self, scale: Scale) -> Layout {
+  // Every row has a tier, with a figure for each of its measurements.
+  claim result.tiers.size == @rows.size and every i, tier in result.tiers {
+    tier.row == @rows[i]
+      and tier.figures.are_for(tier.row.spans, scale)
+      and tier.figures.total() == tier.row.spans.sum(span => span.high - span.low)
+  }
+
   // The bounds leave nothing out, and ask for no paper that isn't used.
   claim is_smallest_around(result.bounds, @boxes(result.tiers, scale))
 

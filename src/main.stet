@@ -8,6 +8,18 @@ import ./plans { Refusal }
 import ./reading
 import ./sheets { Orientation, Paper, Sheet }
 
+// No drawing is printed or saved unless `draw` accepted the plan, and there's no other way out.
+claim before io.save_or_print(_, _) { drawing.draw returned _ }
+
+claim never uses files except [
+  io.is_same_file,
+  io.reader_or_stdin,
+  io.Reader.read_all,
+  io.save_or_print,
+]
+
+claim never uses Stdout except [io.save_or_print, cli.read, cli.report]
+
 // Draws a dimensioned floor plan as SVG, at the largest standard scale that fits the paper.
 data Options {
   plan: cli.FileOrDash,  // the list of rooms, walls, doors and windows, or - for standard input

@@ -28,7 +28,7 @@ pub fn swept_squares(cuts: [Cut]) -> List<Rect> {
   cuts.filter_map(cut => if cut.fitting is :door(swing) { swing.square } else { none })
 }
 
-spec fn runs_past_end(opening: Opening, wall: Span) -> Bool {
+pub spec fn runs_past_end(opening: Opening, wall: Span) -> Bool {
   match opening.position {
     :from(_, distance) => distance < 0 or distance + opening.width > wall.high - wall.low
     :centered => opening.width > wall.high - wall.low
