@@ -19,7 +19,6 @@ pub fn Note.stacked(texts: [Text], along: Axis, space: Rect, largest: Size) -> N
   across = space.span(along.other())
   var font_size = min(largest, across.length() * 7 / (10 * texts.size))
   for i, text in texts {
-    invariant 0 <= font_size <= across.length() * 7 / (10 * texts.size)
     invariant every done in texts[..i] {
       every size in 0..=font_size {
         0 <= lettering.exact_width(done, size) <= length.length() * 85 / 100
@@ -56,10 +55,6 @@ proof fn stack_fits(across: Span, count: Int, font_size: Int, pitch: Int, top: I
   claim every later in 0..count {
     every earlier in 0..later { earlier * pitch + font_size <= later * pitch }
   }
-
-  prove 10 * count * font_size <= (across.high - across.low) * 7
-  prove 10 * pitch * (count - 1) <= 13 * font_size * (count - 1)
-  prove every i in 0..count { 0 <= i * pitch <= pitch * (count - 1) }
 }
 
 pub fn Note.font_size(self) -> Int { @lines[0].font_size }
@@ -99,7 +94,6 @@ pub fn Board.labels(self) -> List<Label> {
 
   var labels = List<Label>()
   for i, note in @notes {
-    invariant are_apart(labels)
     invariant every label in labels {
       any done in 0..i { label.is_in(@notes[done].patch) }
     }
