@@ -137,6 +137,24 @@ test "the scale is the largest at which the ink would fit" (seed: u32, units: Un
   expect draw(sample.plan, either_way(paper)) fails Refusal { line: none, .. }
 }
 
+test "the scale bar agrees with the stated scale" {
+  units = each(Units.all)
+  sample = random_house(0, units)
+  survey = layouts.survey(units, sample.house, sample.cuts)
+  for ratio in ratios(units) {
+    fit = Fit { scale: Scale { units, ratio }, sheet: either_way(:a4)[0] }
+    sheet = read_svg(arrange("", sample.house, sample.cuts, survey, fit).svg())
+    expect sheet.stated_ratio() == ratio
+
+    bar = sheet.all("scale-bar")[0]
+    span = bar.boxes("dimension")[0].x
+    expect bar.texts.size == 3 and bar.texts[2].center.x == span.high
+    for text in bar.texts {
+      expect is_to_scale(text.center.x - span.low, says(text.text, units), units, ratio)
+    }
+  }
+}
+
 fn expect_no_text_on_other_text(sheet: Printout) {
   texts = sheet.groups.flat_map(group => copy group.texts)
   boxes = texts.map(text => text.bounds())

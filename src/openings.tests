@@ -89,15 +89,32 @@ test "a window that looks across a yard is an outside one" {
   expect cuts[0].gap == rect(4600, 1000, 5600, 1300) and cuts[0].is_outside
 }
 
-test "an opening is refused just when the model finds fault with it" (seed: u32, units: Units) {
-  for plan in random_attempts(seed, units).filter(plan => not plan.openings.is_empty()) {
-    holes = model_of(plan).holes()
-    cuts = cut_all(plan, houses.build(plan)) catch Misfit(misfit) {
-      expect plan.openings.get(holes.size)?.name == misfit.opening.name
-      expect misfit.refusal(plan).message.contains(" \"{misfit.opening.name}\" ")
-      continue
-    }
+fn expect_as_modeled(plan: Plan) {
+  holes = model_of(plan).holes()
+  cuts = cut_all(plan, houses.build(plan)) catch Misfit(misfit) {
+    expect plan.openings.get(holes.size)?.name == misfit.opening.name
+    expect misfit.refusal(plan).message.contains(" \"{misfit.opening.name}\" ")
+    return
+  }
 
-    expect cuts.map(cut => Hole { rect: cut.gap, is_outside: cut.is_outside }) == holes
+  expect cuts.map(cut => Hole { rect: cut.gap, is_outside: cut.is_outside }) == holes
+}
+
+test "an opening is refused just when the model finds fault with it" (seed: u32, units: Units) {
+  for plan in random_attempts(seed, units) {
+    if not plan.openings.is_empty() { expect_as_modeled(plan) }
+  }
+}
+
+// Random houses seldom land on these limits. The walls of Den and WC fill up to 600 mm between
+// them.
+test "an opening near the end of a thickened wall or a yard agrees with the model" {
+  for space in [100, 101, 599, 600, 601] {
+    wc = "room WC 1m x {2000 - space}mm east of Hall flush south"
+    for start in [0, 199, 200, 500, 501, 1000, 1299, 1300, 1500, 1501] {
+      for wall in ["south of Den", "north of WC"] {
+        expect_as_modeled(hall_with([den, wc, "window W 500mm {wall} {start}mm from west"]))
+      }
+    }
   }
 }
