@@ -29,6 +29,14 @@ spec fn Row.stops_at(self, place: Int, whole: Span) -> Bool {
   }
 }
 
+pub spec fn Row.marks_openings(self, cuts: [Cut], whole: Span) -> Bool {
+  every cut in cuts {
+    if cut.is_outside and cut.side == @side {
+      @stops_at(cut.span().low, whole) and @stops_at(cut.span().high, whole)
+    }
+  }
+}
+
 // The rows from the house outward: its openings, its walls and its overall length.
 pub fn rows_along(house: House, cuts: [Cut], side: Side) -> List<Row> {
   // There are three rows, and each adds up exactly to the overall length on this side.
@@ -42,13 +50,7 @@ pub fn rows_along(house: House, cuts: [Cut], side: Side) -> List<Row> {
   }
 
   // The first row marks both edges of every outside opening, and the last is one measurement.
-  claim every cut in cuts {
-    if cut.is_outside and cut.side == side {
-      result[0].stops_at(cut.span().low, house.bounds().span(side.along))
-        and result[0].stops_at(cut.span().high, house.bounds().span(side.along))
-    }
-  }
-
+  claim result[0].marks_openings(cuts, house.bounds().span(side.along))
   claim result[2].spans.size == 1
 
   whole = house.bounds().span(side.along)

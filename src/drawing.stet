@@ -27,6 +27,7 @@ pub type Drawing {
 // The numbers in these comments are those of the rules in NOTES.md.
 pub fn draw(plan: Plan, choices: [Sheet]) -> Drawing {
   // 1. Each side has three rows. Each span has its figure, and they add up to the overall length.
+  // The first row marks the outside openings.
   claim if succeeds {
     result.layout.tiers.size == 12 and every i, tier in result.layout.tiers {
       whole = result.house.bounds().span(tier.row.side.along)
@@ -34,6 +35,7 @@ pub fn draw(plan: Plan, choices: [Sheet]) -> Drawing {
         and tier.row.runs_along(whole)
         and tier.figures.are_for(tier.row.spans, result.fit.scale)
         and tier.figures.total() == whole.high - whole.low
+        and if i % 3 == 0 { tier.row.marks_openings(result.cuts, whole) }
     }
   }
 
@@ -78,9 +80,14 @@ pub fn draw(plan: Plan, choices: [Sheet]) -> Drawing {
     }
   }
 
-  // 5. Inside the house, no label is on top of another, or has shrunk to nothing.
+  // 5. Inside the house, no label is on top of another, or has shrunk to nothing. Outside it, each
+  // figure has a place in its row.
   claim if succeeds {
     lettering.are_apart(result.labels) and every label in result.labels { label.font_size > 0 }
+  }
+
+  claim if succeeds {
+    every tier in result.layout.tiers { tier.figures.have_places() }
   }
 
   // 6. Each room has its listed walls, and no opening cuts into a room or another opening.

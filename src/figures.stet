@@ -35,14 +35,17 @@ pub spec fn Figures.are_for(self, spans: [Span], scale: Scale) -> Bool {
   }
 }
 
+// A figure either fits between its own ticks, or is moved clear of the one before it.
+pub spec fn Figures.have_places(self) -> Bool {
+  are_apart(@moved_out) and every figure in @between_ticks { figure.measures.holds(figure.fills) }
+}
+
 pub fn place(spans: [Span], scale: Scale) -> Figures {
   // Every measurement gets a figure, and together they say the same length.
   claim result.are_for(spans, scale)
   claim result.total() == spans.sum(span => span.high - span.low)
 
-  // A figure either fits between its own ticks, or is moved clear of the one before it.
-  claim every figure in result.between_ticks { figure.measures.holds(figure.fills) }
-  claim are_apart(result.moved_out)
+  claim result.have_places()
 
   var between_ticks = List<Figure>(), cramped = List<Figure>()
   for i, span in spans {

@@ -33,6 +33,14 @@ pub fn survey(units: Units, house: House, cuts: [Cut]) -> Survey {
     row.side == Side.all[i / 3] and row.adds_up_to(house.bounds().span(row.side.along))
   }
 
+  claim every i, row in result.rows {
+    if i % 3 == 0 {
+      row.marks_openings(cuts, house.bounds().span(row.side.along))
+    }
+  }
+
+  claim is_smallest_around(result.extent, [house.bounds()] + openings.swept_squares(cuts))
+
   Survey {
     units,
     extent: Rect.around([house.bounds()] + openings.swept_squares(cuts)),
@@ -110,6 +118,7 @@ pub fn Survey.lay_out(self, scale: Scale) -> Layout {
   claim result.tiers.size == @rows.size and every i, tier in result.tiers {
     tier.row == @rows[i]
       and tier.figures.are_for(tier.row.spans, scale)
+      and tier.figures.have_places()
       and tier.figures.total() == tier.row.spans.sum(span => span.high - span.low)
   }
 
