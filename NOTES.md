@@ -7,6 +7,8 @@
   use the American architectural scales.
 - It doesn't say which side measures a door between two rooms. No side does: its width is written
   beside it.
+- It doesn't say how small text may be. Labels inside the house have no least size, so in a very small
+  room or opening one is there, but may be too small to read.
 
 ## Rules that must always hold
 1. Every row of measurements adds up exactly to the overall length on that side, as printed.
@@ -25,13 +27,17 @@
   up to their two outside walls together. Any more, and the space between counts as outdoors.
 - A `wall` line for a wall that isn't there, or that comes out at another thickness, is refused.
 - An opening may reach right to its room's inside corner. Its wall also ends where another wall meets
-  the far side. Openings may touch but not overlap. Door swings aren't checked for clashes.
+  the far side, or where open air comes between it and the room behind. Openings may touch but not
+  overlap. Door swings aren't checked for clashes.
 - Only the first mistake is reported. Rooms' names ignore case and must differ, but openings' needn't.
 - The wall row marks the corners and wall faces that are in front on that side. The opening row marks
   every outside opening that faces that way, even behind a wing. If that splits an opening's figure,
   its width is also written beside it. A side with no openings still has the row.
 - Figures are 2.6 mm text at every scale, while the labels inside the house shrink to fit. In a small
-  room a label may cross a door's swing.
-- To fit, the plan, its swings and its rows must stay 10 mm from the paper's edges, and clear of the
-  14 mm title block. Landscape wins a tie. A plan that fits at no standard scale is refused.
+  room a label may cross a door's swing. A plan is refused if a label would shrink to nothing.
+- A width goes inside its door's swing, or else in its opening's own room. If another label needs
+  that place, it moves to the other side of the wall, then shrinks, and at worst goes in the opening.
+- To fit, the plan, its swings and its rows must stay 10 mm from the paper's edges, and 2 mm above the
+  14 mm title block. A line counts from the middle of its stroke, and a figure is 2.6 mm high.
+  Landscape wins a tie. A plan that fits at no standard scale is refused.
 - `--out` replaces its file only when there's a whole drawing, and never replaces the plan.

@@ -53,13 +53,23 @@ The metric scales are 1:1, 2, 5, 10, 20, 50, 100, 200, 500 and 1000. The others 
 
 ## What's proved, and what's only tested
 
+The proofs are about what `draw`, in src/drawing.stet, puts on the sheet, and the command is proved
+to print or save a drawing only after `draw` has accepted the plan. Reading the plan before that, and
+writing the SVG after it, are only tested.
+
 | Proved | Only tested |
 |-|-|
-| Each side has three rows, and each adds up exactly to the house's overall length there. | Finding that length and the marks, and writing the figures into the SVG. |
-| Placing a row's figures keeps their number and their total. Each fits between its ticks, or is moved clear of the moved one before it. | The width of text, and that figures in different rows keep apart. |
-| The chosen scale is standard and its layout fits the paper, and no larger standard one does. If any fits, one is chosen. | The layout's size, and the room on each paper. |
-| No plan is accepted with an opening that runs past a corner of its room. That check refuses just those, and names the opening. | The message, and refusing an opening that runs into a wall on its far side or into another opening. |
-| Rooms have the sizes that were listed. That no two overlap is checked on every run. | That they're drawn true to scale, and that the walls close around them. |
+| Each side has three unbroken rows. Every span has a figure for its own length, and a row's figures add up exactly to the house's overall length. The first row marks both edges of every outside opening. | Which openings are outside ones, what the wall row marks, and each figure's text and pointer. |
+| The scale is standard, the layout is inside the paper's margins, and at no larger standard scale would it be. If any fits, one is chosen. The layout is the smallest rectangle around the house, its swings and boxes for the rows' lines and figures. | That those boxes match the ink, and the lists of scales and papers. |
+| No plan is accepted with an opening that runs past a corner of its room. That check refuses just those, and names the opening. An accepted opening has its listed width and cuts into no room. It has a room behind all of it, or else no wall right behind it. | The messages, where along its wall an opening goes, and that the checks on a wall's far side refuse no good opening. |
+| Rooms have the sizes that were listed. The scale turns a length into one on paper that's true to a micrometer. | Where rooms go, that no good room is refused, and that the SVG shows them at the stated scale. |
+| No label inside the house is on top of another. A row's figure fits between its ticks, or is moved clear of the moved one before it. | The width of text, that every room and opening has its measurement, and that the rows' figures keep clear of other rows and of the labels. |
+| Each room starts with its listed outside walls all around it, and is no nearer to a room that it faces than their wall is thick. | Looking up a wall's listed thickness, filling a shared wall, and cutting the floors and openings out to leave the walls that are drawn. |
 
-Reading the plan, door swings and labels are only tested too. The tests grow random houses, and add
-up the figures in the finished SVG. Overflow is checked at run time.
+That no two rooms overlap, no two openings overlap and no label shrinks to nothing is checked on
+every run, and it's proved that no drawing gets past those checks. Overflow is checked at run time.
+Door swings and the title block are only tested.
+
+The tests grow random houses. Each room, wall and opening that's tried has to be accepted or refused
+as a plain model says (src/model.tests). The finished SVG is then read back (src/ruler.tests), and
+its rooms, walls, openings, swings, ticks, text and margins are measured against that model.
