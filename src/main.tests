@@ -58,3 +58,10 @@ test "trouble with files or options exits with 2" with scenarios {
     expect read_file("cottage") == cottage
   })
 }
+
+test "a plan that's read from standard input isn't overwritten" with scenarios {
+  with_tool(() => {
+    expect run_command("- -o cottage", input: cottage).exit_code == 2
+    expect read_file("cottage") == cottage
+  })
+}
