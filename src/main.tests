@@ -1,5 +1,6 @@
 // These tests run the real main on a simulated machine.
-import server/scenarios { CommandResult, read_file, run_command, write_file }
+import file_details
+import server/scenarios { CommandResult, main_host, read_file, run_command, write_file }
 
 const cottage: Str = embed "../examples/cottage.plan"
 const ranch: Str = embed "../examples/ranch.plan"
@@ -63,5 +64,31 @@ test "a plan that's read from standard input isn't overwritten" with scenarios {
   with_tool(() => {
     expect run_command("- -o cottage", input: cottage).exit_code == 2
     expect read_file("cottage") == cottage
+  })
+}
+
+test "--out replaces any file but the plan, however the plan was read" with scenarios {
+  with_tool(() => {
+    // The decoy is as long as the plan, and differs from it only at its end.
+    write_file("decoy", "{cottage[..cottage.size - 1]}?")
+    main_host().edit_disk(disk => {
+      with Fs, Disk, FileInfo, FileControl = edit disk {
+        file_details.make_symlink("cottage", "link")
+      }
+    })
+
+    source = each("cottage", "./cottage", "link", "-")
+    (out, is_plan) =
+      each(("cottage", true), ("./cottage", true), ("link", true), ("decoy", false), ("new", false))
+    result = run_command("{source} -o {out}", input: cottage)
+    expect read_file("cottage") == cottage
+    if is_plan {
+      expect result == CommandResult {
+        exit_code: 2,
+        stderr: "floorplan: --out would overwrite the plan (see --help)\n",
+      }
+    } else {
+      expect result.exit_code == 0 and read_file(out) == run_command("cottage").stdout
+    }
   })
 }
