@@ -40,4 +40,5 @@
 - To fit, the plan, its swings and its rows must stay 10 mm from the paper's edges, and 2 mm above the
   14 mm title block. A line counts from the middle of its stroke, and a figure is 2.6 mm high.
   Landscape wins a tie. A plan that fits at no standard scale is refused.
-- `--out` replaces its file only when there's a whole drawing, and never replaces the plan.
+- `--out` replaces its file only when there's a whole drawing, and never replaces the plan, even
+  one that was piped in. So it also refuses an exact copy of the plan.

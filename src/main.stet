@@ -12,7 +12,8 @@ import ./sheets { Orientation, Paper, Sheet }
 claim before io.save_or_print(_, _) { drawing.draw returned _ }
 
 claim never uses files except [
-  io.is_same_file,
+  io.stat,
+  io.read,
   io.reader_or_stdin,
   io.Reader.read_all,
   io.save_or_print,
@@ -42,16 +43,21 @@ fn Options.sheet_choices(self, units: Units) -> List<Sheet> {
   Orientation.all.map(orientation => Sheet { paper, orientation })
 }
 
+// A plan that came through a pipe has no name to compare, so its file is known by what's in it.
+fn file_holds(path: Path, text: Str) -> Bool {
+  stat = io.stat(path) else return false
+  stat.kind == :file and stat.size == text.size and io.read(path) == text.bytes
+}
+
 fn run(options: Options) -> u8 {
-  source = options.plan.path()
+  text = io.reader_or_stdin(options.plan.path()).read_all().into_text()
+    else fail Refusal { line: none, message: "the plan isn't UTF-8 text" }
+  plan = reading.read_plan(text)
   out = options.out?.path()
-  if source is some(from) and out is some(to) and io.is_same_file(from, to) {
+  if out is some(path) and file_holds(path, text) {
     return cli.report(cli.invalid("floorplan", "--out would overwrite the plan"))
   }
 
-  text = io.reader_or_stdin(source).read_all().into_text()
-    else fail Refusal { line: none, message: "the plan isn't UTF-8 text" }
-  plan = reading.read_plan(text)
   drawn = drawing.draw(plan, options.sheet_choices(plan.units))
   svg = drawn.svg()
   io.save_or_print(out, add => add(svg))
