@@ -83,6 +83,17 @@ test "a door can't cut through a closet that's inside a thick wall" {
   ]) == `door "D" runs past the end of its outside wall, into a wall of "Den"`
 }
 
+test "an opening can't take away the wall of a closet beside it" {
+  rooms = "room Den 2m x 3m east of Hall\nroom Closet 1m x 1m east of Hall"
+  thick = each(
+    "{rooms}\nwall between Hall and Den 1.2m",
+    "room Closet 400mm x 1m east of Hall\nwall east of Hall 1m",
+  )
+  expect refusal_of([thick, "opening Passage 900mm east of Hall 1100mm from north"]) == "accepted"
+  expect refusal_of([thick, "opening Passage 900mm east of Hall {each(1000, 1099)}mm from north"])
+    == `opening "Passage" cuts into a wall of "Closet"`
+}
+
 test "a window that looks across a yard is an outside one" {
   cuts =
     cuts_of([den, "room WC 2m x 1m east of Hall flush south", "window W 1m south of Den centered"])
