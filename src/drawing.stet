@@ -95,6 +95,11 @@ pub fn draw(plan: Plan, choices: [Sheet]) -> Drawing {
     result.house.has_listed_walls(plan) and openings.are_clear(result.cuts, result.house)
   }
 
+  // Nor does an opening take away the wall of a room beside it.
+  claim if succeeds {
+    every cut in result.cuts { cut.spares_rooms_beside(result.house, plan.walls.thinnest()) }
+  }
+
   // A plan is only refused for its rooms, its openings, its size or a label that has no space.
   claim if fails {
     houses.build failed _

@@ -76,6 +76,11 @@ pub fn Model.outside(self, room: Size, side: Side) -> Int {
   @plan.walls.exceptions.get(:outer(room, side)) else @plan.walls.outside
 }
 
+fn Model.thinnest(self) -> Int {
+  listed: List<Int> = [@plan.walls.outside, @plan.walls.inside]
+  (listed + @plan.walls.exceptions.map((_, wall) => Int(wall))).filter(wall => wall > 0).sorted()[0]
+}
+
 pub fn Model.shell(self, room: Size) -> Rect {
   Rect { x, y } = @floors[room]
   Rect {
@@ -181,7 +186,16 @@ pub fn Model.hole(self, opening: Opening) -> Hole? {
   }
 
   [(depth, is_outside)] = walls else return none
-  Hole { rect: turned_back(opening.side, Rect { x, y: from(floor.y.high, depth) }), is_outside }
+  y = from(floor.y.high, depth)
+
+  // Each jamb is solid for a wall's thickness, unless the wall ends at a room there.
+  jambs = Rect { x: from(x.low - @thinnest(), opening.width + 2 * @thinnest()), y }
+  for other in @floors.map(other => turned(opening.side, other)) {
+    is_at_end = has_step(other.y, y.low - 1) and has_step(other.y, y.high)
+    if collide(other, jambs) and not is_at_end { return none }
+  }
+
+  Hole { rect: turned_back(opening.side, Rect { x, y }), is_outside }
 }
 
 // The holes, as far as the first opening that has to be refused.

@@ -71,6 +71,20 @@ pub spec fn Cut.comes_out(self, house: House) -> Bool {
   }
 }
 
+// A room to one side of the cut still has a wall between them. That leaves out a room that runs on
+// past both faces of the cut's wall, since that wall ends at the room, however they're joined.
+pub spec fn Cut.spares_rooms_beside(self, house: House, wall: Int) -> Bool {
+  (span, depth) = (@gap.span(@side.along), @gap.span(@side.across()))
+  every room in house.rooms {
+    (along, across) = (room.floor.span(@side.along), room.floor.span(@side.across()))
+    across.high <= depth.low
+      or depth.high <= across.low
+      or (across.low < depth.low and depth.high < across.high)
+      or along.high + wall <= span.low
+      or span.high + wall <= along.low
+  }
+}
+
 pub fn cut_all(plan: Plan, house: House) -> List<Cut> {
   // No plan is accepted with an opening that runs past the end of its wall.
   claim if succeeds {
@@ -83,6 +97,10 @@ pub fn cut_all(plan: Plan, house: House) -> List<Cut> {
     result.size == plan.openings.size and every i, cut in result {
       cut.is_as_listed(plan.openings[i], house) and cut.comes_out(house)
     }
+  }
+
+  claim if succeeds {
+    every cut in result { cut.spares_rooms_beside(house, plan.walls.thinnest()) }
   }
 
   claim if succeeds { are_clear(result, house) }
@@ -104,6 +122,7 @@ pub fn cut_all(plan: Plan, house: House) -> List<Cut> {
 fn cut_one(plan: Plan, house: House, opening: Opening) -> Cut {
   claim if succeeds { result.is_as_listed(opening, house) }
   claim if succeeds { result.comes_out(house) }
+  claim if succeeds { result.spares_rooms_beside(house, plan.walls.thinnest()) }
   claim if succeeds {
     result.gap.x.low <= result.gap.x.high and result.gap.y.low <= result.gap.y.high
   }

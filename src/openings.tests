@@ -129,3 +129,27 @@ test "an opening near the end of a thickened wall or a yard agrees with the mode
     }
   }
 }
+
+// Nor do they often have a room that's set into a wall, or that reaches part of the way across it.
+test "an opening beside a third room agrees with the model" {
+  wall = each("wall east of Hall 1m", "room Den 2m x 3m east of Hall\nwall between Hall and Den 1m")
+  third = each(
+    "room Closet 400mm x 1m east of Hall 1m from north",
+    "room Closet 400mm x 1m east of Hall 1m from north\nwall between Hall and Closet none",
+    "room Closet 400mm x 1m east of Hall 1m from north\nwall between Hall and Closet 50mm",
+    "room Porch 4.2m x 1m north of Hall",
+    "room Porch 4.2m x 1m north of Hall\nwall between Hall and Porch none",
+  )
+  for start in [0, 49, 50, 99, 100, 400, 401, 450, 451, 500, 2000, 2049, 2050, 2099, 2100] {
+    expect_as_modeled(hall_with([wall, third, "door D 500mm east of Hall {start}mm from north"]))
+  }
+}
+
+test "an opening can go at the very end of a wall that stops in an open room" {
+  expect refusal_of([
+    den,
+    "room Porch 6.1m x 1m north of Hall",
+    "wall between Porch and Hall none\nwall between Porch and Den none",
+    "opening O 500mm east of Hall flush north",
+  ]) == "accepted"
+}

@@ -73,5 +73,20 @@ pub fn Walls.thickness(self, wall: Wall) -> Thickness {
   }
 }
 
+// The thinnest wall that was listed. Where no thickness is listed, as at a corner, there has to be
+// at least this much.
+pub fn Walls.thinnest(self) -> Extent {
+  claim result <= @outside and result <= @inside
+  claim every wall: Wall { @thickness(wall) == 0 or result <= @thickness(wall) }
+  claim result == @outside or result == @inside or @exceptions.values().has(result)
+
+  var least = min(@outside, @inside)
+  for _, thickness in @exceptions {
+    if 0 < thickness < least { least = thickness }
+  }
+
+  least
+}
+
 // Why a plan can't be drawn. There's no line if the trouble is something that the plan lacks.
 pub data Refusal { line: Int?, message: Text }
