@@ -29,6 +29,8 @@
 - An opening may reach right to its room's inside corner. Its wall also ends where another wall meets
   the far side, or where open air comes between it and the room behind. Openings may touch but not
   overlap. Door swings aren't checked for clashes.
+- An opening has to stay as far from a room beside it, such as a closet in a thick wall, as the plan's
+  thinnest wall is thick. It may reach the very end of a wall that stops in an open room.
 - Only the first mistake is reported. Rooms' names ignore case and must differ, but openings' needn't.
 - The wall row marks the corners and wall faces that are in front on that side. The opening row marks
   every outside opening that faces that way, even behind a wing. If that splits an opening's figure,

@@ -19,6 +19,7 @@ pub type Reason =
   | past_end(wall_length: Int, excess: Int)
   | past_shared_wall(Text)
   | into_wall(Text)
+  | too_near(Text)
   | no_wall(Text)
   | overlaps(Text)
 
@@ -136,6 +137,7 @@ fn cut_one(plan: Plan, house: House, opening: Opening) -> Cut {
   span = span_in_wall(opening, floor.span(side.along))
   shared_depth = depth_to_neighbor(plan, house, opening, span)
   gap = floor.beyond(side, span, shared_depth else depth_to_outside(house, opening, span))
+  check_jambs(plan, house, opening, gap)
   fitting: Fitting = match opening.kind {
     :door(hanging) => :door(hang(hanging, side, gap, floor))
     :window => :window
@@ -243,6 +245,21 @@ fn depth_to_outside(house: House, opening: Opening, span: Span) -> Int {
   (room.shell.edge(side) - room.floor.edge(side)).abs()
 }
 
+// A room can be set into a thick wall, so the gap may pass close by one without meeting its floor.
+fn check_jambs(plan: Plan, house: House, opening: Opening, gap: Rect) {
+  side = opening.side
+  wall = plan.walls.thinnest()
+  with_jambs = gap.grown(way => if way.along == side.along { 0 } else { wall })
+  depth = gap.span(side.across())
+  for room in house.rooms {
+    across = room.floor.span(side.across())
+    wall_ends_here = across.low < depth.low and depth.high < across.high
+    if room.floor.overlaps(with_jambs) and not wall_ends_here {
+      fail Misfit { opening, reason: :too_near(room.name) }
+    }
+  }
+}
+
 fn hang(hanging: Hanging, side: Side, gap: Rect, floor: Rect) -> Swing {
   span = gap.span(side.along)
   wall = floor.span(side.along)
@@ -263,6 +280,7 @@ pub fn Misfit.refusal(self, plan: Plan) -> Refusal {
         + "\"{room}\", which is {plan.units.phrase(wall_length)} long"
     :past_shared_wall(other) => "runs past the end of the wall between \"{room}\" and \"{other}\""
     :into_wall(other) => "runs past the end of its outside wall, into a wall of \"{other}\""
+    :too_near(other) => "cuts into a wall of \"{other}\""
     :no_wall(other) => "has no wall to go in, since \"{room}\" is open to \"{other}\" there"
     :overlaps(other) => "overlaps \"{other}\""
   }
