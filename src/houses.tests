@@ -39,6 +39,13 @@ test "rooms that collide are refused by name" {
   expect refusal_of(["{den} 3m from north"]) == `room "Den" misses the east wall of "Hall"`
 }
 
+test "rooms that meet at a corner need a wall between them too" {
+  den = "room Den 2m x 2.9m east of Hall"
+  expect refusal_of([den, "room WC 1m x 1m south of Den flush west"]) == "accepted"
+  expect refusal_of([den, "room WC 1m x 1m south of Den -100mm from west"])
+    == `room "WC" is too near a corner of "Hall" for a wall to go between them`
+}
+
 test "a thickness for a wall that isn't there is refused" {
   den = "room Den 2m x 3m east of Hall"
   expect refusal_of([den, "wall east of Hall 200mm"]).starts_with(`room "Hall" has no outside wall`)
