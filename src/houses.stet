@@ -17,11 +17,14 @@ pub type House { pub readonly rooms: List<PlacedRoom>, pub readonly solids: List
   }
 
 // Each room has wall of its listed outside thickness all around it, until floors and openings are
-// cut out of that. No room that it faces is nearer than their wall is thick.
+// cut out of that. No room that it faces is nearer than their wall is thick, and there's space for
+// a wall at its corners too.
 pub spec fn House.has_listed_walls(self, plan: Plan) -> Bool {
   every i, room in @rooms {
     is_shell(plan, i, room) and @solids.has(Solid { room: i, rect: room.shell })
-  } and leave_space_for_walls(plan, @rooms)
+  }
+    and leave_space_for_walls(plan, @rooms)
+    and leave_space_at_corners(@rooms, plan.walls.thinnest())
 }
 
 spec fn leave_space_for_walls(plan: Plan, rooms: [PlacedRoom]) -> Bool {
@@ -35,6 +38,28 @@ spec fn leave_space_for_walls(plan: Plan, rooms: [PlacedRoom]) -> Bool {
 spec fn are_apart(a: Rect, b: Rect, wall: Int) -> Bool {
   (if a.x.overlaps(b.x) { a.y.high + wall <= b.y.low or b.y.high + wall <= a.y.low })
     and (if a.y.overlaps(b.y) { a.x.high + wall <= b.x.low or b.x.high + wall <= a.x.low })
+}
+
+// Rooms that lie corner to corner are a wall apart, unless a third room's floor links the corners.
+spec fn leave_space_at_corners(rooms: [PlacedRoom], wall: Int) -> Bool {
+  every later in 0..rooms.size {
+    every earlier in 0..later {
+      (a, b) = (rooms[later].floor, rooms[earlier].floor)
+      (x_low, x_high) = (min(a.x.high, b.x.high), max(a.x.low, b.x.low))
+      (y_low, y_high) = (min(a.y.high, b.y.high), max(a.y.low, b.y.low))
+      (x, y) = (x_high - x_low, y_high - y_low)
+      if 0 <= x < wall and 0 <= y < wall and x * x + y * y < wall * wall {
+        any third, room in rooms {
+          third != later
+            and third != earlier
+            and room.floor.x.low <= x_low
+            and x_high <= room.floor.x.high
+            and room.floor.y.low <= y_low
+            and y_high <= room.floor.y.high
+        }
+      }
+    }
+  }
 }
 
 spec fn is_shell(plan: Plan, index: Size, room: PlacedRoom) -> Bool {

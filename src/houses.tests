@@ -68,15 +68,46 @@ test "a thickness that the drawing wouldn't show is refused" {
     == `room "WC" shares no wall with "Hall"`
 }
 
-test "rooms are refused just when the model finds fault with them" (seed: u32, units: Units) {
-  for plan in random_attempts(seed, units).filter(plan => plan.openings.is_empty()) {
-    model = model_of(plan)
-    house = build(plan) catch _ {
-      expect not model.has_good_rooms()
-      continue
-    }
-
-    expect model.has_good_rooms()
-    expect house.rooms.map(room => room.floor) == model.floors
+fn expect_as_modeled(plan: Plan) {
+  model = model_of(plan)
+  house = build(plan) catch _ {
+    expect not model.has_good_rooms()
+    return
   }
+
+  expect model.has_good_rooms()
+  expect house.rooms.map(room => room.floor) == model.floors
+}
+
+test "rooms are refused just when the model finds fault with them" (seed: u32, units: Units) {
+  for plan in random_attempts(seed, units) {
+    if plan.openings.is_empty() { expect_as_modeled(plan) }
+  }
+}
+
+// Random houses seldom land on these limits. WC's corner is x and y away from Hall's.
+test "a room near another's corner agrees with the model" {
+  (first, second) = each(("east", "south"), ("east", "north"), ("west", "south"), ("west", "north"))
+  (back, top) = (
+    if first == "east" { "west" } else { "east" },
+    if second == "south" { "north" } else { "south" },
+  )
+  (to_den, to_wc) = (each(0, 50, 100), each(0, 50, 100))
+  for x in [-1, 0, 1, 49, 50, 60, 99, 100] {
+    for y in [-1, 0, 1, 49, 50, 79, 80, 99, 100] {
+      expect_as_modeled(hall_with([
+        "room Den 2m x {3000 + y - to_wc}mm {first} of Hall flush {top}",
+        "room WC 1m x 1m {second} of Den {x - to_den}mm from {back}",
+        "wall between Hall and Den {if to_den == 0 { "none" } else { "{to_den}mm" }}",
+        "wall between Den and WC {if to_wc == 0 { "none" } else { "{to_wc}mm" }}",
+      ]))
+    }
+  }
+}
+
+test "an open space can turn a corner" {
+  expect refusal_of([
+    "room Den 2m x 3m east of Hall\nroom WC 2m x 1m south of Den",
+    "wall between Hall and Den none\nwall between Den and WC none",
+  ]) == "accepted"
 }

@@ -146,6 +146,28 @@ fn Model.backings(self, room: Size, side: Side) -> List<Backing> {
   @probes(side, turned(side, @floors[room]).x).map(at => @backing(room, side, at))
 }
 
+fn corners_of(rect: Rect) -> List<(Int, Int)> {
+  [rect.x.low, rect.x.high].flat_map(x => [(x, rect.y.low), (x, rect.y.high)])
+}
+
+// Whether two rooms that don't face each other have corners that are too close for any wall.
+fn Model.is_pinched(self, a: Size, b: Size) -> Bool {
+  if Side.all.any(side => @gap(a, side, b) is not none) { return false }
+  corners_of(@floors[a]).any(
+    ((x, y)) => corners_of(@floors[b])
+      .any(((far_x, far_y)) => (x - far_x).pow(2) + (y - far_y).pow(2) < @thinnest().pow(2))
+  ) and not @are_linked(a, b)
+}
+
+// Whether one room is open to both of these.
+fn Model.are_linked(self, a: Size, b: Size) -> Bool {
+  for third in 0..@floors.size {
+    if [a, b].all(room => Side.all.any(side => @gap(room, side, third) == 0)) { return true }
+  }
+
+  false
+}
+
 pub fn Model.has_good_rooms(self) -> Bool {
   for room, floor in @floors {
     if @plan.rooms[room].beside is some(beside) and @gap(beside.room, beside.side, room) is none {
@@ -153,7 +175,7 @@ pub fn Model.has_good_rooms(self) -> Bool {
     }
 
     for other in 0..room {
-      if collide(floor, @floors[other]) { return false }
+      if collide(floor, @floors[other]) or @is_pinched(room, other) { return false }
       for side in Side.all {
         if @gap(room, side, other) is some(gap) and gap < @between(room, other) { return false }
       }
