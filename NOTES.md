@@ -22,7 +22,8 @@
 - A length is never rounded. One that's finer than 1 mm or 1/16" is refused, and so are mixed units.
 - Something `centered` with an odd step left over sits half a step toward the north or west.
 - A room has to share some of the wall that it's placed against, so a plan is one building.
-- Rooms that overlap, or face each other with too little space for their wall, are refused.
+- Rooms that overlap, or face each other with too little space for their wall, are refused. So are
+  two whose corners are closer than the plan's thinnest wall, unless a third room is open to both.
 - Where rooms end up further apart than the usual inside wall, the wall thickens to fill the space,
   up to their two outside walls together. Any more, and the space between counts as outdoors.
 - A `wall` line for a wall that isn't there, or that comes out at another thickness, is refused.

@@ -53,6 +53,11 @@ pub fn Span.common(self, other: Span) -> Span {
   Span { low: max(@low, other.low), high: min(@high, other.high) }
 }
 
+// The space between two spans. Its length is negative if they overlap.
+pub fn Span.gap(self, other: Span) -> Span {
+  Span { low: min(@high, other.high), high: max(@low, other.low) }
+}
+
 pub fn Span.including(self, other: Span) -> Span {
   Span { low: min(@low, other.low), high: max(@high, other.high) }
 }

@@ -94,6 +94,7 @@ pub fn build(plan: Plan) -> House {
   }
 
   solids = join_walls(plan, rooms)
+  check_corners(plan, rooms)
   house = House { rooms, solids }
   for wall, _ in plan.walls.exceptions { check_exception(plan, house, wall) }
   house
@@ -151,6 +152,35 @@ fn join_walls(plan: Plan, rooms: [PlacedRoom]) -> List<Solid> {
   }
 
   solids
+}
+
+// Rooms that don't face each other can still pinch off the wall between their corners.
+fn check_corners(plan: Plan, rooms: [PlacedRoom]) {
+  claim if succeeds { leave_space_at_corners(rooms, plan.walls.thinnest()) }
+
+  wall = plan.walls.thinnest()
+  for later, room in rooms {
+    for earlier, other in rooms[..later] {
+      neck = Rect { x: room.floor.x.gap(other.floor.x), y: room.floor.y.gap(other.floor.y) }
+      (x, y) = (neck.x.length(), neck.y.length())
+      is_pinched = 0 <= x < wall and 0 <= y < wall and x * x + y * y < wall * wall
+      if is_pinched and not is_in_third_room(neck, rooms, later, earlier) {
+        fail refusal(
+          plan.rooms[later],
+          "is too near a corner of \"{other.name}\" for a wall to go between them",
+        )
+      }
+    }
+  }
+}
+
+// That's so where an open space turns a corner.
+fn is_in_third_room(neck: Rect, rooms: [PlacedRoom], first: Size, second: Size) -> Bool {
+  for i, room in rooms {
+    if i != first and i != second and room.floor.holds(neck) { return true }
+  }
+
+  false
 }
 
 // The side of `floor` that looks straight at some of `other`, however far away that is.
