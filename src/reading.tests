@@ -95,3 +95,8 @@ test "a mistake in an opening is explained" {
   expect refusal_of("door D 1m east of Hall centered hinge west") == "the east wall has no west end"
   expect refusal_of("door D 1m east of Hall centered swing up").starts_with("expected `in` or")
 }
+
+test "a comment ends at a lone carriage return" {
+  plan = read_plan(start + "# The way in\rdoor Front 900mm south of Hall centered\n")
+  expect plan.openings.map(opening => opening.line) == [4]
+}
