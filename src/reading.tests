@@ -100,3 +100,21 @@ test "a comment ends at a lone carriage return" {
   plan = read_plan(start + "# The way in\rdoor Front 900mm south of Hall centered\n")
   expect plan.openings.map(opening => opening.line) == [4]
 }
+
+// These are all the line breaks that Unicode has.
+test "a plan reads the same however its lines end" (choices: [u8; 8]) {
+  breaks: List<Str> = ["\n", "\r\n", "\r", "\u{b}", "\u{c}", "\u{85}", "\u{2028}", "\u{2029}"]
+  lines: List<Str> = [
+    "title My house",
+    "walls outside 300mm inside 100mm  # As measured",
+    "room Hall 2m x 3m",
+    " ",
+    "# The way in",
+    "door Front 900mm south of Hall centered  # Oak",
+    "window Side 1m east of Hall centered",
+    "# The end",
+  ]
+  var text = ""
+  for i, line in lines { text += line + breaks[choices[i] % breaks.size] }
+  expect read_plan(text) == read_plan(lines.join("\n"))
+}
