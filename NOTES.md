@@ -20,6 +20,7 @@
 
 ## Other rules
 - A length is never rounded. One that's finer than 1 mm or 1/16" is refused, and so are mixed units.
+- A line of the plan ends at any of Unicode's line breaks, such as a lone carriage return.
 - Something `centered` with an odd step left over sits half a step toward the north or west.
 - A room has to share some of the wall that it's placed against, so a plan is one building.
 - Rooms that overlap, or face each other with too little space for their wall, are refused. So are

@@ -20,8 +20,8 @@ type Draft {
 
 pub fn read_plan(text: Str) -> Plan {
   var draft = Draft {}
-  plain = straighten_quotes(text.trim_prefix("\u{feff}"))
-  for index, line in plain.lines() {
+  plain = straighten_quotes(text.trim_prefix("\u{feff}")).replace("\r\n", "\n")
+  for index, line in unicode.split_where(plain, is_line_break) {
     var words = Words(index + 1, line)
     if words.is_at_end() { continue }
     draft.read_statement(edit words)
@@ -44,6 +44,11 @@ pub fn read_plan(text: Str) -> Plan {
     rooms: draft.rooms,
     openings: draft.openings,
   }
+}
+
+// Text that's pasted from a word processor or a notes app can have any of these.
+fn is_line_break(char: Char) -> Bool {
+  char is '\n' | '\r' | '\u{b}' | '\u{c}' | '\u{85}' | '\u{2028}' | '\u{2029}'
 }
 
 // Many editors curl the quotes that mark names, feet and inches.
