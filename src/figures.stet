@@ -6,9 +6,9 @@ import ./scales { Scale }
 pub const font_size = 2600
 const padding = 700  // This is kept clear at each end of a figure.
 
-// The figure says `length`, in ground steps. It `measures` one span of the paper and `fills`
-// another.
-pub data Figure { length: Int, measures: Span, fills: Span }
+// The figure's text says `length`, which is in ground steps. It `measures` one span of the paper
+// and `fills` another.
+pub data Figure { length: Int, text: Text, measures: Span, fills: Span }
 
 // A figure that's too wide to go between its ticks is moved out to a lane beside the row.
 pub data Figures { between_ticks: List<Figure>, moved_out: List<Figure> }
@@ -35,9 +35,18 @@ pub spec fn Figures.are_for(self, spans: [Span], scale: Scale) -> Bool {
   }
 }
 
-// A figure either fits between its own ticks, or is moved clear of the one before it.
+spec fn hold_their_text(figures: [Figure]) -> Bool {
+  every figure in figures {
+    filled(figure) >= lettering.exact_width(figure.text, font_size)
+  }
+}
+
+// A figure's text either fits between its own ticks, or is moved clear of the one before it.
 pub spec fn Figures.have_places(self) -> Bool {
-  are_apart(@moved_out) and every figure in @between_ticks { figure.measures.holds(figure.fills) }
+  hold_their_text(@between_ticks)
+    and hold_their_text(@moved_out)
+    and are_apart(@moved_out)
+    and every figure in @between_ticks { figure.measures.holds(figure.fills) }
 }
 
 pub fn place(spans: [Span], scale: Scale) -> Figures {
@@ -50,6 +59,7 @@ pub fn place(spans: [Span], scale: Scale) -> Figures {
   var between_ticks = List<Figure>(), cramped = List<Figure>()
   for i, span in spans {
     invariant total(between_ticks) + total(cramped) == spans[..i].sum(done => done.high - done.low)
+    invariant hold_their_text(between_ticks) and hold_their_text(cramped)
     invariant every done in spans[..i] {
       (any figure in between_ticks { figure.is_for(done, scale) })
         or (any figure in cramped { figure.is_for(done, scale) })
@@ -63,15 +73,33 @@ pub fn place(spans: [Span], scale: Scale) -> Figures {
     }
   }
 
-  Figures { between_ticks, moved_out: spread(cramped) }
+  placed = Figures { between_ticks, moved_out: spread(cramped) }
+  proof moving_keeps_spans(cramped, placed, spans, scale)
+  placed
+}
+
+// Moving a figure doesn't change which span it's for.
+proof fn moving_keeps_spans(cramped: [Figure], placed: Figures, spans: [Span], scale: Scale) {
+  require placed.moved_out.size == cramped.size and every i, figure in cramped {
+    placed.moved_out[i].length == figure.length and placed.moved_out[i].measures == figure.measures
+  }
+
+  require placed.between_ticks.size + cramped.size == spans.size and every span in spans {
+    (any figure in placed.between_ticks { figure.is_for(span, scale) })
+      or (any figure in cramped { figure.is_for(span, scale) })
+  }
+
+  claim placed.are_for(spans, scale)
 }
 
 fn centered_figure(span: Span, scale: Scale) -> Figure {
   claim result.is_for(span, scale)
+  claim filled(result) >= lettering.exact_width(result.text, font_size)
 
   measures = scale.span(span)
-  width = lettering.width(scale.units.figure(span.length()), font_size) + 2 * padding
-  Figure { length: span.length(), measures, fills: measures.centered(width) }
+  text = scale.units.figure(span.length())
+  width = lettering.width(text, font_size) + 2 * padding
+  Figure { length: span.length(), text, measures, fills: measures.centered(width) }
 }
 
 // Moves figures apart, keeping their order so that their pointer lines can't cross. Each goes
@@ -84,6 +112,7 @@ fn spread(figures: [Figure]) -> List<Figure> {
   }
 
   claim are_apart(result)
+  claim if hold_their_text(figures) { hold_their_text(result) }
 
   backward = lows_pushed_back(figures)
   var spread_out = List<Figure>(), forward = 0

@@ -38,10 +38,23 @@ pub fn Span.between(a: Int, b: Int) -> Span { Span { low: min(a, b), high: max(a
 pub fn Span.length(self) -> Int { @high - @low }
 pub fn Span.middle(self) -> Int { (@low + @high).floor_div(2) }
 pub spec fn Span.has_step(self, step: Int) -> Bool { @low <= step < @high }
-pub fn Span.holds(self, inner: Span) -> Bool { @low <= inner.low and inner.high <= @high }
+
+pub fn Span.holds(self, inner: Span) -> Bool {
+  claim if inner.low < inner.high {
+    result == (@has_step(inner.low) and @has_step(inner.high - 1))
+  }
+
+  @low <= inner.low and inner.high <= @high
+}
 
 // Spans that only touch don't overlap.
-pub fn Span.overlaps(self, other: Span) -> Bool { @low < other.high and other.low < @high }
+pub fn Span.overlaps(self, other: Span) -> Bool {
+  claim if @low < @high and other.low < other.high {
+    result == (@has_step(other.low) or other.has_step(@low))
+  }
+
+  @low < other.high and other.low < @high
+}
 
 // The span of this width that has the same middle.
 pub fn Span.centered(self, width: Int) -> Span {
@@ -108,8 +121,23 @@ pub fn Rect.span(self, axis: Axis) -> Span {
 
 pub fn Rect.center(self) -> Point { Point { x: @x.middle(), y: @y.middle() } }
 pub spec fn Rect.has_area(self) -> Bool { @x.low < @x.high and @y.low < @y.high }
+spec fn Rect.has_square(self, x: Int, y: Int) -> Bool { @x.has_step(x) and @y.has_step(y) }
 pub fn Rect.holds(self, inner: Rect) -> Bool { @x.holds(inner.x) and @y.holds(inner.y) }
-pub fn Rect.overlaps(self, other: Rect) -> Bool { @x.overlaps(other.x) and @y.overlaps(other.y) }
+
+// The claims that rooms and openings don't overlap are put in these terms, so they depend on this.
+pub fn Rect.overlaps(self, other: Rect) -> Bool {
+  // They overlap just if some square of ground is in both. If any is, this corner one is.
+  claim every x: Int, y: Int {
+    if @has_square(x, y) and other.has_square(x, y) { result }
+  }
+
+  claim if result and @has_area() and other.has_area() {
+    (x, y) = (max(@x.low, other.x.low), max(@y.low, other.y.low))
+    @has_square(x, y) and other.has_square(x, y)
+  }
+
+  @x.overlaps(other.x) and @y.overlaps(other.y)
+}
 
 pub fn Rect.edge(self, side: Side) -> Int {
   match side {

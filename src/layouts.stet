@@ -72,28 +72,26 @@ fn Tier.depth(self) -> Int {
   if @figures.moved_out.is_empty() { pointers_start } else { @pointers_end() + moved_lane_depth }
 }
 
-fn Tier.label(self, figure: Figure, units: Units, out: Int) -> Label {
+fn Tier.label(self, figure: Figure, out: Int) -> Label {
   Label {
-    text: units.figure(figure.length),
+    text: figure.text,
     center: @point(figure.fills.middle(), out),
     font_size: figures.font_size,
     along: @row.side.along,
   }
 }
 
-pub fn Tier.labels_between_ticks(self, units: Units) -> List<Label> {
+pub fn Tier.labels_between_ticks(self) -> List<Label> {
   out = @line_offset() - @row.side.outward * figure_lift
-  @figures.between_ticks.map(figure => @label(figure, units, out))
+  @figures.between_ticks.map(figure => @label(figure, out))
 }
 
-pub fn Tier.labels_moved_out(self, units: Units) -> List<Label> {
+pub fn Tier.labels_moved_out(self) -> List<Label> {
   out = @pointers_end() + moved_lane_depth / 2
-  @figures.moved_out.map(figure => @label(figure, units, out))
+  @figures.moved_out.map(figure => @label(figure, out))
 }
 
-pub fn Tier.labels(self, units: Units) -> List<Label> {
-  @labels_between_ticks(units) + @labels_moved_out(units)
-}
+pub fn Tier.labels(self) -> List<Label> { @labels_between_ticks() + @labels_moved_out() }
 
 // A box around the tier's line with its ticks and the ends of its extension lines, and one around
 // each figure. The pointers run from the one to the others.
@@ -103,7 +101,7 @@ fn Tier.boxes(self, scale: Scale) -> List<Rect> {
     @point(whole.low - tick_reach, @line_offset() - tick_reach),
     @point(whole.high + tick_reach, @line_offset() + extension_gap),
   )
-  [line] + @labels(scale.units).map(label => label.bounds())
+  [line] + @labels().map(label => label.bounds())
 }
 
 pub data Layout { tiers: List<Tier>, bounds: Rect }

@@ -47,7 +47,7 @@ test "figures keep clear of each other and of the house" (seed: u32, scale: Scal
   survey = survey(scale.units, sample.house, sample.cuts)
   layout = survey.lay_out(scale)
   boxes = layout.tiers
-    .flat_map(tier => tier.labels_between_ticks(scale.units) + tier.labels_moved_out(scale.units))
+    .flat_map(tier => tier.labels_between_ticks() + tier.labels_moved_out())
     .map(label => label.bounds())
   expect boxes.size == survey.rows.sum(row => row.spans.size)
   for i, box in boxes {

@@ -19,7 +19,7 @@ pub fn extension_lines(tiers: [Tier], scale: Scale) -> Html {
   }
 
   // A patch of paper under each figure keeps these lines from striking it out.
-  labels = tiers.flat_map(tier => tier.labels(scale.units))
+  labels = tiers.flat_map(tier => tier.labels())
   patches = labels.map(label => label.bounds().grown(_ => 300))
   Html.join([svg.polylines(:extension, runs), svg.boxes(:paper, patches)])
 }
@@ -35,8 +35,8 @@ fn draw_tier(tier: Tier, scale: Scale) -> Html {
     svg.polylines(:dimension, [points]),
     svg.polylines(:tick, points.map(tick)),
   ]
-  for label in tier.labels_between_ticks(scale.units) { parts.push(svg.text(:black, label)) }
-  for label in tier.labels_moved_out(scale.units) { parts.push(svg.text(:blue, label)) }
+  for label in tier.labels_between_ticks() { parts.push(svg.text(:black, label)) }
+  for label in tier.labels_moved_out() { parts.push(svg.text(:blue, label)) }
   pointers_end = tier.pointers_end()
   for figure in tier.figures.moved_out { parts.push(pointer(tier, figure, pointers_end)) }
   svg.group("row {tier.row.side.name}", parts)
