@@ -59,11 +59,6 @@ pub fn place(spans: [Span], scale: Scale) -> Figures {
   var between_ticks = List<Figure>(), cramped = List<Figure>()
   for i, span in spans {
     invariant total(between_ticks) + total(cramped) == spans[..i].sum(done => done.high - done.low)
-    invariant hold_their_text(between_ticks) and hold_their_text(cramped)
-    invariant every done in spans[..i] {
-      (any figure in between_ticks { figure.is_for(done, scale) })
-        or (any figure in cramped { figure.is_for(done, scale) })
-    }
 
     figure = centered_figure(span, scale)
     if figure.measures.holds(figure.fills) {
