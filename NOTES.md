@@ -4,11 +4,18 @@
 - The spec doesn't say how a room is measured. Sizes are taken as inside sizes, from wall face to
   wall face, since that's what a tape gives.
 - It doesn't say which scales are standard. Metric plans use ISO 5455, and plans in feet and inches
-  use the American architectural scales.
+  use the American architectural scales. Should 1:25 and 1:250, which some builders use, count?
 - It doesn't say which side measures a door between two rooms. No side does: its width is written
-  beside it.
+  beside it, but no figure says where along its wall it is. Should one?
 - It doesn't say how small text may be. Labels inside the house have no least size, so in a very small
-  room or opening one is there, but may be too small to read.
+  room or opening one is there, but may be too small to read. A 700 by 600 cupboard at 1:200 gets
+  text 0.7 mm high. Should such a plan get a warning, a refusal, or a key beside the drawing?
+- The rows' figures never shrink, so a busy plan may fit small paper at no scale, as
+  examples/ranch.plan doesn't fit A5. Should they shrink before the plan is refused?
+- It doesn't say what to do with a door that can't open. One is drawn even if it swings through a wall
+  or another door, or leads into a 1 mm slit between two outside walls. Should it be refused?
+- It doesn't say how thick a wall has to be where none is listed: between two rooms' corners, or
+  between an opening and a room beside it. The plan's thinnest wall is taken as the least.
 
 ## Rules that must always hold
 1. Every row of measurements adds up exactly to the overall length on that side, as printed.

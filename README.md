@@ -61,14 +61,14 @@ writing the SVG after it, are only tested.
 |-|-|
 | Each side has three unbroken rows. Every span has a figure for its own length, and a row's figures add up exactly to the house's overall length. The first row marks both edges of every outside opening. | Which openings are outside ones, what the wall row marks, and each figure's text and pointer. |
 | The scale is standard, the layout is inside the paper's margins, and at no larger standard scale would it be. If any fits, one is chosen. The layout is the smallest rectangle around the house, its swings and boxes for the rows' lines and figures. | That those boxes match the ink, and the lists of scales and papers. |
-| No plan is accepted with an opening that runs past a corner of its room. That check refuses just those, and names the opening. An accepted opening has its listed width and cuts into no room. It has a room behind all of it, or else no wall right behind it. | The messages, where along its wall an opening goes, and that the checks on a wall's far side refuse no good opening. |
+| No plan is accepted with an opening that runs past a corner of its room. That check refuses just those, and names the opening. An accepted opening has its listed width and cuts into no room. It has a room behind all of it, or else no wall right behind it. It stays the plan's thinnest wall away from any room beside it, unless its own wall ends at that room. | The messages, where along its wall an opening goes, and that the checks on a wall's far side and on the rooms beside it refuse no good opening. |
 | Rooms have the sizes that were listed. The scale turns a length into one on paper that's true to a micrometer. | Where rooms go, that no good room is refused, and that the SVG shows them at the stated scale. |
-| No label inside the house is on top of another. A row's figure fits between its ticks, or is moved clear of the moved one before it. | The width of text, that every room and opening has its measurement, and that the rows' figures keep clear of other rows and of the labels. |
-| Each room starts with its listed outside walls all around it, and is no nearer to a room that it faces than their wall is thick. | Looking up a wall's listed thickness, filling a shared wall, and cutting the floors and openings out to leave the walls that are drawn. |
+| No label inside the house is on top of another. The text of a row's figure fits between its ticks, or is moved clear of the moved one before it. | The width of text, that every room and opening has its measurement, and that the rows' figures keep clear of other rows and of the labels. |
+| Each room starts with its listed outside walls all around it, and is no nearer to a room that it faces than their wall is thick. Rooms that lie corner to corner are the plan's thinnest wall apart, unless a third room's floor links the corners. | Looking up a wall's listed thickness, filling a shared wall, and cutting the floors and openings out to leave the walls that are drawn. |
 
-That no two rooms overlap, no two openings overlap and no label shrinks to nothing is checked on
-every run, and it's proved that no drawing gets past those checks. Overflow is checked at run time.
-Door swings and the title block are only tested.
+That no two rooms overlap, no two openings overlap, there's space for the walls and no label shrinks
+to nothing is checked on every run, and it's proved that no drawing gets past those checks. Overflow
+is checked at run time. Door swings, the title block and that `--out` spares the plan are only tested.
 
 The tests grow random houses. Each room, wall and opening that's tried has to be accepted or refused
 as a plain model says (src/model.tests). The finished SVG is then read back (src/ruler.tests), and
