@@ -92,3 +92,24 @@ test "--out replaces any file but the plan, however the plan was read" with scen
     }
   })
 }
+
+const usual_walls = "walls outside 300mm inside 100mm"
+
+const coats = """
+  room Hall 3m x 3m
+  room Cupboard 900mm x 500mm north of Hall
+  door Coats 762mm south of Cupboard centered
+  """
+
+test "a door that would swing through the back of a cupboard is refused" with scenarios {
+  with_tool(() => {
+    expect run_command("-", input: "{usual_walls}\n{coats}") == CommandResult {
+      exit_code: 1,
+      stderr: "floorplan: line 4: door \"Coats\" would swing into a wall, "
+        + "so try changing its `swing` or `hinge`\n",
+    }
+
+    expect run_command("- -o o", input: "{usual_walls}\n{coats} swing out")
+      == CommandResult { stderr: "Drawn at 1:50 on A4 landscape.\n" }
+  })
+}
