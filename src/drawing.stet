@@ -100,6 +100,11 @@ pub fn draw(plan: Plan, choices: [Sheet]) -> Drawing {
     every cut in result.cuts { cut.spares_rooms_beside(result.house, plan.walls.thinnest()) }
   }
 
+  // 7. No door swings through a wall.
+  claim if succeeds {
+    every cut in result.cuts { cut.can_open(result.house) }
+  }
+
   // A plan is only refused for its rooms, its openings, its size or a label that has no space.
   claim if fails {
     houses.build failed _

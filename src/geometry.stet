@@ -121,7 +121,7 @@ pub fn Rect.span(self, axis: Axis) -> Span {
 
 pub fn Rect.center(self) -> Point { Point { x: @x.middle(), y: @y.middle() } }
 pub spec fn Rect.has_area(self) -> Bool { @x.low < @x.high and @y.low < @y.high }
-spec fn Rect.has_square(self, x: Int, y: Int) -> Bool { @x.has_step(x) and @y.has_step(y) }
+pub spec fn Rect.has_square(self, x: Int, y: Int) -> Bool { @x.has_step(x) and @y.has_step(y) }
 pub fn Rect.holds(self, inner: Rect) -> Bool { @x.holds(inner.x) and @y.holds(inner.y) }
 
 // The claims that rooms and openings don't overlap are put in these terms, so they depend on this.

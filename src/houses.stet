@@ -16,6 +16,16 @@ pub type House { pub readonly rooms: List<PlacedRoom>, pub readonly solids: List
     every earlier in 0..later { not @rooms[earlier].floor.overlaps(@rooms[later].floor) }
   }
 
+// A square of ground is one step each way, and is named by its northwest corner.
+pub spec fn House.is_floor(self, x: Int, y: Int) -> Bool {
+  any room in @rooms { room.floor.has_square(x, y) }
+}
+
+// No opening has been cut yet, so the place for a door or a window counts as wall.
+pub spec fn House.is_wall(self, x: Int, y: Int) -> Bool {
+  (any solid in @solids { solid.rect.has_square(x, y) }) and not @is_floor(x, y)
+}
+
 // Each room has wall of its listed outside thickness all around it, until floors and openings are
 // cut out of that. No room that it faces is nearer than their wall is thick, and there's space for
 // a wall at its corners too.

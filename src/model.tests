@@ -2,7 +2,7 @@
 // a room one step at a time. Keep it apart from the code that it checks: it only borrows their
 // types.
 import ./geometry { Rect, Side, Span }
-import ./plans { Opening, Plan, Position }
+import ./plans { Hanging, Opening, Plan, Position }
 
 // Turns a rectangle so that x runs along this side, and y runs out through it.
 pub fn turned(side: Side, rect: Rect) -> Rect {
@@ -217,8 +217,38 @@ pub fn Model.hole(self, opening: Opening) -> Hole? {
     if collide(other, jambs) and not is_at_end { return none }
   }
 
+  if opening.kind is :door(hanging) and @hits_wall(opening, hanging, Rect { x, y }) { return none }
   Hole { rect: turned_back(opening.side, Rect { x, y }), is_outside }
 }
+
+// Counts the steps out from a door's hinge, both ways. The wall that's nearest to the hinge has to
+// begin right at it or at the edge of something, so only those places are tried.
+fn Model.hits_wall(self, door: Opening, hanging: Hanging, hole: Rect) -> Bool {
+  wall = turned(door.side, @floors[door.room]).x
+  hangs_low = match hanging.hinge {
+    some(end) => end is :north | :west
+    none => hole.x.low - wall.low <= wall.high - hole.x.high
+  }
+
+  from_hinge = (@floors + @masonry).map(rect => {
+    Rect { x, y } = turned(door.side, rect)
+    Rect {
+      x: if hangs_low { past(x, hole.x.low) } else { mirrored(past(x, hole.x.high)) },
+      y: if hanging.swings_in { mirrored(past(y, hole.y.low)) } else { past(y, hole.y.high) },
+    }
+  })
+  (floors, masonry) = (from_hinge[..@floors.size], from_hinge[@floors.size..])
+  reach = from(0, door.width)
+  ys = ([0] + from_hinge.flat_map(rect => [rect.y.low, rect.y.high])).filter(y => has_step(reach, y))
+  xs = ([0] + from_hinge.flat_map(rect => [rect.x.low, rect.x.high])).filter(x => has_step(reach, x))
+  xs.any(x => ys.any(
+    y => x * x + y * y < door.width * door.width
+      and not floors.any(rect => covers(rect, x, y))
+      and masonry.any(rect => covers(rect, x, y))
+  ))
+}
+
+fn past(span: Span, start: Int) -> Span { Span { low: span.low - start, high: span.high - start } }
 
 // The holes, as far as the first opening that has to be refused.
 pub fn Model.holes(self) -> List<Hole> {

@@ -86,6 +86,24 @@ pub spec fn Cut.spares_rooms_beside(self, house: House, wall: Int) -> Bool {
   }
 }
 
+// Whether the door passes over any of this square of ground, and doesn't just touch it.
+spec fn Swing.sweeps(self, x: Int, y: Int) -> Bool {
+  hinge = @square.corner(@shut, @open)
+  (east, south) = (max(x - hinge.x, hinge.x - x - 1), max(y - hinge.y, hinge.y - y - 1))
+  radius = @square.x.high - @square.x.low
+  @square.has_square(x, y) and east * east + south * south < radius * radius
+}
+
+// A door's swing has its width as the radius, and enters no wall.
+pub spec fn Cut.can_open(self, house: House) -> Bool {
+  span = @gap.span(@side.along)
+  if @fitting is :door(swing) {
+    swing.square.x.high - swing.square.x.low == span.high - span.low
+      and swing.square.y.high - swing.square.y.low == span.high - span.low
+      and every x: Int, y: Int { not (swing.sweeps(x, y) and house.is_wall(x, y)) }
+  }
+}
+
 pub fn cut_all(plan: Plan, house: House) -> List<Cut> {
   // No plan is accepted with an opening that runs past the end of its wall.
   claim if succeeds {
@@ -102,6 +120,10 @@ pub fn cut_all(plan: Plan, house: House) -> List<Cut> {
 
   claim if succeeds {
     every cut in result { cut.spares_rooms_beside(house, plan.walls.thinnest()) }
+  }
+
+  claim if succeeds {
+    every cut in result { cut.can_open(house) }
   }
 
   claim if succeeds { are_clear(result, house) }

@@ -153,3 +153,26 @@ test "an opening can go at the very end of a wall that stops in an open room" {
     "opening O 500mm east of Hall flush north",
   ]) == "accepted"
 }
+
+// The door's tip just reaches the back wall at 900 mm, and a corner that's 540 by 720 mm away.
+test "a door that nearly touches a wall or a corner agrees with the model" {
+  side = each(Side.all)
+  (end, swing) = (each(side.ends()), each("in", "out"))
+  for (width, depth) in [(540, 720), (539, 720), (540, 719), (1, 900), (1, 899), (900, 1)] {
+    (den_size, nook_size) = if side.along == :x {
+      ("2m x {depth}mm", "{width}mm x 1m")
+    } else {
+      ("{depth}mm x 2m", "1m x {width}mm")
+    }
+
+    wall = if swing == "in" { "{side.opposite().name} of Den" } else { "{side.name} of Hall" }
+    for hinge in side.ends() {
+      expect_as_modeled(hall_with([
+        "room Den {den_size} {side.name} of Hall flush {end.name}",
+        "room Nook {nook_size} {side.name} of Den flush {end.name}",
+        "wall between Den and Nook none",
+        "door D 900mm {wall} flush {end.name} hinge {hinge.name} swing {swing}",
+      ]))
+    }
+  }
+}
