@@ -12,8 +12,6 @@
   text 0.7 mm high. Should such a plan get a warning, a refusal, or a key beside the drawing?
 - The rows' figures never shrink, so a busy plan may fit small paper at no scale, as
   examples/ranch.plan doesn't fit A5. Should they shrink before the plan is refused?
-- It doesn't say what to do with a door that can't open. One is drawn even if it swings through a wall
-  or another door, or leads into a 1 mm slit between two outside walls. Should it be refused?
 - It doesn't say how thick a wall has to be where none is listed: between two rooms' corners, or
   between an opening and a room beside it. The plan's thinnest wall is taken as the least.
 
@@ -24,6 +22,7 @@
 4. Every room is drawn at the size I gave, true to the stated scale, and no two rooms overlap.
 5. No measurement is left out for lack of space, or printed on top of another.
 6. The walls close around every room, except where I asked for an opening or for no wall.
+7. No door is ever drawn swinging through a wall.
 
 ## Other rules
 - A length is never rounded. One that's finer than 1 mm or 1/16" is refused, and so are mixed units.
@@ -37,7 +36,10 @@
 - A `wall` line for a wall that isn't there, or that comes out at another thickness, is refused.
 - An opening may reach right to its room's inside corner. Its wall also ends where another wall meets
   the far side, or where open air comes between it and the room behind. Openings may touch but not
-  overlap. Door swings aren't checked for clashes.
+  overlap.
+- A door sweeps a quarter circle from its hinge, with its width as the radius. That may touch a wall,
+  but a door that would enter one, indoors or out, is refused by name. A window or another doorway
+  counts as wall. Two swings may cross, and a door may lead into a narrow gap outdoors if it can swing.
 - An opening has to stay as far from a room beside it, such as a closet in a thick wall, as the plan's
   thinnest wall is thick. It may reach the very end of a wall that stops in an open room.
 - Only the first mistake is reported. Rooms' names ignore case and must differ, but openings' needn't.

@@ -37,6 +37,7 @@ pub fn Span.at(place: Int) -> Span { Span { low: place, high: place } }
 pub fn Span.between(a: Int, b: Int) -> Span { Span { low: min(a, b), high: max(a, b) } }
 pub fn Span.length(self) -> Int { @high - @low }
 pub fn Span.middle(self) -> Int { (@low + @high).floor_div(2) }
+pub fn Span.distance_to(self, place: Int) -> Int { max(max(@low - place, place - @high), 0) }
 pub spec fn Span.has_step(self, step: Int) -> Bool { @low <= step < @high }
 
 pub fn Span.holds(self, inner: Span) -> Bool {
@@ -120,6 +121,7 @@ pub fn Rect.span(self, axis: Axis) -> Span {
 }
 
 pub fn Rect.center(self) -> Point { Point { x: @x.middle(), y: @y.middle() } }
+pub fn Rect.is_empty(self) -> Bool { @x.high <= @x.low or @y.high <= @y.low }
 pub spec fn Rect.has_area(self) -> Bool { @x.low < @x.high and @y.low < @y.high }
 pub spec fn Rect.has_square(self, x: Int, y: Int) -> Bool { @x.has_step(x) and @y.has_step(y) }
 pub fn Rect.holds(self, inner: Rect) -> Bool { @x.holds(inner.x) and @y.holds(inner.y) }
@@ -174,8 +176,73 @@ pub fn Rect.beyond(self, side: Side, along: Span, depth: Int) -> Rect {
   Rect.on(side.along, along, Span.between(@edge(side), @edge(side) + side.outward * depth))
 }
 
+pub fn Rect.common(self, other: Rect) -> Rect {
+  Rect { x: @x.common(other.x), y: @y.common(other.y) }
+}
+
 pub fn Rect.including(self, other: Rect) -> Rect {
   Rect { x: @x.including(other.x), y: @y.including(other.y) }
+}
+
+// Pieces that cover just what no hole does.
+pub fn Rect.without(self, holes: [Rect]) -> List<Rect> {
+  claim every x: Int, y: Int {
+    cover(result, x, y) == (@has_square(x, y) and not cover(holes, x, y))
+  }
+
+  claim every piece in result { piece.has_area() }
+
+  var pieces = [self].filter(rect => not rect.is_empty())
+  for i, hole in holes {
+    invariant every piece in pieces { piece.has_area() }
+    invariant every x: Int, y: Int {
+      cover(pieces, x, y) == (@has_square(x, y) and not cover(holes[..i], x, y))
+    }
+
+    if hole.overlaps(self) { pieces = cut_out(pieces, hole) }
+  }
+
+  pieces
+}
+
+fn cut_out(pieces: [Rect], hole: Rect) -> List<Rect> {
+  proved require every piece in pieces { piece.has_area() }
+  claim every x: Int, y: Int {
+    cover(result, x, y) == (cover(pieces, x, y) and not hole.has_square(x, y))
+  }
+
+  claim every piece in result { piece.has_area() }
+
+  var left = List<Rect>()
+  for i, piece in pieces {
+    invariant every each in left { each.has_area() }
+    invariant every x: Int, y: Int {
+      cover(left, x, y) == (cover(pieces[..i], x, y) and not hole.has_square(x, y))
+    }
+
+    taken = piece.common(hole)
+    if taken.is_empty() {
+      left.push(piece)
+      continue
+    }
+
+    Rect { x, y } = piece
+    if x.low < taken.x.low { left.push(Rect { x: Span { ..x, high: taken.x.low }, y }) }
+    if taken.x.high < x.high { left.push(Rect { x: Span { ..x, low: taken.x.high }, y }) }
+    if y.low < taken.y.low {
+      left.push(Rect { x: taken.x, y: Span { ..y, high: taken.y.low } })
+    }
+
+    if taken.y.high < y.high {
+      left.push(Rect { x: taken.x, y: Span { ..y, low: taken.y.high } })
+    }
+  }
+
+  left
+}
+
+pub spec fn cover(rects: [Rect], x: Int, y: Int) -> Bool {
+  any rect in rects { rect.has_square(x, y) }
 }
 
 pub spec fn are_disjoint(rects: [Rect]) -> Bool {

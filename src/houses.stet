@@ -1,5 +1,5 @@
 // Puts each room on the ground, and works out where there's wall.
-import ./geometry { Rect, Side, Span, is_smallest_around }
+import ./geometry { Rect, Side, Span, cover, is_smallest_around }
 import ./plans { Plan, Refusal, Room, Wall }
 
 // The shell is the floor with its outside walls around it. The house's walls are whatever part of
@@ -236,6 +236,31 @@ fn House.has_outside_wall(self, room: PlacedRoom, side: Side) -> Bool {
 
 fn House.floors_in(self, area: Rect) -> List<Rect> {
   @rooms.map(room => room.floor).filter(floor => floor.overlaps(area))
+}
+
+// Pieces that cover just the wall that's in an area. They may overlap.
+pub fn House.walls_in(self, area: Rect) -> List<Rect> {
+  claim every x: Int, y: Int {
+    cover(result, x, y) == (area.has_square(x, y) and @is_wall(x, y))
+  }
+
+  claim every piece in result { piece.has_area() }
+
+  floors = @floors_in(area)
+  var pieces = List<Rect>()
+  for i, solid in @solids {
+    invariant every piece in pieces { piece.has_area() }
+    invariant every x: Int, y: Int {
+      cover(pieces, x, y)
+        == (area.has_square(x, y)
+          and not @is_floor(x, y)
+          and any done in @solids[..i] { done.rect.has_square(x, y) })
+    }
+
+    if solid.rect.overlaps(area) { pieces.append(solid.rect.common(area).without(floors)) }
+  }
+
+  pieces
 }
 
 fn wrong_gap(plan: Plan, earlier: Size, later: Size, gap: Int) -> Refusal {

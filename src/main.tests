@@ -113,3 +113,27 @@ test "a door that would swing through the back of a cupboard is refused" with sc
       == CommandResult { stderr: "Drawn at 1:50 on A4 landscape.\n" }
   })
 }
+
+test "a door's swing is checked indoors and out" with scenarios {
+  with_tool(() => {
+    hall = "{usual_walls}\nroom Hall 2m x 720mm"
+    front =
+      "wall between Hall and Passage none\ndoor Front 900mm north of Hall flush west hinge west"
+    touching =
+      run_command("- -o o", input: "{hall}\nroom Passage 540mm x 1m south of Hall\n{front}")
+    expect touching.exit_code == 0 and touching.stderr.starts_with("Drawn")
+
+    yard = """
+      {usual_walls}
+      room Hall 5.2m x 3m
+      room Study 2m x 2m north of Hall
+      room Store 2m x 2m north of Hall flush east
+      door Yard 762mm east of Study centered swing out
+      """
+    (plan, name) =
+      each(("{hall}\nroom Passage 539mm x 1m south of Hall\n{front}", "Front"), (yard, "Yard"))
+    result = run_command("-", input: plan)
+    expect result.exit_code == 1 and result.stdout == ""
+    expect result.stderr.contains("door \"{name}\" would swing into a wall")
+  })
+}

@@ -237,15 +237,22 @@ fn Model.hits_wall(self, door: Opening, hanging: Hanging, hole: Rect) -> Bool {
       y: if hanging.swings_in { mirrored(past(y, hole.y.low)) } else { past(y, hole.y.high) },
     }
   })
+
   (floors, masonry) = (from_hinge[..@floors.size], from_hinge[@floors.size..])
   reach = from(0, door.width)
-  ys = ([0] + from_hinge.flat_map(rect => [rect.y.low, rect.y.high])).filter(y => has_step(reach, y))
-  xs = ([0] + from_hinge.flat_map(rect => [rect.x.low, rect.x.high])).filter(x => has_step(reach, x))
-  xs.any(x => ys.any(
-    y => x * x + y * y < door.width * door.width
-      and not floors.any(rect => covers(rect, x, y))
-      and masonry.any(rect => covers(rect, x, y))
-  ))
+  ys = ([0] + from_hinge.flat_map(rect => [rect.y.low, rect.y.high])).filter(
+    y => has_step(reach, y)
+  )
+  xs = ([0] + from_hinge.flat_map(rect => [rect.x.low, rect.x.high])).filter(
+    x => has_step(reach, x)
+  )
+  xs.any(
+    x => ys.any(
+      y => x * x + y * y < door.width * door.width
+        and not floors.any(rect => covers(rect, x, y))
+        and masonry.any(rect => covers(rect, x, y))
+    )
+  )
 }
 
 fn past(span: Span, start: Int) -> Span { Span { low: span.low - start, high: span.high - start } }

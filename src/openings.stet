@@ -22,6 +22,7 @@ pub type Reason =
   | too_near(Text)
   | no_wall(Text)
   | overlaps(Text)
+  | swings_into_wall
 
 pub fn Cut.span(self) -> Span { @gap.span(@side.along) }
 
@@ -88,10 +89,14 @@ pub spec fn Cut.spares_rooms_beside(self, house: House, wall: Int) -> Bool {
 
 // Whether the door passes over any of this square of ground, and doesn't just touch it.
 spec fn Swing.sweeps(self, x: Int, y: Int) -> Bool {
+  @square.has_square(x, y) and @is_in_reach(x, y)
+}
+
+spec fn Swing.is_in_reach(self, x: Int, y: Int) -> Bool {
   hinge = @square.corner(@shut, @open)
   (east, south) = (max(x - hinge.x, hinge.x - x - 1), max(y - hinge.y, hinge.y - y - 1))
   radius = @square.x.high - @square.x.low
-  @square.has_square(x, y) and east * east + south * south < radius * radius
+  east * east + south * south < radius * radius
 }
 
 // A door's swing has its width as the radius, and enters no wall.
@@ -134,6 +139,10 @@ pub fn cut_all(plan: Plan, house: House) -> List<Cut> {
     cut = cut_one(plan, house, opening)
     if cuts.first_where(other => other.gap.overlaps(cut.gap)) is some(other) {
       fail Misfit { opening, reason: :overlaps(other.name) }
+    }
+
+    if cut.fitting is :door(swing) and swing.enters_wall(house) {
+      fail Misfit { opening, reason: :swings_into_wall }
     }
 
     cuts.push(cut)
@@ -294,6 +303,52 @@ fn hang(hanging: Hanging, side: Side, gap: Rect, floor: Rect) -> Swing {
   }
 }
 
+fn Swing.enters_wall(self, house: House) -> Bool {
+  claim result == any x: Int, y: Int { @sweeps(x, y) and house.is_wall(x, y) }
+
+  for wall in house.walls_in(@square) {
+    if @reaches(wall) { return true }
+  }
+
+  false
+}
+
+// Whether any of a rectangle is nearer to the hinge than the door is wide.
+fn Swing.reaches(self, rect: Rect) -> Bool {
+  proved require rect.has_area()
+  claim every x: Int, y: Int {
+    if rect.has_square(x, y) and @is_in_reach(x, y) { result }
+  }
+
+  claim if result {
+    any x: Int, y: Int { rect.has_square(x, y) and @is_in_reach(x, y) }
+  }
+
+  hinge = @square.corner(@shut, @open)
+  (east, south) = (rect.x.distance_to(hinge.x), rect.y.distance_to(hinge.y))
+  radius = @square.x.length()
+  prove every x: Int, y: Int {
+    if rect.has_square(x, y) and @is_in_reach(x, y) {
+      east * east + south * south < radius * radius
+    }
+  } by {
+    squares_grow(east, max(x - hinge.x, hinge.x - x - 1))
+    squares_grow(south, max(y - hinge.y, hinge.y - y - 1))
+  }
+
+  // This square of the rectangle is the nearest to the hinge.
+  spec x = max(rect.x.low, min(hinge.x, rect.x.high - 1))
+  spec y = max(rect.y.low, min(hinge.y, rect.y.high - 1))
+  prove max(x - hinge.x, hinge.x - x - 1) == east and max(y - hinge.y, hinge.y - y - 1) == south
+  prove rect.has_square(x, y)
+    and @is_in_reach(x, y) == (east * east + south * south < radius * radius)
+  east * east + south * south < radius * radius
+}
+
+proof fn squares_grow(near: Int, far: Int) {
+  claim if 0 <= near <= far { near * near <= far * far }
+}
+
 pub fn Misfit.refusal(self, plan: Plan) -> Refusal {
   room = plan.rooms[@opening.room].name
   trouble = match @reason {
@@ -305,6 +360,7 @@ pub fn Misfit.refusal(self, plan: Plan) -> Refusal {
     :too_near(other) => "cuts into a wall of \"{other}\""
     :no_wall(other) => "has no wall to go in, since \"{room}\" is open to \"{other}\" there"
     :overlaps(other) => "overlaps \"{other}\""
+    :swings_into_wall => "would swing into a wall, so try changing its `swing` or `hinge`"
   }
 
   Refusal {

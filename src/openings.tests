@@ -176,3 +176,39 @@ test "a door that nearly touches a wall or a corner agrees with the model" {
     }
   }
 }
+
+const blocked = "door \"D\" would swing into a wall, so try changing its `swing` or `hinge`"
+
+test "a door may touch a corner, but not enter it" {
+  for (width, answer) in [(540, "accepted"), (539, blocked)] {
+    expect refusal_of([
+      "room Lobby 2m x 720mm south of Hall",
+      "room Passage {width}mm x 1m south of Lobby",
+      "wall between Lobby and Passage none",
+      "door D 900mm north of Lobby flush west hinge west",
+    ]) == answer
+  }
+}
+
+// Study and Store leave 600 mm of open air between their walls.
+test "a door outdoors needs space to swing, but may lead into a narrow gap" {
+  wings = "room Study 1.4m x 2m north of Hall\nroom Store 1.4m x 2m north of Hall flush east"
+  expect refusal_of([wings, "door D 601mm east of Study centered swing out"]) == blocked
+  expect refusal_of([wings, "door D 600mm east of Study centered swing out"]) == "accepted"
+  expect refusal_of([wings, "door D 762mm east of Study centered"]) == "accepted"
+}
+
+test "a door can't swing into a window or another doorway" {
+  expect refusal_of([
+    "room Lobby 2m x 850mm south of Hall",
+    "{each("window", "opening")} Wide 2m south of Lobby centered",
+    "door D 900mm north of Lobby centered",
+  ]) == blocked
+}
+
+test "two doors' swings may cross" {
+  expect refusal_of([
+    "door A 900mm north of Hall flush west",
+    "door B 900mm west of Hall flush north",
+  ]) == "accepted"
+}
