@@ -1,19 +1,7 @@
 # Notes
 
 ## Open questions
-- The spec doesn't say how a room is measured. Sizes are taken as inside sizes, from wall face to
-  wall face, since that's what a tape gives.
-- It doesn't say which scales are standard. Metric plans use ISO 5455, and plans in feet and inches
-  use the American architectural scales. Should 1:25 and 1:250, which some builders use, count?
-- It doesn't say which side measures a door between two rooms. No side does: its width is written
-  beside it, but no figure says where along its wall it is. Should one?
-- It doesn't say how small text may be. Labels inside the house have no least size, so in a very small
-  room or opening one is there, but may be too small to read. A 700 by 600 cupboard at 1:200 gets
-  text 0.7 mm high. Should such a plan get a warning, a refusal, or a key beside the drawing?
-- The rows' figures never shrink, so a busy plan may fit small paper at no scale, as
-  examples/ranch.plan doesn't fit A5. Should they shrink before the plan is refused?
-- It doesn't say how thick a wall has to be where none is listed: between two rooms' corners, or
-  between an opening and a room beside it. The plan's thinnest wall is taken as the least.
+None.
 
 ## Rules that must always hold
 1. Every row of measurements adds up exactly to the overall length on that side, as printed.
@@ -23,8 +11,13 @@
 5. No measurement is left out for lack of space, or printed on top of another.
 6. The walls close around every room, except where I asked for an opening or for no wall.
 7. No door is ever drawn swinging through a wall.
+8. Every inside opening's figure for its place is the true distance to a real corner.
+9. No label inside the house is under 1.5 mm without a warning that names its room or opening.
 
 ## Other rules
+- Rooms are given by their inside sizes, from wall face to wall face.
+- The two lists of scales in README.md are complete, without 1:25 or 1:250.
+- Where no thickness is listed, the plan's thinnest wall is the least.
 - A length is never rounded. One that's finer than 1 mm or 1/16" is refused, and so are mixed units.
 - A line of the plan ends at any of Unicode's line breaks, such as a lone carriage return.
 - Something `centered` with an odd step left over sits half a step toward the north or west.
@@ -46,8 +39,19 @@
 - The wall row marks the corners and wall faces that are in front on that side. The opening row marks
   every outside opening that faces that way, even behind a wing. If that splits an opening's figure,
   its width is also written beside it. A side with no openings still has the row.
-- Figures are 2.6 mm text at every scale, while the labels inside the house shrink to fit. In a small
-  room a label may cross a door's swing. A plan is refused if a label would shrink to nothing.
+- The rows' figures are 2.6 mm text at every scale. They never shrink, even if the plan is then refused.
+- An opening between two rooms has a figure for its place: the distance from its edge to the nearer
+  corner, along the wall's face in the room that it's listed in. Where the face runs straight on into
+  an open room, so does the measurement. Other openings aren't corners. North or west wins a tie, and
+  a distance of 0 gets no figure. It's drawn as a thin line with a tick at each end, and a cramped
+  figure moves out on a pointer line.
+- Labels inside the house shrink to fit, and in a small room one may cross a door's swing. One that
+  would be under 1.5 mm moves to clear floor within 20 mm, in any room, with a pointer line back.
+  No pointer or dimension line inside the house runs through any text.
+- A label with nowhere to move to stays small, and the plan is still drawn, with exit code 0. Standard
+  error gets one line for each such room or opening, with or without `--out`. A plan is refused if
+  such a label would shrink to nothing.
+- Places and moved labels never change the scale, the paper or the rows.
 - A width goes inside its door's swing, or else in its opening's own room. If another label needs
   that place, it moves to the other side of the wall, then shrinks, and at worst goes in the opening.
 - To fit, the plan, its swings and its rows must stay 10 mm from the paper's edges, and 2 mm above the
