@@ -309,3 +309,22 @@ pub fn Model.jambs(self, side: Side) -> List<Int> {
 
   jambs
 }
+
+// Runs a tape along the wall from each edge of an opening, and keeps the shorter stretch.
+pub fn Model.place(self, opening: Opening) -> Span {
+  floors = @floors.map(floor => turned(opening.side, floor))
+  own = floors[opening.room]
+  x = place_along(own.x, opening.width, opening.position)
+  var west = x.low, east = x.high
+  while is_face(floors, west - 1, own.y.high) { west -= 1 }
+  while is_face(floors, east, own.y.high) { east += 1 }
+  if east - x.high < x.low - west {
+    Span { low: x.high, high: east }
+  } else {
+    Span { low: west, high: x.low }
+  }
+}
+
+fn is_face(floors: [Rect], x: Int, y: Int) -> Bool {
+  floors.any(floor => covers(floor, x, y - 1)) and not floors.any(floor => covers(floor, x, y))
+}
