@@ -121,6 +121,7 @@ pub fn Rect.span(self, axis: Axis) -> Span {
 }
 
 pub fn Rect.center(self) -> Point { Point { x: @x.middle(), y: @y.middle() } }
+pub fn Rect.area(self) -> Int { @x.length() * @y.length() }
 pub fn Rect.is_empty(self) -> Bool { @x.high <= @x.low or @y.high <= @y.low }
 pub spec fn Rect.has_area(self) -> Bool { @x.low < @x.high and @y.low < @y.high }
 pub spec fn Rect.has_square(self, x: Int, y: Int) -> Bool { @x.has_step(x) and @y.has_step(y) }
@@ -178,6 +179,11 @@ pub fn Rect.beyond(self, side: Side, along: Span, depth: Int) -> Rect {
 
 pub fn Rect.common(self, other: Rect) -> Rect {
   Rect { x: @x.common(other.x), y: @y.common(other.y) }
+}
+
+// What lies before and after an obstacle on one axis.
+pub fn Rect.parts_beside(self, obstacle: Rect, axis: Axis) -> List<Rect> {
+  @span(axis).without([obstacle.span(axis)]).map(span => @with_span(axis, span))
 }
 
 pub fn Rect.including(self, other: Rect) -> Rect {

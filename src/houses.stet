@@ -234,7 +234,7 @@ fn House.has_outside_wall(self, room: PlacedRoom, side: Side) -> Bool {
   not along.without(in_the_way.map(rect => rect.span(side.along))).is_empty()
 }
 
-fn House.floors_in(self, area: Rect) -> List<Rect> {
+pub fn House.floors_in(self, area: Rect) -> List<Rect> {
   @rooms.map(room => room.floor).filter(floor => floor.overlaps(area))
 }
 

@@ -112,10 +112,8 @@ fn note_clear_of(room: PlacedRoom, obstacles: [Rect], scale: Scale) -> Note {
 
 // If a door sweeps the whole space, the text has to go in its swing.
 fn largest_part_clear_of(obstacle: Rect, space: Rect) -> Rect {
-  parts = Axis.all.flat_map(
-    axis => space.span(axis).without([obstacle.span(axis)]).map(span => space.with_span(axis, span))
-  )
-  parts.max_by(part => part.x.length() * part.y.length()) else space
+  Axis.all.flat_map(axis => space.parts_beside(obstacle, axis)).max_by(part => part.area())
+    else space
 }
 
 // Text is only broken into more lines, or turned, if it would otherwise be uncomfortably small.

@@ -28,6 +28,11 @@ pub spec fn is_to_nearer_corner(place: Span, cut: Cut, house: House) -> Bool {
     }
 }
 
+pub spec fn is_at_corner(cut: Cut, house: House) -> Bool {
+  span = cut.gap.span(cut.side.along)
+  not has_face(house, cut, span.low - 1) or not has_face(house, cut, span.high)
+}
+
 // The stretch of wall between an opening and the nearer corner, which may have no length.
 pub fn to_nearer_corner(cut: Cut, house: House) -> Span {
   claim is_to_nearer_corner(result, cut, house)
