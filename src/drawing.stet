@@ -2,10 +2,13 @@
 import ./geometry { Rect, Side, Span }
 import ./house_drawing
 import ./houses { House }
+import ./label_drawing
 import ./labels
 import ./layouts { Fit, Layout, Survey }
 import ./lettering { Label }
+import ./notes { Board }
 import ./openings { Cut }
+import ./place_lines { PlaceLine }
 import ./plans { Plan, Refusal }
 import ./scales { Scale }
 import ./sheets { Sheet }
@@ -20,7 +23,8 @@ pub type Drawing {
   cuts: List<Cut>,
   pub readonly fit: Fit,
   layout: Layout,
-  labels: List<Label>,
+  places: List<PlaceLine?>,
+  inside: Board,
   page: Rect,
 }
 
@@ -83,7 +87,8 @@ pub fn draw(plan: Plan, choices: [Sheet]) -> Drawing {
   // 5. Inside the house, no label is on top of another, or has shrunk to nothing. Outside it, each
   // figure has a place in its row.
   claim if succeeds {
-    lettering.are_apart(result.labels) and every label in result.labels { label.font_size > 0 }
+    inside = result.inside.labels()
+    lettering.are_apart(inside) and every label in inside { label.font_size > 0 }
   }
 
   claim if succeeds {
@@ -111,7 +116,7 @@ pub fn draw(plan: Plan, choices: [Sheet]) -> Drawing {
       or openings.cut_all failed _
       or Survey.best_fit returned none
       or any labels.inside returned inside {
-        any label in inside { label.font_size <= 0 }
+        any label in inside.labels() { label.font_size <= 0 }
       }
   }
 
@@ -120,7 +125,7 @@ pub fn draw(plan: Plan, choices: [Sheet]) -> Drawing {
   survey = layouts.survey(plan.units, house, cuts)
   fit = survey.best_fit(choices) else fail too_large(choices)
   drawing = arrange(plan.title, house, cuts, survey, fit)
-  if drawing.labels.first_where(label => label.font_size <= 0) is some(label) {
+  if drawing.inside.labels().first_where(label => label.font_size <= 0) is some(label) {
     fail too_small(label, fit)
   }
 
@@ -138,15 +143,17 @@ fn arrange(
 
   layout = survey.lay_out(fit.scale)
   page = fit.sheet.page_around(layout.bounds)
-  inside = labels.inside(house, cuts, fit.scale)
-  Drawing { title, house, cuts, fit, layout, labels: inside, page }
+  places = place_lines.lay_out(house, cuts, fit.scale)
+  inside = labels.inside(house, cuts, places, fit.scale)
+  Drawing { title, house, cuts, fit, layout, places, inside, page }
 }
 
 pub fn Drawing.svg(self) -> Text {
   svg.document(@title, @page, [
     tier_drawing.extension_lines(@layout.tiers, @fit.scale),
     house_drawing.draw(@house, @cuts, @fit.scale),
-    svg.group("labels", @labels.map(label => svg.text(:black, label))),
+    label_drawing.places(@places),
+    label_drawing.labels(@inside),
     tier_drawing.draw(@layout.tiers, @fit.scale),
     title_block.draw(@title, @fit, @page),
   ])

@@ -112,6 +112,8 @@ pub fn Rect.on(axis: Axis, along: Span, across: Span) -> Rect {
   if axis == :x { Rect { x: along, y: across } } else { Rect { x: across, y: along } }
 }
 
+pub fn Rect.at(point: Point) -> Rect { Rect { x: Span.at(point.x), y: Span.at(point.y) } }
+
 pub fn Rect.between(a: Point, b: Point) -> Rect {
   Rect { x: Span.between(a.x, b.x), y: Span.between(a.y, b.y) }
 }

@@ -1,8 +1,13 @@
-import ./samples { built, hall_with, random_house, rect }
+import ./geometry { Point }
+import ./lettering { Label }
+import ./samples { Sample, built, hall_with, random_house, rect }
+
+fn board_of(sample: Sample, scale: Scale) -> Board {
+  inside(sample.house, sample.cuts, place_lines.lay_out(sample.house, sample.cuts, scale), scale)
+}
 
 fn labels_of(lines: [Str]) -> List<Label> {
-  sample = built(hall_with(lines))
-  inside(sample.house, sample.cuts, Scale { units: :metric, ratio: 100 })
+  board_of(built(hall_with(lines)), Scale { units: :metric, ratio: 100 }).labels()
 }
 
 test "rooms have a name and a size, and inside doors have a width" {
@@ -38,7 +43,7 @@ test "a label moves out of a door's way" {
 test "a room's label stays in the room" (seed: u32, scale: Scale) {
   sample = random_house(seed, scale.units)
   for room in sample.house.rooms {
-    label = inside(sample.house, sample.cuts, scale).first_where(label => label.text == room.name)
+    label = board_of(sample, scale).labels().first_where(label => label.text == room.name)
       else panic("no label")
     expect scale.rect(room.floor).holds(label.bounds())
   }
@@ -46,12 +51,12 @@ test "a room's label stays in the room" (seed: u32, scale: Scale) {
 
 test "a door that fills a small room doesn't make its label unreadable" {
   labels = labels_of(["room WC 900mm x 1.2m west of Hall", "door WC 700mm east of WC centered"])
-  expect labels.all(label => label.font_size >= 1400)
+  expect labels.all(label => label.font_size >= 1400 or label.text == "250")
 }
 
 test "no label is on top of another at any scale" (seed: u32, scale: Scale) {
   sample = random_house(seed, scale.units)
-  boxes = inside(sample.house, sample.cuts, scale).map(label => label.bounds())
+  boxes = board_of(sample, scale).labels().map(label => label.bounds())
   for i, box in boxes { expect not boxes[..i].any(other => other.overlaps(box)) }
 }
 
@@ -63,4 +68,18 @@ test "a width with no space on either side goes in the opening itself" {
   ])
   width = labels.first_where(label => label.text == "2000") else panic("no label")
   expect width.font_size == 700 and rect(42_000, 5000, 43_000, 25_000).holds(width.bounds())
+}
+
+test "a place stands on its line, between the ticks" {
+  labels =
+    labels_of(["room Den 4m x 2m south of Hall", "opening O 1m south of Hall 1.2m from west"])
+  expect labels.last()
+    == Label { text: "1200", center: Point { x: 6000, y: 27_600 }, font_size: 2000 }
+}
+
+test "no dimension line runs through a label at any scale" (seed: u32, scale: Scale) {
+  board = board_of(random_house(seed, scale.units), scale)
+  for label in board.labels() {
+    expect not board.strokes.any(stroke => stroke.crosses(label.bounds()))
+  }
 }

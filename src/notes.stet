@@ -1,6 +1,10 @@
-// Shares out the paper inside the house, so that no text there is on top of another.
+// Shares out the paper inside the house, so that no text there is on top of another, or has a
+// line through it.
 import ./geometry { Axis, Point, Rect, Span, are_disjoint }
 import ./lettering { Label, are_apart }
+import ./lines { Line }
+
+pub const legible_font_size = 1500
 
 // The lines of one measurement, and the patch of paper that's kept for them.
 pub type Note { pub readonly lines: List<Label>, pub readonly patch: Rect }
@@ -59,6 +63,8 @@ proof fn stack_fits(across: Span, count: Int, font_size: Int, pitch: Int, top: I
 
 pub fn Note.font_size(self) -> Int { @lines[0].font_size }
 
+pub fn Note.is_legible(self) -> Bool { @lines.all(line => line.font_size >= legible_font_size) }
+
 // The same lines, with no more paper than they need.
 pub fn Note.trimmed(self) -> Note {
   Note { lines: @lines, patch: Rect.around(@lines.map(line => line.bounds())) }
@@ -66,13 +72,19 @@ pub fn Note.trimmed(self) -> Note {
 
 // Each note starts in a patch of its own, and only moves to one that's free. So there's always a
 // place for it, however crowded the house is.
-pub type Board { pub readonly notes: List<Note> }
+pub type Board { pub readonly notes: List<Note>, pub readonly strokes: List<Line> }
   claim are_disjoint(@notes.map(note => note.patch))
+  claim every note in @notes { note.is_clear_of(@strokes) }
 
-pub fn Board.new(take notes: List<Note>) -> Board {
+pub spec fn Note.is_clear_of(self, strokes: [Line]) -> Bool {
+  every stroke in strokes { stroke.is_clear_of(@patch) }
+}
+
+pub fn Board.new(take notes: List<Note>, take strokes: List<Line>) -> Board {
   proved require are_disjoint(notes.map(note => note.patch))
+  proved require every note in notes { note.is_clear_of(strokes) }
 
-  Board { notes }
+  Board { notes, strokes }
 }
 
 // Replaces a note with the first of these choices that's clear of all the others, if any is.
@@ -86,7 +98,7 @@ fn Board.is_free(self, patch: Rect, index: Size) -> Bool {
     if i != index and other.patch.overlaps(patch) { return false }
   }
 
-  true
+  not @strokes.any(stroke => stroke.crosses(patch))
 }
 
 pub fn Board.labels(self) -> List<Label> {

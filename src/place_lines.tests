@@ -1,4 +1,3 @@
-import ./lengths { Units }
 import ./samples { built, hall_with, random_house, rect }
 
 fn lines_of(lines: [Str]) -> List<Rect?> {

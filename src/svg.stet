@@ -17,6 +17,8 @@ pub table Pen | fill: Literal | stroke: Literal | width: Int {
   extension   | "none"        | "#999"          | 130
   dimension   | "none"        | "#000"          | 150
   tick        | "none"        | "#000"          | 300
+  fine        | "none"        | "#000"          | 100
+  fine_tick   | "none"        | "#000"          | 200
   pointer     | "none"        | "#1b4f9c"       | 150
 }
 

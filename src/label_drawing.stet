@@ -1,0 +1,21 @@
+// Draws the text inside the house, and the lines that go with it.
+import markup
+import ./lines { Line }
+import ./notes { Board }
+import ./place_lines { PlaceLine }
+import ./svg { Pen }
+
+pub fn places(place_lines: [PlaceLine?]) -> Html {
+  Html.join(place_lines.filter_map(place => place).map(place => svg.group("place", [
+    strokes(:fine, [place.line(), place.extension()]),
+    strokes(:fine_tick, place.ticks()),
+  ])))
+}
+
+pub fn labels(board: Board) -> Html {
+  svg.group("labels", board.labels().map(label => svg.text(:black, label)))
+}
+
+fn strokes(pen: Pen, lines: [Line]) -> Html {
+  svg.polylines(pen, lines.map(line => [line.from, line.to]))
+}

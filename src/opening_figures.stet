@@ -1,0 +1,106 @@
+// The figures for an opening's width and place, and where each of them may go.
+import ./geometry { Rect, Span }
+import ./lettering { Label }
+import ./lines { Line, clear_part }
+import ./notes { Note }
+import ./openings { Cut }
+import ./place_lines { PlaceLine }
+import ./scales { Scale }
+
+const largest_font_size = 2000
+
+// In the opening itself, a place could be taken for a width, so it never counts as readable there.
+const place_in_gap_font_size = 1000
+
+// A figure starts out in the opening itself, where no other text can be. It would rather be
+// `beside` what it measures, in the first of those places that's free.
+pub data Figure { in_gap: Note, beside: List<Note> }
+
+// A row gives an outside opening's width, unless one in front of it or behind it splits the figure.
+fn needs_width(cut: Cut, cuts: [Cut]) -> Bool {
+  not cut.is_outside
+    or cuts.any(
+      other => other.is_outside
+        and other.side == cut.side
+        and other.span().overlaps(cut.span())
+        and not other.span().holds(cut.span())
+    )
+}
+
+// The width and the place. One that isn't needed is blank.
+pub fn for_cut(
+  cut: Cut,
+  cuts: [Cut],
+  place: PlaceLine?,
+  swings: [Rect],
+  lines: [Line],
+  scale: Scale,
+) -> (Figure, Figure) {
+  (width_space, place_space) = share_gap(cut, place, scale)
+  width = if needs_width(cut, cuts) {
+    width_figure(cut, clear_part(width_space, lines), scale)
+  } else {
+    blank(clear_part(width_space, lines))
+  }
+
+  line = place else return (width, blank(place_space))
+  (width, place_figure(line, clear_part(place_space, lines), swings, scale))
+}
+
+fn blank(space: Rect) -> Figure { Figure { in_gap: Note.blank(space), beside: [] } }
+
+// A place gets the quarter of the gap that's next to its line, and the width has the rest.
+fn share_gap(cut: Cut, place: PlaceLine?, scale: Scale) -> (Rect, Rect) {
+  gap = scale.rect(cut.gap)
+  line = place else return (gap, Rect.at(gap.corner(:north, :west)))
+  along = cut.side.along
+  Span { low, high } = gap.span(along)
+  quarter = (high - low) / 4
+  (width, rest) = if line.jamb == low {
+    (Span { low: low + quarter, high }, Span { low, high: low + quarter })
+  } else {
+    (Span { low, high: high - quarter }, Span { low: high - quarter, high })
+  }
+
+  (gap.with_span(along, width), gap.with_span(along, rest))
+}
+
+// A width is best inside a door's swing, or else on the side of the opening's own room. If that's
+// taken, it tries the other side of the wall before it shrinks.
+fn width_figure(cut: Cut, space: Rect, scale: Scale) -> Figure {
+  text = scale.units.figure(cut.span().length())
+  span = scale.span(cut.span())
+  full_size = size_along(text, span)
+  best = if cut.fitting is :door(swing) { swing.shut.opposite() } else { cut.side.opposite() }
+  var beside = List<Note>()
+  for font_size in [full_size, full_size * 3 / 4, full_size / 2] {
+    for toward in [best, best.opposite()] {
+      center = scale.rect(cut.gap).beyond(toward, span, font_size * 3 / 2).center()
+      beside.push(Note.of(Label { text, center, font_size, along: cut.side.along }))
+    }
+  }
+
+  Figure { in_gap: Note.stacked([text], cut.side.along, space, largest_font_size), beside }
+}
+
+// A place stands on its line, between the ticks. A door that swings over it makes it cramped.
+fn place_figure(place: PlaceLine, space: Rect, swings: [Rect], scale: Scale) -> Figure {
+  text = scale.units.figure(place.stretch.length())
+  along = place.side.along
+  foot = place.offset + place.tick_reach()
+  full_size = min(size_along(text, place.span), (place.depth - foot) * 9 / 10)
+  var beside = List<Note>()
+  for font_size in [full_size, full_size * 3 / 4, full_size / 2] {
+    center = place.point(place.span.middle(), foot + (font_size + 1) / 2)
+    note = Note.of(Label { text, center, font_size, along })
+    if not note.is_legible() or not swings.any(swing => swing.overlaps(note.patch)) {
+      beside.push(note)
+    }
+  }
+
+  Figure { in_gap: Note.stacked([text], along, space, place_in_gap_font_size), beside }
+}
+
+fn size_along(text: Str, span: Span) -> Int {
+  min(largest_font_size, lettering.size_to_fit(text, span.length() * 8 / 10))
+}
