@@ -191,6 +191,7 @@ test "a row gives each opening's width, or it's written there" (
   plan = random_house(seed, units).plan
   (sheet, rule) = printed(plan, paper)
   gaps = sheet.house().boxes("floor")[plan.rooms.size..]
+  unmoved = sheet.unmoved()
   for i, hole in model_of(plan).holes() {
     side = plan.openings[i].side
     span = gaps[i].span(side.along)
@@ -201,17 +202,21 @@ test "a row gives each opening's width, or it's written there" (
       row.figures_for(side, span)
     } else {
       near = gaps[i].grown(way => if way.along == side.along { 3000 } else { 0 })
-      sheet.all("labels")[0].texts
-        .filter(text => text.along == side.along and near.holds(text.bounds()))
-        .map(text => text.text)
+      unmoved
+          .filter(text => text.along == side.along and near.holds(text.bounds()))
+          .map(text => text.text)
+        + sheet.pointed_from(Rect.at(gaps[i].center()))
     }
 
     expect figures.has(rule.units.figure(plan.openings[i].width))
   }
 }
 
-test "a plan is refused if a label would shrink to nothing" {
-  yard = "room Yard 150m x 3m east of Hall"
+test "a plan is refused if a label would shrink to nothing, and has nowhere to move to" {
+  wide_yard = "room Yard 150m x 3m east of Hall"
+  expect draw(hall_with([wide_yard, "room Pipe 3mm x 3mm south of Hall"]), either_way(:a4)) succeeds
+
+  yard = "room Yard 150m x 1m east of Hall"
   expect draw(hall_with([yard, "room Duct 100mm x 100mm south of Hall"]), either_way(:a4)) succeeds
   expect draw(
     hall_with([yard, "room Pipe 3mm x 3mm south of Hall"]),

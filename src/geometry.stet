@@ -183,6 +183,18 @@ pub fn Rect.common(self, other: Rect) -> Rect {
   Rect { x: @x.common(other.x), y: @y.common(other.y) }
 }
 
+pub fn Rect.shifted(self, shift: Point) -> Rect {
+  Rect {
+    x: Span { low: @x.low + shift.x, high: @x.high + shift.x },
+    y: Span { low: @y.low + shift.y, high: @y.high + shift.y },
+  }
+}
+
+// The point in it, or on its edge, that's nearest to this one.
+pub fn Rect.nearest(self, point: Point) -> Point {
+  Point { x: point.x.clamp(@x.low, @x.high), y: point.y.clamp(@y.low, @y.high) }
+}
+
 // What lies before and after an obstacle on one axis.
 pub fn Rect.parts_beside(self, obstacle: Rect, axis: Axis) -> List<Rect> {
   @span(axis).without([obstacle.span(axis)]).map(span => @with_span(axis, span))

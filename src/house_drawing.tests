@@ -12,16 +12,16 @@ test "each room is drawn and labeled at its listed size" (seed: u32, units: Unit
   (sheet, rule) = printed(plan, paper)
   floors = rule.boxes(sheet.house(), "floor")[..plan.rooms.size]
   expect floors == model_of(plan).floors
+  unmoved = sheet.unmoved()
   for i, room in plan.rooms {
     expect floors[i].x.length() == room.width and floors[i].y.length() == room.depth
     expect not floors[..i].any(other => other.overlaps(floors[i]))
 
     floor = sheet.house().boxes("floor")[i]
-    lines = sheet.all("labels")[0].texts.filter(text => floor.holds(text.bounds()))
-    expect lines
-      .map(line => line.text)
-      .join(" ")
-      .contains("{room.name} {units.figure(room.width)} × {units.figure(room.depth)}")
+    label = "{room.name} {units.figure(room.width)} × {units.figure(room.depth)}"
+    lines = unmoved.filter(text => floor.holds(text.bounds()))
+    expect lines.map(line => line.text).join(" ").contains(label)
+      != sheet.pointed_from(floor).has(label)
   }
 }
 

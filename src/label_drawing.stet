@@ -3,7 +3,7 @@ import markup
 import ./lines { Line }
 import ./notes { Board }
 import ./place_lines { PlaceLine }
-import ./svg { Pen }
+import ./svg { Ink, Pen }
 
 pub fn places(place_lines: [PlaceLine?]) -> Html {
   Html.join(place_lines.filter_map(place => place).map(place => svg.group("place", [
@@ -13,7 +13,14 @@ pub fn places(place_lines: [PlaceLine?]) -> Html {
 }
 
 pub fn labels(board: Board) -> Html {
-  svg.group("labels", board.labels().map(label => svg.text(:black, label)))
+  var parts = List<Html>()
+  for note in board.notes {
+    ink: Ink = if note.pointer is none { :black } else { :blue }
+    for line in note.lines { parts.push(svg.text(ink, line)) }
+    if note.pointer is some(pointer) { parts.push(strokes(:pointer, [pointer])) }
+  }
+
+  svg.group("labels", parts)
 }
 
 fn strokes(pen: Pen, lines: [Line]) -> Html {

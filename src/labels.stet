@@ -4,6 +4,7 @@ import unicode
 import ./geometry { Axis, Rect }
 import ./houses { House, PlacedRoom }
 import ./lines { Line, clear_part }
+import ./moving { Ground, Target }
 import ./notes { Board, Note, legible_font_size }
 import ./opening_figures
 import ./openings { Cut }
@@ -32,16 +33,27 @@ pub fn inside(house: House, cuts: [Cut], places: [PlaceLine?], scale: Scale) -> 
     board.improve(rooms.size + i, figure.beside.filter(note => note.is_legible()))
   }
 
+  place_boxes = places.filter_map(place => place?.bounds())
   taken = board.notes[rooms.size..]
       .filter(note => not note.lines.is_empty())
       .map(note => note.patch)
-    + places.filter_map(place => place?.bounds())
+    + place_boxes
   for index, room in house.rooms {
     note = room_note(room, taken, swings, scale)
     if note.font_size() >= min(legible_font_size, rooms[index].font_size()) {
       board.improve(index, [note])
     }
   }
+
+  ground = Ground {
+    floors: house.rooms.map(room => scale.rect(room.floor)),
+    taken: swings + place_boxes,
+  }
+
+  shapes =
+    house.rooms.map(room => room_shapes(room, scale)) + figures.map(figure => copy figure.shapes)
+  targets = ground.floors.map(floor => Target.room(floor)) + figures.map(figure => figure.target)
+  move_small_notes(edit board, shapes, targets, ground)
 
   // A figure that has to stay small still goes beside what it measures, if it can.
   for i, figure in figures {
@@ -50,6 +62,20 @@ pub fn inside(house: House, cuts: [Cut], places: [PlaceLine?], scale: Scale) -> 
   }
 
   board
+}
+
+// One that moves may clear the way for another's pointer, so it goes round until none does.
+fn move_small_notes(edit board: Board, shapes: [List<Note>], targets: [Target], ground: Ground) {
+  var has_moved = true
+  while has_moved {
+    has_moved = false
+    for index, target in targets {
+      if board.notes[index].is_legible() { continue }
+      note = moving.nearest_place(board, index, shapes[index], target, ground) else continue
+      board.improve(index, [note])
+      if board.notes[index].is_legible() { has_moved = true }
+    }
+  }
 }
 
 // The core is the middle third of the room, each way.
@@ -91,15 +117,9 @@ fn largest_part_clear_of(obstacle: Rect, space: Rect) -> Rect {
 fn best_arrangement(room: PlacedRoom, scale: Scale, space: Rect) -> Note {
   claim result.patch == space
 
-  size: List<Text> = [
-    scale.units.figure(room.floor.x.length()),
-    "× {scale.units.figure(room.floor.y.length())}",
-  ]
-  words: List<Text> = unicode.words(room.name).map(word => "{word}")
-  breaks: List<List<Text>> = [[room.name, size.join(" ")], words + [size.join(" ")], words + size]
   var choices = List<Note>()
   for axis in Axis.all {
-    for lines in breaks {
+    for lines in line_breaks(room, scale) {
       choices.push(Note.stacked(lines, axis, space, room_font_size))
     }
   }
@@ -107,4 +127,21 @@ fn best_arrangement(room: PlacedRoom, scale: Scale, space: Rect) -> Note {
   choices.first_where(note => note.font_size() >= comfortable_font_size)
     else choices.max_by(note => note.font_size())
     else panic("there are six choices")
+}
+
+fn line_breaks(room: PlacedRoom, scale: Scale) -> List<List<Text>> {
+  size: List<Text> = [
+    scale.units.figure(room.floor.x.length()),
+    "× {scale.units.figure(room.floor.y.length())}",
+  ]
+  words: List<Text> = unicode.words(room.name).map(word => "{word}")
+  [[room.name, size.join(" ")], words + [size.join(" ")], words + size]
+}
+
+// A label that moves may also go on one line.
+fn room_shapes(room: PlacedRoom, scale: Scale) -> List<Note> {
+  var breaks = line_breaks(room, scale)
+  breaks.push([breaks[0].join(" ")])
+  breaks.dedup()
+  Axis.all.flat_map(axis => breaks.map(lines => Note.loose(lines, axis)))
 }

@@ -40,18 +40,20 @@ test "a label moves out of a door's way" {
   }
 }
 
-test "a room's label stays in the room" (seed: u32, scale: Scale) {
+test "a room's label stays in the room, or has a pointer from it" (seed: u32, scale: Scale) {
   sample = random_house(seed, scale.units)
-  for room in sample.house.rooms {
-    label = board_of(sample, scale).labels().first_where(label => label.text == room.name)
-      else panic("no label")
-    expect scale.rect(room.floor).holds(label.bounds())
+  board = board_of(sample, scale)
+  for i, room in sample.house.rooms {
+    note = board.notes[i]
+    expect note.lines[0].text.words().first() == room.name
+    expect scale.rect(room.floor)
+      .holds(if note.pointer is some(pointer) { Rect.at(pointer.from) } else { note.patch })
   }
 }
 
 test "a door that fills a small room doesn't make its label unreadable" {
   labels = labels_of(["room WC 900mm x 1.2m west of Hall", "door WC 700mm east of WC centered"])
-  expect labels.all(label => label.font_size >= 1400 or label.text == "250")
+  expect labels.all(label => label.font_size >= 1500)
 }
 
 test "no label is on top of another at any scale" (seed: u32, scale: Scale) {
@@ -60,14 +62,43 @@ test "no label is on top of another at any scale" (seed: u32, scale: Scale) {
   for i, box in boxes { expect not boxes[..i].any(other => other.overlaps(box)) }
 }
 
-test "a width with no space on either side goes in the opening itself" {
+test "a width with no space on either side, or within reach, goes in the opening itself" {
   labels = labels_of([
     "room A 100mm x 3m east of Hall",
     "room B 100mm x 3m east of A",
+    "wall between Hall and A 2.1m",
     "opening Hatch 2m east of A centered",
   ])
   width = labels.first_where(label => label.text == "2000") else panic("no label")
-  expect width.font_size == 700 and rect(42_000, 5000, 43_000, 25_000).holds(width.bounds())
+  expect width.font_size == 700 and rect(62_000, 5000, 63_000, 25_000).holds(width.bounds())
+}
+
+// The pointer starts 1.2 mm in from the near side of the Duct, which is 3 mm square on paper.
+test "a label moves only as far as 20 mm" {
+  (wall, has_moved) = each(("1750mm", true), ("1900mm", false))
+  sample = built(hall_with([
+    "room Duct 300mm x 300mm east of Hall centered",
+    "wall between Hall and Duct {wall}",
+  ]))
+  note = board_of(sample, Scale { units: :metric, ratio: 100 }).notes[1]
+  expect note.is_legible() == has_moved and (note.pointer is not none) == has_moved
+}
+
+test "a label that finds clear floor in its own room needs no pointer" {
+  sample = built(hall_with(["room Gallery 30m x 250mm east of Hall"]))
+  note = board_of(sample, Scale { units: :metric, ratio: 100 }).notes[1]
+  expect note.lines.map(line => (line.text, line.font_size)) == [("Gallery 30000 × 250", 1500)]
+  expect note.pointer is none and rect(41_000, 0, 341_000, 2500).holds(note.patch)
+}
+
+test "all of a tiny room's labels get out past each other" {
+  sample = built(hall_with([
+    "room Barn 60m x 30m south of Hall",
+    "room Cupboard 700mm x 600mm south of Barn centered",
+    "door Linen 533mm north of Cupboard centered swing {each("in", "out")}",
+  ]))
+  board = board_of(sample, Scale { units: :metric, ratio: each(200, 500, 1000) })
+  expect board.notes[1..].all(note => note.is_legible() and not note.lines.is_empty())
 }
 
 test "a place stands on its line, between the ticks" {
@@ -77,7 +108,7 @@ test "a place stands on its line, between the ticks" {
     == Label { text: "1200", center: Point { x: 6000, y: 27_600 }, font_size: 2000 }
 }
 
-test "no dimension line runs through a label at any scale" (seed: u32, scale: Scale) {
+test "no pointer or dimension line runs through a label at any scale" (seed: u32, scale: Scale) {
   board = board_of(random_house(seed, scale.units), scale)
   for label in board.labels() {
     expect not board.strokes.any(stroke => stroke.crosses(label.bounds()))

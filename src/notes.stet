@@ -5,9 +5,15 @@ import ./lettering { Label, are_apart }
 import ./lines { Line }
 
 pub const legible_font_size = 1500
+const padding = 250  // This is kept clear around a note that has moved.
 
-// The lines of one measurement, and the patch of paper that's kept for them.
-pub type Note { pub readonly lines: List<Label>, pub readonly patch: Rect }
+// The lines of one measurement, and the patch of paper that's kept for them. If it has moved
+// away from what it measures, a pointer leads from that to the patch.
+pub type Note {
+  pub readonly lines: List<Label>,
+  pub readonly patch: Rect,
+  pub readonly pointer: Line? = none,
+}
   claim every line in @lines { line.is_in(@patch) }
   claim are_apart(@lines)
 
@@ -70,11 +76,31 @@ pub fn Note.trimmed(self) -> Note {
   Note { lines: @lines, patch: Rect.around(@lines.map(line => line.bounds())) }
 }
 
+// The lines at the smallest legible size, centered on the origin and ready to be moved.
+pub fn Note.loose(texts: [Text], along: Axis) -> Note {
+  reach = texts.sum(text => lettering.width(text, legible_font_size) + legible_font_size)
+  space = Rect.at(Point { x: 0, y: 0 }).grown(_ => reach)
+  tight = Note.stacked(texts, along, space, legible_font_size).trimmed()
+  Note { lines: tight.lines, patch: tight.patch.grown(_ => padding) }
+}
+
+pub fn Note.moved(self, shift: Point, pointer: Line?) -> Note {
+  lines = @lines.map(line => Label {
+    ..line,
+    center: Point { x: line.center.x + shift.x, y: line.center.y + shift.y },
+  })
+
+  Note { lines, patch: @patch.shifted(shift), pointer }
+}
+
 // Each note starts in a patch of its own, and only moves to one that's free. So there's always a
 // place for it, however crowded the house is.
 pub type Board { pub readonly notes: List<Note>, pub readonly strokes: List<Line> }
   claim are_disjoint(@notes.map(note => note.patch))
   claim every note in @notes { note.is_clear_of(@strokes) }
+  claim every note in @notes {
+    if note.pointer is some(pointer) { @strokes.has(pointer) }
+  }
 
 pub spec fn Note.is_clear_of(self, strokes: [Line]) -> Bool {
   every stroke in strokes { stroke.is_clear_of(@patch) }
@@ -82,15 +108,18 @@ pub spec fn Note.is_clear_of(self, strokes: [Line]) -> Bool {
 
 pub fn Board.new(take notes: List<Note>, take strokes: List<Line>) -> Board {
   proved require are_disjoint(notes.map(note => note.patch))
-  proved require every note in notes { note.is_clear_of(strokes) }
+  proved require every note in notes { note.is_clear_of(strokes) and note.pointer is none }
 
   Board { notes, strokes }
 }
 
 // Replaces a note with the first of these choices that's clear of all the others, if any is.
 pub fn Board.improve(edit self, index: Size, choices: [Note]) {
-  choice = choices.first_where(note => @is_free(note.patch, index)) else return
+  choice = choices.first_where(
+    note => @is_free(note.patch, index) and @has_clear_pointer(note, index)
+  ) else return
   @notes[index] = choice
+  if choice.pointer is some(pointer) { @strokes.push(pointer) }
 }
 
 fn Board.is_free(self, patch: Rect, index: Size) -> Bool {
@@ -99,6 +128,15 @@ fn Board.is_free(self, patch: Rect, index: Size) -> Bool {
   }
 
   not @strokes.any(stroke => stroke.crosses(patch))
+}
+
+fn Board.has_clear_pointer(self, note: Note, index: Size) -> Bool {
+  pointer = note.pointer else return true
+  for i, other in @notes {
+    if i != index and pointer.crosses(other.patch) { return false }
+  }
+
+  not pointer.crosses(note.patch)
 }
 
 pub fn Board.labels(self) -> List<Label> {

@@ -1,7 +1,8 @@
 // The figures for an opening's width and place, and where each of them may go.
-import ./geometry { Rect, Span }
+import ./geometry { Axis, Rect, Span }
 import ./lettering { Label }
 import ./lines { Line, clear_part }
+import ./moving { Target }
 import ./notes { Note }
 import ./openings { Cut }
 import ./place_lines { PlaceLine }
@@ -13,8 +14,9 @@ const largest_font_size = 2000
 const place_in_gap_font_size = 1000
 
 // A figure starts out in the opening itself, where no other text can be. It would rather be
-// `beside` what it measures, in the first of those places that's free.
-pub data Figure { in_gap: Note, beside: List<Note> }
+// `beside` what it measures, in the first of those places that's free. Failing that, it moves
+// away in one of its `shapes`, with a pointer from the `target`.
+pub data Figure { in_gap: Note, beside: List<Note>, shapes: List<Note>, target: Target }
 
 // A row gives an outside opening's width, unless one in front of it or behind it splits the figure.
 fn needs_width(cut: Cut, cuts: [Cut]) -> Bool {
@@ -47,7 +49,9 @@ pub fn for_cut(
   (width, place_figure(line, clear_part(place_space, lines), swings, scale))
 }
 
-fn blank(space: Rect) -> Figure { Figure { in_gap: Note.blank(space), beside: [] } }
+fn blank(space: Rect) -> Figure {
+  Figure { in_gap: Note.blank(space), beside: [], shapes: [], target: :point(space.center()) }
+}
 
 // A place gets the quarter of the gap that's next to its line, and the width has the rest.
 fn share_gap(cut: Cut, place: PlaceLine?, scale: Scale) -> (Rect, Rect) {
@@ -80,7 +84,12 @@ fn width_figure(cut: Cut, space: Rect, scale: Scale) -> Figure {
     }
   }
 
-  Figure { in_gap: Note.stacked([text], cut.side.along, space, largest_font_size), beside }
+  Figure {
+    in_gap: Note.stacked([text], cut.side.along, space, largest_font_size),
+    beside,
+    shapes: shapes_of(text),
+    target: :point(scale.rect(cut.gap).center()),
+  }
 }
 
 // A place stands on its line, between the ticks. A door that swings over it makes it cramped.
@@ -98,8 +107,15 @@ fn place_figure(place: PlaceLine, space: Rect, swings: [Rect], scale: Scale) -> 
     }
   }
 
-  Figure { in_gap: Note.stacked([text], along, space, place_in_gap_font_size), beside }
+  Figure {
+    in_gap: Note.stacked([text], along, space, place_in_gap_font_size),
+    beside,
+    shapes: shapes_of(text),
+    target: :point(place.line().bounds().center()),
+  }
 }
+
+fn shapes_of(text: Str) -> List<Note> { Axis.all.map(axis => Note.loose([text], axis)) }
 
 fn size_along(text: Str, span: Span) -> Int {
   min(largest_font_size, lettering.size_to_fit(text, span.length() * 8 / 10))

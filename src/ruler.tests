@@ -8,12 +8,18 @@ import ./lettering { Label }
 pub data Stroke { class: Text, runs: List<List<Point>> }
 pub data Arc { from: Point, to: Point, radius: Int, is_clockwise: Bool }
 
+// A label inside the house that has moved. Its blue lines of text come just before its pointer.
+pub data Callout { texts: List<Label>, from: Point, to: Point }
+
+pub fn Callout.wording(self) -> Text { @texts.map(text => text.text).join(" ") }
+
 // What's directly in one <g>. The house itself is in none, so its class is "".
 pub data Group {
   class: Text,
   strokes: List<Stroke> = [],
   arcs: List<Arc> = [],
   texts: List<Label> = [],
+  callouts: List<Callout> = [],
 }
 
 // The page is in the drawing's own coordinates, and `printed` is how large it comes out.
@@ -21,8 +27,18 @@ pub data Printout { page: Rect, printed: (Int, Int), groups: List<Group> }
 
 pub fn read_svg(svg: Str) -> Printout {
   var groups: List<Group> = [Group { class: "" }], open: List<Size> = [0]
+  var blue = List<Label>()
   for line in svg.lines() {
     at = open[open.size - 1]
+    if groups[at].class == "labels" and line.contains("'#1b4f9c'") {
+      if line.starts_with("<text") {
+        blue.push(read_text(line))
+      } else {
+        [from, to] = read_run(attribute(line, "d")[1..]) else panic("a pointer has two ends")
+        groups[at].callouts.push(Callout { texts: replace(edit blue, []), from, to })
+      }
+    }
+
     match line.cut(' ').0 {
       "<g" => {
         open.push(groups.size)
@@ -107,6 +123,19 @@ pub fn Printout.all(self, class: Str) -> List<Group> {
 
 pub fn Printout.house(self) -> Group { @groups[0] }
 pub fn Printout.rows(self, side: Side) -> List<Group> { @all("row {side.name}") }
+
+// What's written at the far end of each pointer that starts in this area.
+pub fn Printout.pointed_from(self, area: Rect) -> List<Text> {
+  @all("labels")[0].callouts
+    .filter(callout => area.holds(around([callout.from])))
+    .map(callout => callout.wording())
+}
+
+// The text inside the house that isn't on a pointer.
+pub fn Printout.unmoved(self) -> List<Label> {
+  labels = @all("labels")[0]
+  labels.texts.filter(text => not labels.callouts.any(callout => callout.texts.has(text)))
+}
 
 pub fn Group.runs(self, class: Str) -> List<List<Point>> {
   @strokes.filter(stroke => stroke.class == class).flat_map(stroke => copy stroke.runs)

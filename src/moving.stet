@@ -1,0 +1,157 @@
+// Looks for clear floor for a label that would be too small where it belongs. It only proposes a
+// place, and the Board decides whether that's free.
+import ./geometry { Axis, Point, Rect, Span }
+import ./lines { Line }
+import ./notes { Board, Note }
+
+const longest_pointer = 20_000
+const shortest_pointer = 1500
+const search_step = 1000
+
+// With this much floor around it, a label is plainly apart from others, and its pointer shows.
+const roomy_margin = 1300
+
+// A place counts as this much further away for each of these faults.
+const later_shape_cost = 1500
+const other_room_cost = 5000
+const tight_cost = 8000
+const upright_pointer_cost = 6000
+
+// What a label is about.
+pub type Target = room(floor: Rect) | point(Point)
+
+// A pointer starts somewhere in this.
+fn Target.source(self) -> Rect {
+  match self {
+    :room(floor) => floor.grown(_ => -min(floor.x.length(), floor.y.length()) * 2 / 5)
+    :point(point) => Rect.at(point)
+  }
+}
+
+// A pointer that doesn't slant can be lost in a wall, a door or a dimension line.
+fn is_upright(pointer: Line) -> Bool {
+  Rect { x, y } = pointer.bounds()
+  3 * min(x.length(), y.length()) < max(x.length(), y.length())
+}
+
+// The floors, and the parts of them that are taken by swings and dimension lines.
+pub data Ground { floors: List<Rect>, taken: List<Rect> }
+
+// What's within reach of a target. A pointer has to miss the `texts`.
+type Search {
+  target: Target,
+  area: Rect,
+  taken: List<Rect>,
+  texts: List<Rect>,
+  strokes: List<Line>,
+  best: Note? = none,
+  best_cost: Int = Int.max_value(),
+}
+
+// The nearest place for the note at `index`, in any of these shapes. The best shape comes first.
+pub fn nearest_place(
+  board: Board,
+  index: Size,
+  shapes: [Note],
+  target: Target,
+  ground: Ground,
+) -> Note? {
+  source = target.source()
+  longest = try shapes.map(shape => max(shape.patch.x.length(), shape.patch.y.length())).max()
+  area = source.grown(_ => longest_pointer + longest + roomy_margin)
+  floors = ground.floors
+    .filter(
+      floor => floor.overlaps(area)
+        and shapes.any(shape => not shifts_into(floor, shape).is_empty())
+    )
+    .sorted_by(floor => distance(floor, source.center()))
+  if floors.is_empty() { return none }
+
+  var search = Search {
+    target,
+    area,
+    taken: ground.taken.filter(rect => rect.overlaps(area)),
+    texts: [],
+    strokes: board.strokes.filter(stroke => stroke.bounds().overlaps(area)),
+  }
+
+  for i, note in board.notes {
+    if i == index or not note.patch.overlaps(area) { continue }
+    search.taken.push(note.patch)
+    search.texts.push(note.patch.grown(_ => (note.lines.first()?.font_size else 0) / 8))
+  }
+
+  for floor in floors {
+    if distance(floor, source.center()) >= search.best_cost { break }
+    floor_cost = if floor.holds(source) { 0 } else { other_room_cost }
+    for (margin, margin_cost) in [(roomy_margin, 0), (0, tight_cost)] {
+      for rank, shape in shapes {
+        search.try_floor(floor, shape, margin, floor_cost + margin_cost + rank * later_shape_cost)
+      }
+    }
+  }
+
+  search.best
+}
+
+fn Search.try_floor(edit self, floor: Rect, shape: Note, margin: Int, cost: Int) {
+  source = @target.source()
+  ideal = source.center()
+  space = shifts_into(floor.common(@area).grown(_ => -margin), shape)
+  if space.is_empty() or cost + distance(space, ideal) >= @best_cost { return }
+
+  needs_pointer = @target != :room(floor)
+  var obstacles = @taken.filter(rect => rect.overlaps(floor)).map(rect => rect.grown(_ => margin))
+  if needs_pointer { obstacles.push(source.grown(_ => shortest_pointer)) }
+  for free in space.without(obstacles.map(rect => shifts_onto(rect, shape))) {
+    if cost + distance(free, ideal) >= @best_cost { continue }
+    for x in stops(free.x, ideal.x) {
+      for y in stops(free.y, ideal.y) {
+        shift = Point { x, y }
+        @try_shift(shape, shift, needs_pointer, cost + distance(Rect.at(shift), ideal))
+      }
+    }
+  }
+}
+
+fn Search.try_shift(edit self, shape: Note, shift: Point, needs_pointer: Bool, cost: Int) {
+  if cost >= @best_cost { return }
+  patch = shape.patch.shifted(shift)
+  from = @target.source().nearest(shift)
+  pointer = Line { from, to: patch.nearest(from) }
+  total = cost + if needs_pointer and is_upright(pointer) { upright_pointer_cost } else { 0 }
+  if total >= @best_cost or distance(patch, from) >= longest_pointer { return }
+  if @strokes.any(stroke => stroke.crosses(patch)) { return }
+  if needs_pointer and @texts.any(text => pointer.crosses(text)) { return }
+  @best = shape.moved(shift, if needs_pointer { pointer } else { none })
+  @best_cost = total
+}
+
+// A shape is centered on the origin. These are the shifts that put it inside a space.
+fn shifts_into(space: Rect, shape: Note) -> Rect {
+  Rect { x, y } = shape.patch
+  Rect {
+    x: Span { low: space.x.low - x.low, high: space.x.high - x.high + 1 },
+    y: Span { low: space.y.low - y.low, high: space.y.high - y.high + 1 },
+  }
+}
+
+// And these are the shifts that put some of it on an obstacle.
+fn shifts_onto(obstacle: Rect, shape: Note) -> Rect {
+  Rect { x, y } = shape.patch
+  Rect {
+    x: Span { low: obstacle.x.low - x.high + 1, high: obstacle.x.high - x.low },
+    y: Span { low: obstacle.y.low - y.high + 1, high: obstacle.y.high - y.low },
+  }
+}
+
+// The steps of a span that are worth trying, starting with the one that's nearest to the ideal.
+fn stops(span: Span, ideal: Int) -> List<Int> {
+  var places: List<Int> = [ideal.clamp(span.low, span.high - 1), span.high - 1]
+  for at in span.low..span.high by search_step { places.push(at) }
+  places
+}
+
+fn distance(rect: Rect, point: Point) -> Int {
+  (rect.x.distance_to(point.x).pow(2) + rect.y.distance_to(point.y).pow(2)).isqrt()
+}
