@@ -15,6 +15,7 @@ import ./sheets { Sheet }
 import ./svg
 import ./tier_drawing
 import ./title_block
+import ./warnings { Warning }
 
 // All that goes on the sheet. The house and its cuts are in ground steps, and the rest is on paper.
 pub type Drawing {
@@ -26,6 +27,7 @@ pub type Drawing {
   places: List<PlaceLine?>,
   inside: Board,
   page: Rect,
+  pub readonly warnings: List<Warning>,
 }
 
 // The numbers in these comments are those of the rules in NOTES.md.
@@ -124,7 +126,7 @@ pub fn draw(plan: Plan, choices: [Sheet]) -> Drawing {
   cuts = openings.cut_all(plan, house) catch misfit { fail misfit.refusal(plan) }
   survey = layouts.survey(plan.units, house, cuts)
   fit = survey.best_fit(choices) else fail too_large(choices)
-  drawing = arrange(plan.title, house, cuts, survey, fit)
+  drawing = arrange(plan, house, cuts, survey, fit)
   if drawing.inside.labels().first_where(label => label.font_size <= 0) is some(label) {
     fail too_small(label, fit)
   }
@@ -133,7 +135,7 @@ pub fn draw(plan: Plan, choices: [Sheet]) -> Drawing {
 }
 
 fn arrange(
-  title: Str,
+  plan: Plan,
   take house: House,
   take cuts: List<Cut>,
   survey: Survey,
@@ -145,7 +147,18 @@ fn arrange(
   page = fit.sheet.page_around(layout.bounds)
   places = place_lines.lay_out(house, cuts, fit.scale)
   inside = labels.inside(house, cuts, places, fit.scale)
-  Drawing { title, house, cuts, fit, layout, places, inside, page }
+  hard_to_read = warnings.hard_to_read(plan, inside)
+  Drawing {
+    title: plan.title,
+    house,
+    cuts,
+    fit,
+    layout,
+    places,
+    inside,
+    page,
+    warnings: hard_to_read,
+  }
 }
 
 pub fn Drawing.svg(self) -> Text {

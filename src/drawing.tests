@@ -118,7 +118,7 @@ test "the scale is the largest at which the ink would fit" (seed: u32, units: Un
   (long, short) = landscape_size(paper)
   for ratio in ratios(units) {
     fit = Fit { scale: Scale { units, ratio }, sheet: either_way(paper)[0] }
-    tried = arrange("", sample.house, sample.cuts, survey, fit)
+    tried = arrange(sample.plan, sample.house, sample.cuts, survey, fit)
     ink = read_svg(tried.svg()).ink()
     expect tried.layout.bounds == ink
 
@@ -143,7 +143,7 @@ test "the scale bar agrees with the stated scale" {
   survey = layouts.survey(units, sample.house, sample.cuts)
   for ratio in ratios(units) {
     fit = Fit { scale: Scale { units, ratio }, sheet: either_way(:a4)[0] }
-    sheet = read_svg(arrange("", sample.house, sample.cuts, survey, fit).svg())
+    sheet = read_svg(arrange(sample.plan, sample.house, sample.cuts, survey, fit).svg())
     expect sheet.stated_ratio() == ratio
 
     bar = sheet.all("scale-bar")[0]

@@ -61,6 +61,10 @@ fn run(options: Options) -> u8 {
   drawn = drawing.draw(plan, options.sheet_choices(plan.units))
   svg = drawn.svg()
   io.save_or_print(out, add => add(svg))
+  for warning in drawn.warnings {
+    io.print_error("floorplan: {system.unquoted_line(warning.message())}")
+  }
+
   if out is not none {
     io.print_error("Drawn at {drawn.fit.scale.name()} on {drawn.fit.sheet.name()}.")
   }

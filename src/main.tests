@@ -1,6 +1,9 @@
 // These tests run the real main on a simulated machine.
 import file_details
 import server/scenarios { CommandResult, main_host, read_file, run_command, write_file }
+import ./geometry { Span }
+import ./lettering { Label }
+import ./ruler { read_svg }
 
 const cottage: Str = embed "../examples/cottage.plan"
 const ranch: Str = embed "../examples/ranch.plan"
@@ -135,5 +138,88 @@ test "a door's swing is checked indoors and out" with scenarios {
     result = run_command("-", input: plan)
     expect result.exit_code == 1 and result.stdout == ""
     expect result.stderr.contains("door \"{name}\" would swing into a wall")
+  })
+}
+
+fn labels_in(svg: Str?) -> List<Label> {
+  read_svg(svg else panic("nothing was saved")).all("labels")[0].texts
+}
+
+test "an inside opening's place is measured to the nearer real corner" with scenarios {
+  with_tool(() => {
+    cupboard = run_command("-", input: "{usual_walls}\n{coats} swing out")
+    expect labels_in(cupboard.stdout).last_items(2).map(label => label.text) == ["762", "69"]
+    expect read_svg(cupboard.stdout).all("place")[0].boxes("fine")[0].x
+      == Span { low: 0, high: 1380 }
+
+    open_plan = run_command("- -o o", input: """
+      walls outside 6-1/2" inside 4-1/2"
+      room Kitchen 12' x 11'
+      room Dining 10'6" x 11' east of Kitchen
+      room Living 22'6" x 14' south of Kitchen
+      wall between Kitchen and Dining none
+      opening Arch 4' south of Dining 1' from west
+      window Hatch 3' south of Kitchen flush west
+      """)
+    expect open_plan == CommandResult { stderr: "Drawn at 3/16\" = 1'-0\" on Letter landscape.\n" }
+    expect labels_in(read_file("o"))[6..].map(label => label.text) == [`4'-0"`, `3'-0"`, `5'-6"`]
+  })
+}
+
+test "a cupboard's labels move to the next room, and need no warning" with scenarios {
+  with_tool(() => {
+    result = run_command("- --paper A4 -o o", input: """
+      {usual_walls}
+      room Barn 26m x 6m
+      room "Airing cupboard" 700mm x 600mm north of Barn centered
+      door Linen 533mm south of "Airing cupboard" centered swing out
+      """)
+    expect result == CommandResult { stderr: "Drawn at 1:200 on A4 landscape.\n" }
+    labels = labels_in(read_file("o"))
+    expect labels.all(label => label.font_size >= 1500)
+    expect labels[2..].map(label => label.text) == ["Airing cupboard", "700 × 600", "533", "83"]
+  })
+}
+
+test "a label with nowhere to go is warned of, with or without --out" with scenarios {
+  with_tool(() => {
+    plan = "{usual_walls}\nroom Gallery 90m x 900mm"
+    warning =
+      "floorplan: line 2: the text for room \"Gallery\" is hard to read, so try larger paper\n"
+    expect run_command("- --paper A5 -o o", input: plan)
+      == CommandResult { stderr: "{warning}Drawn at 1:1000 on A5 landscape.\n" }
+    saved = read_file("o") else panic("nothing was saved")
+    expect run_command("- --paper A5", input: plan)
+      == CommandResult { stdout: saved, stderr: warning }
+  })
+}
+
+test "each opening is warned of once, even if two have the same name" with scenarios {
+  with_tool(() => {
+    result = run_command("- --paper A5", input: """
+      {usual_walls}
+      room Gallery 90m x 900mm
+      room Store 90m x 900mm south of Gallery
+      door Side 700mm south of Gallery 1m from west
+      door Side 700mm south of Gallery flush east
+      """)
+    expect result.exit_code == 0
+    expect result.stderr
+      == [(2, `room "Gallery"`), (3, `room "Store"`), (4, `door "Side"`), (5, `door "Side"`)]
+        .map(
+          ((
+            line,
+            what,
+          )) => "floorplan: line {line}: the text for {what} is hard to read, so try larger paper\n"
+        )
+        .join("")
+  })
+}
+
+test "both examples draw on their default paper with no warning" with scenarios {
+  with_tool(() => {
+    result = run_command(each("cottage", "ranch"))
+    expect result.exit_code == 0 and result.stderr == ""
+    expect labels_in(result.stdout).all(label => label.font_size >= 1500)
   })
 }
