@@ -86,13 +86,42 @@ pub fn draw(plan: Plan, choices: [Sheet]) -> Drawing {
     }
   }
 
-  // 5. Inside the house, no label is on top of another, or has shrunk to nothing. Outside it, each
-  // figure has a place in its row.
+  // 5. Inside the house, no label is on top of another, has shrunk to nothing, or has a pointer or
+  // a place's line through it.
   claim if succeeds {
     inside = result.inside.labels()
-    lettering.are_apart(inside) and every label in inside { label.font_size > 0 }
+    lettering.are_apart(inside) and every label in inside {
+      label.font_size > 0 and every stroke in result.inside.strokes { stroke.misses_text(label) }
+    }
   }
 
+  // Each room has its label, and each inside opening has figures that say its width and its place.
+  claim if succeeds {
+    result.inside.notes.size == result.house.rooms.size + 2 * result.cuts.size
+      and (every i in 0..result.house.rooms.size { result.inside.notes[i].lines.size > 0 })
+      and every stroke in place_lines.strokes(result.places) { result.inside.strokes.has(stroke) }
+  }
+
+  claim if succeeds {
+    every i, cut in result.cuts {
+      cut.is_outside
+        or result.inside.notes[result.house.rooms.size + i].says(
+          result.fit.scale.units.figure(cut.span().length())
+        )
+    }
+  }
+
+  claim if succeeds {
+    every i, place in result.places {
+      if place is some(line) {
+        result.inside.notes[result.house.rooms.size + result.cuts.size + i].says(
+          result.fit.scale.units.figure(line.stretch.length())
+        )
+      }
+    }
+  }
+
+  // Outside the house, each figure has a place in its row.
   claim if succeeds {
     every tier in result.layout.tiers { tier.figures.have_places() }
   }
@@ -110,6 +139,16 @@ pub fn draw(plan: Plan, choices: [Sheet]) -> Drawing {
   // 7. No door swings through a wall.
   claim if succeeds {
     every cut in result.cuts { cut.can_open(result.house) }
+  }
+
+  // 8. Each inside opening's place is measured to the nearer real corner.
+  claim if succeeds {
+    place_lines.are_for(result.places, result.cuts, result.house, result.fit.scale)
+  }
+
+  // 9. No label is under 1.5 mm without a warning that names its room or opening.
+  claim if succeeds {
+    warnings.name_all_small_text(result.warnings, plan, result.inside)
   }
 
   // A plan is only refused for its rooms, its openings, its size or a label that has no space.

@@ -6,7 +6,7 @@ import ./houses { House, PlacedRoom }
 import ./lines { Line, clear_part }
 import ./moving { Ground, Target }
 import ./notes { Board, Note, legible_font_size }
-import ./opening_figures
+import ./opening_figures { Figure }
 import ./openings { Cut }
 import ./place_lines { PlaceLine }
 import ./scales { Scale }
@@ -14,73 +14,158 @@ import ./scales { Scale }
 const room_font_size = 3000
 const comfortable_font_size = 2000
 
+// No step loses a room's label or a line, or changes what a figure says.
+spec fn still_has(board: Board, rooms: Int, figures: [Figure], strokes: [Line]) -> Bool {
+  rooms >= 0
+    and board.notes.size == rooms + figures.size
+    and (every i in 0..rooms { board.notes[i].lines.size > 0 })
+    and (every i, figure in figures { board.notes[rooms + i].reads_as(figure.in_gap) })
+    and every stroke in strokes { board.strokes.has(stroke) }
+}
+
 // The board has a note for each room, then for each opening's width, and then for each one's place.
 pub fn inside(house: House, cuts: [Cut], places: [PlaceLine?], scale: Scale) -> Board {
-  proved require openings.are_clear(cuts, house)
+  proved require openings.are_clear(cuts, house) and places.size == cuts.size
+  proved require every place in places {
+    if place is some(line) { line.stretch.low < line.stretch.high }
+  }
+
+  claim result.notes.size == house.rooms.size + 2 * cuts.size
+    and (every i in 0..house.rooms.size { result.notes[i].lines.size > 0 })
+    and every stroke in place_lines.strokes(places) { result.strokes.has(stroke) }
+
+  claim every i, cut in cuts {
+    cut.is_outside
+      or result.notes[house.rooms.size + i].says(scale.units.figure(cut.span().length()))
+  }
+
+  claim every i in 0..cuts.size {
+    if places[i] is some(line) {
+      result.notes[house.rooms.size + cuts.size + i].says(scale.units.figure(line.stretch.length()))
+    }
+  }
 
   // At worst, a room's label goes in the middle of the room, and a figure in the opening itself.
   strokes = place_lines.strokes(places)
   swings = openings.swept_squares(cuts).map(square => scale.rect(square))
-  rooms = house.rooms.map(room => note_in_core(room, strokes, scale))
-  pairs = List.filled_by(
-    cuts.size,
-    i => opening_figures.for_cut(cuts[i], cuts, places[i], swings, strokes, scale),
-  )
-  figures = pairs.map(pair => pair.0) + pairs.map(pair => pair.1)
-  var board = Board(rooms + figures.map(figure => figure.in_gap), strokes)
+  cores = house.rooms.map(room => note_in_core(room, strokes, scale))
+  figures = opening_figures.for_cuts(cuts, places, swings, strokes, scale)
+  var board = first_board(cores, figures, strokes, house, cuts, scale)
+  rooms = cores.size
 
   for i, figure in figures {
-    board.improve(rooms.size + i, figure.beside.filter(note => note.is_legible()))
+    invariant still_has(board, rooms, figures, strokes)
+
+    board.improve(rooms + i, figure.beside.filter(note => note.is_legible()))
   }
 
   place_boxes = places.filter_map(place => place?.bounds())
-  taken = board.notes[rooms.size..]
-      .filter(note => not note.lines.is_empty())
-      .map(note => note.patch)
-    + place_boxes
+  written = board.notes[rooms..].filter(note => not note.lines.is_empty())
+  taken = written.map(note => note.patch) + place_boxes
   for index, room in house.rooms {
+    invariant still_has(board, rooms, figures, strokes)
+
     note = room_note(room, taken, swings, scale)
-    if note.font_size() >= min(legible_font_size, rooms[index].font_size()) {
+    if note.font_size() >= min(legible_font_size, cores[index].font_size()) {
       board.improve(index, [note])
     }
   }
 
-  ground = Ground {
-    floors: house.rooms.map(room => scale.rect(room.floor)),
-    taken: swings + place_boxes,
-  }
+  // One that moves may clear the way for another's pointer, so it goes round until none does.
+  floors = house.rooms.map(room => scale.rect(room.floor))
+  ground = Ground { floors, taken: swings + place_boxes }
+  var has_moved = true
+  while has_moved {
+    invariant still_has(board, rooms, figures, strokes)
 
-  shapes =
-    house.rooms.map(room => room_shapes(room, scale)) + figures.map(figure => copy figure.shapes)
-  targets = ground.floors.map(floor => Target.room(floor)) + figures.map(figure => figure.target)
-  move_small_notes(edit board, shapes, targets, ground)
+    has_moved = false
+    for i, room in house.rooms {
+      invariant still_has(board, rooms, figures, strokes)
+
+      if board.notes[i].is_legible() { continue }
+      if move_out(edit board, i, room_shapes(room, scale), :room(floors[i]), ground) {
+        has_moved = true
+      }
+    }
+
+    for i, figure in figures {
+      invariant still_has(board, rooms, figures, strokes)
+
+      if board.notes[rooms + i].is_legible() { continue }
+      if move_out(edit board, rooms + i, figure.shapes, figure.target, ground) { has_moved = true }
+    }
+  }
 
   // A figure that has to stay small still goes beside what it measures, if it can.
   for i, figure in figures {
-    if board.notes[rooms.size + i].is_legible() { continue }
-    board.improve(rooms.size + i, figure.beside.filter(note => note.font_size() > 0))
+    invariant still_has(board, rooms, figures, strokes)
+
+    if board.notes[rooms + i].is_legible() { continue }
+    board.improve(rooms + i, figure.beside.filter(note => note.font_size() > 0))
   }
 
   board
 }
 
-// One that moves may clear the way for another's pointer, so it goes round until none does.
-fn move_small_notes(edit board: Board, shapes: [List<Note>], targets: [Target], ground: Ground) {
-  var has_moved = true
-  while has_moved {
-    has_moved = false
-    for index, target in targets {
-      if board.notes[index].is_legible() { continue }
-      note = moving.nearest_place(board, index, shapes[index], target, ground) else continue
-      board.improve(index, [note])
-      if board.notes[index].is_legible() { has_moved = true }
+fn first_board(
+  cores: [Note],
+  figures: [Figure],
+  strokes: [Line],
+  house: House,
+  cuts: [Cut],
+  scale: Scale,
+) -> Board {
+  proved require openings.are_clear(cuts, house)
+  proved require opening_figures.share_gaps(figures, cuts, scale)
+  proved require every figure in figures { figure.in_gap.is_clear_of(strokes) }
+  proved require cores.size == house.rooms.size and every i, note in cores {
+    scale.is_within(note.patch, house.rooms[i].floor)
+      and note.is_clear_of(strokes)
+      and note.pointer is none
+      and note.lines.size > 0
+  }
+
+  claim still_has(result, cores.size, figures, strokes)
+
+  all = cores + figures.map(figure => figure.in_gap)
+  spec patches = all.map(note => note.patch)
+  spec floors = house.rooms.map(room => room.floor)
+  spec gaps = cuts.map(cut => cut.gap)
+  spec ground = floors + gaps + gaps
+  prove every i, patch in patches { scale.is_within(patch, ground[i]) }
+  prove every later in 0..patches.size {
+    every earlier in 0..later {
+      (earlier >= floors.size and later == earlier + cuts.size)
+        or not ground[earlier].overlaps(ground[later])
     }
   }
+
+  prove every later in 0..patches.size, earlier in 0..later {
+    not patches[earlier].overlaps(patches[later])
+  } by {
+    scale.keeps_apart(patches[earlier], patches[later], ground[earlier], ground[later])
+  }
+
+  Board(all, strokes)
+}
+
+// Returns whether it moved.
+fn move_out(
+  edit board: Board,
+  index: Size,
+  shapes: [Note],
+  target: Target,
+  ground: Ground,
+) -> Bool {
+  note = moving.nearest_place(board, index, shapes, target, ground) else return false
+  board.improve(index, [note])
+  board.notes[index].is_legible()
 }
 
 // The core is the middle third of the room, each way.
 fn note_in_core(room: PlacedRoom, strokes: [Line], scale: Scale) -> Note {
   claim if room.floor.has_area() { scale.is_within(result.patch, room.floor) }
+  claim result.is_clear_of(strokes) and result.pointer is none and result.lines.size > 0
 
   floor = scale.rect(room.floor)
   core = floor.grown(side => -floor.span(side.across()).length() / 3)
@@ -115,7 +200,7 @@ fn largest_part_clear_of(obstacle: Rect, space: Rect) -> Rect {
 
 // Text is only broken into more lines, or turned, if it would otherwise be uncomfortably small.
 fn best_arrangement(room: PlacedRoom, scale: Scale, space: Rect) -> Note {
-  claim result.patch == space
+  claim result.patch == space and result.pointer is none and result.lines.size > 0
 
   var choices = List<Note>()
   for axis in Axis.all {
@@ -130,6 +215,8 @@ fn best_arrangement(room: PlacedRoom, scale: Scale, space: Rect) -> Note {
 }
 
 fn line_breaks(room: PlacedRoom, scale: Scale) -> List<List<Text>> {
+  claim every lines in result { lines.size > 0 }
+
   size: List<Text> = [
     scale.units.figure(room.floor.x.length()),
     "× {scale.units.figure(room.floor.y.length())}",
@@ -140,6 +227,8 @@ fn line_breaks(room: PlacedRoom, scale: Scale) -> List<List<Text>> {
 
 // A label that moves may also go on one line.
 fn room_shapes(room: PlacedRoom, scale: Scale) -> List<Note> {
+  claim every shape in result { shape.lines.size > 0 }
+
   var breaks = line_breaks(room, scale)
   breaks.push([breaks[0].join(" ")])
   breaks.dedup()

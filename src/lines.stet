@@ -1,5 +1,6 @@
 // Straight lines on paper, and how to keep text off them.
 import ./geometry { Axis, Point, Rect, Span }
+import ./lettering { Label }
 
 pub data Line { from: Point, to: Point }
 
@@ -11,7 +12,7 @@ spec fn Line.offset(self, x: Int, y: Int) -> Int {
 }
 
 // The line stops short of a box, or has all of it on one side. It may touch the box's edge.
-pub spec fn Line.misses(self, west: Int, north: Int, east: Int, south: Int) -> Bool {
+spec fn Line.misses(self, west: Int, north: Int, east: Int, south: Int) -> Bool {
   max(@from.x, @to.x) <= west
     or east <= min(@from.x, @to.x)
     or max(@from.y, @to.y) <= north
@@ -26,6 +27,14 @@ pub spec fn Line.misses(self, west: Int, north: Int, east: Int, south: Int) -> B
 
 pub spec fn Line.is_clear_of(self, rect: Rect) -> Bool {
   @misses(rect.x.low, rect.y.low, rect.x.high, rect.y.high)
+}
+
+pub spec fn Line.misses_text(self, label: Label) -> Bool {
+  @misses(label.low(:x), label.low(:y), label.high(:x), label.high(:y))
+}
+
+proof fn Line.misses_inside(self, outer: Rect, inner: Rect) {
+  claim if @is_clear_of(outer) and outer.holds(inner) { @is_clear_of(inner) }
 }
 
 pub fn Line.crosses(self, rect: Rect) -> Bool {
@@ -50,16 +59,23 @@ pub fn clear_part(space: Rect, lines: [Line]) -> Rect {
   claim every line in lines { line.is_clear_of(result) }
 
   var part = space
-  for line in lines {
+  for i, line in lines {
+    invariant space.holds(part) and every done in lines[..i] { done.is_clear_of(part) }
+
     if not line.crosses(part) { continue }
 
     // A line can go through at most three of the four quarters.
     sides = Axis.all.flat_map(axis => part.parts_beside(line.bounds(), axis))
     quarters = halves(part.x).flat_map(x => halves(part.y).map(y => Rect { x, y }))
-    part = (sides + quarters)
+    smaller = (sides + quarters)
         .filter(piece => part.holds(piece) and not line.crosses(piece))
         .max_by(piece => piece.area())
       else panic("the line misses a quarter")
+    prove every done in lines[..i] { done.is_clear_of(smaller) } by {
+      done.misses_inside(part, smaller)
+    }
+
+    part = smaller
   }
 
   part

@@ -37,14 +37,18 @@ fn is_upright(pointer: Line) -> Bool {
 // The floors, and the parts of them that are taken by swings and dimension lines.
 pub data Ground { floors: List<Rect>, taken: List<Rect> }
 
-// What's within reach of a target. A pointer has to miss the `texts`.
+// Which shape to use, and where to put it.
+data Spot { rank: Size, shift: Point, pointer: Line? }
+
+// What's within reach of a target. Each shape has a patch, and a pointer has to miss the `texts`.
 type Search {
   target: Target,
+  patches: List<Rect>,
   area: Rect,
   taken: List<Rect>,
   texts: List<Rect>,
   strokes: List<Line>,
-  best: Note? = none,
+  best: Spot? = none,
   best_cost: Int = Int.max_value(),
 }
 
@@ -56,19 +60,25 @@ pub fn nearest_place(
   target: Target,
   ground: Ground,
 ) -> Note? {
+  claim if result is some(note) {
+    any shape in shapes { note.reads_as(shape) }
+  }
+
   source = target.source()
-  longest = try shapes.map(shape => max(shape.patch.x.length(), shape.patch.y.length())).max()
+  patches = shapes.map(shape => shape.patch)
+  longest = try patches.map(patch => max(patch.x.length(), patch.y.length())).max()
   area = source.grown(_ => longest_pointer + longest + roomy_margin)
   floors = ground.floors
     .filter(
       floor => floor.overlaps(area)
-        and shapes.any(shape => not shifts_into(floor, shape).is_empty())
+        and patches.any(patch => not shifts_into(floor, patch).is_empty())
     )
     .sorted_by(floor => distance(floor, source.center()))
   if floors.is_empty() { return none }
 
   var search = Search {
     target,
+    patches,
     area,
     taken: ground.taken.filter(rect => rect.overlaps(area)),
     texts: [],
@@ -85,51 +95,53 @@ pub fn nearest_place(
     if distance(floor, source.center()) >= search.best_cost { break }
     floor_cost = if floor.holds(source) { 0 } else { other_room_cost }
     for (margin, margin_cost) in [(roomy_margin, 0), (0, tight_cost)] {
-      for rank, shape in shapes {
-        search.try_floor(floor, shape, margin, floor_cost + margin_cost + rank * later_shape_cost)
+      for rank in 0..shapes.size {
+        search.try_floor(floor, rank, margin, floor_cost + margin_cost + rank * later_shape_cost)
       }
     }
   }
 
-  search.best
+  spot = try search.best
+  shapes[spot.rank].moved(spot.shift, spot.pointer)
 }
 
-fn Search.try_floor(edit self, floor: Rect, shape: Note, margin: Int, cost: Int) {
+fn Search.try_floor(edit self, floor: Rect, rank: Size, margin: Int, cost: Int) {
+  patch = @patches[rank]
   source = @target.source()
   ideal = source.center()
-  space = shifts_into(floor.common(@area).grown(_ => -margin), shape)
+  space = shifts_into(floor.common(@area).grown(_ => -margin), patch)
   if space.is_empty() or cost + distance(space, ideal) >= @best_cost { return }
 
   needs_pointer = @target != :room(floor)
   var obstacles = @taken.filter(rect => rect.overlaps(floor)).map(rect => rect.grown(_ => margin))
   if needs_pointer { obstacles.push(source.grown(_ => shortest_pointer)) }
-  for free in space.without(obstacles.map(rect => shifts_onto(rect, shape))) {
+  for free in space.without(obstacles.map(rect => shifts_onto(rect, patch))) {
     if cost + distance(free, ideal) >= @best_cost { continue }
     for x in stops(free.x, ideal.x) {
       for y in stops(free.y, ideal.y) {
         shift = Point { x, y }
-        @try_shift(shape, shift, needs_pointer, cost + distance(Rect.at(shift), ideal))
+        @try_shift(rank, shift, needs_pointer, cost + distance(Rect.at(shift), ideal))
       }
     }
   }
 }
 
-fn Search.try_shift(edit self, shape: Note, shift: Point, needs_pointer: Bool, cost: Int) {
+fn Search.try_shift(edit self, rank: Size, shift: Point, needs_pointer: Bool, cost: Int) {
   if cost >= @best_cost { return }
-  patch = shape.patch.shifted(shift)
+  patch = @patches[rank].shifted(shift)
   from = @target.source().nearest(shift)
   pointer = Line { from, to: patch.nearest(from) }
   total = cost + if needs_pointer and is_upright(pointer) { upright_pointer_cost } else { 0 }
   if total >= @best_cost or distance(patch, from) >= longest_pointer { return }
   if @strokes.any(stroke => stroke.crosses(patch)) { return }
   if needs_pointer and @texts.any(text => pointer.crosses(text)) { return }
-  @best = shape.moved(shift, if needs_pointer { pointer } else { none })
+  @best = Spot { rank, shift, pointer: if needs_pointer { pointer } else { none } }
   @best_cost = total
 }
 
-// A shape is centered on the origin. These are the shifts that put it inside a space.
-fn shifts_into(space: Rect, shape: Note) -> Rect {
-  Rect { x, y } = shape.patch
+// A patch is centered on the origin. These are the shifts that put it inside a space.
+fn shifts_into(space: Rect, patch: Rect) -> Rect {
+  Rect { x, y } = patch
   Rect {
     x: Span { low: space.x.low - x.low, high: space.x.high - x.high + 1 },
     y: Span { low: space.y.low - y.low, high: space.y.high - y.high + 1 },
@@ -137,8 +149,8 @@ fn shifts_into(space: Rect, shape: Note) -> Rect {
 }
 
 // And these are the shifts that put some of it on an obstacle.
-fn shifts_onto(obstacle: Rect, shape: Note) -> Rect {
-  Rect { x, y } = shape.patch
+fn shifts_onto(obstacle: Rect, patch: Rect) -> Rect {
+  Rect { x, y } = patch
   Rect {
     x: Span { low: obstacle.x.low - x.high + 1, high: obstacle.x.high - x.low },
     y: Span { low: obstacle.y.low - y.high + 1, high: obstacle.y.high - y.low },

@@ -17,13 +17,20 @@ pub type Note {
   claim every line in @lines { line.is_in(@patch) }
   claim are_apart(@lines)
 
+pub spec fn Note.says(self, text: Str) -> Bool { @lines.size == 1 and @lines[0].text == text }
+
+pub spec fn Note.reads_as(self, other: Note) -> Bool {
+  @lines.size == other.lines.size and every i, line in @lines { line.text == other.lines[i].text }
+}
+
 pub fn Note.blank(patch: Rect) -> Note { Note { lines: [], patch } }
 pub fn Note.of(take line: Label) -> Note { Note { patch: line.bounds(), lines: [line] } }
 
 // Centers the lines in the space, as large as they can be.
 pub fn Note.stacked(texts: [Text], along: Axis, space: Rect, largest: Size) -> Note {
   require space.x.low <= space.x.high and space.y.low <= space.y.high
-  claim result.patch == space
+  claim result.patch == space and result.pointer is none
+  claim result.lines.size == texts.size and every i, text in texts { result.lines[i].text == text }
 
   length = space.span(along)
   across = space.span(along.other())
@@ -78,6 +85,8 @@ pub fn Note.trimmed(self) -> Note {
 
 // The lines at the smallest legible size, centered on the origin and ready to be moved.
 pub fn Note.loose(texts: [Text], along: Axis) -> Note {
+  claim result.lines.size == texts.size and every i, text in texts { result.lines[i].text == text }
+
   reach = texts.sum(text => lettering.width(text, legible_font_size) + legible_font_size)
   space = Rect.at(Point { x: 0, y: 0 }).grown(_ => reach)
   tight = Note.stacked(texts, along, space, legible_font_size).trimmed()
@@ -85,6 +94,8 @@ pub fn Note.loose(texts: [Text], along: Axis) -> Note {
 }
 
 pub fn Note.moved(self, shift: Point, pointer: Line?) -> Note {
+  claim result.reads_as(self)
+
   lines = @lines.map(line => Label {
     ..line,
     center: Point { x: line.center.x + shift.x, y: line.center.y + shift.y },
@@ -115,6 +126,12 @@ pub fn Board.new(take notes: List<Note>, take strokes: List<Line>) -> Board {
 
 // Replaces a note with the first of these choices that's clear of all the others, if any is.
 pub fn Board.improve(edit self, index: Size, choices: [Note]) {
+  claim @notes.size == (old @notes).size and every i, note in @notes {
+    note == (old @notes)[i] or (i == index and choices.has(note))
+  }
+
+  claim every stroke in old @strokes { @strokes.has(stroke) }
+
   choice = choices.first_where(
     note => @is_free(note.patch, index) and @has_clear_pointer(note, index)
   ) else return
@@ -141,6 +158,17 @@ fn Board.has_clear_pointer(self, note: Note, index: Size) -> Bool {
 
 pub fn Board.labels(self) -> List<Label> {
   claim are_apart(result)
+  claim every label in result {
+    every stroke in @strokes { stroke.misses_text(label) }
+  }
+
+  claim every note in @notes {
+    every line in note.lines { result.has(line) }
+  }
+
+  claim every label in result {
+    any note in @notes { note.lines.has(label) }
+  }
 
   var labels = List<Label>()
   for i, note in @notes {

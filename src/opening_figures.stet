@@ -16,7 +16,16 @@ const place_in_gap_font_size = 1000
 // A figure starts out in the opening itself, where no other text can be. It would rather be
 // `beside` what it measures, in the first of those places that's free. Failing that, it moves
 // away in one of its `shapes`, with a pointer from the `target`.
-pub data Figure { in_gap: Note, beside: List<Note>, shapes: List<Note>, target: Target }
+pub type Figure {
+  pub readonly in_gap: Note,
+  pub readonly beside: List<Note>,
+  pub readonly shapes: List<Note>,
+  pub readonly target: Target,
+}
+  // Wherever it goes, it says the same.
+  claim every note in @beside { note.reads_as(@in_gap) }
+  claim every note in @shapes { note.reads_as(@in_gap) }
+  claim @in_gap.pointer is none
 
 // A row gives an outside opening's width, unless one in front of it or behind it splits the figure.
 fn needs_width(cut: Cut, cuts: [Cut]) -> Bool {
@@ -29,8 +38,42 @@ fn needs_width(cut: Cut, cuts: [Cut]) -> Bool {
     )
 }
 
-// The width and the place. One that isn't needed is blank.
-pub fn for_cut(
+// An opening's two figures start out in different parts of its gap.
+pub spec fn share_gaps(figures: [Figure], cuts: [Cut], scale: Scale) -> Bool {
+  figures.size == 2 * cuts.size and every i, cut in cuts {
+    (width, place) = (figures[i].in_gap.patch, figures[cuts.size + i].in_gap.patch)
+    scale.is_within(width, cut.gap)
+      and scale.is_within(place, cut.gap)
+      and not width.overlaps(place)
+  }
+}
+
+// All the widths, and then all the places. One that isn't needed is blank.
+pub fn for_cuts(
+  cuts: [Cut],
+  places: [PlaceLine?],
+  swings: [Rect],
+  lines: [Line],
+  scale: Scale,
+) -> List<Figure> {
+  proved require places.size == cuts.size and every cut in cuts {
+    cut.gap.x.low <= cut.gap.x.high and cut.gap.y.low <= cut.gap.y.high
+  }
+
+  claim share_gaps(result, cuts, scale)
+  claim every figure in result { figure.in_gap.is_clear_of(lines) }
+  claim every i, cut in cuts {
+    (cut.is_outside or result[i].in_gap.says(scale.units.figure(cut.span().length())))
+      and if places[i] is some(place) {
+        result[cuts.size + i].in_gap.says(scale.units.figure(place.stretch.length()))
+      }
+  }
+
+  pairs = List.filled_by(cuts.size, i => for_cut(cuts[i], cuts, places[i], swings, lines, scale))
+  pairs.map(pair => pair.0) + pairs.map(pair => pair.1)
+}
+
+fn for_cut(
   cut: Cut,
   cuts: [Cut],
   place: PlaceLine?,
@@ -38,6 +81,17 @@ pub fn for_cut(
   lines: [Line],
   scale: Scale,
 ) -> (Figure, Figure) {
+  proved require cut.gap.x.low <= cut.gap.x.high and cut.gap.y.low <= cut.gap.y.high
+  claim cut.is_outside or result.0.in_gap.says(scale.units.figure(cut.span().length()))
+  claim if place is some(line) {
+    result.1.in_gap.says(scale.units.figure(line.stretch.length()))
+  }
+
+  claim result.0.in_gap.is_clear_of(lines) and result.1.in_gap.is_clear_of(lines)
+  claim scale.is_within(result.0.in_gap.patch, cut.gap)
+    and scale.is_within(result.1.in_gap.patch, cut.gap)
+  claim not result.0.in_gap.patch.overlaps(result.1.in_gap.patch)
+
   (width_space, place_space) = share_gap(cut, place, scale)
   width = if needs_width(cut, cuts) {
     width_figure(cut, clear_part(width_space, lines), scale)

@@ -46,10 +46,10 @@ pub spec fn Scale.is_within(self, paper: Rect, ground: Rect) -> Bool {
 }
 
 // What's apart on the ground stays apart on paper.
-pub proof fn Scale.keeps_apart(self, paper: [Rect], ground: [Rect]) {
-  require paper.size == ground.size and every i, rect in paper { @is_within(rect, ground[i]) }
-  require are_disjoint(ground)
-  claim are_disjoint(paper)
+pub proof fn Scale.keeps_apart(self, a: Rect, b: Rect, ground_a: Rect, ground_b: Rect) {
+  claim if @is_within(a, ground_a) and @is_within(b, ground_b) and a.overlaps(b) {
+    ground_a.overlaps(ground_b)
+  }
 
   prove every low: Int, high: Int {
     if low <= high { @exactly(low) <= @exactly(high) }

@@ -1,12 +1,41 @@
 // Finds the rooms and openings whose text had to stay too small to read.
-import ./notes { Board }
+import ./notes { Board, Note }
 import ./plans { Plan }
 
 // `line` is the line of the plan that lists it.
 pub data Warning { line: Int, keyword: Text, name: Text }
 
+spec fn has_small_text(note: Note) -> Bool {
+  any line in note.lines { line.font_size < 1500 }
+}
+
+// The board has only the rooms' and the openings' notes, and one with text under 1.5 mm is named.
+pub spec fn name_all_small_text(warnings: [Warning], plan: Plan, board: Board) -> Bool {
+  (rooms, openings) = (plan.rooms.size, plan.openings.size)
+  board.notes.size == rooms + 2 * openings
+    and (every i, room in plan.rooms {
+      if has_small_text(board.notes[i]) { names(warnings, room.line, room.name) }
+    })
+    and every i, opening in plan.openings {
+      if has_small_text(board.notes[rooms + i])
+          or has_small_text(board.notes[rooms + openings + i]) {
+        names(warnings, opening.line, opening.name)
+      }
+    }
+}
+
+spec fn names(warnings: [Warning], line: Int, name: Str) -> Bool {
+  any warning in warnings { warning.line == line and warning.name == name }
+}
+
 // There's one for each room or opening, however many of its figures are small.
 pub fn hard_to_read(plan: Plan, board: Board) -> List<Warning> {
+  claim if board.notes.size == plan.rooms.size + 2 * plan.openings.size {
+    name_all_small_text(result, plan, board)
+  }
+
+  claim if every note in board.notes { not has_small_text(note) } { result.is_empty() }
+
   (rooms, openings) = (plan.rooms.size, plan.openings.size)
   var found = List<Warning>()
   for i, room in plan.rooms {
