@@ -16,13 +16,24 @@ for y in range(ACROSS):
         lines.append(f"window W 1m north of R{x}-{y} centered")
 
 # At 1:200 the block is 778 mm square, which leaves A0 too little room for the rows.
-drawing = subprocess.check_output(
-    [os.environ["PROGRAM"], "-", "--paper", "ARCH-E"], input="\n".join(lines).encode()
+run = subprocess.run(
+    [os.environ["PROGRAM"], "-", "--paper", "ARCH-E"],
+    input="\n".join(lines).encode(),
+    capture_output=True,
+    check=True,
 )
-groups = ElementTree.fromstring(drawing).iter(SVG + "g")
+groups = list(ElementTree.fromstring(run.stdout).iter(SVG + "g"))
 totals = [
     sum(int(figure.text) for figure in group.iter(SVG + "text"))
     for group in groups
     if group.get("class").startswith("row ")
 ]
 assert totals == [ACROSS * 3100 - 100 + 600] * 12, totals
+
+# Each inside door and window has its place, and all the text is large enough to need no warning.
+inside = ACROSS * (ACROSS - 1)
+(labels,) = [list(group.iter(SVG + "text")) for group in groups if group.get("class") == "labels"]
+assert sum(group.get("class") == "place" for group in groups) == 2 * inside
+assert sum(label.text == "1100" for label in labels) == inside
+assert min(float(label.get("font-size")) for label in labels) >= 1.5
+assert run.stderr == b"", run.stderr
