@@ -45,15 +45,21 @@ None.
   an open room, so does the measurement. Other openings aren't corners. North or west wins a tie, and
   a distance of 0 gets no figure. It's drawn as a thin line with a tick at each end, and a cramped
   figure moves out on a pointer line.
+- A doorway in the next wall doesn't make a room open to another, so a place still stops at that corner.
+  Lines to the same corner are stacked, with the shortest nearest to the wall.
 - Labels inside the house shrink to fit, and in a small room one may cross a door's swing. One that
   would be under 1.5 mm moves to clear floor within 20 mm, in any room, with a pointer line back.
   No pointer or dimension line inside the house runs through any text.
+- A moved label is blue and 1.5 mm high, and the 20 mm is its pointer's length. Clear floor is all in
+  one room, and outside the square that any door swings in. A room's label that finds some in its own
+  room has no pointer.
 - A label with nowhere to move to stays small, and the plan is still drawn, with exit code 0. Standard
   error gets one line for each such room or opening, with or without `--out`. A plan is refused if
   such a label would shrink to nothing.
 - Places and moved labels never change the scale, the paper or the rows.
 - A width goes inside its door's swing, or else in its opening's own room. If another label needs
-  that place, it moves to the other side of the wall, then shrinks, and at worst goes in the opening.
+  that place, it moves to the other side of the wall, then shrinks, and under 1.5 mm moves out on a
+  pointer. At worst it goes in the opening, as does a place that has no space on its line.
 - To fit, the plan, its swings and its rows must stay 10 mm from the paper's edges, and 2 mm above the
   14 mm title block. A line counts from the middle of its stroke, and a figure is 2.6 mm high.
   Landscape wins a tie. A plan that fits at no standard scale is refused.
