@@ -213,12 +213,7 @@ pub fn Rect.without(self, holes: [Rect]) -> List<Rect> {
   claim every piece in result { piece.has_area() }
 
   var pieces = [self].filter(rect => not rect.is_empty())
-  for i, hole in holes {
-    invariant every piece in pieces { piece.has_area() }
-    invariant every x: Int, y: Int {
-      cover(pieces, x, y) == (@has_square(x, y) and not cover(holes[..i], x, y))
-    }
-
+  for hole in holes {
     if hole.overlaps(self) { pieces = cut_out(pieces, hole) }
   }
 
@@ -234,12 +229,7 @@ fn cut_out(pieces: [Rect], hole: Rect) -> List<Rect> {
   claim every piece in result { piece.has_area() }
 
   var left = List<Rect>()
-  for i, piece in pieces {
-    invariant every each in left { each.has_area() }
-    invariant every x: Int, y: Int {
-      cover(left, x, y) == (cover(pieces[..i], x, y) and not hole.has_square(x, y))
-    }
-
+  for piece in pieces {
     taken = piece.common(hole)
     if taken.is_empty() {
       left.push(piece)

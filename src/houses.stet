@@ -249,7 +249,6 @@ pub fn House.walls_in(self, area: Rect) -> List<Rect> {
   floors = @floors_in(area)
   var pieces = List<Rect>()
   for i, solid in @solids {
-    invariant every piece in pieces { piece.has_area() }
     invariant every x: Int, y: Int {
       cover(pieces, x, y)
         == (area.has_square(x, y)

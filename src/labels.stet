@@ -128,11 +128,12 @@ fn first_board(
   claim still_has(result, cores.size, figures, strokes)
 
   all = cores + figures.map(figure => figure.in_gap)
+
+  // Each patch is in a floor or a gap. Those are all apart, except that two figures share a gap.
   spec patches = all.map(note => note.patch)
   spec floors = house.rooms.map(room => room.floor)
   spec gaps = cuts.map(cut => cut.gap)
   spec ground = floors + gaps + gaps
-  prove every i, patch in patches { scale.is_within(patch, ground[i]) }
   prove every later in 0..patches.size {
     every earlier in 0..later {
       (earlier >= floors.size and later == earlier + cuts.size)

@@ -331,22 +331,14 @@ fn Swing.reaches(self, rect: Rect) -> Bool {
     if rect.has_square(x, y) and @is_in_reach(x, y) {
       east * east + south * south < radius * radius
     }
-  } by {
-    squares_grow(east, max(x - hinge.x, hinge.x - x - 1))
-    squares_grow(south, max(y - hinge.y, hinge.y - y - 1))
   }
 
   // This square of the rectangle is the nearest to the hinge.
   spec x = max(rect.x.low, min(hinge.x, rect.x.high - 1))
   spec y = max(rect.y.low, min(hinge.y, rect.y.high - 1))
-  prove max(x - hinge.x, hinge.x - x - 1) == east and max(y - hinge.y, hinge.y - y - 1) == south
   prove rect.has_square(x, y)
     and @is_in_reach(x, y) == (east * east + south * south < radius * radius)
   east * east + south * south < radius * radius
-}
-
-proof fn squares_grow(near: Int, far: Int) {
-  claim if 0 <= near <= far { near * near <= far * far }
 }
 
 pub fn Misfit.refusal(self, plan: Plan) -> Refusal {

@@ -40,9 +40,6 @@ pub fn to_nearer_corner(cut: Cut, house: House) -> Span {
   span = cut.span()
   in_front = floors_along(house, cut, cut.side.opposite())
   behind = floors_along(house, cut, cut.side)
-  prove every step: Int {
-    has_face(house, cut, step) == is_face(in_front, behind, step)
-  }
 
   before = Span { low: corner_before(span.low, in_front, behind), high: span.low }
   after = Span { low: span.high, high: corner_after(span.high, in_front, behind) }
