@@ -13,6 +13,10 @@ None.
 7. No door is ever drawn swinging through a wall.
 8. Every inside opening's figure for its place is the true distance to a real corner.
 9. No label inside the house is under 1.5 mm without a warning that names its room or opening.
+10. The old walls, less what's removed, plus what's built, are exactly the new walls, with nothing
+    counted twice.
+11. Every opening that changes is listed, and no other.
+12. Every item of the list has the same number on the sheet, or a warning.
 
 ## Other rules
 - Rooms are given by their inside sizes, from wall face to wall face.
@@ -63,5 +67,16 @@ None.
 - To fit, the plan, its swings and its rows must stay 10 mm from the paper's edges, and 2 mm above the
   14 mm title block. A line counts from the middle of its stroke, and a figure is 2.6 mm high.
   Landscape wins a tie. A plan that fits at no standard scale is refused.
-- `--out` replaces its file only when there's a whole drawing, and never replaces the plan, even
-  one that was piped in. So it also refuses an exact copy of the plan.
+- `--out` replaces its file only when there's a whole drawing or list, and never replaces either plan,
+  even one that was piped in. So it also refuses an exact copy of one.
+- A `fixed` line comes after its room, and has to be sound even in the old plan, where it doesn't count.
+- A mistake in an old plan that was piped in is said to be in "standard input".
+- Two gaps are only the same if they also go through the wall the same way, which matters if they're
+  square. A rehung door is listed by its new name.
+- Saving a list prints nothing. A list is never refused for the size of the house or of its labels.
+- The old house's walls count toward the scale, but its doors' swings don't, as they aren't drawn.
+- On the sheet, a blocked-up gap is new solid wall, and the wall that an opening is cut into goes.
+  Labels don't move for the work, so a dashed outline passes behind any that's in its way.
+- A number is 2 mm high, or 1.5 mm where it's crowded. It stays inside the margins and off the rows, and
+  only covers a wall or a swing as a last resort. It has a pointer if it could be taken for another
+  item's. One that's left off gets a line on standard error, and the exit code is still 0.
