@@ -12,6 +12,17 @@ pub data Plan {
   walls: Walls,
   rooms: List<Room>,
   openings: List<Opening>,
+  fixed: Fixed,
+}
+
+// The inside corner that a remodel doesn't move. Without a line of its own, `line` is its room's.
+pub data Fixed { line: Int, room: Size, corner: Corner }
+
+pub table Corner | side: Side | end: Side {
+  northwest      | :north     | :west
+  northeast      | :north     | :east
+  southeast      | :south     | :east
+  southwest      | :south     | :west
 }
 
 // The sizes are inside ones. Only the first room isn't beside another.

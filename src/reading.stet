@@ -3,7 +3,8 @@ import unicode
 import ./geometry { Side }
 import ./lengths { Length, Units }
 import ./plans {
-  Beside, Extent, Hanging, Kind, Opening, Plan, Position, Refusal, Room, Thickness, Wall, Walls,
+  Beside, Corner, Extent, Fixed, Hanging, Kind, Opening, Plan, Position, Refusal, Room, Thickness,
+  Wall, Walls,
 }
 import ./words { Words }
 
@@ -16,6 +17,7 @@ type Draft {
   rooms: List<Room> = [],
   rooms_by_name: Map<Text, Size> = Map(),
   openings: List<Opening> = [],
+  fixed: Fixed? = none,
 }
 
 pub fn read_plan(text: Str) -> Plan {
@@ -43,6 +45,7 @@ pub fn read_plan(text: Str) -> Plan {
     walls: Walls { ..usual, exceptions: draft.exceptions },
     rooms: draft.rooms,
     openings: draft.openings,
+    fixed: draft.fixed else Fixed { line: draft.rooms[0].line, room: 0, corner: :northwest },
   }
 }
 
@@ -71,8 +74,9 @@ fn Draft.read_statement(edit self, edit words: Words) {
     "door" => @read_opening(edit words, :door(Hanging { hinge: none, swings_in: true }))
     "window" => @read_opening(edit words, :window)
     "opening" => @read_opening(edit words, :doorless)
+    "fixed" => @read_fixed(edit words)
     else => fail words.refusal(
-      "a line begins with title, walls, wall, room, door, window or opening, not `{keyword}`"
+      "a line begins with title, walls, wall, room, door, window, opening or fixed, not `{keyword}`"
     )
   }
 }
@@ -160,6 +164,21 @@ fn read_hanging(edit words: Words, wall: Side, edit hanging: Hanging) {
     hanging.swings_in = words.accept("in")
     if not hanging.swings_in and not words.accept("out") { fail words.expected("`in` or `out`") }
   }
+}
+
+fn Draft.read_fixed(edit self, edit words: Words) {
+  if @fixed is not none { fail words.refusal("the plan already has a `fixed` line") }
+  corner = read_corner(edit words)
+  words.demand("of")
+  @fixed = Fixed { line: words.line, room: @read_room_name(edit words), corner }
+}
+
+fn read_corner(edit words: Words) -> Corner {
+  for corner in Corner.all {
+    if words.accept(corner.name) { return corner }
+  }
+
+  fail words.expected("northwest, northeast, southeast or southwest")
 }
 
 fn Draft.read_position(edit self, edit words: Words, wall: Side) -> Position {

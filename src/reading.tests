@@ -118,3 +118,21 @@ test "a plan reads the same however its lines end" (choices: [u8; 8]) {
   for i, line in lines { text += line + breaks[choices[i] % breaks.size] }
   expect read_plan(text) == read_plan(lines.join("\n"))
 }
+
+test "the fixed corner is the first room's northwest, unless a line names another" {
+  rooms = start + "room Den 2m x 3m east of Hall\n"
+  expect read_plan(rooms).fixed == Fixed { line: 2, room: 0, corner: :northwest }
+
+  corner = each(Corner.all)
+  expect read_plan("{rooms}Fixed {corner.name} of den").fixed == Fixed { line: 4, room: 1, corner }
+}
+
+test "a mistake in the fixed corner is explained" {
+  expect refusal_of("fixed north of Hall")
+    == "expected northwest, northeast, southeast or southwest, but found `north`"
+  expect refusal_of("fixed northeast of Den") == `no room called "Den" is listed above this line`
+  expect read_plan(start + "fixed northeast of Hall\n".repeat(2)) fails Refusal {
+    line: 4,
+    message: "the plan already has a `fixed` line",
+  }
+}
