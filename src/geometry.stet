@@ -220,6 +220,19 @@ pub fn Rect.without(self, holes: [Rect]) -> List<Rect> {
   pieces
 }
 
+// The same, for a shape that's made of several rectangles.
+pub fn all_without(rects: [Rect], holes: [Rect]) -> List<Rect> {
+  claim every x: Int, y: Int {
+    cover(result, x, y) == (cover(rects, x, y) and not cover(holes, x, y))
+  }
+
+  claim every piece in result { piece.has_area() }
+
+  var pieces = List<Rect>()
+  for rect in rects { pieces.append(rect.without(holes)) }
+  pieces
+}
+
 fn cut_out(pieces: [Rect], hole: Rect) -> List<Rect> {
   proved require every piece in pieces { piece.has_area() }
   claim every x: Int, y: Int {

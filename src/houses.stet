@@ -1,5 +1,5 @@
 // Puts each room on the ground, and works out where there's wall.
-import ./geometry { Rect, Side, Span, cover, is_smallest_around }
+import ./geometry { Point, Rect, Side, Span, cover, is_smallest_around }
 import ./plans { Plan, Refusal, Room, Wall }
 
 // The shell is the floor with its outside walls around it. The house's walls are whatever part of
@@ -276,4 +276,15 @@ pub fn House.bounds(self) -> Rect {
   claim is_smallest_around(result, @solids.map(solid => solid.rect))
 
   Rect.around(@solids.map(solid => solid.rect))
+}
+
+pub fn House.shifted(self, shift: Point) -> House {
+  House {
+    rooms: @rooms.map(room => PlacedRoom {
+      name: room.name,
+      floor: room.floor.shifted(shift),
+      shell: room.shell.shifted(shift),
+    }),
+    solids: @solids.map(solid => Solid { ..solid, rect: solid.rect.shifted(shift) }),
+  }
 }

@@ -1,6 +1,47 @@
 // A slow, plain account of a remodel, written from the ticket. It rules the ground into cells, and
 // looks at each one. Keep it apart from the code that it checks: it only borrows their types.
 import ./geometry { Rect, Span }
+import ./model { Model, covers, model_of }
+import ./plans { Plan }
+
+// A house before or after the work, with a hole for each of its plan's openings.
+pub data Stage { model: Model, holes: List<Rect> }
+
+pub fn line_up_models(old_plan: Plan, plan: Plan) -> (Stage, Stage) {
+  var was = model_of(old_plan)
+  now = model_of(plan)
+  ((old_x, old_y), (x, y)) = (fixed_point(was, plan), fixed_point(now, plan))
+  was.floors = was.floors.map(rect => moved(rect, x - old_x, y - old_y))
+  was.masonry = was.masonry.map(rect => moved(rect, x - old_x, y - old_y))
+  (stage_of(was), stage_of(now))
+}
+
+fn stage_of(model: Model) -> Stage { Stage { model, holes: model.holes().map(hole => hole.rect) } }
+
+fn fixed_point(model: Model, plan: Plan) -> (Int, Int) {
+  name = plan.rooms[plan.fixed.room].name
+  room = model.plan.rooms.find_where(each => each.name == name) else panic("both plans have it")
+  Rect { x, y } = model.floors[room]
+  corner = plan.fixed.corner.name
+  (
+    if corner.ends_with("west") { x.low } else { x.high },
+    if corner.starts_with("north") { y.low } else { y.high },
+  )
+}
+
+fn moved(rect: Rect, east: Int, south: Int) -> Rect {
+  Rect {
+    x: Span { low: rect.x.low + east, high: rect.x.high + east },
+    y: Span { low: rect.y.low + south, high: rect.y.high + south },
+  }
+}
+
+pub fn Stage.rects(self) -> List<Rect> { @model.floors + @model.masonry + @holes }
+
+pub fn Stage.is_wall(self, x: Int, y: Int) -> Bool {
+  @model.masonry.any(rect => covers(rect, x, y))
+    and not @model.floors.any(rect => covers(rect, x, y))
+}
 
 // Lines along every edge of some rectangles, so that nothing changes inside a cell.
 pub fn grid(rects: [Rect]) -> (List<Int>, List<Int>) {

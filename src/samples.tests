@@ -1,12 +1,14 @@
 // Plans for the other modules' tests.
 import random
+import ./buildings { Building }
 import ./drawing
 import ./geometry { Rect, Side, Span }
 import ./houses { House }
 import ./lengths { Units }
 import ./openings { Cut }
-import ./plans { Plan }
+import ./plans { Corner, Plan }
 import ./reading
+import ./remodels { Remodel }
 import ./ruler { Printout, Rule, read_svg }
 import ./sheets { Orientation, Paper, Sheet }
 
@@ -25,6 +27,10 @@ pub fn built(take plan: Plan) -> Sample {
   house = houses.build(plan)
   cuts = openings.cut_all(plan, house)
   Sample { plan, house, cuts }
+}
+
+pub fn compared(old_plan: Plan, plan: Plan) -> Remodel {
+  remodels.compare(old_plan, plan, Building(plan, houses.build(plan)))
 }
 
 pub fn either_way(paper: Paper) -> List<Sheet> {
@@ -46,6 +52,41 @@ pub fn random_house(seed: u32, units: Units) -> Sample {
 
 // Every plan that was tried on the way to that house, whether or not it was accepted.
 pub fn random_attempts(seed: u32, units: Units) -> List<Plan> { grow(seed, units).attempts }
+
+// An old plan and a new one. One of them is the other with some of its lines changed, left out or
+// added.
+pub fn random_remodel(seed: u32, units: Units) -> (Plan, Plan) {
+  var grower = grow(seed, units)
+  original = copy grower.text
+  lines = original.lines()
+  var tries = lines[2..].map(line => grower.altered(line))
+  for _ in 0..8 { tries.push(grower.any_opening()) }
+  tries.push(grower.any_room())
+
+  var text = "{lines[0]}\n{lines[1]}\n"
+  for line in tries {
+    _ = built(reading.read_plan(text + line)) catch _ { continue }
+    text += "{line}\n"
+  }
+
+  name = grower.any_name()
+  corner = Corner.all[grower.rng.below(4)]
+  fixed = if text.contains("room {name} ") { "fixed {corner.name} of {name}" } else { "" }
+  (first, second) = (reading.read_plan(original + fixed), reading.read_plan(text + fixed))
+  if grower.rng.below(2) == 0 { (first, second) } else { (second, first) }
+}
+
+fn Grower.altered(edit self, line: Str) -> Text {
+  match @rng.below(10) {
+    0 => ""
+    1 => line.replace("window", "door").replace("opening", "window")
+    2 | 3 => line.replace("swing out", "").replace("hinge west", "hinge east")
+    4 => line.replace("centered", "{@length(0, 600)} from west")
+    5 if line.cut_text(" x ") is (start, some(rest)) =>
+      "room {start.words().list()[1]} {@length(600, 1600)} x {rest}"
+    else => line
+  }
+}
 
 // Half of the houses have odd sizes. The others are snug: they're small and lie on a coarse grid,
 // so that their walls and openings often line up exactly, or miss by one step.

@@ -1,0 +1,60 @@
+// Lines the old house up with the new one, and works out what the builder has to do.
+import unicode
+import ./buildings { Building }
+import ./geometry { Point, Rect, are_disjoint, cover }
+import ./houses { House }
+import ./plans { Plan, Refusal }
+import ./splitting
+
+// Both buildings are on the new one's ground.
+pub type Remodel {
+  pub readonly existing: Building,
+  pub readonly proposed: Building,
+  pub readonly removed: List<Rect>,
+  pub readonly built: List<Rect>,
+}
+  // What's removed is the wall that only the old house has, and what's built only the new one has.
+  claim every x: Int, y: Int {
+    (was_wall, is_wall) = (@existing.house.is_wall(x, y), @proposed.house.is_wall(x, y))
+    cover(@removed, x, y) == (was_wall and not is_wall)
+      and cover(@built, x, y) == (is_wall and not was_wall)
+  }
+
+  claim are_disjoint(@removed) and are_disjoint(@built)
+
+// Any other refusal is about the new plan.
+pub data OldPlanMistake { refusal: Refusal }
+
+pub fn compare(old_plan: Plan, plan: Plan, take proposed: Building) -> Remodel {
+  old_house = houses.build(old_plan) catch refusal { fail OldPlanMistake { refusal } }
+  lined_up = line_up(old_house, old_plan, proposed.house, plan)
+  existing = Building(old_plan, lined_up) catch refusal { fail OldPlanMistake { refusal } }
+  removed = splitting.largest_first(existing.uncut().solid_not_in(proposed.uncut()))
+  built = splitting.largest_first(proposed.uncut().solid_not_in(existing.uncut()))
+  Remodel { existing, proposed, removed, built }
+}
+
+// Moves the old house so that the fixed corner is where the new house has it.
+fn line_up(old_house: House, old_plan: Plan, house: House, plan: Plan) -> House {
+  if old_plan.units != plan.units {
+    fail Refusal {
+      line: none,
+      message: "the plans' units differ: the new one is {plan.units.name}, "
+        + "and the existing one is {old_plan.units.name}",
+    }
+  }
+
+  room = house.rooms[plan.fixed.room]
+  key = unicode.name_key(room.name)
+  old_room = old_house.rooms.first_where(other => unicode.name_key(other.name) == key)
+    else fail Refusal {
+      line: plan.fixed.line,
+      message: "the existing plan has no room called \"{room.name}\" to line up by, "
+        + "so name one that both plans have in a `fixed` line",
+    }
+
+  corner = plan.fixed.corner
+  from = old_room.floor.corner(corner.side, corner.end)
+  to = room.floor.corner(corner.side, corner.end)
+  old_house.shifted(Point { x: to.x - from.x, y: to.y - from.y })
+}
