@@ -31,6 +31,12 @@ fn Building.solid_in(self, area: Rect) -> List<Rect> {
   geometry.all_without(@house.walls_in(area), gaps)
 }
 
+pub fn Building.has_solid_in(self, area: Rect) -> Bool {
+  claim result == any x: Int, y: Int { area.has_square(x, y) and @is_solid(x, y) }
+
+  not @solid_in(area).is_empty()
+}
+
 // Pieces that cover just the solid wall that the other building lacks. They may overlap.
 pub fn Building.solid_not_in(self, other: Building) -> List<Rect> {
   claim every x: Int, y: Int {

@@ -8,6 +8,14 @@ pub data Cut { name: Text, side: Side, gap: Rect, is_outside: Bool, fitting: Fit
 
 pub type Fitting = door(Swing) | window | doorless
 
+pub fn Fitting.keyword(self) -> Str {
+  match self {
+    :door(_) => "door"
+    :window => "window"
+    :doorless => "opening"
+  }
+}
+
 // A door sweeps a quarter circle in this square. The hinge is where two of the square's sides meet:
 // the one where the door lies when it's `shut`, and the one where it stands when it's `open`.
 pub data Swing { square: Rect, shut: Side, open: Side }

@@ -3,6 +3,7 @@ import unicode
 import ./buildings { Building }
 import ./geometry { Point, Rect, are_disjoint, cover }
 import ./houses { House }
+import ./opening_changes { Change }
 import ./plans { Plan, Refusal }
 import ./splitting
 
@@ -12,6 +13,7 @@ pub type Remodel {
   pub readonly proposed: Building,
   pub readonly removed: List<Rect>,
   pub readonly built: List<Rect>,
+  pub readonly changes: List<Change>,
 }
   // What's removed is the wall that only the old house has, and what's built only the new one has.
   claim every x: Int, y: Int {
@@ -31,7 +33,8 @@ pub fn compare(old_plan: Plan, plan: Plan, take proposed: Building) -> Remodel {
   existing = Building(old_plan, lined_up) catch refusal { fail OldPlanMistake { refusal } }
   removed = splitting.largest_first(existing.uncut().solid_not_in(proposed.uncut()))
   built = splitting.largest_first(proposed.uncut().solid_not_in(existing.uncut()))
-  Remodel { existing, proposed, removed, built }
+  changes = opening_changes.between(existing, proposed)
+  Remodel { existing, proposed, removed, built, changes }
 }
 
 // Moves the old house so that the fixed corner is where the new house has it.
