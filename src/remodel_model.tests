@@ -1,7 +1,8 @@
 // A slow, plain account of a remodel, written from the ticket. It rules the ground into cells, and
 // looks at each one. Keep it apart from the code that it checks: it only borrows their types.
-import ./geometry { Rect, Span }
-import ./model { Model, covers, model_of }
+import ./geometry { Rect, Side, Span }
+import ./lengths { Units }
+import ./model { Model, covers, model_of, turned }
 import ./plans { Plan }
 
 // A house before or after the work, with a hole for each of its plan's openings.
@@ -41,6 +42,75 @@ pub fn Stage.rects(self) -> List<Rect> { @model.floors + @model.masonry + @holes
 pub fn Stage.is_wall(self, x: Int, y: Int) -> Bool {
   @model.masonry.any(rect => covers(rect, x, y))
     and not @model.floors.any(rect => covers(rect, x, y))
+}
+
+pub fn Stage.is_solid(self, x: Int, y: Int) -> Bool {
+  @is_wall(x, y) and not @holes.any(rect => covers(rect, x, y))
+}
+
+fn Stage.is_solid_anywhere_in(self, gap: Rect) -> Bool {
+  (xs, ys) = grid(@rects() + [gap])
+  xs.any(x => ys.any(y => covers(gap, x, y) and @is_solid(x, y)))
+}
+
+// Which of this stage's openings is the same as one of the other's.
+fn Stage.twin_of(self, other: Stage, index: Size) -> Size? {
+  twin = try @holes.find(other.holes[index])
+  (own, others) = (@model.plan.openings[twin], other.model.plan.openings[index])
+  is_same = own.kind.keyword() == others.kind.keyword() and own.side.along == others.side.along
+  if is_same { twin } else { none }
+}
+
+// Whether a door hangs at its north or west end, and which way it swings.
+fn Stage.hanging(self, index: Size) -> (Bool, Side)? {
+  door = @model.plan.openings[index]
+  :door(hanging) = door.kind else return none
+  (wall, gap) = (turned(door.side, @model.floors[door.room]).x, turned(door.side, @holes[index]).x)
+  hangs_low = match hanging.hinge {
+    some(end) => end is :north | :west
+    none => gap.low - wall.low <= wall.high - gap.high
+  }
+
+  (hangs_low, if hanging.swings_in { door.side.opposite() } else { door.side })
+}
+
+// The list's lines, apart from the last.
+pub fn list(was: Stage, now: Stage, units: Units) -> List<Text> {
+  var items = List<Text>(), totals = List<Text>()
+  edges = [was, now].flat_map(stage => stage.model.floors + stage.model.masonry)
+  for (verb, has, lacks) in [("Remove", was, now), ("Build", now, was)] {
+    sizes = split(edges, (x, y) => has.is_wall(x, y) and not lacks.is_wall(x, y))
+      .map(rect => [rect.x.high - rect.x.low, rect.y.high - rect.y.low].sorted())
+    for size in sizes {
+      items.push("{verb} wall: {units.figure(size[1])} long, {units.figure(size[0])} thick")
+    }
+
+    for thick in Set.of(sizes.map(size => size[0])).keys().sorted() {
+      long = units.figure(sizes.filter(size => size[0] == thick).sum(size => size[1]))
+      totals.push("Total to {verb.lower_ascii()}: {long} long, {units.figure(thick)} thick")
+    }
+  }
+
+  for i, gap in was.holes {
+    if now.twin_of(was, i) is none {
+      items.push(was.item(if now.is_solid_anywhere_in(gap) { "Block up" } else { "Remove" }, i))
+    }
+  }
+
+  for i, gap in now.holes {
+    match was.twin_of(now, i) {
+      none => items.push(now.item(if was.is_solid_anywhere_in(gap) { "Cut in" } else { "Add" }, i))
+      some(twin) => if was.hanging(twin) != now.hanging(i) { items.push(now.item("Rehang", i)) }
+    }
+  }
+
+  List.filled_by(items.size, i => "{i + 1}. {items[i]}") + totals
+}
+
+fn Stage.item(self, verb: Str, index: Size) -> Text {
+  opening = @model.plan.openings[index]
+  width = @model.plan.units.figure(opening.width)
+  "{verb} {opening.kind.keyword()} \"{opening.name}\": {width} wide"
 }
 
 // Lines along every edge of some rectangles, so that nothing changes inside a cell.
