@@ -1,4 +1,5 @@
 // Takes a plan all the way to a finished sheet.
+import ./buildings { Building }
 import ./geometry { Rect, Side, Span }
 import ./house_drawing
 import ./houses { House }
@@ -10,6 +11,8 @@ import ./notes { Board }
 import ./openings { Cut }
 import ./place_lines { PlaceLine }
 import ./plans { Plan, Refusal }
+import ./remodel_drawing
+import ./remodels { Remodel }
 import ./scales { Scale }
 import ./sheets { Sheet }
 import ./svg
@@ -22,6 +25,7 @@ pub type Drawing {
   title: Text,
   house: House,
   cuts: List<Cut>,
+  remodel: Remodel?,
   pub readonly fit: Fit,
   layout: Layout,
   places: List<PlaceLine?>,
@@ -30,8 +34,9 @@ pub type Drawing {
   pub readonly warnings: List<Warning>,
 }
 
-// The numbers in these comments are those of the rules in NOTES.md.
-pub fn draw(plan: Plan, choices: [Sheet]) -> Drawing {
+// With an old plan, it draws the remodel. The numbers in these comments are those of the rules in
+// NOTES.md.
+pub fn draw(plan: Plan, choices: [Sheet], old_plan: Plan? = none) -> Drawing {
   // 1. Each side has three rows. Each span has its figure, and they add up to the overall length.
   // The first row marks the outside openings.
   claim if succeeds {
@@ -48,7 +53,7 @@ pub fn draw(plan: Plan, choices: [Sheet]) -> Drawing {
   // 2. The scale is standard, and at it everything is inside the margins of a sheet that was
   //    offered.
   claim if succeeds {
-    survey = layouts.survey(plan.units, result.house, result.cuts)
+    survey = layouts.survey(plan.units, result.house, result.cuts, old_bounds(result.remodel))
     result.fit.scale.units == plan.units
       and scales.standard_ratios(plan.units).has(result.fit.scale.ratio)
       and choices.has(result.fit.sheet)
@@ -58,7 +63,7 @@ pub fn draw(plan: Plan, choices: [Sheet]) -> Drawing {
 
   // At any larger standard scale, none of those sheets has room.
   claim if succeeds {
-    survey = layouts.survey(plan.units, result.house, result.cuts)
+    survey = layouts.survey(plan.units, result.house, result.cuts, old_bounds(result.remodel))
     every ratio in scales.standard_ratios(plan.units) {
       every sheet in choices {
         if ratio < result.fit.scale.ratio {
@@ -151,10 +156,12 @@ pub fn draw(plan: Plan, choices: [Sheet]) -> Drawing {
     warnings.name_all_small_text(result.warnings, plan, result.inside)
   }
 
-  // A plan is only refused for its rooms, its openings, its size or a label that has no space.
+  // A plan is only refused for its rooms, its openings, its size, a label that has no space, or
+  // an old plan that it can't be compared with.
   claim if fails {
     houses.build failed _
       or openings.cut_all failed _
+      or remodels.compare failed _
       or Survey.best_fit returned none
       or any labels.inside returned inside {
         any label in inside.labels() { label.font_size <= 0 }
@@ -163,14 +170,23 @@ pub fn draw(plan: Plan, choices: [Sheet]) -> Drawing {
 
   house = houses.build(plan)
   cuts = openings.cut_all(plan, house) catch misfit { fail misfit.refusal(plan) }
-  survey = layouts.survey(plan.units, house, cuts)
+  remodel: Remodel? = match old_plan {
+    some(existing) => remodels.compare(existing, plan, Building { house, cuts })
+    none => none
+  }
+
+  survey = layouts.survey(plan.units, house, cuts, old_bounds(remodel))
   fit = survey.best_fit(choices) else fail too_large(choices)
-  drawing = arrange(plan, house, cuts, survey, fit)
+  drawing = arrange(plan, house, cuts, survey, fit, remodel)
   if drawing.inside.labels().first_where(label => label.font_size <= 0) is some(label) {
     fail too_small(label, fit)
   }
 
   drawing
+}
+
+fn old_bounds(remodel: Remodel?) -> List<Rect> {
+  if remodel is some(work) { [work.existing.house.bounds()] } else { [] }
 }
 
 fn arrange(
@@ -179,6 +195,7 @@ fn arrange(
   take cuts: List<Cut>,
   survey: Survey,
   fit: Fit,
+  take remodel: Remodel? = none,
 ) -> Drawing {
   proved require openings.are_clear(cuts, house)
 
@@ -191,6 +208,7 @@ fn arrange(
     title: plan.title,
     house,
     cuts,
+    remodel,
     fit,
     layout,
     places,
@@ -203,11 +221,14 @@ fn arrange(
 pub fn Drawing.svg(self) -> Text {
   svg.document(@title, @page, [
     tier_drawing.extension_lines(@layout.tiers, @fit.scale),
-    house_drawing.draw(@house, @cuts, @fit.scale),
+    match @remodel {
+      some(remodel) => remodel_drawing.draw(remodel, @inside.labels(), @fit.scale)
+      none => house_drawing.draw(@house, @cuts, @fit.scale)
+    },
     label_drawing.places(@places),
     label_drawing.labels(@inside),
     tier_drawing.draw(@layout.tiers, @fit.scale),
-    title_block.draw(@title, @fit, @page),
+    title_block.draw(@title, @fit, @page, has_key: @remodel is not none),
   ])
 }
 

@@ -4,14 +4,24 @@ import ./houses { House }
 import ./openings { Cut, Swing }
 import ./scales { Scale }
 import ./svg
-import ./walls
+import ./walls { Shape }
+import ./geometry
 
-pub fn draw(house: House, cuts: [Cut], scale: Scale) -> Html {
+// In a remodel, the part of the walls that's `new` is hatched, and the rest is gray.
+pub fn draw(
+  house: House,
+  cuts: [Cut],
+  scale: Scale,
+  new: Shape = Shape { pieces: [], edges: [] },
+) -> Html {
   floors = house.rooms.map(room => room.floor) + cuts.map(cut => cut.gap)
   shape = walls.join(house, cuts)
+  kept = geometry.all_without(shape.pieces, new.pieces)
   Html.join([
     svg.boxes(:floor, floors.map(floor => scale.rect(floor))),
-    svg.boxes(:wall, shape.pieces.map(piece => scale.rect(piece))),
+    svg.boxes(:wall, kept.map(piece => scale.rect(piece))),
+    svg.boxes(:new_wall, new.pieces.map(piece => scale.rect(piece))),
+    svg.lines(:fine, new.edges.map(edge => scale.rect(edge))),
     Html.join(cuts.map(cut => draw_fitting(cut, scale))),
     svg.lines(:outline, shape.edges.map(edge => scale.rect(edge))),
   ])

@@ -24,10 +24,11 @@ const clearance = 5000    // between the house and its first tier
 const figure_lift = 2000  // from a dimension line to the middle of a figure on it
 const tier_gap = 2000
 
-// What has to go on the paper, in ground steps. The extent includes the doors' swings.
+// What has to go on the paper, in ground steps. The extent includes the doors' swings, and
+// in a remodel the old house.
 pub data Survey { units: Units, extent: Rect, rows: List<Row> }
 
-pub fn survey(units: Units, house: House, cuts: [Cut]) -> Survey {
+pub fn survey(units: Units, house: House, cuts: [Cut], also_drawn: [Rect] = []) -> Survey {
   claim result.units == units and result.rows.size == 12
   claim every i, row in result.rows {
     row.side == Side.all[i / 3] and row.adds_up_to(house.bounds().span(row.side.along))
@@ -39,11 +40,14 @@ pub fn survey(units: Units, house: House, cuts: [Cut]) -> Survey {
     }
   }
 
-  claim is_smallest_around(result.extent, [house.bounds()] + openings.swept_squares(cuts))
+  claim is_smallest_around(
+    result.extent,
+    [house.bounds()] + openings.swept_squares(cuts) + also_drawn,
+  )
 
   Survey {
     units,
-    extent: Rect.around([house.bounds()] + openings.swept_squares(cuts)),
+    extent: Rect.around([house.bounds()] + openings.swept_squares(cuts) + also_drawn),
     rows: Side.all.flat_map(side => dimensions.rows_along(house, cuts, side)),
   }
 }

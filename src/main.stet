@@ -1,11 +1,12 @@
-// floorplan PLAN [--out FILE] [--paper SIZE] [--orientation WAY]
+// floorplan PLAN [--existing PLAN] [--out FILE] [--paper SIZE] [--orientation WAY]
 import cli
 import io
 import system
 import ./drawing
 import ./lengths { Units }
-import ./plans { Refusal }
+import ./plans { Plan, Refusal }
 import ./reading
+import ./remodels { OldPlanMistake }
 import ./sheets { Orientation, Paper, Sheet }
 
 // No drawing is printed or saved unless `draw` accepted the plan, and there's no other way out.
@@ -24,13 +25,18 @@ claim never uses Stdout except [io.save_or_print, cli.read, cli.report]
 // Draws a dimensioned floor plan as SVG, at the largest standard scale that fits the paper.
 data Options {
   plan: cli.FileOrDash,  // the list of rooms, walls, doors and windows, or - for standard input
+  existing: cli.FileOrDash?,  // the plan of the house as it is, to show what a remodel changes
   out: cli.File?,  // save the drawing here instead of printing it
   paper: Paper?,  // A5 to A0, Letter, Legal, Tabloid or ARCH-C to E (default A4 or Letter)
   orientation: Orientation?,  // by default, whichever allows the larger scale
 }
 
 Options is cli.Cli {
-  plan as "PLAN", out as "-o --out", paper as "-p --paper SIZE", orientation as "--orientation"
+  plan as "PLAN",
+  existing as "--existing PLAN",
+  out as "-o --out",
+  paper as "-p --paper SIZE",
+  orientation as "--orientation"
 }
 
 fn Options.sheet_choices(self, units: Units) -> List<Sheet> {
@@ -49,16 +55,35 @@ fn file_holds(path: Path, text: Str) -> Bool {
   stat.kind == :file and stat.size == text.size and io.read(path) == text.bytes
 }
 
-fn run(options: Options) -> u8 {
-  text = io.reader_or_stdin(options.plan.path()).read_all().into_text()
+data Source { text: Text, plan: Plan }
+
+fn read_source(file: cli.FileOrDash) -> Source {
+  text = io.reader_or_stdin(file.path()).read_all().into_text()
     else fail Refusal { line: none, message: "the plan isn't UTF-8 text" }
-  plan = reading.read_plan(text)
-  out = options.out?.path()
-  if out is some(path) and file_holds(path, text) {
-    return cli.report(cli.invalid("floorplan", "--out would overwrite the plan"))
+  Source { plan: reading.read_plan(text), text }
+}
+
+fn misuse(message: LogLine) -> u8 { cli.report(cli.invalid("floorplan", message)) }
+
+fn run(options: Options) -> u8 {
+  if options.existing is some(file) and file.path() is none and options.plan.path() is none {
+    return misuse("only one of the plans can be read from standard input")
   }
 
-  drawn = drawing.draw(plan, options.sheet_choices(plan.units))
+  Source { text, plan } = read_source(options.plan)
+  existing = options.existing.map(file => read_source(file)) catch Refusal(refusal) {
+    fail OldPlanMistake { refusal }
+  }
+
+  out = options.out?.path()
+  if out is some(path) {
+    if file_holds(path, text) { return misuse("--out would overwrite the plan") }
+    if existing is some(source) and file_holds(path, source.text) {
+      return misuse("--out would overwrite the existing plan")
+    }
+  }
+
+  drawn = drawing.draw(plan, options.sheet_choices(plan.units), existing?.plan)
   svg = drawn.svg()
   io.save_or_print(out, add => add(svg))
   for warning in drawn.warnings {
@@ -72,13 +97,24 @@ fn run(options: Options) -> u8 {
   0
 }
 
+fn refuse(prefix: Str, refusal: Refusal) -> u8 {
+  place = if refusal.line is some(line) { "line {line}: " } else { "" }
+  io.report(1, "floorplan: {system.unquoted_line(prefix + place + refusal.message)}")
+}
+
 fn main() -> u8 {
   options = cli.read<Options>("floorplan") catch e { return cli.report(e) }
   run(options) catch failure {
     match failure {
-      Refusal(refusal) => {
-        place = if refusal.line is some(line) { "line {line}: " } else { "" }
-        io.report(1, "floorplan: {system.unquoted_line(place + refusal.message)}")
+      Refusal(refusal) => refuse("", refusal)
+      OldPlanMistake(mistake) => {
+        name: Text = if options.existing?.file() is some(file) {
+          file.text()
+        } else {
+          "standard input"
+        }
+
+        refuse("{name}: ", mistake.refusal)
       }
       io.Error(error) => io.report(2, "floorplan: {error}")
     }

@@ -3,6 +3,7 @@ import file_details
 import server/scenarios { CommandResult, main_host, read_file, run_command, write_file }
 import ./geometry { Span }
 import ./lettering { Label }
+import ./remodel_cases
 import ./ruler { read_svg }
 
 const cottage: Str = embed "../examples/cottage.plan"
@@ -221,5 +222,85 @@ test "both examples draw on their default paper with no warning" with scenarios 
     result = run_command(each("cottage", "ranch"))
     expect result.exit_code == 0 and result.stderr == ""
     expect labels_in(result.stdout).all(label => label.font_size >= 1500)
+  })
+}
+
+fn write_plans(old_rooms: Str, new_rooms: Str) {
+  write_file("old.plan", "{usual_walls}\n{old_rooms}\n")
+  write_file("new.plan", "{usual_walls}\n{new_rooms}\n")
+}
+
+const remodel = "new.plan --existing old.plan"
+
+test "everyday remodels are drawn with no warning, and either plan can be piped in" with scenarios {
+  with_tool(() => {
+    case = each(remodel_cases.all)
+    write_file("old.plan", case.old_plan)
+    write_file("new.plan", case.new_plan)
+    result = run_command(remodel)
+    expect result.exit_code == 0 and result.stderr == "" and result.stdout.contains("class='key'")
+    expect run_command("- --existing old.plan", input: case.new_plan) == result
+    expect run_command("new.plan --existing -", input: case.old_plan) == result
+  })
+}
+
+test "a wing that goes counts toward the scale" with scenarios {
+  with_tool(() => {
+    hall = "room Hall 5m x 4m"
+    write_plans("{hall}\nroom Barn 12m x 4m east of Hall\nwall between Hall and Barn 300mm", hall)
+    expect run_command("{remodel} --out work.svg")
+      == CommandResult { stderr: "Drawn at 1:100 on A4 landscape.\n" }
+  })
+}
+
+test "a remodel is refused if the old plan lacks the fixed room" with scenarios {
+  with_tool(() => {
+    write_plans("room Kitchen 3m x 4m", "room Studio 3m x 4m")
+    result = run_command(remodel)
+    expect result.exit_code == 1 and result.stdout == ""
+    expect result.stderr.starts_with(
+      `floorplan: line 2: the existing plan has no room called "Studio"`
+    )
+  })
+}
+
+test "a mistake in the old plan names its file" with scenarios {
+  with_tool(() => {
+    sink = "window Sink 1.2m north of Kitchen 2m from west"
+    (rooms, message) = each(
+      ("room Kitchen 3m x 4m\n{sink}", `line 3: window "Sink" runs 200 mm past the end`),
+      ("room Kitchen 3m by 4m", "line 2: expected `x`"),
+      ("", "the plan has no rooms"),
+    )
+    write_plans(rooms, "room Kitchen 4m x 4m\n{sink}")
+    (file, name) = each(("old.plan", "old.plan"), ("-", "standard input"))
+    result = run_command("new.plan --existing {file}", input: "{usual_walls}\n{rooms}")
+    expect result.exit_code == 1 and result.stdout == ""
+    expect result.stderr.starts_with("floorplan: {name}: {message}")
+  })
+}
+
+test "--out spares both plans" with scenarios {
+  with_tool(() => {
+    write_plans("room Kitchen 3m x 4m", "room Kitchen 4m x 4m")
+    out = each("old.plan", "new.plan")
+    text = read_file(out) else panic("it was just written")
+    plans = each("{remodel}", remodel.replace(out, "-"))
+    result = run_command("{plans} --out {out}", input: text)
+    expect result.exit_code == 2 and result.stdout == "" and result.stderr.contains("overwrite")
+    expect read_file(out) == text
+  })
+}
+
+test "trouble with a remodel's files or options exits with 2" with scenarios {
+  with_tool(() => {
+    result = run_command(each("- --existing -", "cottage --existing missing"), input: cottage)
+    expect result.exit_code == 2 and result.stdout == ""
+  })
+}
+
+test "a fixed corner doesn't change a plain drawing" with scenarios {
+  with_tool(() => {
+    expect run_command("-", input: "{cottage}fixed southeast of Bath") == run_command("cottage")
   })
 }

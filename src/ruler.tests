@@ -158,7 +158,7 @@ pub fn around(points: [Point]) -> Rect {
 pub fn Printout.ink(self) -> Rect {
   var points = List<Point>()
   for group in @groups {
-    if group.class is "title-block" | "scale-bar" | "north-arrow" { continue }
+    if group.class is "title-block" | "scale-bar" | "north-arrow" | "key" { continue }
     for stroke in group.strokes {
       if stroke.class != "paper" { points.append(stroke.runs.flat_map(run => copy run)) }
     }

@@ -39,8 +39,11 @@ pub fn either_way(paper: Paper) -> List<Sheet> {
 
 // The finished sheet, as it's read back, and a rule for the scale that it states. A crowded house's
 // figures may not fit this paper at any scale, and then it goes on the largest.
-pub fn printed(plan: Plan, paper: Paper) -> (Printout, Rule) {
-  drawn = drawing.draw(plan, either_way(paper)) catch _ { drawing.draw(plan, either_way(:arch_e)) }
+pub fn printed(plan: Plan, paper: Paper, old_plan: Plan? = none) -> (Printout, Rule) {
+  drawn = drawing.draw(plan, either_way(paper), old_plan) catch _ {
+    drawing.draw(plan, either_way(:arch_e), old_plan)
+  }
+
   sheet = read_svg(drawn.svg())
   (sheet, Rule { units: plan.units, ratio: sheet.stated_ratio() })
 }

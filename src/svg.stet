@@ -4,23 +4,35 @@ import ./geometry { Point, Rect }
 import ./lettering { Label }
 
 // How a path is drawn. Its name is the path's class.
-pub table Pen | fill: Literal | stroke: Literal | width: Int {
-  paper       | "#fff"        | "none"          | 0
-  floor       | "#f7f5f0"     | "none"          | 0
-  wall        | "#8b8f94"     | "none"          | 0
-  outline     | "none"        | "#000"          | 350
-  leaf        | "none"        | "#000"          | 400
-  swing       | "none"        | "#555"          | 150
-  window      | "#fff"        | "#000"          | 150
-  glass       | "#cfe6f5"     | "#000"          | 150
-  threshold   | "none"        | "#999"          | 130
-  extension   | "none"        | "#999"          | 130
-  dimension   | "none"        | "#000"          | 150
-  tick        | "none"        | "#000"          | 300
-  fine        | "none"        | "#000"          | 100
-  fine_tick   | "none"        | "#000"          | 200
-  pointer     | "none"        | "#1b4f9c"       | 150
+pub table Pen  | fill: Literal    | stroke: Literal | width: Int {
+  paper        | "#fff"           | "none"          | 0
+  floor        | "#f7f5f0"        | "none"          | 0
+  wall         | "#8b8f94"        | "none"          | 0
+  new_wall     | "url(#hatching)" | "none"          | 0
+  removed_wall | "none"           | "#000"          | 350
+  mask         | "#f7f5f0"        | "none"          | 0
+  outline      | "none"           | "#000"          | 350
+  leaf         | "none"           | "#000"          | 400
+  swing        | "none"           | "#555"          | 150
+  window       | "#fff"           | "#000"          | 150
+  glass        | "#cfe6f5"        | "#000"          | 150
+  threshold    | "none"           | "#999"          | 130
+  extension    | "none"           | "#999"          | 130
+  dimension    | "none"           | "#000"          | 150
+  tick         | "none"           | "#000"          | 300
+  fine         | "none"           | "#000"          | 100
+  fine_tick    | "none"           | "#000"          | 200
+  pointer      | "none"           | "#1b4f9c"       | 150
 }
+
+// A sheet that has new wall needs this. The lines are on white, so it never looks like the gray.
+pub const hatching: Html = """
+  <defs><pattern id='hatching' width='0.8' height='0.8' patternUnits='userSpaceOnUse' patternTransform='rotate(45)'>
+  <rect width='0.8' height='0.8' fill='#fff'/>
+  <line x1='0.4' y1='0' x2='0.4' y2='0.8' stroke='#000' stroke-width='0.15'/>
+  </pattern></defs>
+
+  """
 
 fn number(micrometers: Int) -> Text {
   sign = if micrometers < 0 { "-" } else { "" }
@@ -34,6 +46,10 @@ fn pair(point: Point) -> Text { "{number(point.x)} {number(point.y)}" }
 
 fn path(pen: Pen, steps: Str) -> Html {
   if steps.is_empty() { return "" }
+  if pen == :removed_wall {
+    return "<path class='{pen.name}' fill='{pen.fill}' stroke='{pen.stroke}' stroke-width='{number(pen.width)}' stroke-dasharray='1 0.6' stroke-linecap='butt' d='{steps}'/>\n"
+  }
+
   "<path class='{pen.name}' fill='{pen.fill}' stroke='{pen.stroke}' stroke-width='{number(pen.width)}' d='{steps}'/>\n"
 }
 

@@ -1,4 +1,5 @@
 // Draws the border, and the strip along the bottom with the title, the scale and a north arrow.
+// A remodel's also has a key to its walls.
 import markup
 import ./geometry { Point, Rect, Span }
 import ./layouts { Fit }
@@ -6,35 +7,73 @@ import ./lengths { Units, foot, inch }
 import ./lettering { Label }
 import ./scales { Scale, mm }
 import ./sheets
-import ./svg
+import ./svg { Pen }
 
 const longest_bar = 40 * mm
+const key_width = 26 * mm
 
-pub fn draw(title: Str, fit: Fit, page: Rect) -> Html {
+pub fn draw(title: Str, fit: Fit, page: Rect, has_key: Bool) -> Html {
   border = page.grown(_ => -sheets.margin)
   strip = border.beyond(:south, border.x, -sheets.title_block_height)
   arrow_cell = strip.beyond(:east, strip.y, -14 * mm)
   bar_cell = arrow_cell.beyond(:west, strip.y, longest_bar + 12 * mm)
-  title_cell = strip.with_span(:x, Span { low: strip.x.low, high: bar_cell.x.low })
+  key_cell = bar_cell.beyond(:west, strip.y, if has_key { key_width } else { 0 })
+  title_cell = strip.with_span(:x, Span { low: strip.x.low, high: key_cell.x.low })
   units = match fit.scale.units {
     :metric => "millimeters"
     :imperial => "feet and inches"
   }
 
-  note = "Scale {fit.scale.name()} on {fit.sheet.paper.title}, printed at 100%. Sizes in {units}."
-  svg.group("title-block", [
+  scale = "Scale {fit.scale.name()} on {fit.sheet.paper.title},"
+  rest = "printed at 100%. Sizes in {units}."
+  note = "{scale} {rest}"
+
+  // On narrow paper, a key leaves too little space for the note to be read on one line.
+  lines: List<(Text, Int, Int)> = if has_key and size_in(title_cell, note) < 2000 {
+    [(title, 4500, -3600), (scale, 2400, 1200), (rest, 2400, 4400)]
+  } else {
+    [(title, 4500, -2200), (note, 2800, 3400)]
+  }
+
+  var parts: List<Html> = [
     svg.boxes(:outline, [border]),
     svg.boxes(:dimension, [title_cell, bar_cell, arrow_cell]),
-    line_in(title_cell, title, 4500, -2200),
-    line_in(title_cell, note, 2800, 3400),
+    Html.join(lines.map(((text, largest, drop)) => line_in(title_cell, text, largest, drop))),
     scale_bar(bar_cell, fit.scale),
     north_arrow(arrow_cell),
+  ]
+  if has_key { parts.push(key(key_cell)) }
+  svg.group("title-block", parts)
+}
+
+fn key(cell: Rect) -> Html {
+  svg.group("key", [
+    key_entry(cell, -4 * mm, [:wall, :outline], "Wall that stays"),
+    key_entry(cell, 0, [:new_wall, :outline], "New wall"),
+    key_entry(cell, 4 * mm, [:removed_wall], "Wall to remove"),
   ])
 }
 
+fn key_entry(cell: Rect, drop: Int, pens: [Pen], text: Str) -> Html {
+  font_size = 2000
+  y = cell.y.middle() + drop
+  sample = Rect {
+    x: Span { low: cell.x.low + 2 * mm, high: cell.x.low + 8 * mm },
+    y: Span.at(y).centered(2 * mm),
+  }
+
+  center = Point { x: sample.x.high + 2 * mm + lettering.width(text, font_size) / 2, y }
+  Html.join(
+    pens.map(pen => svg.boxes(pen, [sample]))
+      + [svg.text(:black, Label { text, center, font_size })]
+  )
+}
+
+fn size_in(cell: Rect, text: Str) -> Int { lettering.size_to_fit(text, cell.x.length() - 4 * mm) }
+
 // Centers a line of text `drop` below the middle of a cell, and shrinks it if it's too long.
 fn line_in(cell: Rect, text: Str, largest: Int, drop: Int) -> Html {
-  font_size = min(largest, lettering.size_to_fit(text, cell.x.length() - 4 * mm))
+  font_size = min(largest, size_in(cell, text))
   svg.text(:black, Label {
     text,
     center: Point { x: cell.x.middle(), y: cell.y.middle() + drop },

@@ -7,8 +7,11 @@ import ./openings { Cut }
 pub data Shape { pieces: List<Rect>, edges: List<Rect> }
 
 pub fn join(house: House, cuts: [Cut]) -> Shape {
-  solids = house.solids.map(solid => solid.rect)
   holes = house.rooms.map(room => room.floor) + cuts.map(cut => cut.gap)
+  Shape(house.solids.map(solid => solid.rect), holes)
+}
+
+pub fn Shape.new(solids: [Rect], holes: [Rect]) -> Shape {
   pieces = bands(:x, solids, holes)
   Shape { pieces, edges: edges_along(:x, pieces) + edges_along(:y, bands(:y, solids, holes)) }
 }

@@ -1,0 +1,32 @@
+// Draws the new house with the work on it.
+import markup
+import ./geometry { Rect }
+import ./house_drawing
+import ./lettering { Label }
+import ./remodels { Remodel }
+import ./scales { Scale }
+import ./svg
+import ./walls { Shape }
+
+const mask_margin = 180
+
+pub fn draw(remodel: Remodel, labels: [Label], scale: Scale) -> Html {
+  new = Shape(remodel.proposed.solid_not_in(remodel.existing), [])
+  gone = Shape(remodel.existing.solid_not_in(remodel.proposed), [])
+  dashes = gone.edges.map(edge => scale.rect(edge))
+  Html.join([
+    svg.hatching,
+    house_drawing.draw(remodel.proposed.house, remodel.proposed.cuts, scale, new),
+    svg.lines(:removed_wall, dashes),
+    svg.boxes(:mask, masks(dashes, labels)),
+  ])
+}
+
+// A patch of floor under a label keeps a dashed line from striking it out.
+fn masks(dashes: [Rect], labels: [Label]) -> List<Rect> {
+  inked = dashes.map(dash => dash.grown(_ => mask_margin))
+  labels.flat_map(label => {
+    box = label.bounds().grown(_ => mask_margin)
+    inked.filter(ink => ink.overlaps(box)).map(ink => ink.common(box))
+  })
+}
