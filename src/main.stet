@@ -1,16 +1,19 @@
-// floorplan PLAN [--existing PLAN] [--out FILE] [--paper SIZE] [--orientation WAY]
+// floorplan PLAN [--existing PLAN [--list]] [--out FILE] [--paper SIZE] [--orientation WAY]
 import cli
 import io
 import system
+import ./buildings { Building }
 import ./drawing
+import ./houses
 import ./lengths { Units }
 import ./plans { Plan, Refusal }
 import ./reading
 import ./remodels { OldPlanMistake }
 import ./sheets { Orientation, Paper, Sheet }
+import ./work_list
 
-// No drawing is printed or saved unless `draw` accepted the plan, and there's no other way out.
-claim before io.save_or_print(_, _) { drawing.draw returned _ }
+// Nothing is printed or saved unless the plans were accepted, and there's no other way out.
+claim before io.save_or_print(_, _) { drawing.draw returned _ or work_list.write returned _ }
 
 claim never uses files except [
   io.stat,
@@ -26,7 +29,8 @@ claim never uses Stdout except [io.save_or_print, cli.read, cli.report]
 data Options {
   plan: cli.FileOrDash,  // the list of rooms, walls, doors and windows, or - for standard input
   existing: cli.FileOrDash?,  // the plan of the house as it is, to show what a remodel changes
-  out: cli.File?,  // save the drawing here instead of printing it
+  list: Bool,  // list the remodel's work instead of drawing it
+  out: cli.File?,  // save the drawing or the list here instead of printing it
   paper: Paper?,  // A5 to A0, Letter, Legal, Tabloid or ARCH-C to E (default A4 or Letter)
   orientation: Orientation?,  // by default, whichever allows the larger scale
 }
@@ -66,6 +70,9 @@ fn read_source(file: cli.FileOrDash) -> Source {
 fn misuse(message: LogLine) -> u8 { cli.report(cli.invalid("floorplan", message)) }
 
 fn run(options: Options) -> u8 {
+  claim before io.save_or_print(_, _) { options.list or drawing.draw returned _ }
+
+  if options.list and options.existing is none { return misuse("--list needs --existing") }
   if options.existing is some(file) and file.path() is none and options.plan.path() is none {
     return misuse("only one of the plans can be read from standard input")
   }
@@ -81,6 +88,13 @@ fn run(options: Options) -> u8 {
     if existing is some(source) and file_holds(path, source.text) {
       return misuse("--out would overwrite the existing plan")
     }
+  }
+
+  if options.list and existing is some(source) {
+    remodel = remodels.compare(source.plan, plan, Building(plan, houses.build(plan)))
+    list = work_list.write(remodel, plan.units)
+    io.save_or_print(out, add => add(list))
+    return 0
   }
 
   drawn = drawing.draw(plan, options.sheet_choices(plan.units), existing?.plan)

@@ -274,7 +274,10 @@ test "a mistake in the old plan names its file" with scenarios {
     )
     write_plans(rooms, "room Kitchen 4m x 4m\n{sink}")
     (file, name) = each(("old.plan", "old.plan"), ("-", "standard input"))
-    result = run_command("new.plan --existing {file}", input: "{usual_walls}\n{rooms}")
+    result = run_command(
+      "new.plan --existing {file} {each("", "--list")}",
+      input: "{usual_walls}\n{rooms}",
+    )
     expect result.exit_code == 1 and result.stdout == ""
     expect result.stderr.starts_with("floorplan: {name}: {message}")
   })
@@ -286,7 +289,7 @@ test "--out spares both plans" with scenarios {
     out = each("old.plan", "new.plan")
     text = read_file(out) else panic("it was just written")
     plans = each("{remodel}", remodel.replace(out, "-"))
-    result = run_command("{plans} --out {out}", input: text)
+    result = run_command("{plans} --out {out} {each("", "--list")}", input: text)
     expect result.exit_code == 2 and result.stdout == "" and result.stderr.contains("overwrite")
     expect read_file(out) == text
   })
@@ -294,7 +297,10 @@ test "--out spares both plans" with scenarios {
 
 test "trouble with a remodel's files or options exits with 2" with scenarios {
   with_tool(() => {
-    result = run_command(each("- --existing -", "cottage --existing missing"), input: cottage)
+    result = run_command(
+      each("- --existing -", "cottage --existing missing", "cottage --list"),
+      input: cottage,
+    )
     expect result.exit_code == 2 and result.stdout == ""
   })
 }
@@ -302,5 +308,25 @@ test "trouble with a remodel's files or options exits with 2" with scenarios {
 test "a fixed corner doesn't change a plain drawing" with scenarios {
   with_tool(() => {
     expect run_command("-", input: "{cottage}fixed southeast of Bath") == run_command("cottage")
+  })
+}
+
+test "the list is printed or saved" with scenarios {
+  with_tool(() => {
+    case = each(remodel_cases.all)
+    write_file("old.plan", case.old_plan)
+    write_file("new.plan", case.new_plan)
+    expect run_command("{remodel} --list") == CommandResult { stdout: "{case.list}\n" }
+    expect run_command("{remodel} --list -o work.txt") == CommandResult {}
+    expect read_file("work.txt") == "{case.list}\n"
+  })
+}
+
+test "a remodel that fits no paper can still be listed" with scenarios {
+  with_tool(() => {
+    write_plans("room Field 10000m x 10000m", "room Field 3m x 3m")
+    expect run_command("{remodel} -p A5").exit_code == 1
+    expect run_command("{remodel} -p A5 --list").stdout
+      .ends_with("Floor: 100000000.0 sq m before, 9.0 sq m after\n")
   })
 }
