@@ -7,7 +7,8 @@ import ./label_drawing
 import ./labels
 import ./layouts { Fit, Layout, Survey }
 import ./lettering { Label }
-import ./notes { Board }
+import ./notes { Board, Note }
+import ./numbering
 import ./openings { Cut }
 import ./place_lines { PlaceLine }
 import ./plans { Plan, Refusal }
@@ -19,6 +20,7 @@ import ./svg
 import ./tier_drawing
 import ./title_block
 import ./warnings { Warning }
+import ./work_list { Item }
 
 // All that goes on the sheet. The house and its cuts are in ground steps, and the rest is on paper.
 pub type Drawing {
@@ -30,8 +32,10 @@ pub type Drawing {
   layout: Layout,
   places: List<PlaceLine?>,
   inside: Board,
+  numbers: List<Note?>,
   page: Rect,
   pub readonly warnings: List<Warning>,
+  pub readonly left_off: List<Item>,
 }
 
 // With an old plan, it draws the remodel. The numbers in these comments are those of the rules in
@@ -204,6 +208,13 @@ fn arrange(
   places = place_lines.lay_out(house, cuts, fit.scale)
   inside = labels.inside(house, cuts, places, fit.scale)
   hard_to_read = warnings.hard_to_read(plan, inside)
+  var numbers = List<Note?>(), left_off = List<Item>()
+  if remodel is some(work) {
+    items = work_list.items(work)
+    numbers = numbering.place(work, items, layout, inside, fit.scale)
+    left_off = warnings.left_off(items, numbers)
+  }
+
   Drawing {
     title: plan.title,
     house,
@@ -213,8 +224,10 @@ fn arrange(
     layout,
     places,
     inside,
+    numbers,
     page,
     warnings: hard_to_read,
+    left_off,
   }
 }
 
@@ -227,6 +240,7 @@ pub fn Drawing.svg(self) -> Text {
     },
     label_drawing.places(@places),
     label_drawing.labels(@inside),
+    label_drawing.numbers(@numbers),
     tier_drawing.draw(@layout.tiers, @fit.scale),
     title_block.draw(@title, @fit, @page, has_key: @remodel is not none),
   ])

@@ -1,7 +1,7 @@
 // Draws the text inside the house, and the lines that go with it.
 import markup
 import ./lines { Line }
-import ./notes { Board }
+import ./notes { Board, Note }
 import ./place_lines { PlaceLine }
 import ./svg { Ink, Pen }
 
@@ -21,6 +21,14 @@ pub fn labels(board: Board) -> Html {
   }
 
   svg.group("labels", parts)
+}
+
+pub fn numbers(circled: [Note?]) -> Html {
+  Html.join(circled.filter_map(note => note).map(note => svg.group("number", [
+    strokes(:dimension, [note.pointer].filter_map(pointer => pointer)),
+    svg.ring(note.patch.center(), note.radius()),
+    svg.text(:black, note.lines[0]),
+  ])))
 }
 
 fn strokes(pen: Pen, lines: [Line]) -> Html {

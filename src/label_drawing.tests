@@ -3,7 +3,7 @@ import ./geometry { Point, Rect, Span }
 import ./lengths { Units }
 import ./lettering { Label }
 import ./model { model_of, turned }
-import ./ruler { around }
+import ./ruler { around, runs_through }
 import ./samples { printed, random_house }
 import ./sheets { Paper }
 
@@ -69,22 +69,6 @@ test "a moved label is legible, on clear floor, and within 20 mm" (
     expect (callout.to.x - callout.from.x).pow(2) + (callout.to.y - callout.from.y).pow(2)
       <= 20_000 * 20_000
   }
-}
-
-// It clips the line to the box, one axis at a time, and sees whether any is left.
-fn runs_through(from: Point, to: Point, box: Rect) -> Bool {
-  var first = 0.0, last = 1.0
-  for (start, end, span) in [(from.x, to.x, box.x), (from.y, to.y, box.y)] {
-    if start == end {
-      if start <= span.low or span.high <= start { return false }
-    } else {
-      (a, b) = (F64(span.low - start) / F64(end - start), F64(span.high - start) / F64(end - start))
-      first = max(first, min(a, b))
-      last = min(last, max(a, b))
-    }
-  }
-
-  from != to and first < last
 }
 
 test "no line for a place, and no pointer inside the house, runs through any text" (

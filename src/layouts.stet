@@ -99,7 +99,7 @@ pub fn Tier.labels(self) -> List<Label> { @labels_between_ticks() + @labels_move
 
 // A box around the tier's line with its ticks and the ends of its extension lines, and one around
 // each figure. The pointers run from the one to the others.
-fn Tier.boxes(self, scale: Scale) -> List<Rect> {
+pub fn Tier.boxes(self, scale: Scale) -> List<Rect> {
   whole = scale.span(@row.spans[0].including(@row.spans[@row.spans.size - 1]))
   line = Rect.between(
     @point(whole.low - tick_reach, @line_offset() - tick_reach),
@@ -109,6 +109,8 @@ fn Tier.boxes(self, scale: Scale) -> List<Rect> {
 }
 
 pub data Layout { tiers: List<Tier>, bounds: Rect }
+
+pub fn Layout.labels(self) -> List<Label> { @tiers.flat_map(tier => tier.labels()) }
 
 // The house with its swings, and all that the tiers draw.
 pub fn Survey.boxes(self, tiers: [Tier], scale: Scale) -> List<Rect> {

@@ -10,6 +10,7 @@ import ./plans { Plan, Refusal }
 import ./reading
 import ./remodels { OldPlanMistake }
 import ./sheets { Orientation, Paper, Sheet }
+import ./warnings
 import ./work_list
 
 // Nothing is printed or saved unless the plans were accepted, and there's no other way out.
@@ -102,6 +103,10 @@ fn run(options: Options) -> u8 {
   io.save_or_print(out, add => add(svg))
   for warning in drawn.warnings {
     io.print_error("floorplan: {system.unquoted_line(warning.message())}")
+  }
+
+  for item in drawn.left_off {
+    io.print_error("floorplan: {system.unquoted_line(warnings.left_off_message(item, plan.units))}")
   }
 
   if out is not none {

@@ -330,3 +330,22 @@ test "a remodel that fits no paper can still be listed" with scenarios {
       .ends_with("Floor: 100000000.0 sq m before, 9.0 sq m after\n")
   })
 }
+
+test "a number that finds no place is warned of, and the sheet is still drawn" with scenarios {
+  with_tool(() => {
+    barn = "room Barn 90m x 30m"
+    slits = List.filled_by(80, i => "window W{i + 1} 10mm north of Barn {20 * i}mm from west")
+    write_plans("{barn}\n{slits.join("\n")}", barn)
+    result = run_command("{remodel} -p A5")
+    shown = read_svg(result.stdout).all("number").map(group => group.texts[0].text)
+    missing = List.filled_by(80, i => "{i + 1}").filter(number => not shown.has(number))
+    expect result.exit_code == 0 and 0 < missing.size < 80
+    expect result.stderr
+      == missing
+        .map(
+          number => "floorplan: there's no place on the sheet for number {number} "
+            + "(Block up window \"W{number}\": 10 wide), so try larger paper\n"
+        )
+        .join("")
+  })
+}

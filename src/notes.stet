@@ -93,6 +93,17 @@ pub fn Note.loose(texts: [Text], along: Axis) -> Note {
   Note { lines: tight.lines, patch: tight.patch.grown(_ => padding) }
 }
 
+// A number that's ready to be moved likewise. Its patch is a square, with space for a circle.
+pub fn Note.circled(text: Str, font_size: Size) -> Note {
+  line = Label { text, center: Point { x: 0, y: 0 }, font_size }
+  width = max(lettering.width(text, font_size), font_size)
+  radius = (width * width + font_size * font_size).isqrt() / 2 + font_size / 10
+  square = Rect.at(line.center).grown(_ => radius + padding)
+  Note { patch: square.including(line.bounds()), lines: [line] }
+}
+
+pub fn Note.radius(self) -> Int { @patch.x.length() / 2 - padding }
+
 pub fn Note.moved(self, shift: Point, pointer: Line?) -> Note {
   claim result.reads_as(self)
 

@@ -18,6 +18,7 @@ pub data Group {
   class: Text,
   strokes: List<Stroke> = [],
   arcs: List<Arc> = [],
+  circles: List<(Point, Int)> = [],
   texts: List<Label> = [],
   callouts: List<Callout> = [],
 }
@@ -46,6 +47,10 @@ pub fn read_svg(svg: Str) -> Printout {
       }
       "</g>" => _ = open.pop()
       "<text" => groups[at].texts.push(read_text(line))
+      "<circle" => {
+        center = Point { x: number(attribute(line, "cx")), y: number(attribute(line, "cy")) }
+        groups[at].circles.push((center, number(attribute(line, "r"))))
+      }
       "<path" => groups[at].read_path(attribute(line, "class"), attribute(line, "d"))
       else => {}
     }
@@ -238,4 +243,20 @@ pub fn Rule.point(self, paper: Point) -> Point { Point { x: @steps(paper.x), y: 
 
 pub fn Rule.boxes(self, group: Group, class: Str) -> List<Rect> {
   group.runs(class).map(run => around(run.map(each => @point(each))))
+}
+
+// It clips the line to the box, one axis at a time, and sees whether any is left.
+pub fn runs_through(from: Point, to: Point, box: Rect) -> Bool {
+  var first = 0.0, last = 1.0
+  for (start, end, span) in [(from.x, to.x, box.x), (from.y, to.y, box.y)] {
+    if start == end {
+      if start <= span.low or span.high <= start { return false }
+    } else {
+      (a, b) = (F64(span.low - start) / F64(end - start), F64(span.high - start) / F64(end - start))
+      first = max(first, min(a, b))
+      last = min(last, max(a, b))
+    }
+  }
+
+  from != to and first < last
 }

@@ -91,6 +91,10 @@ pub fn dot(ink: Ink, center: Point) -> Html {
   "<circle cx='{number(center.x)}' cy='{number(center.y)}' r='0.3' fill='{ink.color}'/>\n"
 }
 
+pub fn ring(center: Point, radius: Int) -> Html {
+  "<circle cx='{number(center.x)}' cy='{number(center.y)}' r='{number(radius)}' fill='#fff' stroke='#000' stroke-width='0.15'/>\n"
+}
+
 pub fn group(class: Str, content: [Html]) -> Html {
   "<g class='{class}'>\n{Html.join(content)}</g>\n"
 }

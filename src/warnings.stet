@@ -1,6 +1,9 @@
-// Finds the rooms and openings whose text had to stay too small to read.
+// Finds the rooms and openings whose text had to stay too small to read, and the numbers that had
+// to be left off.
+import ./lengths { Units }
 import ./notes { Board, Note }
 import ./plans { Plan }
+import ./work_list { Item }
 
 // `line` is the line of the plan that lists it.
 pub data Warning { line: Int, keyword: Text, name: Text }
@@ -60,4 +63,17 @@ pub fn hard_to_read(plan: Plan, board: Board) -> List<Warning> {
 
 pub fn Warning.message(self) -> Text {
   "line {@line}: the text for {@keyword} \"{@name}\" is hard to read, so try larger paper"
+}
+
+pub fn left_off(items: [Item], numbers: [Note?]) -> List<Item> {
+  var found = List<Item>()
+  for i, item in items {
+    if numbers[i] is none { found.push(item) }
+  }
+
+  found
+}
+
+pub fn left_off_message(item: Item, units: Units) -> Text {
+  "there's no place on the sheet for number {item.numeral()} ({item.work.wording(units)}), so try larger paper"
 }

@@ -7,7 +7,16 @@ import ./remodels { Remodel }
 
 pub type Work = remove_wall(Rect) | build_wall(Rect) | opening(Change)
 
+pub fn Work.ground(self) -> Rect {
+  match self {
+    :remove_wall(wall) | :build_wall(wall) => wall
+    :opening(change) => change.cut.gap
+  }
+}
+
 pub data Item { number: Int, work: Work }
+
+pub fn Item.numeral(self) -> Text { "{@number}" }
 
 // The list and the sheet both take their numbers from here.
 pub fn items(remodel: Remodel) -> List<Item> {
@@ -18,7 +27,7 @@ pub fn items(remodel: Remodel) -> List<Item> {
 }
 
 pub fn write(remodel: Remodel, units: Units) -> Text {
-  var lines = items(remodel).map(item => "{item.number}. {item.work.wording(units)}")
+  var lines = items(remodel).map(item => "{item.numeral()}. {item.work.wording(units)}")
   lines.append(totals(remodel.removed, units).map(total => "Total to remove: {total}"))
   lines.append(totals(remodel.built, units).map(total => "Total to build: {total}"))
   (was, now) =
