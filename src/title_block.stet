@@ -48,6 +48,7 @@ pub fn draw(title: Str, fit: Fit, page: Rect, has_key: Bool) -> Html {
 
 fn key(cell: Rect) -> Html {
   svg.group("key", [
+    svg.boxes(:dimension, [cell]),
     key_entry(cell, -4 * mm, [:wall, :outline], "Wall that stays"),
     key_entry(cell, 0, [:new_wall, :outline], "New wall"),
     key_entry(cell, 4 * mm, [:removed_wall], "Wall to remove"),
