@@ -27,7 +27,17 @@ fn spaces_in(shape: [Rect]) -> List<Rect> {
   if shape.is_empty() { return [] }
   whole = Rect.around(shape)
   var spaces = [whole].filter(rect => not rect.is_empty())
-  for hole in whole.without(shape) { spaces = spaces_around(spaces, hole) }
+
+  // What's outside the shape is cut away a strip at a time. All at once, it would come in a huge
+  // number of slivers.
+  depth = whole.y.length() / shape.size.isqrt() + 1
+  var north = whole.y.low
+  while north < whole.y.high {
+    strip = Rect { x: whole.x, y: Span { low: north, high: north + depth } }
+    for hole in strip.without(shape) { spaces = spaces_around(spaces, hole) }
+    north += depth
+  }
+
   spaces
 }
 
