@@ -34,7 +34,9 @@ fn Building.solid_in(self, area: Rect) -> List<Rect> {
 pub fn Building.has_solid_in(self, area: Rect) -> Bool {
   claim result == any x: Int, y: Int { area.has_square(x, y) and @is_solid(x, y) }
 
-  not @solid_in(area).is_empty()
+  pieces = @solid_in(area)
+  prove if pieces.size > 0 { cover(pieces, pieces[0].x.low, pieces[0].y.low) }
+  not pieces.is_empty()
 }
 
 // Pieces that cover just the solid wall that the other building lacks. They may overlap.
@@ -44,7 +46,14 @@ pub fn Building.solid_not_in(self, other: Building) -> List<Rect> {
   }
 
   var pieces = List<Rect>()
-  for solid in @house.solids {
+  for i, solid in @house.solids {
+    invariant every x: Int, y: Int {
+      cover(pieces, x, y)
+        == (@is_solid(x, y)
+          and not other.is_solid(x, y)
+          and any done in @house.solids[..i] { done.rect.has_square(x, y) })
+    }
+
     pieces.append(geometry.all_without(@solid_in(solid.rect), other.solid_in(solid.rect)))
   }
 

@@ -160,6 +160,31 @@ pub fn draw(plan: Plan, choices: [Sheet], old_plan: Plan? = none) -> Drawing {
     warnings.name_all_small_text(result.warnings, plan, result.inside)
   }
 
+  // 10 and 11 are true of any Remodel, and this one ends in the house that's drawn.
+  claim if succeeds {
+    match result.remodel {
+      some(work) => work.proposed.house == result.house and work.proposed.cuts == result.cuts
+      none => old_plan is none
+    }
+  }
+
+  // 12. Every item has its number on the sheet, clear of all other text, or else a warning.
+  claim if succeeds and result.remodel is some(work) {
+    numbering.are_for(result.numbers, work_list.items(work))
+      and every i, item in work_list.items(work) {
+        result.numbers[i] is not none or result.left_off.has(item)
+      }
+  }
+
+  claim if succeeds {
+    numbering.avoid_each_other(result.numbers)
+      and numbering.keep_off(
+        result.numbers,
+        result.inside.labels() + result.layout.labels(),
+        result.inside.strokes,
+      )
+  }
+
   // A plan is only refused for its rooms, its openings, its size, a label that has no space, or
   // an old plan that it can't be compared with.
   claim if fails {

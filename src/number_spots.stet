@@ -30,6 +30,8 @@ data Spot { center: Point, pointer: Line? = none }
 
 // `works` has every item's piece of the paper, including this one's.
 pub fn find(text: Str, work: Rect, works: [Rect], around: Surroundings) -> Note? {
+  claim if result is some(note) { note.says(text) and note.lines[0].font_size >= 1500 }
+
   (full, small) = (Note.circled(text, full_font_size), Note.circled(text, legible_font_size))
   reach = work.grown(_ => pointer_lengths[pointer_lengths.size - 1] + full.patch.x.length())
   near = around.within(reach)
@@ -53,6 +55,11 @@ fn Surroundings.within(self, reach: Rect) -> Surroundings {
 
 // It tries beside the work, then further and further out on a pointer, and then on the work.
 fn Surroundings.first_free(self, shape: Note, work: Rect, rivals: [Rect], spared: [Rect]) -> Note? {
+  claim if result is some(note) {
+    note.reads_as(shape)
+      and every i, line in note.lines { line.font_size == shape.lines[i].font_size }
+  }
+
   all = points_along(work)
   own = all.filter(point => not rivals.any(rival => rival.holds(Rect.at(point))))
   anchors = if own.is_empty() { all } else { own }

@@ -23,11 +23,22 @@ pub type Remodel {
   }
 
   claim are_disjoint(@removed) and are_disjoint(@built)
+  claim opening_changes.are_exact(@changes, @existing, @proposed)
+
+// A builder who follows the list ends up with just the new walls, and never takes out wall that
+// isn't there or that has to go back.
+pub proof fn Remodel.leaves_new_walls(self, x: Int, y: Int) {
+  claim @proposed.house.is_wall(x, y)
+    == ((@existing.house.is_wall(x, y) and not cover(@removed, x, y)) or cover(@built, x, y))
+  claim if cover(@removed, x, y) { @existing.house.is_wall(x, y) and not cover(@built, x, y) }
+}
 
 // Any other refusal is about the new plan.
 pub data OldPlanMistake { refusal: Refusal }
 
 pub fn compare(old_plan: Plan, plan: Plan, take proposed: Building) -> Remodel {
+  claim if succeeds { result.proposed == old proposed }
+
   old_house = houses.build(old_plan) catch refusal { fail OldPlanMistake { refusal } }
   lined_up = line_up(old_house, old_plan, proposed.house, plan)
   existing = Building(old_plan, lined_up) catch refusal { fail OldPlanMistake { refusal } }

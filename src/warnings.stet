@@ -66,6 +66,10 @@ pub fn Warning.message(self) -> Text {
 }
 
 pub fn left_off(items: [Item], numbers: [Note?]) -> List<Item> {
+  proved require numbers.size == items.size
+  claim every i, item in items { numbers[i] is not none or result.has(item) }
+  claim if every number in numbers { number is not none } { result.is_empty() }
+
   var found = List<Item>()
   for i, item in items {
     if numbers[i] is none { found.push(item) }

@@ -20,6 +20,17 @@ pub fn Item.numeral(self) -> Text { "{@number}" }
 
 // The list and the sheet both take their numbers from here.
 pub fn items(remodel: Remodel) -> List<Item> {
+  claim result.size == remodel.removed.size + remodel.built.size + remodel.changes.size
+  claim every i, item in result { item.number == i + 1 }
+  claim every i, wall in remodel.removed { result[i].work == :remove_wall(wall) }
+  claim every i, wall in remodel.built {
+    result[remodel.removed.size + i].work == :build_wall(wall)
+  }
+
+  claim every i, change in remodel.changes {
+    result[remodel.removed.size + remodel.built.size + i].work == :opening(change)
+  }
+
   works = remodel.removed.map(wall => Work.remove_wall(wall))
     + remodel.built.map(wall => Work.build_wall(wall))
     + remodel.changes.map(change => Work.opening(change))
