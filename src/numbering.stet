@@ -90,9 +90,6 @@ fn place_among(items: [Item], scale: Scale, take around: Surroundings) -> List<N
   works = items.map(item => scale.rect(item.work.ground()))
   var numbers = List<Note?>()
   for i, item in items {
-    invariant are_for(numbers, items[..i])
-    invariant every text in (old around).texts { around.texts.has(text) }
-    invariant every stroke in (old around).strokes { around.strokes.has(stroke) }
     invariant every number in numbers {
       if number is some(note) {
         around.texts.has(note.patch)

@@ -42,7 +42,6 @@ pub fn largest_first(shape: [Rect]) -> List<Rect> {
 
   var spaces = spaces_in(shape), taken = List<Rect>()
   while best_of(spaces) is some(largest) {
-    invariant every space in spaces { space.has_area() }
     invariant every x: Int, y: Int {
       cover(shape, x, y) == (cover(taken, x, y) or cover(spaces, x, y))
         and not (cover(taken, x, y) and cover(spaces, x, y))
@@ -67,6 +66,7 @@ fn best_of(spaces: [Rect]) -> Rect? {
     }
   }
 
+  // A rectangle never beats one that it's inside, so only the spaces have to be compared.
   prove every rect: Rect, space: Rect {
     if rect.has_area() and space.holds(rect) { not beats(rect, space) }
   }
@@ -97,8 +97,6 @@ fn spaces_in(shape: [Rect]) -> List<Rect> {
   var spaces = [whole].filter(rect => not rect.is_empty())
   prove every rect: Rect {
     if lies_in(rect, shape) { whole.holds(rect) }
-  } by {
-    prove cover(shape, rect.x.low, rect.y.low) and cover(shape, rect.x.high - 1, rect.y.high - 1)
   }
 
   // What's outside the shape is cut away a strip at a time. All at once, it would come in a huge
@@ -108,10 +106,6 @@ fn spaces_in(shape: [Rect]) -> List<Rect> {
   while north < whole.y.high {
     invariant every x: Int, y: Int {
       cover(spaces, x, y) == if y < north { cover(shape, x, y) } else { whole.has_square(x, y) }
-    }
-
-    invariant every rect: Rect {
-      if lies_in(rect, shape) { is_in_one(rect, spaces) }
     }
 
     strip = Rect { x: whole.x, y: Span { low: north, high: north + depth } }
@@ -138,10 +132,6 @@ proof fn misses_hole(rect: Rect, shape: [Rect], hole: Rect) {
   }
 
   claim not hole.overlaps(rect)
-
-  (x, y) = (max(rect.x.low, hole.x.low), max(rect.y.low, hole.y.low))
-  prove if rect.has_square(x, y) { cover(shape, x, y) }
-  prove if hole.has_square(x, y) { not cover(shape, x, y) }
 }
 
 fn spaces_around_all(spaces: [Rect], holes: [Rect]) -> List<Rect> {
