@@ -1,6 +1,7 @@
 #!/usr/bin/env python3
 # Draws a block of 2,500 rooms with the built program, and adds up its rows with an XML parser.
 import os
+import re
 import subprocess
 from xml.etree import ElementTree
 
@@ -37,3 +38,33 @@ assert sum(group.get("class") == "place" for group in groups) == 2 * inside
 assert sum(label.text == "1100" for label in labels) == inside
 assert min(float(label.get("font-size")) for label in labels) >= 1.5
 assert run.stderr == b"", run.stderr
+
+# Building the block onto its first room takes thousands of items. Each is on the sheet or warned of.
+with open("old.plan", "w") as old:
+    old.write("\n".join(lines[:2]))
+
+
+def remodel(*options):
+    command = [os.environ["PROGRAM"], "-", "--existing", "old.plan", *options]
+    return subprocess.run(command, input="\n".join(lines), capture_output=True, check=True, text=True)
+
+
+def wall_area(verb, work):
+    totals = re.findall(rf"Total to {verb}: (\d+) long, (\d+) thick", work)
+    return sum(int(length) * int(thickness) for length, thickness in totals)
+
+
+work = remodel("--list").stdout
+old_walls = 3600**2 - 3000**2
+new_walls = totals[0] ** 2 - (ACROSS * 3000) ** 2
+assert old_walls - wall_area("remove", work) + wall_area("build", work) == new_walls
+assert work.count(" wide\n") == 2 * ACROSS**2
+
+sheet = remodel("--paper", "ARCH-E")
+circled = [
+    group.find(SVG + "text").text
+    for group in ElementTree.fromstring(sheet.stdout).iter(SVG + "g")
+    if group.get("class") == "number"
+]
+warned = re.findall(r"for number (\d+) ", sheet.stderr)
+assert sorted(circled + warned, key=int) == re.findall(r"^(\d+)\. ", work, re.MULTILINE)
