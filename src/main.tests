@@ -8,6 +8,8 @@ import ./ruler { read_svg }
 
 const cottage: Str = embed "../examples/cottage.plan"
 const ranch: Str = embed "../examples/ranch.plan"
+const old_kitchen: Str = embed "../examples/kitchen-old.plan"
+const new_kitchen: Str = embed "../examples/kitchen-new.plan"
 
 fn with_tool(scene: fn()) {
   scenarios.run(main, autostart: false, files: [("cottage", cottage), ("ranch", ranch)], scene)
@@ -347,5 +349,17 @@ test "a number that finds no place is warned of, and the sheet is still drawn" w
             + "(Block up window \"W{number}\": 10 wide), so try larger paper\n"
         )
         .join("")
+  })
+}
+
+test "README.md's kitchen has to grow by the wall that's taken out" with scenarios {
+  with_tool(() => {
+    write_file("old.plan", old_kitchen)
+    command = "- --existing old.plan --list"
+    expect run_command(command, input: new_kitchen).stdout == "{remodel_cases.knock_through.list}\n"
+
+    too_short = run_command(command, input: new_kitchen.replace("6.6m", "6.5m")).stdout
+    expect too_short.contains("Remove wall: 4600 long, 100 thick")
+    expect too_short.contains("Build wall: 4000 long, 100 thick")
   })
 }
