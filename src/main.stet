@@ -29,7 +29,7 @@ claim never uses Stdout except [io.save_or_print, cli.read, cli.report]
 // Draws a dimensioned floor plan as SVG, at the largest standard scale that fits the paper.
 data Options {
   plan: cli.FileOrDash,  // the list of rooms, walls, doors and windows, or - for standard input
-  existing: cli.FileOrDash?,  // show what changes from this plan, or - for standard input
+  existing: cli.FileOrDash?,  // show what a remodel changes from this plan
   list: Bool,  // list the remodel's work instead of drawing it
   out: cli.File?,  // save the drawing or the list here instead of printing it
   paper: Paper?,  // A5 to A0, Letter, Legal, Tabloid or ARCH-C to E (default A4 or Letter)
