@@ -17,12 +17,15 @@ None.
     counted twice.
 11. Every opening that changes is listed, and no other.
 12. Every item of the list has the same number on the sheet, or a warning.
+13. A rounded figure is a multiple of my step, and less than one step from the true length.
+14. With `--round`, walls and openings are still drawn at their exact sizes, true to the stated scale.
 
 ## Other rules
 - Rooms are given by their inside sizes, from wall face to wall face.
 - The two lists of scales in README.md are complete, without 1:25 or 1:250.
 - Where no thickness is listed, the plan's thinnest wall is the least.
-- A length is never rounded. One that's finer than 1 mm or 1/16" is refused, and so are mixed units.
+- A length is never rounded as it's read. One that's finer than 1 mm or 1/16" is refused, even as the
+  step of `--round`, and so are mixed units.
 - A line of the plan ends at any of Unicode's line breaks, such as a lone carriage return.
 - Something `centered` with an odd step left over sits half a step toward the north or west.
 - A room has to share some of the wall that it's placed against, so a plan is one building.
@@ -80,3 +83,11 @@ None.
 - A number is 2 mm high, or 1.5 mm where it's crowded. It stays inside the margins and off the rows, and
   only covers a wall or a swing as a last resort. It has a pointer if it could be taken for another
   item's. One that's left off gets a line on standard error, and the exit code is still 0.
+- Rounded rows still add up (rule 1). Each tick's distance from the west or north end of its row goes to
+  the nearest multiple, halves up, and a figure is the difference between two of those. So the same
+  stretch reads the same in every row, but equal lengths in different places can read a step apart.
+- It's the rounded figures that have to fit, so `--round` can change which are moved out, and the scale.
+- The title block gives the step as the sheet would write it, so `5cm` is `50 mm`. It does so even if
+  no figure changes.
+- A bad step is refused with `--list` too. It's reported before any mistake in a plan, except that its
+  units can only be checked once the new plan's lines have been read.
