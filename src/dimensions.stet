@@ -2,6 +2,7 @@
 import ./geometry { Rect, Side, Span }
 import ./houses { House }
 import ./openings { Cut }
+import ./rounding { Step, Tape }
 
 // Something that's measured to. It's `at` a place along the side, and its extension line leaves the
 // house `from` a place on the other axis.
@@ -9,6 +10,9 @@ pub data Mark { at: Int, from: Int }
 
 // Each span is one measurement.
 pub data Row { side: Side, marks: List<Mark>, spans: List<Span> }
+
+// Every row starts at the house's west or north end, so they all round a place the same way.
+pub fn Row.tape(self, step: Step) -> Tape { Tape { start: @spans[0].low, step } }
 
 // The spans run from one end to the other, and each starts where the one before it stops.
 pub spec fn Row.runs_along(self, whole: Span) -> Bool {

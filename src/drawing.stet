@@ -14,6 +14,7 @@ import ./place_lines { PlaceLine }
 import ./plans { Plan, Refusal }
 import ./remodel_drawing
 import ./remodels { Remodel }
+import ./rounding { Step, exact }
 import ./scales { Scale }
 import ./sheets { Sheet }
 import ./svg
@@ -38,18 +39,20 @@ pub type Drawing {
   pub readonly left_off: List<Item>,
 }
 
-// With an old plan, it draws the remodel. The numbers in these comments are those of the rules in
-// NOTES.md.
-pub fn draw(plan: Plan, choices: [Sheet], old_plan: Plan? = none) -> Drawing {
+// With an old plan, it draws the remodel, and with a step it rounds the rows' figures. The numbers
+// in these comments are those of the rules in NOTES.md.
+pub fn draw(plan: Plan, choices: [Sheet], old_plan: Plan? = none, step: Step? = none) -> Drawing {
   // 1. Each side has three rows. Each span has its figure, and they add up to the overall length.
   // The first row marks the outside openings.
+  // 13. Each figure is a multiple of the step, and less than a step from its span's length. The
+  // overall length is the nearest multiple.
   claim if succeeds {
     result.layout.tiers.size == 12 and every i, tier in result.layout.tiers {
       whole = result.house.bounds().span(tier.row.side.along)
       tier.row.side == Side.all[i / 3]
         and tier.row.runs_along(whole)
-        and tier.figures.are_for(tier.row.spans, result.fit.scale)
-        and tier.figures.total() == whole.high - whole.low
+        and tier.figures.are_for(tier.row.spans, result.fit.scale, step else exact)
+        and rounding.is_nearest(tier.figures.total(), whole.high - whole.low, step else exact)
         and if i % 3 == 0 { tier.row.marks_openings(result.cuts, whole) }
     }
   }
@@ -57,7 +60,13 @@ pub fn draw(plan: Plan, choices: [Sheet], old_plan: Plan? = none) -> Drawing {
   // 2. The scale is standard, and at it everything is inside the margins of a sheet that was
   //    offered.
   claim if succeeds {
-    survey = layouts.survey(plan.units, result.house, result.cuts, old_bounds(result.remodel))
+    survey = layouts.survey(
+      plan.units,
+      result.house,
+      result.cuts,
+      old_bounds(result.remodel),
+      step else exact,
+    )
     result.fit.scale.units == plan.units
       and scales.standard_ratios(plan.units).has(result.fit.scale.ratio)
       and choices.has(result.fit.sheet)
@@ -67,7 +76,13 @@ pub fn draw(plan: Plan, choices: [Sheet], old_plan: Plan? = none) -> Drawing {
 
   // At any larger standard scale, none of those sheets has room.
   claim if succeeds {
-    survey = layouts.survey(plan.units, result.house, result.cuts, old_bounds(result.remodel))
+    survey = layouts.survey(
+      plan.units,
+      result.house,
+      result.cuts,
+      old_bounds(result.remodel),
+      step else exact,
+    )
     every ratio in scales.standard_ratios(plan.units) {
       every sheet in choices {
         if ratio < result.fit.scale.ratio {
@@ -204,7 +219,7 @@ pub fn draw(plan: Plan, choices: [Sheet], old_plan: Plan? = none) -> Drawing {
     none => none
   }
 
-  survey = layouts.survey(plan.units, house, cuts, old_bounds(remodel))
+  survey = layouts.survey(plan.units, house, cuts, old_bounds(remodel), step else exact)
   fit = survey.best_fit(choices) else fail too_large(choices)
   drawing = arrange(plan, house, cuts, survey, fit, remodel)
   if drawing.inside.labels().first_where(label => label.font_size <= 0) is some(label) {

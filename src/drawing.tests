@@ -239,3 +239,62 @@ test "a room and its door's arc are drawn to scale" {
   expect draw(hall_with(["{door} west"]), either_way(:a4)).svg().contains("M20 0A20 20 0 0 1 0 20")
   expect draw(hall_with(["{door} east"]), either_way(:a4)).svg().contains("M0 0A20 20 0 0 0 20 20")
 }
+
+type AnyStep = Int where 1 <= it <= 100
+
+test "rounded figures are within a step of a ruler, and add up" (
+  seed: u32,
+  units: Units,
+  step: AnyStep,
+) {
+  (sheet, rule) = printed(random_house(seed, units).plan, :a2, step: step)
+  expect_no_text_on_other_text(sheet)
+  for side in Side.all {
+    rows = sheet.rows(side)
+    overall = says(rows[2].texts[0].text, units)
+    for row in rows {
+      ticks = row.ticks(side)
+      expect row.texts.size == ticks.size - 1
+      for i in 1..ticks.size {
+        figures = row.figures_for(side, Span { low: ticks[i - 1], high: ticks[i] })
+        expect figures.size == 1
+        figure = says(figures[0], units)
+        length = rule.steps(ticks[i]) - rule.steps(ticks[i - 1])
+        expect figure % step == 0 and (figure - length).abs() < step
+      }
+
+      expect row.texts.sum(text => says(text.text, units)) == overall
+      whole = rule.steps(ticks[ticks.size - 1]) - rule.steps(ticks[0])
+      over = whole % step
+      expect overall == if 2 * over < step { whole - over } else { whole - over + step }
+    }
+  }
+}
+
+test "rounding moves no wall, opening or tick" (seed: u32, units: Units, step: AnyStep) {
+  plan = random_house(seed, units).plan
+  (sheet, rule) = printed(plan, :a2, step: step)
+  (plain, plain_rule) = printed(plan, :a2)
+  for pen in ["floor", "wall", "outline", "leaf"] {
+    expect rule.boxes(sheet.house(), pen) == plain_rule.boxes(plain.house(), pen)
+  }
+
+  for side in Side.all {
+    for i, row in sheet.rows(side) {
+      expect row.ticks(side).map(tick => rule.steps(tick))
+        == plain.rows(side)[i].ticks(side).map(tick => plain_rule.steps(tick))
+    }
+  }
+
+  // Text is laid out afresh if the rounded figures lead to another scale.
+  if rule == plain_rule {
+    expect sheet.all("labels") == plain.all("labels") and sheet.all("place") == plain.all("place")
+  }
+}
+
+test "shorter figures can allow a larger scale" {
+  // At 1:48 a wall is 7.4 mm thick on paper, which holds 1'-2" but not 1'-2 1/16".
+  plan = read_plan("walls outside 14-1/16in inside 4in\nroom Den 34ft x 10ft")
+  expect printed(plan, :a4).1.ratio == 64
+  expect printed(plan, :a4, step: lengths.inch).1.ratio == 48
+}

@@ -1,13 +1,14 @@
 // Finds a place along a row for each of its figures.
 import ./geometry { Span }
 import ./lettering
+import ./rounding { Step, Tape }
 import ./scales { Scale }
 
 pub const font_size = 2600
 const padding = 700  // This is kept clear at each end of a figure.
 
-// The figure's text says `length`, which is in ground steps. It `measures` one span of the paper
-// and `fills` another.
+// The figure's text says `length`, which is in ground steps and may be rounded. It `measures` one
+// span of the paper and `fills` another.
 pub data Figure { length: Int, text: Text, measures: Span, fills: Span }
 
 // A figure that's too wide to go between its ticks is moved out to a lane beside the row.
@@ -20,18 +21,18 @@ spec fn are_apart(figures: [Figure]) -> Bool {
   every i in 1..figures.size { figures[i - 1].fills.high <= figures[i].fills.low }
 }
 
-spec fn Figure.is_for(self, span: Span, scale: Scale) -> Bool {
-  @length == span.high - span.low and @measures == scale.span(span)
+spec fn Figure.is_for(self, span: Span, scale: Scale, step: Step) -> Bool {
+  rounding.is_near(@length, span.high - span.low, step) and @measures == scale.span(span)
 }
 
 pub spec fn Figures.total(self) -> Int { total(@between_ticks) + total(@moved_out) }
 
-// There are as many figures as spans, and each span has one that says its length and belongs to its
-// own piece of paper.
-pub spec fn Figures.are_for(self, spans: [Span], scale: Scale) -> Bool {
+// There are as many figures as spans, and each span has one that says its length to within a step,
+// and belongs to its own piece of paper.
+pub spec fn Figures.are_for(self, spans: [Span], scale: Scale, step: Step) -> Bool {
   @between_ticks.size + @moved_out.size == spans.size and every span in spans {
-    (any figure in @between_ticks { figure.is_for(span, scale) })
-      or (any figure in @moved_out { figure.is_for(span, scale) })
+    (any figure in @between_ticks { figure.is_for(span, scale, step) })
+      or (any figure in @moved_out { figure.is_for(span, scale, step) })
   }
 }
 
@@ -49,18 +50,18 @@ pub spec fn Figures.have_places(self) -> Bool {
     and every figure in @between_ticks { figure.measures.holds(figure.fills) }
 }
 
-pub fn place(spans: [Span], scale: Scale) -> Figures {
+pub fn place(spans: [Span], scale: Scale, tape: Tape) -> Figures {
   // Every measurement gets a figure, and together they say the same length.
-  claim result.are_for(spans, scale)
-  claim result.total() == spans.sum(span => span.high - span.low)
+  claim result.are_for(spans, scale, tape.step)
+  claim result.total() == spans.sum(span => tape.measure(span))
 
   claim result.have_places()
 
   var between_ticks = List<Figure>(), cramped = List<Figure>()
   for i, span in spans {
-    invariant total(between_ticks) + total(cramped) == spans[..i].sum(done => done.high - done.low)
+    invariant total(between_ticks) + total(cramped) == spans[..i].sum(done => tape.measure(done))
 
-    figure = centered_figure(span, scale)
+    figure = centered_figure(span, scale, tape)
     if figure.measures.holds(figure.fills) {
       between_ticks.push(figure)
     } else {
@@ -69,32 +70,39 @@ pub fn place(spans: [Span], scale: Scale) -> Figures {
   }
 
   placed = Figures { between_ticks, moved_out: spread(cramped) }
-  proof moving_keeps_spans(cramped, placed, spans, scale)
+  proof moving_keeps_spans(cramped, placed, spans, scale, tape.step)
   placed
 }
 
 // Moving a figure doesn't change which span it's for.
-proof fn moving_keeps_spans(cramped: [Figure], placed: Figures, spans: [Span], scale: Scale) {
+proof fn moving_keeps_spans(
+  cramped: [Figure],
+  placed: Figures,
+  spans: [Span],
+  scale: Scale,
+  step: Step,
+) {
   require placed.moved_out.size == cramped.size and every i, figure in cramped {
     placed.moved_out[i].length == figure.length and placed.moved_out[i].measures == figure.measures
   }
 
   require placed.between_ticks.size + cramped.size == spans.size and every span in spans {
-    (any figure in placed.between_ticks { figure.is_for(span, scale) })
-      or (any figure in cramped { figure.is_for(span, scale) })
+    (any figure in placed.between_ticks { figure.is_for(span, scale, step) })
+      or (any figure in cramped { figure.is_for(span, scale, step) })
   }
 
-  claim placed.are_for(spans, scale)
+  claim placed.are_for(spans, scale, step)
 }
 
-fn centered_figure(span: Span, scale: Scale) -> Figure {
-  claim result.is_for(span, scale)
+fn centered_figure(span: Span, scale: Scale, tape: Tape) -> Figure {
+  claim result.is_for(span, scale, tape.step)
   claim filled(result) >= lettering.exact_width(result.text, font_size)
 
   measures = scale.span(span)
-  text = scale.units.figure(span.length())
+  length = tape.measure(span)
+  text = scale.units.figure(length)
   width = lettering.width(text, font_size) + 2 * padding
-  Figure { length: span.length(), text, measures, fills: measures.centered(width) }
+  Figure { length, text, measures, fills: measures.centered(width) }
 }
 
 // Moves figures apart, keeping their order so that their pointer lines can't cross. Each goes

@@ -6,6 +6,7 @@ import ./houses { House }
 import ./lengths { Units }
 import ./lettering { Label }
 import ./openings { Cut }
+import ./rounding { Step }
 import ./scales { Scale }
 import ./sheets { Sheet }
 
@@ -25,11 +26,17 @@ const figure_lift = 2000  // from a dimension line to the middle of a figure on 
 const tier_gap = 2000
 
 // What has to go on the paper, in ground steps. The extent includes the doors' swings, and
-// in a remodel the old house.
-pub data Survey { units: Units, extent: Rect, rows: List<Row> }
+// in a remodel the old house. The rows' figures are rounded to the step.
+pub data Survey { units: Units, extent: Rect, rows: List<Row>, step: Step }
 
-pub fn survey(units: Units, house: House, cuts: [Cut], also_drawn: [Rect] = []) -> Survey {
-  claim result.units == units and result.rows.size == 12
+pub fn survey(
+  units: Units,
+  house: House,
+  cuts: [Cut],
+  also_drawn: [Rect] = [],
+  step: Step = rounding.exact,
+) -> Survey {
+  claim result.units == units and result.step == step and result.rows.size == 12
   claim every i, row in result.rows {
     row.side == Side.all[i / 3] and row.adds_up_to(house.bounds().span(row.side.along))
   }
@@ -49,6 +56,7 @@ pub fn survey(units: Units, house: House, cuts: [Cut], also_drawn: [Rect] = []) 
     units,
     extent: Rect.around([house.bounds()] + openings.swept_squares(cuts) + also_drawn),
     rows: Side.all.flat_map(side => dimensions.rows_along(house, cuts, side)),
+    step,
   }
 }
 
@@ -121,15 +129,19 @@ pub fn Survey.lay_out(self, scale: Scale) -> Layout {
   // Every row has a tier, with a figure for each of its measurements.
   claim result.tiers.size == @rows.size and every i, tier in result.tiers {
     tier.row == @rows[i]
-      and tier.figures.are_for(tier.row.spans, scale)
+      and tier.figures.are_for(tier.row.spans, scale, @step)
       and tier.figures.have_places()
-      and tier.figures.total() == tier.row.spans.sum(span => span.high - span.low)
+      and tier.figures.total() == tier.row.spans.sum(span => tier.row.tape(@step).measure(span))
   }
 
   // The bounds leave nothing out, and ask for no paper that isn't used.
   claim is_smallest_around(result.bounds, @boxes(result.tiers, scale))
 
-  var tiers = @rows.map(row => Tier { row, figures: figures.place(row.spans, scale), start: 0 })
+  var tiers = @rows.map(row => Tier {
+    row,
+    figures: figures.place(row.spans, scale, row.tape(@step)),
+    start: 0,
+  })
 
   // The tiers go outside a frame that's as long as any of their figures reach, so that those of two
   // sides can't meet at a corner.

@@ -9,6 +9,7 @@ import ./openings { Cut }
 import ./plans { Corner, Plan }
 import ./reading
 import ./remodels { Remodel }
+import ./rounding { Step }
 import ./ruler { Printout, Rule, read_svg }
 import ./sheets { Orientation, Paper, Sheet }
 
@@ -39,9 +40,14 @@ pub fn either_way(paper: Paper) -> List<Sheet> {
 
 // The finished sheet, as it's read back, and a rule for the scale that it states. A crowded house's
 // figures may not fit this paper at any scale, and then it goes on the largest.
-pub fn printed(plan: Plan, paper: Paper, old_plan: Plan? = none) -> (Printout, Rule) {
-  drawn = drawing.draw(plan, either_way(paper), old_plan) catch _ {
-    drawing.draw(plan, either_way(:arch_e), old_plan)
+pub fn printed(
+  plan: Plan,
+  paper: Paper,
+  old_plan: Plan? = none,
+  step: Step? = none,
+) -> (Printout, Rule) {
+  drawn = drawing.draw(plan, either_way(paper), old_plan, step) catch _ {
+    drawing.draw(plan, either_way(:arch_e), old_plan, step)
   }
 
   sheet = read_svg(drawn.svg())

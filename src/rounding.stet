@@ -1,0 +1,33 @@
+// Rounds the figures of a row so that they still add up. Everything here is in ground steps.
+import ./geometry { Span }
+
+// Figures are whole multiples of this. With a step of 1, they're exact.
+pub type Step = Int where it > 0
+
+pub const exact: Step = 1
+
+pub spec fn is_near(figure: Int, length: Int, step: Step) -> Bool {
+  figure.floor_mod(step) == 0 and -step < figure - length < step
+}
+
+// Halves go up.
+pub spec fn is_nearest(figure: Int, length: Int, step: Step) -> Bool {
+  figure.floor_mod(step) == 0 and -step < 2 * (figure - length) <= step
+}
+
+// A tape measure that's hooked on at `start`, and only has a mark at every step.
+pub data Tape { start: Int, step: Step }
+
+fn Tape.reading(self, place: Int) -> Int {
+  claim is_nearest(result, place - @start, @step)
+
+  (place - @start + @step / 2).floor_div(@step) * @step
+}
+
+// It's the two ends that are rounded, and not the length. So what one span gains the next one
+// loses, and errors can't pile up along a row.
+pub fn Tape.measure(self, span: Span) -> Int {
+  claim is_near(result, span.high - span.low, @step)
+
+  @reading(span.high) - @reading(span.low)
+}
