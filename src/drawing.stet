@@ -29,6 +29,7 @@ pub type Drawing {
   house: House,
   cuts: List<Cut>,
   remodel: Remodel?,
+  step: Step?,
   pub readonly fit: Fit,
   layout: Layout,
   places: List<PlaceLine?>,
@@ -221,7 +222,7 @@ pub fn draw(plan: Plan, choices: [Sheet], old_plan: Plan? = none, step: Step? = 
 
   survey = layouts.survey(plan.units, house, cuts, old_bounds(remodel), step else exact)
   fit = survey.best_fit(choices) else fail too_large(choices)
-  drawing = arrange(plan, house, cuts, survey, fit, remodel)
+  drawing = arrange(plan, house, cuts, survey, fit, remodel, step)
   if drawing.inside.labels().first_where(label => label.font_size <= 0) is some(label) {
     fail too_small(label, fit)
   }
@@ -240,6 +241,7 @@ fn arrange(
   survey: Survey,
   fit: Fit,
   take remodel: Remodel? = none,
+  step: Step? = none,
 ) -> Drawing {
   proved require openings.are_clear(cuts, house)
 
@@ -260,6 +262,7 @@ fn arrange(
     house,
     cuts,
     remodel,
+    step,
     fit,
     layout,
     places,
@@ -282,7 +285,7 @@ pub fn Drawing.svg(self) -> Text {
     label_drawing.labels(@inside),
     label_drawing.numbers(@numbers),
     tier_drawing.draw(@layout.tiers, @fit.scale),
-    title_block.draw(@title, @fit, @page, has_key: @remodel is not none),
+    title_block.draw(@title, @fit, @page, has_key: @remodel is not none, step: @step),
   ])
 }
 

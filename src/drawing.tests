@@ -298,3 +298,23 @@ test "shorter figures can allow a larger scale" {
   expect printed(plan, :a4).1.ratio == 64
   expect printed(plan, :a4, step: lengths.inch).1.ratio == 48
 }
+
+test "the title block gives the step legibly on any paper, with or without a key" {
+  (text, step, phrase) = each(
+    ("walls outside 300mm inside 100mm\nroom Den 3m x 4m", 100, "100 mm"),
+    ("walls outside 300mm inside 100mm\nroom Den 3m x 4m", 1, "1 mm"),
+    ("walls outside 6in inside 4in\nroom Den 12ft x 11ft", 95, `5 15/16"`),
+  )
+  plan = read_plan(text)
+  old_plan: Plan? = if each(true, false) { plan } else { none }
+  choice = Sheet { paper: each(Paper.all), orientation: each(Orientation.all) }
+  sheet = read_svg(draw(plan, [choice], old_plan, step).svg())
+  block = sheet.all("title-block")[0]
+  expect block.texts.last()?.text == "Outside dimensions rounded to {phrase}."
+  for line in block.texts {
+    expect line.font_size >= 1500 and block.boxes("dimension")[0].holds(line.bounds())
+  }
+
+  expect_no_text_on_other_text(sheet)
+  expect not draw(plan, [choice], old_plan).svg().contains("rounded")
+}

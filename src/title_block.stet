@@ -1,10 +1,11 @@
 // Draws the border, and the strip along the bottom with the title, the scale and a north arrow.
-// A remodel's also has a key to its walls.
+// A remodel's also has a key to its walls, and a rounded sheet's gives the step.
 import markup
 import ./geometry { Point, Rect, Span }
 import ./layouts { Fit }
 import ./lengths { Units, foot, inch }
 import ./lettering { Label }
+import ./rounding { Step }
 import ./scales { Scale, mm }
 import ./sheets
 import ./svg { Pen }
@@ -12,7 +13,7 @@ import ./svg { Pen }
 const longest_bar = 40 * mm
 const key_width = 26 * mm
 
-pub fn draw(title: Str, fit: Fit, page: Rect, has_key: Bool) -> Html {
+pub fn draw(title: Str, fit: Fit, page: Rect, has_key: Bool, step: Step?) -> Html {
   border = page.grown(_ => -sheets.margin)
   strip = border.beyond(:south, border.x, -sheets.title_block_height)
   arrow_cell = strip.beyond(:east, strip.y, -14 * mm)
@@ -29,10 +30,18 @@ pub fn draw(title: Str, fit: Fit, page: Rect, has_key: Bool) -> Html {
   note = "{scale} {rest}"
 
   // On narrow paper, a key leaves too little space for the note to be read on one line.
-  lines: List<(Text, Int, Int)> = if has_key and size_in(title_cell, note) < 2000 {
-    [(title, 4500, -3600), (scale, 2400, 1200), (rest, 2400, 4400)]
-  } else {
-    [(title, 4500, -2200), (note, 2800, 3400)]
+  is_split = has_key and size_in(title_cell, note) < 2000
+  rounded = step.map(size => "Outside dimensions rounded to {fit.scale.units.phrase(size)}.")
+  lines: List<(Text, Int, Int)> = match rounded {
+    none if is_split => [(title, 4500, -3600), (scale, 2400, 1200), (rest, 2400, 4400)]
+    none => [(title, 4500, -2200), (note, 2800, 3400)]
+    some(last) if is_split => [
+      (title, 4000, -4200),
+      (scale, 2200, -500),
+      (rest, 2200, 2200),
+      (last, 2200, 4900),
+    ]
+    some(last) => [(title, 4500, -3600), (note, 2400, 1200), (last, 2400, 4400)]
   }
 
   var parts: List<Html> = [
