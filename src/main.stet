@@ -1,4 +1,5 @@
 // floorplan PLAN [--existing PLAN [--list]] [--out FILE] [--paper SIZE] [--orientation WAY]
+//   [--round STEP]
 import cli
 import io
 import system
@@ -9,6 +10,7 @@ import ./lengths { Units }
 import ./plans { Plan, Refusal }
 import ./reading
 import ./remodels { OldPlanMistake }
+import ./rounding { Step }
 import ./sheets { Orientation, Paper, Sheet }
 import ./warnings
 import ./work_list
@@ -34,6 +36,7 @@ data Options {
   out: cli.File?,  // save the drawing or the list here instead of printing it
   paper: Paper?,  // A5 to A0, Letter, Legal, Tabloid or ARCH-C to E (default A4 or Letter)
   orientation: Orientation?,  // by default, whichever allows the larger scale
+  round: GivenStep?,  // round the figures in the rows to this, as in 10mm or '1/2"'
 }
 
 Options is cli.Cli {
@@ -41,7 +44,29 @@ Options is cli.Cli {
   existing as "--existing PLAN",
   out as "-o --out",
   paper as "-p --paper SIZE",
-  orientation as "--orientation"
+  orientation as "--orientation",
+  round as "--round STEP"
+}
+
+data GivenStep { step: Step, units: Units }
+
+table largest_step(units: Units) -> Int {
+  :metric   => 100
+  :imperial => 6 * lengths.inch
+}
+
+GivenStep is Shown {
+  fn text(self) -> Text { @units.phrase(@step).replace(" mm", "mm") }
+}
+
+GivenStep is FromText {
+  misfit = `has to be 1mm to 100mm in whole millimeters, or 1/16" to 6" in whole sixteenths`
+
+  fn read(text: Str) -> GivenStep? {
+    (length, units) = reading.read_lone_length(text) catch _ { return none }
+    if length > largest_step(units) { return none }
+    GivenStep { step: try Step.of(length), units }
+  }
 }
 
 fn Options.sheet_choices(self, units: Units) -> List<Sheet> {
@@ -79,6 +104,10 @@ fn run(options: Options) -> u8 {
   }
 
   Source { text, plan } = read_source(options.plan)
+  if options.round is some(given) and given.units != plan.units {
+    return misuse("--round is {given.units.name}, but the plan is {plan.units.name}")
+  }
+
   existing = options.existing.map(file => read_source(file)) catch Refusal(refusal) {
     fail OldPlanMistake { refusal }
   }
@@ -98,7 +127,7 @@ fn run(options: Options) -> u8 {
     return 0
   }
 
-  drawn = drawing.draw(plan, options.sheet_choices(plan.units), existing?.plan)
+  drawn = drawing.draw(plan, options.sheet_choices(plan.units), existing?.plan, options.round?.step)
   svg = drawn.svg()
   io.save_or_print(out, add => add(svg))
   for warning in drawn.warnings {

@@ -49,6 +49,11 @@ pub fn read_plan(text: Str) -> Plan {
   }
 }
 
+// A length by itself, written in any way that a plan could have it.
+pub fn read_lone_length(text: Str) -> (Length, Units) {
+  lengths.parse(unicode.words(straighten_quotes(text)).join(" "))
+}
+
 // Text that's pasted from a word processor or a notes app can have any of these.
 fn is_line_break(char: Char) -> Bool {
   char is '\n' | '\r' | '\u{b}' | '\u{c}' | '\u{85}' | '\u{2028}' | '\u{2029}'
