@@ -26,6 +26,15 @@ pub spec fn Row.adds_up_to(self, whole: Span) -> Bool {
   @runs_along(whole) and @spans.sum(span => span.high - span.low) == whole.high - whole.low
 }
 
+// Where one span stops the next starts, so all the tape's readings cancel out but the last.
+pub proof fn Row.adds_up_when_rounded(self, whole: Span, step: Step, count: Int) {
+  require @runs_along(whole) and 1 <= count <= @spans.size
+  claim @spans[..count].sum(span => rounding.between(span, whole.low, step))
+    == rounding.nearest(@spans[count - 1].high - whole.low, step)
+
+  if count > 1 { @adds_up_when_rounded(whole, step, count - 1) }
+}
+
 // There's a tick at this place, if it's between the row's two ends.
 spec fn Row.stops_at(self, place: Int, whole: Span) -> Bool {
   if whole.low < place < whole.high {

@@ -53,7 +53,7 @@ pub fn draw(plan: Plan, choices: [Sheet], old_plan: Plan? = none, step: Step? = 
       tier.row.side == Side.all[i / 3]
         and tier.row.runs_along(whole)
         and tier.figures.are_for(tier.row.spans, result.fit.scale, step else exact)
-        and rounding.is_nearest(tier.figures.total(), whole.high - whole.low, step else exact)
+        and tier.figures.total() == rounding.nearest(whole.high - whole.low, step else exact)
         and if i % 3 == 0 { tier.row.marks_openings(result.cuts, whole) }
     }
   }
@@ -221,6 +221,14 @@ pub fn draw(plan: Plan, choices: [Sheet], old_plan: Plan? = none, step: Step? = 
   }
 
   survey = layouts.survey(plan.units, house, cuts, old_bounds(remodel), step else exact)
+  prove every row in survey.rows {
+    whole = house.bounds().span(row.side.along)
+    row.spans.sum(span => rounding.between(span, row.spans[0].low, survey.step))
+      == rounding.nearest(whole.high - whole.low, survey.step)
+  } by {
+    row.adds_up_when_rounded(house.bounds().span(row.side.along), survey.step, row.spans.size)
+  }
+
   fit = survey.best_fit(choices) else fail too_large(choices)
   drawing = arrange(plan, house, cuts, survey, fit, remodel, step)
   if drawing.inside.labels().first_where(label => label.font_size <= 0) is some(label) {

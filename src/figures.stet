@@ -53,13 +53,14 @@ pub spec fn Figures.have_places(self) -> Bool {
 pub fn place(spans: [Span], scale: Scale, tape: Tape) -> Figures {
   // Every measurement gets a figure, and together they say the same length.
   claim result.are_for(spans, scale, tape.step)
-  claim result.total() == spans.sum(span => tape.measure(span))
+  claim result.total() == spans.sum(span => rounding.between(span, tape.start, tape.step))
 
   claim result.have_places()
 
   var between_ticks = List<Figure>(), cramped = List<Figure>()
   for i, span in spans {
-    invariant total(between_ticks) + total(cramped) == spans[..i].sum(done => tape.measure(done))
+    invariant total(between_ticks) + total(cramped)
+      == spans[..i].sum(done => rounding.between(done, tape.start, tape.step))
 
     figure = centered_figure(span, scale, tape)
     if figure.measures.holds(figure.fills) {

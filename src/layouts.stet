@@ -131,7 +131,8 @@ pub fn Survey.lay_out(self, scale: Scale) -> Layout {
     tier.row == @rows[i]
       and tier.figures.are_for(tier.row.spans, scale, @step)
       and tier.figures.have_places()
-      and tier.figures.total() == tier.row.spans.sum(span => tier.row.tape(@step).measure(span))
+      and tier.figures.total()
+        == tier.row.spans.sum(span => rounding.between(span, tier.row.spans[0].low, @step))
   }
 
   // The bounds leave nothing out, and ask for no paper that isn't used.

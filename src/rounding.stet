@@ -10,16 +10,23 @@ pub spec fn is_near(figure: Int, length: Int, step: Step) -> Bool {
   figure.floor_mod(step) == 0 and -step < figure - length < step
 }
 
-// Halves go up.
-pub spec fn is_nearest(figure: Int, length: Int, step: Step) -> Bool {
-  figure.floor_mod(step) == 0 and -step < 2 * (figure - length) <= step
+pub spec fn nearest(length: Int, step: Step) -> Int {
+  // It's a multiple that's within half a step, and halves go up.
+  claim result.floor_mod(step) == 0 and -step < 2 * (result - length) <= step
+
+  (length + step / 2).floor_div(step) * step
+}
+
+// How far apart a span's ends are, once their distances from the start have been rounded.
+pub spec fn between(span: Span, start: Int, step: Step) -> Int {
+  nearest(span.high - start, step) - nearest(span.low - start, step)
 }
 
 // A tape measure that's hooked on at `start`, and only has a mark at every step.
 pub data Tape { start: Int, step: Step }
 
 fn Tape.reading(self, place: Int) -> Int {
-  claim is_nearest(result, place - @start, @step)
+  claim result == nearest(place - @start, @step)
 
   (place - @start + @step / 2).floor_div(@step) * @step
 }
@@ -28,6 +35,7 @@ fn Tape.reading(self, place: Int) -> Int {
 // loses, and errors can't pile up along a row.
 pub fn Tape.measure(self, span: Span) -> Int {
   claim is_near(result, span.high - span.low, @step)
+  claim result == between(span, @start, @step)
 
   @reading(span.high) - @reading(span.low)
 }
