@@ -68,3 +68,13 @@ circled = [
 ]
 warned = re.findall(r"for number (\d+) ", sheet.stderr)
 assert sorted(circled + warned, key=int) == re.findall(r"^(\d+)\. ", work, re.MULTILINE)
+
+# Rounded one by one, a wall row's 101 figures would be about a meter short of the overall length.
+rounded = remodel("--paper", "ARCH-E", "--round", "70mm")
+rows = [
+    [int(figure.text) for figure in group.iter(SVG + "text")]
+    for group in ElementTree.fromstring(rounded.stdout).iter(SVG + "g")
+    if group.get("class").startswith("row ")
+]
+assert all(figure % 70 == 0 for row in rows for figure in row)
+assert [sum(row) for row in rows] == [(totals[0] + 35) // 70 * 70] * 12
