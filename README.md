@@ -57,6 +57,22 @@ standard input. The exit code is 1 for a refused plan, and 2 for trouble with an
 The metric scales are 1:1, 2, 5, 10, 20, 50, 100, 200, 500 and 1000. The others are 3", 1 1/2", 1",
 3/4", 1/2", 3/8", 1/4", 3/16", 1/8", 3/32", 1/16" and 1/32" to the foot.
 
+## Rounding the rows
+
+    tmp/main examples/cottage.plan --round 10mm --out tmp/cottage.svg
+    tmp/main examples/ranch.plan --round '1/2"' --out tmp/ranch.svg
+
+With `--round STEP`, each figure in the rows is a multiple of STEP, less than one step from the true
+length, and the title block says so. STEP is a length in the plan's units, more than zero and at most
+100 mm or 6". It works with `--existing` too.
+
+The overall length goes to the nearest multiple, with halves rounded up, and **every row still adds up
+to it.** So another figure isn't always the nearest multiple: at 10 mm, four lengths of 1004 read
+`1000 1010 1000 1010`, under an overall `4020`. One that comes to nothing is written as `0` or `0"`.
+
+The house and the ticks are drawn at their true places. Rooms' labels, the widths and places beside
+openings, messages and `--list` stay exact.
+
 ## Showing a remodel
 
 Say that you're knocking a kitchen through into a dining room. examples/kitchen-old.plan is the house
@@ -111,7 +127,8 @@ for `--list` too. Reading the plans, and writing the SVG or the list's text, are
 
 | Proved | Only tested |
 |-|-|
-| Each side has three unbroken rows. Every span has a figure for its own length, and a row's figures add up exactly to the house's overall length. The first row marks both edges of every outside opening. | Which openings are outside ones, what the wall row marks, and each figure's text and pointer. |
+| Each side has three unbroken rows. Without `--round`, every span has a figure for its own length, and a row's figures add up exactly to the house's overall length. The first row marks both edges of every outside opening. | Which openings are outside ones, what the wall row marks, and each figure's text and pointer. |
+| With `--round`, every span has a figure that's a multiple of the step, and less than a step from its length. Each row adds up exactly to the multiple that's nearest the house's overall length, with halves rounded up. The rest of this table holds with any step. | Reading the step and refusing a bad one, and that the SVG has the walls, openings and ticks in their true places. |
 | The scale is standard, the layout is inside the paper's margins, and at no larger standard scale would it be. If any fits, one is chosen. The layout is the smallest rectangle around the house, its swings and boxes for the rows' lines and figures. | That those boxes match the ink, and the lists of scales and papers. |
 | No plan is accepted with an opening that runs past a corner of its room. That check refuses just those, and names the opening. An accepted opening has its listed width and cuts into no room. It has a room behind all of it, or else no wall right behind it. It stays the plan's thinnest wall away from any room beside it, unless its own wall ends at that room. | The messages, where along its wall an opening goes, and that the checks on a wall's far side and on the rooms beside it refuse no good opening. |
 | Rooms have the sizes that were listed. The scale turns a length into one on paper that's true to a micrometer. | Where rooms go, that no good room is refused, and that the SVG shows them at the stated scale. |
