@@ -121,31 +121,44 @@ a warning gives it.
 
 ## What's proved, and what's only tested
 
-The proofs are about what `draw`, in src/drawing.stet, puts on the sheet, and the command is proved
-to print or save a drawing only after `draw` has accepted the plan. Those about a remodel's items hold
-for `--list` too. Reading the plans, and writing the SVG or the list's text, are only tested.
+The program reads your plan, works out what goes on the sheet, and writes that as SVG. **The proofs
+cover the middle step,** which is `draw` in src/drawing.stet. It's also proved that no drawing is
+printed or saved unless `draw` has accepted the plan. The rules for a remodel's items hold for `--list`
+too.
 
-| Proved | Only tested |
-|-|-|
-| Each side has three unbroken rows. Without `--round`, every span has a figure for its own length, and a row's figures add up exactly to the house's overall length. The first row marks both edges of every outside opening. | Which openings are outside ones, what the wall row marks, and each figure's text and pointer. |
-| With `--round`, every span has a figure that's a multiple of the step, and less than a step from its length. Each row adds up exactly to the multiple that's nearest the house's overall length, with halves rounded up. The rest of this table holds with any step. | Reading the step and refusing a bad one, and that the SVG has the walls, openings and ticks in their true places. |
-| The scale is standard, the layout is inside the paper's margins, and at no larger standard scale would it be. If any fits, one is chosen. The layout is the smallest rectangle around the house, its swings and boxes for the rows' lines and figures. | That those boxes match the ink, and the lists of scales and papers. |
-| No plan is accepted with an opening that runs past a corner of its room. That check refuses just those, and names the opening. An accepted opening has its listed width and cuts into no room. It has a room behind all of it, or else no wall right behind it. It stays the plan's thinnest wall away from any room beside it, unless its own wall ends at that room. | The messages, where along its wall an opening goes, and that the checks on a wall's far side and on the rooms beside it refuse no good opening. |
-| Rooms have the sizes that were listed. The scale turns a length into one on paper that's true to a micrometer. | Where rooms go, that no good room is refused, and that the SVG shows them at the stated scale. |
-| No label inside the house is on top of another, or has a pointer or a place's dimension line through it. Every room has a label, and every inside opening a figure that says its width. The text of a row's figure fits between its ticks, or is moved clear of the moved one before it. | The width of text, what a room's label says, an outside opening's width where its row splits it, and that the rows' figures keep clear of other rows and of all that's inside the house. |
-| No door's quarter circle, with the door's width as its radius, enters a wall or another opening. That check finds fault with just those doors. | Where the hinge is, which way the door swings, and the message. |
-| Every inside opening that isn't right at a corner has a figure that says its distance from the nearer corner of its wall's face. North or west wins a tie. | That the line and its ticks are drawn along that stretch, and that the figure is on it, at its pointer or at worst in the opening. |
-| Each room or opening that has text under 1.5 mm is named in the drawing's warnings. | Printing those, once each. That a small label moves at all, to clear floor within 20 mm, with a pointer from the right thing. |
-| Each room starts with its listed outside walls all around it, and is no nearer to a room that it faces than their wall is thick. Rooms that lie corner to corner are the plan's thinnest wall apart, unless a third room's floor links the corners. | Looking up a wall's listed thickness, filling a shared wall, and cutting the floors and openings out to leave the walls that are drawn. |
-| The old walls, less what's removed, plus what's built, are exactly the new walls, and no two pieces overlap. Each piece is the largest rectangle that was left, with ties settled as above. | Lining the old house up, each piece's length and thickness as written, the totals and the floors. Which wall is drawn gray, hatched or dashed, and that the rows and the scale allow for the old house. |
-| Every opening that changes is an item, with the right one of the five verbs, and no other is. | Their order, that none comes twice, and their wording. |
-| Items are numbered from 1, with walls to remove first, then walls to build, then openings. Each has that number on the sheet, at 1.5 mm or more, or is among those to warn of. | That a number finds a place at all, that it's at its own work, its circle, that it's clear of the title block, and printing the warning. |
+These are only tested, and the rules below depend on them:
 
-That no two rooms overlap, no two openings overlap, there's space for the walls and the doors' swings,
-and no label shrinks to nothing is checked on every run, and it's proved that no drawing gets past
-those checks. A label's new place is likewise checked before it moves there. So is an item's number:
-neither it nor its pointer is on a label, a row's figure or another number, and the pointer is 20 mm at
-most. Overflow is checked at run time. The title block and that `--out` spares the plans are only tested.
+- Reading the plans and the options, and passing on the paper, the orientation and the step.
+- Writing the SVG, the list and the messages. That includes drawing everything in its true place at
+  the stated scale, the text of the rows' figures, and the title block.
+- The lists of scales and papers, and how wide text is.
+- Which openings are outside ones, and which are doors.
+
+| About | Proved | Only tested |
+|-|-|-|
+| Rows | Each side has three unbroken rows, with a figure for every stretch between two ticks. Without `--round`, each figure is the true length, and each row adds up exactly to the overall length. The first row marks both edges of every outside opening. | What the wall row marks. |
+| Rounding | With `--round`, each figure is a multiple of the step, and less than a step from the true length. Each row adds up exactly to the overall length's nearest multiple, with halves rounded up. The rules below hold with any step. | Refusing a bad step. |
+| Scale | The scale is the largest standard one at which the house, its swings and its rows fit inside the paper's margins. If any fits, one is chosen. A length at that scale is worked out true to a micrometer. | How much space the rows need, and how far from the house they stand. |
+| Rooms | Every room has the size that you listed. | Where rooms go, and that no good room is refused. |
+| Walls | Each room is given its outside walls all around, before floors and openings are cut out. Rooms that face each other have space for their wall. Rooms that lie corner to corner have space for the plan's thinnest wall, unless a third room links the corners. | That the finished walls close around every room, at the thicknesses that you listed. |
+| Openings | An opening that runs past a corner of its room is refused, and that check refuses no other. An accepted one has its listed width, and cuts into no room. It has a room behind all of it, or else no wall right behind it. It stays the plan's thinnest wall away from any room beside it, unless its own wall ends at that room. | Where along its wall an opening goes, and that the other checks refuse no good one. |
+| Doors | No door swings into a wall or another opening, and that check refuses no door that can open. | Where the hinge is, and which way the door swings. |
+| Places | Every inside opening has a figure for its true distance from the nearer corner, unless it's right at one. North or west wins a tie. | That the figure is by its own line, on a pointer from it, or at worst in the opening. |
+| Labels | Every room has a label, and every inside opening has its width. No label inside the house is on another, or has a pointer or a dimension line through it. A row's figure fits between its ticks, or is moved clear of the row's other moved figures. | What a room's label says, and the width that's written beside an outside opening. The rows' pointers, and that their figures keep clear of other rows and of the house. |
+| Small text | Each room or opening with text under 1.5 mm gets a warning. | That it gets just one, and that a small label first moves to clear floor within 20 mm, with a pointer from the right thing. |
+| A remodel's walls | The old walls, less what's removed, plus what's built, are exactly the new walls, with nothing counted twice. The step that splits them into pieces takes the largest first, with ties settled as above. | That the old house is the one in the old plan, lined up at the fixed corner. The lengths, totals and floors in the list. Which wall is gray, hatched or dashed, and that the rows and the scale allow for the old house. |
+| A remodel's openings | Every opening that changes is listed, and no other. Each gets the right one of `Block up`, `Remove`, `Cut in`, `Add` and `Rehang`. | Their order, and that none comes twice. |
+| A remodel's numbers | Items are numbered from 1: walls to remove, walls to build, then openings. Each has its number on the sheet, at 1.5 mm or more, or else gets a warning. | That a number finds a place at all, that it's at its own work, and that it's clear of the title block. |
+
+Some rules are checked on every run, and it's proved that nothing gets past the check:
+
+- A plan is refused if two rooms or two openings overlap, if there's no space for a wall or a door's
+  swing, or if a label would shrink to nothing.
+- A label only moves to a place that's free.
+- An item's number is left off unless it and its pointer miss every label, row's figure and other
+  number, and the pointer is 20 mm at most.
+
+Arithmetic is checked for overflow as it runs. That `--out` spares the plans is only tested.
 
 The tests grow random houses. Each room, wall and opening that's tried has to be accepted or refused
 as a plain model says (src/model.tests). The finished SVG is then read back (src/ruler.tests), and
