@@ -1,7 +1,7 @@
 // These tests run the real main on a simulated machine.
 import file_details
 import server/scenarios { CommandResult, main_host, read_file, run_command, write_file }
-import ./geometry { Side, Span }
+import ./geometry { Rect, Side, Span }
 import ./lettering { Label }
 import ./remodel_cases
 import ./ruler { read_svg }
@@ -476,5 +476,26 @@ test "a bad step exits with 2 and names --round, even for a list" with scenarios
     write_file("plan", plan)
     result = run_command("plan --round '{step}' {each("", "--existing plan --list")}")
     expect result.exit_code == 2 and result.stdout == "" and result.stderr.contains("--round")
+  })
+}
+
+test "a bath and a WC that are knocked together show all of the old wall" with scenarios {
+  with_tool(() => {
+    living = "room Living 9m x 7m"
+    write_plans(
+      "{living}\nroom Bath 1.7m x 1.5m east of Living\nroom WC 1.7m x 1.5m south of Bath",
+      "{living}\nroom \"Shower room\" 1.7m x 3.1m east of Living",
+    )
+    expect run_command("{remodel} --out work.svg")
+      == CommandResult { stderr: "Drawn at 1:100 on A4 landscape.\n" }
+    sheet = read_svg(read_file("work.svg") else panic("nothing was saved"))
+    expect sheet.house().boxes("mask") == []
+
+    shower_room = sheet.house().boxes("floor")[1]
+    (center, radius) = sheet.all("number")[0].circles[0]
+    expect shower_room.holds(Rect.at(center).grown(_ => radius))
+    for line in sheet.all("labels")[0].texts[2..] {
+      expect line.font_size >= 2000 and shower_room.holds(line.bounds())
+    }
   })
 }
