@@ -2,11 +2,14 @@
 import ./drawing
 import ./geometry { Side, Span }
 import ./lengths { Units }
-import ./model { covers, has_step }
+import ./lettering { Label }
+import ./model { covers, from, has_step }
+import ./plans { Plan }
 import ./reading { read_plan }
 import ./remodel_cases
 import ./remodel_model { grid, line_up_models }
-import ./ruler { read_svg }
+import ./ruler { Printout, Rule, read_svg }
+import ./scales { Scale }
 import ./samples { either_way, hall_with, printed, random_remodel }
 import ./sheets { Orientation, Paper, Sheet }
 
@@ -60,6 +63,75 @@ test "a dashed line passes behind a label" {
   expect crossing.size == 2
   for dash in crossing {
     expect sheet.house().boxes("mask").any(mask => mask.holds(dash.common(label)))
+  }
+}
+
+// The paper that's taken by solid wall that goes, and by its dashes.
+fn dashed_cells(old_plan: Plan, plan: Plan, rule: Rule) -> List<Rect> {
+  (was, now) = line_up_models(old_plan, plan)
+  (xs, ys) = grid(was.rects() + now.rects())
+  var cells = List<Rect>()
+  for i in 1..xs.size {
+    for j in 1..ys.size {
+      (x, y) = (Span { low: xs[i - 1], high: xs[i] }, Span { low: ys[j - 1], high: ys[j] })
+      if was.is_solid(x.low, y.low) and not now.is_solid(x.low, y.low) { cells.push(Rect { x, y }) }
+    }
+  }
+
+  cells.map(cell => Scale { units: rule.units, ratio: rule.ratio }.rect(cell).grown(_ => 175))
+}
+
+// The rooms' labels come first, and each ends with the line that has its depth.
+fn room_labels(sheet: Printout) -> List<List<Label>> {
+  var labels = List<List<Label>>(), lines = List<Label>()
+  for line in sheet.all("labels")[0].texts {
+    lines.push(line)
+    if line.text.contains("×") { labels.push(replace(edit lines, [])) }
+  }
+
+  labels
+}
+
+// Whether a label hides any of these, with the 0.18 mm of floor that's kept around it.
+fn hides_any(lines: [Label], cells: [Rect]) -> Bool {
+  box = Rect.around(lines.map(line => line.bounds())).grown(_ => 180)
+  cells.any(cell => cell.overlaps(box))
+}
+
+// Whether these words fit on the floor at 1.5 mm, with a little over 0.5 mm to spare all around. If
+// they fit anywhere, they can slide west and north until they meet something.
+fn has_free_place(words: [Text], floor: Rect, taken: [Rect]) -> Bool {
+  near = taken.filter(rect => rect.overlaps(floor))
+  xs = [floor.x.low] + near.map(rect => rect.x.high)
+  ys = [floor.y.low] + near.map(rect => rect.y.high)
+  breaks: List<List<Text>> = [[words.join(" ")], [words[0], words[1..].join(" ")], words]
+  breaks.any(lines => {
+    long = 1020 + (lines.map(line => lettering.width(line, 1500)).max() else 0)
+    short = 1020 + 1500 + 1950 * (lines.size - 1)
+    [(long, short), (short, long)].any(((east, south)) => xs.any(x => ys.any(y => {
+      box = Rect { x: from(x, east), y: from(y, south) }
+      floor.holds(box) and not near.any(rect => rect.overlaps(box))
+    })))
+  })
+}
+
+test "a room's label only hides wall that goes if its room has no free place" (
+  seed: u32,
+  units: Units,
+  paper: Paper,
+) {
+  (old_plan, plan) = random_remodel(seed, units)
+  (sheet, rule) = printed(plan, paper, old_plan)
+  dashed = dashed_cells(old_plan, plan, rule)
+  inside = sheet.all("labels")[0]
+  drawn = inside.boxes("pointer")
+    + sheet.all("place").map(place => Rect.around(place.boxes("fine") + place.boxes("fine_tick")))
+  for i, lines in room_labels(sheet) {
+    if not hides_any(lines, dashed) { continue }
+    room = plan.rooms[i]
+    words: List<Text> = [room.name, units.figure(room.width), "× {units.figure(room.depth)}"]
+    others = inside.texts.filter(text => not lines.has(text)).map(text => text.bounds())
+    expect not has_free_place(words, sheet.house().boxes("floor")[i], dashed + others + drawn)
   }
 }
 
