@@ -79,7 +79,11 @@ None.
 - Saving a list prints nothing. A list is never refused for the size of the house or of its labels.
 - The old house's walls count toward the scale, but its doors' swings don't, as they aren't drawn.
 - On the sheet, a blocked-up gap is new solid wall, and the wall that an opening is cut into goes.
-  Labels don't move for the work, so a dashed outline passes behind any that's in its way.
+  Widths and places don't move for the work, so a dashed outline passes behind any that's in its way.
+- A room's label that's within 0.36 mm of dashed wall steps aside, anywhere in its own room, and may
+  shrink to 1.5 mm to do so. A free place is clear of other text, of pointers, and of each place's line
+  and the strip between that and its wall. It only crosses a door's swing if there's no other. An old
+  doorway has no dashes, so a label may stand in it.
 - A number is 2 mm high, or 1.5 mm where it's crowded. It stays inside the margins and off the rows, and
   only covers a wall or a swing as a last resort. It has a pointer if it could be taken for another
   item's. One that's left off gets a line on standard error, and the exit code is still 0.

@@ -119,6 +119,9 @@ hatched if it's new, and a dashed outline if it goes. Old doors and windows that
 item's number is in a circle at its work, or on a pointer of up to 20 mm. If there's no place for one,
 a warning gives it.
 
+A room's label steps off wall that goes. **If its own room has no free place for it at 1.5 mm or more,
+it stays, and hides the dashes under it,** with no warning. Larger paper gives it more space.
+
 ## What's proved, and what's only tested
 
 The program reads your plan, works out what goes on the sheet, and writes that as SVG. **The proofs
@@ -144,7 +147,7 @@ These are only tested, and the rules below depend on them:
 | Openings | An opening that runs past a corner of its room is refused, and that check refuses no other. An accepted one has its listed width, and cuts into no room. It has a room behind all of it, or else no wall right behind it. It stays the plan's thinnest wall away from any room beside it, unless its own wall ends at that room. | Where along its wall an opening goes, and that the other checks refuse no good one. |
 | Doors | No door swings into a wall or another opening, and that check refuses no door that can open. | Where the hinge is, and which way the door swings. |
 | Places | Every inside opening has a figure for its true distance from the nearer corner, unless it's right at one. North or west wins a tie. | That the figure is by its own line, on a pointer from it, or at worst in the opening. |
-| Labels | Every room has a label, and every inside opening has its width. No label inside the house is on another, or has a pointer or a dimension line through it. A row's figure fits between its ticks, or is moved clear of the row's other moved figures. | What a room's label says, and the width that's written beside an outside opening. The rows' pointers, and that their figures keep clear of other rows and of the house. |
+| Labels | Every room has a label, and every inside opening has its width. No label inside the house is on another, or has a pointer or a dimension line through it. A row's figure fits between its ticks, or is moved clear of the row's other moved figures. | What a room's label says, and the width that's written beside an outside opening. That a room's label keeps off wall that goes. The rows' pointers, and that their figures keep clear of other rows and of the house. |
 | Small text | Each room or opening with text under 1.5 mm gets a warning. | That it gets just one, and that a small label first moves to clear floor within 20 mm, with a pointer from the right thing. |
 | A remodel's walls | The old walls, less what's removed, plus what's built, are exactly the new walls, with nothing counted twice. The step that splits them into pieces takes the largest first, with ties settled as above. | That the old house is the one in the old plan, lined up at the fixed corner. The lengths, totals and floors in the list. Which wall is gray, hatched or dashed, and that the rows and the scale allow for the old house. |
 | A remodel's openings | Every opening that changes is listed, and no other. Each gets the right one of `Block up`, `Remove`, `Cut in`, `Add` and `Rehang`. | Their order, and that none comes twice. |

@@ -256,7 +256,7 @@ fn arrange(
   layout = survey.lay_out(fit.scale)
   page = fit.sheet.page_around(layout.bounds)
   places = place_lines.lay_out(house, cuts, fit.scale)
-  inside = labels.inside(house, cuts, places, fit.scale)
+  inside = labels.inside(house, cuts, places, fit.scale, remodel?.gone() else [])
   hard_to_read = warnings.hard_to_read(plan, inside)
   var numbers = List<Note?>(), left_off = List<Item>()
   if remodel is some(work) {

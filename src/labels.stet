@@ -5,7 +5,7 @@ import ./geometry { Axis, Rect }
 import ./houses { House, PlacedRoom }
 import ./lines { Line, clear_part }
 import ./moving { Ground, Target }
-import ./notes { Board, Note, legible_font_size }
+import ./notes { Board, Note, legible_font_size, padding }
 import ./opening_figures { Figure }
 import ./openings { Cut }
 import ./place_lines { PlaceLine }
@@ -13,6 +13,9 @@ import ./scales { Scale }
 
 const room_font_size = 3000
 const comfortable_font_size = 2000
+
+// Text that's within 0.36 mm of wall that goes blanks out some of the dashes.
+const dash_clearance = 360 - padding
 
 // No step loses a room's label or a line, or changes what a figure says.
 spec fn still_has(board: Board, rooms: Int, figures: [Figure], strokes: [Line]) -> Bool {
@@ -24,7 +27,14 @@ spec fn still_has(board: Board, rooms: Int, figures: [Figure], strokes: [Line]) 
 }
 
 // The board has a note for each room, then for each opening's width, and then for each one's place.
-pub fn inside(house: House, cuts: [Cut], places: [PlaceLine?], scale: Scale) -> Board {
+// In a remodel, `gone` is the solid wall that goes.
+pub fn inside(
+  house: House,
+  cuts: [Cut],
+  places: [PlaceLine?],
+  scale: Scale,
+  gone: [Rect] = [],
+) -> Board {
   proved require openings.are_clear(cuts, house) and places.size == cuts.size
   proved require every place in places {
     if place is some(line) { line.stretch.low < line.stretch.high }
@@ -74,6 +84,12 @@ pub fn inside(house: House, cuts: [Cut], places: [PlaceLine?], scale: Scale) -> 
   // One that moves may clear the way for another's pointer, so it goes round until none does.
   floors = house.rooms.map(room => scale.rect(room.floor))
   ground = Ground { floors, taken: swings + place_boxes }
+  in_the_way = Obstacles {
+    dashes: gone.map(piece => scale.rect(piece).grown(_ => dash_clearance)),
+    swings,
+    place_boxes,
+  }
+
   var has_moved = true
   while has_moved {
     invariant still_has(board, rooms, figures, strokes)
@@ -83,9 +99,10 @@ pub fn inside(house: House, cuts: [Cut], places: [PlaceLine?], scale: Scale) -> 
       invariant still_has(board, rooms, figures, strokes)
 
       if board.notes[i].is_legible() { continue }
-      if move_out(edit board, i, room_shapes(room, scale), :room(floors[i]), ground) {
-        has_moved = true
-      }
+      nearest = moving.nearest_place(board, i, room_shapes(room, scale), :room(floors[i]), ground)
+        else continue
+      board.improve(i, in_the_way.places_instead_of(nearest, board, i, room, scale) + [nearest])
+      if board.notes[i].is_legible() { has_moved = true }
     }
 
     for i, figure in figures {
@@ -104,7 +121,53 @@ pub fn inside(house: House, cuts: [Cut], places: [PlaceLine?], scale: Scale) -> 
     board.improve(rooms + i, figure.beside.filter(note => note.font_size() > 0))
   }
 
+  // This comes last, so that no figure has to give way to a label that steps off the dashes.
+  for i, room in house.rooms {
+    invariant still_has(board, rooms, figures, strokes)
+
+    board.improve(i, in_the_way.places_instead_of(board.notes[i], board, i, room, scale))
+  }
+
   board
+}
+
+// A remodel's dashed walls, and what else a room's label has to keep off as it steps aside.
+data Obstacles { dashes: List<Rect>, swings: List<Rect>, place_boxes: List<Rect> }
+
+// If a room's label would hide any dashes, these are legible places in the room where it wouldn't.
+// The best comes first, and the last ones may cross a door's swing.
+fn Obstacles.places_instead_of(
+  self,
+  label: Note,
+  board: Board,
+  index: Size,
+  room: PlacedRoom,
+  scale: Scale,
+) -> List<Note> {
+  claim every note in result { note.lines.size > 0 }
+
+  if not is_on_any(label, @dashes) { return [] }
+  floor = scale.rect(room.floor)
+  var taken = @dashes + @place_boxes
+  for i, note in board.notes {
+    if i != index { taken.push(note.patch) }
+  }
+
+  var choices = List<Note>()
+  for avoided in [taken + @swings, taken] {
+    obstacles = avoided.filter(rect => rect.overlaps(floor)).sorted_by(rect => -rect.area())
+    large = note_clear_of(room, obstacles.map(rect => rect.grown(_ => padding)), scale)
+    if large.is_legible() and not is_on_any(large, obstacles) { choices.push(large) }
+    small = moving.place_on(floor, room_shapes(room, scale), obstacles, board.strokes)
+    if small is some(note) { choices.push(note) }
+  }
+
+  choices
+}
+
+fn is_on_any(note: Note, rects: [Rect]) -> Bool {
+  text = note.trimmed().patch.grown(_ => padding)
+  rects.any(rect => rect.overlaps(text))
 }
 
 fn first_board(

@@ -114,3 +114,17 @@ test "no pointer or dimension line runs through a label at any scale" (seed: u32
     expect not board.strokes.any(stroke => stroke.crosses(label.bounds()))
   }
 }
+
+// The Hall is 40 by 30 mm on paper, and its door swings in the 15 mm square at its northeast
+// corner.
+test "a label steps off the dashes, and only crosses a swing if it must" {
+  (gone, free) = each(
+    ([rect(0, 1400, 4000, 1700), rect(0, 1700, 4000, 2000)], rect(0, 0, 25_000, 14_000)),
+    ([rect(0, 0, 2500, 1500), rect(0, 1500, 4000, 2780)], rect(0, 27_800, 40_000, 30_000)),
+    ([rect(0, 0, 2500, 1500), rect(0, 1500, 4000, 3000)], rect(25_000, 0, 40_000, 15_000)),
+  )
+  sample = built(hall_with(["door Wide 1500mm east of Hall flush north"]))
+  note =
+    inside(sample.house, sample.cuts, [none], Scale { units: :metric, ratio: 100 }, gone).notes[0]
+  expect note.is_legible() and note.pointer is none and free.holds(note.trimmed().patch)
+}

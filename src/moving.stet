@@ -139,6 +139,28 @@ fn Search.try_shift(edit self, rank: Size, shift: Point, needs_pointer: Bool, co
   @best_cost = total
 }
 
+// A place anywhere on one floor, with no pointer, for the first of these shapes that has one.
+pub fn place_on(floor: Rect, shapes: [Note], obstacles: [Rect], strokes: [Line]) -> Note? {
+  claim if result is some(note) {
+    any shape in shapes { note.reads_as(shape) }
+  }
+
+  near = strokes.filter(stroke => stroke.bounds().overlaps(floor))
+  for shape in shapes {
+    blocked = obstacles.map(rect => shifts_onto(rect, shape.patch))
+    for free in shifts_into(floor, shape.patch).without(blocked).sorted_by(part => -part.area()) {
+      for x in stops(free.x, free.x.middle()) {
+        for y in stops(free.y, free.y.middle()) {
+          note = shape.moved(Point { x, y }, none)
+          if not near.any(stroke => stroke.crosses(note.patch)) { return note }
+        }
+      }
+    }
+  }
+
+  none
+}
+
 // A patch is centered on the origin. These are the shifts that put it inside a space.
 fn shifts_into(space: Rect, patch: Rect) -> Rect {
   Rect { x, y } = patch

@@ -5,7 +5,7 @@ import ./lettering { Label, are_apart }
 import ./lines { Line }
 
 pub const legible_font_size = 1500
-const padding = 250  // This is kept clear around a note that has moved.
+pub const padding = 250  // This is kept clear around a note that has moved.
 
 // The lines of one measurement, and the patch of paper that's kept for them. If it has moved
 // away from what it measures, a pointer leads from that to the patch.

@@ -12,7 +12,7 @@ const mask_margin = 180
 
 pub fn draw(remodel: Remodel, labels: [Label], scale: Scale) -> Html {
   new = Shape(remodel.proposed.solid_not_in(remodel.existing), [])
-  gone = Shape(remodel.existing.solid_not_in(remodel.proposed), [])
+  gone = Shape(remodel.gone(), [])
   dashes = gone.edges.map(edge => scale.rect(edge))
   Html.join([
     svg.hatching,

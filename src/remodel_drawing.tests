@@ -45,7 +45,15 @@ test "the sheet has just the new house's doors, windows, rows and labels" {
   (plain, _) = printed(plan, :a4)
   expect sheet.house().arcs == plain.house().arcs
   expect sheet.house().runs("window") == plain.house().runs("window")
-  expect sheet.all("labels") == plain.all("labels") and sheet.all("place") == plain.all("place")
+  expect sheet.all("place") == plain.all("place")
+
+  // Only the kitchen's label is on wall that goes, and it steps aside.
+  var labels = plain.all("labels")
+  if case == remodel_cases.knock_through {
+    for edit line in labels[0].texts { line.center.x = 97_180 }
+  }
+
+  expect sheet.all("labels") == labels
   expect Side.all.all(side => sheet.rows(side) == plain.rows(side))
 }
 
@@ -55,10 +63,15 @@ test "a door may swing over wall that goes" {
   expect printed(plan, :a4, old_plan).0.house().arcs.size == 1
 }
 
-test "a dashed line passes behind a label" {
-  case = remodel_cases.knock_through
-  (sheet, _) = printed(read_plan(case.new_plan), :a4, read_plan(case.old_plan))
-  label = sheet.all("labels")[0].texts[1].bounds()
+test "a label with no free place stays where it is, and a dashed line passes behind it" {
+  barn = "room Barn 30m x 3m west of Hall"
+  plan = hall_with([barn, "room Store 1.9m x 1m east of Hall"])
+  old_plan =
+    hall_with([barn, "room Coats 900mm x 1m east of Hall", "room Boots 900mm x 1m east of Coats"])
+  (sheet, _) = printed(plan, :a4, old_plan)
+  expect sheet.all("labels") == printed(plan, :a4).0.all("labels")
+
+  label = sheet.all("labels")[0].texts[5].bounds()
   crossing = sheet.house().boxes("removed_wall").filter(dash => dash.overlaps(label))
   expect crossing.size == 2
   for dash in crossing {
@@ -132,6 +145,21 @@ test "a room's label only hides wall that goes if its room has no free place" (
     words: List<Text> = [room.name, units.figure(room.width), "× {units.figure(room.depth)}"]
     others = inside.texts.filter(text => not lines.has(text)).map(text => text.bounds())
     expect not has_free_place(words, sheet.house().boxes("floor")[i], dashed + others + drawn)
+  }
+}
+
+test "no label moves for the work unless a room's label is on it" (
+  seed: u32,
+  units: Units,
+  paper: Paper,
+) {
+  (old_plan, plan) = random_remodel(seed, units)
+  (sheet, rule) = printed(plan, paper, old_plan)
+  (plain, plain_rule) = printed(plan, paper)
+  if rule != plain_rule { return }
+  dashed = dashed_cells(old_plan, plan, rule).map(cell => cell.grown(_ => 5))
+  if not room_labels(plain).any(lines => hides_any(lines, dashed)) {
+    expect sheet.all("labels") == plain.all("labels")
   }
 }
 

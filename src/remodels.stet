@@ -33,6 +33,9 @@ pub proof fn Remodel.leaves_new_walls(self, x: Int, y: Int) {
   claim if cover(@removed, x, y) { @existing.house.is_wall(x, y) and not cover(@built, x, y) }
 }
 
+// Pieces that cover the solid wall that goes, which the sheet shows in dashes. They may overlap.
+pub fn Remodel.gone(self) -> List<Rect> { @existing.solid_not_in(@proposed) }
+
 // Any other refusal is about the new plan.
 pub data OldPlanMistake { refusal: Refusal }
 
