@@ -499,3 +499,27 @@ test "a bath and a WC that are knocked together show all of the old wall" with s
     }
   })
 }
+
+test "the wall row keeps a partition where the outside wall changes thickness" with scenarios {
+  with_tool(() => {
+    expect run_command("- --out o", input: """
+      {usual_walls}
+      room Old 3m x 4m
+      room New 3m x 4150mm east of Old flush south
+      wall north of Old 450mm
+      """)
+      == CommandResult { stderr: "Drawn at 1:50 on A4 landscape.\n" }
+    expect rows_in(read_file("o"), :north)[1] == "300 3000 100 3000 300"
+  })
+}
+
+const uneven_rooms = "room A 3m x 4m\nroom B 3m x 4002mm east of A"
+
+test "the wall row keeps a partition where one room is 2 mm deeper" with scenarios {
+  with_tool(() => {
+    expect run_command("- --out o", input: "{usual_walls}\n{uneven_rooms}")
+      == CommandResult { stderr: "Drawn at 1:50 on A4 landscape.\n" }
+    expect rows_in(read_file("o"), :south)[1] == "300 3000 100 3000 300"
+    expect rows_in(read_file("o"), :west)[1] == "300 4000 300 2"
+  })
+}
