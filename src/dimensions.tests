@@ -1,4 +1,8 @@
+import ./layouts
 import ./lengths { Units }
+import ./model { model_of, turned }
+import ./plans { Plan }
+import ./reading { read_plan }
 import ./samples { built, hall_with, random_house }
 
 fn measured(lines: [Str], side: Side) -> List<List<Int>> {
@@ -36,5 +40,66 @@ test "every row runs unbroken from one end to the other" (seed: u32, units: Unit
     places.dedup()
     expect places == [whole.low] + row.spans.map(span => span.high)
     expect places == row.spans.map(span => span.low) + [whole.high]
+  }
+}
+
+// One room of a terrace. Its outside face is some way ahead of the last room's, or behind it.
+data Bay { shift: Shift, is_behind: Bool, wall: OutsideWall }
+type Shift = nothing | least | limit | past_limit | far
+
+// A room that's `buried` is so narrow that its neighbors' outside walls meet in front of it.
+type OutsideWall = usual | thick | thin | buried
+
+fn terrace(bays: [Bay], units: Units, side: Side) -> Plan {
+  limit = if units == :metric { 25 } else { 16 }
+  var text = "walls outside {written(300, units)} inside {written(100, units)}\n", front = 4000
+  for i, bay in bays {
+    front += (if bay.is_behind { -1 } else { 1 }) * match bay.shift {
+      :nothing => 0
+      :least => 1
+      :limit => limit
+      :past_limit => limit + 1
+      :far => 400
+    }
+
+    (width, wall, recess) = match bay.wall {
+      :usual => (3000, 300, 0)
+      :thick => (3000, 450, 0)
+      :thin => (3000, 200, 0)
+      :buried => (350, 300, 150)
+    }
+
+    size = [width, front - wall - recess].map(steps => written(steps, units))
+    place = "{side.ends()[1].name} of R{i - 1} flush {side.opposite().name}"
+    text += "room R{i} {(if side.along == :x { size } else { size.reversed() }).join(" x ")} "
+      + "{if i == 0 { "" } else { place }}\n"
+    if wall != 300 { text += "wall {side.name} of R{i} {written(wall, units)}\n" }
+  }
+
+  read_plan(text)
+}
+
+fn written(steps: Int, units: Units) -> Text { units.phrase(steps).replace(" mm", "mm") }
+
+test "behind a straight face a partition is marked, and so is just a large step" (
+  bays: [Bay; 5],
+  units: Units,
+  side: Side,
+) {
+  sample = built(terrace(bays, units, side))
+  row = layouts.survey(units, sample.house, sample.cuts).rows[3 * Int(side) + 1]
+  ticks = [row.spans[0].low] + row.spans.map(span => span.high)
+  model = model_of(sample.plan)
+  corners = model.corners(side)
+  rooms = model.floors.map(floor => turned(side, floor).x)
+  expect corners.all(corner => ticks.has(corner))
+  expect ticks.all(tick => corners.has(tick) or rooms.any(x => tick == x.low or tick == x.high))
+
+  // Each room's outside wall reaches 300 past its face, so that's as far off as its step can be.
+  for i in 1..rooms.size {
+    (near, far) = (rooms[i - 1].high, rooms[i].low)
+    if not corners.any(corner => far - 300 <= corner <= near + 300) {
+      expect ticks.has(near) and ticks.has(far)
+    }
   }
 }

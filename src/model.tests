@@ -269,11 +269,18 @@ pub fn Model.holes(self) -> List<Hole> {
   holes
 }
 
-// Where the house's outline steps in or out as it's seen from a side, including its two ends.
+// Two places are in line if they're within 25 mm or an inch.
+fn Model.are_in_line(self, a: Int?, b: Int?) -> Bool {
+  a is some(near)
+    and b is some(far)
+    and (near - far).abs() <= if @plan.units == :metric { 25 } else { 16 }
+}
+
+// Where the house's outline steps out of line as it's seen from a side, including its two ends.
 pub fn Model.corners(self, side: Side) -> List<Int> {
   masonry = @masonry.map(rect => turned(side, rect))
   edges = masonry.flat_map(rect => [rect.x.low, rect.x.high])
-  edges.filter(at => front(masonry, at - 1) != front(masonry, at))
+  edges.filter(at => not @are_in_line(front(masonry, at - 1), front(masonry, at)))
 }
 
 fn front(masonry: [Rect], at: Int) -> Int? {
@@ -285,10 +292,10 @@ fn front(masonry: [Rect], at: Int) -> Int? {
 pub fn Model.faces(self, side: Side) -> List<Int> {
   floors = @floors.map(floor => turned(side, floor))
   var faces = List<Int>()
-  for floor in floors {
+  for own, floor in floors {
     in_front = List
       .filled_by(floors.size, room => room)
-      .filter(room => floors[room].y.high > floor.y.high)
+      .filter(room => floors[room].y.high > floor.y.high and not @share_a_front(own, room, side))
       .map(room => turned(side, @shell(room)).x)
     for (face, step) in [(floor.x.low, floor.x.low - 1), (floor.x.high, floor.x.high)] {
       is_wall = not floors.any(other => covers(other, step, floor.y.high - 1))
@@ -297,6 +304,19 @@ pub fn Model.faces(self, side: Side) -> List<Int> {
   }
 
   faces
+}
+
+// Whether two rooms stand side by side behind one straight outside face. A narrow room's own
+// outside wall can be buried in its neighbors', and then it's their outline that counts.
+fn Model.share_a_front(self, room: Size, other: Size, side: Side) -> Bool {
+  if not side.ends().any(end => @gap(room, end, other) is some(gap) and gap > 0) { return false }
+  (own, others) = (turned(side, @shell(room)), turned(side, @shell(other)))
+  if @are_in_line(own.y.high, others.y.high) { return true }
+  for third in 0..@floors.size {
+    if @gap(room, side, third) is not none { return false }
+  }
+
+  not @corners(side).any(at => [own.x, others.x].all(x => x.low <= at <= x.high))
 }
 
 // Both edges of each outside opening on a side.
