@@ -46,6 +46,10 @@ None.
 - The wall row marks the corners and wall faces that are in front on that side. The opening row marks
   every outside opening that faces that way, even behind a wing. If that splits an opening's figure,
   its width is also written beside it. A side with no openings still has the row.
+- A step of up to 25 mm or 1" in the outline, as it's seen from a side, isn't a corner in that side's
+  wall row. Both faces of a partition behind such a straight front are marked. At a larger step, the
+  face that's behind the other room's outside wall isn't. Where two rooms are open to each other, a jog
+  in the inside face is still marked, however small.
 - The rows' figures are 2.6 mm text at every scale. They never shrink, even if the plan is then refused.
 - An opening between two rooms has a figure for its place: the distance from its edge to the nearer
   corner, along the wall's face in the room that it's listed in. Where the face runs straight on into

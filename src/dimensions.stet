@@ -1,8 +1,15 @@
 // Decides what's measured along each side of the house. Everything here is in ground steps.
 import ./geometry { Rect, Side, Span }
-import ./houses { House }
+import ./houses { House, PlacedRoom }
+import ./lengths { Units }
 import ./openings { Cut }
 import ./rounding { Step, Tape }
+
+// An outside face that steps by no more than this counts as straight.
+table slight_step(units: Units) -> Int {
+  :metric   => 25
+  :imperial => lengths.inch
+}
 
 // Something that's measured to. It's `at` a place along the side, and its extension line leaves the
 // house `from` a place on the other axis.
@@ -51,7 +58,7 @@ pub spec fn Row.marks_openings(self, cuts: [Cut], whole: Span) -> Bool {
 }
 
 // The rows from the house outward: its openings, its walls and its overall length.
-pub fn rows_along(house: House, cuts: [Cut], side: Side) -> List<Row> {
+pub fn rows_along(house: House, cuts: [Cut], side: Side, units: Units) -> List<Row> {
   // There are three rows, and each adds up exactly to the overall length on this side.
   claim result.size == 3
   claim every row in result {
@@ -67,11 +74,11 @@ pub fn rows_along(house: House, cuts: [Cut], side: Side) -> List<Row> {
   claim result[2].spans.size == 1
 
   whole = house.bounds().span(side.along)
-  corners = corners_seen(house, side)
+  corners = corners_seen(house, side, units)
   ends = corners.filter(corner => corner.at == whole.low or corner.at == whole.high)
   [
     measure(side, whole, ends + jambs(cuts, side)),
-    measure(side, whole, corners + faces_seen(house, side)),
+    measure(side, whole, corners + faces_seen(house, side, corners, units)),
     measure(side, whole, ends),
   ]
 }
@@ -126,14 +133,14 @@ fn jambs(cuts: [Cut], side: Side) -> List<Mark> {
 }
 
 // The outside corners that someone would see from this side.
-fn corners_seen(house: House, side: Side) -> List<Mark> {
+fn corners_seen(house: House, side: Side, units: Units) -> List<Mark> {
   var marks = List<Mark>()
   for solid in house.solids {
     for end in side.ends() {
       just_past = Span.between(solid.rect.edge(end), solid.rect.edge(end) + end.outward)
       is_hidden = house.solids.any(
         other => other.rect.span(side.along).overlaps(just_past)
-          and lead(other.rect, solid.rect, side) >= 0
+          and lead(solid.rect, other.rect, side) <= slight_step(units)
       )
       if not is_hidden {
         marks.push(Mark { at: solid.rect.edge(end), from: solid.rect.edge(side) })
@@ -145,7 +152,7 @@ fn corners_seen(house: House, side: Side) -> List<Mark> {
 }
 
 // The inner faces of the walls that meet this side, in rooms that have no other in front of them.
-fn faces_seen(house: House, side: Side) -> List<Mark> {
+fn faces_seen(house: House, side: Side, corners: [Mark], units: Units) -> List<Mark> {
   var marks = List<Mark>()
   for room in house.rooms {
     for end in side.ends() {
@@ -153,6 +160,7 @@ fn faces_seen(house: House, side: Side) -> List<Mark> {
       is_hidden = house.rooms.any(
         other => other.shell.span(side.along).holds(Span.at(at))
           and lead(other.floor, room.floor, side) > 0
+          and not share_a_front(house, room, other, side, corners, units)
       )
       is_open = house.rooms.any(
         other => room.floor.gap_to(other.floor, end) == 0
@@ -163,6 +171,28 @@ fn faces_seen(house: House, side: Side) -> List<Mark> {
   }
 
   marks
+}
+
+// Whether two rooms stand side by side, with a wall between them, behind one straight outside face.
+fn share_a_front(
+  house: House,
+  room: PlacedRoom,
+  other: PlacedRoom,
+  side: Side,
+  corners: [Mark],
+  units: Units,
+) -> Bool {
+  are_side_by_side = room.floor.span(side.across()).overlaps(other.floor.span(side.across()))
+    and room.floor.span(side.along).gap(other.floor.span(side.along)).length() > 0
+  if not are_side_by_side { return false }
+  if lead(other.shell, room.shell, side).abs() <= slight_step(units) { return true }
+
+  // A closet's own outside wall can be buried in its neighbors', and then no step shows.
+  joint = room.shell.span(side.along).common(other.shell.span(side.along))
+  not corners.any(corner => joint.holds(Span.at(corner.at)))
+    and not house.rooms.any(
+      third => room.floor.faces(third.floor, side, room.floor.span(side.along))
+    )
 }
 
 // How much further `rect` reaches toward a side than `other` does.

@@ -1,4 +1,3 @@
-import ./layouts
 import ./lengths { Units }
 import ./model { model_of, turned }
 import ./plans { Plan }
@@ -7,7 +6,8 @@ import ./samples { built, hall_with, random_house }
 
 fn measured(lines: [Str], side: Side) -> List<List<Int>> {
   sample = built(hall_with(lines))
-  rows_along(sample.house, sample.cuts, side).map(row => row.spans.map(span => span.length()))
+  rows_along(sample.house, sample.cuts, side, :metric)
+    .map(row => row.spans.map(span => span.length()))
 }
 
 test "a side has rows for its openings, its walls and its overall length" {
@@ -32,10 +32,24 @@ test "there's no mark where there's no wall" {
   expect measured(lines, :north)[1] == [300, 6000, 300]
 }
 
+test "a step of more than 25 mm is marked, in place of the face that's behind it" {
+  expect measured(["room Den 2m x 3025mm east of Hall"], :south)[1] == [300, 4000, 100, 2000, 300]
+  expect measured(["room Den 2m x 3026mm east of Hall"], :south)[1] == [300, 3800, 300, 2000, 300]
+}
+
+test "a partition in a back room isn't marked, however straight the front is" {
+  lines = [
+    "room Den 2m x 3m east of Hall",
+    "room Back 4050mm x 2m south of Hall",
+    "room Store 1950mm x 2m east of Back",
+  ]
+  expect measured(lines, :north)[1] == [300, 4000, 100, 2000, 300]
+}
+
 test "every row runs unbroken from one end to the other" (seed: u32, units: Units, side: Side) {
   sample = random_house(seed, units)
   whole = sample.house.bounds().span(side.along)
-  for row in rows_along(sample.house, sample.cuts, side) {
+  for row in rows_along(sample.house, sample.cuts, side, units) {
     var places = row.marks.map(mark => mark.at)
     places.dedup()
     expect places == [whole.low] + row.spans.map(span => span.high)
@@ -87,7 +101,7 @@ test "behind a straight face a partition is marked, and so is just a large step"
   side: Side,
 ) {
   sample = built(terrace(bays, units, side))
-  row = layouts.survey(units, sample.house, sample.cuts).rows[3 * Int(side) + 1]
+  row = rows_along(sample.house, sample.cuts, side, units)[1]
   ticks = [row.spans[0].low] + row.spans.map(span => span.high)
   model = model_of(sample.plan)
   corners = model.corners(side)

@@ -55,7 +55,7 @@ pub fn survey(
   Survey {
     units,
     extent: Rect.around([house.bounds()] + openings.swept_squares(cuts) + also_drawn),
-    rows: Side.all.flat_map(side => dimensions.rows_along(house, cuts, side)),
+    rows: Side.all.flat_map(side => dimensions.rows_along(house, cuts, side, units)),
     step,
   }
 }
