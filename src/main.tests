@@ -523,3 +523,21 @@ test "the wall row keeps a partition where one room is 2 mm deeper" with scenari
     expect rows_in(read_file("o"), :west)[1] == "300 4000 300 2"
   })
 }
+
+test "a place's figure that would stand on the next door's line moves out on a pointer"
+    with scenarios {
+  with_tool(() => {
+    expect run_command("- --out o", input: """
+      {usual_walls}
+      room Hall 24m x 900mm
+      room Rooms 24m x 4m north of Hall
+      door A 800mm north of Hall 500mm from west swing out
+      door B 800mm north of Hall 3.5m from west swing out
+      door C 800mm north of Hall 6.5m from west swing out
+      door D 800mm north of Hall 7.7m from west swing out
+      """)
+      == CommandResult { stderr: "Drawn at 1:200 on A4 landscape.\n" }
+    sheet = read_svg(read_file("o") else panic("nothing was saved"))
+    expect sheet.pointed_from(sheet.all("place")[2].boxes("fine")[0]) == ["6500"]
+  })
+}
