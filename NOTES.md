@@ -19,6 +19,7 @@ None.
 12. Every item of the list has the same number on the sheet, or a warning.
 13. A rounded figure is a multiple of my step, and less than one step from the true length.
 14. With `--round`, walls and openings are still drawn at their exact sizes, true to the stated scale.
+15. No place's figure stands, without a pointer, across another place's line from its own.
 
 ## Other rules
 - Rooms are given by their inside sizes, from wall face to wall face.

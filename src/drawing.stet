@@ -201,6 +201,16 @@ pub fn draw(plan: Plan, choices: [Sheet], old_plan: Plan? = none, step: Step? = 
       )
   }
 
+  // 15. No place's figure stands, without a pointer, across another place's line from its own.
+  claim if succeeds {
+    every i, cut in result.cuts {
+      if result.places[i] is some(line) {
+        note = result.inside.notes[result.house.rooms.size + result.cuts.size + i]
+        labels.is_plainly_for(note, line, cut, result.places, result.fit.scale)
+      }
+    }
+  }
+
   // A plan is only refused for its rooms, its openings, its size, a label that has no space, or
   // an old plan that it can't be compared with.
   claim if fails {

@@ -1,8 +1,10 @@
 // These tests read the text inside the house from the finished SVG, as a builder would.
-import ./geometry { Point, Rect, Span }
+import ./geometry { Point, Rect, Side, Span }
 import ./lengths { Units }
 import ./lettering { Label }
 import ./model { model_of, turned }
+import ./plans { Plan }
+import ./reading { read_plan }
 import ./ruler { around, runs_through }
 import ./samples { printed, random_house }
 import ./sheets { Paper }
@@ -12,11 +14,38 @@ test "each inside opening has a line to its corner, with two ticks and the true 
   units: Units,
   paper: Paper,
 ) {
-  plan = random_house(seed, units).plan
+  expect_places(random_house(seed, units).plan, paper)
+}
+
+// Random houses seldom have a long, narrow hall, where many lines to one corner have to close up.
+test "each opening along a narrow hall has its own line and figure" (
+  depth: u8,
+  spacings: [u8; 6],
+  side: Side,
+  paper: Paper,
+) {
+  sizes: List<List<Text>> = [["24m", "{600 + 10 * Int(depth)}mm"], ["24m", "4m"]]
+  [hall, rooms] = sizes.map(
+    size => (if side.along == :x { size } else { size.reversed() }).join(" x ")
+  ) else panic("there are two")
+  var text =
+    "walls outside 300mm inside 100mm\nroom Hall {hall}\nroom Rooms {rooms} {side.name} of Hall\n"
+  var start = 0
+  for spacing in spacings {
+    start += 12 * Int(spacing)
+    text += "opening O 800mm {side.name} of Hall {start}mm from {side.ends()[0].name}\n"
+    start += 800
+  }
+
+  expect_places(read_plan(text), paper)
+}
+
+fn expect_places(plan: Plan, paper: Paper) {
   model = model_of(plan)
   (sheet, rule) = printed(plan, paper)
   floors = sheet.house().boxes("floor")
   unmoved = sheet.unmoved()
+  lines = sheet.all("place").map(group => group.boxes("fine")[0])
   var count = 0
   for i, hole in model.holes() {
     opening = plan.openings[i]
@@ -33,16 +62,20 @@ test "each inside opening has a line to its corner, with two ticks and the true 
     expect drawn.boxes("fine_tick").map(tick => tick.center()) == ends
     expect turned(side, floors[opening.room]).y.holds(turned(side, line).y)
 
-    // The figure stands on the line or has a pointer from it. At worst, it's small and in the
-    // opening.
-    figure = units.figure(place.length())
+    // The figure stands on the line, with no other between them, or has a pointer from it. At
+    // worst, it's small and in the opening.
+    figure = plan.units.figure(place.length())
     on_line = line.beyond(side.opposite(), span, 2401)
     gap = floors[plan.rooms.size + i]
-    expect sheet.pointed_from(line).has(figure)
-      or unmoved.any(
-        text => text.text == figure
-          and (on_line.holds(text.bounds()) or (text.font_size < 1500 and gap.holds(text.bounds())))
-      )
+    expect sheet.pointed_from(line).has(figure) or unmoved.any(text => {
+      box = text.bounds()
+      down_to_line = box.including(line).with_span(side.along, box.span(side.along))
+      is_by_line = on_line.holds(box)
+        and not lines.any(
+          other => other.span(side.along).length() > 0 and other.overlaps(down_to_line)
+        )
+      text.text == figure and (is_by_line or (text.font_size < 1500 and gap.holds(box)))
+    })
   }
 
   expect sheet.all("place").size == count

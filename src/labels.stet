@@ -23,7 +23,22 @@ spec fn still_has(board: Board, rooms: Int, figures: [Figure], strokes: [Line]) 
     and board.notes.size == rooms + figures.size
     and (every i in 0..rooms { board.notes[i].lines.size > 0 })
     and (every i, figure in figures { board.notes[rooms + i].reads_as(figure.in_gap) })
+    and (every i, figure in figures { figure.may_be(board.notes[rooms + i]) })
     and every stroke in strokes { board.strokes.has(stroke) }
+}
+
+// A place's figure is on a pointer from its own line, or in its opening, or else has no other
+// place's line between it and its own.
+pub spec fn is_plainly_for(
+  note: Note,
+  line: PlaceLine,
+  cut: Cut,
+  places: [PlaceLine?],
+  scale: Scale,
+) -> Bool {
+  (note.pointer is some(pointer) and line.line().bounds().holds(Rect.at(pointer.from)))
+    or scale.is_within(note.patch, cut.gap)
+    or not line.is_parted_from(note.patch, places)
 }
 
 // The board has a note for each room, then for each opening's width, and then for each one's place.
@@ -52,6 +67,12 @@ pub fn inside(
   claim every i in 0..cuts.size {
     if places[i] is some(line) {
       result.notes[house.rooms.size + cuts.size + i].says(scale.units.figure(line.stretch.length()))
+    }
+  }
+
+  claim every i, cut in cuts {
+    if places[i] is some(line) {
+      is_plainly_for(result.notes[house.rooms.size + cuts.size + i], line, cut, places, scale)
     }
   }
 

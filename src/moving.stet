@@ -20,6 +20,11 @@ const upright_pointer_cost = 6000
 // What a label is about.
 pub type Target = room(floor: Rect) | point(Point)
 
+// A label for a point always has a pointer, which starts right there.
+pub spec fn Target.is_pointed_to(self, pointer: Line?) -> Bool {
+  if self is :point(point) { pointer is some(line) and line.from == point }
+}
+
 // A pointer starts somewhere in this.
 fn Target.source(self) -> Rect {
   match self {
@@ -51,6 +56,7 @@ type Search {
   best: Spot? = none,
   best_cost: Int = Int.max_value(),
 }
+  claim if @best is some(spot) { @target.is_pointed_to(spot.pointer) }
 
 // The nearest place for the note at `index`, in any of these shapes. The best shape comes first.
 pub fn nearest_place(
@@ -61,7 +67,7 @@ pub fn nearest_place(
   ground: Ground,
 ) -> Note? {
   claim if result is some(note) {
-    any shape in shapes { note.reads_as(shape) }
+    target.is_pointed_to(note.pointer) and any shape in shapes { note.reads_as(shape) }
   }
 
   source = target.source()
@@ -127,6 +133,8 @@ fn Search.try_floor(edit self, floor: Rect, rank: Size, margin: Int, cost: Int) 
 }
 
 fn Search.try_shift(edit self, rank: Size, shift: Point, needs_pointer: Bool, cost: Int) {
+  proved require needs_pointer or @target is :room(_)
+
   if cost >= @best_cost { return }
   patch = @patches[rank].shifted(shift)
   from = @target.source().nearest(shift)

@@ -27,6 +27,18 @@ pub type Figure {
   claim every note in @shapes { note.reads_as(@in_gap) }
   claim @in_gap.pointer is none
 
+// These are all the places that a figure can end up in.
+pub spec fn Figure.may_be(self, note: Note) -> Bool {
+  note == @in_gap or @beside.has(note) or @target.is_pointed_to(note.pointer)
+}
+
+// Wherever a place's figure goes, it can't be taken for another line's.
+spec fn Figure.belongs_to(self, place: PlaceLine, places: [PlaceLine?]) -> Bool {
+  @target is :point(point)
+    and place.line().bounds().holds(Rect.at(point))
+    and every note in @beside { not place.is_parted_from(note.patch, places) }
+}
+
 // A row gives an outside opening's width, unless one in front of it or behind it splits the figure.
 fn needs_width(cut: Cut, cuts: [Cut]) -> Bool {
   not cut.is_outside
@@ -69,7 +81,12 @@ pub fn for_cuts(
       }
   }
 
-  pairs = List.filled_by(cuts.size, i => for_cut(cuts[i], cuts, places[i], swings, lines, scale))
+  claim every i, place in places {
+    if place is some(line) { result[cuts.size + i].belongs_to(line, places) }
+  }
+
+  pairs =
+    List.filled_by(cuts.size, i => for_cut(cuts[i], cuts, places[i], places, swings, lines, scale))
   pairs.map(pair => pair.0) + pairs.map(pair => pair.1)
 }
 
@@ -77,6 +94,7 @@ fn for_cut(
   cut: Cut,
   cuts: [Cut],
   place: PlaceLine?,
+  places: [PlaceLine?],
   swings: [Rect],
   lines: [Line],
   scale: Scale,
@@ -85,6 +103,7 @@ fn for_cut(
   claim cut.is_outside or result.0.in_gap.says(scale.units.figure(cut.span().length()))
   claim if place is some(line) {
     result.1.in_gap.says(scale.units.figure(line.stretch.length()))
+      and result.1.belongs_to(line, places)
   }
 
   claim result.0.in_gap.is_clear_of(lines) and result.1.in_gap.is_clear_of(lines)

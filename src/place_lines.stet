@@ -97,6 +97,20 @@ pub fn PlaceLine.line(self) -> Line {
   Line { from: @point(@span.low, @offset), to: @point(@span.high, @offset) }
 }
 
+// Where the line is on the axis that it doesn't run along.
+fn PlaceLine.level(self) -> Int { @face - @side.outward * @offset }
+
+// Whether another place's line runs between this one and some text, or through that text.
+pub fn PlaceLine.is_parted_from(self, text: Rect, others: [PlaceLine?]) -> Bool {
+  between = text.span(@side.across()).including(Span.at(@level()))
+  others.any(
+    place => place is some(other)
+      and other.side.along == @side.along
+      and other.span.overlaps(text.span(@side.along))
+      and between.low < other.level() < between.high
+  )
+}
+
 // It joins the line to the opening's edge.
 pub fn PlaceLine.extension(self) -> Line {
   Line { from: @point(@jamb, 0), to: @point(@jamb, @offset) }
