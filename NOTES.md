@@ -58,7 +58,8 @@ None.
   a distance of 0 gets no figure. It's drawn as a thin line with a tick at each end, and a cramped
   figure moves out on a pointer line.
 - A doorway in the next wall doesn't make a room open to another, so a place still stops at that corner.
-  Lines to the same corner are stacked, with the shortest nearest to the wall.
+  Lines to the same corner are stacked, with the shortest nearest to the wall. Where they close up so
+  far that a figure would be beyond the next line, it counts as cramped.
 - Labels inside the house shrink to fit, and in a small room one may cross a door's swing. One that
   would be under 1.5 mm moves to clear floor within 20 mm, in any room, with a pointer line back.
   No pointer or dimension line inside the house runs through any text.

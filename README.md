@@ -146,7 +146,7 @@ These are only tested, and the rules below depend on them:
 | Walls | Each room is given its outside walls all around, before floors and openings are cut out. Rooms that face each other have space for their wall. Rooms that lie corner to corner have space for the plan's thinnest wall, unless a third room links the corners. | That the finished walls close around every room, at the thicknesses that you listed. |
 | Openings | An opening that runs past a corner of its room is refused, and that check refuses no other. An accepted one has its listed width, and cuts into no room. It has a room behind all of it, or else no wall right behind it. It stays the plan's thinnest wall away from any room beside it, unless its own wall ends at that room. | Where along its wall an opening goes, and that the other checks refuse no good one. |
 | Doors | No door swings into a wall or another opening, and that check refuses no door that can open. | Where the hinge is, and which way the door swings. |
-| Places | Every inside opening has a figure for its true distance from the nearer corner, unless it's right at one. North or west wins a tie. | That the figure is by its own line, on a pointer from it, or at worst in the opening. |
+| Places | Every inside opening has a figure for its true distance from the nearer corner, unless it's right at one. North or west wins a tie. The figure is on a pointer from its own line, or in the opening, or else no other place's line lies between it and its own. | That a figure with no pointer is close to its line, and only goes in the opening as a last resort. The check for a line in between, which the code and the proof share. |
 | Labels | Every room has a label, and every inside opening has its width. No label inside the house is on another, or has a pointer or a dimension line through it. A row's figure fits between its ticks, or is moved clear of the row's other moved figures. | What a room's label says, and the width that's written beside an outside opening. That a room's label keeps off wall that goes. The rows' pointers, and that their figures keep clear of other rows and of the house. |
 | Small text | Each room or opening with text under 1.5 mm gets a warning. | That it gets just one, and that a small label first moves to clear floor within 20 mm, with a pointer from the right thing. |
 | A remodel's walls | The old walls, less what's removed, plus what's built, are exactly the new walls, with nothing counted twice. The step that splits them into pieces takes the largest first, with ties settled as above. | That the old house is the one in the old plan, lined up at the fixed corner. The lengths, totals and floors in the list. Which wall is gray, hatched or dashed, and that the rows and the scale allow for the old house. |

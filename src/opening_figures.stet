@@ -119,7 +119,7 @@ fn for_cut(
   }
 
   line = place else return (width, blank(place_space))
-  (width, place_figure(line, clear_part(place_space, lines), swings, scale))
+  (width, place_figure(line, places, clear_part(place_space, lines), swings, scale))
 }
 
 fn blank(space: Rect) -> Figure {
@@ -165,8 +165,15 @@ fn width_figure(cut: Cut, space: Rect, scale: Scale) -> Figure {
   }
 }
 
-// A place stands on its line, between the ticks. A door that swings over it makes it cramped.
-fn place_figure(place: PlaceLine, space: Rect, swings: [Rect], scale: Scale) -> Figure {
+// A place stands on its line, between the ticks. A door that swings over it makes it cramped, and
+// so does another place's line that's too close above its own.
+fn place_figure(
+  place: PlaceLine,
+  places: [PlaceLine?],
+  space: Rect,
+  swings: [Rect],
+  scale: Scale,
+) -> Figure {
   text = scale.units.figure(place.stretch.length())
   along = place.side.along
   foot = place.offset + place.tick_reach()
@@ -175,6 +182,7 @@ fn place_figure(place: PlaceLine, space: Rect, swings: [Rect], scale: Scale) -> 
   for font_size in [full_size, full_size * 3 / 4, full_size / 2] {
     center = place.point(place.span.middle(), foot + (font_size + 1) / 2)
     note = Note.of(Label { text, center, font_size, along })
+    if place.is_parted_from(note.patch, places) { continue }
     if not note.is_legible() or not swings.any(swing => swing.overlaps(note.patch)) {
       beside.push(note)
     }
