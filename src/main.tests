@@ -541,3 +541,59 @@ test "a place's figure that would stand on the next door's line moves out on a p
     expect sheet.pointed_from(sheet.all("place")[2].boxes("fine")[0]) == ["6500"]
   })
 }
+
+const two_rooms = """
+  room Kitchen 3m x 4m
+  room Dining 3.5m x 4m east of Kitchen
+  door Dining 762mm east of Kitchen 200mm from south
+  """
+
+const back_door = "door Back 800mm north of Kitchen 2m from west"
+
+test "a door keeps its hinge when its room grows, unless the new plan gives one" with scenarios {
+  with_tool(() => {
+    (hinge, item, hinge_at) =
+      each(("", "", 56_000), ("hinge west", "3. Rehang door \"Back\": 800 wide\n", 40_000))
+    write_plans("{two_rooms}\n{back_door}", "room Kitchen 6.6m x 4m\n{back_door} {hinge}")
+    expect run_command("{remodel} --list") == CommandResult {
+      stdout: "1. Remove wall: 4000 long, 100 thick\n2. Remove door \"Dining\": 762 wide\n{item}"
+        + "Total to remove: 4000 long, 100 thick\nFloor: 26.0 sq m before, 26.4 sq m after\n",
+    }
+
+    expect read_svg(run_command(remodel).stdout).house().boxes("leaf")[0].x == Span.at(hinge_at)
+  })
+}
+
+const porch =
+  "room Porch 3m x 700mm\nroom Hall 3m x 3m south of Porch\nwall between Porch and Hall none"
+
+const front_door = "door Front 800mm north of Porch 1m from west"
+
+test "a door is rehung if a new wall is in the way of its old swing" with scenarios {
+  with_tool(() => {
+    closet = "room Coats 1.2m x 2.9m east of Hall flush south"
+    write_plans(
+      "{porch}\n{front_door} hinge east",
+      "{porch.replace("Hall 3m", "Hall 1.7m")}\n{closet}\n{front_door}",
+    )
+    list = """
+      1. Build wall: 3000 long, 100 thick
+      2. Build wall: 1200 long, 100 thick
+      3. Rehang door "Front": 800 wide
+      Total to build: 4200 long, 100 thick
+      Floor: 11.1 sq m before, 10.7 sq m after
+      """
+    expect run_command("{remodel} --list") == CommandResult { stdout: "{list}\n" }
+    expect read_svg(run_command(remodel).stdout).house().boxes("leaf")[0].x == Span.at(20_000)
+  })
+}
+
+test "a new plan that's refused by itself isn't saved by the old hinge" with scenarios {
+  with_tool(() => {
+    rooms = porch.replace("Hall 3m x 3m south of Porch", "Hall 1.9m x 3m south of Porch flush east")
+    write_plans("{rooms}\n{front_door} hinge east", "{rooms}\n{front_door}")
+    result = run_command("{remodel} {each("", "--list")}")
+    expect result == run_command("new.plan") and run_command("old.plan").exit_code == 0
+    expect result.exit_code == 1 and result.stderr.contains(`"Front" would swing into a wall`)
+  })
+}
