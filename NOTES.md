@@ -20,6 +20,8 @@ None.
 13. A rounded figure is a multiple of my step, and less than one step from the true length.
 14. With `--round`, walls and openings are still drawn at their exact sizes, true to the stated scale.
 15. No place's figure stands, without a pointer, across another place's line from its own.
+16. A door whose gap and swing I left alone, and gave no `hinge`, isn't listed unless a wall is in its
+    way.
 
 ## Other rules
 - Rooms are given by their inside sizes, from wall face to wall face.

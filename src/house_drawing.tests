@@ -3,8 +3,9 @@ import ./geometry { Point, Rect, Side, Span }
 import ./lengths { Units }
 import ./model { covers, has_step, model_of, turned, turned_back }
 import ./plans { Hanging, Opening }
+import ./remodel_model { line_up_models }
 import ./ruler { is_to_scale }
-import ./samples { printed, random_house }
+import ./samples { printed, random_house, random_remodel }
 import ./sheets { Paper }
 
 test "each room is drawn and labeled at its listed size" (seed: u32, units: Units, paper: Paper) {
@@ -162,4 +163,18 @@ test "openings and swings are drawn where they were listed" (
 
   expect rule.boxes(house, "window") == windows
   expect house.arcs.size == doors and house.runs("leaf").size == doors
+}
+
+test "a remodel's doors hang where the model has them" (seed: u32, units: Units) {
+  (old_plan, plan) = random_remodel(seed, units)
+  (_, now) = line_up_models(old_plan, plan)
+  (sheet, rule) = printed(plan, :a1, old_plan)
+  var leaves = List<List<Point>>()
+  for i, door in now.model.plan.openings {
+    :door(hanging) = door.kind else continue
+    (hinge, _, open) = door_points(door, hanging, now.model.floors[door.room], now.holes[i])
+    leaves.push([hinge, open])
+  }
+
+  expect sheet.house().runs("leaf").map(run => run.map(end => rule.point(end))) == leaves
 }

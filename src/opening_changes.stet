@@ -1,5 +1,6 @@
 // Finds the doors and windows that a remodel changes.
 import ./buildings { Building }
+import ./houses { House }
 import ./openings { Cut }
 
 pub table Action | verb: Str {
@@ -54,6 +55,15 @@ pub spec fn are_exact(changes: [Change], existing: Building, proposed: Building)
     and every cut in proposed.cuts {
       is_untouched(cut, existing) or any change in changes { change.cut == cut }
     }
+}
+
+// The old house has a door in this one's gap that swings the same way, and that could still open.
+pub spec fn is_left_alone(door: Cut, existing: Building, house: House) -> Bool {
+  door.fitting is :door(swing) and stays(door, existing) and every twin in existing.cuts {
+    if are_twins(door, twin) and twin.fitting is :door(was) {
+      was.square == swing.square and was.shut == swing.shut and twin.can_open(house)
+    }
+  }
 }
 
 // The old openings that go, and then the new ones that need work, each as they were listed.

@@ -1,3 +1,4 @@
+import ./geometry { Side }
 import ./samples { compared, hall_with }
 
 const den = "room Den 2m x 3m east of Hall"
@@ -36,4 +37,25 @@ test "one step of solid wall makes it a blocking up or a cutting in" {
 test "a gap isn't the same in a wall of another thickness" {
   window = "window A 1m north of Hall centered"
   expect changes(window, "{window}\nwall north of Hall 400mm") == ["Remove A", "Add A"]
+}
+
+test "a door with no hinge isn't listed, however its room grows and however it hung" (
+  side: Side,
+  distance: u8,
+  growth: u8,
+  old_end: Bool?,
+  swings_in: Bool,
+) {
+  door = "door D 400mm {side.name} of Hall {10 * Int(distance)}mm from {side.ends()[0].name}"
+  hinge = old_end.map(is_far => "hinge {side.ends()[Int(is_far)].name}") else ""
+  swing = if swings_in { "swing in" } else { "swing out" }
+  var plan = hall_with(["{door} {swing}"])
+  if side.along == :x {
+    plan.rooms[0].width += 20 * Int(growth)
+  } else {
+    plan.rooms[0].depth += 20 * Int(growth)
+  }
+
+  remodel = compared(hall_with(["{door} {hinge} {swing}"]), plan)
+  expect remodel.changes == [] and remodel.proposed.cuts == remodel.existing.cuts
 }

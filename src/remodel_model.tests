@@ -3,7 +3,7 @@
 import ./geometry { Rect, Side, Span }
 import ./lengths { Units }
 import ./model { Model, covers, model_of, turned }
-import ./plans { Plan }
+import ./plans { Hanging, Opening, Plan }
 
 // A house before or after the work, with a hole for each of its plan's openings.
 pub data Stage { model: Model, holes: List<Rect> }
@@ -14,7 +14,22 @@ pub fn line_up_models(old_plan: Plan, plan: Plan) -> (Stage, Stage) {
   ((old_x, old_y), (x, y)) = (fixed_point(was, plan), fixed_point(now, plan))
   was.floors = was.floors.map(rect => moved(rect, x - old_x, y - old_y))
   was.masonry = was.masonry.map(rect => moved(rect, x - old_x, y - old_y))
-  (stage_of(was), stage_of(now))
+  (stage_of(was), with_old_hinges(stage_of(now), stage_of(was)))
+}
+
+// Writes its old hinge into the line of each door that stays and has none, if the plan allows that.
+fn with_old_hinges(take now: Stage, was: Stage) -> Stage {
+  for i in 0..now.holes.size {
+    door = now.model.plan.openings[i]
+    :door(Hanging { hinge: none, swings_in }) = door.kind else continue
+    twin = was.twin_of(now, i) else continue
+    (hangs_low, _) = was.hanging(twin) else panic("a door's twin is a door")
+    hinge = door.side.ends()[if hangs_low { 0 } else { 1 }]
+    rewritten = Opening { ..door, kind: :door(Hanging { hinge, swings_in }) }
+    if now.model.hole(rewritten) is not none { now.model.plan.openings[i] = rewritten }
+  }
+
+  now
 }
 
 fn stage_of(model: Model) -> Stage { Stage { model, holes: model.holes().map(hole => hole.rect) } }

@@ -4,7 +4,7 @@ import ./buildings { Building }
 import ./geometry { Point, Rect, are_disjoint, cover }
 import ./houses { House }
 import ./opening_changes { Change }
-import ./plans { Plan, Refusal }
+import ./plans { Hanging, Plan, Refusal }
 import ./splitting
 
 // Both buildings are on the new one's ground.
@@ -41,6 +41,17 @@ pub data OldPlanMistake { refusal: Refusal }
 
 pub fn compare(old_plan: Plan, plan: Plan, take proposed: Building) -> Remodel {
   claim if succeeds { result.proposed == old proposed }
+
+  // A door whose gap and swing were left alone, and that was given no hinge, isn't listed unless a
+  // wall is in its way.
+  claim if succeeds {
+    every i, door in result.proposed.cuts {
+      if plan.openings.get(i)?.kind is some(:door(Hanging { hinge: none, .. }))
+          and opening_changes.is_left_alone(door, result.existing, result.proposed.house) {
+        every change in result.changes { change.cut != door }
+      }
+    }
+  }
 
   old_house = houses.build(old_plan) catch refusal { fail OldPlanMistake { refusal } }
   lined_up = line_up(old_house, old_plan, proposed.house, plan)

@@ -93,6 +93,7 @@ fn Grower.altered(edit self, line: Str) -> Text {
     4 => line.replace("centered", "{@length(0, 600)} from west")
     5 if line.cut_text(" x ") is (start, some(rest)) =>
       "room {start.words().list()[1]} {@length(600, 1600)} x {rest}"
+    6 | 7 if line.cut_text(" hinge ") is (start, some(rest)) => "{start} {rest.cut(' ').1 else ""}"
     else => line
   }
 }
