@@ -83,7 +83,8 @@ None.
 - A `fixed` line comes after its room, and has to be sound even in the old plan, where it doesn't count.
 - A mistake in an old plan that was piped in is said to be in "standard input".
 - Two gaps are only the same if they also go through the wall the same way, which matters if they're
-  square. A rehung door is listed by its new name.
+  square. A rehung door is listed by its new name. One that only changes its `swing` keeps its old
+  hinge too.
 - Saving a list prints nothing. A list is never refused for the size of the house or of its labels.
 - The old house's walls count toward the scale, but its doors' swings don't, as they aren't drawn.
 - On the sheet, a blocked-up gap is new solid wall, and the wall that an opening is cut into goes.

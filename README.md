@@ -113,6 +113,8 @@ The old plan needs a room of that name, and the same units. Either plan can be `
 | `Total to remove`, `Total to build`, `Floor` | The length of wall at each thickness, and the sum of the rooms' floors. |
 
 An opening stays if both houses have the same kind in exactly the same gap, whatever its name or room.
+A door that stays keeps its old hinge, unless the new plan gives it a `hinge`, or it would then swing
+into a wall. The new plan still has to be sound by itself.
 
 The sheet shows the new house, with rows that stand clear of both. Solid wall is gray if it stays,
 hatched if it's new, and a dashed outline if it goes. Old doors and windows that go aren't drawn. Each
@@ -150,7 +152,7 @@ These are only tested, and the rules below depend on them:
 | Labels | Every room has a label, and every inside opening has its width. No label inside the house is on another, or has a pointer or a dimension line through it. A row's figure fits between its ticks, or is moved clear of the row's other moved figures. | What a room's label says, and the width that's written beside an outside opening. That a room's label keeps off wall that goes. The rows' pointers, and that their figures keep clear of other rows and of the house. |
 | Small text | Each room or opening with text under 1.5 mm gets a warning. | That it gets just one, and that a small label first moves to clear floor within 20 mm, with a pointer from the right thing. |
 | A remodel's walls | The old walls, less what's removed, plus what's built, are exactly the new walls, with nothing counted twice. The step that splits them into pieces takes the largest first, with ties settled as above. | That the old house is the one in the old plan, lined up at the fixed corner. The lengths, totals and floors in the list. Which wall is gray, hatched or dashed, and that the rows and the scale allow for the old house. |
-| A remodel's openings | Every opening that changes is listed, and no other. Each gets the right one of `Block up`, `Remove`, `Cut in`, `Add` and `Rehang`. | Their order, and that none comes twice. |
+| A remodel's openings | Every opening that changes is listed, and no other. Each gets the right one of `Block up`, `Remove`, `Cut in`, `Add` and `Rehang`. A door whose gap and swing are the same, and that has no `hinge` in the new plan, isn't listed unless a wall is in its way. | Their order, and that none comes twice. That a `hinge` in the new plan counts. |
 | A remodel's numbers | Items are numbered from 1: walls to remove, walls to build, then openings. Each has its number on the sheet, at 1.5 mm or more, or else gets a warning. | That a number finds a place at all, that it's at its own work, and that it's clear of the title block. |
 
 Some rules are checked on every run, and it's proved that nothing gets past the check:

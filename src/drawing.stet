@@ -224,11 +224,14 @@ pub fn draw(plan: Plan, choices: [Sheet], old_plan: Plan? = none, step: Step? = 
   }
 
   house = houses.build(plan)
-  cuts = openings.cut_all(plan, house) catch misfit { fail misfit.refusal(plan) }
+  var cuts = openings.cut_all(plan, house) catch misfit { fail misfit.refusal(plan) }
   remodel: Remodel? = match old_plan {
     some(existing) => remodels.compare(existing, plan, Building { house, cuts })
     none => none
   }
+
+  // The doors that stay may have their old hinges.
+  if remodel is some(work) { cuts = work.proposed.cuts }
 
   survey = layouts.survey(plan.units, house, cuts, old_bounds(remodel), step else exact)
   prove every row in survey.rows {

@@ -2,6 +2,7 @@
 import ./buildings { Building }
 import ./houses { House }
 import ./openings { Cut }
+import ./plans { Hanging, Opening }
 
 pub table Action | verb: Str {
   block_up       | "Block up"
@@ -63,6 +64,23 @@ pub spec fn is_left_alone(door: Cut, existing: Building, house: House) -> Bool {
     if are_twins(door, twin) and twin.fitting is :door(was) {
       was.square == swing.square and was.shut == swing.shut and twin.can_open(house)
     }
+  }
+}
+
+// A door that stays keeps its old hinge, if the new plan gives it none and the new house allows it.
+pub fn with_old_hinge(cut: Cut, opening: Opening, existing: Building, house: House) -> Cut {
+  claim result.stands_in_for(cut, house)
+  claim if opening.kind is :door(Hanging { hinge: none, .. })
+      and is_left_alone(result, existing, house) {
+    is_untouched(result, existing)
+  }
+
+  if opening.kind is :door(Hanging { hinge: none, .. })
+      and existing.cuts.first_where(other => is_same_opening(cut, other)) is some(twin)
+      and twin.fitting is :door(swing) {
+    cut.hung_at(swing.open, house)
+  } else {
+    cut
   }
 }
 

@@ -59,3 +59,10 @@ test "a door with no hinge isn't listed, however its room grows and however it h
   remodel = compared(hall_with(["{door} {hinge} {swing}"]), plan)
   expect remodel.changes == [] and remodel.proposed.cuts == remodel.existing.cuts
 }
+
+test "a door that only changes its swing is rehung on its old hinge" {
+  door = "door D 1m north of Hall flush west"
+  remodel = compared(hall_with(["{door} hinge east"]), hall_with(["{door} swing out"]))
+  expect remodel.changes.map(change => change.action) == [:rehang]
+  expect remodel.proposed.cuts[0].fitting is :door(swing) and swing.open == :east
+}

@@ -311,6 +311,23 @@ fn hang(hanging: Hanging, side: Side, gap: Rect, floor: Rect) -> Swing {
   }
 }
 
+// It's in the same gap, and if it could open before it still can.
+pub spec fn Cut.stands_in_for(self, other: Cut, house: House) -> Bool {
+  @side == other.side
+    and @gap == other.gap
+    and @is_outside == other.is_outside
+    and if other.can_open(house) { @can_open(house) }
+}
+
+// The same door with its hinge at this end, unless it would then swing into a wall.
+pub fn Cut.hung_at(self, end: Side, house: House) -> Cut {
+  claim result.stands_in_for(self, house)
+
+  :door(swing) = @fitting else return self
+  rehung = Swing { ..swing, open: end }
+  if rehung.enters_wall(house) { self } else { Cut { ..self, fitting: :door(rehung) } }
+}
+
 fn Swing.enters_wall(self, house: House) -> Bool {
   claim result == any x: Int, y: Int { @sweeps(x, y) and house.is_wall(x, y) }
 

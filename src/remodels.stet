@@ -39,8 +39,13 @@ pub fn Remodel.gone(self) -> List<Rect> { @existing.solid_not_in(@proposed) }
 // Any other refusal is about the new plan.
 pub data OldPlanMistake { refusal: Refusal }
 
-pub fn compare(old_plan: Plan, plan: Plan, take proposed: Building) -> Remodel {
-  claim if succeeds { result.proposed == old proposed }
+// `planned` is the new plan by itself. In the remodel, its doors may have their old hinges.
+pub fn compare(old_plan: Plan, plan: Plan, planned: Building) -> Remodel {
+  claim if succeeds {
+    result.proposed.house == planned.house
+      and result.proposed.cuts.size == planned.cuts.size
+      and every i, cut in result.proposed.cuts { cut.stands_in_for(planned.cuts[i], planned.house) }
+  }
 
   // A door whose gap and swing were left alone, and that was given no hinge, isn't listed unless a
   // wall is in its way.
@@ -54,8 +59,13 @@ pub fn compare(old_plan: Plan, plan: Plan, take proposed: Building) -> Remodel {
   }
 
   old_house = houses.build(old_plan) catch refusal { fail OldPlanMistake { refusal } }
-  lined_up = line_up(old_house, old_plan, proposed.house, plan)
+  lined_up = line_up(old_house, old_plan, planned.house, plan)
   existing = Building(old_plan, lined_up) catch refusal { fail OldPlanMistake { refusal } }
+  cuts = List.filled_by(
+    planned.cuts.size,
+    i => opening_changes.with_old_hinge(planned.cuts[i], plan.openings[i], existing, planned.house),
+  )
+  proposed = Building { house: planned.house, cuts }
   removed = splitting.largest_first(existing.uncut().solid_not_in(proposed.uncut()))
   built = splitting.largest_first(proposed.uncut().solid_not_in(existing.uncut()))
   changes = opening_changes.between(existing, proposed)
