@@ -597,3 +597,20 @@ test "a new plan that's refused by itself isn't saved by the old hinge" with sce
     expect result.exit_code == 1 and result.stderr.contains(`"Front" would swing into a wall`)
   })
 }
+
+test "a new partition at 1:200 shows its hatching" with scenarios {
+  with_tool(() => {
+    start = "walls outside 300mm inside 75mm\nroom Living 8m x 7m"
+    garage = "room Garage 6m x 13075mm east of Living"
+    study = "room Study 3925mm x 6m east of Bed"
+    write_file("old.plan", "{start}\nroom Bed 8m x 6m south of Living\n{garage}\n")
+    write_file("new.plan", "{start}\nroom Bed 4m x 6m south of Living\n{study}\n{garage}\n")
+    expect run_command("{remodel} --out work.svg")
+      == CommandResult { stderr: "Drawn at 1:200 on A4 landscape.\n" }
+
+    house = read_svg(read_file("work.svg") else panic("nothing was saved")).house()
+    [partition] = house.boxes("new_wall") else panic("there's one new wall")
+    expect partition.x.length() == 375
+    expect not house.ink_over("new_wall").any(ink => ink.overlaps(partition.grown(_ => -50)))
+  })
+}

@@ -5,7 +5,7 @@ import ./lengths { Units }
 import ./lettering { Label }
 
 // A path, as the points of each of its runs.
-pub data Stroke { class: Text, runs: List<List<Point>> }
+pub data Stroke { class: Text, width: Int, runs: List<List<Point>> }
 pub data Arc { from: Point, to: Point, radius: Int, is_clockwise: Bool }
 
 // A label inside the house that has moved. Its blue lines of text come just before its pointer.
@@ -51,7 +51,7 @@ pub fn read_svg(svg: Str) -> Printout {
         center = Point { x: number(attribute(line, "cx")), y: number(attribute(line, "cy")) }
         groups[at].circles.push((center, number(attribute(line, "r"))))
       }
-      "<path" => groups[at].read_path(attribute(line, "class"), attribute(line, "d"))
+      "<path" => groups[at].read_path(line)
       else => {}
     }
   }
@@ -105,14 +105,19 @@ fn read_text(line: Str) -> Label {
   }
 }
 
-fn Group.read_path(edit self, class: Str, steps: Str) {
+fn Group.read_path(edit self, line: Str) {
+  steps = attribute(line, "d")
   if steps.cut('A') is (from, some(rest)) {
     [radius, _, _, _, sweep, x, y] = numbers(rest) else panic("an arc is 7 numbers")
     @arcs.push(Arc { from: point(from[1..]), to: Point { x, y }, radius, is_clockwise: sweep != 0 })
     return
   }
 
-  @strokes.push(Stroke { class, runs: steps[1..].split('M').list().map(run => read_run(run)) })
+  @strokes.push(Stroke {
+    class: attribute(line, "class"),
+    width: number(attribute(line, "stroke-width")),
+    runs: steps[1..].split('M').list().map(run => read_run(run)),
+  })
 }
 
 fn read_run(steps: Str) -> List<Point> {
@@ -148,6 +153,15 @@ pub fn Group.runs(self, class: Str) -> List<List<Point>> {
 
 // The rectangle around each run that's drawn with this class.
 pub fn Group.boxes(self, class: Str) -> List<Rect> { @runs(class).map(run => around(run)) }
+
+// The paper that's painted over after the paths of this class are drawn. Every line is upright, and
+// has square ends.
+pub fn Group.ink_over(self, class: Str) -> List<Rect> {
+  last = @strokes.find_last_where(stroke => stroke.class == class) else return []
+  @strokes[last + 1..].flat_map(
+    stroke => stroke.runs.map(run => around(run).grown(_ => stroke.width / 2))
+  )
+}
 
 pub fn around(points: [Point]) -> Rect {
   xs = points.map(each => each.x).sorted()
