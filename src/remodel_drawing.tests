@@ -8,7 +8,7 @@ import ./plans { Plan }
 import ./reading { read_plan }
 import ./remodel_cases
 import ./remodel_model { grid, line_up_models }
-import ./ruler { Printout, Rule, read_svg }
+import ./ruler { Group, Printout, Rule, around, read_svg }
 import ./scales { Scale }
 import ./samples { either_way, hall_with, printed, random_remodel }
 import ./sheets { Orientation, Paper, Sheet }
@@ -35,6 +35,38 @@ test "solid wall is gray if it stays, hatched if it's new, and dashed if it goes
       expect dashed.any(edge => edge.y == Span.at(y) and has_step(edge.x, x))
         == (goes[i][j] != (j > 0 and goes[i][j - 1]))
     }
+  }
+}
+
+// So a wall that's 0.35 mm thick shows 0.25 mm of hatching, and one that stays never shows any
+// white.
+test "nothing is drawn over new wall but 0.05 mm of its own edge" (
+  seed: u32,
+  units: Units,
+  paper: Paper,
+) {
+  (old_plan, plan) = random_remodel(seed, units)
+  house = printed(plan, paper, old_plan).0.house()
+  ink = house.ink_over("new_wall")
+  for middle in house.boxes("new_wall").map(piece => piece.grown(_ => -50)) {
+    expect middle.is_empty() or not ink.any(line => line.overlaps(middle))
+  }
+}
+
+// The widths of the lines that are drawn over the north edge of the northmost wall of one kind.
+fn edge_widths(group: Group, pen: Str) -> List<Int> {
+  piece = group.boxes(pen).min_by(piece => piece.y.low) else panic("there's no {pen}")
+  edge = piece.border(:north)
+  fill = group.strokes.find_where(stroke => stroke.class == pen) else panic("it has a piece")
+  group.strokes[fill + 1..]
+    .filter(stroke => stroke.runs.any(run => around(run).holds(Rect.at(edge.center()))))
+    .map(stroke => stroke.width)
+}
+
+test "in the house and in the key, new wall has a fine outline, and old wall a heavy one" {
+  (sheet, _) = printed(hall_with(["room Den 2m x 3m east of Hall"]), :a4, hall_with([]))
+  for group in [sheet.house(), sheet.all("key")[0]] {
+    expect edge_widths(group, "wall") == [350] and edge_widths(group, "new_wall") == [100]
   }
 }
 
