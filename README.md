@@ -116,10 +116,15 @@ An opening stays if both houses have the same kind in exactly the same gap, what
 A door that stays keeps its old hinge, unless the new plan gives it a `hinge`, or it would then swing
 into a wall. The new plan still has to be sound by itself.
 
-The sheet shows the new house, with rows that stand clear of both. Solid wall is gray if it stays,
-hatched if it's new, and a dashed outline if it goes. Old doors and windows that go aren't drawn. Each
-item's number is in a circle at its work, or on a pointer of up to 20 mm. If there's no place for one,
-a warning gives it.
+The sheet shows the new house, with rows that stand clear of both. Solid wall is gray in a heavy outline
+if it stays, hatched in a fine outline if it's new, and a dashed outline if it goes. Old doors and
+windows that go aren't drawn. Each item's number is in a circle at its work, or on a pointer of up to
+20 mm. If there's no place for one, a warning gives it.
+
+Walls have their true thickness, so a thin one that stays prints as a black line. **A new wall that's
+under 0.35 mm thick on the paper may be too thin to show its hatching,** and there's no warning. That's
+70 mm at 1:200, 175 mm at 1:500, or about 2 5/8" at 1/16" to the foot. Go by its number, or use larger
+paper.
 
 A room's label steps off wall that goes. **If its own room has no free place for it at 1.5 mm or more,
 it stays, and hides the dashes under it,** with no warning. Larger paper gives it more space.
@@ -151,7 +156,7 @@ These are only tested, and the rules below depend on them:
 | Places | Every inside opening has a figure for its true distance from the nearer corner, unless it's right at one. North or west wins a tie. The figure is on a pointer from its own line, or in the opening, or else no other place's line lies between it and its own. | That a figure with no pointer is close to its line, and only goes in the opening as a last resort. The check for a line in between, which the code and the proof share. |
 | Labels | Every room has a label, and every inside opening has its width. No label inside the house is on another, or has a pointer or a dimension line through it. A row's figure fits between its ticks, or is moved clear of the row's other moved figures. | What a room's label says, and the width that's written beside an outside opening. That a room's label keeps off wall that goes. The rows' pointers, and that their figures keep clear of other rows and of the house. |
 | Small text | Each room or opening with text under 1.5 mm gets a warning. | That it gets just one, and that a small label first moves to clear floor within 20 mm, with a pointer from the right thing. |
-| A remodel's walls | The old walls, less what's removed, plus what's built, are exactly the new walls, with nothing counted twice. The step that splits them into pieces takes the largest first, with ties settled as above. | That the old house is the one in the old plan, lined up at the fixed corner. The lengths, totals and floors in the list. Which wall is gray, hatched or dashed, and that the rows and the scale allow for the old house. |
+| A remodel's walls | The old walls, less what's removed, plus what's built, are exactly the new walls, with nothing counted twice. The step that splits them into pieces takes the largest first, with ties settled as above. | That the old house is the one in the old plan, lined up at the fixed corner. The lengths, totals and floors in the list. Which wall is gray, hatched or dashed, that no heavy outline covers the hatching, and that the rows and the scale allow for the old house. |
 | A remodel's openings | Every opening that changes is listed, and no other. Each gets the right one of `Block up`, `Remove`, `Cut in`, `Add` and `Rehang`. A door whose gap and swing are the same, and that has no `hinge` in the new plan, isn't listed unless a wall is in its way. | Their order, and that none comes twice. That a `hinge` in the new plan counts. |
 | A remodel's numbers | Items are numbered from 1: walls to remove, walls to build, then openings. Each has its number on the sheet, at 1.5 mm or more, or else gets a warning. | That a number finds a place at all, that it's at its own work, and that it's clear of the title block. |
 

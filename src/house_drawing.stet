@@ -1,27 +1,19 @@
 // Draws the house itself: its floors, walls, doors and windows.
 import markup
+import ./geometry { Rect }
 import ./houses { House }
 import ./openings { Cut, Swing }
 import ./scales { Scale }
 import ./svg
-import ./walls { Shape }
-import ./geometry
+import ./walls
 
-// In a remodel, the part of the walls that's `new` is hatched, and the rest is gray.
-pub fn draw(
-  house: House,
-  cuts: [Cut],
-  scale: Scale,
-  new: Shape = Shape { pieces: [], edges: [] },
-) -> Html {
+// In a remodel, the part of the walls that's `new` is left out.
+pub fn draw(house: House, cuts: [Cut], scale: Scale, new: [Rect] = []) -> Html {
   floors = house.rooms.map(room => room.floor) + cuts.map(cut => cut.gap)
-  shape = walls.join(house, cuts)
-  kept = geometry.all_without(shape.pieces, new.pieces)
+  shape = walls.join(house, cuts, new)
   Html.join([
     svg.boxes(:floor, floors.map(floor => scale.rect(floor))),
-    svg.boxes(:wall, kept.map(piece => scale.rect(piece))),
-    svg.boxes(:new_wall, new.pieces.map(piece => scale.rect(piece))),
-    svg.lines(:fine, new.edges.map(edge => scale.rect(edge))),
+    svg.boxes(:wall, shape.pieces.map(piece => scale.rect(piece))),
     Html.join(cuts.map(cut => draw_fitting(cut, scale))),
     svg.lines(:outline, shape.edges.map(edge => scale.rect(edge))),
   ])

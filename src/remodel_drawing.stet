@@ -10,15 +10,18 @@ import ./walls { Shape }
 
 const mask_margin = 180
 
+// New wall goes on last, with a fine outline, since a heavy line would fill up a thin one.
 pub fn draw(remodel: Remodel, labels: [Label], scale: Scale) -> Html {
   new = Shape(remodel.proposed.solid_not_in(remodel.existing), [])
   gone = Shape(remodel.gone(), [])
   dashes = gone.edges.map(edge => scale.rect(edge))
   Html.join([
     svg.hatching,
-    house_drawing.draw(remodel.proposed.house, remodel.proposed.cuts, scale, new),
+    house_drawing.draw(remodel.proposed.house, remodel.proposed.cuts, scale, new.pieces),
     svg.lines(:removed_wall, dashes),
     svg.boxes(:mask, masks(dashes, labels)),
+    svg.boxes(:new_wall, new.pieces.map(piece => scale.rect(piece))),
+    svg.lines(:fine, new.edges.map(edge => scale.rect(edge))),
   ])
 }
 

@@ -202,7 +202,7 @@ test "the rows stand clear of both houses, and all is inside the margins" (
 ) {
   (old_plan, plan) = random_remodel(seed, units)
   (sheet, _) = printed(plan, paper, old_plan)
-  both = Rect.around(sheet.house().boxes("outline") + sheet.house().boxes("removed_wall"))
+  both = Rect.around(["outline", "fine", "removed_wall"].flat_map(pen => sheet.house().boxes(pen)))
   for row in Side.all.flat_map(side => sheet.rows(side)) {
     boxes = row.boxes("dimension") + row.texts.map(text => text.bounds())
     expect not boxes.any(box => box.overlaps(both))

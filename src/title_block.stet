@@ -59,7 +59,7 @@ fn key(cell: Rect) -> Html {
   svg.group("key", [
     svg.boxes(:dimension, [cell]),
     key_entry(cell, -4 * mm, [:wall, :outline], "Wall that stays"),
-    key_entry(cell, 0, [:new_wall, :outline], "New wall"),
+    key_entry(cell, 0, [:new_wall, :fine], "New wall"),
     key_entry(cell, 4 * mm, [:removed_wall], "Wall to remove"),
   ])
 }

@@ -6,8 +6,8 @@ import ./openings { Cut }
 // The pieces cover the shape exactly once. Each edge of its outline is a Rect with no thickness.
 pub data Shape { pieces: List<Rect>, edges: List<Rect> }
 
-pub fn join(house: House, cuts: [Cut]) -> Shape {
-  holes = house.rooms.map(room => room.floor) + cuts.map(cut => cut.gap)
+pub fn join(house: House, cuts: [Cut], left_out: [Rect] = []) -> Shape {
+  holes = house.rooms.map(room => room.floor) + cuts.map(cut => cut.gap) + left_out
   Shape(house.solids.map(solid => solid.rect), holes)
 }
 
