@@ -614,3 +614,11 @@ test "a new partition at 1:200 shows its hatching" with scenarios {
     expect not house.ink_over("new_wall").any(ink => ink.overlaps(partition.grown(_ => -50)))
   })
 }
+
+test "a flat's number stays in the title" with scenarios {
+  with_tool(() => {
+    result =
+      run_command("-", input: "title Flat #2, Elm St  # draft\n{usual_walls}\n{uneven_rooms}")
+    expect read_svg(result.stdout).all("title-block")[0].texts[0].text == "Flat #2, Elm St"
+  })
+}
