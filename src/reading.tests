@@ -136,3 +136,37 @@ test "a mistake in the fixed corner is explained" {
     message: "the plan already has a `fixed` line",
   }
 }
+
+type TitleWord = plain | quoted | number(u8) | hash | hash_and_letter | two_hashes | inner_hash
+
+test "a title runs up to the first word that starts with a # and no digit" (
+  words: List<TitleWord>,
+) {
+  var line = "title", kept = List<Text>(), is_comment = false
+  for word in words {
+    (written, meant): (Text, Text?) = match word {
+      :plain => ("Elm", "Elm")
+      :quoted => (`"# A"`, "# A")
+      :number(n) => ("#{n},", "#{n},")
+      :inner_hash => ("C#", "C#")
+      :hash => ("# 2", none)
+      :hash_and_letter => ("#b2", none)
+      :two_hashes => ("##2", none)
+    }
+
+    line += " {written}"
+    if meant is some(text) and not is_comment { kept.push(text) } else { is_comment = true }
+  }
+
+  if kept.is_empty() {
+    expect refusal_of(line) == "expected a name, but the line ends"
+  } else {
+    expect read_plan(start + line).title == kept.join(" ")
+  }
+}
+
+test "outside a title, a # before a digit still begins a comment" {
+  plan = read_plan("title Flat #2\n{start}#3 is next door\nroom Den 2m x 3m east of Hall #4")
+  expect plan.rooms.size == 2
+  expect refusal_of("room #4 2m x 3m east of Hall") == "expected a name, but the line ends"
+}
