@@ -52,7 +52,8 @@ standard input. The exit code is 1 for a refused plan, and 2 for trouble with an
 - Lengths are all metric (`3.6m`, `90cm`, `900mm`), or all feet and inches (`12'6"`, `4-1/2"`,
   `12ft`, `30in`).
 - A door that would swing into a wall is refused.
-- List a room before you refer to it, and quote a name that has spaces. `#` begins a comment.
+- List a room before you refer to it, and quote a name that has spaces. `#` begins a comment,
+  except right before a digit in a title, as in `title Flat #2`.
 
 The metric scales are 1:1, 2, 5, 10, 20, 50, 100, 200, 500 and 1000. The others are 3", 1 1/2", 1",
 3/4", 1/2", 3/8", 1/4", 3/16", 1/8", 3/32", 1/16" and 1/32" to the foot.

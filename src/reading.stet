@@ -88,6 +88,7 @@ fn Draft.read_statement(edit self, edit words: Words) {
 
 fn Draft.read_title(edit self, edit words: Words) {
   if @title is not none { fail words.refusal("the plan already has a title") }
+  words.begin_title()
   var title = words.name()
   while not words.is_at_end() { title += " {words.name()}" }
   @title = title

@@ -2,7 +2,7 @@
 import unicode
 import ./plans { Refusal }
 
-pub type Words { pub readonly line: Int, rest: Str }
+pub type Words { pub readonly line: Int, rest: Str, is_title: Bool = false }
 
 pub fn Words.new(line: Int, text: Str) -> Words { Words { line, rest: unicode.trim(text) } }
 
@@ -14,8 +14,13 @@ pub fn Words.expected(self, wanted: Str) -> Refusal {
   @refusal("expected {wanted}, but {found}")
 }
 
-// A # at the start of a word begins a comment.
-pub fn Words.is_at_end(self) -> Bool { @rest.is_empty() or @rest.starts_with("#") }
+// A # at the start of a word begins a comment, unless it's a number in a title, as in Flat #2.
+pub fn Words.is_at_end(self) -> Bool {
+  after = @rest.strip_prefix("#") else return @rest.is_empty()
+  not (@is_title and after.chars.first() is some(char) and unicode.is_digit(char))
+}
+
+pub fn Words.begin_title(edit self) { @is_title = true }
 
 pub fn Words.peek(self) -> Text {
   if @is_at_end() { return "" }
