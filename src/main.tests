@@ -622,3 +622,12 @@ test "a flat's number stays in the title" with scenarios {
     expect read_svg(result.stdout).all("title-block")[0].texts[0].text == "Flat #2, Elm St"
   })
 }
+
+test "the help says that - is only for input" with scenarios {
+  with_tool(() => {
+    result = run_command(each("--help", "-h", "cottage --help"))
+    expect result.exit_code == 0 and result.stderr == "" and result.stdout.starts_with("usage:")
+    expect result.stdout.contains("from this plan (- for standard input)\n")
+    expect not result.stdout.contains("output")
+  })
+}
