@@ -26,7 +26,7 @@ claim never uses files except [
   io.save_or_print,
 ]
 
-claim never uses Stdout except [io.save_or_print, cli.read, cli.report]
+claim never uses Stdout except [io.save_or_print, cli.read, cli.report, print_help]
 
 // Draws a dimensioned floor plan as SVG, at the largest standard scale that fits the paper.
 data Options {
@@ -150,8 +150,20 @@ fn refuse(prefix: Str, refusal: Refusal) -> u8 {
   io.report(1, "floorplan: {system.unquoted_line(prefix + place + refusal.message)}")
 }
 
+// std/cli says that an option's - is for input or output, but a plan is only read.
+fn print_help(lines: [LogLine]) -> u8 {
+  for line in lines {
+    Console.print("{line}".replace(" input or output", " input"))
+  }
+
+  0
+}
+
 fn main() -> u8 {
-  options = cli.read<Options>("floorplan") catch e { return cli.report(e) }
+  options = cli.read<Options>("floorplan", prints_help: false) catch e {
+    return if e.reason is :help { print_help(e.help) } else { cli.report(e) }
+  }
+
   run(options) catch failure {
     match failure {
       Refusal(refusal) => refuse("", refusal)
