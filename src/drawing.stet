@@ -176,7 +176,8 @@ pub fn draw(plan: Plan, choices: [Sheet], old_plan: Plan? = none, step: Step? = 
     warnings.name_all_small_text(result.warnings, plan, result.inside)
   }
 
-  // 10 and 11 are true of any Remodel, and this one ends in the house that's drawn.
+  // 10 and 11 are true of any Remodel, and 16 of `compare`. This one ends in the house that's
+  // drawn.
   claim if succeeds {
     match result.remodel {
       some(work) => work.proposed.house == result.house and work.proposed.cuts == result.cuts

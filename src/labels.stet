@@ -169,14 +169,14 @@ fn Obstacles.places_instead_of(
 
   if not is_on_any(label, @dashes) { return [] }
   floor = scale.rect(room.floor)
-  var taken = @dashes + @place_boxes
+  var taken = on_floor(@dashes, floor) + on_floor(@place_boxes, floor)
   for i, note in board.notes {
-    if i != index { taken.push(note.patch) }
+    if i != index and note.patch.overlaps(floor) { taken.push(note.patch) }
   }
 
   var choices = List<Note>()
-  for avoided in [taken + @swings, taken] {
-    obstacles = avoided.filter(rect => rect.overlaps(floor)).sorted_by(rect => -rect.area())
+  for avoided in [taken + on_floor(@swings, floor), taken] {
+    obstacles = avoided.sorted_by(rect => -rect.area())
     large = note_clear_of(room, obstacles.map(rect => rect.grown(_ => padding)), scale)
     if large.is_legible() and not is_on_any(large, obstacles) { choices.push(large) }
     small = moving.place_on(floor, room_shapes(room, scale), obstacles, board.strokes)
@@ -185,6 +185,8 @@ fn Obstacles.places_instead_of(
 
   choices
 }
+
+fn on_floor(rects: [Rect], floor: Rect) -> List<Rect> { rects.filter(rect => rect.overlaps(floor)) }
 
 fn is_on_any(note: Note, rects: [Rect]) -> Bool {
   text = note.trimmed().patch.grown(_ => padding)
@@ -260,8 +262,8 @@ fn note_in_core(room: PlacedRoom, strokes: [Line], scale: Scale) -> Note {
 // In a small room, it's better to write across a door's swing than too small to read.
 fn room_note(room: PlacedRoom, taken: [Rect], swings: [Rect], scale: Scale) -> Note {
   floor = scale.rect(room.floor)
-  figures = taken.filter(rect => rect.overlaps(floor))
-  clear = note_clear_of(room, figures + swings.filter(rect => rect.overlaps(floor)), scale)
+  figures = on_floor(taken, floor)
+  clear = note_clear_of(room, figures + on_floor(swings, floor), scale)
   if clear.font_size() >= legible_font_size { clear } else { note_clear_of(room, figures, scale) }
 }
 
