@@ -158,7 +158,7 @@ These are only tested, and the rules below depend on them:
 | Labels | Every room has a label, and every inside opening has its width. No label inside the house is on another, or has a pointer or a dimension line through it. A row's figure fits between its ticks, or is moved clear of the row's other moved figures. | What a room's label says, and the width that's written beside an outside opening. That a room's label keeps off wall that goes. The rows' pointers, and that their figures keep clear of other rows and of the house. |
 | Small text | Each room or opening with text under 1.5 mm gets a warning. | That it gets just one, and that a small label first moves to clear floor within 20 mm, with a pointer from the right thing. |
 | A remodel's walls | The old walls, less what's removed, plus what's built, are exactly the new walls, with nothing counted twice. The step that splits them into pieces takes the largest first, with ties settled as above. | That the old house is the one in the old plan, lined up at the fixed corner. The lengths, totals and floors in the list. Which wall is gray, hatched or dashed, that no heavy outline covers the hatching, and that the rows and the scale allow for the old house. |
-| A remodel's openings | Every opening that changes is listed, and no other. Each gets the right one of `Block up`, `Remove`, `Cut in`, `Add` and `Rehang`. A door whose gap and swing are the same, and that has no `hinge` in the new plan, isn't listed unless a wall is in its way. | Their order, and that none comes twice. That a `hinge` in the new plan counts. |
+| A remodel's openings | Every opening that changes is listed, and no other. Each gets the right one of `Block up`, `Remove`, `Cut in`, `Add` and `Rehang`. A door whose gap and swing are the same, and that has no `hinge` in the new plan, isn't listed unless a wall is in its way. One that has a `hinge` hangs as it would in the new plan by itself. | Their order, and that none comes twice. |
 | A remodel's numbers | Items are numbered from 1: walls to remove, walls to build, then openings. Each has its number on the sheet, at 1.5 mm or more, or else gets a warning. | That a number finds a place at all, that it's at its own work, and that it's clear of the title block. |
 
 Some rules are checked on every run, and it's proved that nothing gets past the check:

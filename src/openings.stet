@@ -311,11 +311,16 @@ fn hang(hanging: Hanging, side: Side, gap: Rect, floor: Rect) -> Swing {
   }
 }
 
-// It's in the same gap, and if it could open before it still can.
+// Nothing differs but perhaps a door's hinge, and if it could open before it still can.
 pub spec fn Cut.stands_in_for(self, other: Cut, house: House) -> Bool {
-  @side == other.side
-    and @gap == other.gap
-    and @is_outside == other.is_outside
+  has_same_fitting = if @fitting is :door(swing) and other.fitting is :door(was) {
+    swing.square == was.square and swing.shut == was.shut
+  } else {
+    @fitting == other.fitting
+  }
+
+  has_same_fitting
+    and self == Cut { ..other, fitting: @fitting }
     and if other.can_open(house) { @can_open(house) }
 }
 

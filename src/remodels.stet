@@ -47,6 +47,13 @@ pub fn compare(old_plan: Plan, plan: Plan, planned: Building) -> Remodel {
       and every i, cut in result.proposed.cuts { cut.stands_in_for(planned.cuts[i], planned.house) }
   }
 
+  // Only a door that was given no hinge can get another.
+  claim if succeeds {
+    every i, cut in result.proposed.cuts {
+      cut == planned.cuts[i] or plan.openings[i].kind is :door(Hanging { hinge: none, .. })
+    }
+  }
+
   // A door whose gap and swing were left alone, and that was given no hinge, isn't listed unless a
   // wall is in its way.
   claim if succeeds {
