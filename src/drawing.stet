@@ -45,8 +45,8 @@ pub type Drawing {
 pub fn draw(plan: Plan, choices: [Sheet], old_plan: Plan? = none, step: Step? = none) -> Drawing {
   // 1. Each side has three rows. Each span has its figure, and they add up to the overall length.
   // The first row marks the outside openings.
-  // 13. Each figure is a multiple of the step, and less than a step from its span's length. The
-  // overall length is the nearest multiple.
+  // Each figure is a multiple of the step, and less than a step from its span's length. The overall
+  // length is the nearest multiple.
   claim if succeeds {
     result.layout.tiers.size == 12 and every i, tier in result.layout.tiers {
       whole = result.house.bounds().span(tier.row.side.along)
@@ -171,13 +171,23 @@ pub fn draw(plan: Plan, choices: [Sheet], old_plan: Plan? = none, step: Step? = 
     place_lines.are_for(result.places, result.cuts, result.house, result.fit.scale)
   }
 
+  // Its figure never stands, without a pointer, across another place's line from its own.
+  claim if succeeds {
+    every i, cut in result.cuts {
+      if result.places[i] is some(line) {
+        note = result.inside.notes[result.house.rooms.size + result.cuts.size + i]
+        labels.is_plainly_for(note, line, cut, result.places, result.fit.scale)
+      }
+    }
+  }
+
   // 9. No label is under 1.5 mm without a warning that names its room or opening.
   claim if succeeds {
     warnings.name_all_small_text(result.warnings, plan, result.inside)
   }
 
-  // 10 and 11 are true of any Remodel, and 16 of `compare`. This one ends in the house that's
-  // drawn.
+  // 10 and 11 are true of any Remodel, and `compare` claims what 11 says of doors. This one ends in
+  // the house that's drawn.
   claim if succeeds {
     match result.remodel {
       some(work) => work.proposed.house == result.house and work.proposed.cuts == result.cuts
@@ -200,16 +210,6 @@ pub fn draw(plan: Plan, choices: [Sheet], old_plan: Plan? = none, step: Step? = 
         result.inside.labels() + result.layout.labels(),
         result.inside.strokes,
       )
-  }
-
-  // 15. No place's figure stands, without a pointer, across another place's line from its own.
-  claim if succeeds {
-    every i, cut in result.cuts {
-      if result.places[i] is some(line) {
-        note = result.inside.notes[result.house.rooms.size + result.cuts.size + i]
-        labels.is_plainly_for(note, line, cut, result.places, result.fit.scale)
-      }
-    }
   }
 
   // A plan is only refused for its rooms, its openings, its size, a label that has no space, or
