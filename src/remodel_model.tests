@@ -1,5 +1,6 @@
-// A slow, plain account of a remodel, written from the ticket. It rules the ground into cells, and
-// looks at each one. Keep it apart from the code that it checks: it only borrows their types.
+// A slow, plain account of a remodel, written from README.md and NOTES.md. It rules the ground into
+// cells, and looks at each one. Keep it apart from the code that it checks: it only borrows their
+// types.
 import ./geometry { Rect, Side, Span }
 import ./lengths { Units }
 import ./model { Model, covers, model_of, turned }

@@ -1,5 +1,5 @@
 // The standard scales. Distances on paper are whole micrometers.
-import ./geometry { Rect, Span, are_disjoint }
+import ./geometry { Rect, Span }
 import ./lengths { Units }
 
 pub const mm = 1000

@@ -3,26 +3,27 @@ import markup
 import ./geometry { Point, Rect }
 import ./lettering { Label }
 
-// How a path is drawn. Its name is the path's class.
-pub table Pen  | fill: Literal    | stroke: Literal | width: Int {
-  paper        | "#fff"           | "none"          | 0
-  floor        | "#f7f5f0"        | "none"          | 0
-  wall         | "#8b8f94"        | "none"          | 0
-  new_wall     | "url(#hatching)" | "none"          | 0
-  removed_wall | "none"           | "#000"          | 350
-  mask         | "#f7f5f0"        | "none"          | 0
-  outline      | "none"           | "#000"          | 350
-  leaf         | "none"           | "#000"          | 400
-  swing        | "none"           | "#555"          | 150
-  window       | "#fff"           | "#000"          | 150
-  glass        | "#cfe6f5"        | "#000"          | 150
-  threshold    | "none"           | "#999"          | 130
-  extension    | "none"           | "#999"          | 130
-  dimension    | "none"           | "#000"          | 150
-  tick         | "none"           | "#000"          | 300
-  fine         | "none"           | "#000"          | 100
-  fine_tick    | "none"           | "#000"          | 200
-  pointer      | "none"           | "#1b4f9c"       | 150
+// How a path is drawn. Its name is the path's class. A line is unbroken and has square ends, unless
+// its pen has `dashes` or `ends` of its own.
+pub table Pen  | fill: Literal    | stroke: Literal | width: Int | dashes: Literal? | ends: Literal? {
+  paper        | "#fff"           | "none"          | 0          | none             | none
+  floor        | "#f7f5f0"        | "none"          | 0          | none             | none
+  wall         | "#8b8f94"        | "none"          | 0          | none             | none
+  new_wall     | "url(#hatching)" | "none"          | 0          | none             | none
+  removed_wall | "none"           | "#000"          | 350        | "1 0.6"          | "butt"
+  mask         | "#f7f5f0"        | "none"          | 0          | none             | none
+  outline      | "none"           | "#000"          | 350        | none             | none
+  leaf         | "none"           | "#000"          | 400        | none             | none
+  swing        | "none"           | "#555"          | 150        | none             | none
+  window       | "#fff"           | "#000"          | 150        | none             | none
+  glass        | "#cfe6f5"        | "#000"          | 150        | none             | none
+  threshold    | "none"           | "#999"          | 130        | none             | none
+  extension    | "none"           | "#999"          | 130        | none             | none
+  dimension    | "none"           | "#000"          | 150        | none             | none
+  tick         | "none"           | "#000"          | 300        | none             | none
+  fine         | "none"           | "#000"          | 100        | none             | none
+  fine_tick    | "none"           | "#000"          | 200        | none             | none
+  pointer      | "none"           | "#1b4f9c"       | 150        | none             | none
 }
 
 // A sheet that has new wall needs this. The lines are on white, so it never looks like the gray.
@@ -44,21 +45,17 @@ expect [0, 10_000, -50, 215_900].map(number) == ["0", "10", "-0.05", "215.9"]
 
 fn pair(point: Point) -> Text { "{number(point.x)} {number(point.y)}" }
 
-fn path(pen: Pen, steps: Str) -> Html {
-  if steps.is_empty() { return "" }
-  if pen == :removed_wall {
-    return "<path class='{pen.name}' fill='{pen.fill}' stroke='{pen.stroke}' stroke-width='{number(pen.width)}' stroke-dasharray='1 0.6' stroke-linecap='butt' d='{steps}'/>\n"
-  }
-
-  "<path class='{pen.name}' fill='{pen.fill}' stroke='{pen.stroke}' stroke-width='{number(pen.width)}' d='{steps}'/>\n"
+fn path(pen: Pen, commands: Str) -> Html {
+  if commands.is_empty() { return "" }
+  "<path class='{pen.name}' fill='{pen.fill}' stroke='{pen.stroke}' stroke-width='{number(pen.width)}' stroke-dasharray='{pen.dashes}' stroke-linecap='{pen.ends}' d='{commands}'/>\n"
 }
 
 // They're one path, so that no hairline shows where two of them touch.
 pub fn boxes(pen: Pen, rects: [Rect]) -> Html {
-  steps = rects.map(
+  commands = rects.map(
     rect => "M{pair(rect.corner(:north, :west))}H{number(rect.x.high)}V{number(rect.y.high)}H{number(rect.x.low)}Z"
   )
-  path(pen, steps.join(""))
+  path(pen, commands.join(""))
 }
 
 // Each line is a Rect with no thickness.

@@ -12,6 +12,7 @@ import ./svg { Pen }
 
 const longest_bar = 40 * mm
 const key_width = 26 * mm
+const smallest_whole_caption = 2000
 
 pub fn draw(title: Str, fit: Fit, page: Rect, has_key: Bool, step: Step?) -> Html {
   border = page.grown(_ => -sheets.margin)
@@ -20,6 +21,19 @@ pub fn draw(title: Str, fit: Fit, page: Rect, has_key: Bool, step: Step?) -> Htm
   bar_cell = arrow_cell.beyond(:west, strip.y, longest_bar + 12 * mm)
   key_cell = bar_cell.beyond(:west, strip.y, if has_key { key_width } else { 0 })
   title_cell = strip.with_span(:x, Span { low: strip.x.low, high: key_cell.x.low })
+  var parts: List<Html> = [
+    svg.boxes(:outline, [border]),
+    svg.boxes(:dimension, [title_cell, bar_cell, arrow_cell]),
+    title_over(title, captions(fit, title_cell, has_key, step), title_cell),
+    scale_bar(bar_cell, fit.scale),
+    north_arrow(arrow_cell),
+  ]
+  if has_key { parts.push(key(key_cell)) }
+  svg.group("title-block", parts)
+}
+
+// The lines that go under the title.
+fn captions(fit: Fit, cell: Rect, has_key: Bool, step: Step?) -> List<Text> {
   units = match fit.scale.units {
     :metric => "millimeters"
     :imperial => "feet and inches"
@@ -27,32 +41,34 @@ pub fn draw(title: Str, fit: Fit, page: Rect, has_key: Bool, step: Step?) -> Htm
 
   scale = "Scale {fit.scale.name()} on {fit.sheet.paper.title},"
   rest = "printed at 100%. Sizes in {units}."
-  note = "{scale} {rest}"
+  whole = "{scale} {rest}"
 
-  // On narrow paper, a key leaves too little space for the note to be read on one line.
-  is_split = has_key and size_in(title_cell, note) < 2000
-  rounded = step.map(size => "Outside dimensions rounded to {fit.scale.units.phrase(size)}.")
-  lines: List<(Text, Int, Int)> = match rounded {
-    none if is_split => [(title, 4500, -3600), (scale, 2400, 1200), (rest, 2400, 4400)]
-    none => [(title, 4500, -2200), (note, 2800, 3400)]
-    some(last) if is_split => [
-      (title, 4000, -4200),
-      (scale, 2200, -500),
-      (rest, 2200, 2200),
-      (last, 2200, 4900),
-    ]
-    some(last) => [(title, 4500, -3600), (note, 2400, 1200), (last, 2400, 4400)]
+  // On narrow paper, a key leaves too little space for that to be read on one line.
+  is_split = has_key and size_in(cell, whole) < smallest_whole_caption
+  var lines: List<Text> = if is_split { [scale, rest] } else { [whole] }
+  if step is some(size) {
+    lines.push("Outside dimensions rounded to {fit.scale.units.phrase(size)}.")
   }
 
-  var parts: List<Html> = [
-    svg.boxes(:outline, [border]),
-    svg.boxes(:dimension, [title_cell, bar_cell, arrow_cell]),
-    Html.join(lines.map(((text, largest, drop)) => line_in(title_cell, text, largest, drop))),
-    scale_bar(bar_cell, fit.scale),
-    north_arrow(arrow_cell),
-  ]
-  if has_key { parts.push(key(key_cell)) }
-  svg.group("title-block", parts)
+  lines
+}
+
+// A size is the largest that a line's font may be, and a drop is how far it is below the cell's
+// middle. `size` and `drop` are the first caption's, and each later one is a `pitch` further down.
+table Spacing    | title_size: Int | title_drop: Int | size: Int | drop: Int | pitch: Int {
+  one_caption    | 4500            | -2200           | 2800      | 3400      | 0
+  two_captions   | 4500            | -3600           | 2400      | 1200      | 3200
+  three_captions | 4000            | -4200           | 2200      | -500      | 2700
+}
+
+fn title_over(title: Str, lines: [Text], cell: Rect) -> Html {
+  spacing = Spacing.all[lines.size - 1]
+  var parts: List<Html> = [line_in(cell, title, spacing.title_size, spacing.title_drop)]
+  for i, line in lines {
+    parts.push(line_in(cell, line, spacing.size, spacing.drop + i * spacing.pitch))
+  }
+
+  Html.join(parts)
 }
 
 fn key(cell: Rect) -> Html {
