@@ -144,6 +144,8 @@ pub fn Rect.overlaps(self, other: Rect) -> Bool {
   @x.overlaps(other.x) and @y.overlaps(other.y)
 }
 
+pub fn Rect.overlaps_any(self, others: [Rect]) -> Bool { others.any(other => other.overlaps(self)) }
+
 pub fn Rect.edge(self, side: Side) -> Int {
   match side {
     :north => @y.low

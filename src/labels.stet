@@ -6,7 +6,7 @@ import ./houses { House, PlacedRoom }
 import ./lines { Line, clear_part }
 import ./moving { Ground, Target }
 import ./notes { Board, Note, legible_font_size, padding }
-import ./opening_figures { Figure }
+import ./opening_figures { OpeningFigure }
 import ./openings { Cut }
 import ./place_lines { PlaceLine }
 import ./scales { Scale }
@@ -18,7 +18,7 @@ const comfortable_font_size = 2000
 const dash_clearance = 360 - padding
 
 // No step loses a room's label or a line, or changes what a figure says.
-spec fn still_has(board: Board, rooms: Int, figures: [Figure], strokes: [Line]) -> Bool {
+spec fn still_has(board: Board, rooms: Int, figures: [OpeningFigure], strokes: [Line]) -> Bool {
   rooms >= 0
     and board.notes.size == rooms + figures.size
     and (every i in 0..rooms { board.notes[i].lines.size > 0 })
@@ -167,7 +167,7 @@ fn Obstacles.places_instead_of(
 ) -> List<Note> {
   claim every note in result { note.lines.size > 0 }
 
-  if not is_on_any(label, @dashes) { return [] }
+  if not label.crowds_any(@dashes) { return [] }
   floor = scale.rect(room.floor)
   var taken = on_floor(@dashes, floor) + on_floor(@place_boxes, floor)
   for i, note in board.notes {
@@ -178,7 +178,7 @@ fn Obstacles.places_instead_of(
   for avoided in [taken + on_floor(@swings, floor), taken] {
     obstacles = avoided.sorted_by(rect => -rect.area())
     large = note_clear_of(room, obstacles.map(rect => rect.grown(_ => padding)), scale)
-    if large.is_legible() and not is_on_any(large, obstacles) { choices.push(large) }
+    if large.is_legible() and not large.crowds_any(obstacles) { choices.push(large) }
     small = moving.place_on(floor, room_shapes(room, scale), obstacles, board.strokes)
     if small is some(note) { choices.push(note) }
   }
@@ -188,14 +188,9 @@ fn Obstacles.places_instead_of(
 
 fn on_floor(rects: [Rect], floor: Rect) -> List<Rect> { rects.filter(rect => rect.overlaps(floor)) }
 
-fn is_on_any(note: Note, rects: [Rect]) -> Bool {
-  text = note.trimmed().patch.grown(_ => padding)
-  rects.any(rect => rect.overlaps(text))
-}
-
 fn first_board(
   cores: [Note],
-  figures: [Figure],
+  figures: [OpeningFigure],
   strokes: [Line],
   house: House,
   cuts: [Cut],
@@ -270,7 +265,7 @@ fn room_note(room: PlacedRoom, taken: [Rect], swings: [Rect], scale: Scale) -> N
 fn note_clear_of(room: PlacedRoom, obstacles: [Rect], scale: Scale) -> Note {
   var space = scale.rect(room.floor)
   centered = best_arrangement(room, scale, space).trimmed()
-  if not obstacles.any(obstacle => obstacle.overlaps(centered.patch)) { return centered }
+  if not centered.patch.overlaps_any(obstacles) { return centered }
 
   for obstacle in obstacles {
     if obstacle.overlaps(space) { space = largest_part_clear_of(obstacle, space) }

@@ -83,6 +83,11 @@ pub fn Note.trimmed(self) -> Note {
   Note { lines: @lines, patch: Rect.around(@lines.map(line => line.bounds())) }
 }
 
+// Whether its text is on any of these, or has less than its padding between them.
+pub fn Note.crowds_any(self, rects: [Rect]) -> Bool {
+  @trimmed().patch.grown(_ => padding).overlaps_any(rects)
+}
+
 // The lines at the smallest legible size, centered on the origin and ready to be moved.
 pub fn Note.loose(texts: [Text], along: Axis) -> Note {
   claim result.lines.size == texts.size and every i, text in texts { result.lines[i].text == text }

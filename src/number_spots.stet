@@ -68,9 +68,9 @@ fn Surroundings.first_free(self, shape: Note, work: Rect, rivals: [Rect], spared
     + anchors.map(center => Spot { center })
   spot = try spots.first_where(spot => {
     patch = shape.patch.shifted(spot.center)
-    not is_on_any(patch, spared) and @has_room_for(patch) and match spot.pointer {
+    not patch.overlaps_any(spared) and @has_room_for(patch) and match spot.pointer {
       some(pointer) => not @texts.any(text => pointer.crosses(text))
-      none => not is_on_any(patch.grown(_ => rival_gap), rivals)
+      none => not patch.grown(_ => rival_gap).overlaps_any(rivals)
     }
   })
 
@@ -79,12 +79,10 @@ fn Surroundings.first_free(self, shape: Note, work: Rect, rivals: [Rect], spared
 
 fn Surroundings.has_room_for(self, patch: Rect) -> Bool {
   @area.holds(patch)
-    and not is_on_any(patch, @texts)
-    and not is_on_any(patch, @rows)
+    and not patch.overlaps_any(@texts)
+    and not patch.overlaps_any(@rows)
     and not @strokes.any(stroke => stroke.crosses(patch))
 }
-
-fn is_on_any(patch: Rect, rects: [Rect]) -> Bool { rects.any(rect => rect.overlaps(patch)) }
 
 fn long_axis(work: Rect) -> Axis {
   if work.x.length() >= work.y.length() { :x } else { :y }

@@ -16,7 +16,7 @@ const place_in_gap_font_size = 1000
 // A figure starts out in the opening itself, where no other text can be. It would rather be
 // `beside` what it measures, in the first of those places that's free. Failing that, it moves
 // away in one of its `shapes`, with a pointer from the `target`.
-pub type Figure {
+pub type OpeningFigure {
   pub readonly in_gap: Note,
   pub readonly beside: List<Note>,
   pub readonly shapes: List<Note>,
@@ -28,12 +28,12 @@ pub type Figure {
   claim @in_gap.pointer is none
 
 // These are all the places that a figure can end up in.
-pub spec fn Figure.may_be(self, note: Note) -> Bool {
+pub spec fn OpeningFigure.may_be(self, note: Note) -> Bool {
   note == @in_gap or @beside.has(note) or @target.is_pointed_to(note.pointer)
 }
 
 // Wherever a place's figure goes, it can't be taken for another line's.
-spec fn Figure.belongs_to(self, place: PlaceLine, places: [PlaceLine?]) -> Bool {
+spec fn OpeningFigure.belongs_to(self, place: PlaceLine, places: [PlaceLine?]) -> Bool {
   @target is :point(point)
     and place.line().bounds().holds(Rect.at(point))
     and every note in @beside { not place.is_parted_from(note.patch, places) }
@@ -51,7 +51,7 @@ fn needs_width(cut: Cut, cuts: [Cut]) -> Bool {
 }
 
 // An opening's two figures start out in different parts of its gap.
-pub spec fn share_gaps(figures: [Figure], cuts: [Cut], scale: Scale) -> Bool {
+pub spec fn share_gaps(figures: [OpeningFigure], cuts: [Cut], scale: Scale) -> Bool {
   figures.size == 2 * cuts.size and every i, cut in cuts {
     (width, place) = (figures[i].in_gap.patch, figures[cuts.size + i].in_gap.patch)
     scale.is_within(width, cut.gap)
@@ -67,7 +67,7 @@ pub fn for_cuts(
   swings: [Rect],
   lines: [Line],
   scale: Scale,
-) -> List<Figure> {
+) -> List<OpeningFigure> {
   proved require places.size == cuts.size and every cut in cuts {
     cut.gap.x.low <= cut.gap.x.high and cut.gap.y.low <= cut.gap.y.high
   }
@@ -98,7 +98,7 @@ fn for_cut(
   swings: [Rect],
   lines: [Line],
   scale: Scale,
-) -> (Figure, Figure) {
+) -> (OpeningFigure, OpeningFigure) {
   proved require cut.gap.x.low <= cut.gap.x.high and cut.gap.y.low <= cut.gap.y.high
   claim cut.is_outside or result.0.in_gap.says(scale.units.figure(cut.span().length()))
   claim if place is some(line) {
@@ -122,8 +122,13 @@ fn for_cut(
   (width, place_figure(line, places, clear_part(place_space, lines), swings, scale))
 }
 
-fn blank(space: Rect) -> Figure {
-  Figure { in_gap: Note.blank(space), beside: [], shapes: [], target: :point(space.center()) }
+fn blank(space: Rect) -> OpeningFigure {
+  OpeningFigure {
+    in_gap: Note.blank(space),
+    beside: [],
+    shapes: [],
+    target: :point(space.center()),
+  }
 }
 
 // A place gets the quarter of the gap that's next to its line, and the width has the rest.
@@ -144,7 +149,7 @@ fn share_gap(cut: Cut, place: PlaceLine?, scale: Scale) -> (Rect, Rect) {
 
 // A width is best inside a door's swing, or else on the side of the opening's own room. If that's
 // taken, it tries the other side of the wall before it shrinks.
-fn width_figure(cut: Cut, space: Rect, scale: Scale) -> Figure {
+fn width_figure(cut: Cut, space: Rect, scale: Scale) -> OpeningFigure {
   text = scale.units.figure(cut.span().length())
   span = scale.span(cut.span())
   full_size = size_along(text, span)
@@ -157,7 +162,7 @@ fn width_figure(cut: Cut, space: Rect, scale: Scale) -> Figure {
     }
   }
 
-  Figure {
+  OpeningFigure {
     in_gap: Note.stacked([text], cut.side.along, space, largest_font_size),
     beside,
     shapes: shapes_of(text),
@@ -173,7 +178,7 @@ fn place_figure(
   space: Rect,
   swings: [Rect],
   scale: Scale,
-) -> Figure {
+) -> OpeningFigure {
   text = scale.units.figure(place.stretch.length())
   along = place.side.along
   foot = place.offset + place.tick_reach()
@@ -183,12 +188,10 @@ fn place_figure(
     center = place.point(place.span.middle(), foot + (font_size + 1) / 2)
     note = Note.of(Label { text, center, font_size, along })
     if place.is_parted_from(note.patch, places) { continue }
-    if not note.is_legible() or not swings.any(swing => swing.overlaps(note.patch)) {
-      beside.push(note)
-    }
+    if not note.is_legible() or not note.patch.overlaps_any(swings) { beside.push(note) }
   }
 
-  Figure {
+  OpeningFigure {
     in_gap: Note.stacked([text], along, space, place_in_gap_font_size),
     beside,
     shapes: shapes_of(text),

@@ -1,20 +1,12 @@
 // Cuts the doors and windows into the walls, and refuses those that don't fit.
 import ./geometry { Rect, Side, Span }
 import ./houses { House }
-import ./plans { Hanging, Opening, Plan, Refusal, Wall }
+import ./plans { Hanging, Kind, Opening, Plan, Refusal, Wall }
 
 // `gap` is the piece that's missing from the wall, which is on this `side` of its room.
 pub data Cut { name: Text, side: Side, gap: Rect, is_outside: Bool, fitting: Fitting }
 
-pub type Fitting = door(Swing) | window | doorless
-
-pub fn Fitting.keyword(self) -> Str {
-  match self {
-    :door(_) => "door"
-    :window => "window"
-    :doorless => "opening"
-  }
-}
+pub type Fitting = Kind<Swing>
 
 // A door sweeps a quarter circle in this square. The hinge is where two of the square's sides meet:
 // the one where the door lies when it's `shut`, and the one where it stands when it's `open`.

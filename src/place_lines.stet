@@ -40,16 +40,16 @@ pub fn lay_out(house: House, cuts: [Cut], scale: Scale) -> List<PlaceLine?> {
   claim are_for(result, cuts, house, scale)
 
   measured = cuts.map(cut => measure(cut, house))
-  var sharing = Map<Corner, List<Span>>()
+  var sharing = Map<FaceEnd, List<Span>>()
   for i, cut in cuts {
     if measured[i] is some(stretch) {
-      sharing.get_or_insert(corner(cut, stretch), []).push(stretch)
+      sharing.get_or_insert(face_end(cut, stretch), []).push(stretch)
     }
   }
 
   List.filled_by(cuts.size, i => {
     stretch = try measured[i]
-    line_for(cuts[i], stretch, sharing[corner(cuts[i], stretch)], house, scale)
+    line_for(cuts[i], stretch, sharing[face_end(cuts[i], stretch)], house, scale)
   })
 }
 
@@ -60,11 +60,11 @@ fn measure(cut: Cut, house: House) -> Span? {
 }
 
 // One end of a wall's face.
-data Corner { side: Side, face: Int, at: Int }
+data FaceEnd { side: Side, face: Int, at: Int }
 
-fn corner(cut: Cut, stretch: Span) -> Corner {
+fn face_end(cut: Cut, stretch: Span) -> FaceEnd {
   at = if stretch.low < cut.span().low { stretch.low } else { stretch.high }
-  Corner { side: cut.side, face: cut.gap.edge(cut.side.opposite()), at }
+  FaceEnd { side: cut.side, face: cut.gap.edge(cut.side.opposite()), at }
 }
 
 // Lines to the same corner are stacked, with the shortest nearest to the wall. They close up as

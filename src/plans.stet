@@ -37,14 +37,15 @@ pub fn Room.extent(self, axis: Axis) -> Extent {
 pub data Opening {
   line: Int,
   name: Text,
-  kind: Kind,
+  kind: Kind<Hanging>,
   width: Extent,
   room: Size,
   side: Side,
   position: Position,
 }
 
-pub type Kind = door(Hanging) | window | doorless
+// `Door` is what's known of a door: how it was asked to hang, or later where it swings.
+pub type Kind<Door> = door(Door) | window | doorless
 
 pub fn Kind.keyword(self) -> Str {
   match self {

@@ -153,7 +153,7 @@ fn Draft.read_beside(edit self, edit words: Words) -> Beside {
   Beside { room, side, position }
 }
 
-fn Draft.read_opening(edit self, edit words: Words, take kind: Kind) {
+fn Draft.read_opening(edit self, edit words: Words, take kind: Kind<Hanging>) {
   name = words.name()
   width = @read_extent(edit words)
   side = read_side(edit words)
