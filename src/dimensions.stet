@@ -1,12 +1,12 @@
-// Decides what's measured along each side of the house. Everything here is in ground steps.
+// Decides what's measured along each side of the house. Everything here is in grains.
 import ./geometry { Rect, Side, Span }
 import ./houses { House, PlacedRoom }
 import ./lengths { Units }
 import ./openings { Cut }
 import ./rounding { Step, Tape }
 
-// An outside face that steps by no more than this counts as straight.
-table slight_step(units: Units) -> Int {
+// An outside face that jogs by no more than this counts as straight.
+table slight_jog(units: Units) -> Int {
   :metric   => 25
   :imperial => lengths.inch
 }
@@ -140,7 +140,7 @@ fn corners_seen(house: House, side: Side, units: Units) -> List<Mark> {
       just_past = Span.between(solid.rect.edge(end), solid.rect.edge(end) + end.outward)
       is_hidden = house.solids.any(
         other => other.rect.span(side.along).overlaps(just_past)
-          and lead(solid.rect, other.rect, side) <= slight_step(units)
+          and lead(solid.rect, other.rect, side) <= slight_jog(units)
       )
       if not is_hidden {
         marks.push(Mark { at: solid.rect.edge(end), from: solid.rect.edge(side) })
@@ -185,9 +185,9 @@ fn share_a_front(
   are_side_by_side = room.floor.span(side.across()).overlaps(other.floor.span(side.across()))
     and room.floor.span(side.along).gap(other.floor.span(side.along)).length() > 0
   if not are_side_by_side { return false }
-  if lead(other.shell, room.shell, side).abs() <= slight_step(units) { return true }
+  if lead(other.shell, room.shell, side).abs() <= slight_jog(units) { return true }
 
-  // A closet's own outside wall can be buried in its neighbors', and then no step shows.
+  // A closet's own outside wall can be buried in its neighbors', and then no jog shows.
   joint = room.shell.span(side.along).common(other.shell.span(side.along))
   not corners.any(corner => joint.holds(Span.at(corner.at)))
     and not house.rooms.any(

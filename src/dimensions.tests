@@ -32,7 +32,7 @@ test "there's no mark where there's no wall" {
   expect measured(lines, :north)[1] == [300, 6000, 300]
 }
 
-test "a step of more than 25 mm is marked, in place of the face that's behind it" {
+test "a jog of more than 25 mm is marked, in place of the face that's behind it" {
   expect measured(["room Den 2m x 3025mm east of Hall"], :south)[1] == [300, 4000, 100, 2000, 300]
   expect measured(["room Den 2m x 3026mm east of Hall"], :south)[1] == [300, 3800, 300, 2000, 300]
 }
@@ -83,7 +83,7 @@ fn terrace(bays: [Bay], units: Units, side: Side) -> Plan {
       :buried => (350, 300, 150)
     }
 
-    size = [width, front - wall - recess].map(steps => written(steps, units))
+    size = [width, front - wall - recess].map(grains => written(grains, units))
     place = "{side.ends()[1].name} of R{i - 1} flush {side.opposite().name}"
     text += "room R{i} {(if side.along == :x { size } else { size.reversed() }).join(" x ")} "
       + "{if i == 0 { "" } else { place }}\n"
@@ -93,9 +93,9 @@ fn terrace(bays: [Bay], units: Units, side: Side) -> Plan {
   read_plan(text)
 }
 
-fn written(steps: Int, units: Units) -> Text { units.phrase(steps).replace(" mm", "mm") }
+fn written(grains: Int, units: Units) -> Text { units.phrase(grains).replace(" mm", "mm") }
 
-test "behind a straight face a partition is marked, and so is just a large step" (
+test "behind a straight face a partition is marked, and so is just a large jog" (
   bays: [Bay; 5],
   units: Units,
   side: Side,
@@ -109,7 +109,7 @@ test "behind a straight face a partition is marked, and so is just a large step"
   expect corners.all(corner => ticks.has(corner))
   expect ticks.all(tick => corners.has(tick) or rooms.any(x => tick == x.low or tick == x.high))
 
-  // Each room's outside wall reaches 300 past its face, so that's as far off as its step can be.
+  // Each room's outside wall reaches 300 past its face, so that's as far off as its jog can be.
   for i in 1..rooms.size {
     (near, far) = (rooms[i - 1].high, rooms[i].low)
     if not corners.any(corner => far - 300 <= corner <= near + 300) {

@@ -23,7 +23,7 @@ import ./title_block
 import ./warnings { Warning }
 import ./work_list { Item }
 
-// All that goes on the sheet. The house and its cuts are in ground steps, and the rest is on paper.
+// All that goes on the sheet. The house and its cuts are in grains, and the rest is on paper.
 pub type Drawing {
   title: Text,
   house: House,

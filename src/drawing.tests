@@ -42,7 +42,7 @@ test "the rows mark every outside opening, and the walls in front" (seed: u32, u
     ends: List<Int> = [corners[0], corners[corners.size - 1]]
     expected = [ends + model.jambs(side), corners + model.faces(side), ends]
     for i, row in sheet.rows(side) {
-      expect row.ticks(side).map(tick => rule.steps(tick)) == Set.of(expected[i]).keys().sorted()
+      expect row.ticks(side).map(tick => rule.grains(tick)) == Set.of(expected[i]).keys().sorted()
     }
   }
 }
@@ -259,12 +259,12 @@ test "rounded figures are within a step of a ruler, and add up" (
         figures = row.figures_for(side, Span { low: ticks[i - 1], high: ticks[i] })
         expect figures.size == 1
         figure = says(figures[0], units)
-        length = rule.steps(ticks[i]) - rule.steps(ticks[i - 1])
+        length = rule.grains(ticks[i]) - rule.grains(ticks[i - 1])
         expect figure % step == 0 and (figure - length).abs() < step
       }
 
       expect row.texts.sum(text => says(text.text, units)) == overall
-      whole = rule.steps(ticks[ticks.size - 1]) - rule.steps(ticks[0])
+      whole = rule.grains(ticks[ticks.size - 1]) - rule.grains(ticks[0])
       over = whole % step
       expect overall == if 2 * over < step { whole - over } else { whole - over + step }
     }
@@ -281,8 +281,8 @@ test "rounding moves no wall, opening or tick" (seed: u32, units: Units, step: A
 
   for side in Side.all {
     for i, row in sheet.rows(side) {
-      expect row.ticks(side).map(tick => rule.steps(tick))
-        == plain.rows(side)[i].ticks(side).map(tick => plain_rule.steps(tick))
+      expect row.ticks(side).map(tick => rule.grains(tick))
+        == plain.rows(side)[i].ticks(side).map(tick => plain_rule.grains(tick))
     }
   }
 

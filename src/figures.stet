@@ -7,7 +7,7 @@ import ./scales { Scale }
 pub const font_size = 2600
 const padding = 700  // This is kept clear at each end of a figure.
 
-// The figure's text says `length`, which is in ground steps and may be rounded. It `measures` one
+// The figure's text says `length`, which is in grains and may be rounded. It `measures` one
 // span of the paper and `fills` another.
 pub data Figure { length: Int, text: Text, measures: Span, fills: Span }
 

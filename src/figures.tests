@@ -20,8 +20,8 @@ test "a crowd spreads both ways" {
     == [-47, 0, 47]
 }
 
-test "every figure has a place of its own" (steps: List<u16>, scale: Scale) {
-  lengths = steps.map(step => Int(step) + 1)
+test "every figure has a place of its own" (sizes: List<u16>, scale: Scale) {
+  lengths = sizes.map(size => Int(size) + 1)
   figures = placed(lengths, scale)
   expect (figures.between_ticks + figures.moved_out).map(figure => figure.length).sorted()
     == lengths.sorted()

@@ -7,7 +7,7 @@ pub fn Axis.other(self) -> Axis {
   if self == :x { :y } else { :x }
 }
 
-// A wall on this side runs `along` an axis, and `outward` is the sign of a step out through it.
+// A wall on this side runs `along` an axis, and `outward` is the sign of a move out through it.
 pub table Side | along: Axis | outward: Int {
   north        | :x          | -1
   east         | :y          | 1
@@ -38,11 +38,11 @@ pub fn Span.between(a: Int, b: Int) -> Span { Span { low: min(a, b), high: max(a
 pub fn Span.length(self) -> Int { @high - @low }
 pub fn Span.middle(self) -> Int { (@low + @high).floor_div(2) }
 pub fn Span.distance_to(self, place: Int) -> Int { max(max(@low - place, place - @high), 0) }
-pub spec fn Span.has_step(self, step: Int) -> Bool { @low <= step < @high }
+pub spec fn Span.has_grain(self, grain: Int) -> Bool { @low <= grain < @high }
 
 pub fn Span.holds(self, inner: Span) -> Bool {
   claim if inner.low < inner.high {
-    result == (@has_step(inner.low) and @has_step(inner.high - 1))
+    result == (@has_grain(inner.low) and @has_grain(inner.high - 1))
   }
 
   @low <= inner.low and inner.high <= @high
@@ -51,7 +51,7 @@ pub fn Span.holds(self, inner: Span) -> Bool {
 // Spans that only touch don't overlap.
 pub fn Span.overlaps(self, other: Span) -> Bool {
   claim if @low < @high and other.low < other.high {
-    result == (@has_step(other.low) or other.has_step(@low))
+    result == (@has_grain(other.low) or other.has_grain(@low))
   }
 
   @low < other.high and other.low < @high
@@ -79,16 +79,16 @@ pub fn Span.including(self, other: Span) -> Span {
 // The pieces that no hole covers, in order.
 pub fn Span.without(self, holes: [Span]) -> List<Span> {
   claim if result.is_empty() {
-    every step in @low..@high {
-      any hole in holes { hole.has_step(step) }
+    every grain in @low..@high {
+      any hole in holes { hole.has_grain(grain) }
     }
   }
 
   var pieces = List<Span>(), low = @low
   for hole in holes.filter(hole => @overlaps(hole)).sorted_by(hole => hole.low) {
     invariant if pieces.is_empty() {
-      every step in @low..low {
-        any each in holes { each.has_step(step) }
+      every grain in @low..low {
+        any each in holes { each.has_grain(grain) }
       }
     }
 
@@ -126,7 +126,7 @@ pub fn Rect.center(self) -> Point { Point { x: @x.middle(), y: @y.middle() } }
 pub fn Rect.area(self) -> Int { @x.length() * @y.length() }
 pub fn Rect.is_empty(self) -> Bool { @x.high <= @x.low or @y.high <= @y.low }
 pub spec fn Rect.has_area(self) -> Bool { @x.low < @x.high and @y.low < @y.high }
-pub spec fn Rect.has_square(self, x: Int, y: Int) -> Bool { @x.has_step(x) and @y.has_step(y) }
+pub spec fn Rect.has_square(self, x: Int, y: Int) -> Bool { @x.has_grain(x) and @y.has_grain(y) }
 pub fn Rect.holds(self, inner: Rect) -> Bool { @x.holds(inner.x) and @y.holds(inner.y) }
 
 // The claims that rooms and openings don't overlap are put in these terms, so they depend on this.

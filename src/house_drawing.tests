@@ -1,7 +1,7 @@
 // These tests measure the house in the finished SVG, and compare it with the plan and its model.
 import ./geometry { Point, Rect, Side, Span }
 import ./lengths { Units }
-import ./model { covers, has_step, model_of, turned, turned_back }
+import ./model { covers, has_grain, model_of, turned, turned_back }
 import ./plans { Hanging, Opening }
 import ./remodel_model { line_up_models }
 import ./ruler { is_to_scale }
@@ -43,7 +43,7 @@ test "each wall is as thick as it was listed, apart from its openings" (seed: u3
     edges = (pieces + holes).flat_map(rect => [rect.x.low, rect.x.high])
     for room in 0..plan.rooms.size {
       floor = turned(side, model.floors[room])
-      for at in Set.of(model.probes(side, floor.x) + edges.filter(x => has_step(floor.x, x))) {
+      for at in Set.of(model.probes(side, floor.x) + edges.filter(x => has_grain(floor.x, x))) {
         // An opening in the next wall may take a bite out of this one's far side.
         depth = drilled(pieces, at, floor.y.high)
         if holes.any(hole => covers(hole, at, floor.y.high + depth)) { continue }
@@ -65,7 +65,7 @@ fn stops(spans: [Span]) -> List<Int> {
 
 // The parts of one upright line that are in a solid and in no hole.
 fn cross_section(x: Int, solids: [Rect], holes: [Rect]) -> List<Span> {
-  crossed = (solids + holes).filter(rect => has_step(rect.x, x))
+  crossed = (solids + holes).filter(rect => has_grain(rect.x, x))
   var runs = List<Span>()
   places = stops(crossed.map(rect => rect.y))
   for i in 1..places.size {
@@ -94,7 +94,7 @@ test "wall is drawn and outlined just where the model has it" (seed: u32, units:
     for x in stops((pieces + outline + masonry + clear).map(rect => rect.x)) {
       expected = cross_section(x, masonry, clear)
       expect cross_section(x, pieces, []) == expected
-      expect outline.filter(edge => has_step(edge.x, x)).map(edge => edge.y.low).sorted()
+      expect outline.filter(edge => has_grain(edge.x, x)).map(edge => edge.y.low).sorted()
         == stops(expected)
     }
   }

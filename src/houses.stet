@@ -16,7 +16,7 @@ pub type House { pub readonly rooms: List<PlacedRoom>, pub readonly solids: List
     every earlier in 0..later { not @rooms[earlier].floor.overlaps(@rooms[later].floor) }
   }
 
-// A square of ground is one step each way, and is named by its northwest corner.
+// A square of ground is one grain each way, and is named by its northwest corner.
 pub spec fn House.is_floor(self, x: Int, y: Int) -> Bool {
   any room in @rooms { room.floor.has_square(x, y) }
 }

@@ -58,7 +58,7 @@ fn expect_places(plan: Plan, paper: Paper) {
     ends = drawn.runs("fine")[0]
     line = around(ends)
     span = line.span(side.along)
-    expect Span { low: rule.steps(span.low), high: rule.steps(span.high) } == place
+    expect Span { low: rule.grains(span.low), high: rule.grains(span.high) } == place
     expect drawn.boxes("fine_tick").map(tick => tick.center()) == ends
     expect turned(side, floors[opening.room]).y.holds(turned(side, line).y)
 

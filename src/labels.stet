@@ -17,7 +17,7 @@ const comfortable_font_size = 2000
 // Text that's within 0.36 mm of wall that goes blanks out some of the dashes.
 const dash_clearance = 360 - padding
 
-// No step loses a room's label or a line, or changes what a figure says.
+// No pass loses a room's label or a line, or changes what a figure says.
 spec fn still_has(board: Board, rooms: Int, figures: [OpeningFigure], strokes: [Line]) -> Bool {
   rooms >= 0
     and board.notes.size == rooms + figures.size
@@ -142,7 +142,7 @@ pub fn inside(
     board.improve(rooms + i, figure.beside.filter(note => note.font_size() > 0))
   }
 
-  // This comes last, so that no figure has to give way to a label that steps off the dashes.
+  // This comes last, so that no figure has to give way to a label that moves off the dashes.
   for i, room in house.rooms {
     invariant still_has(board, rooms, figures, strokes)
 
@@ -152,7 +152,7 @@ pub fn inside(
   board
 }
 
-// A remodel's dashed walls, and what else a room's label has to keep off as it steps aside.
+// A remodel's dashed walls, and what else a room's label has to keep off as it moves aside.
 data Obstacles { dashes: List<Rect>, swings: List<Rect>, place_boxes: List<Rect> }
 
 // If a room's label would hide any dashes, these are legible places in the room where it wouldn't.

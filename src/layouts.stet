@@ -25,7 +25,7 @@ const clearance = 5000    // between the house and its first tier
 const figure_lift = 2000  // from a dimension line to the middle of a figure on it
 const tier_gap = 2000
 
-// What has to go on the paper, in ground steps. The extent includes the doors' swings, and
+// What has to go on the paper, in grains. The extent includes the doors' swings, and
 // in a remodel the old house. The rows' figures are rounded to the step.
 pub data Survey { units: Units, extent: Rect, rows: List<Row>, step: Step }
 

@@ -1,13 +1,13 @@
-// Lengths as people write them. A length is a whole number of steps, which are millimeters or
-// sixteenths of an inch. Nothing is rounded on the way in or out, so printed figures add up exactly
-// when the numbers behind them do.
+// Lengths as people write them. A length is a whole number of grains, and a grain is a millimeter
+// or a sixteenth of an inch. Nothing is rounded on the way in or out, so printed figures add up
+// exactly when the numbers behind them do.
 
 pub type Units = metric | imperial
 
 // This is 10 km or more, which no paper holds at any standard scale.
-const max_steps = 10_000_000
+const max_grains = 10_000_000
 
-pub type Length = Int where -max_steps <= it <= max_steps
+pub type Length = Int where -max_grains <= it <= max_grains
 
 pub table Problem | message: Str {
   malformed       | `isn't a length such as 3.6m, 90cm, 900mm, 12'6" or 4-1/2"`
@@ -19,8 +19,9 @@ pub const inch = 16
 pub const foot = 12 * inch
 
 pub fn parse(text: Str) -> (Length, Units) {
-  (steps, units) = parse_unsigned(text.trim_prefix("-"))
-  length = Length.of(if text.starts_with("-") { -steps } else { steps }) else fail Problem.too_long
+  (grains, units) = parse_unsigned(text.trim_prefix("-"))
+  length =
+    Length.of(if text.starts_with("-") { -grains } else { grains }) else fail Problem.too_long
   (length, units)
 }
 
@@ -30,13 +31,13 @@ fn parse_unsigned(text: Str) -> (Int, Units) {
   if text.strip_suffix("m") is some(number) { return (parse_decimal(number, 1000), :metric) }
 
   marked = text.replace("ft", "'").replace("in", "\"")
-  steps = match marked.cut('\'') {
+  grains = match marked.cut('\'') {
     (inches, none) => parse_inches(inches)
     (feet, some("")) => parse_decimal(feet, foot)
     (feet, some(inches)) => parse_whole(feet) * foot + parse_inches(inches.trim_prefix("-").trim())
   }
 
-  (steps, :imperial)
+  (grains, :imperial)
 }
 
 // Reads 6", 6.5", 1/2", 6-1/2" or 6 1/2".
@@ -50,17 +51,17 @@ fn parse_inches(text: Str) -> Int {
   }
 }
 
-fn parse_decimal(text: Str, steps_per_unit: Int) -> Int {
-  (whole, some(decimals)) = text.cut('.') else return parse_whole(text) * steps_per_unit
+fn parse_decimal(text: Str, grains_per_unit: Int) -> Int {
+  (whole, some(decimals)) = text.cut('.') else return parse_whole(text) * grains_per_unit
   if not is_digits(decimals) { fail Problem.malformed }
 
   // Working from the last digit keeps the number small, however many digits there are.
   var fraction = 0
   for digit in reverse decimals.bytes {
-    fraction = divide_exactly(fraction + Int(digit - '0') * steps_per_unit, 10)
+    fraction = divide_exactly(fraction + Int(digit - '0') * grains_per_unit, 10)
   }
 
-  parse_whole(whole) * steps_per_unit + fraction
+  parse_whole(whole) * grains_per_unit + fraction
 }
 
 fn is_digits(text: Str) -> Bool {
@@ -79,27 +80,27 @@ fn divide_exactly(top: Int, bottom: Int) -> Int {
 }
 
 // Writes a length as it appears on a drawing: 3600, or 12'-6 1/2".
-pub fn Units.figure(self, steps: Int) -> Text {
-  require steps >= 0
+pub fn Units.figure(self, grains: Int) -> Text {
+  require grains >= 0
 
   match self {
-    :metric => "{steps}"
-    :imperial if steps >= foot => "{steps / foot}'-{inches_figure(steps % foot)}"
-    :imperial => inches_figure(steps).trim_prefix("0 ")
+    :metric => "{grains}"
+    :imperial if grains >= foot => "{grains / foot}'-{inches_figure(grains % foot)}"
+    :imperial => inches_figure(grains).trim_prefix("0 ")
   }
 }
 
-fn inches_figure(steps: Int) -> Text {
-  sixteenths = steps % inch
-  if sixteenths == 0 { return "{steps / inch}\"" }
+fn inches_figure(grains: Int) -> Text {
+  sixteenths = grains % inch
+  if sixteenths == 0 { return "{grains / inch}\"" }
   common = sixteenths.gcd(inch)
-  "{steps / inch} {sixteenths / common}/{inch / common}\""
+  "{grains / inch} {sixteenths / common}/{inch / common}\""
 }
 
 // Writes a length for a sentence, where millimeters need their unit.
-pub fn Units.phrase(self, steps: Int) -> Text {
+pub fn Units.phrase(self, grains: Int) -> Text {
   match self {
-    :metric => "{@figure(steps)} mm"
-    :imperial => @figure(steps)
+    :metric => "{@figure(grains)} mm"
+    :imperial => @figure(grains)
   }
 }

@@ -32,7 +32,7 @@ test "a written length reads back exactly" (length: Length, units: Units) {
 }
 
 test "every sixteenth up to 20 feet reads back exactly" {
-  for steps in 0..=20 * foot {
-    expect parse(Units.imperial.figure(steps)) == (steps, :imperial)
+  for grains in 0..=20 * foot {
+    expect parse(Units.imperial.figure(grains)) == (grains, :imperial)
   }
 }

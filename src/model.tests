@@ -1,5 +1,5 @@
 // A slow, plain account of a plan, written from README.md and NOTES.md. It looks straight out from
-// a room one step at a time. Keep it apart from the code that it checks: it only borrows their
+// a room one grain at a time. Keep it apart from the code that it checks: it only borrows their
 // types.
 import ./geometry { Rect, Side, Span }
 import ./plans { Hanging, Opening, Plan, Position }
@@ -21,11 +21,11 @@ pub fn turned_back(side: Side, rect: Rect) -> Rect {
 fn mirrored(span: Span) -> Span { Span { low: -span.high, high: -span.low } }
 pub fn from(low: Int, length: Int) -> Span { Span { low, high: low + length } }
 
-// A step is named by its lower end.
-pub fn has_step(span: Span, at: Int) -> Bool { span.low <= at < span.high }
-pub fn covers(rect: Rect, x: Int, y: Int) -> Bool { has_step(rect.x, x) and has_step(rect.y, y) }
-fn share_a_step(a: Span, b: Span) -> Bool { max(a.low, b.low) < min(a.high, b.high) }
-fn collide(a: Rect, b: Rect) -> Bool { share_a_step(a.x, b.x) and share_a_step(a.y, b.y) }
+// A grain is named by its lower end.
+pub fn has_grain(span: Span, at: Int) -> Bool { span.low <= at < span.high }
+pub fn covers(rect: Rect, x: Int, y: Int) -> Bool { has_grain(rect.x, x) and has_grain(rect.y, y) }
+fn share_a_grain(a: Span, b: Span) -> Bool { max(a.low, b.low) < min(a.high, b.high) }
+fn collide(a: Rect, b: Rect) -> Bool { share_a_grain(a.x, b.x) and share_a_grain(a.y, b.y) }
 
 fn place_along(wall: Span, width: Int, position: Position) -> Span {
   match position {
@@ -100,7 +100,7 @@ fn Model.filling(self, room: Size, side: Side, other: Size) -> List<Rect> {
 // How far away another room is, if this side faces it.
 fn Model.gap(self, room: Size, side: Side, other: Size) -> Int? {
   (near, far) = (turned(side, @floors[room]), turned(side, @floors[other]))
-  if share_a_step(near.x, far.x) and far.y.low >= near.y.high {
+  if share_a_grain(near.x, far.x) and far.y.low >= near.y.high {
     far.y.low - near.y.high
   } else {
     none
@@ -110,7 +110,7 @@ fn Model.gap(self, room: Size, side: Side, other: Size) -> Int? {
 // Places along this side of the span such that nothing changes between one and the next.
 pub fn Model.probes(self, side: Side, span: Span) -> List<Int> {
   edges = (@floors + @masonry).map(rect => turned(side, rect).x).flat_map(x => [x.low, x.high])
-  var places = ([span.low] + edges.filter(at => has_step(span, at))).sorted()
+  var places = ([span.low] + edges.filter(at => has_grain(span, at))).sorted()
   places.dedup()
   places
 }
@@ -122,7 +122,7 @@ pub type Backing = shared(room: Size, depth: Int) | outdoors(depth: Int) | burie
 pub fn Model.backing(self, room: Size, side: Side, at: Int) -> Backing {
   var nearest: (Int, Size)? = none
   for other, floor in @floors {
-    if has_step(turned(side, floor).x, at) and @gap(room, side, other) is some(gap) {
+    if has_grain(turned(side, floor).x, at) and @gap(room, side, other) is some(gap) {
       if nearest is not some((least, _)) or gap < least { nearest = (gap, other) }
     }
   }
@@ -213,7 +213,7 @@ pub fn Model.hole(self, opening: Opening) -> Hole? {
   // Each jamb is solid for a wall's thickness, unless the wall ends at a room there.
   jambs = Rect { x: from(x.low - @thinnest(), opening.width + 2 * @thinnest()), y }
   for other in @floors.map(other => turned(opening.side, other)) {
-    is_at_end = has_step(other.y, y.low - 1) and has_step(other.y, y.high)
+    is_at_end = has_grain(other.y, y.low - 1) and has_grain(other.y, y.high)
     if collide(other, jambs) and not is_at_end { return none }
   }
 
@@ -221,7 +221,7 @@ pub fn Model.hole(self, opening: Opening) -> Hole? {
   Hole { rect: turned_back(opening.side, Rect { x, y }), is_outside }
 }
 
-// Counts the steps out from a door's hinge, both ways. The wall that's nearest to the hinge has to
+// Counts the grains out from a door's hinge, both ways. The wall that's nearest to the hinge has to
 // begin right at it or at the edge of something, so only those places are tried.
 fn Model.hits_wall(self, door: Opening, hanging: Hanging, hole: Rect) -> Bool {
   wall = turned(door.side, @floors[door.room]).x
@@ -241,10 +241,10 @@ fn Model.hits_wall(self, door: Opening, hanging: Hanging, hole: Rect) -> Bool {
   (floors, masonry) = (from_hinge[..@floors.size], from_hinge[@floors.size..])
   reach = from(0, door.width)
   ys = ([0] + from_hinge.flat_map(rect => [rect.y.low, rect.y.high])).filter(
-    y => has_step(reach, y)
+    y => has_grain(reach, y)
   )
   xs = ([0] + from_hinge.flat_map(rect => [rect.x.low, rect.x.high])).filter(
-    x => has_step(reach, x)
+    x => has_grain(reach, x)
   )
   xs.any(
     x => ys.any(
@@ -276,7 +276,7 @@ fn Model.are_in_line(self, a: Int?, b: Int?) -> Bool {
     and (near - far).abs() <= if @plan.units == :metric { 25 } else { 16 }
 }
 
-// Where the house's outline steps out of line as it's seen from a side, including its two ends.
+// Where the house's outline jogs out of line as it's seen from a side, including its two ends.
 pub fn Model.corners(self, side: Side) -> List<Int> {
   masonry = @masonry.map(rect => turned(side, rect))
   edges = masonry.flat_map(rect => [rect.x.low, rect.x.high])
@@ -284,7 +284,7 @@ pub fn Model.corners(self, side: Side) -> List<Int> {
 }
 
 fn front(masonry: [Rect], at: Int) -> Int? {
-  masonry.filter(rect => has_step(rect.x, at)).map(rect => rect.y.high).max()
+  masonry.filter(rect => has_grain(rect.x, at)).map(rect => rect.y.high).max()
 }
 
 // The faces of the walls that meet this side, leaving out those that are behind another room or
@@ -297,8 +297,8 @@ pub fn Model.faces(self, side: Side) -> List<Int> {
       .filled_by(floors.size, room => room)
       .filter(room => floors[room].y.high > floor.y.high and not @share_a_front(own, room, side))
       .map(room => turned(side, @shell(room)).x)
-    for (face, step) in [(floor.x.low, floor.x.low - 1), (floor.x.high, floor.x.high)] {
-      is_wall = not floors.any(other => covers(other, step, floor.y.high - 1))
+    for (face, grain) in [(floor.x.low, floor.x.low - 1), (floor.x.high, floor.x.high)] {
+      is_wall = not floors.any(other => covers(other, grain, floor.y.high - 1))
       if is_wall and not in_front.any(x => x.low <= face <= x.high) { faces.push(face) }
     }
   }

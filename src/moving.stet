@@ -6,7 +6,7 @@ import ./notes { Board, Note }
 
 const longest_pointer = 20_000
 const shortest_pointer = 1500
-const search_step = 1000
+const search_pitch = 1000
 
 // With this much floor around it, a label is plainly apart from others, and its pointer shows.
 const roomy_margin = 1300
@@ -187,10 +187,10 @@ fn shifts_onto(obstacle: Rect, patch: Rect) -> Rect {
   }
 }
 
-// The steps of a span that are worth trying, starting with the one that's nearest to the ideal.
+// The places in a span that are worth trying, starting with the one that's nearest to the ideal.
 fn stops(span: Span, ideal: Int) -> List<Int> {
   var places: List<Int> = [ideal.clamp(span.low, span.high - 1), span.high - 1]
-  for at in span.low..span.high by search_step { places.push(at) }
+  for at in span.low..span.high by search_pitch { places.push(at) }
   places
 }
 

@@ -26,7 +26,7 @@ test "a door that hinges or swings differently is rehung" {
   expect changes("door A 1m east of Hall centered", "door B 1m {now}") == ["Rehang B"]
 }
 
-test "one step of solid wall makes it a blocking up or a cutting in" {
+test "one grain of solid wall makes it a blocking up or a cutting in" {
   was = "window A 1m north of Hall 1m from west"
   expect changes(was, "window B 1m north of Hall 1001mm from west") == ["Block up A", "Cut in B"]
   expect changes(was, "window B 1001mm north of Hall 1m from west") == ["Remove A", "Cut in B"]

@@ -58,16 +58,16 @@ pub spec fn Cut.is_as_listed(self, opening: Opening, house: House) -> Bool {
 }
 
 // The wall's far side runs the cut's whole width too. Right behind an outside opening there's no
-// wall, and behind every step of any other there's a room.
+// wall, and behind every grain of any other there's a room.
 pub spec fn Cut.comes_out(self, house: House) -> Bool {
   span = @gap.span(@side.along)
   if @is_outside {
     every solid in house.solids { not solid.rect.overlaps(@gap.beyond(@side, span, 1)) }
   } else {
-    every step in span.low..span.high {
+    every grain in span.low..span.high {
       any room in house.rooms {
         room.floor.edge(@side.opposite()) == @gap.edge(@side)
-          and room.floor.span(@side.along).has_step(step)
+          and room.floor.span(@side.along).has_grain(grain)
       }
     }
   }
@@ -211,10 +211,10 @@ fn depth_to_neighbor(plan: Plan, house: House, opening: Opening, span: Span) -> 
   }
 
   claim if succeeds and result is some(wall) {
-    every step in span.low..span.high {
+    every grain in span.low..span.high {
       any other in house.rooms {
         house.rooms[opening.room].floor.gap_to(other.floor, opening.side) == wall
-          and other.floor.span(opening.side.along).has_step(step)
+          and other.floor.span(opening.side.along).has_grain(grain)
       }
     }
   }

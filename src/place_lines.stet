@@ -10,7 +10,7 @@ const first_offset = 1000  // from a wall's face to the nearest line
 const pitch = 3200         // from that line to the next, with a figure between them
 const longest_tick_reach = 400
 
-// `stretch` is what's measured, in ground steps, and the rest is on paper. The line is `offset`
+// `stretch` is what's measured, in grains, and the rest is on paper. The line is `offset`
 // from the wall's `face`, on a floor that reaches `depth` from it. `jamb` is the opening's end.
 pub data PlaceLine {
   stretch: Span,

@@ -1,16 +1,17 @@
-// Says where an opening between two rooms goes, by measuring to a corner. It's all in ground steps.
+// Says where an opening between two rooms goes, by measuring to a corner. It's all in grains.
 import ./geometry { Side, Span }
 import ./houses { House }
 import ./openings { Cut }
 
-// Whether the face of the cut's wall, in the cut's own room, runs along this step: there's floor in
-// front of it and none behind. An opening isn't floor, so it doesn't break the face.
-spec fn has_face(house: House, cut: Cut, step: Int) -> Bool {
+// Whether the face of the cut's wall, in the cut's own room, runs along this grain: there's floor
+// in front of it and none behind. An opening isn't floor, so it doesn't break the face.
+spec fn has_face(house: House, cut: Cut, grain: Int) -> Bool {
   match cut.side {
-    :north => house.is_floor(step, cut.gap.y.high) and not house.is_floor(step, cut.gap.y.high - 1)
-    :south => house.is_floor(step, cut.gap.y.low - 1) and not house.is_floor(step, cut.gap.y.low)
-    :west => house.is_floor(cut.gap.x.high, step) and not house.is_floor(cut.gap.x.high - 1, step)
-    :east => house.is_floor(cut.gap.x.low - 1, step) and not house.is_floor(cut.gap.x.low, step)
+    :north =>
+      house.is_floor(grain, cut.gap.y.high) and not house.is_floor(grain, cut.gap.y.high - 1)
+    :south => house.is_floor(grain, cut.gap.y.low - 1) and not house.is_floor(grain, cut.gap.y.low)
+    :west => house.is_floor(cut.gap.x.high, grain) and not house.is_floor(cut.gap.x.high - 1, grain)
+    :east => house.is_floor(cut.gap.x.low - 1, grain) and not house.is_floor(cut.gap.x.low, grain)
   }
 }
 
@@ -19,8 +20,8 @@ spec fn has_face(house: House, cut: Cut, step: Int) -> Bool {
 pub spec fn is_to_nearer_corner(place: Span, cut: Cut, house: House) -> Bool {
   (span, distance) = (cut.gap.span(cut.side.along), place.high - place.low)
   distance >= 0
-    and (every step in span.low - distance..span.low { has_face(house, cut, step) })
-    and (every step in span.high..span.high + distance { has_face(house, cut, step) })
+    and (every grain in span.low - distance..span.low { has_face(house, cut, grain) })
+    and (every grain in span.high..span.high + distance { has_face(house, cut, grain) })
     and if has_face(house, cut, span.low - distance - 1) {
       place.low == span.high and not has_face(house, cut, place.high)
     } else {
@@ -46,15 +47,15 @@ pub fn to_nearer_corner(cut: Cut, house: House) -> Span {
   if before.length() <= after.length() { before } else { after }
 }
 
-// Where there's floor one step to this side of the line that the wall's face is on.
+// Where there's floor one grain to this side of the line that the wall's face is on.
 fn floors_along(house: House, cut: Cut, toward: Side) -> List<Span> {
-  claim every step: Int {
+  claim every grain: Int {
     line = cut.gap.edge(cut.side.opposite())
-    have_step(result, step) == match toward {
-      :north => house.is_floor(step, line - 1)
-      :south => house.is_floor(step, line)
-      :west => house.is_floor(line - 1, step)
-      :east => house.is_floor(line, step)
+    have_grain(result, grain) == match toward {
+      :north => house.is_floor(grain, line - 1)
+      :south => house.is_floor(grain, line)
+      :west => house.is_floor(line - 1, grain)
+      :east => house.is_floor(line, grain)
     }
   }
 
@@ -67,18 +68,18 @@ fn floors_along(house: House, cut: Cut, toward: Side) -> List<Span> {
   })
 }
 
-spec fn have_step(spans: [Span], step: Int) -> Bool {
-  any span in spans { span.has_step(step) }
+spec fn have_grain(spans: [Span], grain: Int) -> Bool {
+  any span in spans { span.has_grain(grain) }
 }
 
-spec fn is_face(in_front: [Span], behind: [Span], step: Int) -> Bool {
-  have_step(in_front, step) and not have_step(behind, step)
+spec fn is_face(in_front: [Span], behind: [Span], grain: Int) -> Bool {
+  have_grain(in_front, grain) and not have_grain(behind, grain)
 }
 
 // The face goes on as far as the floor in front of it does, unless floor begins behind it first.
 fn corner_before(start: Int, in_front: [Span], behind: [Span]) -> Int {
   claim result <= start and not is_face(in_front, behind, result - 1)
-  claim every step in result..start { is_face(in_front, behind, step) }
+  claim every grain in result..start { is_face(in_front, behind, grain) }
 
   var corner = start
   while in_front.first_where(floor => floor.low < corner <= floor.high) is some(floor) {
@@ -94,7 +95,7 @@ fn corner_before(start: Int, in_front: [Span], behind: [Span]) -> Int {
 
 fn corner_after(start: Int, in_front: [Span], behind: [Span]) -> Int {
   claim start <= result and not is_face(in_front, behind, result)
-  claim every step in start..result { is_face(in_front, behind, step) }
+  claim every grain in start..result { is_face(in_front, behind, grain) }
 
   var corner = start
   while in_front.first_where(floor => floor.low <= corner < floor.high) is some(floor) {

@@ -3,7 +3,7 @@ import ./drawing
 import ./geometry { Side, Span }
 import ./lengths { Units }
 import ./lettering { Label }
-import ./model { covers, from, has_step }
+import ./model { covers, from, has_grain }
 import ./plans { Plan }
 import ./reading { read_plan }
 import ./remodel_cases
@@ -30,9 +30,9 @@ test "solid wall is gray if it stays, hatched if it's new, and dashed if it goes
       (was_solid, is_solid) = (was.is_solid(x, y), now.is_solid(x, y))
       expect gray.any(piece => covers(piece, x, y)) == (is_solid and was_solid)
       expect hatched.any(piece => covers(piece, x, y)) == (is_solid and not was_solid)
-      expect dashed.any(edge => edge.x == Span.at(x) and has_step(edge.y, y))
+      expect dashed.any(edge => edge.x == Span.at(x) and has_grain(edge.y, y))
         == (goes[i][j] != (i > 0 and goes[i - 1][j]))
-      expect dashed.any(edge => edge.y == Span.at(y) and has_step(edge.x, x))
+      expect dashed.any(edge => edge.y == Span.at(y) and has_grain(edge.x, x))
         == (goes[i][j] != (j > 0 and goes[i][j - 1]))
     }
   }

@@ -1,7 +1,7 @@
-// Rounds the figures of a row so that they still add up. Everything here is in ground steps.
+// Rounds the figures of a row so that they still add up. Everything here is in grains.
 import ./geometry { Span }
 
-// Figures are whole multiples of this. With a step of 1, they're exact.
+// Figures are whole multiples of this. With a step of one grain, they're exact.
 pub type Step = Int where it > 0
 
 pub const exact: Step = 1

@@ -106,8 +106,8 @@ fn read_text(line: Str) -> Label {
 }
 
 fn Group.read_path(edit self, line: Str) {
-  steps = attribute(line, "d")
-  if steps.cut('A') is (from, some(rest)) {
+  commands = attribute(line, "d")
+  if commands.cut('A') is (from, some(rest)) {
     [radius, _, _, _, sweep, x, y] = numbers(rest) else panic("an arc is 7 numbers")
     @arcs.push(Arc { from: point(from[1..]), to: Point { x, y }, radius, is_clockwise: sweep != 0 })
     return
@@ -116,13 +116,13 @@ fn Group.read_path(edit self, line: Str) {
   @strokes.push(Stroke {
     class: attribute(line, "class"),
     width: number(attribute(line, "stroke-width")),
-    runs: steps[1..].split('M').list().map(run => read_run(run)),
+    runs: commands[1..].split('M').list().map(run => read_run(run)),
   })
 }
 
-fn read_run(steps: Str) -> List<Point> {
-  if not steps.ends_with("Z") { return steps.split('L').list().map(pair => point(pair)) }
-  [x, y, east, south, west] = numbers(steps.replace("H", " ").replace("V", " ").replace("Z", ""))
+fn read_run(commands: Str) -> List<Point> {
+  if not commands.ends_with("Z") { return commands.split('L').list().map(pair => point(pair)) }
+  [x, y, east, south, west] = numbers(commands.replace("H", " ").replace("V", " ").replace("Z", ""))
     else panic("a box is 5 numbers")
   [(x, y), (east, y), (east, south), (west, south)].map(((a, b)) => Point { x: a, y: b })
 }
@@ -191,13 +191,13 @@ pub fn Printout.ink(self) -> Rect {
   around(points)
 }
 
-// The length that a figure says, in ground steps.
+// The length that a figure says, in grains.
 pub fn says(figure: Str, units: Units) -> Int {
-  (steps, _) = lengths.parse(if units == :metric { "{figure}mm" } else { figure }) catch _ {
+  (grains, _) = lengths.parse(if units == :metric { "{figure}mm" } else { figure }) catch _ {
     panic("{figure} isn't a length")
   }
 
-  steps
+  grains
 }
 
 // Where each of a row's ticks crosses its line.
@@ -221,11 +221,11 @@ pub fn Group.figures_for(self, side: Side, space: Span) -> List<Text> {
 }
 
 // Whether a distance on paper stands for a length on the ground, to within a micrometer.
-pub fn is_to_scale(paper: Int, steps: Int, units: Units, ratio: Int) -> Bool {
-  (2 * paper * ratio - steps * half_micrometers_per_step(units)).abs() < 2 * ratio
+pub fn is_to_scale(paper: Int, grains: Int, units: Units, ratio: Int) -> Bool {
+  (2 * paper * ratio - grains * half_micrometers_per_grain(units)).abs() < 2 * ratio
 }
 
-fn half_micrometers_per_step(units: Units) -> Int {
+fn half_micrometers_per_grain(units: Units) -> Int {
   if units == :metric { 2000 } else { 3175 }
 }
 
@@ -243,17 +243,19 @@ pub fn Printout.stated_ratio(self) -> Int {
   (12.0 / total).to_int() else panic("{scale} isn't a scale")
 }
 
-// Measures a place on the paper with a scale rule. It has to fall on a whole step.
+// Measures a place on the paper with a scale rule. It has to fall on a whole grain.
 pub data Rule { units: Units, ratio: Int }
 
-pub fn Rule.steps(self, paper: Int) -> Int {
-  step = half_micrometers_per_step(@units)
-  steps = (4 * paper * @ratio + step).floor_div(2 * step)
-  if not is_to_scale(paper, steps, @units, @ratio) { panic("{paper} falls between two steps") }
-  steps
+pub fn Rule.grains(self, paper: Int) -> Int {
+  grain = half_micrometers_per_grain(@units)
+  grains = (4 * paper * @ratio + grain).floor_div(2 * grain)
+  if not is_to_scale(paper, grains, @units, @ratio) { panic("{paper} falls between two grains") }
+  grains
 }
 
-pub fn Rule.point(self, paper: Point) -> Point { Point { x: @steps(paper.x), y: @steps(paper.y) } }
+pub fn Rule.point(self, paper: Point) -> Point {
+  Point { x: @grains(paper.x), y: @grains(paper.y) }
+}
 
 pub fn Rule.boxes(self, group: Group, class: Str) -> List<Rect> {
   group.runs(class).map(run => around(run.map(each => @point(each))))

@@ -99,7 +99,7 @@ fn Grower.altered(edit self, line: Str) -> Text {
 }
 
 // Half of the houses have odd sizes. The others are snug: they're small and lie on a coarse grid,
-// so that their walls and openings often line up exactly, or miss by one step.
+// so that their walls and openings often line up exactly, or miss by one grain.
 type Grower {
   rng: random.Rng,
   units: Units,
@@ -194,11 +194,11 @@ fn Grower.size(edit self) -> Text {
 }
 
 fn Grower.length(edit self, low: Int, high: Int) -> Text {
-  var steps = low + @rng.below(high - low)
+  var grains = low + @rng.below(high - low)
   if @is_snug {
-    steps = max(steps / 100, 1) * 100
-    if @rng.below(10) == 0 { steps += 2 * @rng.below(2) - 1 }
+    grains = max(grains / 100, 1) * 100
+    if @rng.below(10) == 0 { grains += 2 * @rng.below(2) - 1 }
   }
 
-  @units.phrase(steps).replace(" mm", "mm")
+  @units.phrase(grains).replace(" mm", "mm")
 }

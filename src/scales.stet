@@ -30,10 +30,10 @@ fn inches_per_foot(ratio: Ratio) -> Text {
   "{12 / common}/{ratio / common}\""
 }
 
-spec fn Scale.exactly(self, steps: Int) -> Int {
+spec fn Scale.exactly(self, grains: Int) -> Int {
   match @units {
-    :metric => (steps * 1000).floor_div(@ratio)
-    :imperial => (steps * 25_400).floor_div(16 * @ratio)
+    :metric => (grains * 1000).floor_div(@ratio)
+    :imperial => (grains * 25_400).floor_div(16 * @ratio)
   }
 }
 
@@ -56,17 +56,17 @@ pub proof fn Scale.keeps_apart(self, a: Rect, b: Rect, ground_a: Rect, ground_b:
   }
 }
 
-pub fn Scale.on_paper(self, steps: Int) -> Int {
+pub fn Scale.on_paper(self, grains: Int) -> Int {
   match @units {
-    :metric => (steps * mm).floor_div(@ratio)
-    :imperial => (steps * 25_400).floor_div(lengths.inch * @ratio)
+    :metric => (grains * mm).floor_div(@ratio)
+    :imperial => (grains * 25_400).floor_div(lengths.inch * @ratio)
   }
 }
 
 // The distance on paper is within a micrometer of the length on the ground divided by the ratio.
-// A step is 1,000 micrometers, or 1,587 and a half.
-pub spec fn Scale.is_true(self, paper: Int, steps: Int) -> Bool {
-  doubled = steps * if @units == :metric { 2000 } else { 3175 }
+// A grain is 1,000 micrometers, or 1,587 and a half.
+pub spec fn Scale.is_true(self, paper: Int, grains: Int) -> Bool {
+  doubled = grains * if @units == :metric { 2000 } else { 3175 }
   2 * (paper - 1) * @ratio < doubled < 2 * (paper + 1) * @ratio
 }
 

@@ -43,7 +43,7 @@ fn draw_tier(tier: Tier, scale: Scale) -> Html {
 }
 
 fn tick(center: Point) -> List<Point> {
-  [-tick_reach, tick_reach].map(step => Point { x: center.x + step, y: center.y - step })
+  [-tick_reach, tick_reach].map(reach => Point { x: center.x + reach, y: center.y - reach })
 }
 
 // It runs straight out until it's clear of the figures on the line, and then slants to its own.

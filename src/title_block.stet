@@ -116,9 +116,13 @@ fn scale_bar(cell: Rect, scale: Scale) -> Html {
     svg.boxes(:wall, [bar.beyond(:west, bar.y, -bar.x.length() / 2)]),
     svg.boxes(:dimension, [bar]),
   ]
-  for steps in [0, length / 2, length] {
-    center = Point { x: bar.x.low + scale.on_paper(steps), y: top - 2 * mm }
-    parts.push(svg.text(:black, Label { text: scale.units.figure(steps), center, font_size: 2200 }))
+  for grains in [0, length / 2, length] {
+    center = Point { x: bar.x.low + scale.on_paper(grains), y: top - 2 * mm }
+    parts.push(svg.text(:black, Label {
+      text: scale.units.figure(grains),
+      center,
+      font_size: 2200,
+    }))
   }
 
   svg.group("scale-bar", parts)
