@@ -11,6 +11,8 @@ pub fn Building.new(plan: Plan, take house: House) -> Building {
   Building { house, cuts }
 }
 
+pub fn build(plan: Plan) -> Building { Building(plan, houses.build(plan)) }
+
 // The same house, with its openings counted as wall.
 pub fn Building.uncut(self) -> Building { Building { house: @house, cuts: [] } }
 

@@ -1,4 +1,5 @@
 // Decides what's measured along each side of the house. Everything here is in grains.
+import ./buildings { Building }
 import ./geometry { Rect, Side, Span }
 import ./houses { House, PlacedRoom }
 import ./lengths { Units }
@@ -58,21 +59,22 @@ pub spec fn Row.marks_openings(self, cuts: [Cut], whole: Span) -> Bool {
 }
 
 // The rows from the house outward: its openings, its walls and its overall length.
-pub fn rows_along(house: House, cuts: [Cut], side: Side, units: Units) -> List<Row> {
+pub fn rows_along(building: Building, side: Side, units: Units) -> List<Row> {
   // There are three rows, and each adds up exactly to the overall length on this side.
   claim result.size == 3
   claim every row in result {
-    row.spans.sum(span => span.high - span.low) == house.bounds().span(side.along).length()
+    row.spans.sum(span => span.high - span.low) == building.house.bounds().span(side.along).length()
   }
 
   claim every row in result {
-    row.side == side and row.runs_along(house.bounds().span(side.along))
+    row.side == side and row.runs_along(building.house.bounds().span(side.along))
   }
 
   // The first row marks both edges of every outside opening, and the last is one measurement.
-  claim result[0].marks_openings(cuts, house.bounds().span(side.along))
+  claim result[0].marks_openings(building.cuts, building.house.bounds().span(side.along))
   claim result[2].spans.size == 1
 
+  Building { house, cuts } = building
   whole = house.bounds().span(side.along)
   corners = corners_seen(house, side, units)
   ends = corners.filter(corner => corner.at == whole.low or corner.at == whole.high)

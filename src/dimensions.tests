@@ -2,12 +2,11 @@ import ./lengths { Units }
 import ./model { model_of, turned }
 import ./plans { Plan }
 import ./reading { read_plan }
-import ./samples { built, hall_with, random_house }
+import ./samples { hall_with, random_building }
 
 fn measured(lines: [Str], side: Side) -> List<List<Int>> {
-  sample = built(hall_with(lines))
-  rows_along(sample.house, sample.cuts, side, :metric)
-    .map(row => row.spans.map(span => span.length()))
+  building = buildings.build(hall_with(lines))
+  rows_along(building, side, :metric).map(row => row.spans.map(span => span.length()))
 }
 
 test "a side has rows for its openings, its walls and its overall length" {
@@ -47,9 +46,9 @@ test "a partition in a back room isn't marked, however straight the front is" {
 }
 
 test "every row runs unbroken from one end to the other" (seed: u32, units: Units, side: Side) {
-  sample = random_house(seed, units)
-  whole = sample.house.bounds().span(side.along)
-  for row in rows_along(sample.house, sample.cuts, side, units) {
+  building = random_building(seed, units)
+  whole = building.house.bounds().span(side.along)
+  for row in rows_along(building, side, units) {
     var places = row.marks.map(mark => mark.at)
     places.dedup()
     expect places == [whole.low] + row.spans.map(span => span.high)
@@ -100,10 +99,10 @@ test "behind a straight face a partition is marked, and so is just a large jog" 
   units: Units,
   side: Side,
 ) {
-  sample = built(terrace(bays, units, side))
-  row = rows_along(sample.house, sample.cuts, side, units)[1]
+  plan = terrace(bays, units, side)
+  row = rows_along(buildings.build(plan), side, units)[1]
   ticks = [row.spans[0].low] + row.spans.map(span => span.high)
-  model = model_of(sample.plan)
+  model = model_of(plan)
   corners = model.corners(side)
   rooms = model.floors.map(floor => turned(side, floor).x)
   expect corners.all(corner => ticks.has(corner))

@@ -2,14 +2,15 @@
 import ./buildings { Building }
 import ./geometry { Rect, Side, Span }
 import ./house_drawing
-import ./houses { House }
+import ./houses
 import ./label_drawing
 import ./labels
 import ./layouts { Fit, Layout, Survey }
+import ./lengths { Units }
 import ./lettering { Label }
 import ./notes { Board, Note }
 import ./numbering
-import ./openings { Cut }
+import ./openings
 import ./place_lines { PlaceLine }
 import ./plans { Plan, Refusal }
 import ./remodel_drawing
@@ -23,12 +24,28 @@ import ./title_block
 import ./warnings { Warning }
 import ./work_list { Item }
 
-// All that goes on the sheet. The house and its cuts are in grains, and the rest is on paper.
+// What a sheet shows: a house by itself, or the work that turns an old house into it.
+type Subject = alone(Building) | remodel(Remodel)
+
+fn Subject.building(self) -> read Building {
+  match self {
+    :alone(building) => building
+    :remodel(remodel) => remodel.proposed
+  }
+}
+
+fn Subject.survey(self, units: Units, step: Step) -> Survey {
+  match self {
+    :alone(building) => layouts.survey(units, building, step: step)
+    :remodel(remodel) =>
+      layouts.survey(units, remodel.proposed, remodel.existing.house.bounds(), step)
+  }
+}
+
+// All that goes on the sheet. The subject is in grains, and the rest is on paper.
 pub type Drawing {
   title: Text,
-  house: House,
-  cuts: List<Cut>,
-  remodel: Remodel?,
+  subject: Subject,
   step: Step?,
   pub readonly fit: Fit,
   layout: Layout,
@@ -48,26 +65,21 @@ pub fn draw(plan: Plan, choices: [Sheet], old_plan: Plan? = none, step: Step? = 
   // Each figure is a multiple of the step, and less than a step from its span's length. The overall
   // length is the nearest multiple.
   claim if succeeds {
+    Building { house, cuts } = result.subject.building()
     result.layout.tiers.size == 12 and every i, tier in result.layout.tiers {
-      whole = result.house.bounds().span(tier.row.side.along)
+      whole = house.bounds().span(tier.row.side.along)
       tier.row.side == Side.all[i / 3]
         and tier.row.runs_along(whole)
         and tier.figures.are_for(tier.row.spans, result.fit.scale, step else exact)
         and tier.figures.total() == rounding.nearest(whole.high - whole.low, step else exact)
-        and if i % 3 == 0 { tier.row.marks_openings(result.cuts, whole) }
+        and if i % 3 == 0 { tier.row.marks_openings(cuts, whole) }
     }
   }
 
   // 2. The scale is standard, and at it everything is inside the margins of a sheet that was
   //    offered.
   claim if succeeds {
-    survey = layouts.survey(
-      plan.units,
-      result.house,
-      result.cuts,
-      old_bounds(result.remodel),
-      step else exact,
-    )
+    survey = result.subject.survey(plan.units, step else exact)
     result.fit.scale.units == plan.units
       and scales.standard_ratios(plan.units).has(result.fit.scale.ratio)
       and choices.has(result.fit.sheet)
@@ -77,13 +89,7 @@ pub fn draw(plan: Plan, choices: [Sheet], old_plan: Plan? = none, step: Step? = 
 
   // At any larger standard scale, none of those sheets has room.
   claim if succeeds {
-    survey = layouts.survey(
-      plan.units,
-      result.house,
-      result.cuts,
-      old_bounds(result.remodel),
-      step else exact,
-    )
+    survey = result.subject.survey(plan.units, step else exact)
     every ratio in scales.standard_ratios(plan.units) {
       every sheet in choices {
         if ratio < result.fit.scale.ratio {
@@ -95,17 +101,19 @@ pub fn draw(plan: Plan, choices: [Sheet], old_plan: Plan? = none, step: Step? = 
 
   // 3. Every opening is cut, and none runs past the end of its wall on either face.
   claim if succeeds {
-    result.cuts.size == plan.openings.size and every i, opening in plan.openings {
+    Building { house, cuts } = result.subject.building()
+    cuts.size == plan.openings.size and every i, opening in plan.openings {
       wall = Span { low: 0, high: plan.rooms[opening.room].extent(opening.side.along) }
       not openings.runs_past_end(opening, wall)
-        and result.cuts[i].is_as_listed(opening, result.house)
-        and result.cuts[i].comes_out(result.house)
+        and cuts[i].is_as_listed(opening, house)
+        and cuts[i].comes_out(house)
     }
   }
 
   // 4. Every room has its listed size. That no two overlap is true of any House.
   claim if succeeds {
-    result.house.rooms.size == plan.rooms.size and every i, room in result.house.rooms {
+    house = result.subject.building().house
+    house.rooms.size == plan.rooms.size and every i, room in house.rooms {
       room.floor.x.high - room.floor.x.low == plan.rooms[i].width
         and room.floor.y.high - room.floor.y.low == plan.rooms[i].depth
     }
@@ -122,24 +130,27 @@ pub fn draw(plan: Plan, choices: [Sheet], old_plan: Plan? = none, step: Step? = 
 
   // Each room has its label, and each inside opening has figures that say its width and its place.
   claim if succeeds {
-    result.inside.notes.size == result.house.rooms.size + 2 * result.cuts.size
-      and (every i in 0..result.house.rooms.size { result.inside.notes[i].lines.size > 0 })
+    Building { house, cuts } = result.subject.building()
+    result.inside.notes.size == house.rooms.size + 2 * cuts.size
+      and (every i in 0..house.rooms.size { result.inside.notes[i].lines.size > 0 })
       and every stroke in place_lines.strokes(result.places) { result.inside.strokes.has(stroke) }
   }
 
   claim if succeeds {
-    every i, cut in result.cuts {
+    Building { house, cuts } = result.subject.building()
+    every i, cut in cuts {
       cut.is_outside
-        or result.inside.notes[result.house.rooms.size + i].says(
+        or result.inside.notes[house.rooms.size + i].says(
           result.fit.scale.units.figure(cut.span().length())
         )
     }
   }
 
   claim if succeeds {
+    Building { house, cuts } = result.subject.building()
     every i, place in result.places {
       if place is some(line) {
-        result.inside.notes[result.house.rooms.size + result.cuts.size + i].says(
+        result.inside.notes[house.rooms.size + cuts.size + i].says(
           result.fit.scale.units.figure(line.stretch.length())
         )
       }
@@ -153,29 +164,33 @@ pub fn draw(plan: Plan, choices: [Sheet], old_plan: Plan? = none, step: Step? = 
 
   // 6. Each room has its listed walls, and no opening cuts into a room or another opening.
   claim if succeeds {
-    result.house.has_listed_walls(plan) and openings.are_clear(result.cuts, result.house)
+    Building { house, cuts } = result.subject.building()
+    house.has_listed_walls(plan) and openings.are_clear(cuts, house)
   }
 
   // Nor does an opening take away the wall of a room beside it.
   claim if succeeds {
-    every cut in result.cuts { cut.spares_rooms_beside(result.house, plan.walls.thinnest()) }
+    Building { house, cuts } = result.subject.building()
+    every cut in cuts { cut.spares_rooms_beside(house, plan.walls.thinnest()) }
   }
 
   // 7. No door swings through a wall.
   claim if succeeds {
-    every cut in result.cuts { cut.can_open(result.house) }
+    Building { house, cuts } = result.subject.building()
+    every cut in cuts { cut.can_open(house) }
   }
 
   // 8. Each inside opening's place is measured to the nearer real corner.
   claim if succeeds {
-    place_lines.are_for(result.places, result.cuts, result.house, result.fit.scale)
+    place_lines.are_for(result.places, result.subject.building(), result.fit.scale)
   }
 
   // Its figure never stands, without a pointer, across another place's line from its own.
   claim if succeeds {
-    every i, cut in result.cuts {
+    Building { house, cuts } = result.subject.building()
+    every i, cut in cuts {
       if result.places[i] is some(line) {
-        note = result.inside.notes[result.house.rooms.size + result.cuts.size + i]
+        note = result.inside.notes[house.rooms.size + cuts.size + i]
         labels.is_plainly_for(note, line, cut, result.places, result.fit.scale)
       }
     }
@@ -186,17 +201,11 @@ pub fn draw(plan: Plan, choices: [Sheet], old_plan: Plan? = none, step: Step? = 
     warnings.name_all_small_text(result.warnings, plan, result.inside)
   }
 
-  // 10 and 11 are true of any Remodel, and `compare` claims what 11 says of doors. This one ends in
-  // the house that's drawn.
-  claim if succeeds {
-    match result.remodel {
-      some(work) => work.proposed.house == result.house and work.proposed.cuts == result.cuts
-      none => old_plan is none
-    }
-  }
+  // 10 and 11 are true of any Remodel, and `compare` claims what 11 says of doors.
+  claim if succeeds { (result.subject is :remodel(_)) == (old_plan is not none) }
 
   // 12. Every item has its number on the sheet, clear of all other text, or else a warning.
-  claim if succeeds and result.remodel is some(work) {
+  claim if succeeds and result.subject is :remodel(work) {
     numbering.are_for(result.numbers, work_list.items(work))
       and every i, item in work_list.items(work) {
         result.numbers[i] is not none or result.left_off.has(item)
@@ -224,27 +233,24 @@ pub fn draw(plan: Plan, choices: [Sheet], old_plan: Plan? = none, step: Step? = 
       }
   }
 
-  house = houses.build(plan)
-  var cuts = openings.cut_all(plan, house) catch misfit { fail misfit.refusal(plan) }
-  remodel: Remodel? = match old_plan {
-    some(existing) => remodels.compare(existing, plan, Building { house, cuts })
-    none => none
+  planned = buildings.build(plan)
+  subject: Subject = match old_plan {
+    some(existing) => :remodel(remodels.compare(existing, plan, planned))
+    none => :alone(planned)
   }
 
-  // The doors that stay may have their old hinges.
-  if remodel is some(work) { cuts = work.proposed.cuts }
-
-  survey = layouts.survey(plan.units, house, cuts, old_bounds(remodel), step else exact)
+  survey = subject.survey(plan.units, step else exact)
+  spec bounds = subject.building().house.bounds()
   prove every row in survey.rows {
-    whole = house.bounds().span(row.side.along)
+    whole = bounds.span(row.side.along)
     row.spans.sum(span => rounding.between(span, row.spans[0].low, survey.step))
       == rounding.nearest(whole.high - whole.low, survey.step)
   } by {
-    row.adds_up_when_rounded(house.bounds().span(row.side.along), survey.step, row.spans.size)
+    row.adds_up_when_rounded(bounds.span(row.side.along), survey.step, row.spans.size)
   }
 
   fit = survey.best_fit(choices) else fail too_large(choices)
-  drawing = arrange(plan, house, cuts, survey, fit, remodel, step)
+  drawing = arrange(plan, subject, survey, fit, step)
   if drawing.inside.labels().first_where(label => label.font_size <= 0) is some(label) {
     fail too_small(label, fit)
   }
@@ -252,28 +258,23 @@ pub fn draw(plan: Plan, choices: [Sheet], old_plan: Plan? = none, step: Step? = 
   drawing
 }
 
-fn old_bounds(remodel: Remodel?) -> List<Rect> {
-  if remodel is some(work) { [work.existing.house.bounds()] } else { [] }
-}
-
 fn arrange(
   plan: Plan,
-  take house: House,
-  take cuts: List<Cut>,
+  take subject: Subject,
   survey: Survey,
   fit: Fit,
-  take remodel: Remodel? = none,
   step: Step? = none,
 ) -> Drawing {
-  proved require openings.are_clear(cuts, house)
+  proved require openings.are_clear(subject.building().cuts, subject.building().house)
 
   layout = survey.lay_out(fit.scale)
   page = fit.sheet.page_around(layout.bounds)
-  places = place_lines.lay_out(house, cuts, fit.scale)
-  inside = labels.inside(house, cuts, places, fit.scale, remodel?.gone() else [])
+  places = place_lines.lay_out(subject.building(), fit.scale)
+  gone: List<Rect> = if subject is :remodel(work) { work.gone() } else { [] }
+  inside = labels.inside(subject.building(), places, fit.scale, gone)
   hard_to_read = warnings.hard_to_read(plan, inside)
   var numbers = List<Note?>(), left_off = List<Item>()
-  if remodel is some(work) {
+  if subject is :remodel(work) {
     items = work_list.items(work)
     numbers = numbering.place(work, items, layout, inside, fit.scale)
     left_off = warnings.left_off(items, numbers)
@@ -281,9 +282,7 @@ fn arrange(
 
   Drawing {
     title: plan.title,
-    house,
-    cuts,
-    remodel,
+    subject,
     step,
     fit,
     layout,
@@ -299,15 +298,15 @@ fn arrange(
 pub fn Drawing.svg(self) -> Text {
   svg.document(@title, @page, [
     tier_drawing.extension_lines(@layout.tiers, @fit.scale),
-    match @remodel {
-      some(remodel) => remodel_drawing.draw(remodel, @inside.labels(), @fit.scale)
-      none => house_drawing.draw(@house, @cuts, @fit.scale)
+    match @subject {
+      :remodel(remodel) => remodel_drawing.draw(remodel, @inside.labels(), @fit.scale)
+      :alone(building) => house_drawing.draw(building, @fit.scale)
     },
     label_drawing.places(@places),
     label_drawing.labels(@inside),
     label_drawing.numbers(@numbers),
     tier_drawing.draw(@layout.tiers, @fit.scale),
-    title_block.draw(@title, @fit, @page, has_key: @remodel is not none, step: @step),
+    title_block.draw(@title, @fit, @page, has_key: @subject is :remodel(_), step: @step),
   ])
 }
 

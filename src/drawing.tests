@@ -4,12 +4,12 @@ import ./lengths { Units }
 import ./model { model_of, turned }
 import ./reading { read_plan }
 import ./ruler { Printout, is_to_scale, read_svg, says }
-import ./samples { either_way, hall_with, printed, random_house }
+import ./samples { either_way, hall_with, printed, random_building, random_plan }
 import ./scales { Ratio, Scale }
 import ./sheets { Orientation, Paper }
 
 test "each figure is on its own span, agrees with a ruler, and adds up" (seed: u32, units: Units) {
-  (sheet, rule) = printed(random_house(seed, units).plan, :a2)
+  (sheet, rule) = printed(random_plan(seed, units), :a2)
   for side in Side.all {
     rows = sheet.rows(side)
     expect rows.size == 3 and rows[2].texts.size == 1
@@ -34,7 +34,7 @@ test "each figure is on its own span, agrees with a ruler, and adds up" (seed: u
 }
 
 test "the rows mark every outside opening, and the walls in front" (seed: u32, units: Units) {
-  plan = random_house(seed, units).plan
+  plan = random_plan(seed, units)
   model = model_of(plan)
   (sheet, rule) = printed(plan, :a2)
   for side in Side.all {
@@ -48,7 +48,7 @@ test "the rows mark every outside opening, and the walls in front" (seed: u32, u
 }
 
 test "an extension line leads from each tick toward the house" (seed: u32, units: Units) {
-  (sheet, _) = printed(random_house(seed, units).plan, :a2)
+  (sheet, _) = printed(random_plan(seed, units), :a2)
   for side in Side.all {
     lines = sheet.house().boxes("extension").map(line => turned(side, line))
     for row in sheet.rows(side) {
@@ -64,8 +64,8 @@ test "the layout is inside the border and above the title block" (
   units: Units,
   paper: Paper,
 ) {
-  sample = random_house(seed, units)
-  survey = layouts.survey(units, sample.house, sample.cuts)
+  building = random_building(seed, units)
+  survey = layouts.survey(units, building)
   fit = survey.best_fit(either_way(paper)) else return
   bounds = survey.lay_out(fit.scale).bounds
   page = fit.sheet.page_around(bounds)
@@ -113,12 +113,13 @@ test "a sheet is printed at its paper's size" {
 }
 
 test "the scale is the largest at which the ink would fit" (seed: u32, units: Units, paper: Paper) {
-  sample = random_house(seed, units)
-  survey = layouts.survey(units, sample.house, sample.cuts)
+  plan = random_plan(seed, units)
+  building = buildings.build(plan)
+  survey = layouts.survey(units, building)
   (long, short) = landscape_size(paper)
   for ratio in ratios(units) {
     fit = Fit { scale: Scale { units, ratio }, sheet: either_way(paper)[0] }
-    tried = arrange(sample.plan, sample.house, sample.cuts, survey, fit)
+    tried = arrange(plan, :alone(building), survey, fit)
     ink = read_svg(tried.svg()).ink()
     expect tried.layout.bounds == ink
 
@@ -126,7 +127,7 @@ test "the scale is the largest at which the ink would fit" (seed: u32, units: Un
     (width, height) = (ink.x.length() + 20_000, ink.y.length() + 34_000)
     size = [(long, short), (short, long)].first_where(((x, y)) => width <= x and height <= y)
       else continue
-    sheet = read_svg(draw(sample.plan, either_way(paper)).svg())
+    sheet = read_svg(draw(plan, either_way(paper)).svg())
     expect sheet.stated_ratio() == ratio and sheet.printed == size
     expect sheet.page
       .grown(side => if side == :south { -24_000 } else { -10_000 })
@@ -134,16 +135,17 @@ test "the scale is the largest at which the ink would fit" (seed: u32, units: Un
     return
   }
 
-  expect draw(sample.plan, either_way(paper)) fails Refusal { line: none, .. }
+  expect draw(plan, either_way(paper)) fails Refusal { line: none, .. }
 }
 
 test "the scale bar agrees with the stated scale" {
   units = each(Units.all)
-  sample = random_house(0, units)
-  survey = layouts.survey(units, sample.house, sample.cuts)
+  plan = random_plan(0, units)
+  building = buildings.build(plan)
+  survey = layouts.survey(units, building)
   for ratio in ratios(units) {
     fit = Fit { scale: Scale { units, ratio }, sheet: either_way(:a4)[0] }
-    sheet = read_svg(arrange(sample.plan, sample.house, sample.cuts, survey, fit).svg())
+    sheet = read_svg(arrange(plan, :alone(building), survey, fit).svg())
     expect sheet.stated_ratio() == ratio
 
     bar = sheet.all("scale-bar")[0]
@@ -165,7 +167,7 @@ fn expect_no_text_on_other_text(sheet: Printout) {
 }
 
 test "no text on the sheet is on top of another" (seed: u32, units: Units, paper: Paper) {
-  expect_no_text_on_other_text(printed(random_house(seed, units).plan, paper).0)
+  expect_no_text_on_other_text(printed(random_plan(seed, units), paper).0)
 }
 
 test "two doors in one corner both have their widths" {
@@ -188,7 +190,7 @@ test "a row gives each opening's width, or it's written there" (
   units: Units,
   paper: Paper,
 ) {
-  plan = random_house(seed, units).plan
+  plan = random_plan(seed, units)
   (sheet, rule) = printed(plan, paper)
   gaps = sheet.house().boxes("floor")[plan.rooms.size..]
   unmoved = sheet.unmoved()
@@ -247,7 +249,7 @@ test "rounded figures are within a step of a ruler, and add up" (
   units: Units,
   step: AnyStep,
 ) {
-  (sheet, rule) = printed(random_house(seed, units).plan, :a2, step: step)
+  (sheet, rule) = printed(random_plan(seed, units), :a2, step: step)
   expect_no_text_on_other_text(sheet)
   for side in Side.all {
     rows = sheet.rows(side)
@@ -272,7 +274,7 @@ test "rounded figures are within a step of a ruler, and add up" (
 }
 
 test "rounding moves no wall, opening or tick" (seed: u32, units: Units, step: AnyStep) {
-  plan = random_house(seed, units).plan
+  plan = random_plan(seed, units)
   (sheet, rule) = printed(plan, :a2, step: step)
   (plain, plain_rule) = printed(plan, :a2)
   for pen in ["floor", "wall", "outline", "leaf"] {

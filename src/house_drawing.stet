@@ -1,16 +1,17 @@
 // Draws the house itself: its floors, walls, doors and windows.
 import markup
+import ./buildings { Building }
 import ./geometry { Rect }
-import ./houses { House }
 import ./openings { Cut, Swing }
 import ./scales { Scale }
 import ./svg
 import ./walls
 
 // In a remodel, the part of the walls that's `new` is left out.
-pub fn draw(house: House, cuts: [Cut], scale: Scale, new: [Rect] = []) -> Html {
+pub fn draw(building: Building, scale: Scale, new: [Rect] = []) -> Html {
+  Building { house, cuts } = building
   floors = house.rooms.map(room => room.floor) + cuts.map(cut => cut.gap)
-  shape = walls.join(house, cuts, new)
+  shape = walls.join(building, new)
   Html.join([
     svg.boxes(:floor, floors.map(floor => scale.rect(floor))),
     svg.boxes(:wall, shape.pieces.map(piece => scale.rect(piece))),

@@ -5,11 +5,11 @@ import ./model { covers, has_grain, model_of, turned, turned_back }
 import ./plans { Hanging, Opening }
 import ./remodel_model { line_up_models }
 import ./ruler { is_to_scale }
-import ./samples { printed, random_house, random_remodel }
+import ./samples { printed, random_plan, random_remodel }
 import ./sheets { Paper }
 
 test "each room is drawn and labeled at its listed size" (seed: u32, units: Units, paper: Paper) {
-  plan = random_house(seed, units).plan
+  plan = random_plan(seed, units)
   (sheet, rule) = printed(plan, paper)
   floors = rule.boxes(sheet.house(), "floor")[..plan.rooms.size]
   expect floors == model_of(plan).floors
@@ -34,7 +34,7 @@ fn drilled(pieces: [Rect], x: Int, start: Int) -> Int {
 }
 
 test "each wall is as thick as it was listed, apart from its openings" (seed: u32, units: Units) {
-  plan = random_house(seed, units).plan
+  plan = random_plan(seed, units)
   model = model_of(plan)
   (sheet, rule) = printed(plan, :a3)
   for side in Side.all {
@@ -83,7 +83,7 @@ fn cross_section(x: Int, solids: [Rect], holes: [Rect]) -> List<Span> {
 }
 
 test "wall is drawn and outlined just where the model has it" (seed: u32, units: Units) {
-  plan = random_house(seed, units).plan
+  plan = random_plan(seed, units)
   model = model_of(plan)
   (sheet, rule) = printed(plan, :a3)
   for side in [Side.south, :east] {
@@ -129,7 +129,7 @@ test "openings and swings are drawn where they were listed" (
   units: Units,
   paper: Paper,
 ) {
-  plan = random_house(seed, units).plan
+  plan = random_plan(seed, units)
   model = model_of(plan)
   holes = model.holes().map(hole => hole.rect)
   (sheet, rule) = printed(plan, paper)

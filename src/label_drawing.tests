@@ -6,7 +6,7 @@ import ./model { model_of, turned }
 import ./plans { Plan }
 import ./reading { read_plan }
 import ./ruler { around, runs_through }
-import ./samples { printed, random_house }
+import ./samples { printed, random_plan }
 import ./sheets { Paper }
 
 test "each inside opening has a line to its corner, with two ticks and the true figure" (
@@ -14,7 +14,7 @@ test "each inside opening has a line to its corner, with two ticks and the true 
   units: Units,
   paper: Paper,
 ) {
-  expect_places(random_house(seed, units).plan, paper)
+  expect_places(random_plan(seed, units), paper)
 }
 
 // Random houses seldom have a long, narrow hall, where many lines to one corner have to close up.
@@ -90,7 +90,7 @@ test "a moved label is legible, on clear floor, and within 20 mm" (
   units: Units,
   paper: Paper,
 ) {
-  plan = random_house(seed, units).plan
+  plan = random_plan(seed, units)
   (sheet, _) = printed(plan, paper)
   floors = sheet.house().boxes("floor")[..plan.rooms.size]
   swings = sheet.house().arcs.map(arc => around([arc.from, arc.to]))
@@ -109,7 +109,7 @@ test "no line for a place, and no pointer inside the house, runs through any tex
   units: Units,
   paper: Paper,
 ) {
-  (sheet, _) = printed(random_house(seed, units).plan, paper)
+  (sheet, _) = printed(random_plan(seed, units), paper)
   boxes = sheet.groups.flat_map(group => group.texts.map(text => text.bounds()))
   for group in sheet.all("place") + sheet.all("labels") {
     for run in group.strokes.flat_map(stroke => copy stroke.runs) {

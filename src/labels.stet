@@ -1,6 +1,7 @@
 // The text inside the house: each room's name and size, the widths that no row gives, and the
 // places of the inside openings.
 import unicode
+import ./buildings { Building }
 import ./geometry { Axis, Rect }
 import ./houses { House, PlacedRoom }
 import ./lines { Line, clear_part }
@@ -43,38 +44,43 @@ pub spec fn is_plainly_for(
 
 // The board has a note for each room, then for each opening's width, and then for each one's place.
 // In a remodel, `gone` is the solid wall that goes.
-pub fn inside(
-  house: House,
-  cuts: [Cut],
-  places: [PlaceLine?],
-  scale: Scale,
-  gone: [Rect] = [],
-) -> Board {
-  proved require openings.are_clear(cuts, house) and places.size == cuts.size
+pub fn inside(building: Building, places: [PlaceLine?], scale: Scale, gone: [Rect] = []) -> Board {
+  proved require openings.are_clear(building.cuts, building.house)
+    and places.size == building.cuts.size
   proved require every place in places {
     if place is some(line) { line.stretch.low < line.stretch.high }
   }
 
-  claim result.notes.size == house.rooms.size + 2 * cuts.size
-    and (every i in 0..house.rooms.size { result.notes[i].lines.size > 0 })
+  claim result.notes.size == building.house.rooms.size + 2 * building.cuts.size
+    and (every i in 0..building.house.rooms.size { result.notes[i].lines.size > 0 })
     and every stroke in place_lines.strokes(places) { result.strokes.has(stroke) }
 
-  claim every i, cut in cuts {
+  claim every i, cut in building.cuts {
     cut.is_outside
-      or result.notes[house.rooms.size + i].says(scale.units.figure(cut.span().length()))
+      or result.notes[building.house.rooms.size + i].says(scale.units.figure(cut.span().length()))
   }
 
-  claim every i in 0..cuts.size {
+  claim every i in 0..building.cuts.size {
     if places[i] is some(line) {
-      result.notes[house.rooms.size + cuts.size + i].says(scale.units.figure(line.stretch.length()))
+      result.notes[building.house.rooms.size + building.cuts.size + i].says(
+        scale.units.figure(line.stretch.length())
+      )
     }
   }
 
-  claim every i, cut in cuts {
+  claim every i, cut in building.cuts {
     if places[i] is some(line) {
-      is_plainly_for(result.notes[house.rooms.size + cuts.size + i], line, cut, places, scale)
+      is_plainly_for(
+        result.notes[building.house.rooms.size + building.cuts.size + i],
+        line,
+        cut,
+        places,
+        scale,
+      )
     }
   }
+
+  Building { house, cuts } = building
 
   // At worst, a room's label goes in the middle of the room, and a figure in the opening itself.
   strokes = place_lines.strokes(places)

@@ -1,13 +1,13 @@
 import ./geometry { Point }
 import ./lettering { Label }
-import ./samples { Sample, built, hall_with, random_house, rect }
+import ./samples { hall_with, random_building, rect }
 
-fn board_of(sample: Sample, scale: Scale) -> Board {
-  inside(sample.house, sample.cuts, place_lines.lay_out(sample.house, sample.cuts, scale), scale)
+fn board_of(building: Building, scale: Scale) -> Board {
+  inside(building, place_lines.lay_out(building, scale), scale)
 }
 
 fn labels_of(lines: [Str]) -> List<Label> {
-  board_of(built(hall_with(lines)), Scale { units: :metric, ratio: 100 }).labels()
+  board_of(buildings.build(hall_with(lines)), Scale { units: :metric, ratio: 100 }).labels()
 }
 
 test "rooms have a name and a size, and inside doors have a width" {
@@ -41,9 +41,9 @@ test "a label moves out of a door's way" {
 }
 
 test "a room's label stays in the room, or has a pointer from it" (seed: u32, scale: Scale) {
-  sample = random_house(seed, scale.units)
-  board = board_of(sample, scale)
-  for i, room in sample.house.rooms {
+  building = random_building(seed, scale.units)
+  board = board_of(building, scale)
+  for i, room in building.house.rooms {
     note = board.notes[i]
     expect note.lines[0].text.words().first() == room.name
     expect scale.rect(room.floor)
@@ -57,8 +57,8 @@ test "a door that fills a small room doesn't make its label unreadable" {
 }
 
 test "no label is on top of another at any scale" (seed: u32, scale: Scale) {
-  sample = random_house(seed, scale.units)
-  boxes = board_of(sample, scale).labels().map(label => label.bounds())
+  building = random_building(seed, scale.units)
+  boxes = board_of(building, scale).labels().map(label => label.bounds())
   for i, box in boxes { expect not boxes[..i].any(other => other.overlaps(box)) }
 }
 
@@ -76,28 +76,28 @@ test "a width with no space on either side, or within reach, goes in the opening
 // The pointer starts 1.2 mm in from the near side of the Duct, which is 3 mm square on paper.
 test "a label moves only as far as 20 mm" {
   (wall, has_moved) = each(("1750mm", true), ("1900mm", false))
-  sample = built(hall_with([
+  building = buildings.build(hall_with([
     "room Duct 300mm x 300mm east of Hall centered",
     "wall between Hall and Duct {wall}",
   ]))
-  note = board_of(sample, Scale { units: :metric, ratio: 100 }).notes[1]
+  note = board_of(building, Scale { units: :metric, ratio: 100 }).notes[1]
   expect note.is_legible() == has_moved and (note.pointer is not none) == has_moved
 }
 
 test "a label that finds clear floor in its own room needs no pointer" {
-  sample = built(hall_with(["room Gallery 30m x 250mm east of Hall"]))
-  note = board_of(sample, Scale { units: :metric, ratio: 100 }).notes[1]
+  building = buildings.build(hall_with(["room Gallery 30m x 250mm east of Hall"]))
+  note = board_of(building, Scale { units: :metric, ratio: 100 }).notes[1]
   expect note.lines.map(line => (line.text, line.font_size)) == [("Gallery 30000 × 250", 1500)]
   expect note.pointer is none and rect(41_000, 0, 341_000, 2500).holds(note.patch)
 }
 
 test "all of a tiny room's labels get out past each other" {
-  sample = built(hall_with([
+  building = buildings.build(hall_with([
     "room Barn 60m x 30m south of Hall",
     "room Cupboard 700mm x 600mm south of Barn centered",
     "door Linen 533mm north of Cupboard centered swing {each("in", "out")}",
   ]))
-  board = board_of(sample, Scale { units: :metric, ratio: each(200, 500, 1000) })
+  board = board_of(building, Scale { units: :metric, ratio: each(200, 500, 1000) })
   expect board.notes[1..].all(note => note.is_legible() and not note.lines.is_empty())
 }
 
@@ -109,7 +109,7 @@ test "a place stands on its line, between the ticks" {
 }
 
 test "no pointer or dimension line runs through a label at any scale" (seed: u32, scale: Scale) {
-  board = board_of(random_house(seed, scale.units), scale)
+  board = board_of(random_building(seed, scale.units), scale)
   for label in board.labels() {
     expect not board.strokes.any(stroke => stroke.crosses(label.bounds()))
   }
@@ -123,8 +123,7 @@ test "a label steps off the dashes, and only crosses a swing if it must" {
     ([rect(0, 0, 2500, 1500), rect(0, 1500, 4000, 2780)], rect(0, 27_800, 40_000, 30_000)),
     ([rect(0, 0, 2500, 1500), rect(0, 1500, 4000, 3000)], rect(25_000, 0, 40_000, 15_000)),
   )
-  sample = built(hall_with(["door Wide 1500mm east of Hall flush north"]))
-  note =
-    inside(sample.house, sample.cuts, [none], Scale { units: :metric, ratio: 100 }, gone).notes[0]
+  building = buildings.build(hall_with(["door Wide 1500mm east of Hall flush north"]))
+  note = inside(building, [none], Scale { units: :metric, ratio: 100 }, gone).notes[0]
   expect note.is_legible() and note.pointer is none and free.holds(note.trimmed().patch)
 }

@@ -1,11 +1,11 @@
 // Stacks the rows of measurements around the house, and picks the scale.
+import ./buildings { Building }
 import ./dimensions { Row }
 import ./figures { Figure, Figures }
 import ./geometry { Point, Rect, Side, Span, is_smallest_around }
-import ./houses { House }
 import ./lengths { Units }
 import ./lettering { Label }
-import ./openings { Cut }
+import ./openings
 import ./rounding { Step }
 import ./scales { Scale }
 import ./sheets { Sheet }
@@ -31,31 +31,32 @@ pub data Survey { units: Units, extent: Rect, rows: List<Row>, step: Step }
 
 pub fn survey(
   units: Units,
-  house: House,
-  cuts: [Cut],
-  also_drawn: [Rect] = [],
+  building: Building,
+  old_bounds: Rect? = none,
   step: Step = rounding.exact,
 ) -> Survey {
   claim result.units == units and result.step == step and result.rows.size == 12
   claim every i, row in result.rows {
-    row.side == Side.all[i / 3] and row.adds_up_to(house.bounds().span(row.side.along))
+    row.side == Side.all[i / 3] and row.adds_up_to(building.house.bounds().span(row.side.along))
   }
 
   claim every i, row in result.rows {
     if i % 3 == 0 {
-      row.marks_openings(cuts, house.bounds().span(row.side.along))
+      row.marks_openings(building.cuts, building.house.bounds().span(row.side.along))
     }
   }
 
-  claim is_smallest_around(
-    result.extent,
-    [house.bounds()] + openings.swept_squares(cuts) + also_drawn,
-  )
+  claim is_smallest_around(result.extent, match old_bounds {
+    some(bounds) => [building.house.bounds()] + openings.swept_squares(building.cuts) + [bounds]
+    none => [building.house.bounds()] + openings.swept_squares(building.cuts)
+  })
 
+  var drawn = [building.house.bounds()] + openings.swept_squares(building.cuts)
+  if old_bounds is some(bounds) { drawn.push(bounds) }
   Survey {
     units,
-    extent: Rect.around([house.bounds()] + openings.swept_squares(cuts) + also_drawn),
-    rows: Side.all.flat_map(side => dimensions.rows_along(house, cuts, side, units)),
+    extent: Rect.around(drawn),
+    rows: Side.all.flat_map(side => dimensions.rows_along(building, side, units)),
     step,
   }
 }

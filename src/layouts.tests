@@ -1,13 +1,14 @@
 import ./reading
-import ./samples { built, random_house }
+import ./samples { random_building }
 
 const landscape = Sheet { paper: :a4, orientation: :landscape }
 const portrait = Sheet { paper: :a4, orientation: :portrait }
 
 // The ratio and the sheet for a plan of one room.
 fn fit_of(room: Str, choices: [Sheet]) -> (Int, Sheet)? {
-  sample = built(reading.read_plan("walls outside 300mm inside 100mm\nroom Hall {room}"))
-  fit = try survey(:metric, sample.house, sample.cuts).best_fit(choices)
+  building =
+    buildings.build(reading.read_plan("walls outside 300mm inside 100mm\nroom Hall {room}"))
+  fit = try survey(:metric, building).best_fit(choices)
   (fit.scale.ratio, fit.sheet)
 }
 
@@ -43,8 +44,8 @@ test "a plan can be too large for any scale" {
 }
 
 test "figures keep clear of each other and of the house" (seed: u32, scale: Scale) {
-  sample = random_house(seed, scale.units)
-  survey = survey(scale.units, sample.house, sample.cuts)
+  building = random_building(seed, scale.units)
+  survey = survey(scale.units, building)
   layout = survey.lay_out(scale)
   boxes = layout.tiers
     .flat_map(tier => tier.labels_between_ticks() + tier.labels_moved_out())

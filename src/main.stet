@@ -3,9 +3,8 @@
 import cli
 import io
 import system
-import ./buildings { Building }
+import ./buildings
 import ./drawing
-import ./houses
 import ./lengths { Units }
 import ./plans { Plan, Refusal }
 import ./reading
@@ -121,7 +120,7 @@ fn run(options: Options) -> u8 {
   }
 
   if options.list and existing is some(source) {
-    remodel = remodels.compare(source.plan, plan, Building(plan, houses.build(plan)))
+    remodel = remodels.compare(source.plan, plan, buildings.build(plan))
     list = work_list.write(remodel, plan.units)
     io.save_or_print(out, add => add(list))
     return 0

@@ -66,7 +66,7 @@ pub fn place(
   claim are_for(result, items) and avoid_each_other(result)
   claim keep_off(result, inside.labels() + layout.labels(), inside.strokes)
 
-  ink = walls.join(remodel.proposed.house, []).pieces
+  ink = walls.join(remodel.proposed.uncut()).pieces
     + remodel.removed
     + openings.swept_squares(remodel.proposed.cuts)
   place_among(items, scale, Surroundings {

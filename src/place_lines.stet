@@ -1,4 +1,5 @@
 // Lays out the dimension line that goes from each inside opening to its corner.
+import ./buildings { Building }
 import ./geometry { Point, Rect, Side, Span }
 import ./houses { House }
 import ./lines { Line }
@@ -23,7 +24,8 @@ pub data PlaceLine {
 }
 
 // Just an opening between two rooms has a line, unless it's right at a corner.
-pub spec fn are_for(place_lines: [PlaceLine?], cuts: [Cut], house: House, scale: Scale) -> Bool {
+pub spec fn are_for(place_lines: [PlaceLine?], building: Building, scale: Scale) -> Bool {
+  Building { house, cuts } = building
   place_lines.size == cuts.size and every i, cut in cuts {
     match place_lines[i] {
       some(place) => not cut.is_outside
@@ -36,9 +38,10 @@ pub spec fn are_for(place_lines: [PlaceLine?], cuts: [Cut], house: House, scale:
   }
 }
 
-pub fn lay_out(house: House, cuts: [Cut], scale: Scale) -> List<PlaceLine?> {
-  claim are_for(result, cuts, house, scale)
+pub fn lay_out(building: Building, scale: Scale) -> List<PlaceLine?> {
+  claim are_for(result, building, scale)
 
+  Building { house, cuts } = building
   measured = cuts.map(cut => measure(cut, house))
   var sharing = Map<FaceEnd, List<Span>>()
   for i, cut in cuts {

@@ -1,9 +1,8 @@
-import ./samples { built, hall_with, random_house, rect }
+import ./samples { hall_with, random_building, rect }
 
 fn lines_of(lines: [Str]) -> List<Rect?> {
-  sample = built(hall_with(lines))
-  lay_out(sample.house, sample.cuts, Scale { units: :metric, ratio: 100 })
-    .map(place => place?.line().bounds())
+  building = buildings.build(hall_with(lines))
+  lay_out(building, Scale { units: :metric, ratio: 100 }).map(place => place?.line().bounds())
 }
 
 test "just an inside opening that's away from its corner has a line, which is in its own room" {
@@ -25,9 +24,9 @@ test "lines to one corner are stacked, and close up in a shallow room" {
 }
 
 test "every line is on the floor, and none runs along another" (seed: u32, scale: Scale) {
-  sample = random_house(seed, scale.units)
-  floors = sample.house.rooms.map(room => scale.rect(room.floor))
-  laid_out = lay_out(sample.house, sample.cuts, scale).filter_map(place => place)
+  building = random_building(seed, scale.units)
+  floors = building.house.rooms.map(room => scale.rect(room.floor))
+  laid_out = lay_out(building, scale).filter_map(place => place)
   for i, place in laid_out {
     (along, across) = (place.side.along, place.side.across())
     line = place.line().bounds()

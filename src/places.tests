@@ -1,11 +1,12 @@
 import ./lengths { Units }
 import ./model { model_of }
-import ./samples { built, hall_with, random_house }
+import ./samples { hall_with, random_plan }
+import ./buildings
 
 // The place of the last opening that's listed.
 fn place_of(lines: [Str]) -> (Int, Int) {
-  sample = built(hall_with(lines))
-  place = to_nearer_corner(sample.cuts[sample.cuts.size - 1], sample.house)
+  building = buildings.build(hall_with(lines))
+  place = to_nearer_corner(building.cuts[building.cuts.size - 1], building.house)
   (place.low, place.high)
 }
 
@@ -53,9 +54,10 @@ test "other openings aren't corners" {
 }
 
 test "each place agrees with the model" (seed: u32, units: Units) {
-  sample = random_house(seed, units)
-  model = model_of(sample.plan)
-  for i, cut in sample.cuts {
-    expect to_nearer_corner(cut, sample.house) == model.place(sample.plan.openings[i])
+  plan = random_plan(seed, units)
+  building = buildings.build(plan)
+  model = model_of(plan)
+  for i, cut in building.cuts {
+    expect to_nearer_corner(cut, building.house) == model.place(plan.openings[i])
   }
 }

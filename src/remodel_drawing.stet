@@ -17,7 +17,7 @@ pub fn draw(remodel: Remodel, labels: [Label], scale: Scale) -> Html {
   dashes = gone.edges.map(edge => scale.rect(edge))
   Html.join([
     svg.hatching,
-    house_drawing.draw(remodel.proposed.house, remodel.proposed.cuts, scale, new.pieces),
+    house_drawing.draw(remodel.proposed, scale, new.pieces),
     svg.lines(:removed_wall, dashes),
     svg.boxes(:mask, masks(dashes, labels)),
     svg.boxes(:new_wall, new.pieces.map(piece => scale.rect(piece))),

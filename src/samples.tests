@@ -3,9 +3,7 @@ import random
 import ./buildings { Building }
 import ./drawing
 import ./geometry { Rect, Side, Span }
-import ./houses { House }
 import ./lengths { Units }
-import ./openings { Cut }
 import ./plans { Corner, Plan }
 import ./reading
 import ./remodels { Remodel }
@@ -22,16 +20,8 @@ pub fn hall_with(lines: [Str]) -> Plan {
   reading.read_plan("walls outside 300mm inside 100mm\nroom Hall 4m x 3m\n{lines.join("\n")}")
 }
 
-pub data Sample { plan: Plan, house: House, cuts: List<Cut> }
-
-pub fn built(take plan: Plan) -> Sample {
-  house = houses.build(plan)
-  cuts = openings.cut_all(plan, house)
-  Sample { plan, house, cuts }
-}
-
 pub fn compared(old_plan: Plan, plan: Plan) -> Remodel {
-  remodels.compare(old_plan, plan, Building(plan, houses.build(plan)))
+  remodels.compare(old_plan, plan, buildings.build(plan))
 }
 
 pub fn either_way(paper: Paper) -> List<Sheet> {
@@ -55,8 +45,10 @@ pub fn printed(
 }
 
 // A rambling house with wings, yards and crowded openings.
-pub fn random_house(seed: u32, units: Units) -> Sample {
-  built(reading.read_plan(grow(seed, units).text))
+pub fn random_plan(seed: u32, units: Units) -> Plan { reading.read_plan(grow(seed, units).text) }
+
+pub fn random_building(seed: u32, units: Units) -> Building {
+  buildings.build(random_plan(seed, units))
 }
 
 // Every plan that was tried on the way to that house, whether or not it was accepted.
@@ -74,7 +66,7 @@ pub fn random_remodel(seed: u32, units: Units) -> (Plan, Plan) {
 
   var text = "{lines[0]}\n{lines[1]}\n"
   for line in tries {
-    _ = built(reading.read_plan(text + line)) catch _ { continue }
+    _ = buildings.build(reading.read_plan(text + line)) catch _ { continue }
     text += "{line}\n"
   }
 
@@ -133,7 +125,7 @@ fn Grower.add_if_accepted(edit self, lines: Str) -> Bool {
   }
 
   @attempts.push(plan)
-  _ = built(plan) catch _ { return false }
+  _ = buildings.build(plan) catch _ { return false }
   @text += "{lines}\n"
   true
 }

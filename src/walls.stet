@@ -1,12 +1,12 @@
 // Joins all of a house's walls into one shape, with no seam where two of them meet.
+import ./buildings { Building }
 import ./geometry { Axis, Rect, Span }
-import ./houses { House }
-import ./openings { Cut }
 
 // The pieces cover the shape exactly once. Each edge of its outline is a Rect with no thickness.
 pub data Shape { pieces: List<Rect>, edges: List<Rect> }
 
-pub fn join(house: House, cuts: [Cut], left_out: [Rect] = []) -> Shape {
+pub fn join(building: Building, left_out: [Rect] = []) -> Shape {
+  Building { house, cuts } = building
   holes = house.rooms.map(room => room.floor) + cuts.map(cut => cut.gap) + left_out
   Shape(house.solids.map(solid => solid.rect), holes)
 }

@@ -1,6 +1,6 @@
 import ./geometry { Side }
 import ./lengths { Units }
-import ./samples { built, hall_with, random_house }
+import ./samples { hall_with, random_building }
 
 fn area(rect: Rect) -> Int { rect.x.length() * rect.y.length() }
 
@@ -11,8 +11,11 @@ fn wall_area_in(shape: Shape, rect: Rect) -> Int {
 }
 
 test "the walls of two rooms join with no seams" {
-  sample = built(hall_with(["room Den 2m x 3m east of Hall", "door D 800mm west of Den centered"]))
-  shape = join(sample.house, sample.cuts)
+  building = buildings.build(hall_with([
+    "room Den 2m x 3m east of Hall",
+    "door D 800mm west of Den centered",
+  ]))
+  shape = join(building)
   expect shape.pieces.sum(area) == 6700 * 3600 - 6000 * 3000 - 800 * 100
 
   // The outline goes around the house and each room, and turns in at the door's two jambs.
@@ -21,11 +24,11 @@ test "the walls of two rooms join with no seams" {
 }
 
 test "walls close around every room, apart from its openings" (seed: u32, units: Units) {
-  sample = random_house(seed, units)
-  shape = join(sample.house, sample.cuts)
-  clear = sample.house.rooms.map(room => room.floor) + sample.cuts.map(cut => cut.gap)
+  building = random_building(seed, units)
+  shape = join(building)
+  clear = building.house.rooms.map(room => room.floor) + building.cuts.map(cut => cut.gap)
   for rect in clear { expect wall_area_in(shape, rect) == 0 }
-  for room in sample.house.rooms {
+  for room in building.house.rooms {
     for side in Side.all {
       border = room.floor.beyond(side, room.floor.span(side.along), 1)
       ways_out = clear.filter(rect => rect.overlaps(border)).map(rect => rect.span(side.along))
@@ -37,9 +40,9 @@ test "walls close around every room, apart from its openings" (seed: u32, units:
 }
 
 test "no opening leads into a wall" (seed: u32, units: Units) {
-  sample = random_house(seed, units)
-  uncut = join(sample.house, [])
-  for cut in sample.cuts {
+  building = random_building(seed, units)
+  uncut = join(building.uncut())
+  for cut in building.cuts {
     expect wall_area_in(uncut, cut.gap) == area(cut.gap)
     for side in [cut.side, cut.side.opposite()] {
       expect wall_area_in(uncut, cut.gap.beyond(side, cut.span(), 1)) == 0
@@ -48,8 +51,8 @@ test "no opening leads into a wall" (seed: u32, units: Units) {
 }
 
 test "every edge has wall on just one side of it" (seed: u32, units: Units) {
-  sample = random_house(seed, units)
-  shape = join(sample.house, sample.cuts)
+  building = random_building(seed, units)
+  shape = join(building)
   for edge in shape.edges {
     side = if edge.y.length() == 0 { Side.north } else { Side.west }
     span = edge.span(side.along)

@@ -3,7 +3,7 @@ import ./lengths { Units }
 import ./lettering { Label }
 import ./model { model_of }
 import ./ruler { read_svg }
-import ./samples { either_way, random_house }
+import ./samples { either_way, random_plan }
 import ./sheets { Paper }
 
 test "small text on the sheet is always for something that's warned of" (
@@ -11,7 +11,7 @@ test "small text on the sheet is always for something that's warned of" (
   units: Units,
   paper: Paper,
 ) {
-  plan = random_house(seed, units).plan
+  plan = random_plan(seed, units)
   drawn = drawing.draw(plan, either_way(paper)) catch _ { drawing.draw(plan, either_way(:arch_e)) }
   sheet = read_svg(drawn.svg())
   small = sheet.all("labels")[0].texts.filter(text => text.font_size < 1500)
