@@ -15,7 +15,7 @@ import ./place_lines { PlaceLine }
 import ./plans { Plan, Refusal }
 import ./remodel_drawing
 import ./remodels { Remodel }
-import ./rounding { Step, exact }
+import ./rounding { Precision }
 import ./scales { Scale }
 import ./sheets { Sheet }
 import ./svg
@@ -34,11 +34,11 @@ fn Subject.building(self) -> read Building {
   }
 }
 
-fn Subject.survey(self, units: Units, step: Step) -> Survey {
+fn Subject.survey(self, units: Units, precision: Precision) -> Survey {
   match self {
-    :alone(building) => layouts.survey(units, building, step: step)
+    :alone(building) => layouts.survey(units, building, precision)
     :remodel(remodel) =>
-      layouts.survey(units, remodel.proposed, remodel.existing.house.bounds(), step)
+      layouts.survey(units, remodel.proposed, precision, remodel.existing.house.bounds())
   }
 }
 
@@ -46,7 +46,7 @@ fn Subject.survey(self, units: Units, step: Step) -> Survey {
 pub type Drawing {
   title: Text,
   subject: Subject,
-  step: Step?,
+  precision: Precision,
   pub readonly fit: Fit,
   layout: Layout,
   places: List<PlaceLine?>,
@@ -57,9 +57,14 @@ pub type Drawing {
   pub readonly left_off: List<Item>,
 }
 
-// With an old plan, it draws the remodel, and with a step it rounds the rows' figures. The numbers
-// in these comments are those of the rules in NOTES.md.
-pub fn draw(plan: Plan, choices: [Sheet], old_plan: Plan? = none, step: Step? = none) -> Drawing {
+// With an old plan, it draws the remodel. The numbers in these comments are those of the rules in
+// NOTES.md.
+pub fn draw(
+  plan: Plan,
+  choices: [Sheet],
+  old_plan: Plan? = none,
+  precision: Precision = :exact,
+) -> Drawing {
   // 1. Each side has three rows. Each span has its figure, and they add up to the overall length.
   // The first row marks the outside openings.
   // Each figure is a multiple of the step, and less than a step from its span's length. The overall
@@ -70,8 +75,8 @@ pub fn draw(plan: Plan, choices: [Sheet], old_plan: Plan? = none, step: Step? = 
       whole = house.bounds().span(tier.row.side.along)
       tier.row.side == Side.all[i / 3]
         and tier.row.runs_along(whole)
-        and tier.figures.are_for(tier.row.spans, result.fit.scale, step else exact)
-        and tier.figures.total() == rounding.nearest(whole.high - whole.low, step else exact)
+        and tier.figures.are_for(tier.row.spans, result.fit.scale, precision.step())
+        and tier.figures.total() == rounding.nearest(whole.high - whole.low, precision.step())
         and if i % 3 == 0 { tier.row.marks_openings(cuts, whole) }
     }
   }
@@ -79,7 +84,7 @@ pub fn draw(plan: Plan, choices: [Sheet], old_plan: Plan? = none, step: Step? = 
   // 2. The scale is standard, and at it everything is inside the margins of a sheet that was
   //    offered.
   claim if succeeds {
-    survey = result.subject.survey(plan.units, step else exact)
+    survey = result.subject.survey(plan.units, precision)
     result.fit.scale.units == plan.units
       and scales.standard_ratios(plan.units).has(result.fit.scale.ratio)
       and choices.has(result.fit.sheet)
@@ -89,7 +94,7 @@ pub fn draw(plan: Plan, choices: [Sheet], old_plan: Plan? = none, step: Step? = 
 
   // At any larger standard scale, none of those sheets has room.
   claim if succeeds {
-    survey = result.subject.survey(plan.units, step else exact)
+    survey = result.subject.survey(plan.units, precision)
     every ratio in scales.standard_ratios(plan.units) {
       every sheet in choices {
         if ratio < result.fit.scale.ratio {
@@ -239,7 +244,7 @@ pub fn draw(plan: Plan, choices: [Sheet], old_plan: Plan? = none, step: Step? = 
     none => :alone(planned)
   }
 
-  survey = subject.survey(plan.units, step else exact)
+  survey = subject.survey(plan.units, precision)
   spec bounds = subject.building().house.bounds()
   prove every row in survey.rows {
     whole = bounds.span(row.side.along)
@@ -250,7 +255,7 @@ pub fn draw(plan: Plan, choices: [Sheet], old_plan: Plan? = none, step: Step? = 
   }
 
   fit = survey.best_fit(choices) else fail too_large(choices)
-  drawing = arrange(plan, subject, survey, fit, step)
+  drawing = arrange(plan, subject, survey, fit, precision)
   if drawing.inside.labels().first_where(label => label.font_size <= 0) is some(label) {
     fail too_small(label, fit)
   }
@@ -263,7 +268,7 @@ fn arrange(
   take subject: Subject,
   survey: Survey,
   fit: Fit,
-  step: Step? = none,
+  precision: Precision = :exact,
 ) -> Drawing {
   proved require openings.are_clear(subject.building().cuts, subject.building().house)
 
@@ -283,7 +288,7 @@ fn arrange(
   Drawing {
     title: plan.title,
     subject,
-    step,
+    precision,
     fit,
     layout,
     places,
@@ -306,7 +311,7 @@ pub fn Drawing.svg(self) -> Text {
     label_drawing.labels(@inside),
     label_drawing.numbers(@numbers),
     tier_drawing.draw(@layout.tiers, @fit.scale),
-    title_block.draw(@title, @fit, @page, has_key: @subject is :remodel(_), step: @step),
+    title_block.draw(@title, @fit, @page, has_key: @subject is :remodel(_), precision: @precision),
   ])
 }
 

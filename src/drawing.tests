@@ -249,7 +249,7 @@ test "rounded figures are within a step of a ruler, and add up" (
   units: Units,
   step: AnyStep,
 ) {
-  (sheet, rule) = printed(random_plan(seed, units), :a2, step: step)
+  (sheet, rule) = printed(random_plan(seed, units), :a2, precision: :rounded(step))
   expect_no_text_on_other_text(sheet)
   for side in Side.all {
     rows = sheet.rows(side)
@@ -275,7 +275,7 @@ test "rounded figures are within a step of a ruler, and add up" (
 
 test "rounding moves no wall, opening or tick" (seed: u32, units: Units, step: AnyStep) {
   plan = random_plan(seed, units)
-  (sheet, rule) = printed(plan, :a2, step: step)
+  (sheet, rule) = printed(plan, :a2, precision: :rounded(step))
   (plain, plain_rule) = printed(plan, :a2)
   for pen in ["floor", "wall", "outline", "leaf"] {
     expect rule.boxes(sheet.house(), pen) == plain_rule.boxes(plain.house(), pen)
@@ -298,7 +298,7 @@ test "shorter figures can allow a larger scale" {
   // At 1:48 a wall is 7.4 mm thick on paper, which holds 1'-2" but not 1'-2 1/16".
   plan = read_plan("walls outside 14-1/16in inside 4in\nroom Den 34ft x 10ft")
   expect printed(plan, :a4).1.ratio == 64
-  expect printed(plan, :a4, step: lengths.inch).1.ratio == 48
+  expect printed(plan, :a4, precision: :rounded(lengths.inch)).1.ratio == 48
 }
 
 test "the title block gives the step legibly on any paper, with or without a key" {
@@ -310,7 +310,7 @@ test "the title block gives the step legibly on any paper, with or without a key
   plan = read_plan(text)
   old_plan: Plan? = if each(true, false) { plan } else { none }
   choice = Sheet { paper: each(Paper.all), orientation: each(Orientation.all) }
-  sheet = read_svg(draw(plan, [choice], old_plan, step).svg())
+  sheet = read_svg(draw(plan, [choice], old_plan, :rounded(step)).svg())
   block = sheet.all("title-block")[0]
   expect block.texts.last()?.text == "Outside dimensions rounded to {phrase}."
   for line in block.texts {

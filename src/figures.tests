@@ -5,7 +5,7 @@ fn placed(lengths: [Int], scale: Scale) -> Figures {
     low += length
   }
 
-  place(spans, scale, Tape { start: 0, step: rounding.exact })
+  place(spans, scale, Tape { start: 0, step: 1 })
 }
 
 test "only a cramped figure is moved out" {

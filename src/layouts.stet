@@ -6,7 +6,7 @@ import ./geometry { Point, Rect, Side, Span, is_smallest_around }
 import ./lengths { Units }
 import ./lettering { Label }
 import ./openings
-import ./rounding { Step }
+import ./rounding { Precision, Step }
 import ./scales { Scale }
 import ./sheets { Sheet }
 
@@ -32,10 +32,10 @@ pub data Survey { units: Units, extent: Rect, rows: List<Row>, step: Step }
 pub fn survey(
   units: Units,
   building: Building,
+  precision: Precision = :exact,
   old_bounds: Rect? = none,
-  step: Step = rounding.exact,
 ) -> Survey {
-  claim result.units == units and result.step == step and result.rows.size == 12
+  claim result.units == units and result.step == precision.step() and result.rows.size == 12
   claim every i, row in result.rows {
     row.side == Side.all[i / 3] and row.adds_up_to(building.house.bounds().span(row.side.along))
   }
@@ -57,7 +57,7 @@ pub fn survey(
     units,
     extent: Rect.around(drawn),
     rows: Side.all.flat_map(side => dimensions.rows_along(building, side, units)),
-    step,
+    step: precision.step(),
   }
 }
 

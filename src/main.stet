@@ -9,7 +9,7 @@ import ./lengths { Units }
 import ./plans { Plan, Refusal }
 import ./reading
 import ./remodels { OldPlanMistake }
-import ./rounding { Step }
+import ./rounding { Precision, Step }
 import ./sheets { Orientation, Paper, Sheet }
 import ./warnings
 import ./work_list
@@ -66,6 +66,10 @@ GivenStep is FromText {
     if length > largest_step(units) { return none }
     GivenStep { step: try Step.of(length), units }
   }
+}
+
+fn Options.precision(self) -> Precision {
+  if @round is some(given) { :rounded(given.step) } else { :exact }
 }
 
 fn Options.sheet_choices(self, units: Units) -> List<Sheet> {
@@ -126,7 +130,7 @@ fn run(options: Options) -> u8 {
     return 0
   }
 
-  drawn = drawing.draw(plan, options.sheet_choices(plan.units), existing?.plan, options.round?.step)
+  drawn = drawing.draw(plan, options.sheet_choices(plan.units), existing?.plan, options.precision())
   svg = drawn.svg()
   io.save_or_print(out, add => add(svg))
   for warning in drawn.warnings {

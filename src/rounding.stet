@@ -4,7 +4,16 @@ import ./geometry { Span }
 // Figures are whole multiples of this. With a step of one grain, they're exact.
 pub type Step = Int where it > 0
 
-pub const exact: Step = 1
+// What was asked for. A sheet that's rounded to one grain has exact figures too, but gives its
+// step.
+pub type Precision = exact | rounded(Step)
+
+pub fn Precision.step(self) -> Step {
+  match self {
+    :exact => 1
+    :rounded(step) => step
+  }
+}
 
 pub spec fn is_near(figure: Int, length: Int, step: Step) -> Bool {
   figure.floor_mod(step) == 0 and -step < figure - length < step

@@ -7,7 +7,7 @@ import ./lengths { Units }
 import ./plans { Corner, Plan }
 import ./reading
 import ./remodels { Remodel }
-import ./rounding { Step }
+import ./rounding { Precision }
 import ./ruler { Printout, Rule, read_svg }
 import ./sheets { Orientation, Paper, Sheet }
 
@@ -34,10 +34,10 @@ pub fn printed(
   plan: Plan,
   paper: Paper,
   old_plan: Plan? = none,
-  step: Step? = none,
+  precision: Precision = :exact,
 ) -> (Printout, Rule) {
-  drawn = drawing.draw(plan, either_way(paper), old_plan, step) catch _ {
-    drawing.draw(plan, either_way(:arch_e), old_plan, step)
+  drawn = drawing.draw(plan, either_way(paper), old_plan, precision) catch _ {
+    drawing.draw(plan, either_way(:arch_e), old_plan, precision)
   }
 
   sheet = read_svg(drawn.svg())

@@ -5,7 +5,7 @@ import ./geometry { Point, Rect, Span }
 import ./layouts { Fit }
 import ./lengths { Units, foot, inch }
 import ./lettering { Label }
-import ./rounding { Step }
+import ./rounding { Precision }
 import ./scales { Scale, mm }
 import ./sheets
 import ./svg { Pen }
@@ -14,7 +14,7 @@ const longest_bar = 40 * mm
 const key_width = 26 * mm
 const smallest_whole_caption = 2000
 
-pub fn draw(title: Str, fit: Fit, page: Rect, has_key: Bool, step: Step?) -> Html {
+pub fn draw(title: Str, fit: Fit, page: Rect, has_key: Bool, precision: Precision) -> Html {
   border = page.grown(_ => -sheets.margin)
   strip = border.beyond(:south, border.x, -sheets.title_block_height)
   arrow_cell = strip.beyond(:east, strip.y, -14 * mm)
@@ -24,7 +24,7 @@ pub fn draw(title: Str, fit: Fit, page: Rect, has_key: Bool, step: Step?) -> Htm
   var parts: List<Html> = [
     svg.boxes(:outline, [border]),
     svg.boxes(:dimension, [title_cell, bar_cell, arrow_cell]),
-    title_over(title, captions(fit, title_cell, has_key, step), title_cell),
+    title_over(title, captions(fit, title_cell, has_key, precision), title_cell),
     scale_bar(bar_cell, fit.scale),
     north_arrow(arrow_cell),
   ]
@@ -33,7 +33,7 @@ pub fn draw(title: Str, fit: Fit, page: Rect, has_key: Bool, step: Step?) -> Htm
 }
 
 // The lines that go under the title.
-fn captions(fit: Fit, cell: Rect, has_key: Bool, step: Step?) -> List<Text> {
+fn captions(fit: Fit, cell: Rect, has_key: Bool, precision: Precision) -> List<Text> {
   units = match fit.scale.units {
     :metric => "millimeters"
     :imperial => "feet and inches"
@@ -46,8 +46,8 @@ fn captions(fit: Fit, cell: Rect, has_key: Bool, step: Step?) -> List<Text> {
   // On narrow paper, a key leaves too little space for that to be read on one line.
   is_split = has_key and size_in(cell, whole) < smallest_whole_caption
   var lines: List<Text> = if is_split { [scale, rest] } else { [whole] }
-  if step is some(size) {
-    lines.push("Outside dimensions rounded to {fit.scale.units.phrase(size)}.")
+  if precision is :rounded(step) {
+    lines.push("Outside dimensions rounded to {fit.scale.units.phrase(step)}.")
   }
 
   lines
