@@ -136,28 +136,23 @@ pub fn draw(
   // Each room has its label, and each inside opening has figures that say its width and its place.
   claim if succeeds {
     Building { house, cuts } = result.subject.building()
-    result.inside.notes.size == house.rooms.size + 2 * cuts.size
-      and (every i in 0..house.rooms.size { result.inside.notes[i].lines.size > 0 })
+    result.inside.room_count == house.rooms.size
+      and result.inside.opening_count == cuts.size
+      and (every i in 0..house.rooms.size { result.inside.note(:room(i)).lines.size > 0 })
       and every stroke in place_lines.strokes(result.places) { result.inside.strokes.has(stroke) }
   }
 
   claim if succeeds {
-    Building { house, cuts } = result.subject.building()
-    every i, cut in cuts {
+    every i, cut in result.subject.building().cuts {
       cut.is_outside
-        or result.inside.notes[house.rooms.size + i].says(
-          result.fit.scale.units.figure(cut.span().length())
-        )
+        or result.inside.note(:width(i)).says(result.fit.scale.units.figure(cut.span().length()))
     }
   }
 
   claim if succeeds {
-    Building { house, cuts } = result.subject.building()
     every i, place in result.places {
       if place is some(line) {
-        result.inside.notes[house.rooms.size + cuts.size + i].says(
-          result.fit.scale.units.figure(line.stretch.length())
-        )
+        result.inside.note(:place(i)).says(result.fit.scale.units.figure(line.stretch.length()))
       }
     }
   }
@@ -192,10 +187,9 @@ pub fn draw(
 
   // Its figure never stands, without a pointer, across another place's line from its own.
   claim if succeeds {
-    Building { house, cuts } = result.subject.building()
-    every i, cut in cuts {
+    every i, cut in result.subject.building().cuts {
       if result.places[i] is some(line) {
-        note = result.inside.notes[house.rooms.size + cuts.size + i]
+        note = result.inside.note(:place(i))
         labels.is_plainly_for(note, line, cut, result.places, result.fit.scale)
       }
     }

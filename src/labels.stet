@@ -6,8 +6,8 @@ import ./geometry { Axis, Rect }
 import ./houses { House, PlacedRoom }
 import ./lines { Line, clear_part }
 import ./moving { Ground, Target }
-import ./notes { Board, Note, legible_font_size, padding }
-import ./opening_figures { OpeningFigure }
+import ./notes { Board, Note, Slot, legible_font_size, padding }
+import ./opening_figures { OpeningFigure, OpeningFigures }
 import ./openings { Cut }
 import ./place_lines { PlaceLine }
 import ./scales { Scale }
@@ -19,12 +19,20 @@ const comfortable_font_size = 2000
 const dash_clearance = 360 - padding
 
 // No pass loses a room's label or a line, or changes what a figure says.
-spec fn still_has(board: Board, rooms: Int, figures: [OpeningFigure], strokes: [Line]) -> Bool {
-  rooms >= 0
-    and board.notes.size == rooms + figures.size
-    and (every i in 0..rooms { board.notes[i].lines.size > 0 })
-    and (every i, figure in figures { board.notes[rooms + i].reads_as(figure.in_gap) })
-    and (every i, figure in figures { figure.may_be(board.notes[rooms + i]) })
+spec fn still_has(
+  board: Board,
+  building: Building,
+  figures: [OpeningFigure],
+  strokes: [Line],
+) -> Bool {
+  board.room_count == building.house.rooms.size
+    and board.opening_count == building.cuts.size
+    and (every i in 0..board.room_count { board.note(:room(i)).lines.size > 0 })
+    and (every figure in figures {
+      board.has(figure.slot)
+        and board.note(figure.slot).reads_as(figure.in_gap)
+        and figure.may_be(board.note(figure.slot))
+    })
     and every stroke in strokes { board.strokes.has(stroke) }
 }
 
@@ -42,7 +50,6 @@ pub spec fn is_plainly_for(
     or not line.is_parted_from(note.patch, places)
 }
 
-// The board has a note for each room, then for each opening's width, and then for each one's place.
 // In a remodel, `gone` is the solid wall that goes.
 pub fn inside(building: Building, places: [PlaceLine?], scale: Scale, gone: [Rect] = []) -> Board {
   proved require openings.are_clear(building.cuts, building.house)
@@ -51,32 +58,24 @@ pub fn inside(building: Building, places: [PlaceLine?], scale: Scale, gone: [Rec
     if place is some(line) { line.stretch.low < line.stretch.high }
   }
 
-  claim result.notes.size == building.house.rooms.size + 2 * building.cuts.size
-    and (every i in 0..building.house.rooms.size { result.notes[i].lines.size > 0 })
+  claim result.room_count == building.house.rooms.size
+    and result.opening_count == building.cuts.size
+    and (every i in 0..building.house.rooms.size { result.note(:room(i)).lines.size > 0 })
     and every stroke in place_lines.strokes(places) { result.strokes.has(stroke) }
 
   claim every i, cut in building.cuts {
-    cut.is_outside
-      or result.notes[building.house.rooms.size + i].says(scale.units.figure(cut.span().length()))
+    cut.is_outside or result.note(:width(i)).says(scale.units.figure(cut.span().length()))
   }
 
   claim every i in 0..building.cuts.size {
     if places[i] is some(line) {
-      result.notes[building.house.rooms.size + building.cuts.size + i].says(
-        scale.units.figure(line.stretch.length())
-      )
+      result.note(:place(i)).says(scale.units.figure(line.stretch.length()))
     }
   }
 
   claim every i, cut in building.cuts {
     if places[i] is some(line) {
-      is_plainly_for(
-        result.notes[building.house.rooms.size + building.cuts.size + i],
-        line,
-        cut,
-        places,
-        scale,
-      )
+      is_plainly_for(result.note(:place(i)), line, cut, places, scale)
     }
   }
 
@@ -86,25 +85,25 @@ pub fn inside(building: Building, places: [PlaceLine?], scale: Scale, gone: [Rec
   strokes = place_lines.strokes(places)
   swings = openings.swept_squares(cuts).map(square => scale.rect(square))
   cores = house.rooms.map(room => note_in_core(room, strokes, scale))
-  figures = opening_figures.for_cuts(cuts, places, swings, strokes, scale)
-  var board = first_board(cores, figures, strokes, house, cuts, scale)
-  rooms = cores.size
+  by_opening = opening_figures.for_cuts(cuts, places, swings, strokes, scale)
+  var board = first_board(cores, by_opening, strokes, building, scale)
+  figures = by_opening.widths + by_opening.places
 
-  for i, figure in figures {
-    invariant still_has(board, rooms, figures, strokes)
+  for figure in figures {
+    invariant still_has(board, building, figures, strokes)
 
-    board.improve(rooms + i, figure.beside.filter(note => note.is_legible()))
+    board.improve(figure.slot, figure.beside.filter(note => note.is_legible()))
   }
 
   place_boxes = places.filter_map(place => place?.bounds())
-  written = board.notes[rooms..].filter(note => not note.lines.is_empty())
+  written = figures.map(figure => board.note(figure.slot)).filter(note => not note.lines.is_empty())
   taken = written.map(note => note.patch) + place_boxes
   for index, room in house.rooms {
-    invariant still_has(board, rooms, figures, strokes)
+    invariant still_has(board, building, figures, strokes)
 
     note = room_note(room, taken, swings, scale)
     if note.font_size() >= min(legible_font_size, cores[index].font_size()) {
-      board.improve(index, [note])
+      board.improve(:room(index), [note])
     }
   }
 
@@ -119,40 +118,53 @@ pub fn inside(building: Building, places: [PlaceLine?], scale: Scale, gone: [Rec
 
   var has_moved = true
   while has_moved {
-    invariant still_has(board, rooms, figures, strokes)
+    invariant still_has(board, building, figures, strokes)
 
     has_moved = false
     for i, room in house.rooms {
-      invariant still_has(board, rooms, figures, strokes)
+      invariant still_has(board, building, figures, strokes)
 
-      if board.notes[i].is_legible() { continue }
-      nearest = moving.nearest_place(board, i, room_shapes(room, scale), :room(floors[i]), ground)
-        else continue
-      board.improve(i, in_the_way.places_instead_of(nearest, board, i, room, scale) + [nearest])
-      if board.notes[i].is_legible() { has_moved = true }
+      if board.note(:room(i)).is_legible() { continue }
+      nearest = moving.nearest_place(
+        board,
+        :room(i),
+        room_shapes(room, scale),
+        :room(floors[i]),
+        ground,
+      ) else continue
+      board.improve(
+        :room(i),
+        in_the_way.places_instead_of(nearest, board, :room(i), room, scale) + [nearest],
+      )
+      if board.note(:room(i)).is_legible() { has_moved = true }
     }
 
-    for i, figure in figures {
-      invariant still_has(board, rooms, figures, strokes)
+    for figure in figures {
+      invariant still_has(board, building, figures, strokes)
 
-      if board.notes[rooms + i].is_legible() { continue }
-      if move_out(edit board, rooms + i, figure.shapes, figure.target, ground) { has_moved = true }
+      if board.note(figure.slot).is_legible() { continue }
+      if move_out(edit board, figure.slot, figure.shapes, figure.target, ground) {
+        has_moved = true
+      }
     }
   }
 
   // A figure that has to stay small still goes beside what it measures, if it can.
-  for i, figure in figures {
-    invariant still_has(board, rooms, figures, strokes)
+  for figure in figures {
+    invariant still_has(board, building, figures, strokes)
 
-    if board.notes[rooms + i].is_legible() { continue }
-    board.improve(rooms + i, figure.beside.filter(note => note.font_size() > 0))
+    if board.note(figure.slot).is_legible() { continue }
+    board.improve(figure.slot, figure.beside.filter(note => note.font_size() > 0))
   }
 
   // This comes last, so that no figure has to give way to a label that moves off the dashes.
   for i, room in house.rooms {
-    invariant still_has(board, rooms, figures, strokes)
+    invariant still_has(board, building, figures, strokes)
 
-    board.improve(i, in_the_way.places_instead_of(board.notes[i], board, i, room, scale))
+    board.improve(
+      :room(i),
+      in_the_way.places_instead_of(board.note(:room(i)), board, :room(i), room, scale),
+    )
   }
 
   board
@@ -167,7 +179,7 @@ fn Obstacles.places_instead_of(
   self,
   label: Note,
   board: Board,
-  index: Size,
+  slot: Slot,
   room: PlacedRoom,
   scale: Scale,
 ) -> List<Note> {
@@ -176,9 +188,7 @@ fn Obstacles.places_instead_of(
   if not label.crowds_any(@dashes) { return [] }
   floor = scale.rect(room.floor)
   var taken = on_floor(@dashes, floor) + on_floor(@place_boxes, floor)
-  for i, note in board.notes {
-    if i != index and note.patch.overlaps(floor) { taken.push(note.patch) }
-  }
+  for note in board.others_in(floor, slot) { taken.push(note.patch) }
 
   var choices = List<Note>()
   for avoided in [taken + on_floor(@swings, floor), taken] {
@@ -196,36 +206,31 @@ fn on_floor(rects: [Rect], floor: Rect) -> List<Rect> { rects.filter(rect => rec
 
 fn first_board(
   cores: [Note],
-  figures: [OpeningFigure],
+  figures: OpeningFigures,
   strokes: [Line],
-  house: House,
-  cuts: [Cut],
+  building: Building,
   scale: Scale,
 ) -> Board {
-  proved require openings.are_clear(cuts, house)
-  proved require opening_figures.share_gaps(figures, cuts, scale)
-  proved require every figure in figures { figure.in_gap.is_clear_of(strokes) }
-  proved require cores.size == house.rooms.size and every i, note in cores {
-    scale.is_within(note.patch, house.rooms[i].floor)
+  proved require openings.are_clear(building.cuts, building.house)
+  proved require figures.share_gaps(building.cuts, strokes, scale)
+  proved require cores.size == building.house.rooms.size and every i, note in cores {
+    scale.is_within(note.patch, building.house.rooms[i].floor)
       and note.is_clear_of(strokes)
       and note.pointer is none
       and note.lines.size > 0
   }
 
-  claim still_has(result, cores.size, figures, strokes)
+  claim still_has(result, building, figures.widths + figures.places, strokes)
 
-  all = cores + figures.map(figure => figure.in_gap)
+  widths = figures.widths.map(figure => figure.in_gap)
+  places = figures.places.map(figure => figure.in_gap)
 
-  // Each patch is in a floor or a gap. Those are all apart, except that two figures share a gap.
-  spec patches = all.map(note => note.patch)
-  spec floors = house.rooms.map(room => room.floor)
-  spec gaps = cuts.map(cut => cut.gap)
-  spec ground = floors + gaps + gaps
-  prove every later in 0..patches.size {
-    every earlier in 0..later {
-      (earlier >= floors.size and later == earlier + cuts.size)
-        or not ground[earlier].overlaps(ground[later])
-    }
+  // Each patch is in a floor or a gap. Those are all apart, and so are the two patches in one gap.
+  spec patches = (cores + widths + places).map(note => note.patch)
+  spec gaps = building.cuts.map(cut => cut.gap)
+  spec ground = building.house.rooms.map(room => room.floor) + gaps + gaps
+  prove every later in 0..patches.size, earlier in 0..later {
+    not ground[earlier].overlaps(ground[later]) or not patches[earlier].overlaps(patches[later])
   }
 
   prove every later in 0..patches.size, earlier in 0..later {
@@ -234,20 +239,14 @@ fn first_board(
     scale.keeps_apart(patches[earlier], patches[later], ground[earlier], ground[later])
   }
 
-  Board(all, strokes)
+  Board(cores, widths, places, strokes)
 }
 
 // Returns whether it moved.
-fn move_out(
-  edit board: Board,
-  index: Size,
-  shapes: [Note],
-  target: Target,
-  ground: Ground,
-) -> Bool {
-  note = moving.nearest_place(board, index, shapes, target, ground) else return false
-  board.improve(index, [note])
-  board.notes[index].is_legible()
+fn move_out(edit board: Board, slot: Slot, shapes: [Note], target: Target, ground: Ground) -> Bool {
+  note = moving.nearest_place(board, slot, shapes, target, ground) else return false
+  board.improve(slot, [note])
+  board.note(slot).is_legible()
 }
 
 // The core is the middle third of the room, each way.

@@ -44,7 +44,7 @@ test "a room's label stays in the room, or has a pointer from it" (seed: u32, sc
   building = random_building(seed, scale.units)
   board = board_of(building, scale)
   for i, room in building.house.rooms {
-    note = board.notes[i]
+    note = board.note(:room(i))
     expect note.lines[0].text.words().first() == room.name
     expect scale.rect(room.floor)
       .holds(if note.pointer is some(pointer) { Rect.at(pointer.from) } else { note.patch })
@@ -80,13 +80,13 @@ test "a label moves only as far as 20 mm" {
     "room Duct 300mm x 300mm east of Hall centered",
     "wall between Hall and Duct {wall}",
   ]))
-  note = board_of(building, Scale { units: :metric, ratio: 100 }).notes[1]
+  note = board_of(building, Scale { units: :metric, ratio: 100 }).note(:room(1))
   expect note.is_legible() == has_moved and (note.pointer is not none) == has_moved
 }
 
 test "a label that finds clear floor in its own room needs no pointer" {
   building = buildings.build(hall_with(["room Gallery 30m x 250mm east of Hall"]))
-  note = board_of(building, Scale { units: :metric, ratio: 100 }).notes[1]
+  note = board_of(building, Scale { units: :metric, ratio: 100 }).note(:room(1))
   expect note.lines.map(line => (line.text, line.font_size)) == [("Gallery 30000 × 250", 1500)]
   expect note.pointer is none and rect(41_000, 0, 341_000, 2500).holds(note.patch)
 }
@@ -98,7 +98,9 @@ test "all of a tiny room's labels get out past each other" {
     "door Linen 533mm north of Cupboard centered swing {each("in", "out")}",
   ]))
   board = board_of(building, Scale { units: :metric, ratio: each(200, 500, 1000) })
-  expect board.notes[1..].all(note => note.is_legible() and not note.lines.is_empty())
+  for slot in [Slot.room(1), :room(2), :width(0), :place(0)] {
+    expect board.note(slot).is_legible() and not board.note(slot).lines.is_empty()
+  }
 }
 
 test "a place stands on its line, between the ticks" {
@@ -124,6 +126,6 @@ test "a label steps off the dashes, and only crosses a swing if it must" {
     ([rect(0, 0, 2500, 1500), rect(0, 1500, 4000, 3000)], rect(25_000, 0, 40_000, 15_000)),
   )
   building = buildings.build(hall_with(["door Wide 1500mm east of Hall flush north"]))
-  note = inside(building, [none], Scale { units: :metric, ratio: 100 }, gone).notes[0]
+  note = inside(building, [none], Scale { units: :metric, ratio: 100 }, gone).note(:room(0))
   expect note.is_legible() and note.pointer is none and free.holds(note.trimmed().patch)
 }

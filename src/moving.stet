@@ -2,7 +2,7 @@
 // place, and the Board decides whether that's free.
 import ./geometry { Axis, Point, Rect, Span }
 import ./lines { Line }
-import ./notes { Board, Note }
+import ./notes { Board, Note, Slot }
 
 const longest_pointer = 20_000
 const shortest_pointer = 1500
@@ -58,10 +58,10 @@ type Search {
 }
   claim if @best is some(spot) { @target.is_pointed_to(spot.pointer) }
 
-// The nearest place for the note at `index`, in any of these shapes. The best shape comes first.
+// The nearest place for the note in this slot, in any of these shapes. The best shape comes first.
 pub fn nearest_place(
   board: Board,
-  index: Size,
+  slot: Slot,
   shapes: [Note],
   target: Target,
   ground: Ground,
@@ -91,8 +91,7 @@ pub fn nearest_place(
     strokes: board.strokes.filter(stroke => stroke.bounds().overlaps(area)),
   }
 
-  for i, note in board.notes {
-    if i == index or not note.patch.overlaps(area) { continue }
+  for note in board.others_in(area, slot) {
     search.taken.push(note.patch)
     search.texts.push(note.patch.grown(_ => (note.lines.first()?.font_size else 0) / 8))
   }

@@ -120,9 +120,18 @@ pub fn Note.moved(self, shift: Point, pointer: Line?) -> Note {
   Note { lines, patch: @patch.shifted(shift), pointer }
 }
 
+// Which of a board's notes is meant, by the index of its room or its opening in the plan.
+pub type Slot = room(Size) | width(Size) | place(Size)
+
 // Each note starts in a patch of its own, and only moves to one that's free. So there's always a
-// place for it, however crowded the house is.
-pub type Board { pub readonly notes: List<Note>, pub readonly strokes: List<Line> }
+// place for it, however crowded the house is. A figure that isn't needed has a blank note.
+pub type Board {
+  pub readonly room_count: Size,
+  pub readonly opening_count: Size,
+  pub readonly notes: List<Note>,
+  pub readonly strokes: List<Line>,
+}
+  claim @notes.size == @room_count + 2 * @opening_count
   claim are_disjoint(@notes.map(note => note.patch))
   claim every note in @notes { note.is_clear_of(@strokes) }
   claim every note in @notes {
@@ -133,21 +142,70 @@ pub spec fn Note.is_clear_of(self, strokes: [Line]) -> Bool {
   every stroke in strokes { stroke.is_clear_of(@patch) }
 }
 
-pub fn Board.new(take notes: List<Note>, take strokes: List<Line>) -> Board {
-  proved require are_disjoint(notes.map(note => note.patch))
-  proved require every note in notes { note.is_clear_of(strokes) and note.pointer is none }
+pub fn Board.new(
+  take rooms: List<Note>,
+  take widths: List<Note>,
+  take places: List<Note>,
+  take strokes: List<Line>,
+) -> Board {
+  proved require widths.size == places.size
+  proved require are_disjoint((rooms + widths + places).map(note => note.patch))
+  proved require every note in rooms + widths + places {
+    note.is_clear_of(strokes) and note.pointer is none
+  }
 
-  Board { notes, strokes }
+  Board {
+    room_count: rooms.size,
+    opening_count: widths.size,
+    notes: rooms + widths + places,
+    strokes,
+  }
+}
+
+pub fn Board.has(self, slot: Slot) -> Bool {
+  match slot {
+    :room(i) => i < @room_count
+    :width(i) | :place(i) => i < @opening_count
+  }
+}
+
+// Nothing but this and `new` depends on the order of the notes.
+fn Board.index_of(self, slot: Slot) -> Size {
+  require @has(slot)
+
+  match slot {
+    :room(i) => i
+    :width(i) => @room_count + i
+    :place(i) => @room_count + @opening_count + i
+  }
+}
+
+pub fn Board.note(self, slot: Slot) -> read Note { @notes[@index_of(slot)] }
+
+// The notes that reach into an area, apart from the one in this slot.
+pub fn Board.others_in(self, area: Rect, slot: Slot) -> List<read Note> {
+  index = @index_of(slot)
+  var others = List<read Note>()
+  for i, other in @notes {
+    if i != index and other.patch.overlaps(area) { others.push(other) }
+  }
+
+  others
 }
 
 // Replaces a note with the first of these choices that's clear of all the others, if any is.
-pub fn Board.improve(edit self, index: Size, choices: [Note]) {
-  claim @notes.size == (old @notes).size and every i, note in @notes {
-    note == (old @notes)[i] or (i == index and choices.has(note))
+pub fn Board.improve(edit self, slot: Slot, choices: [Note]) {
+  require @has(slot)
+  claim @room_count == old @room_count and @opening_count == old @opening_count
+  claim every other: Slot {
+    if @has(other) {
+      @note(other) == (old self).note(other) or (other == slot and choices.has(@note(other)))
+    }
   }
 
   claim every stroke in old @strokes { @strokes.has(stroke) }
 
+  index = @index_of(slot)
   choice = choices.first_where(
     note => @is_free(note.patch, index) and @has_clear_pointer(note, index)
   ) else return

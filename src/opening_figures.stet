@@ -3,7 +3,7 @@ import ./geometry { Axis, Rect, Span }
 import ./lettering { Label }
 import ./lines { Line, clear_part }
 import ./moving { Target }
-import ./notes { Note }
+import ./notes { Note, Slot }
 import ./openings { Cut }
 import ./place_lines { PlaceLine }
 import ./scales { Scale }
@@ -17,6 +17,7 @@ const place_in_gap_font_size = 1000
 // `beside` what it measures, in the first of those places that's free. Failing that, it moves
 // away in one of its `shapes`, with a pointer from the `target`.
 pub type OpeningFigure {
+  pub readonly slot: Slot,
   pub readonly in_gap: Note,
   pub readonly beside: List<Note>,
   pub readonly shapes: List<Note>,
@@ -50,80 +51,86 @@ fn needs_width(cut: Cut, cuts: [Cut]) -> Bool {
     )
 }
 
-// An opening's two figures start out in different parts of its gap.
-pub spec fn share_gaps(figures: [OpeningFigure], cuts: [Cut], scale: Scale) -> Bool {
-  figures.size == 2 * cuts.size and every i, cut in cuts {
-    (width, place) = (figures[i].in_gap.patch, figures[cuts.size + i].in_gap.patch)
-    scale.is_within(width, cut.gap)
-      and scale.is_within(place, cut.gap)
-      and not width.overlaps(place)
+// Each opening has one of each. One that isn't needed is blank.
+pub data OpeningFigures { widths: List<OpeningFigure>, places: List<OpeningFigure> }
+
+// An opening's two figures start out in different parts of its gap, and clear of these lines.
+pub spec fn OpeningFigures.share_gaps(self, cuts: [Cut], lines: [Line], scale: Scale) -> Bool {
+  @widths.size == cuts.size and @places.size == cuts.size and every i, cut in cuts {
+    @widths[i].starts_in(:width(i), cut, lines, scale)
+      and @places[i].starts_in(:place(i), cut, lines, scale)
+      and not @widths[i].in_gap.patch.overlaps(@places[i].in_gap.patch)
   }
 }
 
-// All the widths, and then all the places. One that isn't needed is blank.
+spec fn OpeningFigure.starts_in(self, slot: Slot, cut: Cut, lines: [Line], scale: Scale) -> Bool {
+  @slot == slot and scale.is_within(@in_gap.patch, cut.gap) and @in_gap.is_clear_of(lines)
+}
+
 pub fn for_cuts(
   cuts: [Cut],
   places: [PlaceLine?],
   swings: [Rect],
   lines: [Line],
   scale: Scale,
-) -> List<OpeningFigure> {
+) -> OpeningFigures {
   proved require places.size == cuts.size and every cut in cuts {
     cut.gap.x.low <= cut.gap.x.high and cut.gap.y.low <= cut.gap.y.high
   }
 
-  claim share_gaps(result, cuts, scale)
-  claim every figure in result { figure.in_gap.is_clear_of(lines) }
+  claim result.share_gaps(cuts, lines, scale)
   claim every i, cut in cuts {
-    (cut.is_outside or result[i].in_gap.says(scale.units.figure(cut.span().length())))
-      and if places[i] is some(place) {
-        result[cuts.size + i].in_gap.says(scale.units.figure(place.stretch.length()))
-      }
+    cut.is_outside or result.widths[i].in_gap.says(scale.units.figure(cut.span().length()))
   }
 
   claim every i, place in places {
-    if place is some(line) { result[cuts.size + i].belongs_to(line, places) }
+    if place is some(line) {
+      result.places[i].in_gap.says(scale.units.figure(line.stretch.length()))
+        and result.places[i].belongs_to(line, places)
+    }
   }
 
-  pairs =
-    List.filled_by(cuts.size, i => for_cut(cuts[i], cuts, places[i], places, swings, lines, scale))
-  pairs.map(pair => pair.0) + pairs.map(pair => pair.1)
+  pairs = List.filled_by(cuts.size, i => for_cut(i, cuts, places, swings, lines, scale))
+  OpeningFigures { widths: pairs.map(pair => pair.0), places: pairs.map(pair => pair.1) }
 }
 
 fn for_cut(
-  cut: Cut,
+  index: Size,
   cuts: [Cut],
-  place: PlaceLine?,
   places: [PlaceLine?],
   swings: [Rect],
   lines: [Line],
   scale: Scale,
 ) -> (OpeningFigure, OpeningFigure) {
-  proved require cut.gap.x.low <= cut.gap.x.high and cut.gap.y.low <= cut.gap.y.high
-  claim cut.is_outside or result.0.in_gap.says(scale.units.figure(cut.span().length()))
-  claim if place is some(line) {
+  proved require index < cuts.size and places.size == cuts.size
+  proved require cuts[index].gap.x.low <= cuts[index].gap.x.high
+    and cuts[index].gap.y.low <= cuts[index].gap.y.high
+  claim cuts[index].is_outside
+    or result.0.in_gap.says(scale.units.figure(cuts[index].span().length()))
+  claim if places[index] is some(line) {
     result.1.in_gap.says(scale.units.figure(line.stretch.length()))
       and result.1.belongs_to(line, places)
   }
 
-  claim result.0.in_gap.is_clear_of(lines) and result.1.in_gap.is_clear_of(lines)
-  claim scale.is_within(result.0.in_gap.patch, cut.gap)
-    and scale.is_within(result.1.in_gap.patch, cut.gap)
+  claim result.0.starts_in(:width(index), cuts[index], lines, scale)
+  claim result.1.starts_in(:place(index), cuts[index], lines, scale)
   claim not result.0.in_gap.patch.overlaps(result.1.in_gap.patch)
 
-  (width_space, place_space) = share_gap(cut, place, scale)
+  cut = cuts[index]
+  (width_space, place_space) = share_gap(cut, places[index], scale)
   width = if needs_width(cut, cuts) {
-    width_figure(cut, clear_part(width_space, lines), scale)
+    width_figure(:width(index), cut, clear_part(width_space, lines), scale)
   } else {
-    blank(clear_part(width_space, lines))
+    blank(:width(index), clear_part(width_space, lines))
   }
 
-  line = place else return (width, blank(place_space))
-  (width, place_figure(line, places, clear_part(place_space, lines), swings, scale))
+  line = places[index] else return (width, blank(:place(index), place_space))
+  (width, place_figure(:place(index), line, places, clear_part(place_space, lines), swings, scale))
 }
 
-fn blank(space: Rect) -> OpeningFigure {
+fn blank(slot: Slot, space: Rect) -> OpeningFigure {
   OpeningFigure {
+    slot,
     in_gap: Note.blank(space),
     beside: [],
     shapes: [],
@@ -149,7 +156,7 @@ fn share_gap(cut: Cut, place: PlaceLine?, scale: Scale) -> (Rect, Rect) {
 
 // A width is best inside a door's swing, or else on the side of the opening's own room. If that's
 // taken, it tries the other side of the wall before it shrinks.
-fn width_figure(cut: Cut, space: Rect, scale: Scale) -> OpeningFigure {
+fn width_figure(slot: Slot, cut: Cut, space: Rect, scale: Scale) -> OpeningFigure {
   text = scale.units.figure(cut.span().length())
   span = scale.span(cut.span())
   full_size = size_along(text, span)
@@ -163,6 +170,7 @@ fn width_figure(cut: Cut, space: Rect, scale: Scale) -> OpeningFigure {
   }
 
   OpeningFigure {
+    slot,
     in_gap: Note.stacked([text], cut.side.along, space, largest_font_size),
     beside,
     shapes: shapes_of(text),
@@ -173,6 +181,7 @@ fn width_figure(cut: Cut, space: Rect, scale: Scale) -> OpeningFigure {
 // A place stands on its line, between the ticks. A door that swings over it makes it cramped, and
 // so does another place's line that's too close above its own.
 fn place_figure(
+  slot: Slot,
   place: PlaceLine,
   places: [PlaceLine?],
   space: Rect,
@@ -192,6 +201,7 @@ fn place_figure(
   }
 
   OpeningFigure {
+    slot,
     in_gap: Note.stacked([text], along, space, place_in_gap_font_size),
     beside,
     shapes: shapes_of(text),

@@ -12,16 +12,18 @@ spec fn has_small_text(note: Note) -> Bool {
   any line in note.lines { line.font_size < 1500 }
 }
 
+spec fn is_for(board: Board, plan: Plan) -> Bool {
+  board.room_count == plan.rooms.size and board.opening_count == plan.openings.size
+}
+
 // The board has only the rooms' and the openings' notes, and one with text under 1.5 mm is named.
 pub spec fn name_all_small_text(warnings: [Warning], plan: Plan, board: Board) -> Bool {
-  (rooms, openings) = (plan.rooms.size, plan.openings.size)
-  board.notes.size == rooms + 2 * openings
+  is_for(board, plan)
     and (every i, room in plan.rooms {
-      if has_small_text(board.notes[i]) { names(warnings, room.line, room.name) }
+      if has_small_text(board.note(:room(i))) { names(warnings, room.line, room.name) }
     })
     and every i, opening in plan.openings {
-      if has_small_text(board.notes[rooms + i])
-          or has_small_text(board.notes[rooms + openings + i]) {
+      if has_small_text(board.note(:width(i))) or has_small_text(board.note(:place(i))) {
         names(warnings, opening.line, opening.name)
       }
     }
@@ -33,23 +35,19 @@ spec fn names(warnings: [Warning], line: Int, name: Str) -> Bool {
 
 // There's one for each room or opening, however many of its figures are small.
 pub fn hard_to_read(plan: Plan, board: Board) -> List<Warning> {
-  claim if board.notes.size == plan.rooms.size + 2 * plan.openings.size {
-    name_all_small_text(result, plan, board)
-  }
+  claim if is_for(board, plan) { name_all_small_text(result, plan, board) }
 
   claim if every note in board.notes { not has_small_text(note) } { result.is_empty() }
 
-  (rooms, openings) = (plan.rooms.size, plan.openings.size)
   var found = List<Warning>()
   for i, room in plan.rooms {
-    if not board.notes[i].is_legible() {
+    if not board.note(:room(i)).is_legible() {
       found.push(Warning { line: room.line, keyword: "room", name: room.name })
     }
   }
 
   for i, opening in plan.openings {
-    if not board.notes[rooms + i].is_legible()
-        or not board.notes[rooms + openings + i].is_legible() {
+    if not board.note(:width(i)).is_legible() or not board.note(:place(i)).is_legible() {
       found.push(Warning {
         line: opening.line,
         keyword: opening.kind.keyword(),
