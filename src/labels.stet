@@ -1,22 +1,19 @@
 // The text inside the house: each room's name and size, the widths that no row gives, and the
 // places of the inside openings.
-import unicode
 import ./buildings { Building }
-import ./geometry { Axis, Rect }
-import ./houses { House, PlacedRoom }
-import ./lines { Line, clear_part }
+import ./geometry { Rect }
+import ./lines { Line }
 import ./moving { Ground, Target }
-import ./notes { Board, Note, Slot, legible_font_size, padding }
+import ./notes { Board, Note, Slot, padding }
 import ./opening_figures { OpeningFigure, OpeningFigures }
 import ./openings { Cut }
 import ./place_lines { PlaceLine }
+import ./remodel_drawing { mask_reach }
+import ./room_labels { RoomLabel }
 import ./scales { Scale }
 
-const room_font_size = 3000
-const comfortable_font_size = 2000
-
-// Text that's within 0.36 mm of wall that goes blanks out some of the dashes.
-const dash_clearance = 360 - padding
+// A note's own padding makes up the rest.
+const dash_clearance = mask_reach - padding
 
 // No pass loses a room's label or a line, or changes what a figure says.
 spec fn still_has(
@@ -79,13 +76,18 @@ pub fn inside(building: Building, places: [PlaceLine?], scale: Scale, gone: [Rec
     }
   }
 
-  Building { house, cuts } = building
+  strokes = place_lines.strokes(places)
+  rooms = building.house.rooms.map(room => RoomLabel(room, scale))
+  ground = Ground {
+    floors: rooms.map(room => room.floor),
+    swings: openings.swept_squares(building.cuts).map(square => scale.rect(square)),
+    place_boxes: places.filter_map(place => place?.bounds()),
+    dashes: gone.map(piece => scale.rect(piece).grown(_ => dash_clearance)),
+  }
 
   // At worst, a room's label goes in the middle of the room, and a figure in the opening itself.
-  strokes = place_lines.strokes(places)
-  swings = openings.swept_squares(cuts).map(square => scale.rect(square))
-  cores = house.rooms.map(room => note_in_core(room, strokes, scale))
-  by_opening = opening_figures.for_cuts(cuts, places, swings, strokes, scale)
+  cores = rooms.map(room => room.in_core(strokes))
+  by_opening = opening_figures.for_cuts(building.cuts, places, ground.swings, strokes, scale)
   var board = first_board(cores, by_opening, strokes, building, scale)
   figures = by_opening.widths + by_opening.places
 
@@ -95,47 +97,27 @@ pub fn inside(building: Building, places: [PlaceLine?], scale: Scale, gone: [Rec
     board.improve(figure.slot, figure.beside.filter(note => note.is_legible()))
   }
 
-  place_boxes = places.filter_map(place => place?.bounds())
   written = figures.map(figure => board.note(figure.slot)).filter(note => not note.lines.is_empty())
-  taken = written.map(note => note.patch) + place_boxes
-  for index, room in house.rooms {
+  taken = written.map(note => note.patch)
+  for i, room in rooms {
     invariant still_has(board, building, figures, strokes)
 
-    note = room_note(room, taken, swings, scale)
-    if note.font_size() >= min(legible_font_size, cores[index].font_size()) {
-      board.improve(:room(index), [note])
-    }
+    if room.spread_out(cores[i], taken, ground) is some(note) { board.improve(:room(i), [note]) }
   }
 
   // One that moves may clear the way for another's pointer, so it goes round until none does.
-  floors = house.rooms.map(room => scale.rect(room.floor))
-  ground = Ground { floors, taken: swings + place_boxes }
-  in_the_way = Obstacles {
-    dashes: gone.map(piece => scale.rect(piece).grown(_ => dash_clearance)),
-    swings,
-    place_boxes,
-  }
-
   var has_moved = true
   while has_moved {
     invariant still_has(board, building, figures, strokes)
 
     has_moved = false
-    for i, room in house.rooms {
+    for i, room in rooms {
       invariant still_has(board, building, figures, strokes)
 
       if board.note(:room(i)).is_legible() { continue }
-      nearest = moving.nearest_place(
-        board,
-        :room(i),
-        room_shapes(room, scale),
-        :room(floors[i]),
-        ground,
-      ) else continue
-      board.improve(
-        :room(i),
-        in_the_way.places_instead_of(nearest, board, :room(i), room, scale) + [nearest],
-      )
+      nearest = moving.nearest_place(board, :room(i), room.shapes(), :room(room.floor), ground)
+        else continue
+      board.improve(:room(i), room.off_dashes(nearest, board, :room(i), ground) + [nearest])
       if board.note(:room(i)).is_legible() { has_moved = true }
     }
 
@@ -158,51 +140,14 @@ pub fn inside(building: Building, places: [PlaceLine?], scale: Scale, gone: [Rec
   }
 
   // This comes last, so that no figure has to give way to a label that moves off the dashes.
-  for i, room in house.rooms {
+  for i, room in rooms {
     invariant still_has(board, building, figures, strokes)
 
-    board.improve(
-      :room(i),
-      in_the_way.places_instead_of(board.note(:room(i)), board, :room(i), room, scale),
-    )
+    board.improve(:room(i), room.off_dashes(board.note(:room(i)), board, :room(i), ground))
   }
 
   board
 }
-
-// A remodel's dashed walls, and what else a room's label has to keep off as it moves aside.
-data Obstacles { dashes: List<Rect>, swings: List<Rect>, place_boxes: List<Rect> }
-
-// If a room's label would hide any dashes, these are legible places in the room where it wouldn't.
-// The best comes first, and the last ones may cross a door's swing.
-fn Obstacles.places_instead_of(
-  self,
-  label: Note,
-  board: Board,
-  slot: Slot,
-  room: PlacedRoom,
-  scale: Scale,
-) -> List<Note> {
-  claim every note in result { note.lines.size > 0 }
-
-  if not label.crowds_any(@dashes) { return [] }
-  floor = scale.rect(room.floor)
-  var taken = on_floor(@dashes, floor) + on_floor(@place_boxes, floor)
-  for note in board.others_in(floor, slot) { taken.push(note.patch) }
-
-  var choices = List<Note>()
-  for avoided in [taken + on_floor(@swings, floor), taken] {
-    obstacles = avoided.sorted_by(rect => -rect.area())
-    large = note_clear_of(room, obstacles.map(rect => rect.grown(_ => padding)), scale)
-    if large.is_legible() and not large.crowds_any(obstacles) { choices.push(large) }
-    small = moving.place_on(floor, room_shapes(room, scale), obstacles, board.strokes)
-    if small is some(note) { choices.push(note) }
-  }
-
-  choices
-}
-
-fn on_floor(rects: [Rect], floor: Rect) -> List<Rect> { rects.filter(rect => rect.overlaps(floor)) }
 
 fn first_board(
   cores: [Note],
@@ -247,77 +192,4 @@ fn move_out(edit board: Board, slot: Slot, shapes: [Note], target: Target, groun
   note = moving.nearest_place(board, slot, shapes, target, ground) else return false
   board.improve(slot, [note])
   board.note(slot).is_legible()
-}
-
-// The core is the middle third of the room, each way.
-fn note_in_core(room: PlacedRoom, strokes: [Line], scale: Scale) -> Note {
-  claim if room.floor.has_area() { scale.is_within(result.patch, room.floor) }
-  claim result.is_clear_of(strokes) and result.pointer is none and result.lines.size > 0
-
-  floor = scale.rect(room.floor)
-  core = floor.grown(side => -floor.span(side.across()).length() / 3)
-  best_arrangement(room, scale, clear_part(core, strokes))
-}
-
-// In a small room, it's better to write across a door's swing than too small to read.
-fn room_note(room: PlacedRoom, taken: [Rect], swings: [Rect], scale: Scale) -> Note {
-  floor = scale.rect(room.floor)
-  figures = on_floor(taken, floor)
-  clear = note_clear_of(room, figures + on_floor(swings, floor), scale)
-  if clear.font_size() >= legible_font_size { clear } else { note_clear_of(room, figures, scale) }
-}
-
-fn note_clear_of(room: PlacedRoom, obstacles: [Rect], scale: Scale) -> Note {
-  var space = scale.rect(room.floor)
-  centered = best_arrangement(room, scale, space).trimmed()
-  if not centered.patch.overlaps_any(obstacles) { return centered }
-
-  for obstacle in obstacles {
-    if obstacle.overlaps(space) { space = largest_part_clear_of(obstacle, space) }
-  }
-
-  best_arrangement(room, scale, space).trimmed()
-}
-
-// If a door sweeps the whole space, the text has to go in its swing.
-fn largest_part_clear_of(obstacle: Rect, space: Rect) -> Rect {
-  Axis.all.flat_map(axis => space.parts_beside(obstacle, axis)).max_by(part => part.area())
-    else space
-}
-
-// Text is only broken into more lines, or turned, if it would otherwise be uncomfortably small.
-fn best_arrangement(room: PlacedRoom, scale: Scale, space: Rect) -> Note {
-  claim result.patch == space and result.pointer is none and result.lines.size > 0
-
-  var choices = List<Note>()
-  for axis in Axis.all {
-    for lines in line_breaks(room, scale) {
-      choices.push(Note.stacked(lines, axis, space, room_font_size))
-    }
-  }
-
-  choices.first_where(note => note.font_size() >= comfortable_font_size)
-    else choices.max_by(note => note.font_size())
-    else panic("there are six choices")
-}
-
-fn line_breaks(room: PlacedRoom, scale: Scale) -> List<List<Text>> {
-  claim every lines in result { lines.size > 0 }
-
-  size: List<Text> = [
-    scale.units.figure(room.floor.x.length()),
-    "× {scale.units.figure(room.floor.y.length())}",
-  ]
-  words: List<Text> = unicode.words(room.name).map(word => "{word}")
-  [[room.name, size.join(" ")], words + [size.join(" ")], words + size]
-}
-
-// A label that moves may also go on one line.
-fn room_shapes(room: PlacedRoom, scale: Scale) -> List<Note> {
-  claim every shape in result { shape.lines.size > 0 }
-
-  var breaks = line_breaks(room, scale)
-  breaks.push([breaks[0].join(" ")])
-  breaks.dedup()
-  Axis.all.flat_map(axis => breaks.map(lines => Note.loose(lines, axis)))
 }

@@ -39,8 +39,14 @@ fn is_upright(pointer: Line) -> Bool {
   3 * min(x.length(), y.length()) < max(x.length(), y.length())
 }
 
-// The floors, and the parts of them that are taken by swings and dimension lines.
-pub data Ground { floors: List<Rect>, taken: List<Rect> }
+// What's on the paper under the text. There's a box around each place's line. The `dashes` are a
+// remodel's walls that go, with a margin, and only a room's label keeps off those.
+pub data Ground {
+  floors: List<Rect>,
+  swings: List<Rect>,
+  place_boxes: List<Rect>,
+  dashes: List<Rect>,
+}
 
 // Which shape to use, and where to put it.
 data Spot { rank: Size, shift: Point, pointer: Line? }
@@ -86,7 +92,8 @@ pub fn nearest_place(
     target,
     patches,
     area,
-    taken: ground.taken.filter(rect => rect.overlaps(area)),
+    taken: ground.swings.filter(rect => rect.overlaps(area))
+      + ground.place_boxes.filter(rect => rect.overlaps(area)),
     texts: [],
     strokes: board.strokes.filter(stroke => stroke.bounds().overlaps(area)),
   }

@@ -10,6 +10,10 @@ import ./walls { Shape }
 
 const mask_margin = 180
 
+// A mask goes where a label's margin meets a dash's, so text any nearer than this hides some
+// dashes.
+pub const mask_reach = 2 * mask_margin
+
 // New wall goes on last, with a fine outline, since a heavy line would fill up a thin one.
 pub fn draw(remodel: Remodel, labels: [Label], scale: Scale) -> Html {
   new = Shape(remodel.proposed.solid_not_in(remodel.existing), [])
