@@ -3,7 +3,7 @@
 import ./buildings { Building }
 import ./geometry { Rect }
 import ./lines { Line }
-import ./moving { Ground, Target }
+import ./moving { Ground }
 import ./notes { Board, Note, Slot, padding }
 import ./opening_figures { OpeningFigure, OpeningFigures }
 import ./openings { Cut }
@@ -14,24 +14,6 @@ import ./scales { Scale }
 
 // A note's own padding makes up the rest.
 const dash_clearance = mask_reach - padding
-
-// No pass loses a room's label or a line, or changes what a figure says.
-spec fn still_has(
-  board: Board,
-  building: Building,
-  figures: [OpeningFigure],
-  strokes: [Line],
-) -> Bool {
-  board.room_count == building.house.rooms.size
-    and board.opening_count == building.cuts.size
-    and (every i in 0..board.room_count { board.note(:room(i)).lines.size > 0 })
-    and (every figure in figures {
-      board.has(figure.slot)
-        and board.note(figure.slot).reads_as(figure.in_gap)
-        and figure.may_be(board.note(figure.slot))
-    })
-    and every stroke in strokes { board.strokes.has(stroke) }
-}
 
 // A place's figure is on a pointer from its own line, or in its opening, or else has no other
 // place's line between it and its own.
@@ -76,6 +58,49 @@ pub fn inside(building: Building, places: [PlaceLine?], scale: Scale, gone: [Rec
     }
   }
 
+  var labeler = Labeler(building, places, scale, gone)
+  labeler.put_figures_beside()
+  labeler.spread_out_rooms()
+  labeler.move_small_text()
+  labeler.put_small_figures_beside()
+
+  // This comes last, so that no figure has to give way to a label that moves off the dashes.
+  labeler.move_rooms_off_dashes()
+  labeler.board
+}
+
+// Makes passes over the board. Each offers some notes better places, and the board takes those that
+// are free. `strokes` are the places' lines, and the `figures` are in the order that they choose
+// in.
+type Labeler {
+  board: Board,
+  rooms: List<RoomLabel>,
+  figures: List<OpeningFigure>,
+  strokes: List<Line>,
+  ground: Ground,
+}
+  claim @board.room_count == @rooms.size and still_has(@board, @figures, @strokes)
+  claim every i, figure in @figures {
+    figure.slot is not :room(_) and every other in @figures[..i] { other.slot != figure.slot }
+  }
+
+  claim every method { @board.opening_count == old @board.opening_count }
+
+// No pass loses a room's label or a line, or changes what a figure says.
+spec fn still_has(board: Board, figures: [OpeningFigure], strokes: [Line]) -> Bool {
+  (every i in 0..board.room_count { board.note(:room(i)).lines.size > 0 })
+    and (every figure in figures {
+      board.has(figure.slot)
+        and board.note(figure.slot).reads_as(figure.in_gap)
+        and figure.may_be(board.note(figure.slot))
+    })
+    and every stroke in strokes { board.strokes.has(stroke) }
+}
+
+fn Labeler.new(building: Building, places: [PlaceLine?], scale: Scale, gone: [Rect]) -> Labeler {
+  proved require openings.are_clear(building.cuts, building.house)
+    and places.size == building.cuts.size
+
   strokes = place_lines.strokes(places)
   rooms = building.house.rooms.map(room => RoomLabel(room, scale))
   ground = Ground {
@@ -85,70 +110,13 @@ pub fn inside(building: Building, places: [PlaceLine?], scale: Scale, gone: [Rec
     dashes: gone.map(piece => scale.rect(piece).grown(_ => dash_clearance)),
   }
 
-  // At worst, a room's label goes in the middle of the room, and a figure in the opening itself.
   cores = rooms.map(room => room.in_core(strokes))
-  by_opening = opening_figures.for_cuts(building.cuts, places, ground.swings, strokes, scale)
-  var board = first_board(cores, by_opening, strokes, building, scale)
-  figures = by_opening.widths + by_opening.places
-
-  for figure in figures {
-    invariant still_has(board, building, figures, strokes)
-
-    board.improve(figure.slot, figure.beside.filter(note => note.is_legible()))
-  }
-
-  written = figures.map(figure => board.note(figure.slot)).filter(note => not note.lines.is_empty())
-  taken = written.map(note => note.patch)
-  for i, room in rooms {
-    invariant still_has(board, building, figures, strokes)
-
-    if room.spread_out(cores[i], taken, ground) is some(note) { board.improve(:room(i), [note]) }
-  }
-
-  // One that moves may clear the way for another's pointer, so it goes round until none does.
-  var has_moved = true
-  while has_moved {
-    invariant still_has(board, building, figures, strokes)
-
-    has_moved = false
-    for i, room in rooms {
-      invariant still_has(board, building, figures, strokes)
-
-      if board.note(:room(i)).is_legible() { continue }
-      nearest = moving.nearest_place(board, :room(i), room.shapes(), :room(room.floor), ground)
-        else continue
-      board.improve(:room(i), room.off_dashes(nearest, board, :room(i), ground) + [nearest])
-      if board.note(:room(i)).is_legible() { has_moved = true }
-    }
-
-    for figure in figures {
-      invariant still_has(board, building, figures, strokes)
-
-      if board.note(figure.slot).is_legible() { continue }
-      if move_out(edit board, figure.slot, figure.shapes, figure.target, ground) {
-        has_moved = true
-      }
-    }
-  }
-
-  // A figure that has to stay small still goes beside what it measures, if it can.
-  for figure in figures {
-    invariant still_has(board, building, figures, strokes)
-
-    if board.note(figure.slot).is_legible() { continue }
-    board.improve(figure.slot, figure.beside.filter(note => note.font_size() > 0))
-  }
-
-  // This comes last, so that no figure has to give way to a label that moves off the dashes.
-  for i, room in rooms {
-    invariant still_has(board, building, figures, strokes)
-
-    board.improve(:room(i), room.off_dashes(board.note(:room(i)), board, :room(i), ground))
-  }
-
-  board
+  figures = opening_figures.for_cuts(building.cuts, places, ground.swings, strokes, scale)
+  board = first_board(cores, figures, strokes, building, scale)
+  Labeler { board, rooms, figures: figures.widths + figures.places, strokes, ground }
 }
 
+// At worst, a room's label goes in the middle of the room, and a figure in the opening itself.
 fn first_board(
   cores: [Note],
   figures: OpeningFigures,
@@ -165,7 +133,8 @@ fn first_board(
       and note.lines.size > 0
   }
 
-  claim still_has(result, building, figures.widths + figures.places, strokes)
+  claim result.room_count == cores.size and result.opening_count == building.cuts.size
+  claim still_has(result, figures.widths + figures.places, strokes)
 
   widths = figures.widths.map(figure => figure.in_gap)
   places = figures.places.map(figure => figure.in_gap)
@@ -187,9 +156,77 @@ fn first_board(
   Board(cores, widths, places, strokes)
 }
 
-// Returns whether it moved.
-fn move_out(edit board: Board, slot: Slot, shapes: [Note], target: Target, ground: Ground) -> Bool {
-  note = moving.nearest_place(board, slot, shapes, target, ground) else return false
-  board.improve(slot, [note])
-  board.note(slot).is_legible()
+// Each figure goes beside what it measures, if it can be read there.
+fn Labeler.put_figures_beside(edit self) {
+  for figure in @figures {
+    @board.improve(figure.slot, figure.beside.filter(note => note.is_legible()))
+  }
+}
+
+// Each room's label takes the floor that the figures have left.
+fn Labeler.spread_out_rooms(edit self) {
+  var written = List<Rect>()
+  for figure in @figures {
+    note = @board.note(figure.slot)
+    if not note.lines.is_empty() { written.push(note.patch) }
+  }
+
+  for i, room in @rooms {
+    note = room.spread_out(@board.note(:room(i)), written, @ground) else continue
+    @board.improve(:room(i), [note])
+  }
+}
+
+// Text that's too small to read moves to clear floor nearby. One note that moves may clear the way
+// for another's pointer, so it goes round until none does.
+fn Labeler.move_small_text(edit self) {
+  loop {
+    has_moved_room = @move_small_rooms()
+    has_moved_figure = @move_small_figures()
+    if not has_moved_room and not has_moved_figure { return }
+  }
+}
+
+// Returns whether any moved.
+fn Labeler.move_small_rooms(edit self) -> Bool {
+  var has_moved = false
+  for i, room in @rooms {
+    slot = Slot.room(i)
+    if @board.note(slot).is_legible() { continue }
+    nearest =
+      moving.nearest_place(@board, slot, room.shapes(), :room(room.floor), @ground) else continue
+    @board.improve(slot, room.off_dashes(nearest, @board, slot, @ground) + [nearest])
+    if @board.note(slot).is_legible() { has_moved = true }
+  }
+
+  has_moved
+}
+
+// Returns whether any moved.
+fn Labeler.move_small_figures(edit self) -> Bool {
+  var has_moved = false
+  for figure in @figures {
+    if @board.note(figure.slot).is_legible() { continue }
+    nearest =
+      moving.nearest_place(@board, figure.slot, figure.shapes, figure.target, @ground) else continue
+    @board.improve(figure.slot, [nearest])
+    if @board.note(figure.slot).is_legible() { has_moved = true }
+  }
+
+  has_moved
+}
+
+// A figure that has to stay small still goes beside what it measures, if it can.
+fn Labeler.put_small_figures_beside(edit self) {
+  for figure in @figures {
+    if @board.note(figure.slot).is_legible() { continue }
+    @board.improve(figure.slot, figure.beside.filter(note => note.font_size() > 0))
+  }
+}
+
+fn Labeler.move_rooms_off_dashes(edit self) {
+  for i, room in @rooms {
+    slot = Slot.room(i)
+    @board.improve(slot, room.off_dashes(@board.note(slot), @board, slot, @ground))
+  }
 }
