@@ -58,62 +58,21 @@ pub fn inside(building: Building, places: [PlaceLine?], scale: Scale, gone: [Rec
     }
   }
 
-  var labeler = Labeler(building, places, scale, gone)
-  labeler.put_figures_beside()
-  labeler.spread_out_rooms()
-  labeler.move_small_text()
-  labeler.put_small_figures_beside()
-
-  // This comes last, so that no figure has to give way to a label that moves off the dashes.
-  labeler.move_rooms_off_dashes()
-  labeler.board
-}
-
-// Makes passes over the board. Each offers some notes better places, and the board takes those that
-// are free. `strokes` are the places' lines, and the `figures` are in the order that they choose
-// in.
-type Labeler {
-  board: Board,
-  rooms: List<RoomLabel>,
-  figures: List<OpeningFigure>,
-  strokes: List<Line>,
-  ground: Ground,
-}
-  claim @board.room_count == @rooms.size and still_has(@board, @figures, @strokes)
-  claim every i, figure in @figures {
-    figure.slot is not :room(_) and every other in @figures[..i] { other.slot != figure.slot }
-  }
-
-  claim every method { @board.opening_count == old @board.opening_count }
-
-// No pass loses a room's label or a line, or changes what a figure says.
-spec fn still_has(board: Board, figures: [OpeningFigure], strokes: [Line]) -> Bool {
-  (every i in 0..board.room_count { board.note(:room(i)).lines.size > 0 })
-    and (every figure in figures {
-      board.has(figure.slot)
-        and board.note(figure.slot).reads_as(figure.in_gap)
-        and figure.may_be(board.note(figure.slot))
-    })
-    and every stroke in strokes { board.strokes.has(stroke) }
-}
-
-fn Labeler.new(building: Building, places: [PlaceLine?], scale: Scale, gone: [Rect]) -> Labeler {
-  proved require openings.are_clear(building.cuts, building.house)
-    and places.size == building.cuts.size
-
   strokes = place_lines.strokes(places)
-  rooms = building.house.rooms.map(room => RoomLabel(room, scale))
-  ground = Ground {
-    floors: rooms.map(room => room.floor),
+  ground = ground_of(building, places, gone, scale)
+  rooms = building.house.rooms.map(room => RoomLabel(room, strokes, scale))
+  figures = opening_figures.for_cuts(building.cuts, places, ground.swings, strokes, scale)
+  board = first_board(rooms.map(room => room.in_core), figures, strokes, building, scale)
+  Labeler { board, rooms, figures: figures.widths + figures.places, strokes, ground }.make_passes()
+}
+
+fn ground_of(building: Building, places: [PlaceLine?], gone: [Rect], scale: Scale) -> Ground {
+  Ground {
+    floors: building.house.rooms.map(room => scale.rect(room.floor)),
     swings: openings.swept_squares(building.cuts).map(square => scale.rect(square)),
     place_boxes: places.filter_map(place => place?.bounds()),
     dashes: gone.map(piece => scale.rect(piece).grown(_ => dash_clearance)),
   }
-
-  cores = rooms.map(room => room.in_core(strokes))
-  figures = opening_figures.for_cuts(building.cuts, places, ground.swings, strokes, scale)
-  board = first_board(cores, figures, strokes, building, scale)
-  Labeler { board, rooms, figures: figures.widths + figures.places, strokes, ground }
 }
 
 // At worst, a room's label goes in the middle of the room, and a figure in the opening itself.
@@ -156,6 +115,47 @@ fn first_board(
   Board(cores, widths, places, strokes)
 }
 
+// Each pass over the board offers some notes better places, and the board takes those that
+// are free. `strokes` are the places' lines, and the `figures` are in the order that they choose
+// in.
+type Labeler {
+  board: Board,
+  rooms: List<RoomLabel>,
+  figures: List<OpeningFigure>,
+  strokes: List<Line>,
+  ground: Ground,
+}
+  claim @board.room_count == @rooms.size and still_has(@board, @figures, @strokes)
+  claim every i, figure in @figures {
+    figure.slot is not :room(_) and every other in @figures[..i] { other.slot != figure.slot }
+  }
+
+// No pass loses a room's label or a line, or changes what a figure says.
+spec fn still_has(board: Board, figures: [OpeningFigure], strokes: [Line]) -> Bool {
+  (every i in 0..board.room_count { board.note(:room(i)).lines.size > 0 })
+    and (every figure in figures {
+      board.has(figure.slot)
+        and board.note(figure.slot).reads_as(figure.in_gap)
+        and figure.may_be(board.note(figure.slot))
+    })
+    and every stroke in strokes { board.strokes.has(stroke) }
+}
+
+fn Labeler.make_passes(take self) -> Board {
+  claim result.room_count == old @board.room_count
+    and result.opening_count == old @board.opening_count
+  claim still_has(result, old @figures, old @strokes)
+
+  @put_figures_beside()
+  @spread_out_rooms()
+  @move_small_text()
+  @put_small_figures_beside()
+
+  // This comes last, so that no figure has to give way to a label that moves off the dashes.
+  @move_rooms_off_dashes()
+  @board
+}
+
 // Each figure goes beside what it measures, if it can be read there.
 fn Labeler.put_figures_beside(edit self) {
   for figure in @figures {
@@ -172,7 +172,7 @@ fn Labeler.spread_out_rooms(edit self) {
   }
 
   for i, room in @rooms {
-    note = room.spread_out(@board.note(:room(i)), written, @ground) else continue
+    note = room.spread_out(written, @ground) else continue
     @board.improve(:room(i), [note])
   }
 }

@@ -80,51 +80,52 @@ pub fn for_cuts(
 
   claim result.share_gaps(cuts, lines, scale)
   claim every i, cut in cuts {
-    cut.is_outside or result.widths[i].in_gap.says(scale.units.figure(cut.span().length()))
+    (cut.is_outside or result.widths[i].in_gap.says(scale.units.figure(cut.span().length())))
+      and if places[i] is some(place) {
+        result.places[i].in_gap.says(scale.units.figure(place.stretch.length()))
+      }
   }
 
   claim every i, place in places {
-    if place is some(line) {
-      result.places[i].in_gap.says(scale.units.figure(line.stretch.length()))
-        and result.places[i].belongs_to(line, places)
-    }
+    if place is some(line) { result.places[i].belongs_to(line, places) }
   }
 
-  pairs = List.filled_by(cuts.size, i => for_cut(i, cuts, places, swings, lines, scale))
+  pairs = List.filled_by(
+    cuts.size,
+    i => for_cut(i, cuts[i], cuts, places[i], places, swings, lines, scale),
+  )
   OpeningFigures { widths: pairs.map(pair => pair.0), places: pairs.map(pair => pair.1) }
 }
 
 fn for_cut(
   index: Size,
+  cut: Cut,
   cuts: [Cut],
+  place: PlaceLine?,
   places: [PlaceLine?],
   swings: [Rect],
   lines: [Line],
   scale: Scale,
 ) -> (OpeningFigure, OpeningFigure) {
-  proved require index < cuts.size and places.size == cuts.size
-  proved require cuts[index].gap.x.low <= cuts[index].gap.x.high
-    and cuts[index].gap.y.low <= cuts[index].gap.y.high
-  claim cuts[index].is_outside
-    or result.0.in_gap.says(scale.units.figure(cuts[index].span().length()))
-  claim if places[index] is some(line) {
+  proved require cut.gap.x.low <= cut.gap.x.high and cut.gap.y.low <= cut.gap.y.high
+  claim cut.is_outside or result.0.in_gap.says(scale.units.figure(cut.span().length()))
+  claim if place is some(line) {
     result.1.in_gap.says(scale.units.figure(line.stretch.length()))
       and result.1.belongs_to(line, places)
   }
 
-  claim result.0.starts_in(:width(index), cuts[index], lines, scale)
-  claim result.1.starts_in(:place(index), cuts[index], lines, scale)
+  claim result.0.starts_in(:width(index), cut, lines, scale)
+  claim result.1.starts_in(:place(index), cut, lines, scale)
   claim not result.0.in_gap.patch.overlaps(result.1.in_gap.patch)
 
-  cut = cuts[index]
-  (width_space, place_space) = share_gap(cut, places[index], scale)
+  (width_space, place_space) = share_gap(cut, place, scale)
   width = if needs_width(cut, cuts) {
     width_figure(:width(index), cut, clear_part(width_space, lines), scale)
   } else {
     blank(:width(index), clear_part(width_space, lines))
   }
 
-  line = places[index] else return (width, blank(:place(index), place_space))
+  line = place else return (width, blank(:place(index), place_space))
   (width, place_figure(:place(index), line, places, clear_part(place_space, lines), swings, scale))
 }
 
@@ -157,6 +158,8 @@ fn share_gap(cut: Cut, place: PlaceLine?, scale: Scale) -> (Rect, Rect) {
 // A width is best inside a door's swing, or else on the side of the opening's own room. If that's
 // taken, it tries the other side of the wall before it shrinks.
 fn width_figure(slot: Slot, cut: Cut, space: Rect, scale: Scale) -> OpeningFigure {
+  claim result.slot == slot and result.in_gap.patch == space
+
   text = scale.units.figure(cut.span().length())
   span = scale.span(cut.span())
   full_size = size_along(text, span)
@@ -188,6 +191,8 @@ fn place_figure(
   swings: [Rect],
   scale: Scale,
 ) -> OpeningFigure {
+  claim result.slot == slot and result.in_gap.patch == space
+
   text = scale.units.figure(place.stretch.length())
   along = place.side.along
   foot = place.offset + place.tick_reach()

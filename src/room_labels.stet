@@ -10,49 +10,50 @@ import ./scales { Scale }
 const largest_font_size = 3000
 const comfortable_font_size = 2000
 
-// The floor is on paper. `breaks` has the ways to break the text into lines, with the fewest first.
-pub type RoomLabel { pub readonly floor: Rect, breaks: List<List<Text>> }
+// A label starts out in the room's core, which is the middle third of its floor, each way. `breaks`
+// has the ways to break its text into lines, with the fewest first.
+pub type RoomLabel {
+  pub readonly floor: Rect,
+  pub readonly in_core: Note,
+  breaks: List<List<Text>>,
+}
+  claim @in_core.lines.size > 0 and @in_core.pointer is none
   claim every lines in @breaks { lines.size > 0 }
 
-pub fn RoomLabel.new(room: PlacedRoom, scale: Scale) -> RoomLabel {
+pub fn RoomLabel.new(room: PlacedRoom, strokes: [Line], scale: Scale) -> RoomLabel {
+  claim if room.floor.has_area() { scale.is_within(result.in_core.patch, room.floor) }
+  claim result.in_core.is_clear_of(strokes)
+
+  floor = scale.rect(room.floor)
+  core = floor.grown(side => -floor.span(side.across()).length() / 3)
+  breaks = line_breaks(room, scale)
+  RoomLabel { floor, in_core: best_arrangement(breaks, clear_part(core, strokes)), breaks }
+}
+
+fn line_breaks(room: PlacedRoom, scale: Scale) -> List<List<Text>> {
+  claim every lines in result { lines.size > 0 }
+
   size: List<Text> = [
     scale.units.figure(room.floor.x.length()),
     "× {scale.units.figure(room.floor.y.length())}",
   ]
   words: List<Text> = unicode.words(room.name).map(word => "{word}")
-  RoomLabel {
-    floor: scale.rect(room.floor),
-    breaks: [[room.name, size.join(" ")], words + [size.join(" ")], words + size],
-  }
-}
-
-// The core is the middle third of the room, each way.
-pub fn RoomLabel.in_core(self, strokes: [Line]) -> Note {
-  claim if @floor.x.low <= @floor.x.high and @floor.y.low <= @floor.y.high {
-    @floor.holds(result.patch)
-  }
-
-  claim result.is_clear_of(strokes) and result.pointer is none and result.lines.size > 0
-
-  core = @floor.grown(side => -@floor.span(side.across()).length() / 3)
-  @best_arrangement(clear_part(core, strokes))
+  [[room.name, size.join(" ")], words + [size.join(" ")], words + size]
 }
 
 // The label laid out on all of the floor that the figures leave free, unless it's easier to read in
 // the core.
-pub fn RoomLabel.spread_out(self, core: Note, figures: [Rect], ground: Ground) -> Note? {
-  claim if core.lines.size > 0 and result is some(note) { note.lines.size > 0 }
+pub fn RoomLabel.spread_out(self, figures: [Rect], ground: Ground) -> Note? {
+  claim if result is some(note) { note.lines.size > 0 }
 
-  var note = core
-  for obstacles in @off_swings_then_across(
-    @on_floor(figures) + @on_floor(ground.place_boxes),
-    ground,
-  ) {
+  taken = @on_floor(figures) + @on_floor(ground.place_boxes)
+  var note = @in_core
+  for obstacles in @off_swings_then_across(taken, ground) {
     note = @clear_of(obstacles)
     if note.is_legible() { break }
   }
 
-  if note.font_size() >= min(legible_font_size, core.font_size()) { note } else { none }
+  if note.font_size() >= min(legible_font_size, @in_core.font_size()) { note } else { none }
 }
 
 // If the label would hide any dashes where it's `wanted`, these are legible places in the room
@@ -94,14 +95,14 @@ fn RoomLabel.on_floor(self, rects: [Rect]) -> List<Rect> {
 
 fn RoomLabel.clear_of(self, obstacles: [Rect]) -> Note {
   var space = @floor
-  centered = @best_arrangement(space).trimmed()
+  centered = best_arrangement(@breaks, space).trimmed()
   if not centered.patch.overlaps_any(obstacles) { return centered }
 
   for obstacle in obstacles {
     if obstacle.overlaps(space) { space = largest_part_clear_of(obstacle, space) }
   }
 
-  @best_arrangement(space).trimmed()
+  best_arrangement(@breaks, space).trimmed()
 }
 
 // If a door sweeps the whole space, the text has to go in its swing.
@@ -111,12 +112,13 @@ fn largest_part_clear_of(obstacle: Rect, space: Rect) -> Rect {
 }
 
 // Text is only broken into more lines, or turned, if it would otherwise be uncomfortably small.
-fn RoomLabel.best_arrangement(self, space: Rect) -> Note {
+fn best_arrangement(breaks: [List<Text>], space: Rect) -> Note {
+  proved require every lines in breaks { lines.size > 0 }
   claim result.patch == space and result.pointer is none and result.lines.size > 0
 
   var choices = List<Note>()
   for axis in Axis.all {
-    for lines in @breaks {
+    for lines in breaks {
       choices.push(Note.stacked(lines, axis, space, largest_font_size))
     }
   }
