@@ -65,7 +65,7 @@ type OutsideWall = usual | thick | thin | buried
 
 fn terrace(bays: [Bay], units: Units, side: Side) -> Plan {
   limit = if units == :metric { 25 } else { 16 }
-  var text = "walls outside {written(300, units)} inside {written(100, units)}\n", front = 4000
+  var text = "walls outside {units.as_typed(300)} inside {units.as_typed(100)}\n", front = 4000
   for i, bay in bays {
     front += (if bay.is_behind { -1 } else { 1 }) * match bay.shift {
       :nothing => 0
@@ -82,17 +82,15 @@ fn terrace(bays: [Bay], units: Units, side: Side) -> Plan {
       :buried => (350, 300, 150)
     }
 
-    size = [width, front - wall - recess].map(grains => written(grains, units))
+    size = [width, front - wall - recess].map(grains => units.as_typed(grains))
     place = "{side.ends()[1].name} of R{i - 1} flush {side.opposite().name}"
     text += "room R{i} {(if side.along == :x { size } else { size.reversed() }).join(" x ")} "
       + "{if i == 0 { "" } else { place }}\n"
-    if wall != 300 { text += "wall {side.name} of R{i} {written(wall, units)}\n" }
+    if wall != 300 { text += "wall {side.name} of R{i} {units.as_typed(wall)}\n" }
   }
 
   read_plan(text)
 }
-
-fn written(grains: Int, units: Units) -> Text { units.phrase(grains).replace(" mm", "mm") }
 
 test "behind a straight face a partition is marked, and so is just a large jog" (
   bays: [Bay; 5],

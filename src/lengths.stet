@@ -104,3 +104,11 @@ pub fn Units.phrase(self, grains: Int) -> Text {
     :imperial => @figure(grains)
   }
 }
+
+// Writes a length as it would be typed in a plan or an option, so that `parse` reads it back.
+pub fn Units.as_typed(self, grains: Int) -> Text {
+  match self {
+    :metric => "{@figure(grains)}mm"
+    :imperial => @figure(grains)
+  }
+}

@@ -28,7 +28,7 @@ test "figures are written as a builder reads them" {
 }
 
 test "a written length reads back exactly" (length: Length, units: Units) {
-  expect parse(units.phrase(length.abs()).replace(" mm", "mm")) == (length.abs(), units)
+  expect parse(units.as_typed(length.abs())) == (length.abs(), units)
 }
 
 test "every sixteenth up to 20 feet reads back exactly" {

@@ -4,7 +4,8 @@ import cli
 import io
 import system
 import ./buildings
-import ./drawing
+import ./drawing { Drawing }
+import ./layouts { Fit }
 import ./lengths { Units }
 import ./plans { Plan, Refusal }
 import ./reading
@@ -55,7 +56,7 @@ table largest_step(units: Units) -> Int {
 }
 
 GivenStep is Shown {
-  fn text(self) -> Text { @units.phrase(@step).replace(" mm", "mm") }
+  fn text(self) -> Text { @units.as_typed(@step) }
 }
 
 GivenStep is FromText {
@@ -96,57 +97,75 @@ fn read_source(file: cli.FileOrDash) -> Source {
   Source { plan: reading.read_plan(text), text }
 }
 
-fn misuse(message: LogLine) -> u8 { cli.report(cli.invalid("floorplan", message)) }
+fn misuse(message: LogLine) -> cli.Error { cli.invalid("floorplan", message) }
 
-fn run(options: Options) -> u8 {
-  claim before io.save_or_print(_, _) { options.list or drawing.draw returned _ }
-
-  if options.list and options.existing is none { return misuse("--list needs --existing") }
-  if options.existing is some(file) and file.path() is none and options.plan.path() is none {
-    return misuse("only one of the plans can be read from standard input")
+fn Options.check(self) {
+  if @list and @existing is none { fail misuse("--list needs --existing") }
+  if @existing is some(file) and file.path() is none and @plan.path() is none {
+    fail misuse("only one of the plans can be read from standard input")
   }
+}
 
-  Source { text, plan } = read_source(options.plan)
-  if options.round is some(given) and given.units != plan.units {
-    return misuse("--round is {given.units.name}, but the plan is {plan.units.name}")
+data Sources { proposed: Source, existing: Source? }
+
+// A step in the wrong units is reported before any mistake in the old plan.
+fn read_sources(options: Options) -> Sources {
+  proposed = read_source(options.plan)
+  if options.round is some(given) and given.units != proposed.plan.units {
+    fail misuse("--round is {given.units.name}, but the plan is {proposed.plan.units.name}")
   }
 
   existing = options.existing.map(file => read_source(file)) catch Refusal(refusal) {
     fail OldPlanMistake { refusal }
   }
 
+  Sources { proposed, existing }
+}
+
+fn Sources.refuse_to_overwrite(self, out: Path) {
+  if file_holds(out, @proposed.text) { fail misuse("--out would overwrite the plan") }
+  if @existing is some(source) and file_holds(out, source.text) {
+    fail misuse("--out would overwrite the existing plan")
+  }
+}
+
+fn run(options: Options) {
+  claim before io.save_or_print(_, _) { options.list or drawing.draw returned _ }
+
+  options.check()
+  sources = read_sources(options)
   out = options.out?.path()
-  if out is some(path) {
-    if file_holds(path, text) { return misuse("--out would overwrite the plan") }
-    if existing is some(source) and file_holds(path, source.text) {
-      return misuse("--out would overwrite the existing plan")
-    }
+  if out is some(path) { sources.refuse_to_overwrite(path) }
+  if options.list and sources.existing is some(existing) {
+    list_work(existing.plan, sources.proposed.plan, out)
+  } else {
+    draw_sheet(sources, options, out)
   }
+}
 
-  if options.list and existing is some(source) {
-    remodel = remodels.compare(source.plan, plan, buildings.build(plan))
-    list = work_list.write(remodel, plan.units)
-    io.save_or_print(out, add => add(list))
-    return 0
-  }
+fn list_work(old_plan: Plan, plan: Plan, out: Path?) {
+  remodel = remodels.compare(old_plan, plan, buildings.build(plan))
+  list = work_list.write(remodel, plan.units)
+  io.save_or_print(out, add => add(list))
+}
 
-  drawn = drawing.draw(plan, options.sheet_choices(plan.units), existing?.plan, options.precision())
+fn draw_sheet(sources: Sources, options: Options, out: Path?) {
+  plan = sources.proposed.plan
+  choices = options.sheet_choices(plan.units)
+  drawn = drawing.draw(plan, choices, sources.existing?.plan, options.precision())
   svg = drawn.svg()
   io.save_or_print(out, add => add(svg))
-  for warning in drawn.warnings {
-    io.print_error("floorplan: {system.unquoted_line(warning.message())}")
-  }
-
-  for item in drawn.left_off {
-    io.print_error("floorplan: {system.unquoted_line(warnings.left_off_message(item, plan.units))}")
-  }
-
-  if out is not none {
-    io.print_error("Drawn at {drawn.fit.scale.name()} on {drawn.fit.sheet.name()}.")
-  }
-
-  0
+  report(drawn, is_saved: out is not none)
 }
+
+fn report(drawn: Drawing, is_saved: Bool) {
+  Fit { scale, sheet } = drawn.fit
+  for warning in drawn.warnings { warn(warning.message()) }
+  for item in drawn.left_off { warn(warnings.left_off_message(item, scale.units)) }
+  if is_saved { io.print_error("Drawn at {scale.name()} on {sheet.name()}.") }
+}
+
+fn warn(message: Str) { io.print_error("floorplan: {system.unquoted_line(message)}") }
 
 fn refuse(prefix: Str, refusal: Refusal) -> u8 {
   place = if refusal.line is some(line) { "line {line}: " } else { "" }
@@ -168,7 +187,8 @@ fn main() -> u8 {
   }
 
   run(options) catch failure {
-    match failure {
+    return match failure {
+      cli.Error(error) => cli.report(error)
       Refusal(refusal) => refuse("", refusal)
       OldPlanMistake(mistake) => {
         name: Text = if options.existing?.file() is some(file) {
@@ -182,4 +202,6 @@ fn main() -> u8 {
       io.Error(error) => io.report(2, "floorplan: {error}")
     }
   }
+
+  0
 }

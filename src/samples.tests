@@ -192,5 +192,5 @@ fn Grower.length(edit self, low: Int, high: Int) -> Text {
     if @rng.below(10) == 0 { grains += 2 * @rng.below(2) - 1 }
   }
 
-  @units.phrase(grains).replace(" mm", "mm")
+  @units.as_typed(grains)
 }
