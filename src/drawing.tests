@@ -181,7 +181,7 @@ test "two doors in one corner both have their widths" {
     """)
   (sheet, _) = printed(plan, :a4)
   expect_no_text_on_other_text(sheet)
-  expect sheet.all("labels")[0].texts.last_items(2).map(text => (text.text, text.font_size))
+  expect sheet.labels().last_items(2).map(text => (text.text, text.font_size))
     == [("762", 1827), ("686", 1645)]
 }
 

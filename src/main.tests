@@ -1,10 +1,9 @@
 // These tests run the real main on a simulated machine.
 import file_details
 import server/scenarios { CommandResult, main_host, read_file, run_command, write_file }
-import ./geometry { Rect, Side, Span }
-import ./lettering { Label }
+import ./geometry { Rect, Span }
 import ./remodel_cases
-import ./ruler { read_svg }
+import ./ruler { Printout, read_svg }
 
 const cottage: Str = embed "../examples/cottage.plan"
 const ranch: Str = embed "../examples/ranch.plan"
@@ -15,11 +14,14 @@ fn with_tool(scene: fn()) {
   scenarios.run(main, autostart: false, files: [("cottage", cottage), ("ranch", ranch)], scene)
 }
 
+fn saved_text(name: Str) -> Text { read_file(name) else panic("nothing was saved") }
+fn saved_sheet(name: Str) -> Printout { read_svg(saved_text(name)) }
+
 test "a drawing is printed or saved" with scenarios {
   with_tool(() => {
     expect run_command("cottage -o out.svg")
       == CommandResult { stderr: "Drawn at 1:100 on A4 landscape.\n" }
-    saved = read_file("out.svg") else panic("nothing was saved")
+    saved = saved_text("out.svg")
     expect saved.starts_with("<svg") and saved.count("class='swing'") == 6
     expect run_command("-", input: cottage) == CommandResult { stdout: saved }
   })
@@ -144,14 +146,11 @@ test "a door's swing is checked indoors and out" with scenarios {
   })
 }
 
-fn labels_in(svg: Str?) -> List<Label> {
-  read_svg(svg else panic("nothing was saved")).all("labels")[0].texts
-}
-
 test "an inside opening's place is measured to the nearer real corner" with scenarios {
   with_tool(() => {
     cupboard = run_command("-", input: "{usual_walls}\n{coats} swing out")
-    expect labels_in(cupboard.stdout).last_items(2).map(label => label.text) == ["762", "69"]
+    expect read_svg(cupboard.stdout).labels().last_items(2).map(label => label.text)
+      == ["762", "69"]
     expect read_svg(cupboard.stdout).all("place")[0].boxes("fine")[0].x
       == Span { low: 0, high: 1380 }
 
@@ -165,7 +164,7 @@ test "an inside opening's place is measured to the nearer real corner" with scen
       window Hatch 3' south of Kitchen flush west
       """)
     expect open_plan == CommandResult { stderr: "Drawn at 3/16\" = 1'-0\" on Letter landscape.\n" }
-    expect labels_in(read_file("o"))[6..].map(label => label.text) == [`4'-0"`, `3'-0"`, `5'-6"`]
+    expect saved_sheet("o").labels()[6..].map(label => label.text) == [`4'-0"`, `3'-0"`, `5'-6"`]
   })
 }
 
@@ -178,7 +177,7 @@ test "a cupboard's labels move to the next room, and need no warning" with scena
       door Linen 533mm south of "Airing cupboard" centered swing out
       """)
     expect result == CommandResult { stderr: "Drawn at 1:200 on A4 landscape.\n" }
-    labels = labels_in(read_file("o"))
+    labels = saved_sheet("o").labels()
     expect labels.all(label => label.font_size >= 1500)
     expect labels[2..].map(label => label.text) == ["Airing cupboard", "700 × 600", "533", "83"]
   })
@@ -191,7 +190,7 @@ test "a label with nowhere to go is warned of, with or without --out" with scena
       "floorplan: line 2: the text for room \"Gallery\" is hard to read, so try larger paper\n"
     expect run_command("- --paper A5 -o o", input: plan)
       == CommandResult { stderr: "{warning}Drawn at 1:1000 on A5 landscape.\n" }
-    saved = read_file("o") else panic("nothing was saved")
+    saved = saved_text("o")
     expect run_command("- --paper A5", input: plan)
       == CommandResult { stdout: saved, stderr: warning }
   })
@@ -223,7 +222,7 @@ test "both examples draw on their default paper with no warning" with scenarios 
   with_tool(() => {
     result = run_command(each("cottage", "ranch"))
     expect result.exit_code == 0 and result.stderr == ""
-    expect labels_in(result.stdout).all(label => label.font_size >= 1500)
+    expect read_svg(result.stdout).labels().all(label => label.font_size >= 1500)
   })
 }
 
@@ -289,7 +288,7 @@ test "--out spares both plans" with scenarios {
   with_tool(() => {
     write_plans("room Kitchen 3m x 4m", "room Kitchen 4m x 4m")
     out = each("old.plan", "new.plan")
-    text = read_file(out) else panic("it was just written")
+    text = saved_text(out)
     plans = each("{remodel}", remodel.replace(out, "-"))
     result = run_command("{plans} --out {out} {each("", "--list")}", input: text)
     expect result.exit_code == 2 and result.stdout == "" and result.stderr.contains("overwrite")
@@ -375,20 +374,12 @@ const odd_den = """
   room Den 12'3-1/16" x 10'11-7/8"
   """
 
-// What each of a side's rows says, from west to east or from north to south.
-fn rows_in(svg: Str?, side: Side) -> List<Text> {
-  read_svg(svg else panic("nothing was saved")).rows(side).map(row => {
-    in_order = row.texts.sorted_by(text => text.bounds().span(side.along).middle())
-    in_order.map(text => text.text).join(" ")
-  })
-}
-
 test "--round rounds the rows of a metric plan" with scenarios {
   with_tool(() => {
     expect run_command("- --round 10mm --out o", input: odd_kitchen)
       == CommandResult { stderr: "Drawn at 1:50 on A4 landscape.\n" }
-    expect rows_in(read_file("o"), :north) == ["1200 1200 1200", "300 3000 300", "3600"]
-    expect rows_in(read_file("o"), :east) == ["4610", "300 4010 300", "4610"]
+    expect saved_sheet("o").readings(:north) == ["1200 1200 1200", "300 3000 300", "3600"]
+    expect saved_sheet("o").readings(:east) == ["4610", "300 4010 300", "4610"]
   })
 }
 
@@ -396,8 +387,8 @@ test "--round rounds the rows of a plan in feet and inches" with scenarios {
   with_tool(() => {
     expect run_command(`- --round '1/2"' --out o`, input: odd_den)
       == CommandResult { stderr: "Drawn at 3/8\" = 1'-0\" on Letter landscape.\n" }
-    expect rows_in(read_file("o"), :north)[1] == `6" 12'-3" 6"`
-    expect rows_in(read_file("o"), :east)[1] == `6" 11'-0" 6"`
+    expect saved_sheet("o").readings(:north)[1] == `6" 12'-3" 6"`
+    expect saved_sheet("o").readings(:east)[1] == `6" 11'-0" 6"`
   })
 }
 
@@ -405,8 +396,8 @@ test "a half is rounded up, and the room's label stays exact" with scenarios {
   with_tool(() => {
     expect run_command("- --round 100mm --out o", input: "{usual_walls}\nroom Study 3050mm x 4m")
       == CommandResult { stderr: "Drawn at 1:50 on A4 landscape.\n" }
-    expect rows_in(read_file("o"), :north) == ["3700", "300 3100 300", "3700"]
-    expect labels_in(read_file("o")).map(label => label.text) == ["Study", "3050 × 4000"]
+    expect saved_sheet("o").readings(:north) == ["3700", "300 3100 300", "3700"]
+    expect saved_sheet("o").labels().map(label => label.text) == ["Study", "3050 × 4000"]
   })
 }
 
@@ -418,11 +409,11 @@ test "a figure that comes to nothing is written, and a door's stay exact" with s
       room Den 3m x 3m east of Hall
       door Den 762mm east of Hall 213mm from north
       """)
-    expect rows_in(metric.stdout, :north)[1] == "300 3000 0 3000 300"
-    expect labels_in(metric.stdout).last_items(2).map(label => label.text) == ["762", "213"]
+    expect read_svg(metric.stdout).readings(:north)[1] == "300 3000 0 3000 300"
+    expect read_svg(metric.stdout).labels().last_items(2).map(label => label.text) == ["762", "213"]
 
     shed = run_command("- --round 6in", input: "walls outside 1in inside 1in\nroom Shed 8ft x 6ft")
-    expect rows_in(shed.stdout, :north)[1] == `0" 8'-0" 0"`
+    expect read_svg(shed.stdout).readings(:north)[1] == `0" 8'-0" 0"`
   })
 }
 
@@ -443,7 +434,7 @@ test "a remodel's rows are rounded, but not its list" with scenarios {
     expect run_command("{remodel} --list --round 5cm") == CommandResult { stdout: "{list}\n" }
 
     sheet = run_command("{remodel} --round 5cm").stdout
-    expect rows_in(sheet, :east) == ["4600", "300 4000 300", "4600"]
+    expect read_svg(sheet).readings(:east) == ["4600", "300 4000 300", "4600"]
     expect sheet.contains(">Outside dimensions rounded to 50 mm.<")
   })
 }
@@ -488,13 +479,13 @@ test "a bath and a WC that are knocked together show all of the old wall" with s
     )
     expect run_command("{remodel} --out work.svg")
       == CommandResult { stderr: "Drawn at 1:100 on A4 landscape.\n" }
-    sheet = read_svg(read_file("work.svg") else panic("nothing was saved"))
+    sheet = saved_sheet("work.svg")
     expect sheet.house().boxes("mask") == []
 
     shower_room = sheet.house().boxes("floor")[1]
     (center, radius) = sheet.all("number")[0].circles[0]
     expect shower_room.holds(Rect.at(center).grown(_ => radius))
-    for line in sheet.all("labels")[0].texts[2..] {
+    for line in sheet.labels()[2..] {
       expect line.font_size >= 2000 and shower_room.holds(line.bounds())
     }
   })
@@ -509,7 +500,7 @@ test "the wall row keeps a partition where the outside wall changes thickness" w
       wall north of Old 450mm
       """)
       == CommandResult { stderr: "Drawn at 1:50 on A4 landscape.\n" }
-    expect rows_in(read_file("o"), :north)[1] == "300 3000 100 3000 300"
+    expect saved_sheet("o").readings(:north)[1] == "300 3000 100 3000 300"
   })
 }
 
@@ -519,8 +510,8 @@ test "the wall row keeps a partition where one room is 2 mm deeper" with scenari
   with_tool(() => {
     expect run_command("- --out o", input: "{usual_walls}\n{uneven_rooms}")
       == CommandResult { stderr: "Drawn at 1:50 on A4 landscape.\n" }
-    expect rows_in(read_file("o"), :south)[1] == "300 3000 100 3000 300"
-    expect rows_in(read_file("o"), :west)[1] == "300 4000 300 2"
+    expect saved_sheet("o").readings(:south)[1] == "300 3000 100 3000 300"
+    expect saved_sheet("o").readings(:west)[1] == "300 4000 300 2"
   })
 }
 
@@ -537,7 +528,7 @@ test "a place's figure that would stand on the next door's line moves out on a p
       door D 800mm north of Hall 7.7m from west swing out
       """)
       == CommandResult { stderr: "Drawn at 1:200 on A4 landscape.\n" }
-    sheet = read_svg(read_file("o") else panic("nothing was saved"))
+    sheet = saved_sheet("o")
     expect sheet.pointed_from(sheet.all("place")[2].boxes("fine")[0]) == ["6500"]
   })
 }
@@ -608,7 +599,7 @@ test "a new partition at 1:200 shows its hatching" with scenarios {
     expect run_command("{remodel} --out work.svg")
       == CommandResult { stderr: "Drawn at 1:200 on A4 landscape.\n" }
 
-    house = read_svg(read_file("work.svg") else panic("nothing was saved")).house()
+    house = saved_sheet("work.svg").house()
     [partition] = house.boxes("new_wall") else panic("there's one new wall")
     expect partition.x.length() == 375
     expect not house.ink_over("new_wall").any(ink => ink.overlaps(partition.grown(_ => -50)))

@@ -1,9 +1,8 @@
 // These tests read the items' numbers from the finished SVG, as a builder would.
-import ./drawing
 import ./geometry { Point }
 import ./lengths { Units }
 import ./ruler { read_svg, runs_through }
-import ./samples { compared, either_way, printed, random_remodel }
+import ./samples { compared, drawn_on, printed, random_remodel }
 import ./sheets { Paper }
 
 fn distance(rect: Rect, point: Point) -> Int {
@@ -16,10 +15,7 @@ test "each item's number is circled at its work, or else it's warned of" (
   paper: Paper,
 ) {
   (old_plan, plan) = random_remodel(seed, units)
-  drawn = drawing.draw(plan, either_way(paper), old_plan) catch _ {
-    drawing.draw(plan, either_way(:arch_e), old_plan)
-  }
-
+  drawn = drawn_on(plan, paper, old_plan)
   numbers = read_svg(drawn.svg()).all("number")
   items = work_list.items(compared(old_plan, plan)).filter(item => not drawn.left_off.has(item))
   expect numbers.map(group => group.texts[0].text) == items.map(item => "{item.number}")

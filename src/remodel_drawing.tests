@@ -103,7 +103,7 @@ test "a label with no free place stays where it is, and a dashed line passes beh
   (sheet, _) = printed(plan, :a4, old_plan)
   expect sheet.all("labels") == printed(plan, :a4).0.all("labels")
 
-  label = sheet.all("labels")[0].texts[5].bounds()
+  label = sheet.labels()[5].bounds()
   crossing = sheet.house().boxes("removed_wall").filter(dash => dash.overlaps(label))
   expect crossing.size == 2
   for dash in crossing {
@@ -129,7 +129,7 @@ fn dashed_cells(old_plan: Plan, plan: Plan, rule: Rule) -> List<Rect> {
 // The rooms' labels come first, and each ends with the line that has its depth.
 fn room_labels(sheet: Printout) -> List<List<Label>> {
   var labels = List<List<Label>>(), lines = List<Label>()
-  for line in sheet.all("labels")[0].texts {
+  for line in sheet.labels() {
     lines.push(line)
     if line.text.contains("×") { labels.push(replace(edit lines, [])) }
   }

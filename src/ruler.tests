@@ -134,6 +134,17 @@ pub fn Printout.all(self, class: Str) -> List<Group> {
 pub fn Printout.house(self) -> Group { @groups[0] }
 pub fn Printout.rows(self, side: Side) -> List<Group> { @all("row {side.name}") }
 
+// All the text inside the house.
+pub fn Printout.labels(self) -> List<Label> { @all("labels")[0].texts }
+
+// What each of a side's rows says, from west to east or from north to south.
+pub fn Printout.readings(self, side: Side) -> List<Text> {
+  @rows(side).map(row => {
+    in_order = row.texts.sorted_by(text => text.bounds().span(side.along).middle())
+    in_order.map(text => text.text).join(" ")
+  })
+}
+
 // What's written at the far end of each pointer that starts in this area.
 pub fn Printout.pointed_from(self, area: Rect) -> List<Text> {
   @all("labels")[0].callouts

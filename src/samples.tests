@@ -1,7 +1,7 @@
 // Plans for the other modules' tests.
 import random
 import ./buildings { Building }
-import ./drawing
+import ./drawing { Drawing }
 import ./geometry { Rect, Side, Span }
 import ./lengths { Units }
 import ./plans { Corner, Plan }
@@ -28,19 +28,26 @@ pub fn either_way(paper: Paper) -> List<Sheet> {
   Orientation.all.map(orientation => Sheet { paper, orientation })
 }
 
-// The finished sheet, as it's read back, and a rule for the scale that it states. A crowded house's
-// figures may not fit this paper at any scale, and then it goes on the largest.
+// A crowded house's figures may not fit this paper at any scale, and then it goes on the largest.
+pub fn drawn_on(
+  plan: Plan,
+  paper: Paper,
+  old_plan: Plan? = none,
+  precision: Precision = :exact,
+) -> Drawing {
+  drawing.draw(plan, either_way(paper), old_plan, precision) catch _ {
+    drawing.draw(plan, either_way(:arch_e), old_plan, precision)
+  }
+}
+
+// That sheet as it's read back, and a rule for the scale that it states.
 pub fn printed(
   plan: Plan,
   paper: Paper,
   old_plan: Plan? = none,
   precision: Precision = :exact,
 ) -> (Printout, Rule) {
-  drawn = drawing.draw(plan, either_way(paper), old_plan, precision) catch _ {
-    drawing.draw(plan, either_way(:arch_e), old_plan, precision)
-  }
-
-  sheet = read_svg(drawn.svg())
+  sheet = read_svg(drawn_on(plan, paper, old_plan, precision).svg())
   (sheet, Rule { units: plan.units, ratio: sheet.stated_ratio() })
 }
 

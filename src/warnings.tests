@@ -1,9 +1,8 @@
-import ./drawing
 import ./lengths { Units }
 import ./lettering { Label }
 import ./model { model_of }
 import ./ruler { read_svg }
-import ./samples { either_way, random_plan }
+import ./samples { drawn_on, random_plan }
 import ./sheets { Paper }
 
 test "small text on the sheet is always for something that's warned of" (
@@ -12,9 +11,9 @@ test "small text on the sheet is always for something that's warned of" (
   paper: Paper,
 ) {
   plan = random_plan(seed, units)
-  drawn = drawing.draw(plan, either_way(paper)) catch _ { drawing.draw(plan, either_way(:arch_e)) }
+  drawn = drawn_on(plan, paper)
   sheet = read_svg(drawn.svg())
-  small = sheet.all("labels")[0].texts.filter(text => text.font_size < 1500)
+  small = sheet.labels().filter(text => text.font_size < 1500)
   model = model_of(plan)
   floors = sheet.house().boxes("floor")
 
