@@ -1,7 +1,7 @@
 // The command's options, and the files that it reads and saves.
 import file_details
 import server/scenarios { CommandResult, main_host, read_file, run_command, write_file }
-import ./main { cottage, remodel, saved_text, with_tool, write_plans }
+import ./main { cottage, remodel, saved_text, usual_walls, with_tool, write_plans }
 import ./remodel_cases
 
 test "a drawing is printed or saved" with scenarios {
@@ -101,6 +101,14 @@ test "trouble with a remodel's files or options exits with 2" with scenarios {
       input: cottage,
     )
     expect result.exit_code == 2 and result.stdout == ""
+  })
+}
+
+test "--list says that it needs --existing" with scenarios {
+  with_tool(() => {
+    write_file("house.plan", "{usual_walls}\nroom Kitchen 3m x 4m\n")
+    expect run_command("house.plan --list")
+      == CommandResult { exit_code: 2, stderr: "floorplan: --list needs --existing (see --help)\n" }
   })
 }
 

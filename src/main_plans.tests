@@ -1,5 +1,5 @@
 // Which plans the command accepts, and what it says of the others.
-import server/scenarios { CommandResult, run_command }
+import server/scenarios { CommandResult, run_command, write_file }
 import ./main { coats, cottage, remodel, uneven_rooms, usual_walls, with_tool, write_plans }
 import ./ruler { read_svg }
 
@@ -22,6 +22,21 @@ test "a flat's number stays in the title" with scenarios {
 test "a fixed corner doesn't change a plain drawing" with scenarios {
   with_tool(() => {
     expect run_command("-", input: "{cottage}fixed southeast of Bath") == run_command("cottage")
+  })
+}
+
+test "rooms that overlap by 1 mm are refused" with scenarios {
+  with_tool(() => {
+    result = run_command("-", input: """
+      {usual_walls}
+      room Kitchen 3m x 4m
+      room Pantry 2m x 2m east of Kitchen
+      room Laundry 2m x 2001mm east of Kitchen flush south
+      """)
+    expect result == CommandResult {
+      exit_code: 1,
+      stderr: "floorplan: line 4: room \"Laundry\" overlaps \"Pantry\"\n",
+    }
   })
 }
 
@@ -70,6 +85,15 @@ test "a remodel is refused if the old plan lacks the fixed room" with scenarios 
     expect result.stderr.starts_with(
       `floorplan: line 2: the existing plan has no room called "Studio"`
     )
+  })
+}
+
+test "a remodel is refused if the plans' units differ" with scenarios {
+  with_tool(() => {
+    write_file("old.plan", "walls outside 12in inside 4in\nroom Kitchen 10ft x 13ft\n")
+    write_file("new.plan", "{usual_walls}\nroom Kitchen 3m x 4m\n")
+    result = run_command("{remodel} --list")
+    expect result.exit_code == 1 and result.stdout == "" and result.stderr.contains("units differ")
   })
 }
 

@@ -1,7 +1,7 @@
 // A remodel's list and its sheet.
 import server/scenarios { CommandResult, run_command, write_file }
 import ./geometry { Rect, Span }
-import ./main { remodel, saved_sheet, with_tool, write_plans }
+import ./main { remodel, saved_sheet, usual_walls, with_tool, write_plans }
 import ./remodel_cases
 import ./ruler { read_svg }
 
@@ -30,6 +30,55 @@ test "README.md's kitchen has to grow by the wall that's taken out" with scenari
     too_short = run_command(command, input: new_kitchen.replace("6.6m", "6.5m")).stdout
     expect too_short.contains("Remove wall: 4600 long, 100 thick")
     expect too_short.contains("Build wall: 4000 long, 100 thick")
+  })
+}
+
+test "an outside wall that ends up indoors is thinned, unless it's given its old thickness"
+    with scenarios {
+  with_tool(() => {
+    kitchen = "room Kitchen 3m x 4m"
+    extended = "{kitchen}\nroom Utility 2m x 4m east of Kitchen"
+    write_plans(kitchen, extended)
+    thinned = """
+      1. Remove wall: 4000 long, 200 thick
+      2. Build wall: 4600 long, 300 thick
+      3. Build wall: 1800 long, 300 thick
+      4. Build wall: 1800 long, 300 thick
+      Total to remove: 4000 long, 200 thick
+      Total to build: 8200 long, 300 thick
+      Floor: 12.0 sq m before, 20.0 sq m after
+      """
+    expect run_command("{remodel} --list") == CommandResult { stdout: "{thinned}\n" }
+
+    write_plans(kitchen, "{extended}\nwall between Kitchen and Utility 300mm")
+    kept = """
+      1. Build wall: 4600 long, 300 thick
+      2. Build wall: 2000 long, 300 thick
+      3. Build wall: 2000 long, 300 thick
+      Total to build: 8600 long, 300 thick
+      Floor: 12.0 sq m before, 20.0 sq m after
+      """
+    expect run_command("{remodel} --list") == CommandResult { stdout: "{kept}\n" }
+  })
+}
+
+test "openings that are only renamed, and listed from the next room, need no work" with scenarios {
+  with_tool(() => {
+    rooms = "{usual_walls}\nroom Kitchen 3m x 4m\nroom Den 3m x 4m east of Kitchen"
+    write_file(
+      "new.plan",
+      """
+        {rooms}
+        opening Pass 1m west of Den 2.5m from north
+        door Study 800mm west of Den 500mm from north swing out
+        """,
+    )
+    result = run_command("new.plan --existing - --list", input: """
+      {rooms}
+      door Den 800mm east of Kitchen 500mm from north
+      opening Hatch 1m east of Kitchen 500mm from south
+      """)
+    expect result == CommandResult { stdout: "Floor: 24.0 sq m before, 24.0 sq m after\n" }
   })
 }
 

@@ -1,6 +1,6 @@
 // The scale and the paper that the command picks.
 import server/scenarios { CommandResult, run_command }
-import ./main { remodel, with_tool, write_plans }
+import ./main { remodel, usual_walls, with_tool, write_plans }
 
 test "the paper decides the scale" with scenarios {
   with_tool(() => {
@@ -9,6 +9,22 @@ test "the paper decides the scale" with scenarios {
       == "Drawn at 1:50 on A3 portrait.\n"
     expect run_command("ranch -o o").stderr == "Drawn at 1/8\" = 1'-0\" on Letter landscape.\n"
     expect run_command("ranch").stdout.contains("width='279.4mm' height='215.9mm'")
+  })
+}
+
+test "the paper isn't turned from the way that was asked for" with scenarios {
+  with_tool(() => {
+    plan = "{usual_walls}\nroom Hall 14m x 4m"
+    expect run_command("- --paper A3 --orientation portrait --out house.svg", input: plan)
+      == CommandResult { stderr: "Drawn at 1:100 on A3 portrait.\n" }
+  })
+}
+
+test "a plan that's too long for a small paper is refused" with scenarios {
+  with_tool(() => {
+    result = run_command("- --paper A5", input: "{usual_walls}\nroom Barn 200m x 10m")
+    expect result.exit_code == 1 and result.stdout == ""
+    expect result.stderr.contains("any standard scale")
   })
 }
 
