@@ -66,9 +66,8 @@ pub fn draw(
   precision: Precision = :exact,
 ) -> Drawing {
   // 1. Each side has three rows. Each span has its figure, and they add up to the overall length.
-  // The first row marks the outside openings.
-  // Each figure is a multiple of the step, and less than a step from its span's length. The overall
-  // length is the nearest multiple.
+  // The first row marks the outside openings. Each figure is a multiple of the step, and less than
+  // a step from its span's length. The overall length is the nearest multiple.
   claim if succeeds {
     Building { house, cuts } = result.subject.building()
     result.layout.tiers.size == 12 and every i, tier in result.layout.tiers {

@@ -9,6 +9,9 @@ pub type Step = Int where it > 0
 pub type Precision = exact | rounded(Step)
 
 pub fn Precision.step(self) -> Step {
+  // The claims on the rows are put in terms of this, so they depend on it.
+  claim if self is :rounded(given) { result == given } else { result == 1 }
+
   match self {
     :exact => 1
     :rounded(step) => step
