@@ -1,23 +1,53 @@
 # floorplan
 
-Draws a house plan as SVG, at the largest standard scale that fits your paper. It joins the walls,
-draws each door's swing, and stacks three rows of measurements along each side: openings, walls and
-overall length. A cramped figure is moved out on a pointer line.
+floorplan is for a homeowner who's getting quotes for work on a house, and needs a plan that a builder
+can read. You measure your rooms and list them in a short text file, with their doors and windows. The
+program draws them to scale on one sheet, with the measurements that a builder needs in order to quote.
+If you give it the house as it is and as you want it, it also [draws and lists the
+work](#showing-a-remodel).
 
-Inside the house, each opening between two rooms has its width, and a thin dimension line that gives
-its distance from the nearer corner. A label that would be under 1.5 mm moves to clear floor nearby,
-on a pointer line. If there's none it stays small, and a warning on standard error names it.
+## Drawing your first plan
+
+This plan is in examples/starter.plan. It has two rooms, a door between them and a window:
+
+    walls outside 300mm inside 100mm
+    room Kitchen 3m x 4m
+    room Dining 3.5m x 4m east of Kitchen
+    door Dining 762mm east of Kitchen 200mm from south
+    window Sink 1.2m north of Kitchen centered
+
+Run these commands in this folder. The first builds the program as tmp/main, and the second draws the
+plan.
 
     stet build
-    tmp/main examples/cottage.plan --paper A3 --out tmp/cottage.svg
-    tmp/main examples/ranch.plan > tmp/ranch.svg
+    tmp/main examples/starter.plan --out tmp/starter.svg
 
-Print the SVG at 100%. `--paper` takes A5 to A0, Letter, Legal, Tabloid, or ARCH-C to ARCH-E. The
-default is A4, or Letter for a plan in feet and inches. The paper is turned if that allows a larger
-scale, unless you give `--orientation landscape` or `portrait`. A plan named `-` is read from
-standard input. The exit code is 1 for a refused plan, and 2 for trouble with an option or a file.
+It answers `Drawn at 1:50 on A4 landscape.` That's the largest standard scale that fits the paper. Open
+tmp/starter.svg in a web browser, and print it at 100%, so that the scale is true.
+
+The sheet shows the walls, the window, the door's swing, and each room's name and size. Three rows of
+measurements run along each side of the house. Along the top, they read like this, in millimeters:
+
+| Row | Figures |
+|-|-|
+| The overall length | 7200 |
+| The walls and rooms | 300, 3000, 100, 3500, 300 |
+| The outside doors and windows | 1200, 1200, 4800 |
+
+Every row adds up to the overall length. The 100 is too cramped to fit in its row, so it's moved out on
+a pointer line. Inside the house, the door has its width, 762. A thin dimension line gives its *place*,
+which is its distance from the nearer corner, 200.
+
+If a room or an opening doesn't fit, nothing is drawn. With a window 3.2 m wide, you'd be told:
+
+    floorplan: line 5: window "Sink" runs 200 mm past the end of the north wall of "Kitchen", which is 3000 mm long
+
+There are two whole houses in examples/cottage.plan, which is metric, and examples/ranch.plan, which is
+in feet and inches.
 
 ## Writing a plan
+
+Each line of a plan lists one thing. This plan has most kinds of line, and the table gives them all.
 
     title Garden studio
     walls outside 300mm inside 100mm
@@ -55,8 +85,23 @@ standard input. The exit code is 1 for a refused plan, and 2 for trouble with an
 - List a room before you refer to it, and quote a name that has spaces. `#` begins a comment,
   except right before a digit in a title, as in `title Flat #2`.
 
+## Paper, scales and files
+
+    tmp/main examples/cottage.plan --paper A3 --out tmp/cottage.svg
+    tmp/main examples/ranch.plan > tmp/ranch.svg
+
+`--paper` takes A5 to A0, Letter, Legal, Tabloid, or ARCH-C to ARCH-E. The default is A4, or Letter for
+a plan in feet and inches. The paper is turned if that allows a larger scale, unless you give
+`--orientation landscape` or `portrait`.
+
 The metric scales are 1:1, 2, 5, 10, 20, 50, 100, 200, 500 and 1000. The others are 3", 1 1/2", 1",
 3/4", 1/2", 3/8", 1/4", 3/16", 1/8", 3/32", 1/16" and 1/32" to the foot.
+
+A label inside the house that would be under 1.5 mm high moves to clear floor nearby, on a pointer line.
+If there's none it stays small, and a warning on standard error names it.
+
+Without `--out`, the SVG goes to standard output. A plan named `-` is read from standard input. The exit
+code is 1 for a refused plan, and 2 for trouble with an option or a file.
 
 ## Rounding the rows
 
@@ -103,6 +148,17 @@ And examples/kitchen-new.plan is what you want:
 new kitchen is 6.6 m, not 6.5. At 6.5 m you'd be asking for the east wall to move 100 mm in, and the
 list would also have `Remove wall: 4600 long, 100 thick` and `Build wall: 4000 long, 100 thick`.
 
+**An old outside wall that ends up indoors needs a `wall between` line with its old thickness.** Say
+that the old house is one 3 m by 4 m kitchen with 300 mm outside walls, and you add a room to it:
+
+    walls outside 300mm inside 100mm
+    room Kitchen 3m x 4m
+    room Utility 2m x 4m east of Kitchen
+    wall between Kitchen and Utility 300mm
+
+Without that last line, the wall between them is a 100 mm inside wall, so the old one is listed as being
+thinned: `Remove wall: 4000 long, 200 thick`. With it, there are only new walls to build.
+
 The houses are lined up at the new plan's `fixed` corner, or else at its first room's northwest one.
 The old plan needs a room of that name, and the same units. Either plan can be `-`, but not both.
 
@@ -127,41 +183,136 @@ under 0.35 mm thick on the paper may be too thin to show its hatching,** and the
 70 mm at 1:200, 175 mm at 1:500, or about 2 5/8" at 1/16" to the foot. Go by its number, or use larger
 paper.
 
-A room's label steps off wall that goes. **If its own room has no free place for it at 1.5 mm or more,
+A room's label moves off wall that goes. **If its own room has no free place for it at 1.5 mm or more,
 it stays, and hides the dashes under it,** with no warning. Larger paper gives it more space.
 
 ## What's proved, and what's only tested
 
-The program reads your plan, works out what goes on the sheet, and writes that as SVG. **The proofs
-cover the middle step,** which is `draw` in src/drawing.stet. It's also proved that no drawing is
-printed or saved unless `draw` has accepted the plan. The rules for a remodel's items hold for `--list`
-too.
+A rule that's *proved* has been shown by the compiler to hold for every plan. A rule that's only
+*tested* has held for many examples and random houses, but a mistake could still hide in another.
 
-These are only tested, and the rules below depend on them:
+The program reads your plan, works out what goes on the sheet, and then writes the drawing. **The proofs
+cover the working out.** In short, they show that:
 
-- Reading the plans and the options, and passing on the paper, the orientation and the step.
-- Writing the SVG, the list and the messages. That includes drawing everything in its true place at
+- Every row of measurements adds up to the overall length.
+- The scale is the largest standard one that fits your paper.
+- Every room has the size that you listed, and no two overlap.
+- No door or window runs past the end of its wall, and no door swings into a wall.
+- No label inside the house is on top of another, and you're warned of any that's too small to read.
+- A remodel's list has just the walls and openings that change.
+
+**Reading your plan and writing the drawing or the list are only tested.** So is where each room, door
+and window goes, and that the finished walls have the thicknesses that you listed. So look the sheet
+over against your house before you hand it to a builder. The rest of this page has the details.
+
+### What the proofs depend on
+
+The working out is `draw`, in src/drawing.stet. It's proved that no drawing is printed or saved unless
+`draw` has accepted the plan. The rules for a remodel's items hold for `--list` too.
+
+These jobs are only tested, and all the proved rules depend on them:
+
+- The program reads the plans and the options, and passes on the paper, the orientation and the step.
+- It writes the SVG, the list and the messages. That includes drawing everything in its true place at
   the stated scale, the text of the rows' figures, and the title block.
-- The lists of scales and papers, and how wide text is.
-- Which openings are outside ones, and which are doors.
+- It has lists of scales and papers, and works out how wide text is.
+- It decides which openings are outside ones, and which are doors.
 
-| About | Proved | Only tested |
-|-|-|-|
-| Rows | Each side has three unbroken rows, with a figure for every stretch between two ticks. Without `--round`, each figure is the true length, and each row adds up exactly to the overall length. The first row marks both edges of every outside opening. | What the wall row marks. |
-| Rounding | With `--round`, each figure is a multiple of the step, and less than a step from the true length. Each row adds up exactly to the overall length's nearest multiple, with halves rounded up. The rules below hold with any step. | Refusing a bad step. |
-| Scale | The scale is the largest standard one at which the house, its swings and its rows fit inside the paper's margins. If any fits, one is chosen. A length at that scale is worked out true to a micrometer. | How much space the rows need, and how far from the house they stand. |
-| Rooms | Every room has the size that you listed. | Where rooms go, and that no good room is refused. |
-| Walls | Each room is given its outside walls all around, before floors and openings are cut out. Rooms that face each other have space for their wall. Rooms that lie corner to corner have space for the plan's thinnest wall, unless a third room links the corners. | That the finished walls close around every room, at the thicknesses that you listed. |
-| Openings | An opening that runs past a corner of its room is refused, and that check refuses no other. An accepted one has its listed width, and cuts into no room. It has a room behind all of it, or else no wall right behind it. It stays the plan's thinnest wall away from any room beside it, unless its own wall ends at that room. | Where along its wall an opening goes, and that the other checks refuse no good one. |
-| Doors | No door swings into a wall or another opening, and that check refuses no door that can open. | Where the hinge is, and which way the door swings. |
-| Places | Every inside opening has a figure for its true distance from the nearer corner, unless it's right at one. North or west wins a tie. The figure is on a pointer from its own line, or in the opening, or else no other place's line lies between it and its own. | That a figure with no pointer is close to its line, and only goes in the opening as a last resort. The check for a line in between, which the code and the proof share. |
-| Labels | Every room has a label, and every inside opening has its width. No label inside the house is on another, or has a pointer or a dimension line through it. A row's figure fits between its ticks, or is moved clear of the row's other moved figures. | What a room's label says, and the width that's written beside an outside opening. That a room's label keeps off wall that goes. The rows' pointers, and that their figures keep clear of other rows and of the house. |
-| Small text | Each room or opening with text under 1.5 mm gets a warning. | That it gets just one, and that a small label first moves to clear floor within 20 mm, with a pointer from the right thing. |
-| A remodel's walls | The old walls, less what's removed, plus what's built, are exactly the new walls, with nothing counted twice. The step that splits them into pieces takes the largest first, with ties settled as above. | That the old house is the one in the old plan, lined up at the fixed corner. The lengths, totals and floors in the list. Which wall is gray, hatched or dashed, that no heavy outline covers the hatching, and that the rows and the scale allow for the old house. |
-| A remodel's openings | Every opening that changes is listed, and no other. Each gets the right one of `Block up`, `Remove`, `Cut in`, `Add` and `Rehang`. A door whose gap and swing are the same, and that has no `hinge` in the new plan, isn't listed unless a wall is in its way. One that has a `hinge` hangs as it would in the new plan by itself. | Their order, and that none comes twice. |
-| A remodel's numbers | Items are numbered from 1: walls to remove, walls to build, then openings. Each has its number on the sheet, at 1.5 mm or more, or else gets a warning. | That a number finds a place at all, that it's at its own work, and that it's clear of the title block. |
+It's also only tested that `--out` spares the plans. Arithmetic is checked for overflow as it runs.
 
-Some rules are checked on every run, and it's proved that nothing gets past the check:
+### The rows and the scale
+
+**Rows.** It's proved that each side has three unbroken rows, with a figure for every stretch between
+two ticks. Without `--round`, each figure is the true length, and each row adds up exactly to the
+overall length. The row nearest the house marks both edges of every outside opening. A figure fits
+between its ticks, or is moved clear of the row's other moved figures.
+
+What the wall row marks is only tested. So are the rows' pointers, and that their figures keep clear of
+other rows and of the house.
+
+**Rounding.** It's proved that with `--round`, each figure is a multiple of the step, and less than a
+step from the true length. Each row adds up exactly to the overall length's nearest multiple, with
+halves rounded up. The rules below hold with any step.
+
+Refusing a bad step is only tested.
+
+**Scale.** It's proved that the scale is the largest standard one at which the house, its swings and its
+rows fit inside the paper's margins. If any fits, one is chosen. A length at that scale is worked out
+true to a micrometer.
+
+How much space the rows need, and how far from the house they stand, are only tested.
+
+### The house
+
+**Rooms and walls.** It's proved that every room has the size that you listed. Each is given its outside
+walls all around, before floors and openings are cut out. Rooms that face each other have space for
+their wall. Rooms that lie corner to corner have space for the plan's thinnest wall, unless a third room
+links the corners.
+
+Where rooms go is only tested. So is that no good room is refused, and that the finished walls close
+around every room, at the thicknesses that you listed.
+
+**Openings.** It's proved that an opening that runs past a corner of its room is refused, and that this
+check refuses no other. An accepted one has its listed width, and cuts into no room. It has a room
+behind all of it, or else no wall right behind it. It stays the plan's thinnest wall away from any room
+beside it, unless its own wall ends at that room.
+
+Where an opening goes along its wall is only tested, as is that the other checks refuse no good one.
+
+**Doors.** It's proved that no door swings into a wall or another opening, and that this check refuses
+no door that can open.
+
+Where the hinge is, and which way the door swings, are only tested.
+
+### The text inside the house
+
+**Labels.** It's proved that every room has a label, and every inside opening has its width. No label
+inside the house is on another, or has a pointer or a dimension line through it.
+
+What a room's label says is only tested. So is the width that's written beside an outside opening, and
+that a room's label keeps off wall that goes.
+
+**Places.** It's proved that every inside opening has a figure for its true distance from the nearer
+corner, unless it's right at one. North or west wins a tie. The figure is on a pointer from its own
+line, or in the opening, or else no other place's line lies between it and its own.
+
+The check for a line in between, which the code and the proof share, is only tested. So is that a figure
+with no pointer is close to its line, and only goes in the opening as a last resort.
+
+**Small text.** It's proved that each room or opening with text under 1.5 mm gets a warning.
+
+It's only tested that it gets just one, and that a small label first moves to clear floor within 20 mm,
+with a pointer from the right thing.
+
+### A remodel
+
+**Walls.** It's proved that the old walls, less what's removed, plus what's built, are exactly the new
+walls, with nothing counted twice. The code that splits them into pieces takes the largest first, with
+ties settled as above.
+
+It's only tested that the old house is the one in the old plan, lined up at the fixed corner. The same
+goes for the lengths, totals and floors in the list, and for which wall is gray, hatched or dashed. It's
+also only tested that no heavy outline covers the hatching, and that the rows and the scale allow for
+the old house.
+
+**Openings.** It's proved that every opening that changes is listed, and no other. Each gets the right
+one of `Block up`, `Remove`, `Cut in`, `Add` and `Rehang`. A door whose gap and swing are the same, and
+that has no `hinge` in the new plan, isn't listed unless a wall is in its way. One that has a `hinge`
+hangs as it would in the new plan by itself.
+
+Their order is only tested, as is that none comes twice.
+
+**Numbers.** It's proved that items are numbered from 1, starting with the walls to remove, then the
+walls to build, and then the openings. Each has its number on the sheet, at 1.5 mm or more, or else gets
+a warning.
+
+It's only tested that a number finds a place at all, that it's at its own work, and that it's clear of
+the title block.
+
+### Rules that are checked on every run
+
+Some of the rules above hold because the program checks its own answer. It's proved that nothing gets
+past these checks:
 
 - A plan is refused if two rooms or two openings overlap, if there's no space for a wall or a door's
   swing, or if a label would shrink to nothing.
@@ -169,9 +320,13 @@ Some rules are checked on every run, and it's proved that nothing gets past the 
 - An item's number is left off unless it and its pointer miss every label, row's figure and other
   number, and the pointer is 20 mm at most.
 
-Arithmetic is checked for overflow as it runs. That `--out` spares the plans is only tested.
+### How it's tested
 
 The tests grow random houses. Each room, wall and opening that's tried has to be accepted or refused
 as a plain model says (src/model.tests). The finished SVG is then read back (src/ruler.tests), and
 its rooms, walls, openings, swings, places, ticks, text and margins are measured against that model.
 Random remodels of those houses are listed and drawn, and compared with src/remodel_model.tests.
+The command itself is run on a simulated machine by the src/main_*.tests files, and the scripts in test/
+try the built program.
+
+`stet prove` checks the proofs, and `stet test --scripts` runs the tests. NOTES.md has the finer rules.

@@ -1,7 +1,26 @@
 // Which plans the command accepts, and what it says of the others.
 import server/scenarios { CommandResult, run_command, write_file }
-import ./main { coats, cottage, remodel, uneven_rooms, usual_walls, with_tool, write_plans }
+import ./main {
+  coats, cottage, remodel, saved_sheet, uneven_rooms, usual_walls, with_tool, write_plans,
+}
 import ./ruler { read_svg }
+
+const starter: Str = embed "../examples/starter.plan"
+
+test "README.md's first plan comes out as it says" with scenarios {
+  with_tool(() => {
+    expect run_command("- --out o", input: starter)
+      == CommandResult { stderr: "Drawn at 1:50 on A4 landscape.\n" }
+    sheet = saved_sheet("o")
+    expect sheet.readings(:north) == ["1200 1200 4800", "300 3000 100 3500 300", "7200"]
+    expect sheet.labels().last_items(2).map(label => label.text) == ["762", "200"]
+    expect run_command("-", input: starter.replace("1.2m", "3.2m")) == CommandResult {
+      exit_code: 1,
+      stderr: `floorplan: line 5: window "Sink" runs 200 mm past the end of the north wall of `
+        + "\"Kitchen\", which is 3000 mm long\n",
+    }
+  })
+}
 
 test "both examples draw on their default paper with no warning" with scenarios {
   with_tool(() => {
