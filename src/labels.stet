@@ -103,10 +103,6 @@ fn first_board(
   spec gaps = building.cuts.map(cut => cut.gap)
   spec ground = building.house.rooms.map(room => room.floor) + gaps + gaps
   prove every later in 0..patches.size, earlier in 0..later {
-    not ground[earlier].overlaps(ground[later]) or not patches[earlier].overlaps(patches[later])
-  }
-
-  prove every later in 0..patches.size, earlier in 0..later {
     not patches[earlier].overlaps(patches[later])
   } by {
     scale.keeps_apart(patches[earlier], patches[later], ground[earlier], ground[later])
