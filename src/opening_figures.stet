@@ -28,6 +28,11 @@ pub type OpeningFigure {
   claim every note in @shapes { note.reads_as(@in_gap) }
   claim @in_gap.pointer is none
 
+pub spec fn OpeningFigure.is_figure_for(self, span: Span, scale: Scale) -> Bool {
+  length = span.high - span.low
+  0 <= length <= Int.max_value() and @in_gap.says(scale.units.figure(length))
+}
+
 // These are all the places that a figure can end up in.
 pub spec fn OpeningFigure.may_be(self, note: Note) -> Bool {
   note == @in_gap or @beside.has(note) or @target.is_pointed_to(note.pointer)
@@ -80,14 +85,14 @@ pub fn for_cuts(
 
   claim result.share_gaps(cuts, lines, scale)
   claim every i, cut in cuts {
-    (cut.is_outside or result.widths[i].in_gap.says(scale.units.figure(cut.span().length())))
-      and if places[i] is some(place) {
-        result.places[i].in_gap.says(scale.units.figure(place.stretch.length()))
-      }
+    cut.is_outside or result.widths[i].is_figure_for(cut.span(), scale)
   }
 
   claim every i, place in places {
-    if place is some(line) { result.places[i].belongs_to(line, places) }
+    if place is some(line) {
+      result.places[i].is_figure_for(line.stretch, scale)
+        and result.places[i].belongs_to(line, places)
+    }
   }
 
   pairs = List.filled_by(
@@ -108,10 +113,9 @@ fn for_cut(
   scale: Scale,
 ) -> (OpeningFigure, OpeningFigure) {
   proved require cut.gap.x.low <= cut.gap.x.high and cut.gap.y.low <= cut.gap.y.high
-  claim cut.is_outside or result.0.in_gap.says(scale.units.figure(cut.span().length()))
+  claim cut.is_outside or result.0.is_figure_for(cut.span(), scale)
   claim if place is some(line) {
-    result.1.in_gap.says(scale.units.figure(line.stretch.length()))
-      and result.1.belongs_to(line, places)
+    result.1.is_figure_for(line.stretch, scale) and result.1.belongs_to(line, places)
   }
 
   claim result.0.starts_in(:width(index), cut, lines, scale)
@@ -159,6 +163,7 @@ fn share_gap(cut: Cut, place: PlaceLine?, scale: Scale) -> (Rect, Rect) {
 // taken, it tries the other side of the wall before it shrinks.
 fn width_figure(slot: Slot, cut: Cut, space: Rect, scale: Scale) -> OpeningFigure {
   claim result.slot == slot and result.in_gap.patch == space
+  claim result.is_figure_for(cut.span(), scale)
 
   text = scale.units.figure(cut.span().length())
   span = scale.span(cut.span())
@@ -192,6 +197,8 @@ fn place_figure(
   scale: Scale,
 ) -> OpeningFigure {
   claim result.slot == slot and result.in_gap.patch == space
+  claim result.is_figure_for(place.stretch, scale)
+  claim result.belongs_to(place, places)
 
   text = scale.units.figure(place.stretch.length())
   along = place.side.along
