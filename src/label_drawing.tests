@@ -1,5 +1,5 @@
 // These tests read the text inside the house from the finished SVG, as a builder would.
-import ./geometry { Point, Rect, Side, Span }
+import ./geometry { Point, Side, Span }
 import ./lengths { Units }
 import ./lettering { Label }
 import ./model { model_of, turned }

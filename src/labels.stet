@@ -111,9 +111,8 @@ fn first_board(
   Board(cores, widths, places, strokes)
 }
 
-// Each pass over the board offers some notes better places, and the board takes those that
-// are free. `strokes` are the places' lines, and the `figures` are in the order that they choose
-// in.
+// Each pass offers some notes better places, and the board takes those that are free. The `figures`
+// are in the order that they get their turns, and `strokes` are the places' lines.
 type Labeler {
   board: Board,
   rooms: List<RoomLabel>,
@@ -183,7 +182,8 @@ fn Labeler.move_small_text(edit self) {
   }
 }
 
-// Returns whether any moved.
+// Returns whether any moved. If the nearest place is on dashes, the rest of the room is tried
+// first.
 fn Labeler.move_small_rooms(edit self) -> Bool {
   var has_moved = false
   for i, room in @rooms {
@@ -220,6 +220,7 @@ fn Labeler.put_small_figures_beside(edit self) {
   }
 }
 
+// In a remodel, a room's label that hides any dashes goes elsewhere in its room, if it can.
 fn Labeler.move_rooms_off_dashes(edit self) {
   for i, room in @rooms {
     slot = Slot.room(i)

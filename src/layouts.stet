@@ -2,7 +2,7 @@
 import ./buildings { Building }
 import ./dimensions { Row }
 import ./figures { Figure, Figures }
-import ./geometry { Point, Rect, Side, Span, is_smallest_around }
+import ./geometry { Point, Rect, Side, is_smallest_around }
 import ./lengths { Units }
 import ./lettering { Label }
 import ./openings

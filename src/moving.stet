@@ -1,6 +1,6 @@
 // Looks for clear floor for a label that would be too small where it belongs. It only proposes a
 // place, and the Board decides whether that's free.
-import ./geometry { Axis, Point, Rect, Span }
+import ./geometry { Point, Rect, Span }
 import ./lines { Line }
 import ./notes { Board, Note, Slot }
 
